@@ -1,0 +1,15 @@
+# Notes
+
+## Open questions about the spec
+- **What is "its memory"?** It's taken to be the counting sort's table of counters, which is the only memory that depends on the number of passes. The candidates themselves are always held in memory.
+- **Who states the rule for missing scores?** The allocator does, for each tie-break rule. There's no default: a missing score under a rule that doesn't place it stops the run.
+- **Where do tied candidates go within their shared rank?** They're listed in the order of the input, which carries no merit.
+
+## Rules that must always hold
+1. Nobody is ranked below a candidate whom they beat on the first rule that tells the two apart.
+2. Candidates who are equal under every rule share a rank, and the next rank skips: in every list, a rank is one more than the number of members who are ahead.
+3. A category's list never reverses two candidates' overall order, and never makes or breaks a tie.
+4. A missing score goes where its rule says. It's never taken for zero, or for any other score.
+5. Every candidate is in the overall list once, and once in the list of each of their categories.
+6. The rule that's shown for a candidate is the first that tells them from the person just above, in that list.
+7. The sort takes the fewest passes whose counters fit in the memory allowed, and that memory never changes a rank.
