@@ -1,0 +1,49 @@
+// Gives out the ranks of one list, to members who come in merit order.
+//
+// A member's *standing* is the number of different keys that are better than theirs, among all the
+// candidates. So it's smaller for a better candidate, and the same for tied ones.
+
+pub type Rank = u32
+
+// `standings` and `ranks` are those of the members so far.
+pub type Tally {
+  size: u32 = 0,
+  pub readonly last_standing: u32 = 0,
+  last_rank: Rank = 1,
+  standings: ProofOnly<List<u32>> = proof_only([]),
+  ranks: ProofOnly<List<Rank>> = proof_only([]),
+}
+  claim @standings.size == @size and @ranks.size == @size
+  claim every standing in @standings { standing <= @last_standing }
+  claim @last_rank == 1 + @standings.count(standing => standing < @last_standing)
+  claim every i in 0..@size {
+    if @standings[i] == @last_standing { @ranks[i] == @last_rank } else { @ranks[i] < @last_rank }
+  }
+
+pub fn Tally.new() -> Tally { Tally {} }
+
+pub fn Tally.admit(edit self, standing: u32) -> Rank {
+  require standing >= @last_standing
+  claim @standings == old @standings + [standing] and @ranks == old @ranks + [result]
+
+  // A rank is one more than the number of members who are ahead.
+  claim result == 1 + (old @standings).count(earlier => earlier < standing)
+
+  // The harm: nobody passes or catches up with a better member, and nobody falls behind an equal.
+  claim every i in 0..old @size {
+    if @standings[i] < standing { @ranks[i] < result } else { @ranks[i] == result }
+  }
+
+  @size += 1
+  if standing > @last_standing { @last_rank = @size }
+  @last_standing = standing
+  @standings = proof_only(@standings + [standing])
+  @ranks = proof_only(@ranks + [@last_rank])
+  @last_rank
+}
+
+test "tied members share a rank, and the next rank skips" {
+  var tally = Tally.new()
+  standings: List<u32> = [3, 3, 4, 9, 9, 9, 10]
+  expect standings.map(standing => tally.admit(standing)) == [1, 1, 3, 4, 4, 4, 7]
+}
