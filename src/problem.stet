@@ -1,0 +1,55 @@
+// The reasons that a score sheet can't be ranked.
+import csv
+import ./rule { Rule }
+import ./scores { Unreadable, max_digits }
+
+pub type Problem =
+  | in_row(line: Size, RowProblem)
+  | no_header
+  | no_such_column(Text)
+  | ambiguous_column(Text)
+  | column_too_wide(Text)
+  | repeated_id(Text)
+  | too_many_candidates
+
+pub type RowProblem =
+  | not_utf8
+  | bad_csv(csv.ErrorKind)
+  | wrong_cell_count(found: Size, expected: Size)
+  | blank_id
+  | unreadable(column: Text, cell: Text, Unreadable)
+  | unplaced_missing_score(Rule)
+
+pub fn Problem.message(self) -> Text {
+  match self {
+    :in_row(line, problem) => "line {line}: {problem.message()}"
+    :no_header => "the input is empty, and needs a header that names its columns"
+    :no_such_column(name) => "the header has no column named '{name}'"
+    :ambiguous_column(name) => "the header has more than one column named '{name}'"
+    :column_too_wide(name) =>
+      "the scores in {name} need more than {max_digits} digits to be compared exactly"
+    :repeated_id(id) => "more than one candidate has the id '{id}'"
+    :too_many_candidates => "there are more than {Int(u32.max_value()).with_commas()} candidates"
+  }
+}
+
+fn RowProblem.message(self) -> Text {
+  match self {
+    :not_utf8 => "it isn't UTF-8"
+    :bad_csv(kind) => "{kind.message()}"
+    :wrong_cell_count(found, expected) =>
+      "it has {found.with_noun("cell", "cells")}, and the header has {expected}"
+    :blank_id => "the id is blank"
+    :unreadable(column, cell, reason) => "{column} is '{cell}', which {complaint(reason)}"
+    :unplaced_missing_score(rule) =>
+      "{rule.column} is missing. Say where it goes, with {rule}:missing-last or :missing-first"
+  }
+}
+
+fn complaint(reason: Unreadable) -> Text {
+  match reason {
+    :not_a_number => "isn't a number such as 87 or -12.25"
+    :not_a_date => "isn't a date such as 2008-02-29"
+    :too_many_digits => "has more than {max_digits} digits"
+  }
+}

@@ -1,0 +1,106 @@
+// Reads the rows of a CSV score sheet into columns, keeping only those that the ranking needs.
+//
+// A large sheet is read in pieces, each into a roster of its own, and the rosters are then joined.
+import csv
+import ./categories { Cells }
+import ./ids { Ids }
+import ./problem { Problem, RowProblem }
+import ./rule { Rule }
+import ./scores { Column }
+
+// What to read from the sheet. The ids are in the first column unless another is named.
+pub data Request { id_column: Text? = none, rules: List<Rule>, category_columns: List<Text> = [] }
+
+// Some whole rows of the sheet. The piece that starts at line 1 starts with the header.
+pub data Piece { first_line: Size, bytes: List<u8> }
+
+// Where in a row to find each thing that was requested.
+pub type Layout {
+  cell_count: Size,
+  id_at: Size,
+  rules: List<(Size, Rule)>,
+  categories_at: List<Size>,
+}
+
+pub fn Layout.new(request: Request, first: Piece) -> Layout fails Problem {
+  var rows = csv.reader_with_blank_lines(first.text(), ',')
+  if not (rows.next() catch e { fail first.bad_csv(e) }) { fail :no_header }
+  header = rows.row
+  Layout {
+    cell_count: header.size,
+    id_at: if request.id_column is some(name) { position_in(header, name) } else { 0 },
+    rules: request.rules.map(rule => (position_in(header, rule.column), rule)),
+    categories_at: request.category_columns.map(name => position_in(header, name)),
+  }
+}
+
+fn position_in(header: [Text], name: Str) -> Size fails Problem {
+  if header.count(heading => heading.trim() == name) > 1 { fail :ambiguous_column(name) }
+  header.find_where(heading => heading.trim() == name) else fail :no_such_column(name)
+}
+
+// `scores` has a column for each rule, and `categories` one for each category column.
+pub data Roster { ids: Ids, scores: List<Column>, categories: List<Cells> }
+
+pub fn Roster.read(layout: Layout, piece: Piece) -> Roster fails Problem {
+  var roster = Roster {
+    ids: Ids.new(),
+    scores: List.filled(layout.rules.size, Column.new()),
+    categories: List.filled(layout.categories_at.size, Cells.new()),
+  }
+
+  piece.each_row((line, row) => if line > 1 { roster.add_row(layout, line, row) })
+  roster
+}
+
+pub fn Roster.append(edit self, layout: Layout, take later: Roster) fails Problem {
+  if @ids.count() + later.ids.count() > u32.max_value() { fail :too_many_candidates }
+  @ids.append(later.ids)
+  for i, cells in later.categories { @categories[i].append(cells) }
+  for i, column in take later.scores {
+    @scores[i].append(column) catch _ { fail :column_too_wide(layout.rules[i].1.column) }
+  }
+}
+
+fn Roster.add_row(edit self, layout: Layout, line: Size, row: [Text]) fails Problem {
+  if row.size != layout.cell_count {
+    fail :in_row(line, :wrong_cell_count(row.size, layout.cell_count))
+  }
+
+  id = row[layout.id_at].trim()
+  if id.is_empty() { fail :in_row(line, :blank_id) }
+  @ids.push(id)
+
+  for i, (at, rule) in layout.rules {
+    score = scores.parse(row[at], rule.order.kind) catch reason {
+      fail :in_row(line, :unreadable(rule.column, row[at], reason))
+    }
+
+    if score is none and rule.missing is none { fail :in_row(line, :unplaced_missing_score(rule)) }
+    @scores[i].push(score) catch _ { fail :column_too_wide(rule.column) }
+  }
+
+  for i, at in layout.categories_at { @categories[i].push(row[at]) }
+}
+
+// Calls `visit` with each row that isn't a blank line, and the number of the line where it starts.
+inline fn Piece.each_row(self, visit: fn(Size, [Text]) fails Problem) fails Problem {
+  // An ordinary reader would drop a byte-order mark from the start of every piece.
+  var rows = csv.reader_with_blank_lines(@text(), ',')
+  while rows.next() catch e { fail @bad_csv(e) } {
+    if rows.row != [""] { visit(@first_line + rows.line - 1, rows.row) }
+  }
+}
+
+fn Piece.text(self) -> Str fails Problem {
+  text = @bytes.utf8() else {
+    valid = @bytes[..@bytes.find_invalid_utf8() else panic("the bytes aren't UTF-8")]
+    fail :in_row(@first_line + valid.count(byte => byte == '\n'), :not_utf8)
+  }
+
+  if @first_line == 1 { text.trim_prefix("\u{feff}") } else { text }
+}
+
+fn Piece.bad_csv(self, error: csv.ParseError) -> Problem {
+  :in_row(@first_line + error.line - 1, :bad_csv(error.kind))
+}

@@ -1,0 +1,77 @@
+import tasks
+
+fn read_sheet(sheet: [u8], id_column: Text? = none) -> Roster {
+  rules: List<Rule> = [
+    Rule { column: "total", order: :highest, missing: :last },
+    Rule { column: "born", order: :earliest },
+  ]
+
+  piece = Piece { first_line: 1, bytes: sheet.list() }
+  Roster.read(Layout.new(Request { id_column, rules, category_columns: ["quota"] }, piece), piece)
+}
+
+fn refusal(sheet: [u8]) -> Text {
+  _ = read_sheet(sheet) catch e { return e.message() }
+  "accepted"
+}
+
+const header = "roll,total,born,quota\n"
+
+test "columns are found by name, and others are ignored" {
+  roster = read_sheet(
+    "name, born ,total,roll,quota\nAsha,1970-01-03,9.5, R1 ,\nBen,1970-01-02,,R2,",
+    "roll",
+  )
+  expect roster.ids.count() == 2 and roster.ids.of(0) == "R1".bytes
+  expect roster.scores.map(column => column.units) == [[95, none], [2, 1]]
+}
+
+test "a spreadsheet's CSV is read" {
+  roster = read_sheet(
+    "\u{feff}\"roll\",total,born,quota\r\n\r\n\"A,\"\"1\"\"\nx\",\"7\",1970-01-01,\r\n",
+    "roll",
+  )
+  expect roster.ids.count() == 1 and roster.ids.of(0) == "A,\"1\"\nx".bytes
+  expect roster.scores[0].units == [7]
+}
+
+test "a header has each requested column once" {
+  expect refusal("") == "the input is empty, and needs a header that names its columns"
+  expect refusal("roll,total,quota\n") == "the header has no column named 'born'"
+  expect refusal("roll,total,born,quota,total\n")
+    == "the header has more than one column named 'total'"
+  expect refusal("roll,total,born,quota,note,note\n") == "accepted"
+}
+
+test "a bad row is refused, with its line" {
+  before = header + "\"A\n1\",5,2008-01-01,\n\n"
+  expect refusal(before + "B,5,2008-01-01\n") == "line 5: it has 3 cells, and the header has 4"
+  expect refusal(before + " ,5,2008-01-01,\n") == "line 5: the id is blank"
+  expect refusal(before + "B,AB,2008-01-01,\n")
+    == "line 5: total is 'AB', which isn't a number such as 87 or -12.25"
+  expect refusal(before + "B,5,1/1/08,\n")
+    == "line 5: born is '1/1/08', which isn't a date such as 2008-02-29"
+  expect refusal(before + "\"B,5,2008-01-01,\n") == "line 5: a quote isn't closed"
+  expect refusal(concat([before, [0xff], ",5,2008-01-01,\n"])) == "line 5: it isn't UTF-8"
+}
+
+test "a missing score is refused unless its rule places it" {
+  expect refusal(header + "A,,2008-01-01,\n") == "accepted"
+  expect refusal(header + "A,5,,\n")
+    == "line 2: born is missing. Say where it goes, with born:earliest:missing-last or :missing-first"
+}
+
+test "scores are never rounded to fit" {
+  expect refusal(header + "A,100,2008-01-01,\nB,0.0000000000000001,2008-01-01,\n")
+    == "the scores in total need more than 18 digits to be compared exactly"
+}
+
+test "a damaged sheet is read or refused, without a panic" (position: u16, new_byte: u8?) {
+  var sheet = concat([header, "\"A\",-5.25,2008-01-01,x;y\r\nB,,2007-12-31,\n"])
+  index = Int(position) % sheet.size
+  if new_byte is some(byte) { sheet[index] = byte } else { sheet.truncate(index) }
+  _ = tasks.isolated(
+    limits: tasks.Limits { cpu: :total(1s), memory: 1 << 28 },
+    () => refusal(sheet),
+  )
+}
