@@ -1,0 +1,37 @@
+import system { FakeDisk }
+import ./rule { Rule }
+
+with Fs, Disk, FileInfo, FileControl = FakeDisk.new()
+
+fn read_in_pieces(sheet: Str, piece_bytes: Size) -> Roster {
+  io.save("sheet.csv", sheet)
+  rules: List<Rule> = [Rule { column: "total", order: :highest, missing: :last }]
+  read(io.reader("sheet.csv"), Request { rules, category_columns: ["quota"] }, piece_bytes)
+}
+
+// It has a line break in a cell, a byte-order mark in an id, and scores with different places.
+const awkward = "roll,total,quota\r\nA,7,x\r\n\"B\n\"\"2\",,\"y,z\"\n\n\u{feff}C,-0.25,x\nD,1.5,w"
+
+test "a sheet reads the same in pieces of any size" {
+  whole = read_in_pieces(awkward, 1 << 20)
+  expect whole.scores[0].units == [700, none, -25, 150]
+  expect read_in_pieces(awkward, each(1..=70)) == whole
+}
+
+test "the first bad row is reported, with its line in the whole sheet" {
+  expect read_in_pieces(awkward + "\nE,1\nF,2\n", each(1..=80)) fails Problem.in_row(
+    8,
+    :wrong_cell_count(2, 3),
+  )
+}
+
+test "an id can't be repeated, even in another piece" {
+  expect read_in_pieces(awkward + "\n A ,1,", each(8, 1000)) fails Problem.repeated_id("A")
+}
+
+test "scores aren't rounded to join two pieces" {
+  expect read_in_pieces(
+    awkward + "\nE,100000000000000000,",
+    each(8, 1000),
+  ) fails Problem.column_too_wide("total")
+}
