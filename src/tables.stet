@@ -1,0 +1,82 @@
+// Writes the merit list as CSV. It's written in pages, so that all cores can share the work.
+import ./categories { overall }
+import ./keys { Candidate }
+import ./results { Results }
+import ./tally { Rank }
+
+const page_rows = 4096
+const needs_quotes = ascii_set(",\"\r\n")
+
+// `ranks` has those of the candidates from `first_place` on, in the order that the sweep gave them.
+pub data MeritPage { first_place: Size, ranks: List<Rank> }
+
+pub fn merit_header(results: Results) -> List<u8> {
+  var out = "rank,id,placed_by".bytes.list()
+  for column in results.merit.categories.columns {
+    add_cell(edit out, column.name)
+    add_cell(edit out, "{column.name}_rank")
+  }
+
+  out.push('\n')
+  out
+}
+
+pub fn merit_pages(results: Results) -> List<MeritPage> {
+  var pages = List<MeritPage>()
+  results.merit.sweep((place, list, rank) => {
+    if list == overall and place % page_rows == 0 {
+      pages.push(MeritPage { first_place: place, ranks: [] })
+    }
+
+    pages[pages.size - 1].ranks.push(rank)
+  })
+
+  pages
+}
+
+pub fn merit_rows(results: Results, page: MeritPage) -> List<u8> {
+  order = results.merit.order
+  var out = List<u8>(), ranks = page.ranks[..]
+  for place in page.first_place..min(page.first_place + page_rows, order.size) {
+    candidate = order[place]
+    out.extend_number(ranks[0], 10)
+    ranks = ranks[1..]
+    add_cell(edit out, results.ids.of(candidate))
+    add_cell(edit out, placed_by(results, order.get(place - 1), candidate))
+    for column in results.merit.categories.columns {
+      cell = column.cells[column.cell_numbers[candidate]]
+      add_cell(edit out, cell.labels.join(";"))
+      add_ranks(edit out, ranks[..cell.lists.size])
+      ranks = ranks[cell.lists.size..]
+    }
+
+    out.push('\n')
+  }
+
+  out
+}
+
+// Names the rule that put a candidate below the one just above.
+fn placed_by(results: Results, above: Candidate?, candidate: Candidate) -> Str {
+  some(other) = above else return "(top)"
+  rule = results.merit.keys.deciding_rule(other, candidate) else return "(tie)"
+  results.rules[rule].column
+}
+
+// Adds a comma and a cell, in quotes if it needs them.
+fn add_cell(edit out: List<u8>, cell: [u8]) {
+  out.push(',')
+  if cell.find_in(needs_quotes) is none {
+    out.extend(cell)
+  } else {
+    out.extend(concat(["\"", cell.replace("\"", "\"\""), "\""]))
+  }
+}
+
+fn add_ranks(edit out: List<u8>, ranks: [Rank]) {
+  out.push(',')
+  for i, rank in ranks {
+    if i > 0 { out.push(';') }
+    out.extend_number(rank, 10)
+  }
+}
