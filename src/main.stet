@@ -33,10 +33,11 @@ Options is cli.Cli {
 }
 
 type Command =
-  | rank(file: cli.FileOrDash)  // print the merit list, with each candidate's category ranks
+  | rank(file: cli.FileOrDash)   // print the merit list, with each candidate's category ranks
+  | lists(file: cli.FileOrDash)  // print every category's list
 
-type Rules = List<Rule> where it.size > 0, "is needed at least once"
-type CategoryColumns = List<Text> where Set.of(it).size == it.size, "names a column twice"
+type Rules = List<Rule> where it.size > 0, "at least one rule is needed"
+type CategoryColumns = List<Text> where Set.of(it).size == it.size, "a column is named twice"
 
 data MemorySize { bytes: Memory }
 
@@ -60,6 +61,12 @@ fn run(options: Options) {
       results = rank_sheet(options, file.path())
       print(tables.merit_header(results))
       print_pages(tables.merit_pages(results), page => tables.merit_rows(results, page))
+    }
+    :lists(file) => {
+      results = rank_sheet(options, file.path())
+      lists = results.merit.lists()
+      print(tables.lists_header)
+      print_pages(tables.list_pages(lists), page => tables.list_rows(results, lists, page))
     }
   }
 }

@@ -41,6 +41,26 @@ test "the merit list, worked by hand, with any memory" with scenarios {
   })
 }
 
+test "a category's list compares each member with the member above" with scenarios {
+  with_tool(() => {
+    expect run_command("lists in.csv {rules} {categories}") == printed("""
+      list,rank,id,placed_by,overall_rank
+      category=GEN,1,A5,(top),2
+      category=GEN,2,A1,born,3
+      category=OBC,1,A2,(top),1
+      category=OBC,2,A4,total,3
+      category=OBC,3,A7,total,7
+      category=SC,1,A6,(top),5
+      category=SC,2,A3,maths,6
+      quota=pwd,1,A5,(top),2
+      quota=pwd,2,A3,maths,6
+      quota=sports,1,A2,(top),1
+      quota=sports,2,A3,total,6
+      quota=sports,3,A7,total,7
+      """)
+  })
+}
+
 test "cells are quoted where CSV needs it" with scenarios {
   sheet = "\"a,b\",who,\"c\"\"\"\n2,\"Rao, P\",\"x,y\"\n1,\"1\n2\",\n"
   with_tool(() => {

@@ -1,6 +1,8 @@
-// Writes the merit list as CSV. It's written in pages, so that all cores can share the work.
-import ./categories { overall }
+// Writes the merit list and the category lists as CSV, in pages so that all cores can share the
+// work.
+import ./categories { ListNumber, overall }
 import ./keys { Candidate }
+import ./merit { Entry }
 import ./results { Results }
 import ./tally { Rank }
 
@@ -56,6 +58,52 @@ pub fn merit_rows(results: Results, page: MeritPage) -> List<u8> {
   out
 }
 
+pub const lists_header = "list,rank,id,placed_by,overall_rank\n"
+
+// The entries `from..to` of one list.
+pub data Stretch { list: ListNumber, from: Size, to: Size }
+
+// Deals the categories' lists into pages. A page may have part of a long list, or many short ones.
+pub fn list_pages(lists: [List<Entry>]) -> List<List<Stretch>> {
+  var pages = List<List<Stretch>>(), room = 0
+  for list in overall + 1..lists.size {
+    var from = 0
+    while from < lists[list].size {
+      if room == 0 {
+        pages.push([])
+        room = page_rows
+      }
+
+      to = min(from + room, lists[list].size)
+      pages[pages.size - 1].push(Stretch { list, from, to })
+      room -= to - from
+      from = to
+    }
+  }
+
+  pages
+}
+
+pub fn list_rows(results: Results, lists: [List<Entry>], page: [Stretch]) -> List<u8> {
+  order = results.merit.order
+  var out = List<u8>()
+  for stretch in page {
+    entries = lists[stretch.list]
+    for i in stretch.from..stretch.to {
+      candidate = order[entries[i].place]
+      above = entries.get(i - 1).map(entry => order[entry.place])
+      add_first_cell(edit out, results.merit.categories.list_names[stretch.list])
+      add_ranks(edit out, [entries[i].rank])
+      add_cell(edit out, results.ids.of(candidate))
+      add_cell(edit out, placed_by(results, above, candidate))
+      add_ranks(edit out, [lists[overall][entries[i].place].rank])
+      out.push('\n')
+    }
+  }
+
+  out
+}
+
 // Names the rule that put a candidate below the one just above.
 fn placed_by(results: Results, above: Candidate?, candidate: Candidate) -> Str {
   some(other) = above else return "(top)"
@@ -63,9 +111,12 @@ fn placed_by(results: Results, above: Candidate?, candidate: Candidate) -> Str {
   results.rules[rule].column
 }
 
-// Adds a comma and a cell, in quotes if it needs them.
 fn add_cell(edit out: List<u8>, cell: [u8]) {
   out.push(',')
+  add_first_cell(edit out, cell)
+}
+
+fn add_first_cell(edit out: List<u8>, cell: [u8]) {
   if cell.find_in(needs_quotes) is none {
     out.extend(cell)
   } else {
