@@ -69,6 +69,17 @@ pub inline fn Field.code(self, score: Units?) -> u64 {
   u64(from_best + Int(@missing == :first))
 }
 
+// The reverse of `code`.
+pub fn Field.score(self, code: u64) -> Units? {
+  require code < @code_count()
+  claim @covers(result) and @code(result) == code
+
+  span = try @span
+  from_best = Int(code) - Int(@missing == :first)
+  if not (0 <= from_best <= span.highest - span.lowest) { return none }
+  if @is_larger_better { span.highest - from_best } else { span.lowest + from_best }
+}
+
 spec fn accepts(rule: Rule, column: [Units?]) -> Bool {
   rule.missing is not none or not column.has(none)
 }

@@ -2,7 +2,7 @@
 //
 // The fields lie side by side with no padding, the first rule's in the highest bits. A key takes as
 // many 64-bit words as it needs, least significant first, and a field may straddle two of them.
-import ./field { Field }
+import ./field { Field, Width }
 import ./scores { Column, Units }
 
 // A candidate's position in the input, from 0.
@@ -19,6 +19,7 @@ const block_candidates = 2048
 pub type Keys {
   pub readonly count: Size,
   pub readonly bits: Size,
+  pub readonly fields: List<Field>,
   words_per_key: Size where it > 0,
   words: List<u64>,
   rule_at_bit: List<Size>,
@@ -44,7 +45,7 @@ pub fn Keys.pack(count: Size, fields: [Field], columns: [Column]) -> Keys {
     }
   })
 
-  Keys { count, bits, words_per_key, words, rule_at_bit }
+  Keys { count, bits, fields: fields.list(), words_per_key, words, rule_at_bit }
 }
 
 fn add_field(
@@ -66,11 +67,23 @@ fn add_field(
 }
 
 pub inline fn Keys.digit(self, candidate: Candidate, digit: Digit) -> u32 {
-  at = Int(candidate) * @words_per_key + digit.low_bit / 64
-  shift = digit.low_bit % 64
+  u32(@bits_at(candidate, digit.low_bit, digit.width))
+}
+
+// Unpacks a candidate's score under one rule.
+pub fn Keys.score(self, candidate: Candidate, rule: Size) -> Units? {
+  field = @fields[rule]
+  if field.width() == 0 { return field.score(0) }
+  low_bit = @fields[rule + 1..].sum(later => Int(later.width()))
+  field.score(@bits_at(candidate, low_bit, field.width()))
+}
+
+inline fn Keys.bits_at(self, candidate: Candidate, low_bit: Size, width: Width) -> u64 {
+  at = Int(candidate) * @words_per_key + low_bit / 64
+  shift = low_bit % 64
   var bits = @words[at] >> shift
-  if shift + digit.width > 64 { bits |= @words[at + 1] <<% (64 - shift) }
-  u32(bits & ((u64(1) << digit.width) - 1))
+  if shift + width > 64 { bits |= @words[at + 1] <<% (64 - shift) }
+  bits & ((u64(1) << width) - 1)
 }
 
 // Returns the position of the first rule that tells two candidates apart, or none if they're tied.

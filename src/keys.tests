@@ -1,5 +1,5 @@
 import ./rule { Rule }
-import ./samples { SampleRule, plain_keys, sample_keys }
+import ./samples { SampleRule, plain_keys, sample_keys, sample_scores }
 import ./scores { Score }
 
 type Count = Int where 0 <= it <= 12
@@ -35,6 +35,14 @@ test "keys compare as the rules do, and name the first that differs" (
       expect keys.deciding_rule(u32(a), u32(b)) == first_difference
       expect (packed[a] < packed[b]) == (plain[a] < plain[b])
     }
+  }
+}
+
+test "every score can be unpacked from its key" (rules: List<SampleRule>, count: Count) {
+  keys = sample_keys(rules, count)
+  for i, rule in rules {
+    expect List.filled_by(count, candidate => keys.score(u32(candidate), i))
+      == sample_scores(rule, count)
   }
 }
 

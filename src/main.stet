@@ -4,6 +4,7 @@ import cores
 import io
 import settings
 import system
+import ./explain
 import ./passes { Memory }
 import ./problem { Problem }
 import ./results { Results }
@@ -33,9 +34,11 @@ Options is cli.Cli {
 }
 
 type Command =
-  | rank(file: cli.FileOrDash)   // print the merit list, with each candidate's category ranks
+  | rank(file: cli.FileOrDash)  // print the merit list, with each candidate's category ranks
   | lists(file: cli.FileOrDash)  // print every category's list
+  | explain(file: cli.FileOrDash, id: WantedIds)  // say why candidates are where they are
 
+type WantedIds = List<Text> where it.size > 0
 type Rules = List<Rule> where it.size > 0, "at least one rule is needed"
 type CategoryColumns = List<Text> where Set.of(it).size == it.size, "a column is named twice"
 
@@ -68,6 +71,7 @@ fn run(options: Options) {
       print(tables.lists_header)
       print_pages(tables.list_pages(lists), page => tables.list_rows(results, lists, page))
     }
+    :explain(file, ids) => print(explain.entries(rank_sheet(options, file.path()), ids))
   }
 }
 

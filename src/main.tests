@@ -61,6 +61,30 @@ test "a category's list compares each member with the member above" with scenari
   })
 }
 
+test "an entry says which rule placed a candidate, in each of their lists" with scenarios {
+  with_tool(() => {
+    expect run_command("explain in.csv A3 A4 A5 {rules} {categories}") == printed("""
+      A3
+        overall: rank 6 of 7, below A6 by rule 2, maths:highest:missing-last (missing against 0)
+        category=SC: rank 2 of 2, below A6 by rule 2, maths:highest:missing-last (missing against 0)
+        quota=pwd: rank 2 of 2, below A5 by rule 2, maths:highest:missing-last (missing against 95)
+        quota=sports: rank 2 of 3, below A2 by rule 1, total:highest (280 against 291.5)
+      A4
+        overall: rank 3 of 7, tied with A1 under every rule
+        category=OBC: rank 2 of 3, below A2 by rule 1, total:highest (280 against 291.5)
+      A5
+        overall: rank 2 of 7, below A2 by rule 1, total:highest (280 against 291.5)
+        category=GEN: rank 1 of 2, at the top
+        quota=pwd: rank 1 of 2, at the top
+      """)
+    expect run_command("explain in.csv A1 {rules}") == printed("""
+      A1
+        overall: rank 3 of 7, below A5 by rule 3, born:earliest (2008-05-01 against 2008-02-14)
+      """)
+    expect run_command("explain in.csv A1 A8 {rules}") == refused(1, "no candidate has the id 'A8'")
+  })
+}
+
 test "cells are quoted where CSV needs it" with scenarios {
   sheet = "\"a,b\",who,\"c\"\"\"\n2,\"Rao, P\",\"x,y\"\n1,\"1\n2\",\n"
   with_tool(() => {

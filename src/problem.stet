@@ -10,6 +10,7 @@ pub type Problem =
   | ambiguous_column(Text)
   | column_too_wide(Text)
   | repeated_id(Text)
+  | no_such_id(Text)
   | too_many_candidates
 
 pub type RowProblem =
@@ -29,6 +30,7 @@ pub fn Problem.message(self) -> Text {
     :column_too_wide(name) =>
       "the scores in {name} need more than {max_digits} digits to be compared exactly"
     :repeated_id(id) => "more than one candidate has the id '{id}'"
+    :no_such_id(id) => "no candidate has the id '{id}'"
     :too_many_candidates => "there are more than {Int(u32.max_value()).with_commas()} candidates"
   }
 }

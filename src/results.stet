@@ -8,16 +8,29 @@ import ./merit { Merit }
 import ./passes { Memory }
 import ./roster { Request, Roster }
 import ./rule { Rule }
-import ./scores { Column }
+import ./scores { Column, Places, Score, Units }
 
-pub data Results { rules: List<Rule>, ids: Ids, merit: Merit }
+// `places` has the decimal places of each rule's scores.
+pub data Results { rules: List<Rule>, places: List<Places>, ids: Ids, merit: Merit }
 
 pub fn Results.new(request: Request, take roster: Roster, memory: Memory) -> Results {
   var lists = Categories.new()
   for i, cells in take roster.categories { lists.add_column(request.category_columns[i], cells) }
+  places = roster.scores.map(column => column.places)
   keys = pack(request.rules, roster.ids.count(), take roster.scores)
   digits = passes.plan(keys.bits, memory)
-  Results { rules: request.rules, ids: take roster.ids, merit: Merit.sort(keys, digits, lists) }
+  Results {
+    rules: request.rules,
+    places,
+    ids: take roster.ids,
+    merit: Merit.sort(keys, digits, lists),
+  }
+}
+
+// Writes a score under one of the rules, for a person to read.
+pub fn Results.written(self, rule: Size, score: Units?) -> Text {
+  units = score else return "missing"
+  Score { units, places: @places[rule] }.written(@rules[rule].order.kind)
 }
 
 // It takes the scores so that they're freed before the sort.

@@ -73,10 +73,6 @@ pub type Column { pub readonly units: List<Units?> = [], pub readonly places: Pl
 
 pub fn Column.new() -> Column { Column {} }
 
-pub fn Column.score(self, candidate: Int) -> Score? {
-  Score { units: try @units[candidate], places: @places }
-}
-
 pub fn Column.push(edit self, score: Score?) fails TooWide {
   some(known) = score else return @units.push(none)
   @refine(known.places)

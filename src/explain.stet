@@ -1,0 +1,48 @@
+// Says, for a person to read, why candidates are where they are.
+import parallel
+import printf
+import ./keys { Candidate }
+import ./merit { Entry }
+import ./problem { Problem }
+import ./results { Results }
+
+// Returns each candidate's id, followed by a line for each of their lists.
+pub fn entries(results: Results, ids: [Text]) -> Text fails Problem {
+  places = parallel.map(ids, id => place_of(results, id))
+  lists = results.merit.lists()
+  var out = ""
+  for i, place in places {
+    add_line(edit out, ids[i])
+    for list, members in lists {
+      at = members.partition_point(entry => entry.place < place)
+      if at == members.size or members[at].place != place { continue }
+      name = results.merit.categories.list_names[list]
+      add_line(
+        edit out,
+        "  {name}: rank {members[at].rank} of {members.size}, {reason(results, members, at)}",
+      )
+    }
+  }
+
+  out
+}
+
+fn place_of(results: Results, id: Str) -> Size fails Problem {
+  candidate = results.ids.find(id) else fail :no_such_id(id)
+  results.merit.order.find(u32(candidate)) else panic("every candidate is in the merit order")
+}
+
+fn reason(results: Results, members: [Entry], at: Size) -> Text {
+  if at == 0 { return "at the top" }
+  above: Candidate = results.merit.order[members[at - 1].place]
+  candidate: Candidate = results.merit.order[members[at].place]
+  above_id = results.ids.of(above).utf8_lossy()
+  keys = results.merit.keys
+  rule = keys.deciding_rule(above, candidate) else return "tied with {above_id} under every rule"
+  own_score = results.written(rule, keys.score(candidate, rule))
+  their_score = results.written(rule, keys.score(above, rule))
+  "below {above_id} by rule {rule + 1}, {results.rules[rule]} ({own_score} against {their_score})"
+}
+
+// Ids and labels come from the sheet, so they mustn't be able to control the terminal.
+fn add_line(edit out: Text, line: Str) { out.add("{printf.replace_control_chars(line)}\n") }
