@@ -11,6 +11,7 @@ import ./results { Results }
 import ./roster { Request }
 import ./rule { Rule }
 import ./sheet
+import ./summary
 import ./tables
 
 // Ranks exam candidates from a CSV score sheet, overall and in every category.
@@ -37,6 +38,7 @@ type Command =
   | rank(file: cli.FileOrDash)  // print the merit list, with each candidate's category ranks
   | lists(file: cli.FileOrDash)  // print every category's list
   | explain(file: cli.FileOrDash, id: WantedIds)  // say why candidates are where they are
+  | passes(file: cli.FileOrDash)  // show each rule's real range, and the passes that the sort takes
 
 type WantedIds = List<Text> where it.size > 0
 type Rules = List<Rule> where it.size > 0, "at least one rule is needed"
@@ -72,6 +74,7 @@ fn run(options: Options) {
       print_pages(tables.list_pages(lists), page => tables.list_rows(results, lists, page))
     }
     :explain(file, ids) => print(explain.entries(rank_sheet(options, file.path()), ids))
+    :passes(file) => print(summary.ranges_and_passes(rank_sheet(options, file.path())))
   }
 }
 

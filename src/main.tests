@@ -85,6 +85,37 @@ test "an entry says which rule placed a candidate, in each of their lists" with 
   })
 }
 
+test "the passes follow the real ranges and the memory" with scenarios {
+  with_tool(() => {
+    expect run_command("passes in.csv {rules} --counter-memory 64K") == printed("""
+      7 candidates, with keys of 28 bits
+
+      rule                        from        to          bits
+      total:highest               -4          291.5         12
+      maths:highest:missing-last  -2          99             7
+      born:earliest               2007-12-30  2009-01-20     9
+
+      pass  key bits  counters
+      1     0-13      64.0 KiB
+      2     14-27     64.0 KiB
+      """)
+    expect run_command("passes in.csv {rules} --counter-memory 63K").stdout.ends_with("""
+      1     0-9        4.0 KiB
+      2     10-18      2.0 KiB
+      3     19-27      2.0 KiB
+
+      """)
+    expect run_command("passes - --by x:lowest:missing-last", input: "id,x\nA,\n") == printed("""
+      1 candidate, with keys of 0 bits
+
+      rule                   from  to  bits
+      x:lowest:missing-last  -     -      0
+
+      no passes are needed
+      """)
+  })
+}
+
 test "cells are quoted where CSV needs it" with scenarios {
   sheet = "\"a,b\",who,\"c\"\"\"\n2,\"Rao, P\",\"x,y\"\n1,\"1\n2\",\n"
   with_tool(() => {

@@ -3,7 +3,7 @@ import parallel
 import ./categories { Categories }
 import ./field { Field }
 import ./ids { Ids }
-import ./keys { Keys }
+import ./keys { Digit, Keys }
 import ./merit { Merit }
 import ./passes { Memory }
 import ./roster { Request, Roster }
@@ -11,7 +11,13 @@ import ./rule { Rule }
 import ./scores { Column, Places, Score, Units }
 
 // `places` has the decimal places of each rule's scores.
-pub data Results { rules: List<Rule>, places: List<Places>, ids: Ids, merit: Merit }
+pub data Results {
+  rules: List<Rule>,
+  places: List<Places>,
+  passes: List<Digit>,
+  ids: Ids,
+  merit: Merit,
+}
 
 pub fn Results.new(request: Request, take roster: Roster, memory: Memory) -> Results {
   var lists = Categories.new()
@@ -22,6 +28,7 @@ pub fn Results.new(request: Request, take roster: Roster, memory: Memory) -> Res
   Results {
     rules: request.rules,
     places,
+    passes: digits,
     ids: take roster.ids,
     merit: Merit.sort(keys, digits, lists),
   }
