@@ -1,5 +1,6 @@
 // These tests run the real main on a simulated machine.
 import server/scenarios { CommandResult, run_command, start_command }
+import ./model { Exam }
 
 const candidates = """
   roll,total,maths,born,category,quota
@@ -113,6 +114,18 @@ test "the passes follow the real ranges and the memory" with scenarios {
 
       no passes are needed
       """)
+  })
+}
+
+type SmallMemory = Int where 8 <= it <= 4096
+
+test "both tables match a slow model" (exam: Exam, memory: SmallMemory) with scenarios {
+  options = "{exam.options()} --counter-memory {memory}"
+  with_tool(() => {
+    expect run_command("rank - {options}", input: exam.sheet())
+      == CommandResult { stdout: exam.merit_list() }
+    expect run_command("lists - {options}", input: exam.sheet())
+      == CommandResult { stdout: exam.category_lists() }
   })
 }
 
