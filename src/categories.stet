@@ -26,8 +26,9 @@ fn Cells.number_of(edit self, cell: Str) -> u32 {
   @numbers.get_or_insert(cell, unused)
 }
 
-// One of a column's different cells. Its labels are sorted, and `lists` has the list for each.
-pub data Cell { labels: List<Text>, lists: List<ListNumber> }
+// One of a column's different cells. `labels` has them sorted, with `;` between them, and `lists`
+// has the list for each.
+pub data Cell { labels: Text, lists: List<ListNumber> }
 
 // A candidate's cell is `cells[cell_numbers[candidate]]`.
 pub data Column { name: Text, cells: List<Cell>, cell_numbers: List<u32> }
@@ -49,7 +50,7 @@ pub fn Categories.add_column(edit self, name: Str, take column: Cells) {
   }
 
   cells = labels_by_cell.map(labels => Cell {
-    labels,
+    labels: labels.join(";"),
     lists: labels.map(label => lists.get(label) else panic("every label has a list")),
   })
 

@@ -2,6 +2,7 @@
 import parallel
 import xxh
 import sorted/numbers
+import ./keys { Candidate, prefetch_distance }
 
 // A candidate's id is the bytes from their bound up to the next.
 pub type Ids { bytes: List<u8> = [], bounds: List<Size> = [0] } where bounds.size > 0
@@ -22,6 +23,19 @@ pub fn Ids.push(edit self, id: [u8]) {
 pub fn Ids.append(edit self, later: Ids) {
   for end in later.bounds[1..] { @bounds.push(@bytes.size + end) }
   @bytes.extend(later.bytes)
+}
+
+// Returns these candidates' ids, in this order. Each of the two lookups has a loop of its own, so
+// that its cache misses overlap.
+pub fn Ids.select(self, candidates: [Candidate]) -> Ids {
+  ranges = candidates.map(candidate => (@bounds[candidate], @bounds[Int(candidate) + 1]))
+  var selected = Ids.new()
+  for i, (start, end) in ranges {
+    if ranges.get(i + prefetch_distance) is some((later, _)) { @bytes.prefetch(later) }
+    selected.push(@bytes[start..end])
+  }
+
+  selected
 }
 
 pub fn Ids.find(self, id: [u8]) -> Size? {

@@ -9,6 +9,7 @@ test "ids are kept in order across a join" {
   ids.append(ids_of(["C", "A"]))
   expect ids == ids_of(["A1", "B22", "C", "A"])
   expect ids.count() == 4 and ids.of(2) == "C".bytes
+  expect ids.select([3, 1]) == ids_of(["A", "B22"])
   expect ids.find("A") == 3 and ids.find("B2") is none
 }
 

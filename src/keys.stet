@@ -8,6 +8,9 @@ import ./scores { Column, Units }
 // A candidate's position in the input, from 0.
 pub type Candidate = u32
 
+// In a loop over candidates in merit order, how far ahead to ask for their memory.
+pub const prefetch_distance = 24
+
 pub const max_digit_bits = 32
 
 // Some adjacent bits of a key, which one counting pass sorts by.
@@ -68,6 +71,10 @@ fn add_field(
 
 pub inline fn Keys.digit(self, candidate: Candidate, digit: Digit) -> u32 {
   u32(@bits_at(candidate, digit.low_bit, digit.width))
+}
+
+pub inline fn Keys.prefetch(self, candidate: Candidate) {
+  @words.prefetch(Int(candidate) * @words_per_key)
 }
 
 // Unpacks a candidate's score under one rule.

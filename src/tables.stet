@@ -1,7 +1,10 @@
 // Writes the merit list and the category lists as CSV, in pages so that all cores can share the
 // work.
+//
+// The merit order visits the candidates at random. So a page looks up all that it needs in short
+// loops, whose cache misses overlap, before it writes any row.
 import ./categories { ListNumber, overall }
-import ./keys { Candidate }
+import ./keys { Candidate, prefetch_distance }
 import ./merit { Entry }
 import ./results { Results }
 import ./tally { Rank }
@@ -38,16 +41,21 @@ pub fn merit_pages(results: Results) -> List<MeritPage> {
 
 pub fn merit_rows(results: Results, page: MeritPage) -> List<u8> {
   order = results.merit.order
+  columns = results.merit.categories.columns
+  candidates = order[page.first_place..].first_items(page_rows)
+  ids = results.ids.select(candidates)
+  reasons = placed_by(results, order.get(page.first_place - 1), candidates)
+  cell_numbers = columns.map(column => candidates.map(candidate => column.cell_numbers[candidate]))
+
   var out = List<u8>(), ranks = page.ranks[..]
-  for place in page.first_place..min(page.first_place + page_rows, order.size) {
-    candidate = order[place]
+  for row, reason in reasons {
     out.extend_number(ranks[0], 10)
     ranks = ranks[1..]
-    add_cell(edit out, results.ids.of(candidate))
-    add_cell(edit out, placed_by(results, order.get(place - 1), candidate))
-    for column in results.merit.categories.columns {
-      cell = column.cells[column.cell_numbers[candidate]]
-      add_cell(edit out, cell.labels.join(";"))
+    add_cell(edit out, ids.of(row))
+    add_cell(edit out, reason)
+    for i, column in columns {
+      cell = column.cells[cell_numbers[i][row]]
+      add_cell(edit out, cell.labels)
       add_ranks(edit out, ranks[..cell.lists.size])
       ranks = ranks[cell.lists.size..]
     }
@@ -88,15 +96,19 @@ pub fn list_rows(results: Results, lists: [List<Entry>], page: [Stretch]) -> Lis
   order = results.merit.order
   var out = List<u8>()
   for stretch in page {
-    entries = lists[stretch.list]
-    for i in stretch.from..stretch.to {
-      candidate = order[entries[i].place]
-      above = entries.get(i - 1).map(entry => order[entry.place])
+    entries = lists[stretch.list][stretch.from..stretch.to]
+    above = lists[stretch.list].get(stretch.from - 1).map(entry => order[entry.place])
+    candidates = entries.map(entry => order[entry.place])
+    ids = results.ids.select(candidates)
+    reasons = placed_by(results, above, candidates)
+    overall_ranks = entries.map(entry => lists[overall][entry.place].rank)
+
+    for row, entry in entries {
       add_first_cell(edit out, results.merit.categories.list_names[stretch.list])
-      add_ranks(edit out, [entries[i].rank])
-      add_cell(edit out, results.ids.of(candidate))
-      add_cell(edit out, placed_by(results, above, candidate))
-      add_ranks(edit out, [lists[overall][entries[i].place].rank])
+      add_ranks(edit out, [entry.rank])
+      add_cell(edit out, ids.of(row))
+      add_cell(edit out, reasons[row])
+      add_ranks(edit out, [overall_ranks[row]])
       out.push('\n')
     }
   }
@@ -104,11 +116,18 @@ pub fn list_rows(results: Results, lists: [List<Entry>], page: [Stretch]) -> Lis
   out
 }
 
-// Names the rule that put a candidate below the one just above.
-fn placed_by(results: Results, above: Candidate?, candidate: Candidate) -> Str {
-  some(other) = above else return "(top)"
-  rule = results.merit.keys.deciding_rule(other, candidate) else return "(tie)"
-  results.rules[rule].column
+// Names the rule that put each of a list's candidates below the one before. `above` is the
+// candidate before the first, if there is one.
+fn placed_by(results: Results, above: Candidate?, candidates: [Candidate]) -> List<Str> {
+  from results
+
+  keys = results.merit.keys
+  List.filled_by(candidates.size, i => {
+    if candidates.get(i + prefetch_distance) is some(later) { keys.prefetch(later) }
+    previous = (candidates.get(i - 1) else above) else return "(top)"
+    rule = keys.deciding_rule(previous, candidates[i]) else return "(tie)"
+    results.rules[rule].column[..]
+  })
 }
 
 fn add_cell(edit out: List<u8>, cell: [u8]) {
@@ -117,7 +136,7 @@ fn add_cell(edit out: List<u8>, cell: [u8]) {
 }
 
 fn add_first_cell(edit out: List<u8>, cell: [u8]) {
-  if cell.find_in(needs_quotes) is none {
+  if not cell.any(byte => needs_quotes.has(byte)) {
     out.extend(cell)
   } else {
     out.extend(concat(["\"", cell.replace("\"", "\"\""), "\""]))
