@@ -29,30 +29,32 @@ pub fn parse(cell: [u8], kind: Kind) -> Score? fails Unreadable {
   }
 }
 
-fn parse_number(written: [u8]) -> Score fails Unreadable {
-  is_negative = written.starts_with("-")
-  unsigned = if is_negative or written.starts_with("+") { written[1..] } else { written }
-  (whole, after_point) = unsigned.cut('.')
-  fraction = after_point else unsigned[..0]
-  if whole.is_empty() and fraction.is_empty() { fail :not_a_number }
-  if not whole.all(u8.is_digit) or not fraction.all(u8.is_digit) { fail :not_a_number }
+inline fn parse_number(written: [u8]) -> Score fails Unreadable {
+  is_negative = written[0] == '-'
+  unsigned = written[Int(is_negative | (written[0] == '+'))..]
+  if unsigned == "".bytes or unsigned == ".".bytes { fail :not_a_number }
+  sign = 1 - 2 * Int(is_negative)  // Signs are too hard to predict for a branch.
+
+  (whole, rest) = read_digits(0, unsigned)
+  if rest.is_empty() { return Score { units: sign * whole } }
 
   // Zeros at the end would widen the column's range, and tell nobody apart.
-  significant = fraction.trim_end_chars("0")
-  places = Places.of(significant.size) else fail :too_many_digits
-  magnitude = with_digits(with_digits(0, whole), significant)
-  Score { units: if is_negative { -magnitude } else { magnitude }, places }
+  fraction = (rest.strip_prefix(".") else fail :not_a_number).trim_end_chars("0")
+  (magnitude, unread) = read_digits(whole, fraction)
+  if not unread.is_empty() { fail :not_a_number }
+  Score { units: sign * magnitude, places: Places.of(fraction.size) else fail :too_many_digits }
 }
 
-// Returns the number that has these digits after those of `leading`.
-fn with_digits(leading: Units, digits: [u8]) -> Units fails Unreadable {
+// Returns `leading` followed by the digits at the start of `bytes`, and the bytes after those.
+inline fn read_digits(leading: Units, bytes: [u8]) -> (Units, [u8]) fails Unreadable {
   var number = leading
-  for digit in digits {
+  for at, byte in bytes {
+    if not byte.is_digit() { return (number, bytes[at..]) }
     if number > max_units / 10 { fail :too_many_digits }
-    number = number * 10 + Int(digit - '0')
+    number = number * 10 + Int(byte - '0')
   }
 
-  number
+  (number, bytes[bytes.size..])
 }
 
 // Writes a score that `parse` returned, in its shortest form.
