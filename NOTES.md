@@ -13,3 +13,15 @@
 5. Every candidate is in the overall list once, and once in the list of each of their categories.
 6. The rule that's shown for a candidate is the first that tells them from the person just above, in that list.
 7. The sort takes the fewest passes whose counters fit in the memory allowed, and that memory never changes a rank.
+
+## Other rules
+- Spaces around a heading, an id, a score or a label are ignored. Upper and lower case are different, so `OBC` and `obc` are two lists.
+- Only a blank cell is missing. `NA`, `AB` and `-` are refused, like any other score that can't be read, and so are `1e3` and `1,5`.
+- Two missing scores are equal, so the next rule decides between them.
+- `87.5` and `87.50` are the same score, and `explain` shows the shorter form.
+- Blank lines are skipped. A row with a blank id, or with more or fewer cells than the header, is refused.
+- A blank category cell puts a candidate in none of that column's lists, and a label that's repeated in a cell counts once.
+- Lists come in the order of the `--category` options, and then by their labels' bytes. A cell's labels are printed in that order too.
+- Each field takes a whole number of bits, and a pass has a power of two of 4-byte counters. `K`, `M` and `G` are powers of 1,024.
+- The tables end their lines with LF, and ids and labels aren't altered to stop a spreadsheet from running them as formulas. `explain` does replace control characters.
+- A reader that closes the output early, as `head` does, ends the run quietly with the code 141.
