@@ -1,9 +1,9 @@
 // Says, for a person to read, why candidates are where they are.
 import parallel
 import printf
-import ./keys { Candidate }
 import ./merit { Entry }
 import ./problem { Problem }
+import ./records { Candidate }
 import ./results { Results }
 
 // Returns each candidate's id, followed by a line for each of their lists.
@@ -38,9 +38,11 @@ fn reason(results: Results, members: [Entry], at: Size) -> Text {
   candidate: Candidate = results.merit.order[members[at].place]
   above_id = results.ids.of(above).utf8_lossy()
   keys = results.merit.keys
-  rule = keys.deciding_rule(above, candidate) else return "tied with {above_id} under every rule"
-  own_score = results.written(rule, keys.score(candidate, rule))
-  their_score = results.written(rule, keys.score(above, rule))
+  records = results.merit.records
+  rule = keys.deciders(records.select([above, candidate]))[1]
+  if rule == keys.tie() { return "tied with {above_id} under every rule" }
+  own_score = results.written(rule, keys.score(records, candidate, rule))
+  their_score = results.written(rule, keys.score(records, above, rule))
   "below {above_id} by rule {rule + 1}, {results.rules[rule]} ({own_score} against {their_score})"
 }
 

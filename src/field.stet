@@ -3,9 +3,7 @@
 // A field is as narrow as the scores that really occur allow. Marks from -75 to 300 take 9 bits,
 // and a column in which everyone has the same score takes none.
 import ./rule { Placement, Rule }
-import ./scores { Units }
-
-pub data Span { lowest: Units, highest: Units } where lowest <= highest
+import ./scores { Span, Units }
 
 // `span` is none if nobody has a score, and `missing` is none if nobody lacks one.
 pub type Field {

@@ -2,7 +2,7 @@
 import parallel
 import xxh
 import sorted/numbers
-import ./keys { Candidate, prefetch_distance }
+import ./records { Candidate, prefetch_distance }
 
 // A candidate's id is the bytes from their bound up to the next.
 pub type Ids { bytes: List<u8> = [], bounds: List<Size> = [0] } where bounds.size > 0

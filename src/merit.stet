@@ -1,7 +1,8 @@
 // The candidates in merit order, and the one sweep that ranks them in every list.
 import parallel
 import ./categories { Categories, ListNumber, overall }
-import ./keys { Candidate, Digit, Keys }
+import ./keys { Digit, Keys }
+import ./records { Candidate, Records }
 import ./sort
 import ./tally { Rank, Tally }
 
@@ -10,21 +11,29 @@ pub type Place = u32
 
 pub type Merit {
   pub readonly keys: Keys,
+  pub readonly records: Records,
   pub readonly categories: Categories,
   pub readonly order: List<Candidate>,
 }
 
-pub fn Merit.sort(take keys: Keys, passes: [Digit], take categories: Categories) -> Merit {
-  order = sort.merit_order(keys, passes)
-  Merit { keys, categories, order }
+pub fn Merit.sort(
+  take keys: Keys,
+  take records: Records,
+  passes: [Digit],
+  take categories: Categories,
+) -> Merit {
+  order = sort.merit_order(records, passes)
+  Merit { keys, records, categories, order }
 }
 
 // Calls `visit` for each candidate from best to worst: first with their overall rank, and then with
 // their rank in each of their other lists, in order of list number.
 pub inline fn Merit.sweep(self, visit: fn(Place, ListNumber, Rank)) {
   // The lookups that miss the cache are done first, on all cores. The sweep then reads in order.
-  is_below_previous = parallel.filled_by(@order.size, place => {
-    place > 0 and @keys.deciding_rule(@order[place - 1], @order[place]) is not none
+  var is_below_previous = List.filled(@order.size, false)
+  is_below_previous.parallel_chunks(4096, (first, edit block) => {
+    rows = @records.select(@order[max(first - 1, 0)..first + block.size])
+    for i, rule in @keys.deciders(rows).last_items(block.size) { block[i] = rule != @keys.tie() }
   })
 
   cell_numbers = @categories.columns.map(column => {

@@ -16,8 +16,8 @@ test "a rank is one more than the number of the list's members who are ahead" (
   var cells = Cells.new(), categories = Categories.new()
   for quota in quotas { cells.push(quota.cell) }
   categories.add_column("quota", cells)
-  keys = sample_keys(rules, quotas.size)
-  merit = Merit.sort(keys, passes.plan(keys.bits, 64), categories)
+  (keys, records) = sample_keys(rules, quotas.size)
+  merit = Merit.sort(keys, records, passes.plan(keys.bits, 64), categories)
 
   plain = plain_keys(rules, quotas.size)
   everyone = List.filled_by(quotas.size, candidate => candidate)

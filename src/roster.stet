@@ -1,12 +1,13 @@
 // Reads the rows of a CSV score sheet into columns, keeping only those that the ranking needs.
 //
-// A large sheet is read in pieces, each into a roster of its own, and the rosters are then joined.
+// A large sheet is read in pieces, each into a batch of its own, and the batches make up the
+// roster.
 import csv
 import ./categories { Cells }
 import ./ids { Ids }
 import ./problem { Problem, RowProblem }
 import ./rule { Rule }
-import ./scores { Column }
+import ./scores { Column, Stored }
 
 // What to read from the sheet. The ids are in the first column unless another is named.
 pub data Request { id_column: Text? = none, rules: List<Rule>, category_columns: List<Text> = [] }
@@ -39,30 +40,52 @@ fn position_in(header: [Text], name: Str) -> Size fails Problem {
   header.find_where(heading => heading.trim() == name) else fail :no_such_column(name)
 }
 
-// `scores` has a column for each rule, and `categories` one for each category column.
-pub data Roster { ids: Ids, scores: List<Column>, categories: List<Cells> }
+// The candidates of one piece. `scores` has a column for each rule, and `categories` one for each
+// category column.
+pub data Batch { ids: Ids, scores: List<Stored>, categories: List<Cells> }
 
-pub fn Roster.read(layout: Layout, piece: Piece) -> Roster fails Problem {
-  var roster = Roster {
+pub fn Batch.read(layout: Layout, piece: Piece) -> Batch fails Problem {
+  var columns = Columns {
     ids: Ids.new(),
     scores: List.filled(layout.rules.size, Column.new()),
     categories: List.filled(layout.categories_at.size, Cells.new()),
   }
 
-  piece.each_row((line, row) => if line > 1 { roster.add_row(layout, line, row) })
-  roster
+  piece.each_row((line, row) => if line > 1 { columns.add_row(layout, line, row) })
+  Columns { ids, scores, categories } = take columns
+  Batch { ids, scores: scores.map(column => column.stored()), categories }
 }
 
-pub fn Roster.append(edit self, layout: Layout, take later: Roster) fails Problem {
-  if @ids.count() + later.ids.count() > u32.max_value() { fail :too_many_candidates }
-  @ids.append(later.ids)
-  for i, cells in later.categories { @categories[i].append(cells) }
-  for i, column in take later.scores {
-    @scores[i].append(column) catch _ { fail :column_too_wide(layout.rules[i].1.column) }
+// The whole sheet. `extremes` has a column for each rule, with the ends of each batch's range.
+pub data Roster {
+  ids: Ids,
+  scores: List<List<Stored>> = [],
+  extremes: List<Column>,
+  categories: List<Cells>,
+}
+
+pub fn Roster.new(layout: Layout) -> Roster {
+  Roster {
+    ids: Ids.new(),
+    extremes: List.filled(layout.rules.size, Column.new()),
+    categories: List.filled(layout.categories_at.size, Cells.new()),
   }
 }
 
-fn Roster.add_row(edit self, layout: Layout, line: Size, row: [Text]) fails Problem {
+pub fn Roster.add(edit self, layout: Layout, take batch: Batch) fails Problem {
+  if @ids.count() + batch.ids.count() > u32.max_value() { fail :too_many_candidates }
+  @ids.append(batch.ids)
+  for i, cells in batch.categories { @categories[i].append(cells) }
+  for i, stored in batch.scores {
+    @extremes[i].push_extremes(stored) catch _ { fail :column_too_wide(layout.rules[i].1.column) }
+  }
+
+  @scores.push(take batch.scores)
+}
+
+type Columns { ids: Ids, scores: List<Column>, categories: List<Cells> }
+
+fn Columns.add_row(edit self, layout: Layout, line: Size, row: [Text]) fails Problem {
   if row.size != layout.cell_count {
     fail :in_row(line, :wrong_cell_count(row.size, layout.cell_count))
   }

@@ -1,13 +1,14 @@
 import tasks
+import ./samples { stored_scores }
 
-fn read_sheet(sheet: [u8], id_column: Text? = none) -> Roster {
+fn read_sheet(sheet: [u8], id_column: Text? = none) -> Batch {
   rules: List<Rule> = [
     Rule { column: "total", order: :highest, missing: :last },
     Rule { column: "born", order: :earliest },
   ]
 
   piece = Piece { first_line: 1, bytes: sheet.list() }
-  Roster.read(Layout.new(Request { id_column, rules, category_columns: ["quota"] }, piece), piece)
+  Batch.read(Layout.new(Request { id_column, rules, category_columns: ["quota"] }, piece), piece)
 }
 
 fn refusal(sheet: [u8]) -> Text {
@@ -18,21 +19,21 @@ fn refusal(sheet: [u8]) -> Text {
 const header = "roll,total,born,quota\n"
 
 test "columns are found by name, and others are ignored" {
-  roster = read_sheet(
+  batch = read_sheet(
     "name, born ,total,roll,quota\nAsha,1970-01-03,9.5, R1 ,\nBen,1970-01-02,,R2,",
     "roll",
   )
-  expect roster.ids.count() == 2 and roster.ids.of(0) == "R1".bytes
-  expect roster.scores.map(column => column.units) == [[95, none], [2, 1]]
+  expect batch.ids.count() == 2 and batch.ids.of(0) == "R1".bytes
+  expect batch.scores.map(stored_scores) == [[95, none], [2, 1]]
 }
 
 test "a spreadsheet's CSV is read" {
-  roster = read_sheet(
+  batch = read_sheet(
     "\u{feff}\"roll\",total,born,quota\r\n\r\n\"A,\"\"1\"\"\nx\",\"7\",1970-01-01,\r\n",
     "roll",
   )
-  expect roster.ids.count() == 1 and roster.ids.of(0) == "A,\"1\"\nx".bytes
-  expect roster.scores[0].units == [7]
+  expect batch.ids.count() == 1 and batch.ids.of(0) == "A,\"1\"\nx".bytes
+  expect stored_scores(batch.scores[0]) == [7]
 }
 
 test "a header has each requested column once" {

@@ -2,8 +2,9 @@
 import random
 import ./field { Field }
 import ./keys { Keys }
+import ./records { Records }
 import ./rule { Order, Placement, Rule }
-import ./scores { Column, Score, Units }
+import ./scores { Column, Score, Stored, Units }
 
 // A column has at most four scores, so that later rules often have ties to break. They can be far
 // apart, so that keys take several words.
@@ -25,17 +26,34 @@ pub fn sample_scores(rule: SampleRule, count: Size) -> List<Units?> {
   List.filled_by(count, _ => choices[rng.below(choices.size)])
 }
 
-pub fn sample_keys(rules: [SampleRule], count: Size) -> Keys {
-  var fields = List<Field>(), columns = List<Column>()
+pub fn sample_keys(rules: [SampleRule], count: Size) -> (Keys, Records) {
+  var columns = List<(Rule, Column)>()
   for sample in rules {
     var column = Column.new()
     for score in sample_scores(sample, count) { column.push(score.map(units => Score { units })) }
     order: Order = if sample.is_larger_better { :highest } else { :lowest }
-    fields.push(Field.measure(Rule { column: "x", order, missing: sample.missing }, column.units))
-    columns.push(column)
+    columns.push((Rule { column: "x", order, missing: sample.missing }, column))
   }
 
-  Keys.pack(count, fields, columns)
+  keys_of(columns, count)
+}
+
+pub fn keys_of(columns: [(Rule, Column)], count: Size) -> (Keys, Records) {
+  fields = columns.map(((rule, column)) => Field.measure(rule, column.units))
+  keys = Keys.new(fields, columns.map(((_, column)) => column.places))
+  batches: List<List<Stored>> = [columns.map(((_, column)) => column.stored())]
+  records = Records.pack(batches, [count], keys.bits, (batch, from, edit rows) => {
+    keys.pack(batch, from, edit rows)
+  })
+
+  (keys, records)
+}
+
+// Returns the scores that were stored.
+pub fn stored_scores(stored: Stored) -> List<Units?> {
+  stored.offsets.list().map(offset => {
+    if offset == 0 { none } else { Units.of((try stored.span).lowest + Int(offset) - 1) }
+  })
 }
 
 // Returns, for each candidate, what a comparison sort would compare: a pair for each rule.

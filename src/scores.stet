@@ -3,6 +3,8 @@
 // Nothing here rounds. A score is a whole number of units, and all the scores in a column are
 // counted in the same unit: that of the one with the most decimal places. A date is its day number.
 import time
+import cpu/simd512
+import ./narrow { Narrow }
 import ./rule { Kind }
 
 pub const max_digits = 18
@@ -11,6 +13,8 @@ const powers_of_ten: List<Int> = List.filled_by(max_digits + 1, exponent => 10.p
 
 pub type Units = Int where -max_units <= it <= max_units
 pub type Places = Int where 0 <= it <= max_digits
+
+pub data Span { lowest: Units, highest: Units } where lowest <= highest
 
 // The number units / 10^places.
 pub data Score { units: Units, places: Places = 0 }
@@ -81,10 +85,16 @@ pub fn Column.push(edit self, score: Score?) fails TooWide {
   @units.push(scaled(known.units, @places - known.places))
 }
 
-pub fn Column.append(edit self, take later: Column) fails TooWide {
-  @refine(later.places)
-  later.refine(@places)
-  @units.extend(later.units)
+// Adds a batch's lowest and highest scores, and a missing one if it has any. A column of just those
+// has the same range and the same places as the whole one.
+pub fn Column.push_extremes(edit self, stored: Stored) fails TooWide {
+  if stored.has_missing { @push(none) }
+  span = stored.span else return
+  for units in [span.lowest, span.highest] { @push(Score { units, places: stored.places }) }
+}
+
+pub fn Column.stored(self) -> Stored {
+  Stored.of(@units.map(score => if score is some(units) { Int(units) } else { no_score }), @places)
 }
 
 // Gives the column at least this many decimal places.
@@ -99,4 +109,25 @@ fn Column.refine(edit self, places: Places) fails TooWide {
 
 fn scaled(units: Units, more_places: Places) -> Units fails TooWide {
   Units.of(units.checked_mul(powers_of_ten[more_places]) else fail TooWide {}) else fail TooWide {}
+}
+
+// Stands for a missing score in a list of plain Ints. It's outside the range of Units.
+pub const no_score = Int.min_value()
+
+// One rule's scores for a batch of candidates, in few bytes. An offset is 0 for a missing score, 1
+// for the span's lowest, and so on up. `span` is none if nobody has a score.
+pub data Stored { places: Places, span: Span?, has_missing: Bool, offsets: Narrow }
+
+pub simd fn Stored.of(scores: [Int], places: Places) -> Stored {
+  simd512.enable()
+  var lowest = Int.max_value(), highest = no_score, least = 0
+  for score in scores {
+    lowest = min(lowest, if score == no_score { Int.max_value() } else { score })
+    highest = max(highest, score)
+    least = min(least, score)
+  }
+
+  span: Span? = if highest == no_score { none } else { Span { lowest, highest } }
+  offsets = scores.map(score => if score == no_score { 0 } else { u64(score - lowest + 1) })
+  Stored { places, span, has_missing: least == no_score, offsets: Narrow.of(offsets) }
 }

@@ -47,12 +47,19 @@ test "a column counts in the unit of its finest score" {
   expect column.places == 2 and column.units == [700, none, -50, 125, 300]
 }
 
-test "a column is the same wherever it was joined" {
+test "a column has the same range and places wherever it was joined" {
   cells: List<Str> = ["7", "", "-0.5", "1.25", "3"]
   cut = each(0..=5)
-  var joined = column_of(cells[..cut])
-  joined.append(column_of(cells[cut..]))
-  expect joined == column_of(cells)
+  var joined = Column.new()
+  for part in [cells[..cut], cells[cut..]] { joined.push_extremes(column_of(part).stored()) }
+  stored = joined.stored()
+  expect stored.span == Span { lowest: -50, highest: 700 }
+  expect stored.places == 2 and stored.has_missing
+}
+
+test "stored scores count up from the lowest, and a missing one stays apart" {
+  expect column_of(["7", "", "-0.5", "0"]).stored().offsets.list() == [76, 0, 1, 6]
+  expect column_of([""]).stored().span is none and not column_of(["0"]).stored().has_missing
 }
 
 test "a column that can't be exact is refused" {

@@ -3,7 +3,7 @@ import cores
 import io
 import csv/split
 import ./problem { Problem }
-import ./roster { Layout, Piece, Request, Roster }
+import ./roster { Batch, Layout, Piece, Request, Roster }
 
 pub fn read(take input: io.Reader, request: Request, piece_bytes: Size = 1 << 20) -> Roster {
   require piece_bytes > 0
@@ -11,13 +11,15 @@ pub fn read(take input: io.Reader, request: Request, piece_bytes: Size = 1 << 20
   var pieces = Pieces { input, piece_bytes }
   first = pieces.next() else fail Problem.no_header
   layout = Layout.new(request, first)
+  var start = Roster.new(layout)
+  start.add(layout, Batch.read(layout, first))
   (roster, _) = cores.fold_stream(
     pieces,
     Pieces.next,
     :in_order,
-    Roster.read(layout, first),
-    piece => Roster.read(layout, piece),
-    (edit whole, take later) => whole.append(layout, later),
+    start,
+    piece => Batch.read(layout, piece),
+    (edit whole, take batch) => whole.add(layout, batch),
   )
 
   if roster.ids.first_repeat() is some(candidate) {

@@ -1,5 +1,9 @@
 import system { FakeDisk }
+import ./categories { Cells }
+import ./ids { Ids }
 import ./rule { Rule }
+import ./samples { stored_scores }
+import ./scores { Score }
 
 with Fs, Disk, FileInfo, FileControl = FakeDisk.new()
 
@@ -12,10 +16,20 @@ fn read_in_pieces(sheet: Str, piece_bytes: Size) -> Roster {
 // It has a line break in a cell, a byte-order mark in an id, and scores with different places.
 const awkward = "roll,total,quota\r\nA,7,x\r\n\"B\n\"\"2\",,\"y,z\"\n\n\u{feff}C,-0.25,x\nD,1.5,w"
 
+// Returns all that a roster says, however it was cut into batches.
+fn Roster.contents(self) -> (Ids, List<Text>, List<Cells>) {
+  scores = @scores.flat_map(batch => stored_scores(batch[0]).map(score => {
+    score.map(units => Score { units, places: batch[0].places }.written(:number)) else ""
+  }))
+
+  (@ids, scores, @categories)
+}
+
 test "a sheet reads the same in pieces of any size" {
   whole = read_in_pieces(awkward, 1 << 20)
-  expect whole.scores[0].units == [700, none, -25, 150]
-  expect read_in_pieces(awkward, each(1..=70)) == whole
+  expect whole.contents().1 == ["7", "", "-0.25", "1.5"]
+  cut = read_in_pieces(awkward, each(1..=70))
+  expect cut.contents() == whole.contents() and cut.extremes[0].places == 2
 }
 
 test "the first bad row is reported, with its line in the whole sheet" {

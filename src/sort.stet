@@ -2,20 +2,19 @@
 //
 // The keys never move. Each pass is stable, so it keeps what the earlier passes decided among
 // candidates with the same digit, and tied candidates stay in the order of the input.
-import ./keys { Candidate, Digit, Keys }
+import ./keys { Digit }
+import ./records { Candidate, Records }
 
 const block_candidates = 16_384
 
 // Returns the candidates from best to worst. `passes` has to cover the keys, as a plan's digits do.
-pub fn merit_order(keys: Keys, passes: [Digit]) -> List<Candidate> {
-  var order = List.filled_by(keys.count, candidate => u32(candidate))
-  var next_order = List.filled(keys.count, u32(0)), digits = List.filled(keys.count, u32(0))
+pub fn merit_order(records: Records, passes: [Digit]) -> List<Candidate> {
+  var order = List.filled_by(records.count, candidate => u32(candidate))
+  var next_order = List.filled(records.count, u32(0)), digits = List.filled(records.count, u32(0))
   for pass in passes {
     // Looking up the keys misses the cache, so it's done once, and on all cores.
     digits.parallel_chunks(block_candidates, (first, edit block) => {
-      for i, candidate in order[first..first + block.size] {
-        block[i] = keys.digit(candidate, pass)
-      }
+      block.copy_from(records.select(order[first..first + block.size]).small_numbers(pass.slot()))
     })
 
     distribute(order, digits, pass.width, edit next_order)

@@ -5,11 +5,11 @@ type Count = Int where 0 <= it <= 60
 type Memory = Int where 8 <= it <= 4096
 
 fn expect_plain_order(rules: [SampleRule], count: Size, memory: Int) {
-  keys = sample_keys(rules, count)
+  (keys, records) = sample_keys(rules, count)
   plain = plain_keys(rules, count)
   var expected = List.filled_by(count, candidate => u32(candidate))
   expected.sort_with((a, b) => plain[a] < plain[b])
-  expect merit_order(keys, passes.plan(keys.bits, memory)) == expected
+  expect merit_order(records, passes.plan(keys.bits, memory)) == expected
 }
 
 test "it agrees with a stable comparison sort, whatever the memory" (

@@ -7,7 +7,7 @@ import ./results { Results }
 
 pub fn ranges_and_passes(results: Results) -> Text {
   keys = results.merit.keys
-  candidates = keys.count.with_noun("candidate", "candidates")
+  candidates = results.merit.records.count.with_noun("candidate", "candidates")
   heading = "{candidates}, with keys of {keys.bits.with_noun("bit", "bits")}\n"
   "{heading}\n{ranges_table(results)}\n{passes_table(results.passes)}"
 }

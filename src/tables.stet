@@ -4,8 +4,8 @@
 // The merit order visits the candidates at random. So a page looks up all that it needs in short
 // loops, whose cache misses overlap, before it writes any row.
 import ./categories { ListNumber, overall }
-import ./keys { Candidate, prefetch_distance }
 import ./merit { Entry }
+import ./records { Candidate }
 import ./results { Results }
 import ./tally { Rank }
 
@@ -122,11 +122,11 @@ fn placed_by(results: Results, above: Candidate?, candidates: [Candidate]) -> Li
   from results
 
   keys = results.merit.keys
+  with_above = if above is some(one) { [one][..] + candidates } else { candidates.list() }
+  deciders = keys.deciders(results.merit.records.select(with_above)).last_items(candidates.size)
   List.filled_by(candidates.size, i => {
-    if candidates.get(i + prefetch_distance) is some(later) { keys.prefetch(later) }
-    previous = (candidates.get(i - 1) else above) else return "(top)"
-    rule = keys.deciding_rule(previous, candidates[i]) else return "(tie)"
-    results.rules[rule].column[..]
+    if i == 0 and above is none { return "(top)" }
+    if deciders[i] == keys.tie() { "(tie)" } else { results.rules[deciders[i]].column[..] }
   })
 }
 
