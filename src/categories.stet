@@ -3,35 +3,41 @@
 // A category column's cell has any number of labels, with `;` between them, and each label in each
 // column is a list. Millions of candidates share a few different cells, so a candidate stores only
 // the number of theirs.
+import ./narrow { Narrow }
+import ./records { Rows, Slot }
 
 // A list's position in `Categories.list_names`.
 pub type ListNumber = Size
 
 pub const overall: ListNumber = 0
 
-// A category column as it's being read.
-pub type Cells { numbers: Map<Text, u32> = Map(), of_candidate: List<u32> = [] }
+// A category column's different cells, numbered in the order that they were first seen.
+pub type Dictionary { numbers: Map<Text, u32> = Map() }
 
-pub fn Cells.new() -> Cells { Cells {} }
+pub fn Dictionary.new() -> Dictionary { Dictionary {} }
 
-pub fn Cells.push(edit self, cell: Str) { @of_candidate.push(@number_of(cell)) }
-
-pub fn Cells.append(edit self, later: Cells) {
-  renumbered = later.numbers.map((cell, _) => @number_of(cell))
-  @of_candidate.append(later.of_candidate.map(number => renumbered[number]))
-}
-
-fn Cells.number_of(edit self, cell: Str) -> u32 {
+pub fn Dictionary.number_of(edit self, cell: Str) -> u32 {
   unused = u32(@numbers.size)
   @numbers.get_or_insert(cell, unused)
 }
+
+// Takes in a batch's cells, and returns the number here for each of its numbers.
+pub fn Dictionary.merge(edit self, batch: Dictionary) -> List<u32> {
+  batch.numbers.map((cell, _) => @number_of(cell))
+}
+
+// A category column for one batch of candidates, with a dictionary of its own.
+pub data Cells { dictionary: Dictionary, numbers: Narrow }
+
+// The same, once its dictionary has been merged into the whole sheet's.
+pub data MergedCells { renumbered: List<u32>, numbers: Narrow }
 
 // One of a column's different cells. `labels` has them sorted, with `;` between them, and `lists`
 // has the list for each.
 pub data Cell { labels: Text, lists: List<ListNumber> }
 
-// A candidate's cell is `cells[cell_numbers[candidate]]`.
-pub data Column { name: Text, cells: List<Cell>, cell_numbers: List<u32> }
+// A candidate's record has the number of their cell in `slot`.
+pub data Column { name: Text, cells: List<Cell>, slot: Slot }
 
 // After "overall", the lists are named COLUMN=LABEL, in order of column and then of label.
 pub type Categories {
@@ -41,7 +47,8 @@ pub type Categories {
 
 pub fn Categories.new() -> Categories { Categories {} }
 
-pub fn Categories.add_column(edit self, name: Str, take column: Cells) {
+// The column's slot in the records starts at `low_bit`.
+pub fn Categories.add_column(edit self, name: Str, column: Dictionary, low_bit: Size) {
   labels_by_cell = column.numbers.map((cell, _) => labels_in(cell))
   var lists = Map<Text, ListNumber>()
   for label in sorted_set(labels_by_cell.flatten()) {
@@ -54,7 +61,23 @@ pub fn Categories.add_column(edit self, name: Str, take column: Cells) {
     lists: labels.map(label => lists.get(label) else panic("every label has a list")),
   })
 
-  @columns.push(Column { name, cells, cell_numbers: take column.of_candidate })
+  slot = Slot { low_bit, width: u64(max(cells.size - 1, 0)).bit_width() }
+  @columns.push(Column { name, cells, slot })
+}
+
+// Gives `rows` the cell numbers of a batch's candidates, from position `from` on.
+pub fn Categories.pack(self, batch: [MergedCells], from: Size, edit rows: Rows) {
+  var numbers = List.filled(rows.count, u64(0))
+  for i, cells in batch {
+    cells.numbers.widen(from, edit numbers)
+    for edit number in numbers { number = cells.renumbered[Int(number)] }
+    rows.put(@columns[i].slot, numbers)
+  }
+}
+
+// Returns each row's cell number, by column.
+pub fn Categories.cell_numbers(self, rows: Rows) -> List<List<u32>> {
+  @columns.map(column => rows.small_numbers(column.slot))
 }
 
 fn labels_in(cell: Str) -> List<Text> {

@@ -1,34 +1,44 @@
-fn cells_of(written: [Str]) -> Cells {
-  var cells = Cells.new()
-  for cell in written { cells.push(cell) }
-  cells
-}
+import ./records { Records }
+import ./samples { cells_of }
 
-fn Categories.lists_of(self, candidate: Int) -> List<Text> {
-  lists = @columns.flat_map(column => column.cells[column.cell_numbers[candidate]].lists)
-  lists.map(list => @list_names[list])
+// Returns the names of each candidate's lists, when a column is read in these batches.
+fn lists_by_candidate(batches: [List<Str>]) -> List<List<Text>> {
+  var dictionary = Dictionary.new(), categories = Categories.new()
+  merged = batches.map(written => {
+    cells = cells_of(written)
+    MergedCells { renumbered: dictionary.merge(cells.dictionary), numbers: cells.numbers }
+  })
+
+  categories.add_column("quota", dictionary, 63)
+  sizes = batches.map(written => Size(written.size))
+  records = Records.pack(merged, sizes, 70, (cells, from, edit rows) => {
+    categories.pack([cells], from, edit rows)
+  })
+
+  rows = records.select(List.filled_by(records.count, candidate => u32(candidate)))
+  categories.cell_numbers(rows)[0].map(number => {
+    categories.columns[0].cells[number].lists.map(list => categories.list_names[list])
+  })
 }
 
 test "each label of each column is a list" {
   var categories = Categories.new()
-  categories.add_column("state", cells_of(["TN", "GA", "TN"]))
-  categories.add_column("quota", cells_of(["sports;TN", "", "ncc"]))
+  categories.add_column("state", cells_of(["TN", "GA", "TN"]).dictionary, 0)
+  categories.add_column("quota", cells_of(["sports;TN", "", "ncc"]).dictionary, 1)
   expect categories.list_names
     == ["overall", "state=GA", "state=TN", "quota=TN", "quota=ncc", "quota=sports"]
-  expect categories.lists_of(0) == ["state=TN", "quota=TN", "quota=sports"]
-  expect categories.lists_of(1) == ["state=GA"]
+  expect categories.columns.map(column => column.cells.map(cell => cell.lists))
+    == [[[2], [1]], [[3, 5], [], [4]]]
+  expect categories.columns.map(column => column.slot.width) == [1, 2]
 }
 
 test "a label that's repeated in a cell puts the candidate in its list once" {
-  var categories = Categories.new()
-  categories.add_column("quota", cells_of([" ncc ;;ncc; "]))
-  expect categories.lists_of(0) == ["quota=ncc"]
+  expect lists_by_candidate([[" ncc ;;ncc; "]]) == [["quota=ncc"]]
 }
 
 test "a column is the same wherever it was joined" {
   written: List<Str> = ["b", "a", "c", "a", "b", "d"]
   cut = each(0..=6)
-  var joined = cells_of(written[..cut])
-  joined.append(cells_of(written[cut..]))
-  expect joined == cells_of(written)
+  expect lists_by_candidate([written[..cut].list(), written[cut..].list()]).flatten()
+    == written.map(label => "quota={label}")
 }

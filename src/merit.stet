@@ -9,6 +9,8 @@ import ./tally { Rank, Tally }
 // A position in the merit order, from 0. Unlike a rank, it's never shared.
 pub type Place = u32
 
+const block_places = 8192
+
 pub type Merit {
   pub readonly keys: Keys,
   pub readonly records: Records,
@@ -29,24 +31,27 @@ pub fn Merit.sort(
 // Calls `visit` for each candidate from best to worst: first with their overall rank, and then with
 // their rank in each of their other lists, in order of list number.
 pub inline fn Merit.sweep(self, visit: fn(Place, ListNumber, Rank)) {
-  // The lookups that miss the cache are done first, on all cores. The sweep then reads in order.
-  var is_below_previous = List.filled(@order.size, false)
-  is_below_previous.parallel_chunks(4096, (first, edit block) => {
-    rows = @records.select(@order[max(first - 1, 0)..first + block.size])
-    for i, rule in @keys.deciders(rows).last_items(block.size) { block[i] = rule != @keys.tie() }
-  })
-
-  cell_numbers = @categories.columns.map(column => {
-    parallel.map(@order, candidate => column.cell_numbers[candidate])
-  })
-
   var tallies = List.filled(@categories.list_names.size, Tally.new()), standing = u32(0)
-  for place in 0..@order.size {
-    standing += u32(is_below_previous[place])
-    visit(u32(place), overall, tallies[overall].admit(standing))
-    for i, column in @categories.columns {
-      for list in column.cells[cell_numbers[i][place]].lists {
-        visit(u32(place), list, tallies[list].admit(standing))
+  for wave in 0..@order.size by 16 * block_places {
+    // The lookups that miss the cache are done first, on all cores. The sweep then reads in order.
+    blocks = parallel.filled_by(min(16, (@order.size - wave).ceil_div(block_places)), block => {
+      first = wave + block * block_places
+      rows = @records.select(@order[max(first - 1, 0)..min(first + block_places, @order.size)])
+      (@keys.deciders(rows), @categories.cell_numbers(rows))
+    })
+
+    var place = u32(wave)
+    for (deciders, cell_numbers) in blocks {
+      for row in Int(place > 0)..deciders.size {
+        standing += u32(deciders[row] != @keys.tie())
+        visit(place, overall, tallies[overall].admit(standing))
+        for i, column in @categories.columns {
+          for list in column.cells[cell_numbers[i][row]].lists {
+            visit(place, list, tallies[list].admit(standing))
+          }
+        }
+
+        place += 1
       }
     }
   }

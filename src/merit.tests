@@ -1,6 +1,4 @@
-import ./categories { Cells }
-import ./passes
-import ./samples { SampleRule, plain_keys, sample_keys }
+import ./samples { SampleRule, plain_keys, results_of, sample_sheet }
 
 table Quota | cell: Str {
   neither   | ""
@@ -13,16 +11,13 @@ test "a rank is one more than the number of the list's members who are ahead" (
   rules: List<SampleRule>,
   quotas: List<Quota>,
 ) {
-  var cells = Cells.new(), categories = Categories.new()
-  for quota in quotas { cells.push(quota.cell) }
-  categories.add_column("quota", cells)
-  (keys, records) = sample_keys(rules, quotas.size)
-  merit = Merit.sort(keys, records, passes.plan(keys.bits, 64), categories)
+  (sheet, request) = sample_sheet(rules, quotas.map(quota => quota.cell))
+  merit = results_of(sheet, request, 64).merit
 
   plain = plain_keys(rules, quotas.size)
   everyone = List.filled_by(quotas.size, candidate => candidate)
   for list, entries in merit.lists() {
-    label = categories.list_names[list].cut('=').1 else ""
+    label = merit.categories.list_names[list].cut('=').1 else ""
     members = everyone.filter(candidate => quotas[candidate].cell.contains(label))
     expected =
       members.map(member => (1 + members.count(other => plain[other] < plain[member]), member))

@@ -13,14 +13,21 @@ import ./scores { Score, Units }
 pub data Results { rules: List<Rule>, passes: List<Digit>, ids: Ids, merit: Merit }
 
 pub fn Results.new(request: Request, take roster: Roster, memory: Memory) -> Results {
-  var lists = Categories.new()
-  for i, cells in take roster.categories { lists.add_column(request.category_columns[i], cells) }
   extremes = roster.extremes
   fields = List.filled_by(extremes.size, i => Field.measure(request.rules[i], extremes[i].units))
   keys = Keys.new(fields, extremes.map(column => column.places))
-  sizes = roster.scores.map(batch => batch[0].offsets.count)
-  records = Records.pack(take roster.scores, sizes, keys.bits, (batch, from, edit rows) => {
-    keys.pack(batch, from, edit rows)
+
+  // A record has the key in its lowest bits, and then a cell number for each category column.
+  var lists = Categories.new(), bits = keys.bits
+  for i, dictionary in roster.dictionaries {
+    lists.add_column(request.category_columns[i], dictionary, bits)
+    bits = lists.columns[i].slot.end()
+  }
+
+  sizes = roster.parts.map(part => part.count)
+  records = Records.pack(take roster.parts, sizes, bits, (part, from, edit rows) => {
+    keys.pack(part.scores, from, edit rows)
+    lists.pack(part.categories, from, edit rows)
   })
 
   digits = passes.plan(keys.bits, memory)

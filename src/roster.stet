@@ -3,8 +3,9 @@
 // A large sheet is read in pieces, each into a batch of its own, and the batches make up the
 // roster.
 import csv
-import ./categories { Cells }
+import ./categories { Cells, Dictionary, MergedCells }
 import ./ids { Ids }
+import ./narrow { Narrow }
 import ./problem { Problem, RowProblem }
 import ./rule { Rule }
 import ./scores { Column, Stored }
@@ -48,42 +49,64 @@ pub fn Batch.read(layout: Layout, piece: Piece) -> Batch fails Problem {
   var columns = Columns {
     ids: Ids.new(),
     scores: List.filled(layout.rules.size, Column.new()),
-    categories: List.filled(layout.categories_at.size, Cells.new()),
+    dictionaries: List.filled(layout.categories_at.size, Dictionary.new()),
+    cell_numbers: List.filled(layout.categories_at.size, List<u64>()),
   }
 
   piece.each_row((line, row) => if line > 1 { columns.add_row(layout, line, row) })
-  Columns { ids, scores, categories } = take columns
-  Batch { ids, scores: scores.map(column => column.stored()), categories }
+  Batch {
+    ids: columns.ids,
+    scores: columns.scores.map(column => column.stored()),
+    categories: List.filled_by(columns.dictionaries.size, i => Cells {
+      dictionary: columns.dictionaries[i],
+      numbers: Narrow.of(columns.cell_numbers[i]),
+    }),
+  }
 }
 
-// The whole sheet. `extremes` has a column for each rule, with the ends of each batch's range.
+// A batch that has joined the roster.
+pub data Part { count: Size, scores: List<Stored>, categories: List<MergedCells> }
+
+// The whole sheet. `extremes` has a column for each rule, with the ends of each batch's range, and
+// `dictionaries` has one for each category column.
 pub data Roster {
   ids: Ids,
-  scores: List<List<Stored>> = [],
+  parts: List<Part> = [],
   extremes: List<Column>,
-  categories: List<Cells>,
+  dictionaries: List<Dictionary>,
 }
 
 pub fn Roster.new(layout: Layout) -> Roster {
   Roster {
     ids: Ids.new(),
     extremes: List.filled(layout.rules.size, Column.new()),
-    categories: List.filled(layout.categories_at.size, Cells.new()),
+    dictionaries: List.filled(layout.categories_at.size, Dictionary.new()),
   }
 }
 
 pub fn Roster.add(edit self, layout: Layout, take batch: Batch) fails Problem {
-  if @ids.count() + batch.ids.count() > u32.max_value() { fail :too_many_candidates }
+  count = batch.ids.count()
+  if @ids.count() + count > u32.max_value() { fail :too_many_candidates }
   @ids.append(batch.ids)
-  for i, cells in batch.categories { @categories[i].append(cells) }
   for i, stored in batch.scores {
     @extremes[i].push_extremes(stored) catch _ { fail :column_too_wide(layout.rules[i].1.column) }
   }
 
-  @scores.push(take batch.scores)
+  var categories = List<MergedCells>()
+  for i, cells in take batch.categories {
+    renumbered = @dictionaries[i].merge(cells.dictionary)
+    categories.push(MergedCells { renumbered, numbers: take cells.numbers })
+  }
+
+  @parts.push(Part { count, scores: take batch.scores, categories })
 }
 
-type Columns { ids: Ids, scores: List<Column>, categories: List<Cells> }
+type Columns {
+  ids: Ids,
+  scores: List<Column>,
+  dictionaries: List<Dictionary>,
+  cell_numbers: List<List<u64>>,
+}
 
 fn Columns.add_row(edit self, layout: Layout, line: Size, row: [Text]) fails Problem {
   if row.size != layout.cell_count {
@@ -103,7 +126,7 @@ fn Columns.add_row(edit self, layout: Layout, line: Size, row: [Text]) fails Pro
     @scores[i].push(score) catch _ { fail :column_too_wide(rule.column) }
   }
 
-  for i, at in layout.categories_at { @categories[i].push(row[at]) }
+  for i, at in layout.categories_at { @cell_numbers[i].push(@dictionaries[i].number_of(row[at])) }
 }
 
 // Calls `visit` with each row that isn't a blank line, and the number of the line where it starts.

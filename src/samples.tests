@@ -1,8 +1,13 @@
 // Generated score sheets, and the plain versions that the packed keys are compared with.
 import random
+import ./categories { Cells, Dictionary }
 import ./field { Field }
 import ./keys { Keys }
+import ./narrow { Narrow }
+import ./passes { Memory }
 import ./records { Records }
+import ./results { Results }
+import ./roster { Batch, Layout, Piece, Request, Roster }
 import ./rule { Order, Placement, Rule }
 import ./scores { Column, Score, Stored, Units }
 
@@ -69,4 +74,35 @@ pub fn plain_keys(rules: [SampleRule], count: Size) -> List<List<(Int, Int)>> {
   }
 
   rows
+}
+
+pub fn cells_of(written: [Str]) -> Cells {
+  var dictionary = Dictionary.new()
+  numbers = written.map(cell => u64(dictionary.number_of(cell)))
+  Cells { dictionary, numbers: Narrow.of(numbers) }
+}
+
+// Returns a CSV sheet of these rules' scores and a column of labels, with the request that ranks
+// it.
+pub fn sample_sheet(rules: [SampleRule], labels: [Str]) -> (Text, Request) {
+  var lines = List.filled_by(labels.size, candidate => "{candidate},{labels[candidate]}")
+  var header = "id,quota", requested = List<Rule>()
+  for i, sample in rules {
+    header.add(",m{i}")
+    order: Order = if sample.is_larger_better { :highest } else { :lowest }
+    requested.push(Rule { column: "m{i}", order, missing: sample.missing })
+    for candidate, score in sample_scores(sample, labels.size) {
+      lines[candidate].add(if score is some(units) { ",{units}" } else { "," })
+    }
+  }
+
+  ("{header}\n{lines.join("\n")}", Request { rules: requested, category_columns: ["quota"] })
+}
+
+pub fn results_of(sheet: Str, request: Request, memory: Memory) -> Results {
+  piece = Piece { first_line: 1, bytes: sheet.bytes.list() }
+  layout = Layout.new(request, piece)
+  var roster = Roster.new(layout)
+  roster.add(layout, Batch.read(layout, piece))
+  Results.new(request, roster, memory)
 }

@@ -1,5 +1,5 @@
 import system { FakeDisk }
-import ./categories { Cells }
+import ./categories { Dictionary }
 import ./ids { Ids }
 import ./rule { Rule }
 import ./samples { stored_scores }
@@ -17,12 +17,17 @@ fn read_in_pieces(sheet: Str, piece_bytes: Size) -> Roster {
 const awkward = "roll,total,quota\r\nA,7,x\r\n\"B\n\"\"2\",,\"y,z\"\n\n\u{feff}C,-0.25,x\nD,1.5,w"
 
 // Returns all that a roster says, however it was cut into batches.
-fn Roster.contents(self) -> (Ids, List<Text>, List<Cells>) {
-  scores = @scores.flat_map(batch => stored_scores(batch[0]).map(score => {
-    score.map(units => Score { units, places: batch[0].places }.written(:number)) else ""
+fn Roster.contents(self) -> (Ids, List<Text>, List<Dictionary>, List<u32>) {
+  scores = @parts.flat_map(part => stored_scores(part.scores[0]).map(score => {
+    score.map(units => Score { units, places: part.scores[0].places }.written(:number)) else ""
   }))
 
-  (@ids, scores, @categories)
+  cell_numbers = @parts.flat_map(part => {
+    cells = part.categories[0]
+    cells.numbers.list().map(number => cells.renumbered[Int(number)])
+  })
+
+  (@ids, scores, @dictionaries, cell_numbers)
 }
 
 test "a sheet reads the same in pieces of any size" {

@@ -45,7 +45,7 @@ pub fn merit_rows(results: Results, page: MeritPage) -> List<u8> {
   candidates = order[page.first_place..].first_items(page_rows)
   ids = results.ids.select(candidates)
   reasons = placed_by(results, order.get(page.first_place - 1), candidates)
-  cell_numbers = columns.map(column => candidates.map(candidate => column.cell_numbers[candidate]))
+  cell_numbers = results.merit.categories.cell_numbers(results.merit.records.select(candidates))
 
   var out = List<u8>(), ranks = page.ranks[..]
   for row, reason in reasons {
