@@ -8,7 +8,11 @@ import ./results { Results }
 
 // Returns each candidate's id, followed by a line for each of their lists.
 pub fn entries(results: Results, ids: [Text]) -> Text fails Problem {
-  places = parallel.map(ids, id => place_of(results, id))
+  candidates = results.ids.find(results.merit.records, ids)
+  places = parallel.filled_by(ids.size, i => {
+    place_of(results, candidates[i] else fail Problem.no_such_id(ids[i]))
+  })
+
   lists = results.merit.lists()
   var out = ""
   for i, place in places {
@@ -27,16 +31,15 @@ pub fn entries(results: Results, ids: [Text]) -> Text fails Problem {
   out
 }
 
-fn place_of(results: Results, id: Str) -> Size fails Problem {
-  candidate = results.ids.find(id) else fail :no_such_id(id)
-  results.merit.order.find(u32(candidate)) else panic("every candidate is in the merit order")
+fn place_of(results: Results, candidate: Candidate) -> Size {
+  results.merit.order.find(candidate) else panic("every candidate is in the merit order")
 }
 
 fn reason(results: Results, members: [Entry], at: Size) -> Text {
   if at == 0 { return "at the top" }
   above: Candidate = results.merit.order[members[at - 1].place]
   candidate: Candidate = results.merit.order[members[at].place]
-  above_id = results.ids.of(above).utf8_lossy()
+  above_id = results.ids.of(results.merit.records, above).utf8_lossy()
   keys = results.merit.keys
   records = results.merit.records
   rule = keys.deciders(records.select([above, candidate]))[1]

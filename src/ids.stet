@@ -1,71 +1,206 @@
-// The candidates' ids, end to end in one buffer.
+// The candidates' ids.
+//
+// Most sheets have roll numbers, which take a few bytes of each record as numbers. Such an id's
+// *number* is its digits with a 1 in front, so that 007 and 7 stay apart. If any id is of another
+// kind, they're all kept as text.
 import parallel
 import xxh
-import sorted/numbers
-import ./records { Candidate, prefetch_distance }
+import sorted/numbers as sorting
+import ./field { Width }
+import ./narrow { Narrow }
+import ./records { Candidate, Records, Rows, Slot }
+import ./texts { Texts }
 
-// A candidate's id is the bytes from their bound up to the next.
-pub type Ids { bytes: List<u8> = [], bounds: List<Size> = [0] } where bounds.size > 0
+// With the 1 in front, these fill two words of text.
+pub const max_id_digits = 15
 
-pub fn Ids.new() -> Ids { Ids {} }
-
-pub fn Ids.count(self) -> Size { @bounds.size - 1 }
-
-pub inline fn Ids.of(self, candidate: Int) -> [u8] {
-  @bytes[@bounds[candidate]..@bounds[candidate + 1]]
+pub fn number_of(id: [u8]) -> u64? {
+  if id.size > max_id_digits { return none }
+  u64(10.pow(id.size) + (try id.parse_digits(10)))
 }
 
-pub fn Ids.push(edit self, id: [u8]) {
-  @bytes.extend(id)
-  @bounds.push(@bytes.size)
-}
+fn id_of(number: u64) -> List<u8> { "{number}".bytes[1..].list() }
 
-pub fn Ids.append(edit self, later: Ids) {
-  for end in later.bounds[1..] { @bounds.push(@bytes.size + end) }
-  @bytes.extend(later.bytes)
-}
+// The ids of a batch of candidates.
+pub type BatchIds = numbered(Numbers) | written(Texts)
 
-// Returns these candidates' ids, in this order. Each of the two lookups has a loop of its own, so
-// that its cache misses overlap.
-pub fn Ids.select(self, candidates: [Candidate]) -> Ids {
-  ranges = candidates.map(candidate => (@bounds[candidate], @bounds[Int(candidate) + 1]))
-  var selected = Ids.new()
-  for i, (start, end) in ranges {
-    if ranges.get(i + prefetch_distance) is some((later, _)) { @bytes.prefetch(later) }
-    selected.push(@bytes[start..end])
+// `is_rising` is true if each number is larger than the one before.
+pub data Numbers { lowest: u64, highest: u64, is_rising: Bool, offsets: Narrow }
+
+pub simd fn BatchIds.of_numbers(numbers: [u64]) -> BatchIds {
+  require numbers.size > 0
+
+  var lowest = numbers[0], highest = numbers[0], falls = 0
+  for i in 1..numbers.size {
+    lowest = min(lowest, numbers[i])
+    highest = max(highest, numbers[i])
+    falls += Int(numbers[i] <= numbers[i - 1])
   }
 
-  selected
+  offsets = Narrow.of(numbers.map(number => number - lowest))
+  :numbered(Numbers { lowest, highest, is_rising: falls == 0, offsets })
 }
 
-pub fn Ids.find(self, id: [u8]) -> Size? {
-  for candidate in 0..@count() {
-    if @of(candidate) == id { return candidate }
+pub fn BatchIds.of_texts(take texts: Texts) -> BatchIds {
+  var numbers = List<u64>()
+  for i in 0..texts.count() {
+    numbers.push(number_of(texts.at(i)) else return :written(texts))
   }
 
-  none
+  if numbers.is_empty() { :written(texts) } else { BatchIds.of_numbers(numbers) }
 }
 
-// Returns the first candidate whose id is also an earlier one's.
-pub fn Ids.first_repeat(self) -> Size? { @first_repeat_by(id => xxh.xxh64(id)) }
+pub fn BatchIds.count(self) -> Size {
+  match self {
+    :numbered(numbers) => numbers.offsets.count
+    :written(texts) => texts.count()
+  }
+}
 
+pub fn BatchIds.into_texts(take self) -> Texts {
+  match take self {
+    :written(texts) => texts
+    :numbered(numbers) => {
+      var texts = Texts.new()
+      for offset in numbers.offsets.list() { texts.push(id_of(numbers.lowest + offset)) }
+      texts
+    }
+  }
+}
+
+// A numbered id is `lowest` plus what its record has in `slot`.
+pub type Ids = numbered(slot: Slot, lowest: u64, is_rising: Bool) | written(Texts)
+
+// Joins batches that are all numbered, for a slot that starts at `low_bit`.
+pub fn Ids.of_numbers(batches: [read Numbers], low_bit: Size) -> Ids {
+  lowest = batches.map(batch => batch.lowest).min() else 0
+  highest = batches.map(batch => batch.highest).max() else 0
+  var is_rising = batches.all(batch => batch.is_rising)
+  for i in 1..batches.size {
+    is_rising = is_rising and batches[i - 1].highest < batches[i].lowest
+  }
+
+  :numbered(Slot { low_bit, width: (highest - lowest).bit_width() }, lowest, is_rising)
+}
+
+// The bits that an id takes in a record.
+pub fn Ids.width(self) -> Size {
+  if self is :numbered(slot, _, _) { slot.width } else { 0 }
+}
+
+// Gives `rows` the ids of a batch's candidates, from position `from` on.
+pub simd fn Ids.pack(self, batch: Numbers, from: Size, edit rows: Rows) {
+  :numbered(slot, lowest, _) = self else panic("only numbered ids go in the records")
+  var numbers = List.filled(rows.count, u64(0))
+  batch.offsets.widen(from, edit numbers)
+  rise = batch.lowest - lowest
+  for edit number in numbers { number += rise }
+  rows.put(slot, numbers)
+}
+
+// Returns the ids of `candidates`, whose records are `rows`.
+pub fn Ids.select(self, candidates: [Candidate], rows: Rows) -> Texts {
+  match self {
+    :written(texts) => texts.select(candidates)
+    :numbered(slot, lowest, _) => {
+      var texts = Texts.new()
+      for offset in rows.numbers(slot) { texts.push(id_of(lowest + offset)) }
+      texts
+    }
+  }
+}
+
+pub fn Ids.of(self, records: Records, candidate: Candidate) -> List<u8> {
+  @select([candidate], records.select([candidate])).at(0).list()
+}
+
+// Returns the candidate who has each id, if anyone does.
+pub fn Ids.find(self, records: Records, wanted: [Text]) -> List<Candidate?> {
+  var found = Map<List<u8>, Candidate>()
+  hashes = wanted.filter_map(id => @hash_of(id))
+  for candidate in with_hashes(records, hashes, block => @hashes(records, block)) {
+    found[@of(records, candidate)] = candidate
+  }
+
+  wanted.map(id => found.get(id))
+}
+
+// Returns a hash of each id in one of the records' blocks. Equal ids have equal hashes.
+pub fn Ids.hashes(self, records: Records, block: Size) -> List<u64> {
+  match self {
+    :numbered(slot, _, _) => records.map_block(block, slot, offset => scrambled(offset, slot))
+    :written(texts) => {
+      (first, end) = records.block_range(block)
+      List.filled_by(end - first, i => xxh.xxh64(texts.at(first + i)))
+    }
+  }
+}
+
+// Returns none for an id that can't be one of these.
+fn Ids.hash_of(self, id: [u8]) -> u64? {
+  :numbered(slot, lowest, _) = self else return xxh.xxh64(id)
+  scrambled(try (try number_of(id)).checked_sub(lowest), slot)
+}
+
+// Only the top `slot.width` bits are used, and no two numbers in the slot get the same ones.
+inline fn scrambled(offset: u64, slot: Slot) -> u64 {
+  offset *% ((0x9e37_79b9_7f4a_7c15 | (u64(1) << ((64 - slot.width) % 64))) & top_bits(slot.width))
+}
+
+inline fn top_bits(count: Width) -> u64 { ~(u64.max_value() >> count) }
+
+// Returns, in order, the candidates whose ids have one of these hashes.
+inline fn with_hashes(
+  records: Records,
+  hashes: [u64],
+  hashes_in: pure fn(Size) -> List<u64>,
+) -> List<Candidate> {
+  wanted = Set.of(hashes)
+
+  // Nearly every id is ruled out by the top bits of its hash, before the slower Set is asked.
+  var may_be_wanted = List.filled(1 << 16, false)
+  for hash in hashes { may_be_wanted[Int(hash >> 48)] = true }
+  parallel
+    .filled_by(records.block_count(), block => {
+      var found = List<Candidate>()
+      for i, hash in hashes_in(block) {
+        if may_be_wanted[Int(hash >> 48)] and wanted.has(hash) {
+          found.push(u32(records.block_range(block).0 + i))
+        }
+      }
+
+      found
+    })
+    .flatten()
+}
+
+// Returns the first id that's also an earlier candidate's.
+//
 // A set of all the ids would take several times the memory and the time of sorting their hashes. So
 // only ids that share a hash go in the set, and usually there are none.
-inline fn Ids.first_repeat_by(self, hash: pure fn([u8]) -> u64) -> Size? {
-  var hashes = parallel.filled_by(@count(), candidate => hash(@of(candidate)))
-  numbers.sort_u64s(edit hashes)
-  var shared_hashes = Set<u64>()
+pub fn Ids.first_repeat(self, records: Records) -> List<u8>? {
+  if self is :numbered(_, _, true) { return none }
+  @first_repeat_by(records, block => @hashes(records, block))
+}
+
+inline fn Ids.first_repeat_by(
+  self,
+  records: Records,
+  hashes_in: pure fn(Size) -> List<u64>,
+) -> List<u8>? {
+  var hashes = parallel.filled_by(records.block_count(), block => hashes_in(block)).flatten()
+  sorting.sort_u64s(edit hashes)
+  var shared_hashes = List<u64>()
   for i in 1..hashes.size {
-    if hashes[i - 1] == hashes[i] { shared_hashes.add(hashes[i]) }
+    if hashes[i - 1] == hashes[i] { shared_hashes.push(hashes[i]) }
   }
 
   if shared_hashes.is_empty() { return none }
   var seen = Set<List<u8>>()
-  for candidate in 0..@count() {
-    id = @of(candidate)
-    if not shared_hashes.has(hash(id)) { continue }
-    if seen.has(id) { return candidate }
-    seen.add(id.list())
+  for candidate in with_hashes(records, shared_hashes, hashes_in) {
+    id = @of(records, candidate)
+    if seen.has(id) { return id }
+    seen.add(id)
   }
 
   none

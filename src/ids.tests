@@ -1,21 +1,43 @@
-fn ids_of(written: [Text]) -> Ids {
-  var ids = Ids.new()
-  for id in written { ids.push(id) }
-  ids
+fn ids_of(written: [Text]) -> (Ids, Records) {
+  var texts = Texts.new()
+  for id in written { texts.push(id) }
+  batch = BatchIds.of_texts(texts)
+  ids: Ids = if batch is :numbered(numbers) {
+    Ids.of_numbers([numbers], 60)
+  } else {
+    :written(texts)
+  }
+
+  batches: List<BatchIds> = [batch]
+  records = Records.pack(
+    batches,
+    [written.size],
+    60 + ids.width(),
+    (each_batch, from, edit rows) => {
+      if each_batch is :numbered(numbers) { ids.pack(numbers, from, edit rows) }
+    },
+  )
+
+  (ids, records)
 }
 
-test "ids are kept in order across a join" {
-  var ids = ids_of(["A1", "B22"])
-  ids.append(ids_of(["C", "A"]))
-  expect ids == ids_of(["A1", "B22", "C", "A"])
-  expect ids.count() == 4 and ids.of(2) == "C".bytes
-  expect ids.select([3, 1]) == ids_of(["A", "B22"])
-  expect ids.find("A") == 3 and ids.find("B2") is none
+test "ids are selected and found, as numbers or as text" {
+  start = each("", "A")
+  (ids, records) = ids_of(["{start}01", "{start}22", "{start}3", "{start}1"])
+  selected = ids.select([3, 0], records.select([3, 0]))
+  expect selected.at(0) == "{start}1".bytes and selected.at(1) == "{start}01".bytes
+  expect ids.find(records, ["{start}1", "{start}2", "{start}01", "", "0", "+1", "99999999"])
+    == [3, none, 0, none, none, none, none]
 }
 
-test "the first repeat is found, even if different ids share a hash" (rolls: List<u8>) {
-  ids = ids_of(rolls.map(roll => "{roll}"))
-  expected = List.filled_by(rolls.size, i => rolls[..i].has(rolls[i])).find(true)
-  expect ids.first_repeat() == expected
-  expect ids.first_repeat_by(id => u64(id.size)) == expected
+test "the first repeat is found, even if different ids share a hash" (
+  rolls: List<u8>,
+  is_text: Bool,
+) {
+  written = rolls.map(roll => if is_text { "R{roll}" } else { "{roll}" })
+  first = List.filled_by(rolls.size, i => rolls[..i].has(rolls[i])).find(true)
+  (ids, records) = ids_of(written)
+  expected = first.map(i => written[i].bytes.list())
+  expect ids.first_repeat(records) == expected
+  expect ids.first_repeat_by(records, _ => written.map(id => u64(id.size) << 60)) == expected
 }

@@ -71,6 +71,29 @@ pub inline fn Records.pack<Batch: Owned>(
   Records { count, words_each, blocks }
 }
 
+pub fn Records.block_count(self) -> Size { @blocks.size }
+
+// Returns a block's first candidate, and the one after its last.
+pub fn Records.block_range(self, block: Size) -> (Size, Size) {
+  (block * block_candidates, min((block + 1) * block_candidates, @count))
+}
+
+// Returns `f` of the number that each of a block's records has in a slot.
+pub inline fn Records.map_block<T>(self, block: Size, slot: Slot, f: fn(u64) -> T) -> List<T> {
+  (words, stride) = (@blocks[block][..], @words_each)
+  count = words.size / stride
+  if slot.width == 0 { return List.filled_by(count, _ => f(0)) }
+  (word, shift, mask) = (slot.low_bit / 64, slot.low_bit % 64, slot.mask())
+  if shift + slot.width <= 64 {
+    return List.filled_by(count, i => f((words[i * stride + word] >> shift) & mask))
+  }
+
+  List.filled_by(count, i => {
+    at = i * stride + word
+    f(((words[at] >> shift) | (words[at + 1] <<% (64 - shift))) & mask)
+  })
+}
+
 // Copies these candidates' records, in this order.
 pub fn Records.select(self, candidates: [Candidate]) -> Rows {
   var rows = Rows.new(candidates.size, @words_each)

@@ -24,10 +24,13 @@ fn sample_records(slots: [Slot], sizes: [Size]) -> Records {
 test "a slot gives back what was put in it, wherever it lies" (widths: Widths) {
   slots = slots_of(widths)
   candidates: List<Candidate> = [4, 0, 5, 4, 2]
-  rows = sample_records(slots, [2, 0, 4]).select(candidates)
+  records = sample_records(slots, [2, 0, 4])
+  rows = records.select(candidates)
   for slot in slots {
     expected = candidates.map(candidate => number_for(candidate, slot))
     expect rows.numbers(slot) == expected
+    expect records.map_block(0, slot, number => number)
+      == List.filled_by(6, i => number_for(i, slot))
     if slot.width <= 32 {
       expect rows.small_numbers(slot) == expected.map(number => u32(number))
     }

@@ -4,11 +4,12 @@
 // roster.
 import csv
 import ./categories { Cells, Dictionary, MergedCells }
-import ./ids { Ids }
+import ./ids { BatchIds, Numbers }
 import ./narrow { Narrow }
 import ./problem { Problem, RowProblem }
 import ./rule { Rule }
 import ./scores { Column, Stored }
+import ./texts { Texts }
 
 // What to read from the sheet. The ids are in the first column unless another is named.
 pub data Request { id_column: Text? = none, rules: List<Rule>, category_columns: List<Text> = [] }
@@ -43,11 +44,11 @@ fn position_in(header: [Text], name: Str) -> Size fails Problem {
 
 // The candidates of one piece. `scores` has a column for each rule, and `categories` one for each
 // category column.
-pub data Batch { ids: Ids, scores: List<Stored>, categories: List<Cells> }
+pub data Batch { ids: BatchIds, scores: List<Stored>, categories: List<Cells> }
 
 pub fn Batch.read(layout: Layout, piece: Piece) -> Batch fails Problem {
   var columns = Columns {
-    ids: Ids.new(),
+    ids: Texts.new(),
     scores: List.filled(layout.rules.size, Column.new()),
     dictionaries: List.filled(layout.categories_at.size, Dictionary.new()),
     cell_numbers: List.filled(layout.categories_at.size, List<u64>()),
@@ -55,7 +56,7 @@ pub fn Batch.read(layout: Layout, piece: Piece) -> Batch fails Problem {
 
   piece.each_row((line, row) => if line > 1 { columns.add_row(layout, line, row) })
   Batch {
-    ids: columns.ids,
+    ids: BatchIds.of_texts(columns.ids),
     scores: columns.scores.map(column => column.stored()),
     categories: List.filled_by(columns.dictionaries.size, i => Cells {
       dictionary: columns.dictionaries[i],
@@ -64,13 +65,14 @@ pub fn Batch.read(layout: Layout, piece: Piece) -> Batch fails Problem {
   }
 }
 
-// A batch that has joined the roster.
-pub data Part { count: Size, scores: List<Stored>, categories: List<MergedCells> }
+// A batch that has joined the roster. It has no `ids` once the roster has them as text.
+pub data Part { count: Size, ids: Numbers?, scores: List<Stored>, categories: List<MergedCells> }
 
 // The whole sheet. `extremes` has a column for each rule, with the ends of each batch's range, and
 // `dictionaries` has one for each category column.
 pub data Roster {
-  ids: Ids,
+  count: Size = 0,
+  id_texts: Texts? = none,
   parts: List<Part> = [],
   extremes: List<Column>,
   dictionaries: List<Dictionary>,
@@ -78,7 +80,6 @@ pub data Roster {
 
 pub fn Roster.new(layout: Layout) -> Roster {
   Roster {
-    ids: Ids.new(),
     extremes: List.filled(layout.rules.size, Column.new()),
     dictionaries: List.filled(layout.categories_at.size, Dictionary.new()),
   }
@@ -86,8 +87,9 @@ pub fn Roster.new(layout: Layout) -> Roster {
 
 pub fn Roster.add(edit self, layout: Layout, take batch: Batch) fails Problem {
   count = batch.ids.count()
-  if @ids.count() + count > u32.max_value() { fail :too_many_candidates }
-  @ids.append(batch.ids)
+  if count == 0 { return }
+  if @count + count > u32.max_value() { fail :too_many_candidates }
+  @count += count
   for i, stored in batch.scores {
     @extremes[i].push_extremes(stored) catch _ { fail :column_too_wide(layout.rules[i].1.column) }
   }
@@ -98,11 +100,30 @@ pub fn Roster.add(edit self, layout: Layout, take batch: Batch) fails Problem {
     categories.push(MergedCells { renumbered, numbers: take cells.numbers })
   }
 
-  @parts.push(Part { count, scores: take batch.scores, categories })
+  ids = @add_ids(take batch.ids)
+  @parts.push(Part { count, ids, scores: take batch.scores, categories })
+}
+
+// Returns a batch's ids if they stay as numbers. One id that isn't a number turns them all to text.
+fn Roster.add_ids(edit self, take ids: BatchIds) -> Numbers? {
+  if @id_texts is none and ids is :numbered(numbers) { return numbers }
+  var texts = @id_texts.take() else @take_numbered_ids()
+  texts.append(ids.into_texts())
+  @id_texts = texts
+  none
+}
+
+fn Roster.take_numbered_ids(edit self) -> Texts {
+  var texts = Texts.new()
+  for edit part in @parts {
+    texts.append(BatchIds.numbered(part.ids.take() else panic("no id was text yet")).into_texts())
+  }
+
+  texts
 }
 
 type Columns {
-  ids: Ids,
+  ids: Texts,
   scores: List<Column>,
   dictionaries: List<Dictionary>,
   cell_numbers: List<List<u64>>,

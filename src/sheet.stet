@@ -22,10 +22,6 @@ pub fn read(take input: io.Reader, request: Request, piece_bytes: Size = 1 << 20
     (edit whole, take batch) => whole.add(layout, batch),
   )
 
-  if roster.ids.first_repeat() is some(candidate) {
-    fail Problem.repeated_id(roster.ids.of(candidate).utf8_lossy())
-  }
-
   roster
 }
 

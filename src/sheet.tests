@@ -1,23 +1,28 @@
 import system { FakeDisk }
 import ./categories { Dictionary }
-import ./ids { Ids }
+import ./results { Results }
 import ./rule { Rule }
 import ./samples { stored_scores }
 import ./scores { Score }
+import ./texts { Texts }
 
 with Fs, Disk, FileInfo, FileControl = FakeDisk.new()
 
+const request = Request {
+  rules: [Rule { column: "total", order: :highest, missing: :last }],
+  category_columns: ["quota"],
+}
+
 fn read_in_pieces(sheet: Str, piece_bytes: Size) -> Roster {
   io.save("sheet.csv", sheet)
-  rules: List<Rule> = [Rule { column: "total", order: :highest, missing: :last }]
-  read(io.reader("sheet.csv"), Request { rules, category_columns: ["quota"] }, piece_bytes)
+  read(io.reader("sheet.csv"), request, piece_bytes)
 }
 
 // It has a line break in a cell, a byte-order mark in an id, and scores with different places.
 const awkward = "roll,total,quota\r\nA,7,x\r\n\"B\n\"\"2\",,\"y,z\"\n\n\u{feff}C,-0.25,x\nD,1.5,w"
 
 // Returns all that a roster says, however it was cut into batches.
-fn Roster.contents(self) -> (Ids, List<Text>, List<Dictionary>, List<u32>) {
+fn Roster.contents(self) -> (Texts?, List<Text>, List<Dictionary>, List<u32>) {
   scores = @parts.flat_map(part => stored_scores(part.scores[0]).map(score => {
     score.map(units => Score { units, places: part.scores[0].places }.written(:number)) else ""
   }))
@@ -27,7 +32,7 @@ fn Roster.contents(self) -> (Ids, List<Text>, List<Dictionary>, List<u32>) {
     cells.numbers.list().map(number => cells.renumbered[Int(number)])
   })
 
-  (@ids, scores, @dictionaries, cell_numbers)
+  (@id_texts, scores, @dictionaries, cell_numbers)
 }
 
 test "a sheet reads the same in pieces of any size" {
@@ -45,7 +50,21 @@ test "the first bad row is reported, with its line in the whole sheet" {
 }
 
 test "an id can't be repeated, even in another piece" {
-  expect read_in_pieces(awkward + "\n A ,1,", each(8, 1000)) fails Problem.repeated_id("A")
+  roster = read_in_pieces(awkward + "\n A ,1,", each(8, 1000))
+  expect Results.new(request, roster, 64) fails Problem.repeated_id("A")
+}
+
+test "ids are kept in order across pieces, as numbers or as text" {
+  ids: List<Text> = ["12", "007", each("7", "x", "1234567890123456"), "0", "999999999999999"]
+  sheet = "roll,total,quota\n{ids.map(id => "{id},1,\n").join("")}"
+  results = Results.new(request, read_in_pieces(sheet, each(8, 30, 1000)), 64)
+  expect (results.ids is :numbered(_, _, _)) == (ids[2] == "7")
+  expect List.filled_by(5, i => results.ids.of(results.merit.records, u32(i)).utf8_lossy()) == ids
+}
+
+test "ids that rise within each piece can still be repeated" {
+  roster = read_in_pieces("roll,total,quota\n1,1,\n2,1,\n2,1,\n3,1,\n", each(1..=40))
+  expect Results.new(request, roster, 64) fails Problem.repeated_id("2")
 }
 
 test "scores aren't rounded to join two pieces" {

@@ -43,15 +43,16 @@ pub fn merit_rows(results: Results, page: MeritPage) -> List<u8> {
   order = results.merit.order
   columns = results.merit.categories.columns
   candidates = order[page.first_place..].first_items(page_rows)
-  ids = results.ids.select(candidates)
+  rows = results.merit.records.select(candidates)
+  ids = results.ids.select(candidates, rows)
   reasons = placed_by(results, order.get(page.first_place - 1), candidates)
-  cell_numbers = results.merit.categories.cell_numbers(results.merit.records.select(candidates))
+  cell_numbers = results.merit.categories.cell_numbers(rows)
 
   var out = List<u8>(), ranks = page.ranks[..]
   for row, reason in reasons {
     out.extend_number(ranks[0], 10)
     ranks = ranks[1..]
-    add_cell(edit out, ids.of(row))
+    add_cell(edit out, ids.at(row))
     add_cell(edit out, reason)
     for i, column in columns {
       cell = column.cells[cell_numbers[i][row]]
@@ -99,14 +100,14 @@ pub fn list_rows(results: Results, lists: [List<Entry>], page: [Stretch]) -> Lis
     entries = lists[stretch.list][stretch.from..stretch.to]
     above = lists[stretch.list].get(stretch.from - 1).map(entry => order[entry.place])
     candidates = entries.map(entry => order[entry.place])
-    ids = results.ids.select(candidates)
+    ids = results.ids.select(candidates, results.merit.records.select(candidates))
     reasons = placed_by(results, above, candidates)
     overall_ranks = entries.map(entry => lists[overall][entry.place].rank)
 
     for row, entry in entries {
       add_first_cell(edit out, results.merit.categories.list_names[stretch.list])
       add_ranks(edit out, [entry.rank])
-      add_cell(edit out, ids.of(row))
+      add_cell(edit out, ids.at(row))
       add_cell(edit out, reasons[row])
       add_ranks(edit out, [overall_ranks[row]])
       out.push('\n')
