@@ -3,10 +3,9 @@
 // Most sheets have roll numbers, which take a few bytes of each record as numbers. Such an id's
 // *number* is its digits with a 1 in front, so that 007 and 7 stay apart. If any id is of another
 // kind, they're all kept as text.
-import parallel
 import xxh
-import sorted/numbers as sorting
 import ./field { Width }
+import ./hashes
 import ./narrow { Narrow }
 import ./records { Candidate, Records, Rows, Slot }
 import ./texts { Texts }
@@ -117,8 +116,12 @@ pub fn Ids.of(self, records: Records, candidate: Candidate) -> List<u8> {
 // Returns the candidate who has each id, if anyone does.
 pub fn Ids.find(self, records: Records, wanted: [Text]) -> List<Candidate?> {
   var found = Map<List<u8>, Candidate>()
-  hashes = wanted.filter_map(id => @hash_of(id))
-  for candidate in with_hashes(records, hashes, block => @hashes(records, block)) {
+  wanted_hashes = wanted.filter_map(id => @hash_of(id))
+  for candidate in hashes.candidates_with(
+    records,
+    wanted_hashes,
+    block => @hashes(records, block),
+  ) {
     found[@of(records, candidate)] = candidate
   }
 
@@ -126,7 +129,7 @@ pub fn Ids.find(self, records: Records, wanted: [Text]) -> List<Candidate?> {
 }
 
 // Returns a hash of each id in one of the records' blocks. Equal ids have equal hashes.
-pub fn Ids.hashes(self, records: Records, block: Size) -> List<u64> {
+fn Ids.hashes(self, records: Records, block: Size) -> List<u64> {
   match self {
     :numbered(slot, _, _) => records.map_block(block, slot, offset => scrambled(offset, slot))
     :written(texts) => {
@@ -149,35 +152,10 @@ inline fn scrambled(offset: u64, slot: Slot) -> u64 {
 
 inline fn top_bits(count: Width) -> u64 { ~(u64.max_value() >> count) }
 
-// Returns, in order, the candidates whose ids have one of these hashes.
-inline fn with_hashes(
-  records: Records,
-  hashes: [u64],
-  hashes_in: pure fn(Size) -> List<u64>,
-) -> List<Candidate> {
-  wanted = Set.of(hashes)
-
-  // Nearly every id is ruled out by the top bits of its hash, before the slower Set is asked.
-  var may_be_wanted = List.filled(1 << 16, false)
-  for hash in hashes { may_be_wanted[Int(hash >> 48)] = true }
-  parallel
-    .filled_by(records.block_count(), block => {
-      var found = List<Candidate>()
-      for i, hash in hashes_in(block) {
-        if may_be_wanted[Int(hash >> 48)] and wanted.has(hash) {
-          found.push(u32(records.block_range(block).0 + i))
-        }
-      }
-
-      found
-    })
-    .flatten()
-}
-
 // Returns the first id that's also an earlier candidate's.
 //
-// A set of all the ids would take several times the memory and the time of sorting their hashes. So
-// only ids that share a hash go in the set, and usually there are none.
+// A set of all the ids would take several times the memory and the time of searching their hashes.
+// So only ids that share a hash go in the set, and usually there are none.
 pub fn Ids.first_repeat(self, records: Records) -> List<u8>? {
   if self is :numbered(_, _, true) { return none }
   @first_repeat_by(records, block => @hashes(records, block))
@@ -188,16 +166,8 @@ inline fn Ids.first_repeat_by(
   records: Records,
   hashes_in: pure fn(Size) -> List<u64>,
 ) -> List<u8>? {
-  var hashes = parallel.filled_by(records.block_count(), block => hashes_in(block)).flatten()
-  sorting.sort_u64s(edit hashes)
-  var shared_hashes = List<u64>()
-  for i in 1..hashes.size {
-    if hashes[i - 1] == hashes[i] { shared_hashes.push(hashes[i]) }
-  }
-
-  if shared_hashes.is_empty() { return none }
   var seen = Set<List<u8>>()
-  for candidate in with_hashes(records, shared_hashes, hashes_in) {
+  for candidate in hashes.candidates_with(records, hashes.repeated(records, hashes_in), hashes_in) {
     id = @of(records, candidate)
     if seen.has(id) { return id }
     seen.add(id)

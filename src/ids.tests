@@ -41,3 +41,13 @@ test "the first repeat is found, even if different ids share a hash" (
   expect ids.first_repeat(records) == expected
   expect ids.first_repeat_by(records, _ => written.map(id => u64(id.size) << 60)) == expected
 }
+
+test "a repeat is found among more ids than one pile or block holds" {
+  var written = List.filled_by(70_000, i => "{i * 7919 % 100_003}")
+  (ids, records) = ids_of(written)
+  expect ids.first_repeat(records) is none
+
+  written[69_000] = written[123]
+  (with_repeat, its_records) = ids_of(written)
+  expect with_repeat.first_repeat(its_records) == written[123].bytes.list()
+}
