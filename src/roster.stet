@@ -18,7 +18,7 @@ pub data Request { id_column: Text? = none, rules: List<Rule>, category_columns:
 pub data Piece { first_line: Size, bytes: List<u8> }
 
 // Where in a row to find each thing that was requested.
-pub type Layout {
+pub data Layout {
   cell_count: Size,
   id_at: Size,
   rules: List<(Size, Rule)>,

@@ -3,6 +3,7 @@ import cores
 import io
 import csv/split
 import ./problem { Problem }
+import ./quick
 import ./roster { Batch, Layout, Piece, Request, Roster }
 
 pub fn read(take input: io.Reader, request: Request, piece_bytes: Size = 1 << 20) -> Roster {
@@ -18,7 +19,7 @@ pub fn read(take input: io.Reader, request: Request, piece_bytes: Size = 1 << 20
     Pieces.next,
     :in_order,
     start,
-    piece => Batch.read(layout, piece),
+    piece => quick.read(layout, piece.bytes) else Batch.read(layout, piece),
     (edit whole, take batch) => whole.add(layout, batch),
   )
 

@@ -1,0 +1,83 @@
+import sim
+import ./roster { Piece, Request }
+
+const header = "roll,name,total,born,quota\n"
+
+const request = Request {
+  rules: [
+    Rule { column: "total", order: :highest, missing: :last },
+    Rule { column: "born", order: :earliest },
+  ],
+  category_columns: ["quota"],
+}
+
+// The quick reader has to agree with the plain one, on whether the rows are good too.
+fn expect_same_as_plain(rows: Str) {
+  layout = Layout.new(request, Piece { first_line: 1, bytes: header.bytes.list() })
+  piece = Piece { first_line: 2, bytes: rows.bytes.list() }
+  plain = Batch.read(layout, piece) catch _ { return expect_refused(layout, rows) }
+  expect read(layout, rows) == plain
+}
+
+fn expect_refused(layout: Layout, rows: Str) { expect read(layout, rows) is none }
+
+fn any_digits(count: Int) -> Text {
+  List.filled_by(count, _ => "{sim.one_of([0, 9, Sim.below(10)])}").join("")
+}
+
+// Each column has one style for most of a sheet, as in a real one, with now and then an odd cell.
+fn any_row(style: Int, odd_in: Int) -> Text {
+  sign = sim.one_of(["", "", "-"])
+  var cells: List<Text> = [
+    if style % 5 == 0 { "R{any_digits(4)}" } else { any_digits(1 + Sim.below(15)) },
+    sim.one_of(["Asha", "", "\"Rao, P\"", "\"Zoë \"\"Z\"\"\nx\""]),
+    match style % 4 {
+      0 => sim.one_of(["", "{sign}{any_digits(1 + Sim.below(3))}"])
+      1 => "{sign}{any_digits(Sim.below(3))}.{any_digits(1 + Sim.below(2))}0"
+      2 => sim.one_of(["", "{sign}{any_digits(1 + Sim.below(6))}.{any_digits(Sim.below(9))}"])
+      else => "{sign}{any_digits(1 + Sim.below(10))}"
+    },
+    "{any_digits(4)}-{(1 + Sim.below(12)).zero_pad(2)}-{(1 + Sim.below(28)).zero_pad(2)}",
+    sim.one_of([
+      "",
+      "a",
+      "\"a\"",
+      "sports;ncc",
+      "sports;ncc;pwd;x",
+      "sports;ncc;pwd;y",
+      any_digits(2),
+    ]),
+  ]
+
+  if Sim.below(odd_in) == 0 {
+    cells[Sim.below(5)] = sim.one_of([
+      "",
+      " ",
+      " 7 ",
+      "\"7\"",
+      "+7",
+      "-",
+      ".",
+      "1.2.3",
+      "7-",
+      "2009-02-29",
+      "0.0000000001",
+      any_digits(16),
+      any_digits(18),
+    ])
+  }
+
+  cells.join(",")
+}
+
+test "generated sheets read as the plain reader reads them" (style: u8, count: u8) {
+  ending = if style % 3 == 0 { "\r\n" } else { "\n" }
+  rows = List.filled_by(count, _ => any_row(style, 1 + 2 * Int(count)) + ending).join("")
+  trace(rows)
+  expect_same_as_plain(rows)
+}
+
+test "a later window can have finer scores, or ids of another kind" {
+  first = "1,,{each("7", "0.25", "99999999999999999")},2008-01-01,a\n".repeat(900)
+  expect_same_as_plain(first + "{each("2", "x")},,{each("-3", "0.5", "1.125")},2008-01-01,b\n")
+}
