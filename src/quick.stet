@@ -2,25 +2,26 @@
 // time.
 //
 // It returns just what `Batch.read` would, or else none. It never says what's wrong with a sheet.
-import ./categories { Cells, Dictionary }
+import ./categories { Cells }
 import ./ids { BatchIds }
-import ./narrow { Narrow }
+import ./labels { Labels }
 import ./roster { Batch, Layout }
-import ./rule { Rule }
+import ./rule { Kind }
 import ./scores { Column }
 import ./texts { Texts }
 import ./window { Window }
+import ./words
 
 // `rows` has whole rows, and no header.
 pub fn read(layout: Layout, rows: [u8]) -> Batch? {
   var window = Window.new(layout.cell_count), rest = rows
-  var ids = Texts.new(), columns = List.filled(layout.rules.size, Column.new())
-  var labels = List.filled(layout.categories_at.size, Labels {})
+  var ids = IdColumn {}, columns = List.filled(layout.rules.size, Column.new())
+  var labels = List.filled(layout.categories_at.size, Labels.new())
   while not rest.is_empty() {
     rest = rest[try window.load(rest)..]
-    add_ids(edit ids, window, layout.id_at) catch _ { return none }
+    ids.add(window, layout.id_at) catch _ { return none }
     for i, (at, rule) in layout.rules {
-      add_scores(edit columns[i], window, at, rule) catch _ { return none }
+      add_scores(edit columns[i], window, at, rule.order.kind) catch _ { return none }
     }
 
     for i, at in layout.categories_at { labels[i].add(window, at) }
@@ -32,35 +33,48 @@ pub fn read(layout: Layout, rows: [u8]) -> Batch? {
   }
 
   var categories = List<Cells>()
-  for column in take labels {
-    categories.push(Cells {
-      numbers: Narrow.of(column.numbers),
-      dictionary: take column.dictionary,
-    })
-  }
-
-  Batch { ids: BatchIds.of_texts(ids), scores: stored, categories }
+  for column in take labels { categories.push(column.into_cells()) }
+  Batch { ids: ids.finish(), scores: stored, categories }
 }
+
+// The ids are numbers until a window has one of another kind, and text from there on.
+type IdColumn { numbers: List<u64> = [], texts: Texts = Texts.new() }
 
 type BlankId {}
 
-fn add_ids(edit ids: Texts, window: Window, at: Size) {
+fn IdColumn.add(edit self, window: Window, at: Size) {
+  if @texts.count() == 0 and words.id_numbers(window, at) is some(numbers) {
+    return @numbers.extend(numbers)
+  }
+
   window.each_cell(at, (_, start, end) => window.with_text(start, end, cell => {
-    if cell.trim().is_empty() { fail BlankId {} }
-    ids.push(cell.trim())
+    id = cell.trim()
+    if id.is_empty() { fail BlankId {} }
+    @texts.push(id)
   }))
 }
 
-fn add_scores(edit column: Column, window: Window, at: Size, rule: Rule) {
+fn IdColumn.finish(take self) -> BatchIds {
+  if @numbers.is_empty() { return BatchIds.of_texts(take @texts) }
+  numbered = BatchIds.of_numbers(@numbers)
+  if @texts.count() == 0 { return numbered }
+  var texts = numbered.into_texts()
+  texts.append(@texts)
+  BatchIds.of_texts(texts)
+}
+
+// Tries the quickest way that could suit the column, and ends with the plain parser.
+fn add_scores(edit column: Column, window: Window, at: Size, kind: Kind) {
+  if kind is :date {
+    if words.dates(window, at) is some(days) { return column.extend(days, 0) }
+  } else if column.places == 0 and words.small_numbers(window, at) is some(units) {
+    return column.extend(units, 0)
+  } else if column.places <= words.max_places
+      and words.decimals(window, at, column.places) is some((units, places)) {
+    return column.extend(units, places)
+  }
+
   window.each_cell(at, (_, start, end) => {
-    column.push(window.with_text(start, end, cell => scores.parse(cell, rule.order.kind)))
+    column.push(window.with_text(start, end, cell => scores.parse(cell, kind)))
   })
-}
-
-type Labels { dictionary: Dictionary = Dictionary.new(), numbers: List<u64> = [] }
-
-fn Labels.add(edit self, window: Window, at: Size) {
-  window.each_cell(at, (_, start, end) => window.with_text(start, end, cell => {
-    @numbers.push(@dictionary.number_of(cell.utf8() else panic("a window is UTF-8")))
-  }))
 }

@@ -1,5 +1,6 @@
 import sim
 import ./roster { Piece, Request }
+import ./rule { Rule }
 
 const header = "roll,name,total,born,quota\n"
 
@@ -80,4 +81,8 @@ test "generated sheets read as the plain reader reads them" (style: u8, count: u
 test "a later window can have finer scores, or ids of another kind" {
   first = "1,,{each("7", "0.25", "99999999999999999")},2008-01-01,a\n".repeat(900)
   expect_same_as_plain(first + "{each("2", "x")},,{each("-3", "0.5", "1.125")},2008-01-01,b\n")
+}
+
+test "more labels than the quick table holds" {
+  expect_same_as_plain(List.filled_by(2100, i => "{i},,1,2008-01-01,school {i % 700}\n").join(""))
 }

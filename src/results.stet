@@ -15,7 +15,7 @@ pub data Results { rules: List<Rule>, passes: List<Digit>, ids: Ids, merit: Meri
 
 pub fn Results.new(request: Request, take roster: Roster, memory: Memory) -> Results {
   extremes = roster.extremes
-  fields = List.filled_by(extremes.size, i => Field.measure(request.rules[i], extremes[i].units))
+  fields = List.filled_by(extremes.size, i => Field.measure(request.rules[i], extremes[i].scores()))
   keys = Keys.new(fields, extremes.map(column => column.places))
 
   // A record has the key in its lowest bits, then a cell number for each category column, then the

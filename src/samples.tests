@@ -44,7 +44,7 @@ pub fn sample_keys(rules: [SampleRule], count: Size) -> (Keys, Records) {
 }
 
 pub fn keys_of(columns: [(Rule, Column)], count: Size) -> (Keys, Records) {
-  fields = columns.map(((rule, column)) => Field.measure(rule, column.units))
+  fields = columns.map(((rule, column)) => Field.measure(rule, column.scores()))
   keys = Keys.new(fields, columns.map(((_, column)) => column.places))
   batches: List<List<Stored>> = [columns.map(((_, column)) => column.stored())]
   records = Records.pack(batches, [count], keys.bits, (batch, from, edit rows) => {

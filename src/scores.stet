@@ -75,14 +75,27 @@ pub fn Score.written(self, kind: Kind) -> Text {
 // The column's largest score doesn't fit in `max_digits` digits, in the unit of its finest one.
 pub type TooWide {}
 
-pub type Column { pub readonly units: List<Units?> = [], pub readonly places: Places = 0 }
+// Stands for a missing score in a list of plain Ints. It's outside the range of Units.
+pub const no_score = Int.min_value()
+
+pub type Column { units: List<Int> = [], pub readonly places: Places = 0 }
 
 pub fn Column.new() -> Column { Column {} }
 
+pub fn Column.scores(self) -> List<Units?> { @units.map(units => Units.of(units)) }
+
 pub fn Column.push(edit self, score: Score?) fails TooWide {
-  some(known) = score else return @units.push(none)
+  some(known) = score else return @units.push(no_score)
   @refine(known.places)
   @units.push(scaled(known.units, @places - known.places))
+}
+
+// Adds scores, or `no_score`, that have at least the column's places.
+pub fn Column.extend(edit self, units: [Int], places: Places) fails TooWide {
+  require places >= @places
+
+  @refine(places)
+  @units.extend(units)
 }
 
 // Adds a batch's lowest and highest scores, and a missing one if it has any. A column of just those
@@ -93,15 +106,13 @@ pub fn Column.push_extremes(edit self, stored: Stored) fails TooWide {
   for units in [span.lowest, span.highest] { @push(Score { units, places: stored.places }) }
 }
 
-pub fn Column.stored(self) -> Stored {
-  Stored.of(@units.map(score => if score is some(units) { Int(units) } else { no_score }), @places)
-}
+pub fn Column.stored(self) -> Stored { Stored.of(@units, @places) }
 
 // Gives the column at least this many decimal places.
 fn Column.refine(edit self, places: Places) fails TooWide {
   if places <= @places { return }
   for edit units in @units {
-    if units is some(known) { units = scaled(known, places - @places) }
+    if units != no_score { units = scaled(units, places - @places) }
   }
 
   @places = places
@@ -111,14 +122,11 @@ fn scaled(units: Units, more_places: Places) -> Units fails TooWide {
   Units.of(units.checked_mul(powers_of_ten[more_places]) else fail TooWide {}) else fail TooWide {}
 }
 
-// Stands for a missing score in a list of plain Ints. It's outside the range of Units.
-pub const no_score = Int.min_value()
-
 // One rule's scores for a batch of candidates, in few bytes. An offset is 0 for a missing score, 1
 // for the span's lowest, and so on up. `span` is none if nobody has a score.
 pub data Stored { places: Places, span: Span?, has_missing: Bool, offsets: Narrow }
 
-pub simd fn Stored.of(scores: [Int], places: Places) -> Stored {
+simd fn Stored.of(scores: [Int], places: Places) -> Stored {
   simd512.enable()
   var lowest = Int.max_value(), highest = no_score, least = 0
   for score in scores {

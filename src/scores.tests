@@ -44,7 +44,7 @@ test "a score reads back as it's written" (score: Score) {
 
 test "a column counts in the unit of its finest score" {
   column = column_of(["7", "", "-0.5", "1.25", "3"])
-  expect column.places == 2 and column.units == [700, none, -50, 125, 300]
+  expect column.places == 2 and column.scores() == [700, none, -50, 125, 300]
 }
 
 test "a column has the same range and places wherever it was joined" {
@@ -63,7 +63,7 @@ test "stored scores count up from the lowest, and a missing one stays apart" {
 }
 
 test "a column that can't be exact is refused" {
-  expect column_of(["99999999999999999", "0.5"]).units == [999_999_999_999_999_990, 5]
+  expect column_of(["99999999999999999", "0.5"]).scores() == [999_999_999_999_999_990, 5]
   expect column_of(["100000000000000000", "0.5"]) fails TooWide {}
   expect column_of(["0.000000000000000001", "-100"]) fails TooWide {}
 }

@@ -140,6 +140,11 @@ pub inline fn Window.each_cell<E>(self, column: Size, visit: fn(Size, Position, 
   }
 }
 
+// Returns the 8 bytes from a position on, with the first as the lowest.
+pub inline fn Window.word_at(self, start: Position) -> u64 { @text.load_le64(start) }
+
+pub inline fn Window.word_before(self, end: Position) -> u64 { @word_at(end -% 8) }
+
 // Calls `f` with what a cell says, which is what's between its quotes if it has them.
 pub inline fn Window.with_text<T: Owned, E>(
   self,

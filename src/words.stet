@@ -1,0 +1,191 @@
+// Reads a window's column of numbers, dates or ids from whole words of text, many cells at once.
+//
+// Each function first loads a word or two for every cell, and then works on all of them in a loop
+// with no branches. It returns none unless every cell has the plain shape that it knows. A word's
+// lowest byte is its first, and arithmetic on a word is meant to wrap: its bytes are separate
+// lanes.
+import cpu/simd512
+import ./ids { max_id_digits }
+import ./scores { no_score }
+import ./window { Window }
+
+// A word of text becomes a word of digits by an XOR with this.
+const zeros: u64 = 0x3030_3030_3030_3030
+
+// What a minus sign is in a word of digits.
+const minus: u8 = 0x1d
+
+// Sets the top bit of the first byte that's above 9, and of no byte before it.
+inline fn non_digits(digits: u64) -> u64 {
+  ((digits +% 0x7676_7676_7676_7676) | digits) & 0x8080_8080_8080_8080
+}
+
+inline fn non_digits_of_4(digits: u32) -> u32 { ((digits +% 0x7676_7676) | digits) & 0x8080_8080 }
+
+// Joins 8 digits into pairs, the pairs into fours, and the fours into a number.
+inline fn value_of(digits: u64) -> u64 {
+  pairs = ((digits *% 0xa01) >> 8) & 0x00ff_00ff_00ff_00ff
+  fours = ((pairs *% 0x64_0001) >> 16) & 0x0000_ffff_0000_ffff
+  (fours *% 0x2710_0000_0001) >> 32
+}
+
+inline fn pairs_of_4(digits: u32) -> u32 { ((digits *% 0xa01) >> 8) & 0x00ff_00ff }
+
+inline fn value_of_4(digits: u32) -> u32 { (pairs_of_4(digits) *% 0x64_0001) >> 16 }
+
+// Reads cells that are blank, or whole numbers of up to 4 bytes such as 100 and -25.
+pub simd fn small_numbers(window: Window, column: Size) -> List<Int>? {
+  simd512.enable()
+  var words = List.filled(window.row_count, u32(0)), sizes = List.filled(window.row_count, u32(0))
+  window.each_cell(column, (row, start, end) => {
+    (words[row], sizes[row]) = (u32.wrap(window.word_at(start)), end -% start)
+  })
+
+  var scores = List.filled(words.size, 0), faults = u32(0)
+  for row in 0..words.size {
+    (word, size) = (words[row] ^ u32.wrap(zeros), sizes[row])
+    is_negative = word & 0xff == minus
+    unsigned = if is_negative { word & ~0xff } else { word }
+    digits = if size == 0 { 0 } else { unsigned <<% ((32 -% 8 *% size) & 31) }
+    faults |= non_digits_of_4(digits) | u32(size > 4) | u32(is_negative & (size == 1))
+    magnitude = Int(value_of_4(digits))
+    scores[row] = if size == 0 { no_score } else if is_negative { -magnitude } else { magnitude }
+  }
+
+  if faults == 0 { scores } else { none }
+}
+
+pub const max_places = 8
+
+pub type FewPlaces = Int where 0 <= it <= max_places
+
+// Reads cells that are blank, or numbers such as -12.25 with up to 7 bytes before the point and 8
+// after it. They're returned in units of at least `least_places`, and of more if one needs them.
+pub simd fn decimals(
+  window: Window,
+  column: Size,
+  least_places: FewPlaces,
+) -> (List<Int>, FewPlaces)? {
+  simd512.enable()
+  count = window.row_count
+  var wholes = List.filled(count, u64(0)), fractions = List.filled(count, u64(0))
+  var sizes = List.filled(count, u64(0)), signs = List.filled(count, 0)
+  window.each_cell(column, (row, start, end) => {
+    (wholes[row], fractions[row]) = (window.word_at(start), window.word_before(end))
+    sizes[row] = end -% start
+  })
+
+  // The whole part's digits move to the end of their word, and the fraction's to the start of
+  // theirs.
+  var faults = u64(0), all_fractions = u64(0)
+  for row in 0..count {
+    (word, size) = (wholes[row] ^ zeros, sizes[row])
+    is_negative = word & 0xff == minus
+    unsigned = if is_negative { word & ~0xff } else { word }
+    whole_size = u64(first_marked_byte(non_digits(unsigned)))
+    has_point = whole_size < size
+    places = if has_point { size -% whole_size -% 1 } else { 0 }
+    whole = if whole_size == 0 { 0 } else { unsigned <<% ((64 -% 8 *% whole_size) & 63) }
+    fraction = if places == 0 { 0 } else { (fractions[row] ^ zeros) >> ((64 -% 8 *% places) & 63) }
+
+    is_point = (whole_size < 8) & (((unsigned ^ zeros) >> ((8 *% whole_size) & 63)) & 0xff == '.')
+    has_no_digits = (size > 0) & (whole_size +% places == u64(is_negative))
+    faults |= non_digits(fraction)
+      | u64((has_point & (not is_point)) | has_no_digits | (places > 8))
+    all_fractions |= fraction
+    (wholes[row], fractions[row]) = (whole, fraction)
+    signs[row] = if size == 0 { 0 } else if is_negative { -1 } else { 1 }
+  }
+
+  if faults != 0 { return none }
+  places: FewPlaces = max(all_fractions.bit_width().ceil_div(8), least_places)
+  (scale, shift) = (u32(10.pow(places)), (64 - 8 * places) % 64)
+  for row, edit sign in signs {
+    magnitude = Int.wrap(value_of(wholes[row]) * u64(scale) +% value_of(fractions[row] <<% shift))
+    sign = if sign == 0 { no_score } else if sign < 0 { 0 -% magnitude } else { magnitude }
+  }
+
+  (signs, places)
+}
+
+// Returns 8 if no byte has its top bit set.
+inline fn first_marked_byte(marks: u64) -> Int {
+  before = ((marks -% 1) & ~marks) >> 7
+  Int(((before & 0x0101_0101_0101_0101) *% 0x0101_0101_0101_0101) >> 56)
+}
+
+// Reads cells that are blank, or dates such as 2008-02-29 from the year 1 on, as day numbers.
+pub simd fn dates(window: Window, column: Size) -> List<Int>? {
+  simd512.enable()
+  count = window.row_count
+  var fronts = List.filled(count, u64(0)), backs = List.filled(count, u32(0))
+  window.each_cell(column, (row, start, end) => {
+    fronts[row] = window.word_at(start)
+    backs[row] = u32(window.word_before(end) >> 48) | (u32(end -% start) << 16)
+  })
+
+  var scores = List.filled(count, 0), faults = u32(0)
+  for row in 0..count {
+    (dashed_month, size) = (u32(fronts[row] >> 32), backs[row] >> 16)
+    year_digits = u32.wrap(fronts[row] ^ zeros)
+    other_digits = (((dashed_month >> 8) & 0xffff) | (backs[row] <<% 16)) ^ u32.wrap(zeros)
+    year = value_of_4(year_digits)
+    (month, day) = (pairs_of_4(other_digits) & 0xff, pairs_of_4(other_digits) >> 16)
+
+    is_date = (size == 10)
+      & (dashed_month & 0xff00_00ff == 0x2d00_002d)
+      & (non_digits_of_4(year_digits) | non_digits_of_4(other_digits) == 0)
+      & (year >= 1)
+      & (1 <= month)
+      & (month <= 12)
+      & (1 <= day)
+      & (day <= days_in(year, month))
+    faults |= u32((size != 0) & (not is_date))
+    scores[row] = if size == 0 { no_score } else { day_number(year, month, day) }
+  }
+
+  if faults == 0 { scores } else { none }
+}
+
+// Exact for every year of four digits.
+inline fn centuries(year: u32) -> u32 { (year *% 5243) >> 19 }
+
+inline fn days_in(year: u32, month: u32) -> u32 {
+  is_leap = (if year == 100 *% centuries(year) { centuries(year) } else { year }) & 3 == 0
+  if month == 2 { 28 + u32(is_leap) } else { 30 + ((month ^ (month >> 3)) & 1) }
+}
+
+// Counts in years that start in March, so that a leap day is the last of its year.
+inline fn day_number(year: u32, month: u32, day: u32) -> Int {
+  (years, months) = if month <= 2 { (year -% 1, month +% 9) } else { (year, month -% 3) }
+  leap_days = (years >> 2) -% centuries(years) +% (centuries(years) >> 2)
+  Int(365 *% years +% leap_days +% ((979 *% months +% 15) >> 5) +% day) - 719_469
+}
+
+// Reads ids that are all digits, as `ids.number_of` does.
+pub simd fn id_numbers(window: Window, column: Size) -> List<u64>? {
+  simd512.enable()
+  count = window.row_count
+  var highs = List.filled(count, u64(0)), lows = List.filled(count, u64(0))
+  var sizes = List.filled(count, u64(0))
+  window.each_cell(column, (row, start, end) => {
+    (highs[row], lows[row]) = (window.word_before(end -% 8), window.word_before(end))
+    sizes[row] = end -% start
+  })
+
+  var faults = u64(0)
+  for row in 0..count {
+    size = sizes[row]
+    high = if size < 8 { 0 } else { last_digits_after_a_1(highs[row], size & 7) }
+    low = if size < 8 { last_digits_after_a_1(lows[row], size & 7) } else { lows[row] ^ zeros }
+    faults |= non_digits(high) | non_digits(low) | u64((size == 0) | (size > max_id_digits))
+    lows[row] = value_of(high) * 100_000_000 +% value_of(low)
+  }
+
+  if faults == 0 { lows } else { none }
+}
+
+inline fn last_digits_after_a_1(word: u64, count: u64) -> u64 {
+  dropped = (56 -% 8 *% count) & 63
+  ((((word ^ zeros) >> dropped) & ~0xff) | 1) <<% dropped
+}
