@@ -85,7 +85,7 @@ fn rank_sheet(options: Options, path: Path?) -> Results {
     category_columns: options.category_columns,
   }
 
-  roster = sheet.read(io.reader_or_stdin(path), request)
+  roster = sheet.read(path, request)
   Results.new(request, roster, options.counter_memory.bytes)
 }
 

@@ -1,29 +1,106 @@
 // Reads a whole score sheet on all cores, without ever holding all of its text.
 import cores
 import io
-import csv/split
+import ./cuts
 import ./problem { Problem }
 import ./quick
 import ./roster { Batch, Layout, Piece, Request, Roster }
 
-pub fn read(take input: io.Reader, request: Request, piece_bytes: Size = 1 << 20) -> Roster {
+// How far past each multiple of the piece size to look for the start of a row.
+const search_bytes = 4096
+
+// Reads standard input if there's no path.
+pub fn read(path: Path?, request: Request, piece_bytes: Size = 1 << 20) -> Roster {
+  require piece_bytes > 0
+
+  opened: io.File? = if path is some(named) { io.open(named) } else { io.open_stdin() }
+  file = (take opened) else return read_in_order(io.stdin(), request, piece_bytes)
+  stat = file.stat()
+  if stat.kind is :file and stat.size > piece_bytes {
+    roster = read_side_by_side(file, stat.size, request, piece_bytes.ceil_div(2))
+    if take roster is some(whole) { return whole }
+  }
+
+  read_in_order(file.reader(), request, piece_bytes)
+}
+
+// Each core reads pieces of the file for itself, and guesses where their rows start. The first
+// piece starts at a row, and a piece that ends inside quotes can't be read. So if every piece can
+// be, every guess was right. If not, this returns none, and reading in order finds any mistake and
+// its line.
+fn read_side_by_side(file: io.File, size: Size, request: Request, piece_bytes: Size) -> Roster? {
+  require piece_bytes > 0
+
+  top = read_exactly(file, 0, min(size, 16 * search_bytes))
+  header_end = try cuts.first_row_end(top)
+  header = Piece { first_line: 1, bytes: top[..header_end].list() }
+  layout = Layout.new(request, header) catch _ { return none }
+
+  starts =
+    List.filled_by((size - header_end).ceil_div(piece_bytes), i => header_end + i * piece_bytes)
+  cores.fold(
+    starts,
+    :in_order,
+    Roster.new(layout),
+    start => {
+      bytes = read_exactly(file, start, min(piece_bytes + search_bytes, size - start))
+      from = if start == header_end { 0 } else { row_start(bytes, 0, size - start) }
+      rows = bytes.slice(from, row_start(bytes, piece_bytes, size - start)) else fail GaveUp {}
+      quick.read(layout, rows) else {
+        Batch.read(layout, Piece { first_line: 2, bytes: rows.list() }) catch _ { fail GaveUp {} }
+      }
+    },
+    (edit whole, take batch) => whole.add(layout, batch) catch _ { fail GaveUp {} },
+  ) catch GaveUp(_) {
+    return none
+  }
+}
+
+type GaveUp {}
+
+// The pieces on both sides of `at` look at the same bytes, and so make the same guess.
+fn row_start(bytes: [u8], at: Size, left_in_file: Size) -> Size fails GaveUp {
+  if at >= left_in_file { return left_in_file }
+  if cuts.guess_row_start(bytes[at..].first_items(search_bytes)) is some(start) {
+    return at + start
+  }
+
+  if at + search_bytes >= left_in_file { left_in_file } else { fail GaveUp {} }
+}
+
+// A file that has become shorter fails as it does in an `io.Reader`.
+fn read_exactly(file: io.File, at: Size, size: Size) -> List<u8> {
+  file.read_exact(at, size) else fail file.error(:busy)
+}
+
+fn read_in_order(take input: io.Reader, request: Request, piece_bytes: Size) -> Roster {
   require piece_bytes > 0
 
   var pieces = Pieces { input, piece_bytes }
   first = pieces.next() else fail Problem.no_header
   layout = Layout.new(request, first)
   var start = Roster.new(layout)
-  start.add(layout, Batch.read(layout, first))
+  start.add(layout, read_piece(layout, first))
   (roster, _) = cores.fold_stream(
     pieces,
     Pieces.next,
     :in_order,
     start,
-    piece => quick.read(layout, piece.bytes) else Batch.read(layout, piece),
+    piece => read_piece(layout, piece),
     (edit whole, take batch) => whole.add(layout, batch),
   )
 
   roster
+}
+
+fn read_piece(layout: Layout, piece: Piece) -> Batch fails Problem {
+  header_end = if piece.first_line > 1 {
+    0
+  } else {
+    cuts.first_row_end(piece.bytes) else piece.bytes.size
+  }
+
+  quick.read(layout, piece.bytes[header_end..]) else Batch.read(layout, piece)
 }
 
 type Pieces { input: io.Reader, piece_bytes: Size, next_line: Size = 1 }
@@ -42,8 +119,7 @@ fn Pieces.buffer_whole_rows(edit self) -> Size {
   var wanted = @piece_bytes
   loop {
     if @input.fill(wanted) < wanted { return @input.buffered().size }
-    row_ends = split.split_offsets(@input.buffered()[..wanted], wanted.ceil_div(64))
-    if row_ends.last() is some(end) { return end }
+    if cuts.last_row_end(@input.buffered()[..wanted]) is some(end) { return end }
     wanted *= 2  // The row is longer than a piece.
   }
 }

@@ -15,7 +15,7 @@ const request = Request {
 
 fn read_in_pieces(sheet: Str, piece_bytes: Size) -> Roster {
   io.save("sheet.csv", sheet)
-  read(io.reader("sheet.csv"), request, piece_bytes)
+  read("sheet.csv", request, piece_bytes)
 }
 
 // It has a line break in a cell, a byte-order mark in an id, and scores with different places.
@@ -72,4 +72,16 @@ test "scores aren't rounded to join two pieces" {
     awkward + "\nE,100000000000000000,",
     each(8, 1000),
   ) fails Problem.column_too_wide("total")
+}
+
+test "a good file is read side by side, and one with misleading quotes is still read" {
+  piece_bytes = each(1..=40)
+  io.save("good.csv", awkward)
+  expect read_side_by_side(io.open("good.csv"), awkward.size, request, piece_bytes)?.count == 4
+
+  // Each of these quotes looks as if it could do the opposite of what it does.
+  misleading =
+    "roll,total,quota\n" + List.filled_by(5, i => "\",{i}\nX,1,\",{i},\",\nY,2,\"\n").join("")
+  expect read_in_pieces(misleading, piece_bytes).contents()
+    == read_in_pieces(misleading, 1000).contents()
 }
