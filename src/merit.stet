@@ -2,8 +2,9 @@
 import parallel
 import ./categories { Categories, ListNumber, overall }
 import ./keys { Digit, Keys }
+import ./passes { Memory }
 import ./records { Candidate, Records }
-import ./sort
+import ./sort { Sort }
 import ./tally { Rank, Tally }
 
 // A position in the merit order, from 0. Unlike a rank, it's never shared.
@@ -21,10 +22,16 @@ pub type Merit {
 pub fn Merit.sort(
   take keys: Keys,
   take records: Records,
-  passes: [Digit],
+  digits: [Digit],
+  memory: Memory,
   take categories: Categories,
 ) -> Merit {
-  order = sort.merit_order(records, passes)
+  order = Sort.new(records, digits, memory, sort.default_page_size).fold(
+    records,
+    List<Candidate>(),
+    (_, take page) => take page.candidates,
+    (edit all, take candidates) => all.append(candidates),
+  )
   Merit { keys, records, categories, order }
 }
 

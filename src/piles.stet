@@ -34,6 +34,15 @@ pub inline fn deal<Item: Plain>(
   Dealt { bounds, items }
 }
 
+pub fn sizes<Item>(blocks: [Dealt<Item>], pile_count: Size) -> List<Size> {
+  var totals = List<Size>.filled(pile_count, 0)
+  for block in blocks {
+    for pile, edit total in totals { total += block.bounds[pile + 1] - block.bounds[pile] }
+  }
+
+  totals
+}
+
 // Returns `f(block, item)` for each of a pile's items, in the order that they came.
 pub inline fn collect<Item: Plain, T>(
   blocks: [Dealt<Item>],
@@ -59,6 +68,7 @@ test "a pile has its own items from every block, in order" (blocks: List<List<u8
   filled = blocks.filter(items => not items.is_empty())
   dealt = filled.map(items => deal(items.size, 3, i => items[i] % 3, i => items[i]))
   for pile in 0..3 {
+    expect sizes(dealt, 3)[pile] == filled.flatten().count(item => item % 3 == pile)
     expect collect(dealt, pile, (_, item) => item)
       == filled.flatten().filter(item => item % 3 == pile)
   }

@@ -128,6 +128,18 @@ fn Rows.new(count: Size, words_each: Size) -> Rows {
 // Returns one word of each row.
 pub inline fn Rows.word(self, word: Size) -> [u64] { @words.chunk(word, @count) }
 
+// Copies the rows at these positions, in this order.
+pub fn Rows.select(self, positions: [u16]) -> Rows {
+  var rows = Rows.new(positions.size, @words_each)
+  for word in 0..@words_each {
+    from = @word(word)
+    edit to = rows.words.chunk(word, positions.size)
+    for row, position in positions { to[row] = from[position] }
+  }
+
+  rows
+}
+
 // Fills an empty slot with a number for each row.
 pub simd fn Rows.put(edit self, slot: Slot, numbers: [u64]) {
   require numbers.size == @count

@@ -45,7 +45,7 @@ pub fn Results.new(request: Request, take roster: Roster, memory: Memory) -> Res
     rules: request.rules,
     passes: digits,
     ids,
-    merit: Merit.sort(keys, records, digits, lists),
+    merit: Merit.sort(keys, records, digits, memory, lists),
   }
 }
 

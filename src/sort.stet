@@ -1,42 +1,119 @@
-// A counting sort of candidate numbers, one digit at a time from the least significant.
+// Puts the candidates in merit order a *page* at a time, so that every core can sort, and each page
+// can be used while it's still in the cache.
 //
-// The keys never move. Each pass is stable, so it keeps what the earlier passes decided among
-// candidates with the same digit, and tied candidates stay in the order of the input.
+// The candidates are dealt into bands, and each band goes through the planned passes. Most bands
+// are a page, and are sorted when it's asked for. A larger one is sorted at the start, and cut into
+// pages.
+import cores
+import tasks
+import ./bands { Bands }
+import ./counting { Table, max_few }
 import ./keys { Digit }
-import ./records { Candidate, Records }
+import ./passes { Memory, counter_bytes }
+import ./records { Candidate, Records, Rows }
 
-const block_candidates = 16_384
+// It leaves room below `max_few` for a band that's larger than its sample suggested.
+pub const default_page_size = 50_000
 
-// Returns the candidates from best to worst. `passes` has to cover the keys, as a plan's digits do.
-pub fn merit_order(records: Records, passes: [Digit]) -> List<Candidate> {
-  var order = List.filled_by(records.count, candidate => u32(candidate))
-  var next_order = List.filled(records.count, u32(0)), digits = List.filled(records.count, u32(0))
-  for pass in passes {
-    // Looking up the keys misses the cache, so it's done once, and on all cores.
-    digits.parallel_chunks(block_candidates, (first, edit block) => {
-      block.copy_from(records.select(order[first..first + block.size]).small_numbers(pass.slot()))
-    })
+// Clearing a wider digit's counters for every page would take longer than sorting it.
+const max_paged_digit_bits = 20
 
-    distribute(order, digits, pass.width, edit next_order)
-    swap(edit order, edit next_order)
+pub type Sort { passes: List<Digit>, memory: Memory, bands: Bands, pages: List<Source> }
+
+// `above` is the candidate before a sorted page, if they're in the same band.
+type Source = unsorted(band: Size) | sorted(above: Candidate?, List<Candidate>)
+
+// `passes` has to cover the keys, as a plan's digits do. Its counters have to fit in `memory`.
+pub fn Sort.new(records: Records, passes: [Digit], memory: Memory, page_size: Size) -> Sort {
+  require 0 < page_size <= max_few
+
+  // Dealing counts too, with a counter for each band on each core. Any two bands in a row are
+  // larger than the size that they aim for.
+  max_bands = memory / (counter_bytes * cores.count()) - 1
+  can_page = passes.all(pass => pass.width <= max_paged_digit_bits)
+  band_size = if can_page and max_bands >= 2 {
+    max(page_size, records.count.ceil_div(max_bands / 2))
+  } else {
+    max(records.count, 1)
   }
 
-  order
+  key_bits = passes.sum(pass => Int(pass.width))
+  bands = Bands.deal(records, key_bits, band_size)
+
+  var pages = List<Source>()
+  for band, size in bands.sizes() {
+    if size == 0 { continue }
+    if can_page and size <= min(2 * page_size, max_few) {
+      pages.push(:unsorted(band))
+      continue
+    }
+
+    order = counting.sort_many(records, bands.members(band), passes)
+    for first in 0..order.size by page_size {
+      pages.push(:sorted(order.get(first - 1), order[first..].first_items(page_size).list()))
+    }
+  }
+
+  Sort { passes: passes.list(), memory, bands, pages }
 }
 
-// Copies `from` to `to` in order of their digits, where `digits[i]` belongs to `from[i]`.
-fn distribute(from: [Candidate], digits: [u32], width: Int, edit to: [Candidate]) {
-  require digits.size == from.size, to.size == from.size
+// Some candidates from best to worst, and their records. If `above` is none, the first of them
+// isn't tied with the candidate before.
+pub data Sorted { above: Candidate?, candidates: List<Candidate>, rows: Rows }
 
-  var counters = List.filled(1 << width, u32(0))
-  for digit in digits { counters[digit] += 1 }
-
-  // Each count becomes the place of the next candidate with that digit.
-  var place = u32(0)
-  for edit counter in counters { place += replace(edit counter, place) }
-
-  for i, digit in digits {
-    to[counters[digit]] = from[i]
-    counters[digit] += 1
+// Calls `f` on all cores with each page and its number, and passes the results to `add` in order.
+pub inline fn Sort.fold<State: Owned, R: Copy + Owned, E: Copy>(
+  self,
+  records: Records,
+  take initial: State,
+  f: concurrent fn(Size, take Sorted) -> R fails E,
+  add: concurrent fn(edit State, take R) fails E,
+) -> State fails E {
+  with Tables = TablePool { unmade: @memory / Table.bytes_for(@passes) } {
+    numbers = List.filled_by(@pages.size, page => Size(page))
+    cores.fold(numbers, :in_order, initial, page => f(page, @page(records, page)), add)
   }
+}
+
+fn Sort.page(self, records: Records, page: Size) -> Sorted {
+  match @pages[page] {
+    :sorted(above, candidates) => Sorted { above, candidates, rows: records.select(candidates) }
+    :unsorted(band) => {
+      members = @bands.members(band)
+      rows = records.select(members)
+      var table = wait_for_table(@passes)
+      order = counting.sort_few(rows, @passes, edit table)
+      Tables.give_back(table)
+      Sorted { above: none, candidates: order.map(row => members[row]), rows: rows.select(order) }
+    }
+  }
+}
+
+// The cores share as many tables of counters as fit in the memory allowed.
+locked port Tables = TablePool { borrow, give_back }
+
+// A page that has been started is finished, even if the output fails meanwhile.
+fn wait_for_table(passes: [Digit]) -> Table {
+  match take tasks.uncanceled(
+    forever,
+    () => table_returned.wait_for_item(() => Tables.borrow(passes)),
+  ) {
+    :ok(table) => table
+    else => panic("only a cancel ends this wait")
+  }
+}
+
+const table_returned = tasks.Notify.new()
+
+type TablePool { unmade: Size, free: List<Table> = [] }
+
+fn TablePool.borrow(edit self, passes: [Digit]) -> Table? {
+  if not @free.is_empty() or @unmade == 0 { return @free.pop() }
+  @unmade -= 1
+  Table.new(passes)
+}
+
+fn TablePool.give_back(edit self, take table: Table) {
+  @free.push(table)
+  table_returned.wake_all()
 }

@@ -1,26 +1,74 @@
-import ./passes
+import ./passes { plan }
+import ./records { block_candidates }
 import ./samples { SampleRule, plain_keys, sample_keys }
 
 type Count = Int where 0 <= it <= 60
-type Memory = Int where 8 <= it <= 4096
+type SmallMemory = Int where 8 <= it <= 4096
+type PageSize = Int where 1 <= it <= 20
 
-fn expect_plain_order(rules: [SampleRule], count: Size, memory: Int) {
+fn expect_plain_order(rules: [SampleRule], count: Size, memory: Int, page_size: Size) {
   (keys, records) = sample_keys(rules, count)
   plain = plain_keys(rules, count)
   var expected = List.filled_by(count, candidate => u32(candidate))
   expected.sort_with((a, b) => plain[a] < plain[b])
-  expect merit_order(records, passes.plan(keys.bits, memory)) == expected
+
+  sort = Sort.new(records, plan(keys.bits, memory), memory, page_size)
+  pages = sort.fold(
+    records,
+    List<Sorted>(),
+    (_, take page) => page,
+    (edit all, take page) => all.push(page),
+  )
+  expect pages.flat_map(page => page.candidates) == expected
+
+  var place = 0
+  for page in pages {
+    expect page.rows == records.select(page.candidates)
+    if page.above is some(above) {
+      expect above == expected[place - 1]
+    } else if place > 0 {
+      expect plain[expected[place - 1]] != plain[expected[place]]
+    }
+
+    place += page.candidates.size
+  }
 }
 
-test "it agrees with a stable comparison sort, whatever the memory" (
+test "it agrees with a stable comparison sort, whatever the memory and the pages" (
   rules: List<SampleRule>,
   count: Count,
-  memory: Memory,
+  memory: SmallMemory,
+  page_size: PageSize,
 ) {
-  expect_plain_order(rules, count, memory)
+  expect_plain_order(rules, count, memory, page_size)
 }
 
-test "more candidates than one block" {
-  rule = SampleRule { is_larger_better: true, missing: :last, low_bits: 40, high_bits: 3, seed: 0 }
-  expect_plain_order([rule, SampleRule { ..rule, seed: 1 }], block_candidates + 5, 1 << 18)
+const wide = SampleRule {
+  is_larger_better: true,
+  missing: :last,
+  low_bits: 40,
+  high_bits: 3,
+  seed: 0,
+}
+
+test "more candidates than one block, in bands that fit a page and bands that don't" {
+  rules = [wide, SampleRule { ..wide, seed: 1 }]
+  expect_plain_order(rules, block_candidates + 5, 1 << 18, each(1000, 20_000))
+}
+
+test "digits too wide for pages" {
+  expect_plain_order([SampleRule { ..wide, low_bits: 20 }], 50, 1 << 23, 7)
+}
+
+test "cores share the two tables that fit, in any order" {
+  simulate(() => expect_plain_order([SampleRule { ..wide, low_bits: 7 }], 12, 1024, 3))
+}
+
+test "no more tables are lent than fit" {
+  digits = plan(20, 4096)
+  var pool = TablePool { unmade: 4096 / Table.bytes_for(digits) }
+  (first, second) = (pool.borrow(digits), pool.borrow(digits))
+  expect first is not none and pool.borrow(digits) is none
+  pool.give_back(second else panic("two tables fit"))
+  expect pool.borrow(digits) is not none
 }
