@@ -36,8 +36,17 @@ pub data MergedCells { renumbered: List<u32>, numbers: Narrow }
 // has the list for each.
 pub data Cell { labels: Text, lists: List<ListNumber> }
 
-// A candidate's record has the number of their cell in `slot`.
-pub data Column { name: Text, cells: List<Cell>, slot: Slot }
+// A candidate's record has the number of their cell in `slot`. The rest is for speed:
+// - `list_counts` has the size of each cell's `lists`, and `most_lists` the largest of those.
+// - `only_lists` has each cell's list, if every cell has exactly one.
+pub data Column {
+  name: Text,
+  cells: List<Cell>,
+  slot: Slot,
+  list_counts: List<u32>,
+  most_lists: Size,
+  only_lists: List<ListNumber>?,
+}
 
 // After "overall", the lists are named COLUMN=LABEL, in order of column and then of label.
 pub type Categories {
@@ -62,7 +71,21 @@ pub fn Categories.add_column(edit self, name: Str, column: Dictionary, low_bit: 
   })
 
   slot = Slot { low_bit, width: u64(max(cells.size - 1, 0)).bit_width() }
-  @columns.push(Column { name, cells, slot })
+  list_counts = cells.map(cell => u32(cell.lists.size))
+  only_lists: List<ListNumber>? = if list_counts.all(count => count == 1) {
+    cells.map(cell => cell.lists[0])
+  } else {
+    none
+  }
+
+  @columns.push(Column {
+    name,
+    cells,
+    slot,
+    list_counts,
+    most_lists: list_counts.max() else 0,
+    only_lists,
+  })
 }
 
 // Gives `rows` the cell numbers of a batch's candidates, from position `from` on.

@@ -9,11 +9,11 @@ import ./results { Results }
 // Returns each candidate's id, followed by a line for each of their lists.
 pub fn entries(results: Results, ids: [Text]) -> Text fails Problem {
   candidates = results.ids.find(results.merit.records, ids)
+  (order, lists) = results.merit.lists()
   places = parallel.filled_by(ids.size, i => {
-    place_of(results, candidates[i] else fail Problem.no_such_id(ids[i]))
+    place_of(order, candidates[i] else fail Problem.no_such_id(ids[i]))
   })
 
-  lists = results.merit.lists()
   var out = ""
   for i, place in places {
     add_line(edit out, ids[i])
@@ -23,7 +23,7 @@ pub fn entries(results: Results, ids: [Text]) -> Text fails Problem {
       name = results.merit.categories.list_names[list]
       add_line(
         edit out,
-        "  {name}: rank {members[at].rank} of {members.size}, {reason(results, members, at)}",
+        "  {name}: rank {members[at].rank} of {members.size}, {reason(results, order, members, at)}",
       )
     }
   }
@@ -31,18 +31,18 @@ pub fn entries(results: Results, ids: [Text]) -> Text fails Problem {
   out
 }
 
-fn place_of(results: Results, candidate: Candidate) -> Size {
-  results.merit.order.find(candidate) else panic("every candidate is in the merit order")
+fn place_of(order: [Candidate], candidate: Candidate) -> Size {
+  order.find(candidate) else panic("every candidate is in the merit order")
 }
 
-fn reason(results: Results, members: [Entry], at: Size) -> Text {
+fn reason(results: Results, order: [Candidate], members: [Entry], at: Size) -> Text {
   if at == 0 { return "at the top" }
-  above: Candidate = results.merit.order[members[at - 1].place]
-  candidate: Candidate = results.merit.order[members[at].place]
+  above: Candidate = order[members[at - 1].place]
+  candidate: Candidate = order[members[at].place]
   above_id = results.ids.of(results.merit.records, above).utf8_lossy()
   keys = results.merit.keys
   records = results.merit.records
-  rule = keys.deciders(records.select([above, candidate]))[1]
+  rule = results.merit.decider(above, candidate)
   if rule == keys.tie() { return "tied with {above_id} under every rule" }
   own_score = results.written(rule, keys.score(records, candidate, rule))
   their_score = results.written(rule, keys.score(records, above, rule))

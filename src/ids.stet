@@ -7,6 +7,7 @@ import xxh
 import ./field { Width }
 import ./hashes
 import ./narrow { Narrow }
+import ./output { Snippets }
 import ./records { Candidate, Records, Rows, Slot }
 import ./texts { Texts }
 
@@ -97,20 +98,45 @@ pub simd fn Ids.pack(self, batch: Numbers, from: Size, edit rows: Rows) {
   rows.put(slot, numbers)
 }
 
+// Some ids, ready to be written as CSV.
+pub type IdCells = numbers(List<u64>) | snippets(Snippets)
+
 // Returns the ids of `candidates`, whose records are `rows`.
-pub fn Ids.select(self, candidates: [Candidate], rows: Rows) -> Texts {
+pub simd fn Ids.cells(self, candidates: [Candidate], rows: Rows) -> IdCells {
   match self {
-    :written(texts) => texts.select(candidates)
     :numbered(slot, lowest, _) => {
-      var texts = Texts.new()
-      for offset in rows.numbers(slot) { texts.push(id_of(lowest + offset)) }
-      texts
+      var numbers = rows.numbers(slot)
+      for edit number in numbers { number += lowest }
+      :numbers(numbers)
+    }
+    :written(texts) => {
+      var snippets = Snippets.new()
+      texts.each_of(candidates, id => snippets.push_cell(id))
+      :snippets(snippets)
     }
   }
 }
 
+pub fn IdCells.room(self) -> Size {
+  if self is :snippets(snippets) { 1 + snippets.room } else { output.number_room }
+}
+
+// Writes a comma and an id.
+pub inline fn IdCells.put(self, edit buffer: [u8], at: Size, row: Size) -> Size {
+  end = match self {
+    :numbers(numbers) => output.put_number(edit buffer, at, numbers[row])
+    :snippets(snippets) => snippets.put(edit buffer, at + 1, row)
+  }
+
+  buffer[at] = ','  // It takes the place of a number's leading 1.
+  end
+}
+
 pub fn Ids.of(self, records: Records, candidate: Candidate) -> List<u8> {
-  @select([candidate], records.select([candidate])).at(0).list()
+  match self {
+    :numbered(slot, lowest, _) => id_of(lowest + records.select([candidate]).numbers(slot)[0])
+    :written(texts) => texts.at(candidate).list()
+  }
 }
 
 // Returns the candidate who has each id, if anyone does.

@@ -24,8 +24,15 @@ fn ids_of(written: [Text]) -> (Ids, Records) {
 test "ids are selected and found, as numbers or as text" {
   start = each("", "A")
   (ids, records) = ids_of(["{start}01", "{start}22", "{start}3", "{start}1"])
-  selected = ids.select([3, 0], records.select([3, 0]))
-  expect selected.at(0) == "{start}1".bytes and selected.at(1) == "{start}01".bytes
+  cells = ids.cells([3, 0], records.select([3, 0]))
+  var out = List<u8>()
+  output.add_rows(
+    edit out,
+    2,
+    cells.room(),
+    (row, edit buffer, at) => cells.put(edit buffer, at, row),
+  )
+  expect out == ",{start}1,{start}01".bytes
   expect ids.find(records, ["{start}1", "{start}2", "{start}01", "", "0", "+1", "99999999"])
     == [3, none, 0, none, none, none, none]
 }

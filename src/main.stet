@@ -5,14 +5,15 @@ import io
 import settings
 import system
 import ./explain
+import ./lists_table
 import ./passes { Memory }
 import ./problem { Problem }
+import ./rank_table
 import ./results { Results }
 import ./roster { Request }
 import ./rule { Rule }
 import ./sheet
 import ./summary
-import ./tables
 
 // Ranks exam candidates from a CSV score sheet, overall and in every category.
 //
@@ -62,16 +63,15 @@ type LostOutput { error: io.Error }
 
 fn run(options: Options) {
   match options.command {
-    :rank(file) => {
-      results = rank_sheet(options, file.path())
-      print(tables.merit_header(results))
-      print_pages(tables.merit_pages(results), page => tables.merit_rows(results, page))
-    }
+    :rank(file) => rank_table.write(rank_sheet(options, file.path()), bytes => print(bytes))
     :lists(file) => {
       results = rank_sheet(options, file.path())
-      lists = results.merit.lists()
-      print(tables.lists_header)
-      print_pages(tables.list_pages(lists), page => tables.list_rows(results, lists, page))
+      (order, lists) = results.merit.lists()
+      print(lists_table.lists_header)
+      print_pages(
+        lists_table.list_pages(lists),
+        page => lists_table.list_rows(results, order, lists, page),
+      )
     }
     :explain(file, ids) => print(explain.entries(rank_sheet(options, file.path()), ids))
     :passes(file) => print(summary.ranges_and_passes(rank_sheet(options, file.path())))

@@ -1,74 +1,123 @@
 // The candidates in merit order, and the one sweep that ranks them in every list.
-import parallel
 import ./categories { Categories, ListNumber, overall }
-import ./keys { Digit, Keys }
-import ./passes { Memory }
-import ./records { Candidate, Records }
-import ./sort { Sort }
+import ./keys { Decider, Keys }
+import ./records { Candidate, Records, Rows }
+import ./sort { Sort, Sorted }
 import ./tally { Rank, Tally }
 
 // A position in the merit order, from 0. Unlike a rank, it's never shared.
 pub type Place = u32
 
-const block_places = 8192
+pub data Merit { keys: Keys, records: Records, categories: Categories, sort: Sort }
 
-pub type Merit {
-  pub readonly keys: Keys,
-  pub readonly records: Records,
-  pub readonly categories: Categories,
-  pub readonly order: List<Candidate>,
+// A stretch of the merit order, with all that the sweep reads already looked up. A
+// candidate's *row* is their position in it.
+// - `deciders` has the rule that put each below the one before. For the first it only says whether
+//   they're tied, since the page before may not have been sorted yet.
+// - `cell_numbers` has a list for each category column.
+pub data Page {
+  number: Size,
+  candidates: List<Candidate>,
+  deciders: List<Decider>,
+  cell_numbers: List<List<u32>>,
 }
 
-pub fn Merit.sort(
-  take keys: Keys,
-  take records: Records,
-  digits: [Digit],
-  memory: Memory,
-  take categories: Categories,
-) -> Merit {
-  order = Sort.new(records, digits, memory, sort.default_page_size).fold(
-    records,
-    List<Candidate>(),
-    (_, take page) => take page.candidates,
-    (edit all, take candidates) => all.append(candidates),
-  )
-  Merit { keys, records, categories, order }
+// Calls `f` on all cores with each page and its records, and passes the results to `add` in order.
+pub inline fn Merit.fold<State: Owned, R: Copy + Owned, E: Copy>(
+  self,
+  take initial: State,
+  f: concurrent fn(take Page, Rows) -> R fails E,
+  add: concurrent fn(edit State, take R) fails E,
+) -> State fails E {
+  @sort.fold(@records, initial, (number, take sorted) => {
+    Sorted { above, candidates, rows } = take sorted
+    var deciders = @keys.deciders(rows)
+    deciders[0] = if above is some(one) { @decider(one, candidates[0]) } else { 0 }
+    f(Page { number, candidates, deciders, cell_numbers: @categories.cell_numbers(rows) }, rows)
+  }, add)
 }
 
-// Calls `visit` for each candidate from best to worst: first with their overall rank, and then with
-// their rank in each of their other lists, in order of list number.
-pub inline fn Merit.sweep(self, visit: fn(Place, ListNumber, Rank)) {
-  var tallies = List.filled(@categories.list_names.size, Tally.new()), standing = u32(0)
-  for wave in 0..@order.size by 16 * block_places {
-    // The lookups that miss the cache are done first, on all cores. The sweep then reads in order.
-    blocks = parallel.filled_by(min(16, (@order.size - wave).ceil_div(block_places)), block => {
-      first = wave + block * block_places
-      rows = @records.select(@order[max(first - 1, 0)..min(first + block_places, @order.size)])
-      (@keys.deciders(rows), @categories.cell_numbers(rows))
-    })
+pub fn Merit.decider(self, a: Candidate, b: Candidate) -> Decider {
+  @keys.deciders(@records.select([a, b]))[1]
+}
 
-    var place = u32(wave)
-    for (deciders, cell_numbers) in blocks {
-      for row in Int(place > 0)..deciders.size {
-        standing += u32(deciders[row] != @keys.tie())
-        visit(place, overall, tallies[overall].admit(standing))
-        for i, column in @categories.columns {
-          for list in column.cells[cell_numbers[i][row]].lists {
-            visit(place, list, tallies[list].admit(standing))
-          }
+// How far the sweep has come. `last` is the last candidate so far, and `tallies` is by list number.
+pub type Sweep {
+  pub readonly pages: Size = 0,
+  pub readonly places: Place = 0,
+  pub readonly last: Candidate? = none,
+  standing: u32 = 0,
+  tallies: List<Tally>,
+}
+
+pub fn Sweep.new(merit: Merit) -> Sweep {
+  Sweep { tallies: List.filled(merit.categories.list_names.size, Tally.new()) }
+}
+
+// Ranks the next page, and returns its candidates' overall ranks. Then, a category column at a
+// time, it calls `visit` with that column, and with each row's lists in it and their ranks there.
+pub inline fn Sweep.rank(
+  edit self,
+  merit: Merit,
+  page: Page,
+  visit: fn(Size, Size, ListNumber, Rank),
+) -> List<Rank> {
+  require page.number == @pages
+
+  tie = merit.keys.tie()
+  var standing = @standing, everyone = @tallies[overall]
+  ranks = page.deciders.map(decider => {
+    standing += u32(decider != tie)
+    everyone.admit(standing)
+  })
+
+  // An overall rank serves as the standing in the other lists.
+  edit tallies = @tallies[..]
+  for i, column in merit.categories.columns {
+    cell_numbers = page.cell_numbers[i][..ranks.size]
+    if column.only_lists is some(only_lists) {
+      for row, cell in cell_numbers {
+        list = only_lists[cell]
+        visit(i, row, list, tallies[list].admit(ranks[row]))
+      }
+    } else {
+      for row, cell in cell_numbers {
+        for list in column.cells[cell].lists {
+          visit(i, row, list, tallies[list].admit(ranks[row]))
         }
-
-        place += 1
       }
     }
   }
+
+  (@standing, @tallies[overall]) = (standing, everyone)
+  (@pages, @places, @last) = (@pages + 1, @places + u32(ranks.size), page.candidates.last())
+  ranks
 }
 
 pub data Entry { place: Place, rank: Rank }
 
-// Returns every list's entries from best to worst, by list number.
-pub fn Merit.lists(self) -> List<List<Entry>> {
-  var lists = List.filled(@categories.list_names.size, List<Entry>())
-  @sweep((place, list, rank) => lists[list].push(Entry { place, rank }))
-  lists
+// Returns the merit order, and every list's entries from best to worst, by list number.
+pub fn Merit.lists(self) -> (List<Candidate>, List<List<Entry>>) {
+  initial =
+    (Sweep.new(self), List<Candidate>(), List.filled(@categories.list_names.size, List<Entry>()))
+  (_, order, lists) = @fold(
+    initial,
+    (take page, _) => page,
+    (edit state, take page) => {
+      first = state.0.places
+      edit entries = state.2
+      ranks = state.0.rank(self, page, (_, row, list, rank) => entries[list].push(Entry {
+        place: first + u32(row),
+        rank,
+      }))
+
+      for row, rank in ranks {
+        entries[overall].push(Entry { place: first + u32(row), rank })
+      }
+
+      state.1.extend(page.candidates)
+    },
+  )
+
+  (order, lists)
 }

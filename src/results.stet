@@ -2,18 +2,25 @@
 import ./categories { Categories }
 import ./field { Field }
 import ./ids { Ids }
-import ./keys { Digit, Keys }
+import ./keys { Decider, Digit, Keys }
 import ./merit { Merit }
+import ./output { Snippets }
 import ./passes { Memory }
 import ./problem { Problem }
-import ./records { Records }
+import ./records { Candidate, Records }
 import ./roster { Request, Roster }
 import ./rule { Rule }
 import ./scores { Score, Units }
+import ./sort { Sort, default_page_size }
 
 pub data Results { rules: List<Rule>, passes: List<Digit>, ids: Ids, merit: Merit }
 
-pub fn Results.new(request: Request, take roster: Roster, memory: Memory) -> Results {
+pub fn Results.new(
+  request: Request,
+  take roster: Roster,
+  memory: Memory,
+  page_size: Size = default_page_size,
+) -> Results {
   extremes = roster.extremes
   fields = List.filled_by(extremes.size, i => Field.measure(request.rules[i], extremes[i].scores()))
   keys = Keys.new(fields, extremes.map(column => column.places))
@@ -41,12 +48,23 @@ pub fn Results.new(request: Request, take roster: Roster, memory: Memory) -> Res
   if ids.first_repeat(records) is some(id) { fail Problem.repeated_id(id.utf8_lossy()) }
 
   digits = passes.plan(keys.bits, memory)
+  order = Sort.new(records, digits, memory, page_size)
   Results {
     rules: request.rules,
     passes: digits,
     ids,
-    merit: Merit.sort(keys, records, digits, memory, lists),
+    merit: Merit { keys, records, categories: lists, sort: order },
   }
+}
+
+// What `placed_by` can say, after a comma: each rule's column, then a tie, and then the top.
+pub fn Results.reasons(self) -> Snippets {
+  Snippets.of(",", @rules.map(rule => rule.column) + ["(tie)", "(top)"], "")
+}
+
+// Returns the position in `reasons` of why a candidate is below the one `above`, if there is one.
+pub fn Results.reason_below(self, above: Candidate?, candidate: Candidate) -> Decider {
+  if above is some(one) { @merit.decider(one, candidate) } else { @merit.keys.tie() + 1 }
 }
 
 // Writes a score under one of the rules, for a person to read.

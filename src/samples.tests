@@ -3,6 +3,7 @@ import random
 import ./categories { Cells, Dictionary }
 import ./field { Field }
 import ./keys { Keys }
+import ./model { Exam, Mark, Person, Preference, Quota }
 import ./narrow { Narrow }
 import ./passes { Memory }
 import ./records { Records }
@@ -99,10 +100,42 @@ pub fn sample_sheet(rules: [SampleRule], labels: [Str]) -> (Text, Request) {
   ("{header}\n{lines.join("\n")}", Request { rules: requested, category_columns: ["quota"] })
 }
 
-pub fn results_of(sheet: Str, request: Request, memory: Memory) -> Results {
+pub fn results_of(sheet: Str, request: Request, memory: Memory, page_size: Size) -> Results {
   piece = Piece { first_line: 1, bytes: sheet.bytes.list() }
   layout = Layout.new(request, piece)
   var roster = Roster.new(layout)
   roster.add(layout, Batch.read(layout, piece))
-  Results.new(request, roster, memory)
+  Results.new(request, roster, memory, page_size)
 }
+
+pub type PageSize = Int where 1 <= it <= 8
+
+pub fn exam_results(exam: Exam, page_size: Size) -> Results {
+  rules = List.filled_by(3, i => Rule {
+    column: "m{i}",
+    order: if exam.preferences[i].is_highest_first { :highest } else { :lowest },
+    missing: if exam.preferences[i].is_missing_first { :first } else { :last },
+  })
+
+  results_of(exam.sheet(), Request { rules, category_columns: ["q"] }, 1024, page_size)
+}
+
+// It has several bands, and ties that run across small pages.
+pub fn tied_exam() -> Exam {
+  firsts: List<Mark> = [:huge, :zero, :zero, :missing, :zero]
+  people = List.filled_by(15, i => Person {
+    marks: [firsts[i % 5], :half, Mark.all[i % 2]],
+    quota: Quota.all[i % 4],
+  })
+
+  Exam { people, preferences: [Preference { is_highest_first: true, is_missing_first: false }; 3] }
+}
+
+// Collects what any core prints.
+pub locked port Printed = Paper { add, text }
+
+pub data Paper { bytes: List<u8> = [] }
+
+pub fn Paper.add(edit self, bytes: [u8]) { @bytes.extend(bytes) }
+
+pub fn Paper.text(self) -> Text { @bytes.utf8_lossy() }

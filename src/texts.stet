@@ -21,15 +21,12 @@ pub fn Texts.append(edit self, later: Texts) {
   @bytes.extend(later.bytes)
 }
 
-// Returns these candidates' texts, in this order. Each of the two lookups has a loop of its own, so
-// that its cache misses overlap.
-pub fn Texts.select(self, candidates: [Candidate]) -> Texts {
+// Calls `visit` with these candidates' texts, in this order. Each of the two lookups has a loop of
+// its own, so that its cache misses overlap.
+pub inline fn Texts.each_of(self, candidates: [Candidate], visit: fn([u8])) {
   ranges = candidates.map(candidate => (@bounds[candidate], @bounds[Int(candidate) + 1]))
-  var selected = Texts.new()
   for i, (start, end) in ranges {
     if ranges.get(i + prefetch_distance) is some((later, _)) { @bytes.prefetch(later) }
-    selected.push(@bytes[start..end])
+    visit(@bytes[start..end])
   }
-
-  selected
 }

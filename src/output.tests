@@ -1,0 +1,34 @@
+type Number = u64 where it < 10_000_000_000_000_000
+
+fn written(numbers: [u64]) -> Text {
+  var out = List<u8>()
+  add_rows(edit out, numbers.size, number_room, (row, edit buffer, at) => {
+    end = put_number(edit buffer, at, numbers[row])
+    put_byte(edit buffer, end, ' ')
+  })
+
+  out.utf8_lossy()
+}
+
+test "numbers are written as text has them" (numbers: List<Number>) {
+  expect written(numbers.map(number => u64(number))) == numbers.map(number => "{number} ").join("")
+}
+
+test "numbers of every length, in more rows than the buffer holds" {
+  numbers = List.filled_by(3000, i => u64(10.pow(i / 3 % 16) + i % 3 - 1))
+  expect written(numbers) == numbers.map(number => "{number} ").join("")
+}
+
+test "snippets of any length are written whole" {
+  cells = List.filled_by(40, size => "abcdefg".repeat(6)[..size].utf8_lossy())
+    + ["a\"b", "x".repeat(9000)]
+  snippets = Snippets.of("<", cells, ">")
+  var out = List<u8>()
+  add_rows(
+    edit out,
+    cells.size,
+    snippets.room,
+    (row, edit buffer, at) => snippets.put(edit buffer, at, row),
+  )
+  expect out.utf8_lossy() == "<{cells.join("><")}>".replace("a\"b", "\"a\"\"b\"")
+}
