@@ -1,68 +1,78 @@
 // Writes the category lists as CSV, in pages so that all cores can share the work.
-import ./categories { ListNumber, overall }
-import ./merit { Entry }
+import cores
+import ./lists { Lists, Stretch, default_stretch_bytes }
 import ./output { Snippets, number_room, put_byte, put_number }
-import ./records { Candidate }
 import ./results { Results }
 
-const page_rows = 4096
-
-pub const lists_header = "list,rank,id,placed_by,overall_rank\n"
-
-// The entries `from..to` of one list.
-pub data Stretch { list: ListNumber, from: Size, to: Size }
-
-// Deals the categories' lists into pages. A page may have part of a long list, or many short ones.
-pub fn list_pages(lists: [List<Entry>]) -> List<List<Stretch>> {
-  var pages = List<List<Stretch>>(), room = 0
-  for list in overall + 1..lists.size {
-    var from = 0
-    while from < lists[list].size {
-      if room == 0 {
-        pages.push([])
-        room = page_rows
+pub inline fn write<E: Copy>(
+  results: Results,
+  print: concurrent fn([u8]) fails E,
+  stretch_bytes: Size = default_stretch_bytes,
+) fails E {
+  swept = Lists.sweep(results.merit, stretch_bytes)
+  reasons = results.reasons()
+  names = Snippets.of("", results.merit.categories.list_names, ",")
+  print("list,rank,id,placed_by,overall_rank\n")
+  cores.fold(
+    pages(swept.stretches.map(stretch => stretch.steps.size), stretch_bytes),
+    :in_order,
+    (),
+    ((from, to)) => {
+      var out = List<u8>()
+      for stretch in swept.stretches[from..to] {
+        add_stretch(edit out, results, swept, names, reasons, stretch)
       }
 
-      to = min(from + room, lists[list].size)
-      pages[pages.size - 1].push(Stretch { list, from, to })
-      room -= to - from
-      from = to
-    }
-  }
-
-  pages
+      out
+    },
+    (edit _, take bytes) => print(bytes),
+  )
 }
 
-pub simd fn list_rows(
-  results: Results,
-  order: [Candidate],
-  lists: [List<Entry>],
-  page: [Stretch],
-) -> List<u8> {
-  reasons = results.reasons()
-  var out = List<u8>()
-  for stretch in page {
-    entries = lists[stretch.list][stretch.from..stretch.to]
-    above = lists[stretch.list].get(stretch.from - 1).map(entry => order[entry.place])
-    candidates = entries.map(entry => order[entry.place])
-    overall_ranks = entries.map(entry => lists[overall][entry.place].rank)
-    rows = results.merit.records.select(candidates)
-    ids = results.ids.cells(candidates, rows)
-    var deciders = results.merit.keys.deciders(rows)
-    deciders[0] = results.reason_below(above, candidates[0])
-    name = Snippets.of("", [results.merit.categories.list_names[stretch.list]], ",")
+// Returns each page's first stretch, and the one after its last. A page may have part of a long
+// list, or many short ones.
+fn pages(sizes: [Int], page_size: Size) -> List<(Size, Size)> {
+  var ranges = List<(Size, Size)>(), room = 0
+  for i, size in sizes {
+    if size > room {
+      ranges.push((i, i))
+      room = page_size
+    }
 
-    room = name.room + ids.room() + reasons.room + 2 * number_room
-    output.add_rows(edit out, entries.size, room, (row, edit buffer, start) => {
-      var at = name.put(edit buffer, start, 0)
-      at = put_number(edit buffer, at, entries[row].rank)
-      at = ids.put(edit buffer, at, row)
-      at = reasons.put(edit buffer, at, deciders[row])
-      at = put_byte(edit buffer, at, ',')
-      at = put_number(edit buffer, at, overall_ranks[row])
-      put_byte(edit buffer, at, '\n')
-    })
+    ranges[ranges.size - 1].1 = i + 1
+    room -= size
   }
 
-  out
+  ranges
+}
+
+// A list visits the records at random. So all that its rows need is looked up first, in short loops
+// whose cache misses overlap.
+simd fn add_stretch(
+  edit out: List<u8>,
+  results: Results,
+  swept: Lists,
+  names: Snippets,
+  reasons: Snippets,
+  stretch: Stretch,
+) {
+  entries = stretch.entries()
+  candidates = entries.map(entry => swept.candidate_at(entry.place))
+  overall_ranks = entries.map(entry => swept.overall_rank(entry.place))
+  rows = results.merit.records.select(candidates)
+  ids = results.ids.cells(candidates, rows)
+  var deciders = results.merit.keys.deciders(rows)
+  deciders[0] =
+    results.reason_below(stretch.above.map(entry => swept.candidate_at(entry.place)), candidates[0])
+
+  room = names.room + ids.room() + reasons.room + 2 * number_room
+  output.add_rows(edit out, entries.size, room, (row, edit buffer, start) => {
+    var at = names.put(edit buffer, start, stretch.list)
+    at = put_number(edit buffer, at, entries[row].rank)
+    at = ids.put(edit buffer, at, row)
+    at = reasons.put(edit buffer, at, deciders[row])
+    at = put_byte(edit buffer, at, ',')
+    at = put_number(edit buffer, at, overall_ranks[row])
+    put_byte(edit buffer, at, '\n')
+  })
 }

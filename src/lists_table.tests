@@ -1,10 +1,19 @@
-test "pages have every entry of every category's list, in order" {
-  sizes: List<Int> = [9000, 1, page_rows - 1, 2 * page_rows + 3, 2]
-  pages = list_pages(sizes.map(size => List.filled(size, Entry { place: 0, rank: 1 })))
-  expect pages.map(page => page.map(stretch => (stretch.list, stretch.from, stretch.to))) == [
-    [(1, 0, 1), (2, 0, page_rows - 1)],
-    [(3, 0, page_rows)],
-    [(3, page_rows, 2 * page_rows)],
-    [(3, 2 * page_rows, 2 * page_rows + 3), (4, 0, 2)],
-  ]
+import ./model { Exam }
+import ./samples { PageSize, Paper, Printed, exam_results }
+
+type StretchBytes = Int where 5 <= it <= 12
+
+test "pages have every stretch, in order" {
+  expect pages([1, 99, 100, 98, 3, 2], 100) == [(0, 2), (2, 3), (3, 4), (4, 6)]
+}
+
+test "it matches a slow model, with pages and stretches of any size" (
+  exam: Exam,
+  page_size: PageSize,
+  stretch_bytes: StretchBytes,
+) {
+  with Printed = Paper {} {
+    write(exam_results(exam, page_size), bytes => Printed.add(bytes), stretch_bytes)
+    expect Printed.text() == exam.category_lists()
+  }
 }

@@ -1,6 +1,5 @@
 // merit: reads the command line and the score sheet, and prints the report that was asked for.
 import cli
-import cores
 import io
 import settings
 import system
@@ -64,15 +63,7 @@ type LostOutput { error: io.Error }
 fn run(options: Options) {
   match options.command {
     :rank(file) => rank_table.write(rank_sheet(options, file.path()), bytes => print(bytes))
-    :lists(file) => {
-      results = rank_sheet(options, file.path())
-      (order, lists) = results.merit.lists()
-      print(lists_table.lists_header)
-      print_pages(
-        lists_table.list_pages(lists),
-        page => lists_table.list_rows(results, order, lists, page),
-      )
-    }
+    :lists(file) => lists_table.write(rank_sheet(options, file.path()), bytes => print(bytes))
     :explain(file, ids) => print(explain.entries(rank_sheet(options, file.path()), ids))
     :passes(file) => print(summary.ranges_and_passes(rank_sheet(options, file.path())))
   }
@@ -91,10 +82,6 @@ fn rank_sheet(options: Options, path: Path?) -> Results {
 
 fn print(bytes: [u8]) {
   io.write_stdout(bytes) catch error { fail LostOutput { error } }
-}
-
-inline fn print_pages<Page>(pages: [Page], rows: concurrent fn(Page) -> List<u8>) {
-  cores.fold(pages, :in_order, (), rows, (edit _, take bytes) => print(bytes))
 }
 
 fn main() -> u8 {

@@ -94,30 +94,4 @@ pub inline fn Sweep.rank(
   ranks
 }
 
-pub data Entry { place: Place, rank: Rank }
-
-// Returns the merit order, and every list's entries from best to worst, by list number.
-pub fn Merit.lists(self) -> (List<Candidate>, List<List<Entry>>) {
-  initial =
-    (Sweep.new(self), List<Candidate>(), List.filled(@categories.list_names.size, List<Entry>()))
-  (_, order, lists) = @fold(
-    initial,
-    (take page, _) => page,
-    (edit state, take page) => {
-      first = state.0.places
-      edit entries = state.2
-      ranks = state.0.rank(self, page, (_, row, list, rank) => entries[list].push(Entry {
-        place: first + u32(row),
-        rank,
-      }))
-
-      for row, rank in ranks {
-        entries[overall].push(Entry { place: first + u32(row), rank })
-      }
-
-      state.1.extend(page.candidates)
-    },
-  )
-
-  (order, lists)
-}
+pub fn Sweep.size_of(self, list: ListNumber) -> u32 { @tallies[list].size }

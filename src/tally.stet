@@ -7,7 +7,7 @@ pub type Rank = u32
 
 // `standings` and `ranks` are those of the members so far.
 pub type Tally {
-  size: u32 = 0,
+  pub readonly size: u32 = 0,
   pub readonly last_standing: u32 = 0,
   last_rank: Rank = 1,
   standings: ProofOnly<List<u32>> = proof_only([]),

@@ -1,0 +1,29 @@
+import ./model { Exam }
+import ./samples { PageSize, exam_results }
+
+test "each entry has the rank and the member above that a slow model's lists have" (
+  exam: Exam,
+  page_size: PageSize,
+) {
+  results = exam_results(exam, page_size)
+  everyone = List.filled_by(exam.people.size, id => Candidate(id))
+  watch = sweep_for(results.merit, everyone.filter(id => id % 3 != 1))
+
+  // The model's rows are LIST,RANK,ID and so on, and a candidate's id is their number.
+  overall_rows = exam.merit_list().lines()[1..].map(row => "overall,{row}")
+  var expected = Map<Candidate, List<Entry>>(), above: Candidate? = none, last_list = overall
+  for row in overall_rows + exam.category_lists().lines()[1..].map(row => "{row}") {
+    cells = row.split(',').list()
+    list = results.merit.categories.list_names.find_where(name => name == cells[0])
+      else panic("it's a list")
+    (rank, id) = (u32(cells[1].to_int() else 0), u32(cells[2].to_int() else 0))
+    if list != last_list { above = none }
+    if id % 3 != 1 {
+      expected.get_or_insert(id, []).push(Entry { list, rank, above })
+    }
+
+    (above, last_list) = (id, list)
+  }
+
+  expect watch.entries == expected
+}
