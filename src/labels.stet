@@ -1,79 +1,121 @@
-// Numbers a category column's cells as they're read, with a small hash table in front of the
-// dictionary. A cell of up to 15 bytes is just two words there, so it's found with two compares.
-import arrays
+// Numbers a category column's cells as they're read. Two small hash tables stand in front of the
+// dictionary, and remember the cells that it has numbered.
 import hint
+import masks
+import cpu/simd
+import cpu/simd512
 import ./categories { Cells, Dictionary }
 import ./narrow { Narrow }
-import ./window { Position, Window }
+import ./window { Cell, Window, lanes, size_of, start_of }
 
-const max_short_bytes = 15
-const table_bits = 10
-const table_size = 1 << table_bits
+const golden_ratio: u64 = 0x9e37_79b9_7f4a_7c15
+
+// The short table is searched for 16 cells at once, in one place each. An entry is one word: a cell
+// of up to 7 bytes, padded with 0xff, which UTF-8 never has, and then the cell's number.
+const short_bits = 12
+const max_short_bytes = 7
+const short_cell_mask: u64 = 0x00ff_ffff_ffff_ffff
+
+// No cell is padding followed by text.
+const unused_short: u64 = 0xff
+
+// The long table has the rest of the cells of up to 24 bytes, which three overlapping words cover.
+const long_bits = 9
+const max_long_bytes = 24
 
 // A fuller table would be slow to search, so later cells are only in the dictionary.
-const max_entries = table_size / 2
+const max_long_entries = (1 << long_bits) / 2
 
-// For each size, which bits of a cell's two words are its own.
-const cell_masks: [(u64, u64); 16] = arrays.map(
-  [0, 1, 2, 3, 4, 5, 6, 7, 8, 9, 10, 11, 12, 13, 14, 15],
-  size => (first_bytes(size), first_bytes(max(size - 8, 0))),
-)
-
-fn first_bytes(count: Int) -> u64 {
-  if count >= 8 { u64.max_value() } else { (u64(1) << (8 * count)) - 1 }
+// Only an unused entry has a size that's too large.
+data LongEntry {
+  words: (u64, u64, u64) = (0, 0, 0),
+  size: u32 = max_long_bytes + 1,
+  number: u32 = 0,
 }
-
-// The last byte of `second` is one more than the cell's size, so only an unused entry has 0 there.
-data Entry { first: u64 = 0, second: u64 = 0, number: u32 = 0 }
 
 pub type Labels {
   dictionary: Dictionary = Dictionary.new(),
   numbers: List<u64> = [],
-  table: List<Entry> = List.filled(table_size, Entry {}),
-  entry_count: Size = 0,
-} where table.size == table_size
+  short: List<u64> = List.filled(1 << short_bits, unused_short),
+  long: List<LongEntry> = List.filled(1 << long_bits, LongEntry {}),
+  long_entries: Size = 0,
+} where short.size == 1 << short_bits, long.size == 1 << long_bits
 
 pub fn Labels.new() -> Labels { Labels {} }
 
 pub simd fn Labels.add(edit self, window: Window, column: Size) {
-  var numbers = List.filled(window.row_count, u64(0))
-  window.each_cell(column, (row, start, end) => {
-    size = end -% start
-    if size > max_short_bytes {
-      numbers[row] = @look_up(window, start, end)
-      return
+  simd512.enable()
+  simd.enable_gathers()
+  cells = window.column(column)
+  words = window.words(cells, cell => cell)[..cells.size]
+  end = @numbers.size + window.row_count
+  for group in 0..cells.size / lanes {
+    first = lanes * group
+    var keys = [u64(0); lanes], at = [u32(0); lanes], entries = [u64(0); lanes]
+    for k in 0..lanes {
+      keys[k] = short_key(words[first + k], size_of(cells[first + k]))
     }
 
-    first = window.word_at(start) & cell_masks[size].0
-    second = (window.word_at(start +% 8) & cell_masks[size].1) | (u64(size + 1) << 56)
-    var at = Int(((first ^ second.rotate_left(29)) *% 0x9e37_79b9_7f4a_7c15) >> (64 - table_bits))
-    loop {
-      entry = @table[at]
-      if (entry.first ^ first) | (entry.second ^ second) == 0 {
-        numbers[row] = entry.number
-        return
-      }
+    for k in 0..lanes { at[k] = short_place(keys[k]) }
+    for k in 0..lanes { entries[k] = @short[at[k] & ((1 << short_bits) - 1)] }
+    var missed = u64(masks.bitmask_x16(k => entries[k] & short_cell_mask != keys[k]))
+    for k in 0..lanes { entries[k] >>= 56 }
+    @numbers.extend(entries)
 
-      if entry.second == 0 { break }
-      at = (at + 1) % table_size
+    while missed != 0 {
+      k = masks.first_set_bit(missed)
+      number = @search(window, cells[first + k])
+      @numbers[@numbers.size - lanes + k] = number
+      missed = masks.clear_first_set_bit(missed)
     }
+  }
 
-    number = @look_up(window, start, end)
-    numbers[row] = number
-    if @entry_count < max_entries {
-      @table[at] = Entry { first, second, number }
-      @entry_count += 1
-    }
-  })
-
-  @numbers.extend(numbers)
+  @numbers.truncate(end)
 }
 
-fn Labels.look_up(edit self, window: Window, start: Position, end: Position) -> u32 {
+// A cell that's too long gets a key that no entry has.
+inline fn short_key(word: u64, size: u32) -> u64 {
+  padded = (word | (u64.max_value() <<% (8 * u64(size & 7)))) & short_cell_mask
+  if size > max_short_bytes { u64.max_value() } else { padded }
+}
+
+inline fn short_place(key: u64) -> u32 { u32((key *% golden_ratio) >> (64 - short_bits)) }
+
+// Returns the number of a cell that isn't in the short table.
+inline fn Labels.search(edit self, window: Window, cell: Cell) -> u32 {
+  (start, size) = (start_of(cell), size_of(cell))
+  if size > max_long_bytes { return @look_up(window, cell) }
+  first = window.word_at(start)
+  words = if size <= max_short_bytes {
+    (short_key(first, size), u64(0), u64(0))
+  } else {
+    last = u16(size - 8)
+    (first, window.word_at(start +% last / 2), window.word_at(start +% last))
+  }
+
+  var at = Int(
+    ((words.0 ^ words.1.rotate_left(21) ^ words.2.rotate_left(43)) *% golden_ratio)
+      >> (64 - long_bits)
+  )
+  while @long[at].size <= max_long_bytes {
+    if @long[at].size == size and @long[at].words == words { return @long[at].number }
+    at = (at + 1) % (1 << long_bits)
+  }
+
+  number = @look_up(window, cell)
+  if size <= max_short_bytes and number < 256 and @short[short_place(words.0)] == unused_short {
+    @short[short_place(words.0)] = words.0 | (u64(number) << 56)
+  } else if @long_entries < max_long_entries {
+    @long[at] = LongEntry { words, size, number }
+    @long_entries += 1
+  }
+
+  number
+}
+
+fn Labels.look_up(edit self, window: Window, cell: Cell) -> u32 {
   hint.no_inline()
-  window.with_text(start, end, cell => {
-    @dictionary.number_of(cell.utf8() else panic("a window is UTF-8"))
-  })
+  window.with_text(cell, text => @dictionary.number_of(text.utf8() else panic("a window is UTF-8")))
 }
 
 pub fn Labels.into_cells(take self) -> Cells {

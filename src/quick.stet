@@ -47,11 +47,11 @@ fn IdColumn.add(edit self, window: Window, at: Size) {
     return @numbers.extend(numbers)
   }
 
-  window.each_cell(at, (_, start, end) => window.with_text(start, end, cell => {
+  window.each_text(at, cell => {
     id = cell.trim()
     if id.is_empty() { fail BlankId {} }
     @texts.push(id)
-  }))
+  })
 }
 
 fn IdColumn.finish(take self) -> BatchIds {
@@ -74,7 +74,5 @@ fn add_scores(edit column: Column, window: Window, at: Size, kind: Kind) {
     return column.extend(units, places)
   }
 
-  window.each_cell(at, (_, start, end) => {
-    column.push(window.with_text(start, end, cell => scores.parse(cell, kind)))
-  })
+  window.each_text(at, cell => column.push(scores.parse(cell, kind)))
 }

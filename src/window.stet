@@ -3,6 +3,8 @@
 // It takes only rows that are well formed and all alike: the same number of cells, the same line
 // ending and no blank lines. For anything else it gives up, and the plain reader decides.
 import masks
+import cpu/filters
+import cpu/simd
 import cpu/simd512
 
 // A window's text and its cells' ends stay in the nearest cache while each column is read.
@@ -17,21 +19,35 @@ const text_bytes = 65_536 + 64
 // A position in a window's text.
 pub type Position = u16
 
+// Where a cell starts in its low half, and its size in the high.
+pub type Cell = u32
+
+pub inline fn start_of(cell: Cell) -> Position { Position.wrap(cell) }
+
+pub inline fn size_of(cell: Cell) -> u32 { cell >> 16 }
+
+// A power of two, so that a vector of indexes can be shown to fit by a mask.
+const max_cells = 2 * window_bytes
+
+// Cells are looked up this many at a time, with one vector instruction.
+pub const lanes = 16
+
 // `ends` has the line ending before the first row, and then each cell's comma or line ending. A CR
 // ends a cell too, so a row that ends in CR LF has an empty cell after its last.
 pub type Window {
   pub readonly row_count: Size = 0,
   text: List<u8>,
   ends: List<Position>,
+  cells: List<Cell>,
   cell_count: Size,
   ends_per_row: Size = 0,
-} where text.size == text_bytes
+} where text.size == text_bytes, cells.size == max_cells
 
 pub fn Window.new(cell_count: Size) -> Window {
   var text = List.filled(text_bytes, u8(0)), ends = List.filled(window_bytes + 128, Position(0))
   text[margin - 1] = '\n'
   ends[0] = margin - 1
-  Window { text, ends, cell_count }
+  Window { text, ends, cells: List.filled(max_cells, Cell(0)), cell_count }
 }
 
 // Moves to the rows at the start of `rest`, and returns how many of its bytes they take.
@@ -63,6 +79,7 @@ pub fn Window.load(edit self, rest: [u8]) -> Size? {
     if @text[end] != '\n' or (found.returns > 0 and @text[end - 1] != '\r') { return none }
   }
 
+  cells_between(@ends[..=@row_count * @ends_per_row], edit @cells)
   min(Int(@ends[@row_count * @ends_per_row]) + 1 - margin, rest.size)
 }
 
@@ -74,7 +91,7 @@ simd fn find_ends(text: [u8], size: Size, edit ends: [Position]) -> Found? {
   require text.size == text_bytes, size <= window_bytes + 1
 
   simd512.enable()
-  var count = 0, line_feeds = 0, returns = 0, high_bits = u64(0), in_quotes = u64(0)
+  var count = 1, line_feeds = 0, returns = 0, high_bits = u64(0), in_quotes = u64(0)
   for at in margin..margin + size by 64 {
     var (commas, lfs, crs) =
       (equal_to(text, at, ','), equal_to(text, at, '\n'), equal_to(text, at, '\r'))
@@ -90,22 +107,20 @@ simd fn find_ends(text: [u8], size: Size, edit ends: [Position]) -> Found? {
     line_feeds += lfs.count_ones()
     returns += crs.count_ones()
 
-    // Writing more positions than there are is quicker than a branch on how many there are.
-    var found = commas | lfs | crs, next = count + 1
-    count += found.count_ones()
-    loop {
-      edit positions = ends[next..next + 16]
-      for k in 0..16 {
-        positions[k] = Position(at + masks.first_set_bit(found))
-        found = masks.clear_first_set_bit(found)
-      }
-
-      if found == 0 { break }
-      next += 16
+    found = commas | lfs | crs
+    for half in 0..2 {
+      var positions = [Position(0); 32]
+      for k in 0..32 { positions[k] = Position.wrap(at + 32 * half) +% Position(k) }
+      count = filters.append_selected_u16(
+        positions,
+        (found >> (32 * half)) & 0xffff_ffff,
+        edit ends,
+        count,
+      )
     }
   }
 
-  Found { ends: count, line_feeds, returns, is_ascii: high_bits == 0 }
+  Found { ends: count - 1, line_feeds, returns, is_ascii: high_bits == 0 }
 }
 
 // A quote can open only at the start of a cell and close only at its end, unless it's doubled.
@@ -128,31 +143,75 @@ inline fn prefix_xor(bits: u64) -> u64 {
   sum
 }
 
-// Calls `visit` with each row's number, and where its cell in one column starts and ends.
-pub inline fn Window.each_cell<E>(self, column: Size, visit: fn(Size, Position, Position) fails E)
-    fails E {
-  (ends, stride) = (@ends[..], @ends_per_row)
-  var at = column
-  for row in 0..@row_count {
-    pair = ends[at..at + 2]
-    visit(row, pair[0] +% 1, pair[1])
-    at += stride
+simd fn cells_between(ends: [Position], edit cells: [Cell]) {
+  require 0 < ends.size <= cells.size
+
+  simd512.enable()
+  for i in 0..ends.size - 1 {
+    start = ends[i] +% 1
+    cells[i] = u32(start) | (u32(ends[i + 1] -% start) << 16)
   }
+}
+
+// Returns each row's cell in a column. The last is repeated to fill a whole number of `lanes`.
+pub simd fn Window.column(self, column: Size) -> List<Cell> {
+  simd512.enable()
+  simd.enable_gathers()
+  (stride, last) = (u32(@ends_per_row), u32((@row_count - 1) * @ends_per_row + column))
+  var cells = List<Cell>(), at = [u32(0); lanes]
+  cells.reserve_exact(@row_count.round_up(lanes))
+  for k in 0..lanes { at[k] = u32(column) +% u32(k) *% stride }
+  for _ in 0..@row_count.ceil_div(lanes) {
+    var some_cells = [Cell(0); lanes]
+    for k in 0..lanes { some_cells[k] = @cells[min(at[k], last) & (max_cells - 1)] }
+    for k in 0..lanes { at[k] = at[k] +% lanes *% stride }
+    cells.extend(some_cells)
+  }
+
+  cells
+}
+
+// Returns the 8 bytes at `position(cell)` for each of a column's cells.
+pub inline fn Window.words(self, cells: [Cell], position: fn(Cell) -> u32) -> List<u64> {
+  var words = List<u64>()
+  words.reserve_exact(cells.size)
+  for group in 0..cells.size / lanes {
+    var at = [u32(0); lanes], some_words = [u64(0); lanes]
+    for k in 0..lanes { at[k] = position(cells[lanes * group + k]) }
+    for k in 0..lanes { some_words[k] = @text.load_le64(at[k] & 0xffff) }
+    words.extend(some_words)
+  }
+
+  words
+}
+
+// Returns the 4 bytes at the start of each of a column's cells.
+pub inline fn Window.short_words(self, cells: [Cell]) -> List<u32> {
+  var words = List<u32>()
+  words.reserve_exact(cells.size)
+  for group in 0..cells.size / lanes {
+    var at = [u32(0); lanes], some_words = [u32(0); lanes]
+    for k in 0..lanes { at[k] = cells[lanes * group + k] }
+    for k in 0..lanes { some_words[k] = @text.load_le32(at[k] & 0xffff) }
+    words.extend(some_words)
+  }
+
+  words
+}
+
+// Calls `visit` with what each row's cell in a column says.
+pub inline fn Window.each_text<E>(self, column: Size, visit: fn([u8]) fails E) fails E {
+  for cell in @column(column)[..@row_count] { @with_text(cell, visit) }
 }
 
 // Returns the 8 bytes from a position on, with the first as the lowest.
 pub inline fn Window.word_at(self, start: Position) -> u64 { @text.load_le64(start) }
 
-pub inline fn Window.word_before(self, end: Position) -> u64 { @word_at(end -% 8) }
-
 // Calls `f` with what a cell says, which is what's between its quotes if it has them.
-pub inline fn Window.with_text<T: Owned, E>(
-  self,
-  start: Position,
-  end: Position,
-  f: fn([u8]) -> T fails E,
-) -> T fails E {
-  if @text[start] != '"' { return f(@text[start..end]) }
-  inside = @text[start + 1..end - 1]
+pub inline fn Window.with_text<T: Owned, E>(self, cell: Cell, f: fn([u8]) -> T fails E) -> T
+    fails E {
+  written = @text[start_of(cell)..][..size_of(cell)]
+  if not written.starts_with("\"") { return f(written) }
+  inside = written[1..written.size - 1]
   if inside.has('"') { f(inside.replace("\"\"", "\"")) } else { f(inside) }
 }

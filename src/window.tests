@@ -8,8 +8,10 @@ fn window_rows(text: [u8], cell_count: Size) -> List<List<Text>>? {
     first = rows.size
     rows.grow_by(window.row_count, [])
     for column in 0..cell_count {
-      window.each_cell(column, (row, start, end) => {
-        rows[first + row].push(window.with_text(start, end, cell => cell.utf8_lossy()))
+      var row = first
+      window.each_text(column, cell => {
+        rows[row].push(cell.utf8_lossy())
+        row += 1
       })
     }
   }

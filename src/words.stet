@@ -4,10 +4,11 @@
 // with no branches. It returns none unless every cell has the plain shape that it knows. A word's
 // lowest byte is its first, and arithmetic on a word is meant to wrap: its bytes are separate
 // lanes.
+import cpu/simd
 import cpu/simd512
 import ./ids { max_id_digits }
 import ./scores { no_score }
-import ./window { Window }
+import ./window { Cell, Window, size_of }
 
 // A word of text becomes a word of digits by an XOR with this.
 const zeros: u64 = 0x3030_3030_3030_3030
@@ -33,17 +34,18 @@ inline fn pairs_of_4(digits: u32) -> u32 { ((digits *% 0xa01) >> 8) & 0x00ff_00f
 
 inline fn value_of_4(digits: u32) -> u32 { (pairs_of_4(digits) *% 0x64_0001) >> 16 }
 
+// Where the word starts that ends `gap` bytes before the end of a cell.
+inline fn before_end(cell: Cell, gap: u32) -> u32 { cell +% size_of(cell) -% gap -% 8 }
+
 // Reads cells that are blank, or whole numbers of up to 4 bytes such as 100 and -25.
 pub simd fn small_numbers(window: Window, column: Size) -> List<Int>? {
   simd512.enable()
-  var words = List.filled(window.row_count, u32(0)), sizes = List.filled(window.row_count, u32(0))
-  window.each_cell(column, (row, start, end) => {
-    (words[row], sizes[row]) = (u32.wrap(window.word_at(start)), end -% start)
-  })
-
-  var scores = List.filled(words.size, 0), faults = u32(0)
-  for row in 0..words.size {
-    (word, size) = (words[row] ^ u32.wrap(zeros), sizes[row])
+  simd.enable_gathers()
+  cells = window.column(column)
+  words = window.short_words(cells)[..cells.size]
+  var scores = List.filled(cells.size, 0), faults = u32(0)
+  for row, cell in cells {
+    (word, size) = (words[row] ^ u32.wrap(zeros), size_of(cell))
     is_negative = word & 0xff == minus
     unsigned = if is_negative { word & ~0xff } else { word }
     digits = if size == 0 { 0 } else { unsigned <<% ((32 -% 8 *% size) & 31) }
@@ -52,6 +54,7 @@ pub simd fn small_numbers(window: Window, column: Size) -> List<Int>? {
     scores[row] = if size == 0 { no_score } else if is_negative { -magnitude } else { magnitude }
   }
 
+  scores.truncate(window.row_count)
   if faults == 0 { scores } else { none }
 }
 
@@ -67,19 +70,17 @@ pub simd fn decimals(
   least_places: FewPlaces,
 ) -> (List<Int>, FewPlaces)? {
   simd512.enable()
-  count = window.row_count
-  var wholes = List.filled(count, u64(0)), fractions = List.filled(count, u64(0))
-  var sizes = List.filled(count, u64(0)), signs = List.filled(count, 0)
-  window.each_cell(column, (row, start, end) => {
-    (wholes[row], fractions[row]) = (window.word_at(start), window.word_before(end))
-    sizes[row] = end -% start
-  })
+  simd.enable_gathers()
+  cells = window.column(column)
+  count = cells.size
+  var wholes = window.words(cells, cell => cell), signs = List.filled(count, 0)
+  var fractions = window.words(cells, cell => before_end(cell, 0))
 
   // The whole part's digits move to the end of their word, and the fraction's to the start of
   // theirs.
   var faults = u64(0), all_fractions = u64(0)
   for row in 0..count {
-    (word, size) = (wholes[row] ^ zeros, sizes[row])
+    (word, size) = (wholes[row] ^ zeros, u64(size_of(cells[row])))
     is_negative = word & 0xff == minus
     unsigned = if is_negative { word & ~0xff } else { word }
     whole_size = u64(first_marked_byte(non_digits(unsigned)))
@@ -105,6 +106,7 @@ pub simd fn decimals(
     sign = if sign == 0 { no_score } else if sign < 0 { 0 -% magnitude } else { magnitude }
   }
 
+  signs.truncate(window.row_count)
   (signs, places)
 }
 
@@ -117,18 +119,17 @@ inline fn first_marked_byte(marks: u64) -> Int {
 // Reads cells that are blank, or dates such as 2008-02-29 from the year 1 on, as day numbers.
 pub simd fn dates(window: Window, column: Size) -> List<Int>? {
   simd512.enable()
-  count = window.row_count
-  var fronts = List.filled(count, u64(0)), backs = List.filled(count, u32(0))
-  window.each_cell(column, (row, start, end) => {
-    fronts[row] = window.word_at(start)
-    backs[row] = u32(window.word_before(end) >> 48) | (u32(end -% start) << 16)
-  })
-
+  simd.enable_gathers()
+  cells = window.column(column)
+  count = cells.size
+  fronts = window.words(cells, cell => cell)[..count]
+  backs = window.words(cells, cell => before_end(cell, 0))[..count]
   var scores = List.filled(count, 0), faults = u32(0)
   for row in 0..count {
-    (dashed_month, size) = (u32(fronts[row] >> 32), backs[row] >> 16)
+    (dashed_month, size) = (u32(fronts[row] >> 32), size_of(cells[row]))
     year_digits = u32.wrap(fronts[row] ^ zeros)
-    other_digits = (((dashed_month >> 8) & 0xffff) | (backs[row] <<% 16)) ^ u32.wrap(zeros)
+    other_digits =
+      (((dashed_month >> 8) & 0xffff) | (u32(backs[row] >> 48) << 16)) ^ u32.wrap(zeros)
     year = value_of_4(year_digits)
     (month, day) = (pairs_of_4(other_digits) & 0xff, pairs_of_4(other_digits) >> 16)
 
@@ -144,6 +145,7 @@ pub simd fn dates(window: Window, column: Size) -> List<Int>? {
     scores[row] = if size == 0 { no_score } else { day_number(year, month, day) }
   }
 
+  scores.truncate(window.row_count)
   if faults == 0 { scores } else { none }
 }
 
@@ -165,23 +167,21 @@ inline fn day_number(year: u32, month: u32, day: u32) -> Int {
 // Reads ids that are all digits, as `ids.number_of` does.
 pub simd fn id_numbers(window: Window, column: Size) -> List<u64>? {
   simd512.enable()
-  count = window.row_count
-  var highs = List.filled(count, u64(0)), lows = List.filled(count, u64(0))
-  var sizes = List.filled(count, u64(0))
-  window.each_cell(column, (row, start, end) => {
-    (highs[row], lows[row]) = (window.word_before(end -% 8), window.word_before(end))
-    sizes[row] = end -% start
-  })
-
+  simd.enable_gathers()
+  cells = window.column(column)
+  count = cells.size
+  highs = window.words(cells, cell => before_end(cell, 8))[..count]
+  var lows = window.words(cells, cell => before_end(cell, 0))
   var faults = u64(0)
   for row in 0..count {
-    size = sizes[row]
+    size = u64(size_of(cells[row]))
     high = if size < 8 { 0 } else { last_digits_after_a_1(highs[row], size & 7) }
     low = if size < 8 { last_digits_after_a_1(lows[row], size & 7) } else { lows[row] ^ zeros }
     faults |= non_digits(high) | non_digits(low) | u64((size == 0) | (size > max_id_digits))
     lows[row] = value_of(high) * 100_000_000 +% value_of(low)
   }
 
+  lows.truncate(window.row_count)
   if faults == 0 { lows } else { none }
 }
 
