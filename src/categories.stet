@@ -26,12 +26,6 @@ pub fn Dictionary.merge(edit self, batch: Dictionary) -> List<u32> {
   batch.numbers.map((cell, _) => @number_of(cell))
 }
 
-// A category column for one batch of candidates, with a dictionary of its own.
-pub data Cells { dictionary: Dictionary, numbers: Narrow }
-
-// The same, once its dictionary has been merged into the whole sheet's.
-pub data MergedCells { renumbered: List<u32>, numbers: Narrow }
-
 // One of a column's different cells. `labels` has them sorted, with `;` between them, and `lists`
 // has the list for each.
 pub data Cell { labels: Text, lists: List<ListNumber> }
@@ -88,13 +82,22 @@ pub fn Categories.add_column(edit self, name: Str, column: Dictionary, low_bit: 
   })
 }
 
-// Gives `rows` the cell numbers of a batch's candidates, from position `from` on.
-pub fn Categories.pack(self, batch: [MergedCells], from: Size, edit rows: Rows) {
+// Gives `rows` the cell numbers of a part's candidates, from position `from` on. Each column has
+// its batch's own numbers in `cell_numbers`, and what `Dictionary.merge` made of them in
+// `renumbered`.
+pub fn Categories.pack(
+  self,
+  cell_numbers: [Narrow],
+  renumbered: [List<u32>],
+  from: Size,
+  edit rows: Rows,
+) {
   var numbers = List.filled(rows.count, u64(0))
-  for i, cells in batch {
-    cells.numbers.widen(from, edit numbers)
-    for edit number in numbers { number = cells.renumbered[Int(number)] }
-    rows.put(@columns[i].slot, numbers)
+  for i, column in @columns {
+    cell_numbers[i].widen(from, edit numbers)
+    merged = renumbered[i][..]
+    for edit number in numbers { number = merged[Int(number)] }
+    rows.put(column.slot, numbers)
   }
 }
 

@@ -1,18 +1,25 @@
 import ./records { Records }
-import ./samples { cells_of }
+
+data Cells { dictionary: Dictionary, numbers: Narrow }
+
+fn cells_of(written: [Str]) -> Cells {
+  var dictionary = Dictionary.new()
+  numbers = written.map(cell => u64(dictionary.number_of(cell)))
+  Cells { dictionary, numbers: Narrow.of(numbers) }
+}
 
 // Returns the names of each candidate's lists, when a column is read in these batches.
 fn lists_by_candidate(batches: [List<Str>]) -> List<List<Text>> {
   var dictionary = Dictionary.new(), categories = Categories.new()
   merged = batches.map(written => {
     cells = cells_of(written)
-    MergedCells { renumbered: dictionary.merge(cells.dictionary), numbers: cells.numbers }
+    (cells.numbers, dictionary.merge(cells.dictionary))
   })
 
   categories.add_column("quota", dictionary, 63)
   sizes = batches.map(written => Size(written.size))
   records = Records.pack(merged, sizes, 70, (cells, from, edit rows) => {
-    categories.pack([cells], from, edit rows)
+    categories.pack([cells.0], [cells.1], from, edit rows)
   })
 
   rows = records.select(List.filled_by(records.count, candidate => u32(candidate)))

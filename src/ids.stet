@@ -4,6 +4,7 @@
 // *number* is its digits with a 1 in front, so that 007 and 7 stay apart. If any id is of another
 // kind, they're all kept as text.
 import xxh
+import cpu/simd512
 import ./field { Width }
 import ./hashes
 import ./narrow { Narrow }
@@ -30,6 +31,7 @@ pub data Numbers { lowest: u64, highest: u64, is_rising: Bool, offsets: Narrow }
 pub simd fn BatchIds.of_numbers(numbers: [u64]) -> BatchIds {
   require numbers.size > 0
 
+  simd512.enable()
   var lowest = numbers[0], highest = numbers[0], falls = 0
   for i in 1..numbers.size {
     lowest = min(lowest, numbers[i])
@@ -37,7 +39,7 @@ pub simd fn BatchIds.of_numbers(numbers: [u64]) -> BatchIds {
     falls += Int(numbers[i] <= numbers[i - 1])
   }
 
-  offsets = Narrow.of(numbers.map(number => number - lowest))
+  offsets = Narrow.map(numbers, highest - lowest, number => number - lowest)
   :numbered(Numbers { lowest, highest, is_rising: falls == 0, offsets })
 }
 
@@ -90,6 +92,7 @@ pub fn Ids.width(self) -> Size {
 
 // Gives `rows` the ids of a batch's candidates, from position `from` on.
 pub simd fn Ids.pack(self, batch: Numbers, from: Size, edit rows: Rows) {
+  simd512.enable()
   :numbered(slot, lowest, _) = self else panic("only numbered ids go in the records")
   var numbers = List.filled(rows.count, u64(0))
   batch.offsets.widen(from, edit numbers)

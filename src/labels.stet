@@ -4,7 +4,7 @@ import hint
 import masks
 import cpu/simd
 import cpu/simd512
-import ./categories { Cells, Dictionary }
+import ./categories { Dictionary }
 import ./narrow { Narrow }
 import ./window { Cell, Window, lanes, size_of, start_of }
 
@@ -34,7 +34,7 @@ data LongEntry {
 }
 
 pub type Labels {
-  dictionary: Dictionary = Dictionary.new(),
+  pub readonly dictionary: Dictionary = Dictionary.new(),
   numbers: List<u64> = [],
   short: List<u64> = List.filled(1 << short_bits, unused_short),
   long: List<LongEntry> = List.filled(1 << long_bits, LongEntry {}),
@@ -118,6 +118,9 @@ fn Labels.look_up(edit self, window: Window, cell: Cell) -> u32 {
   window.with_text(cell, text => @dictionary.number_of(text.utf8() else panic("a window is UTF-8")))
 }
 
-pub fn Labels.into_cells(take self) -> Cells {
-  Cells { numbers: Narrow.of(@numbers), dictionary: take @dictionary }
+// Returns the numbers of the cells since the last call.
+pub fn Labels.take_numbers(edit self) -> Narrow {
+  narrow = Narrow.of(@numbers)
+  @numbers.clear()
+  narrow
 }

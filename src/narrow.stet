@@ -8,15 +8,19 @@ pub simd fn Narrow.of(numbers: [u64]) -> Narrow {
   simd512.enable()
   var all_bits = u64(0)
   for number in numbers { all_bits |= number }
-  width = all_bits.bit_width().ceil_div(8)
+  Narrow.map(numbers, all_bits, number => number)
+}
 
-  var bytes = List.filled(numbers.size * width, u8(0))
+// Keeps `f` of each item. None of those may have more bytes than `largest`.
+pub inline fn Narrow.map<T: Plain>(items: [T], largest: u64, f: fn(T) -> u64) -> Narrow {
+  width = largest.bit_width().ceil_div(8)
+  var bytes = List<u8>()
+  bytes.reserve_exact(items.size * width)
   for byte in 0..width {
-    edit plane = bytes.chunk(byte, numbers.size)
-    for i, number in numbers { plane[i] = u8.wrap(number >> (8 * byte)) }
+    for item in items { bytes.push(u8.wrap(f(item) >> (8 * byte))) }
   }
 
-  Narrow { count: numbers.size, width, bytes }
+  Narrow { count: items.size, width, bytes }
 }
 
 // Fills `numbers` with those from position `from` on.
@@ -24,8 +28,9 @@ pub simd fn Narrow.widen(self, from: Size, edit numbers: [u64]) {
   require from + numbers.size <= @count
 
   simd512.enable()
-  numbers.fill(0)
-  for byte in 0..@width {
+  if @width == 0 { return numbers.fill(0) }
+  for i, lowest in @bytes[from..][..numbers.size] { numbers[i] = lowest }
+  for byte in 1..@width {
     plane = @bytes[byte * @count + from..][..numbers.size]
     for i, part in plane { numbers[i] |= u64(part) << (8 * byte) }
   }

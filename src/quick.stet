@@ -1,40 +1,85 @@
 // The fast way to read a piece of the sheet: a window of rows at a time, and in it a column at a
 // time.
 //
-// It returns just what `Batch.read` would, or else none. It never says what's wrong with a sheet.
-import ./categories { Cells }
+// It finds the same candidates as `Batch.read` would, or else returns none. It never says what's
+// wrong with a sheet.
 import ./ids { BatchIds }
 import ./labels { Labels }
-import ./roster { Batch, Layout }
+import ./roster { Batch, Layout, Part }
 import ./rule { Kind }
 import ./scores { Column }
 import ./texts { Texts }
 import ./window { Window }
 import ./words
 
+// A part's numbers are narrowed while they're still in the cache. A power of two wastes no memory
+// in the allocator.
+const default_part_rows = 4096
+
 // `rows` has whole rows, and no header.
-pub fn read(layout: Layout, rows: [u8]) -> Batch? {
-  var window = Window.new(layout.cell_count), rest = rows
-  var ids = IdColumn {}, columns = List.filled(layout.rules.size, Column.new())
-  var labels = List.filled(layout.categories_at.size, Labels.new())
-  while not rest.is_empty() {
-    rest = rest[try window.load(rest)..]
-    ids.add(window, layout.id_at) catch _ { return none }
-    for i, (at, rule) in layout.rules {
-      add_scores(edit columns[i], window, at, rule.order.kind) catch _ { return none }
-    }
+pub fn read(layout: Layout, rows: [u8], part_rows: Size = default_part_rows) -> Batch? {
+  read_from(layout, rows.size, (at, edit to) => to.copy_from(rows[at..at + to.size]), part_rows)
+}
 
-    for i, at in layout.categories_at { labels[i].add(window, at) }
+// The same for `size` bytes that `fetch` supplies. It's given a position, and a buffer to fill.
+pub inline fn read_from<E>(
+  layout: Layout,
+  size: Size,
+  fetch: fn(Size, edit [u8]) fails E,
+  part_rows: Size = default_part_rows,
+) -> Batch? fails E {
+  require part_rows > 0
+
+  var window = Window.new(layout.cell_count), columns = Columns.new(layout)
+  var parts = List<Part>(), at = 0
+  while at < size {
+    at += try window.load(size - at, part_rows - columns.count, (edit to) => fetch(at, edit to))
+    columns.add(layout, window) catch _ { return none }
+    if columns.count == part_rows or at == size { parts.push(try columns.take_part(layout)) }
   }
 
-  stored = columns.map(column => column.stored())
-  for i, (_, rule) in layout.rules {
-    if stored[i].has_missing and rule.missing is none { return none }
+  Batch { parts, dictionaries: columns.labels.map(labels => labels.dictionary) }
+}
+
+// The part that's being read. Its lists keep their memory from one part to the next.
+type Columns {
+  count: Size = 0,
+  ids: IdColumn = IdColumn {},
+  scores: List<Column>,
+  labels: List<Labels>,
+}
+
+fn Columns.new(layout: Layout) -> Columns {
+  Columns {
+    scores: List.filled(layout.rules.size, Column.new()),
+    labels: List.filled_by(layout.categories_at.size, _ => Labels.new()),
+  }
+}
+
+fn Columns.add(edit self, layout: Layout, window: Window) {
+  @count += window.row_count
+  @ids.add(window, layout.id_at)
+  for i, (at, rule) in layout.rules { add_scores(edit @scores[i], window, at, rule.order.kind) }
+  for i, at in layout.categories_at { @labels[i].add(window, at) }
+}
+
+// Returns none if a score is missing that its rule doesn't place.
+fn Columns.take_part(edit self, layout: Layout) -> Part? {
+  var part = Part {
+    count: replace(edit @count, 0),
+    ids: @ids.take_all(),
+    scores: [],
+    cell_numbers: [],
   }
 
-  var categories = List<Cells>()
-  for column in take labels { categories.push(column.into_cells()) }
-  Batch { ids: ids.finish(), scores: stored, categories }
+  for i, edit column in @scores {
+    part.scores.push(column.stored())
+    if part.scores[i].has_missing and layout.rules[i].1.missing is none { return none }
+    column.clear()
+  }
+
+  for edit labels in @labels { part.cell_numbers.push(labels.take_numbers()) }
+  part
 }
 
 // The ids are numbers until a window has one of another kind, and text from there on.
@@ -54,12 +99,13 @@ fn IdColumn.add(edit self, window: Window, at: Size) {
   })
 }
 
-fn IdColumn.finish(take self) -> BatchIds {
-  if @numbers.is_empty() { return BatchIds.of_texts(take @texts) }
+fn IdColumn.take_all(edit self) -> BatchIds {
+  if @numbers.is_empty() { return BatchIds.of_texts(replace(edit @texts, Texts.new())) }
   numbered = BatchIds.of_numbers(@numbers)
+  @numbers.clear()
   if @texts.count() == 0 { return numbered }
   var texts = numbered.into_texts()
-  texts.append(@texts)
+  texts.append(replace(edit @texts, Texts.new()))
   BatchIds.of_texts(texts)
 }
 

@@ -1,6 +1,7 @@
 import sim
 import ./roster { Piece, Request }
 import ./rule { Rule }
+import ./samples { batch_rows }
 
 const header = "roll,name,total,born,quota\n"
 
@@ -18,6 +19,9 @@ fn expect_same_as_plain(rows: Str) {
   piece = Piece { first_line: 2, bytes: rows.bytes.list() }
   plain = Batch.read(layout, piece) catch _ { return expect_refused(layout, rows) }
   expect read(layout, rows) == plain
+
+  in_parts = read(layout, rows, 37) else panic("the rows are good")
+  expect batch_rows(in_parts) == batch_rows(plain) and in_parts.dictionaries == plain.dictionaries
 }
 
 fn expect_refused(layout: Layout, rows: Str) { expect read(layout, rows) is none }

@@ -20,7 +20,7 @@ pub const block_candidates = 1 << 16
 pub const prefetch_distance = 24
 
 // This many records stay in the nearest cache while each slot in turn is filled.
-const packed_at_once = 512
+const packed_at_once = 1024
 
 // What these blocks were made from is freed before the next are made, so they can have its memory.
 const blocks_at_once = 24

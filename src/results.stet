@@ -41,7 +41,7 @@ pub fn Results.new(
   sizes = roster.parts.map(part => part.count)
   records = Records.pack(take roster.parts, sizes, bits + ids.width(), (part, from, edit rows) => {
     keys.pack(part.scores, from, edit rows)
-    lists.pack(part.categories, from, edit rows)
+    lists.pack(part.cell_numbers, part.renumbered, from, edit rows)
     if part.ids is some(numbers) { ids.pack(numbers, from, edit rows) }
   })
 

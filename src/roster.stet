@@ -3,7 +3,7 @@
 // A large sheet is read in pieces, each into a batch of its own, and the batches make up the
 // roster.
 import csv
-import ./categories { Cells, Dictionary, MergedCells }
+import ./categories { Dictionary }
 import ./ids { BatchIds, Numbers }
 import ./narrow { Narrow }
 import ./problem { Problem, RowProblem }
@@ -42,10 +42,14 @@ fn position_in(header: [Text], name: Str) -> Size fails Problem {
   header.find_where(heading => heading.trim() == name) else fail :no_such_column(name)
 }
 
-// The candidates of one piece. `scores` has a column for each rule, and `categories` one for each
+// Some candidates in a row. `scores` has a column for each rule, and `cell_numbers` one for each
 // category column.
-pub data Batch { ids: BatchIds, scores: List<Stored>, categories: List<Cells> }
+pub data Part { count: Size, ids: BatchIds, scores: List<Stored>, cell_numbers: List<Narrow> }
 
+// The candidates of one piece, with a dictionary of its own for each category column.
+pub data Batch { parts: List<Part>, dictionaries: List<Dictionary> }
+
+// The plain reader, which takes any valid CSV and says what's wrong with the rest.
 pub fn Batch.read(layout: Layout, piece: Piece) -> Batch fails Problem {
   var columns = Columns {
     ids: Texts.new(),
@@ -55,25 +59,37 @@ pub fn Batch.read(layout: Layout, piece: Piece) -> Batch fails Problem {
   }
 
   piece.each_row((line, row) => if line > 1 { columns.add_row(layout, line, row) })
-  Batch {
+  count = columns.ids.count()
+  if count == 0 {
+    return Batch { parts: [], dictionaries: columns.dictionaries }
+  }
+
+  part = Part {
+    count,
     ids: BatchIds.of_texts(columns.ids),
     scores: columns.scores.map(column => column.stored()),
-    categories: List.filled_by(columns.dictionaries.size, i => Cells {
-      dictionary: columns.dictionaries[i],
-      numbers: Narrow.of(columns.cell_numbers[i]),
-    }),
+    cell_numbers: columns.cell_numbers.map(numbers => Narrow.of(numbers)),
   }
+
+  Batch { parts: [part], dictionaries: columns.dictionaries }
 }
 
-// A batch that has joined the roster. It has no `ids` once the roster has them as text.
-pub data Part { count: Size, ids: Numbers?, scores: List<Stored>, categories: List<MergedCells> }
+// A part that has joined the roster. It has no `ids` once the roster has them as text, and
+// `renumbered` turns its cell numbers into the roster's.
+pub data JoinedPart {
+  count: Size,
+  ids: Numbers?,
+  scores: List<Stored>,
+  cell_numbers: List<Narrow>,
+  renumbered: Frozen<List<List<u32>>>,
+}
 
-// The whole sheet. `extremes` has a column for each rule, with the ends of each batch's range, and
+// The whole sheet. `extremes` has a column for each rule, with the ends of each part's range, and
 // `dictionaries` has one for each category column.
 pub data Roster {
   count: Size = 0,
   id_texts: Texts? = none,
-  parts: List<Part> = [],
+  parts: List<JoinedPart> = [],
   extremes: List<Column>,
   dictionaries: List<Dictionary>,
 }
@@ -86,25 +102,23 @@ pub fn Roster.new(layout: Layout) -> Roster {
 }
 
 pub fn Roster.add(edit self, layout: Layout, take batch: Batch) fails Problem {
-  count = batch.ids.count()
-  if count == 0 { return }
-  if @count + count > u32.max_value() { fail :too_many_candidates }
-  @count += count
-  for i, stored in batch.scores {
-    @extremes[i].push_extremes(stored) catch _ { fail :column_too_wide(layout.rules[i].1.column) }
-  }
+  renumbered = Frozen.of(
+    List.filled_by(@dictionaries.size, i => @dictionaries[i].merge(batch.dictionaries[i]))
+  )
+  for part in take batch.parts {
+    Part { count, ids, scores, cell_numbers } = take part
+    if @count + count > u32.max_value() { fail :too_many_candidates }
+    @count += count
+    for i, stored in scores {
+      @extremes[i].push_extremes(stored) catch _ { fail :column_too_wide(layout.rules[i].1.column) }
+    }
 
-  var categories = List<MergedCells>()
-  for i, cells in take batch.categories {
-    renumbered = @dictionaries[i].merge(cells.dictionary)
-    categories.push(MergedCells { renumbered, numbers: take cells.numbers })
+    numbers = @add_ids(ids)
+    @parts.push(JoinedPart { count, ids: numbers, scores, cell_numbers, renumbered })
   }
-
-  ids = @add_ids(take batch.ids)
-  @parts.push(Part { count, ids, scores: take batch.scores, categories })
 }
 
-// Returns a batch's ids if they stay as numbers. One id that isn't a number turns them all to text.
+// Returns a part's ids if they stay as numbers. One id that isn't a number turns them all to text.
 fn Roster.add_ids(edit self, take ids: BatchIds) -> Numbers? {
   if @id_texts is none and ids is :numbered(numbers) { return numbers }
   var texts = @id_texts.take() else @take_numbered_ids()

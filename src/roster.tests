@@ -1,14 +1,17 @@
 import tasks
 import ./samples { stored_scores }
 
-fn read_sheet(sheet: [u8], id_column: Text? = none) -> Batch {
+fn read_sheet(sheet: [u8], id_column: Text? = none) -> List<Part> {
   rules: List<Rule> = [
     Rule { column: "total", order: :highest, missing: :last },
     Rule { column: "born", order: :earliest },
   ]
 
   piece = Piece { first_line: 1, bytes: sheet.list() }
-  Batch.read(Layout.new(Request { id_column, rules, category_columns: ["quota"] }, piece), piece)
+  Batch.read(
+    Layout.new(Request { id_column, rules, category_columns: ["quota"] }, piece),
+    piece,
+  ).parts
 }
 
 fn refusal(sheet: [u8]) -> Text {
@@ -19,21 +22,21 @@ fn refusal(sheet: [u8]) -> Text {
 const header = "roll,total,born,quota\n"
 
 test "columns are found by name, and others are ignored" {
-  batch = read_sheet(
+  [part] = read_sheet(
     "name, born ,total,roll,quota\nAsha,1970-01-03,9.5, R1 ,\nBen,1970-01-02,,R2,",
     "roll",
-  )
-  expect batch.ids.count() == 2 and batch.ids.into_texts().at(0) == "R1".bytes
-  expect batch.scores.map(stored_scores) == [[95, none], [2, 1]]
+  ) else panic("a piece is one part")
+  expect part.ids.count() == 2 and part.ids.into_texts().at(0) == "R1".bytes
+  expect part.scores.map(stored_scores) == [[95, none], [2, 1]]
 }
 
 test "a spreadsheet's CSV is read" {
-  batch = read_sheet(
+  [part] = read_sheet(
     "\u{feff}\"roll\",total,born,quota\r\n\r\n\"A,\"\"1\"\"\nx\",\"7\",1970-01-01,\r\n",
     "roll",
-  )
-  expect batch.ids.count() == 1 and batch.ids.into_texts().at(0) == "A,\"1\"\nx".bytes
-  expect stored_scores(batch.scores[0]) == [7]
+  ) else panic("a piece is one part")
+  expect part.ids.count() == 1 and part.ids.into_texts().at(0) == "A,\"1\"\nx".bytes
+  expect stored_scores(part.scores[0]) == [7]
 }
 
 test "a header has each requested column once" {

@@ -1,10 +1,8 @@
 // Generated score sheets, and the plain versions that the packed keys are compared with.
 import random
-import ./categories { Cells, Dictionary }
 import ./field { Field }
 import ./keys { Keys }
 import ./model { Exam, Mark, Person, Preference, Quota }
-import ./narrow { Narrow }
 import ./passes { Memory }
 import ./records { Records }
 import ./results { Results }
@@ -77,10 +75,26 @@ pub fn plain_keys(rules: [SampleRule], count: Size) -> List<List<(Int, Int)>> {
   rows
 }
 
-pub fn cells_of(written: [Str]) -> Cells {
-  var dictionary = Dictionary.new()
-  numbers = written.map(cell => u64(dictionary.number_of(cell)))
-  Cells { dictionary, numbers: Narrow.of(numbers) }
+// Returns each candidate's id, scores and cell numbers, however the batch was cut into parts.
+pub fn batch_rows(batch: Batch) -> List<(List<u8>, List<Text>, List<u64>)> {
+  batch.parts.flat_map(part => {
+    ids = part.ids.into_texts()
+    columns = part.scores.map(written_scores)
+    cell_numbers = part.cell_numbers.map(numbers => numbers.list())
+    List.filled_by(part.count, row => {
+      (
+        ids.at(row).list(),
+        columns.map(column => column[row]),
+        cell_numbers.map(column => column[row]),
+      )
+    })
+  })
+}
+
+pub fn written_scores(stored: Stored) -> List<Text> {
+  stored_scores(stored).map(score => {
+    score.map(units => Score { units, places: stored.places }.written(:number)) else ""
+  })
 }
 
 // Returns a CSV sheet of these rules' scores and a column of labels, with the request that ranks

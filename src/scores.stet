@@ -82,6 +82,11 @@ pub type Column { units: List<Int> = [], pub readonly places: Places = 0 }
 
 pub fn Column.new() -> Column { Column {} }
 
+pub fn Column.clear(edit self) {
+  @units.clear()
+  @places = 0
+}
+
 pub fn Column.scores(self) -> List<Units?> { @units.map(units => Units.of(units)) }
 
 pub fn Column.push(edit self, score: Score?) fails TooWide {
@@ -136,6 +141,15 @@ simd fn Stored.of(scores: [Int], places: Places) -> Stored {
   }
 
   span: Span? = if highest == no_score { none } else { Span { lowest, highest } }
-  offsets = scores.map(score => if score == no_score { 0 } else { u64(score - lowest + 1) })
-  Stored { places, span, has_missing: least == no_score, offsets: Narrow.of(offsets) }
+  largest = if highest == no_score { 0 } else { u64(highest - lowest + 1) }
+
+  // Subtracting from `no_score` wraps, in lanes whose result isn't used.
+  below_lowest = lowest - 1
+  offsets = Narrow.map(scores, largest, score => if score == no_score {
+    0
+  } else {
+    u64.wrap(score -% below_lowest)
+  })
+
+  Stored { places, span, has_missing: least == no_score, offsets }
 }

@@ -17,7 +17,8 @@ pub fn read(path: Path?, request: Request, piece_bytes: Size = 1 << 20) -> Roste
   file = (take opened) else return read_in_order(io.stdin(), request, piece_bytes)
   stat = file.stat()
   if stat.kind is :file and stat.size > piece_bytes {
-    roster = read_side_by_side(file, stat.size, request, piece_bytes.ceil_div(2))
+    // These pieces are never held whole, so they can be larger.
+    roster = read_side_by_side(file, stat.size, request, 4 * piece_bytes)
     if take roster is some(whole) { return whole }
   }
 
@@ -43,11 +44,11 @@ fn read_side_by_side(file: io.File, size: Size, request: Request, piece_bytes: S
     :in_order,
     Roster.new(layout),
     start => {
-      bytes = read_exactly(file, start, min(piece_bytes + search_bytes, size - start))
-      from = if start == header_end { 0 } else { row_start(bytes, 0, size - start) }
-      rows = bytes.slice(from, row_start(bytes, piece_bytes, size - start)) else fail GaveUp {}
-      quick.read(layout, rows) else {
-        Batch.read(layout, Piece { first_line: 2, bytes: rows.list() }) catch _ { fail GaveUp {} }
+      from = if start == header_end { start } else { row_start(file, size, start) }
+      length = Size.of(row_start(file, size, start + piece_bytes) - from) else fail GaveUp {}
+      quick.read_from(layout, length, (at, edit to) => fill(file, from + at, edit to)) else {
+        piece = Piece { first_line: 2, bytes: read_exactly(file, from, length) }
+        Batch.read(layout, piece) catch _ { fail GaveUp {} }
       }
     },
     (edit whole, take batch) => whole.add(layout, batch) catch _ { fail GaveUp {} },
@@ -59,18 +60,22 @@ fn read_side_by_side(file: io.File, size: Size, request: Request, piece_bytes: S
 type GaveUp {}
 
 // The pieces on both sides of `at` look at the same bytes, and so make the same guess.
-fn row_start(bytes: [u8], at: Size, left_in_file: Size) -> Size fails GaveUp {
-  if at >= left_in_file { return left_in_file }
-  if cuts.guess_row_start(bytes[at..].first_items(search_bytes)) is some(start) {
-    return at + start
-  }
+fn row_start(file: io.File, size: Size, at: Size) -> Size {
+  if at >= size { return size }
+  bytes = read_exactly(file, at, min(search_bytes, size - at))
+  if cuts.guess_row_start(bytes) is some(start) { return at + start }
+  if at + bytes.size == size { size } else { fail GaveUp {} }
+}
 
-  if at + search_bytes >= left_in_file { left_in_file } else { fail GaveUp {} }
+fn read_exactly(file: io.File, at: Size, size: Size) -> List<u8> {
+  var bytes = List.filled(size, u8(0))
+  fill(file, at, edit bytes)
+  bytes
 }
 
 // A file that has become shorter fails as it does in an `io.Reader`.
-fn read_exactly(file: io.File, at: Size, size: Size) -> List<u8> {
-  file.read_exact(at, size) else fail file.error(:busy)
+fn fill(file: io.File, at: Size, edit buffer: [u8]) {
+  if file.read_at(at, edit buffer) < buffer.size { fail file.error(:busy) }
 }
 
 fn read_in_order(take input: io.Reader, request: Request, piece_bytes: Size) -> Roster {

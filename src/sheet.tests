@@ -2,8 +2,7 @@ import system { FakeDisk }
 import ./categories { Dictionary }
 import ./results { Results }
 import ./rule { Rule }
-import ./samples { stored_scores }
-import ./scores { Score }
+import ./samples { written_scores }
 import ./texts { Texts }
 
 with Fs, Disk, FileInfo, FileControl = FakeDisk.new()
@@ -23,13 +22,9 @@ const awkward = "roll,total,quota\r\nA,7,x\r\n\"B\n\"\"2\",,\"y,z\"\n\n\u{feff}C
 
 // Returns all that a roster says, however it was cut into batches.
 fn Roster.contents(self) -> (Texts?, List<Text>, List<Dictionary>, List<u32>) {
-  scores = @parts.flat_map(part => stored_scores(part.scores[0]).map(score => {
-    score.map(units => Score { units, places: part.scores[0].places }.written(:number)) else ""
-  }))
-
+  scores = @parts.flat_map(part => written_scores(part.scores[0]))
   cell_numbers = @parts.flat_map(part => {
-    cells = part.categories[0]
-    cells.numbers.list().map(number => cells.renumbered[Int(number)])
+    part.cell_numbers[0].list().map(number => part.renumbered[0][Int(number)])
   })
 
   (@id_texts, scores, @dictionaries, cell_numbers)

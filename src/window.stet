@@ -50,24 +50,35 @@ pub fn Window.new(cell_count: Size) -> Window {
   Window { text, ends, cells: List.filled(max_cells, Cell(0)), cell_count }
 }
 
-// Moves to the rows at the start of `rest`, and returns how many of its bytes they take.
-pub fn Window.load(edit self, rest: [u8]) -> Size? {
-  lines = if rest.size <= window_bytes {
-    rest
-  } else {
-    rest[..1 + (try rest[..window_bytes].find_last('\n'))]
-  }
+// Moves to the next rows, but no more than `max_rows`, and returns how many bytes they take. There
+// are `left` bytes to come, and `fetch` fills a buffer with the first of them.
+pub inline fn Window.load<E>(
+  edit self,
+  left: Size,
+  max_rows: Size,
+  fetch: fn(edit [u8]) fails E,
+) -> Size? fails E {
+  require left > 0, max_rows > 0
 
-  @text[margin..margin + lines.size].copy_from(lines)
-  @text[margin + lines.size..][..128].fill(0)
-  needs_ending = not lines.ends_with("\n")
-  if needs_ending {
-    if lines.ends_with("\r") { return none }
-    @text[margin + lines.size] = '\n'
-  }
+  size = min(left, window_bytes)
+  fetch(edit @text[margin..margin + size])
+  @find_rows(
+    if size == left { size } else { 1 + (try @text[margin..margin + size].find_last('\n')) },
+    max_rows,
+  )
+}
 
-  found = try find_ends(@text, lines.size + Int(needs_ending), edit @ends)
-  if not found.is_ascii and lines.utf8() is none { return none }
+// Only the very last row may lack its line ending.
+fn Window.find_rows(edit self, size: Size, max_rows: Size) -> Size? {
+  require 0 < size <= window_bytes
+
+  @text[margin + size..][..128].fill(0)
+  last_byte = @text[margin + size - 1]
+  if last_byte == '\r' { return none }
+  if last_byte != '\n' { @text[margin + size] = '\n' }
+
+  found = try find_ends(@text, size + Int(last_byte != '\n'), edit @ends)
+  if not found.is_ascii and @text[margin..margin + size].utf8() is none { return none }
   @row_count = found.line_feeds
   @ends_per_row = @cell_count + Int(found.returns > 0)
   if @row_count == 0 or @row_count * @ends_per_row > found.ends { return none }
@@ -79,8 +90,9 @@ pub fn Window.load(edit self, rest: [u8]) -> Size? {
     if @text[end] != '\n' or (found.returns > 0 and @text[end - 1] != '\r') { return none }
   }
 
+  @row_count = min(@row_count, max_rows)
   cells_between(@ends[..=@row_count * @ends_per_row], edit @cells)
-  min(Int(@ends[@row_count * @ends_per_row]) + 1 - margin, rest.size)
+  min(Int(@ends[@row_count * @ends_per_row]) + 1 - margin, size)
 }
 
 // What's outside quotes, apart from `is_ascii`, which is about all the text.

@@ -4,7 +4,7 @@ import csv
 fn window_rows(text: [u8], cell_count: Size) -> List<List<Text>>? {
   var window = Window.new(cell_count), rest = text, rows = List<List<Text>>()
   while not rest.is_empty() {
-    rest = rest[try window.load(rest)..]
+    rest = rest[try window.load(rest.size, 1000, (edit to) => to.copy_from(rest[..to.size]))..]
     first = rows.size
     rows.grow_by(window.row_count, [])
     for column in 0..cell_count {

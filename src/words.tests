@@ -2,7 +2,9 @@ import ./rule { Kind }
 
 fn window_of(cells: [Text]) -> Window {
   var window = Window.new(2)
-  _ = window.load(cells.map(cell => "9,{cell}\n").join("")) else panic("those are rows")
+  text = cells.map(cell => "9,{cell}\n").join("")
+  _ = window.load(text.size, cells.size, (edit to) => to.copy_from(text))
+    else panic("those are rows")
   window
 }
 
