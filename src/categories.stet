@@ -30,16 +30,14 @@ pub fn Dictionary.merge(edit self, batch: Dictionary) -> List<u32> {
 // has the list for each.
 pub data Cell { labels: Text, lists: List<ListNumber> }
 
-// A candidate's record has the number of their cell in `slot`. The rest is for speed:
-// - `list_counts` has the size of each cell's `lists`, and `most_lists` the largest of those.
-// - `only_lists` has each cell's list, if every cell has exactly one.
+// A candidate's record has the number of their cell in `slot`. For each cell, `list_bits` says
+// which of the column's first 64 lists it's in.
 pub data Column {
   name: Text,
   cells: List<Cell>,
   slot: Slot,
-  list_counts: List<u32>,
-  most_lists: Size,
-  only_lists: List<ListNumber>?,
+  list_count: Size,
+  list_bits: List<u64>,
 }
 
 // After "overall", the lists are named COLUMN=LABEL, in order of column and then of label.
@@ -53,6 +51,7 @@ pub fn Categories.new() -> Categories { Categories {} }
 // The column's slot in the records starts at `low_bit`.
 pub fn Categories.add_column(edit self, name: Str, column: Dictionary, low_bit: Size) {
   labels_by_cell = column.numbers.map((cell, _) => labels_in(cell))
+  first = @list_names.size
   var lists = Map<Text, ListNumber>()
   for label in sorted_set(labels_by_cell.flatten()) {
     lists[label] = @list_names.size
@@ -65,21 +64,11 @@ pub fn Categories.add_column(edit self, name: Str, column: Dictionary, low_bit: 
   })
 
   slot = Slot { low_bit, width: u64(max(cells.size - 1, 0)).bit_width() }
-  list_counts = cells.map(cell => u32(cell.lists.size))
-  only_lists: List<ListNumber>? = if list_counts.all(count => count == 1) {
-    cells.map(cell => cell.lists[0])
-  } else {
-    none
-  }
-
-  @columns.push(Column {
-    name,
-    cells,
-    slot,
-    list_counts,
-    most_lists: list_counts.max() else 0,
-    only_lists,
+  list_bits = cells.map(cell => {
+    cell.lists.sum(list => if list - first < 64 { u64(1) << (list - first) } else { 0 })
   })
+
+  @columns.push(Column { name, cells, slot, list_count: lists.size, list_bits })
 }
 
 // Gives `rows` the cell numbers of a part's candidates, from position `from` on. Each column has

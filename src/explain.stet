@@ -1,7 +1,7 @@
 // Says, for a person to read, why candidates are where they are.
 import printf
 import ./categories { ListNumber, overall }
-import ./merit { Merit, Page, Sweep }
+import ./merit { Merit, Page, Ranks, Sweep }
 import ./problem { Problem }
 import ./records { Candidate }
 import ./results { Results }
@@ -30,13 +30,8 @@ pub fn entries(results: Results, ids: [Text]) -> Text {
 // A candidate's place in one list. `above` is the member just above.
 data Entry { list: ListNumber, rank: Rank, above: Candidate? }
 
-// Follows the sweep, and keeps only the wanted candidates' entries. `last_members` is by list
-// number.
-type Watch {
-  sweep: Sweep,
-  last_members: List<Candidate?>,
-  entries: Map<Candidate, List<Entry>> = Map(),
-}
+// Follows the sweep, and keeps only the wanted candidates' entries.
+type Watch { sweep: Sweep, entries: Map<Candidate, List<Entry>> = Map() }
 
 fn sweep_for(merit: Merit, wanted: [Candidate]) -> Watch {
   // Nearly everyone is ruled out by their lowest bits, before the slower Set is asked.
@@ -44,38 +39,46 @@ fn sweep_for(merit: Merit, wanted: [Candidate]) -> Watch {
   for candidate in wanted { may_be_wanted[u16.wrap(candidate)] = true }
   all_wanted = Set.of(wanted)
   merit.fold(
-    Watch {
-      sweep: Sweep.new(merit),
-      last_members: List.filled(merit.categories.list_names.size, none),
-    },
+    Watch { sweep: Sweep.new(merit) },
     (take page, _) => {
-      is_wanted = page.candidates.map(
-        candidate => may_be_wanted[u16.wrap(candidate)] and all_wanted.has(candidate)
-      )
-      (page, is_wanted)
+      var rows = List<Size>()
+      for row, candidate in page.candidates {
+        if may_be_wanted[u16.wrap(candidate)] and all_wanted.has(candidate) { rows.push(row) }
+      }
+
+      (page, rows)
     },
-    (edit watch, take marked) => watch.follow(merit, marked.0, marked.1),
+    (edit watch, take found) => {
+      page = found.0
+      ranks = watch.sweep.rank(merit, page)
+      for row in found.1 {
+        watch.entries[page.candidates[row]] = entries_at(merit, page, ranks, row)
+      }
+    },
   )
 }
 
-simd fn Watch.follow(edit self, merit: Merit, page: Page, is_wanted: [Bool]) {
-  before_page = @sweep.last
-  edit entries = @entries
-  edit last_members = @last_members[..]
-  ranks = @sweep.rank(merit, page, (_, row, list, rank) => {
-    if is_wanted[row] {
-      entries.get_or_insert(page.candidates[row], [])
-        .push(Entry { list, rank, above: last_members[list] })
+fn entries_at(merit: Merit, page: Page, ranks: Ranks, row: Size) -> List<Entry> {
+  var found: List<Entry> = [
+    Entry {
+      list: overall,
+      rank: ranks.overall[row],
+      above: page.candidates.get(row - 1) else ranks.above,
+    },
+  ]
+  members = page.members
+  for i, column in merit.categories.columns {
+    for list in column.cells[page.cell_numbers[i][row]].lists {
+      first = members.bounds[list]
+      at = first
+        + members.rows[first..members.bounds[list + 1]].partition_point(other => other < row)
+      run = ranks.runs[ranks.runs.partition_point(each_run => each_run.to <= at)]
+      above = if at == run.from { run.above } else { some(page.candidates[members.rows[at - 1]]) }
+      found.push(Entry { list, rank: ranks.members[at], above })
     }
-
-    last_members[list] = page.candidates[row]
-  })
-
-  for row, candidate in page.candidates {
-    if not is_wanted[row] { continue }
-    above = page.candidates.get(row - 1) else before_page
-    entries.get_or_insert(candidate, []).insert(0, Entry { list: overall, rank: ranks[row], above })
   }
+
+  found
 }
 
 fn reason(results: Results, member_above: Candidate?, candidate: Candidate) -> Text {

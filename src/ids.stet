@@ -104,17 +104,29 @@ pub simd fn Ids.pack(self, batch: Numbers, from: Size, edit rows: Rows) {
 // Some ids, ready to be written as CSV.
 pub type IdCells = numbers(List<u64>) | snippets(Snippets)
 
-// Returns the ids of `candidates`, whose records are `rows`.
-pub simd fn Ids.cells(self, candidates: [Candidate], rows: Rows) -> IdCells {
+// Returns a *tag* for each of `candidates`, whose records are `rows`. It's a number of `tag_bytes`
+// bytes, from which their id can be written without the record.
+pub fn Ids.tags(self, candidates: [Candidate], rows: Rows) -> List<u64> {
+  if self is :numbered(slot, _, _) {
+    rows.numbers(slot)
+  } else {
+    candidates.map(candidate => u64(candidate))
+  }
+}
+
+pub fn Ids.tag_bytes(self) -> Size {
+  if self is :numbered(slot, _, _) { slot.width.ceil_div(8) } else { 4 }
+}
+
+pub simd fn Ids.cells(self, take tags: List<u64>) -> IdCells {
   match self {
-    :numbered(slot, lowest, _) => {
-      var numbers = rows.numbers(slot)
-      for edit number in numbers { number += lowest }
-      :numbers(numbers)
+    :numbered(_, lowest, _) => {
+      for edit tag in tags { tag += lowest }
+      :numbers(tags)
     }
     :written(texts) => {
       var snippets = Snippets.new()
-      texts.each_of(candidates, id => snippets.push_cell(id))
+      texts.each_of(tags.map(tag => Candidate(tag)), id => snippets.push_cell(id))
       :snippets(snippets)
     }
   }

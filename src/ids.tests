@@ -24,7 +24,7 @@ fn ids_of(written: [Text]) -> (Ids, Records) {
 test "ids are selected and found, as numbers or as text" {
   start = each("", "A")
   (ids, records) = ids_of(["{start}01", "{start}22", "{start}3", "{start}1"])
-  cells = ids.cells([3, 0], records.select([3, 0]))
+  cells = ids.cells(ids.tags([3, 0], records.select([3, 0])))
   var out = List<u8>()
   output.add_rows(
     edit out,

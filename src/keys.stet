@@ -20,17 +20,30 @@ pub type Keys {
   pub readonly fields: List<Field>,
   pub readonly places: List<Places>,
   slots: List<Slot>,
-  rule_at_bit: List<Size>,
+  pieces: List<FieldPiece>,
 }
 
+// The bits that one rule's field has in one word of a key. They're listed from the last rule's up.
+data FieldPiece { rule: Decider, word: Size, bits: u64 }
+
 pub fn Keys.new(take fields: List<Field>, take places: List<Places>) -> Keys {
-  var slots = List<Slot>(), rule_at_bit = List<Size>()
+  var slots = List<Slot>(), pieces = List<FieldPiece>(), bits = 0
   for rule, field in reverse fields {
-    slots.push(Slot { low_bit: rule_at_bit.size, width: field.width() })
-    rule_at_bit.grow_by(field.width(), rule)
+    slots.push(Slot { low_bit: bits, width: field.width() })
+    end = bits + field.width()
+    while bits < end {
+      width = min(end - bits, 64 - bits % 64)
+      pieces.push(FieldPiece {
+        rule: u32(rule),
+        word: bits / 64,
+        bits: ((u64(1) << width) - 1) << (bits % 64),
+      })
+
+      bits += width
+    }
   }
 
-  Keys { bits: rule_at_bit.size, fields, places, slots: slots.reversed(), rule_at_bit }
+  Keys { bits, fields, places, slots: slots.reversed(), pieces }
 }
 
 // Gives `rows` the keys of a batch's candidates, from position `from` on.
@@ -69,18 +82,38 @@ pub type Decider = u32
 
 pub fn Keys.tie(self) -> Decider { u32(@fields.size) }
 
-// Returns, for each row, the first rule that tells it from the row before. That rule owns the
-// highest bit in which their keys differ. The first row has nothing to differ from.
-pub fn Keys.deciders(self, rows: Rows) -> List<Decider> {
-  var deciders = List.filled(rows.count, @tie())
-  for word in 0..@bits.ceil_div(64) {
-    rule_at_bit = @rule_at_bit[64 * word..].first_items(64)
-    key_bits = u64.max_value() >> (64 - rule_at_bit.size)
-    words = rows.word(word)
-    for row in 1..words.size {
-      difference = (words[row - 1] ^ words[row]) & key_bits
-      if difference != 0 { deciders[row] = u32(rule_at_bit[difference.bit_width() - 1]) }
+// Rows are compared this many at a time.
+const lanes = 16
+
+// Returns, for each row, the first rule that tells it from the row before. The first row has
+// nothing to differ from.
+pub simd fn Keys.deciders(self, rows: Rows) -> List<Decider> {
+  simd512.enable()
+  var deciders = List<Decider>()
+  deciders.reserve_exact(rows.count)
+  if rows.count > 0 { deciders.push(@tie()) }
+  while deciders.size + lanes <= rows.count {
+    var found = [u64(@tie()); lanes], narrowed = [Decider(0); lanes]
+    for piece in @pieces {
+      words = rows.word(piece.word)[deciders.size - 1..][..lanes + 1]
+      for k in 0..lanes {
+        found[k] = if (words[k] ^ words[k + 1]) & piece.bits != 0 {
+          u64(piece.rule)
+        } else {
+          found[k]
+        }
+      }
     }
+
+    for k in 0..lanes { narrowed[k] = u32.wrap(found[k]) }
+    deciders.extend(narrowed)
+  }
+
+  for row in deciders.size..rows.count {
+    differing = @pieces.last_where(
+      piece => (rows.word(piece.word)[row - 1] ^ rows.word(piece.word)[row]) & piece.bits != 0
+    )
+    deciders.push(differing?.rule else @tie())
   }
 
   deciders

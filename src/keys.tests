@@ -64,6 +64,13 @@ test "keys compare as the rules do, and name the first that differs" (
   }
 }
 
+test "many rows at once get the deciders that they get in pairs" (rules: List<SampleRule>) {
+  (keys, records) = sample_keys(rules, 40)
+  everyone = List.filled_by(40, candidate => u32(candidate))
+  expect keys.deciders(records.select(everyone))[1..]
+    == List.filled_by(39, i => keys.deciders(records.select(everyone[i..i + 2]))[1])
+}
+
 test "every score can be unpacked from its key" (rules: List<SampleRule>, count: Count) {
   (keys, records) = sample_keys(rules, count)
   for i, rule in rules {

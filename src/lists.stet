@@ -1,144 +1,199 @@
-// Every list, as the sweep leaves it, in about a byte for each member.
-import ./categories { ListNumber }
-import ./merit { Merit, Page, Place, Sweep }
-import ./records { Candidate }
-import ./tally { Rank }
+// Every category's list, as the sweep leaves it. All that a row of a list needs is kept in merit
+// order, so that writing the lists never has to look a record up.
+import cpu/simd512
+import ./categories { ListNumber, overall }
+import ./keys { Decider }
+import ./merit { Page, Ranks, Sweep, max_run }
+import ./narrow { Narrow }
+import ./records { Candidate, Rows }
+import ./results { Results }
+import ./tally { Rank, Tally }
 
-pub data Entry { place: Place, rank: Rank }
+// `stretches` has the lists one after another.
+pub type Lists { pages: List<KeptPage> = [], pub readonly stretches: List<Stretch> = [] }
 
-// Some members of a list in a row. `above` is the one before them, and `members_above` counts all
-// those before.
-//
-// A member's *step* is twice the places since the member before, plus 1 if they share a rank. It's
-// written 7 bits to a byte from the lowest, and each byte but its last has the top bit set.
-pub type Stretch {
-  pub readonly list: ListNumber,
-  pub readonly above: Entry? = none,
-  members_above: Size = 0,
-  pub readonly steps: List<u8> = [],
+// Some members of a list in a row, all from one page. The first is at `first_row` there, and their
+// steps are from `from` on. `tally` is the list's before they joined it.
+pub data Stretch {
+  list: ListNumber,
+  page: u32,
+  from: Size,
+  size: u16,
+  first_row: u16,
+  first_reason: Decider,
+  tally: Tally,
 }
 
-// The most that a step takes, since a place has 32 bits.
-const max_step_bytes = 5
-
-pub const default_stretch_bytes = 4096
-
-pub fn Stretch.entries(self) -> List<Entry> {
-  var entries = List<Entry>(), last = @above else Entry { place: 0, rank: 0 }, step = 0, shift = 0
-  entries.reserve_exact(@steps.size)
-  for byte in @steps {
-    step |= Int(byte & 127) << shift
-    if byte >= 128 {
-      shift += 7
-      continue
-    }
-
-    rank = if step & 1 == 1 { last.rank } else { Rank(@members_above + entries.size + 1) }
-    last = Entry { place: last.place + Place(step >> 1), rank }
-    entries.push(last)
-    (step, shift) = (0, 0)
-  }
-
-  entries
+// - `tags` has each row's id tag, `tag_bytes` apart, with room at the end to load the last as a
+//   word.
+// - A member's *step* is the rows since the member before, and below that, in `reason_bits` bits,
+//   the rule that tells the two apart. A list's first member in the page has no use for one.
+type KeptPage {
+  tags: List<u8>,
+  steps: Narrow,
+  first_place: Size = 0,
+  rank_blocks: List<RankBlock> = [],
 }
 
-// A list that's being swept. Before its first member, `last` has the rank 0.
-type OpenList {
-  last: Entry = Entry { place: 0, rank: 0 },
-  stretch: Stretch,
-  full: List<Stretch> = [],
-}
-
-inline fn OpenList.add(edit self, entry: Entry, stretch_bytes: Size) {
-  if @stretch.steps.size + max_step_bytes > stretch_bytes { @start_stretch(stretch_bytes) }
-  var step = 2 * u64(entry.place - @last.place) + u64(entry.rank == @last.rank)
-  while step >= 128 {
-    @stretch.steps.push(u8(step & 127) | 128)
-    step >>= 7
-  }
-
-  @stretch.steps.push(u8(step))
-  @last = entry
-}
-
-simd fn OpenList.start_stretch(edit self, stretch_bytes: Size) {
-  members_above = @stretch.members_above + @stretch.steps.count(byte => byte < 128)
-  next = Stretch { list: @stretch.list, above: @last, members_above }
-  @full.push(replace(edit @stretch, next))
-  @stretch.steps.reserve_exact(stretch_bytes)
-}
-
-// The overall ranks of 64 places in a row. `untied` has a bit for each whose rank is its own, which
-// is one more than the place. The others have the rank of the place before.
+// The overall ranks of 64 rows. `untied` has a bit for each whose rank is its own, which is one
+// more than its place. The others have the rank of the row before.
 data RankBlock { first_rank: Rank, untied: u64 }
 
-// Lists are long, so they're kept in blocks that never have to be moved.
-const order_block_places = 1 << 16
+type ReasonBits = Int where 0 <= it <= 32
 
-// `stretches` has the categories' lists, in order.
-pub type Lists {
-  order: List<List<Candidate>> = [],
-  rank_blocks: List<RankBlock> = [],
-  pub readonly stretches: List<Stretch> = [],
-}
+fn reason_bits(results: Results) -> ReasonBits { results.top().bit_width() }
 
-pub fn Lists.sweep(merit: Merit, stretch_bytes: Size = default_stretch_bytes) -> Lists {
-  require stretch_bytes >= max_step_bytes
-
-  open =
-    List.filled_by(merit.categories.list_names.size, list => OpenList { stretch: Stretch { list } })
+pub fn Lists.sweep(results: Results) -> Lists {
+  merit = results.merit
   var swept = merit.fold(
-    Sweeping { sweep: Sweep.new(merit), open, lists: Lists {} },
-    (take page, _) => page,
-    (edit sweeping, take page) => sweeping.add(merit, page, stretch_bytes),
+    Sweeping {
+      sweep: Sweep.new(merit),
+      by_list: List.filled(merit.categories.list_names.size, []),
+    },
+    (take page, rows) => {
+      kept = KeptPage {
+        tags: packed_tags(results, page, rows),
+        steps: steps_of(results, page, rows),
+      }
+
+      (page, kept)
+    },
+    (edit sweeping, take found) => sweeping.add(results, found.0, take found.1),
   )
 
-  for list in take swept.open {
-    swept.lists.stretches.append(take list.full)
-    if not list.stretch.steps.is_empty() { swept.lists.stretches.push(take list.stretch) }
-  }
-
-  take swept.lists
+  var stretches = List<Stretch>()
+  stretches.reserve_exact(swept.by_list.sum(list => list.size))
+  for list in take swept.by_list { stretches.append(list) }
+  Lists { pages: take swept.pages, stretches }
 }
 
-type Sweeping { sweep: Sweep, open: List<OpenList>, lists: Lists }
+fn packed_tags(results: Results, page: Page, rows: Rows) -> List<u8> {
+  width = results.ids.tag_bytes()
+  var bytes = List.filled(rows.count * width + 8, u8(0))
+  for row, tag in results.ids.tags(page.candidates, rows) { bytes.store_le64(row * width, tag) }
+  bytes
+}
 
-simd fn Sweeping.add(edit self, merit: Merit, page: Page, stretch_bytes: Size) {
-  first = @sweep.places
-  edit open = @open[..]
-  ranks = @sweep.rank(merit, page, (_, row, list, rank) => {
-    open[list].add(Entry { place: first + Place(row), rank }, stretch_bytes)
+simd fn steps_of(results: Results, page: Page, rows: Rows) -> Narrow {
+  simd512.enable()
+  (members, shift) = (page.members.rows[..], reason_bits(results))
+  var steps = List<u64>()
+  steps.reserve_exact(members.size)
+  if not members.is_empty() { steps.push(0) }
+  for first in 1..members.size by max_run {
+    with_above = members[first - 1..].first_items(max_run + 1)
+    deciders = results.merit.keys.deciders(rows.select(with_above))[..with_above.size]
+    for i in 1..with_above.size {
+      gap = max(with_above[i], with_above[i - 1]) - with_above[i - 1]
+      steps.push((u64(gap) << shift) | u64(deciders[i]))
+    }
+  }
+
+  // These span two lists, and might be large enough to widen all the others.
+  for first in page.members.bounds {
+    if first < steps.size { steps[first] = 0 }
+  }
+
+  Narrow.of(steps)
+}
+
+type Sweeping { sweep: Sweep, by_list: List<List<Stretch>>, pages: List<KeptPage> = [] }
+
+fn Sweeping.add(edit self, results: Results, page: Page, take kept: KeptPage) {
+  kept.first_place = @sweep.size_of(overall)
+  ranks = @sweep.rank(results.merit, page)
+  kept.rank_blocks = rank_blocks(ranks.overall, kept.first_place)
+  reasons = first_reasons(results, page, ranks)
+  for i, run in ranks.runs {
+    @by_list[run.list].push(Stretch {
+      list: run.list,
+      page: u32(page.number),
+      from: run.from,
+      size: u16(run.to - run.from),
+      first_row: page.members.rows[run.from],
+      first_reason: reasons[i],
+      tally: run.tally,
+    })
+  }
+
+  @pages.push(kept)
+}
+
+// Returns why each run's first member is below the member above.
+fn first_reasons(results: Results, page: Page, ranks: Ranks) -> List<Decider> {
+  var pairs = List<Candidate>()
+  for run in ranks.runs {
+    first = page.candidates[page.members.rows[run.from]]
+    pairs.extend([run.above else first, first])
+  }
+
+  deciders = results.merit.keys.deciders(results.merit.records.select(pairs))
+  List.filled_by(ranks.runs.size, i => if ranks.runs[i].above is none {
+    results.top()
+  } else {
+    deciders[2 * i + 1]
   })
+}
 
-  var row = 0
-  while row < ranks.size {
-    place = first + row
-    if place % order_block_places == 0 {
-      @lists.order.push([])
-      @lists.order[place / order_block_places].reserve_exact(
-        min(merit.records.count - place, order_block_places)
-      )
-    }
-
-    if place % 64 == 0 {
-      @lists.rank_blocks.push(RankBlock { first_rank: ranks[row], untied: 0 })
-    }
-
-    count = min(64 - place % 64, ranks.size - row)
+simd fn rank_blocks(ranks: [Rank], first_place: Size) -> List<RankBlock> {
+  List.filled_by(ranks.size.ceil_div(64), block => {
     var untied = u64(0)
-    for i, rank in ranks[row..row + count] { untied |= u64(rank == place + i + 1) << (i & 63) }
-    @lists.rank_blocks[place / 64].untied |= untied << (place % 64)
-    @lists.order[place / order_block_places].extend(page.candidates[row..row + count])
-    row += count
+    for i, rank in ranks[64 * block..].first_items(64) {
+      untied |= u64(rank == first_place + 64 * block + i + 1) << (i & 63)
+    }
+
+    RankBlock { first_rank: ranks[64 * block], untied }
+  })
+}
+
+inline fn KeptPage.overall_rank(self, row: u16) -> Rank {
+  block = @rank_blocks[row / 64]
+  untied_so_far = block.untied <<% (63 - row % 64)
+  if untied_so_far == 0 { return block.first_rank }
+  Rank(@first_place + row - untied_so_far.leading_zeros() + 1)
+}
+
+// A row of a list, but for its id. `reason` is a position in `Results.reasons`.
+pub data Entry { list: ListNumber, rank: Rank, reason: Decider, overall_rank: Rank }
+
+// Returns the entries of these stretches, and their ids' tags.
+pub simd fn Lists.entries(
+  self,
+  results: Results,
+  stretches: [Stretch],
+) -> (List<Entry>, List<u64>) {
+  var entries = List<Entry>(), tags = List<u64>(), steps = List<u64>()
+  count = stretches.sum(stretch => Int(stretch.size))
+  entries.reserve_exact(count)
+  tags.reserve_exact(count)
+  (shift, width) = (reason_bits(results), results.ids.tag_bytes())
+  for stretch in stretches {
+    page = @pages[stretch.page]
+    steps.clear()
+    steps.grow_to(stretch.size, 0)
+    page.steps.widen(stretch.from, edit steps)
+    steps[0] = stretch.first_reason
+
+    // The sweep's tally carries on from where it was, and so gives the same ranks again.
+    var row = stretch.first_row, tally = stretch.tally
+    for edit step in steps {
+      row += u16(step >> shift)
+      page.tags.prefetch(Int(row) * width)
+      overall_rank = page.overall_rank(row)
+      reason = u32.wrap(step & ((u64(1) << shift) - 1))
+      entries.push(Entry {
+        list: stretch.list,
+        rank: tally.admit(overall_rank),
+        reason,
+        overall_rank,
+      })
+
+      step = row
+    }
+
+    mask = (u64(1) << (8 * width)) - 1
+    for each_row in steps { tags.push(page.tags.load_le64(Int(each_row) * width) & mask) }
   }
-}
 
-pub inline fn Lists.candidate_at(self, place: Place) -> Candidate {
-  @order[place / order_block_places][place % order_block_places]
-}
-
-pub inline fn Lists.overall_rank(self, place: Place) -> Rank {
-  block = @rank_blocks[place / 64]
-  untied_so_far = block.untied <<% (63 - place % 64)
-  if untied_so_far == 0 { block.first_rank } else { place - u32(untied_so_far.leading_zeros()) + 1 }
+  (entries, tags)
 }

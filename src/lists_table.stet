@@ -1,42 +1,32 @@
-// Writes the category lists as CSV, in pages so that all cores can share the work.
+// Writes the category lists as CSV, in pieces so that all cores can share the work.
 import cores
-import ./lists { Lists, Stretch, default_stretch_bytes }
-import ./output { Snippets, number_room, put_byte, put_number }
+import ./lists { Lists, Stretch }
+import ./merit { max_run }
+import ./output { RankWriter, Snippets, number_room, put_byte }
 import ./results { Results }
 
-pub inline fn write<E: Copy>(
-  results: Results,
-  print: concurrent fn([u8]) fails E,
-  stretch_bytes: Size = default_stretch_bytes,
-) fails E {
-  swept = Lists.sweep(results.merit, stretch_bytes)
+pub inline fn write<E: Copy>(results: Results, print: concurrent fn([u8]) fails E) fails E {
+  swept = Lists.sweep(results)
   reasons = results.reasons()
   names = Snippets.of("", results.merit.categories.list_names, ",")
   print("list,rank,id,placed_by,overall_rank\n")
   cores.fold(
-    pages(swept.stretches.map(stretch => stretch.steps.size), stretch_bytes),
+    pieces(swept.stretches.map(stretch => stretch.size), max_run),
     :in_order,
     (),
-    ((from, to)) => {
-      var out = List<u8>()
-      for stretch in swept.stretches[from..to] {
-        add_stretch(edit out, results, swept, names, reasons, stretch)
-      }
-
-      out
-    },
+    ((from, to)) => piece_rows(results, swept, names, reasons, swept.stretches[from..to]),
     (edit _, take bytes) => print(bytes),
   )
 }
 
-// Returns each page's first stretch, and the one after its last. A page may have part of a long
+// Returns each piece's first stretch, and the one after its last. A piece may have part of a long
 // list, or many short ones.
-fn pages(sizes: [Int], page_size: Size) -> List<(Size, Size)> {
+fn pieces(sizes: [u16], piece_size: Size) -> List<(Size, Size)> {
   var ranges = List<(Size, Size)>(), room = 0
   for i, size in sizes {
     if size > room {
       ranges.push((i, i))
-      room = page_size
+      room = piece_size
     }
 
     ranges[ranges.size - 1].1 = i + 1
@@ -46,33 +36,27 @@ fn pages(sizes: [Int], page_size: Size) -> List<(Size, Size)> {
   ranges
 }
 
-// A list visits the records at random. So all that its rows need is looked up first, in short loops
-// whose cache misses overlap.
-simd fn add_stretch(
-  edit out: List<u8>,
+simd fn piece_rows(
   results: Results,
   swept: Lists,
   names: Snippets,
   reasons: Snippets,
-  stretch: Stretch,
-) {
-  entries = stretch.entries()
-  candidates = entries.map(entry => swept.candidate_at(entry.place))
-  overall_ranks = entries.map(entry => swept.overall_rank(entry.place))
-  rows = results.merit.records.select(candidates)
-  ids = results.ids.cells(candidates, rows)
-  var deciders = results.merit.keys.deciders(rows)
-  deciders[0] =
-    results.reason_below(stretch.above.map(entry => swept.candidate_at(entry.place)), candidates[0])
-
+  stretches: [Stretch],
+) -> List<u8> {
+  (entries, tags) = swept.entries(results, stretches)
+  ids = results.ids.cells(tags)
+  var out = List<u8>(), ranks = RankWriter.new(), overall_ranks = RankWriter.new()
   room = names.room + ids.room() + reasons.room + 2 * number_room
   output.add_rows(edit out, entries.size, room, (row, edit buffer, start) => {
-    var at = names.put(edit buffer, start, stretch.list)
-    at = put_number(edit buffer, at, entries[row].rank)
+    entry = entries[row]
+    var at = names.put(edit buffer, start, entry.list)
+    at = ranks.put(edit buffer, at, entry.rank)
     at = ids.put(edit buffer, at, row)
-    at = reasons.put(edit buffer, at, deciders[row])
+    at = reasons.put(edit buffer, at, entry.reason)
     at = put_byte(edit buffer, at, ',')
-    at = put_number(edit buffer, at, overall_ranks[row])
+    at = overall_ranks.put(edit buffer, at, entry.overall_rank)
     put_byte(edit buffer, at, '\n')
   })
+
+  out
 }

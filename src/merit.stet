@@ -1,6 +1,7 @@
 // The candidates in merit order, and the one sweep that ranks them in every list.
 import ./categories { Categories, ListNumber, overall }
 import ./keys { Decider, Keys }
+import ./members { Members }
 import ./records { Candidate, Records, Rows }
 import ./sort { Sort, Sorted }
 import ./tally { Rank, Tally }
@@ -20,6 +21,7 @@ pub data Page {
   candidates: List<Candidate>,
   deciders: List<Decider>,
   cell_numbers: List<List<u32>>,
+  members: Members,
 }
 
 // Calls `f` on all cores with each page and its records, and passes the results to `add` in order.
@@ -33,7 +35,9 @@ pub inline fn Merit.fold<State: Owned, R: Copy + Owned, E: Copy>(
     Sorted { above, candidates, rows } = take sorted
     var deciders = @keys.deciders(rows)
     deciders[0] = if above is some(one) { @decider(one, candidates[0]) } else { 0 }
-    f(Page { number, candidates, deciders, cell_numbers: @categories.cell_numbers(rows) }, rows)
+    cell_numbers = @categories.cell_numbers(rows)
+    members = Members.of(@categories, cell_numbers)
+    f(Page { number, candidates, deciders, cell_numbers, members }, rows)
   }, add)
 }
 
@@ -41,57 +45,63 @@ pub fn Merit.decider(self, a: Candidate, b: Candidate) -> Decider {
   @keys.deciders(@records.select([a, b]))[1]
 }
 
-// How far the sweep has come. `last` is the last candidate so far, and `tallies` is by list number.
+// How far the sweep has come. `tallies` and `last_members` are by list number.
 pub type Sweep {
   pub readonly pages: Size = 0,
-  pub readonly places: Place = 0,
-  pub readonly last: Candidate? = none,
   standing: u32 = 0,
   tallies: List<Tally>,
+  last_members: List<Candidate?>,
 }
 
 pub fn Sweep.new(merit: Merit) -> Sweep {
-  Sweep { tallies: List.filled(merit.categories.list_names.size, Tally.new()) }
+  list_count = merit.categories.list_names.size
+  Sweep {
+    tallies: List.filled(list_count, Tally.new()),
+    last_members: List.filled(list_count, none),
+  }
 }
 
-// Ranks the next page, and returns its candidates' overall ranks. Then, a category column at a
-// time, it calls `visit` with that column, and with each row's lists in it and their ranks there.
-pub inline fn Sweep.rank(
-  edit self,
-  merit: Merit,
-  page: Page,
-  visit: fn(Size, Size, ListNumber, Rank),
-) -> List<Rank> {
+// What the sweep found in a page. `overall` is by row, `members` goes with the page's members, and
+// `above` is the candidate before the first row.
+pub data Ranks { above: Candidate?, overall: List<Rank>, members: List<Rank>, runs: List<Run> }
+
+// The page's members `from..to`, who are all in one list. `above` is the member before them, and
+// `tally` is the list's before they joined it.
+pub data Run { list: ListNumber, from: Size, to: Size, above: Candidate?, tally: Tally }
+
+// A run is written out whole, so it's kept short enough for the cache.
+pub const max_run = 4096
+
+// Ranks the next page.
+pub simd fn Sweep.rank(edit self, merit: Merit, page: Page) -> Ranks {
   require page.number == @pages
 
   tie = merit.keys.tie()
   var standing = @standing, everyone = @tallies[overall]
-  ranks = page.deciders.map(decider => {
+  overall_ranks = page.deciders.map(decider => {
     standing += u32(decider != tie)
     everyone.admit(standing)
   })
 
-  // An overall rank serves as the standing in the other lists.
-  edit tallies = @tallies[..]
-  for i, column in merit.categories.columns {
-    cell_numbers = page.cell_numbers[i][..ranks.size]
-    if column.only_lists is some(only_lists) {
-      for row, cell in cell_numbers {
-        list = only_lists[cell]
-        visit(i, row, list, tallies[list].admit(ranks[row]))
-      }
-    } else {
-      for row, cell in cell_numbers {
-        for list in column.cells[cell].lists {
-          visit(i, row, list, tallies[list].admit(ranks[row]))
-        }
-      }
+  (@pages, @standing, @tallies[overall]) = (@pages + 1, standing, everyone)
+  above = replace(edit @last_members[overall], page.candidates.last())
+
+  var members = List<Rank>(), runs = List<Run>()
+  members.reserve_exact(page.members.rows.size)
+  for list, edit tally in @tallies {
+    for from in page.members.bounds[list]..page.members.bounds[list + 1] by max_run {
+      rows = page.members.rows[from..page.members.bounds[list + 1]].first_items(max_run)
+      last = replace(edit @last_members[list], page.candidates[rows[rows.size - 1]])
+      runs.push(Run { list, from, to: from + rows.size, above: last, tally })
+
+      // An overall rank serves as the standing in the other lists.
+      var running = tally
+      for row in rows { members.push(running.admit(overall_ranks[row])) }
+      tally = running
     }
   }
 
-  (@standing, @tallies[overall]) = (standing, everyone)
-  (@pages, @places, @last) = (@pages + 1, @places + u32(ranks.size), page.candidates.last())
-  ranks
+  Ranks { above, overall: overall_ranks, members, runs }
 }
 
 pub fn Sweep.size_of(self, list: ListNumber) -> u32 { @tallies[list].size }

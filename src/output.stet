@@ -65,10 +65,36 @@ pub inline fn put_number(edit buffer: [u8], at: Size, number: u64) -> Size {
 }
 
 inline fn put_short_number(edit buffer: [u8], at: Size, number: UpTo8Digits) -> Size {
+  (text, size) = short_number(number)
+  buffer.store_le64(at, text)
+  at + size
+}
+
+// Returns a number's text as a word, and its size.
+inline fn short_number(number: UpTo8Digits) -> (u64, Size) {
   digits = eight_digits(number)
   unused_bits = (digits | (1 << 56)).trailing_zeros() & 56
-  buffer.store_le64(at, (digits >> unused_bits) | zeros)
-  at + (8 - (unused_bits >> 3))
+  ((digits >> unused_bits) | zeros, 8 - (unused_bits >> 3))
+}
+
+// Writes numbers that seldom differ from the last one before their last four digits, as a list's
+// ranks do. `head` has those first digits for the 10,000 numbers from `base` on.
+pub type RankWriter { base: RankBase = -10_000, head: u64 = 0, head_size: u8 = 0 }
+
+type RankBase = Int where -10_000 <= it <= u32.max_value()
+
+pub fn RankWriter.new() -> RankWriter { RankWriter {} }
+
+pub inline fn RankWriter.put(edit self, edit buffer: [u8], at: Size, number: u32) -> Size {
+  if not (0 <= number - @base < 10_000) {
+    if number < 10_000 { return put_short_number(edit buffer, at, number) }
+    (head, head_size) = short_number(number / 10_000)
+    self = RankWriter { base: number / 10_000 * 10_000, head, head_size: u8(head_size) }
+  }
+
+  buffer.store_le64(at, @head)
+  buffer.store_le32(at + @head_size, four_digits[number - @base] | u32.wrap(zeros))
+  at + @head_size + 4
 }
 
 // Texts that are ready to be written. `room` is enough for any of them.

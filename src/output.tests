@@ -32,3 +32,15 @@ test "snippets of any length are written whole" {
   )
   expect out.utf8_lossy() == "<{cells.join("><")}>".replace("a\"b", "\"a\"\"b\"")
 }
+
+test "ranks are written as text has them, in any order" (ranks: List<u32>) {
+  all = ranks
+    + [0, 9999, 10_000, 10_001, 19_999, 20_000, 5, 99_999_999, 100_000_000, u32.max_value()]
+  var out = List<u8>(), writer = RankWriter.new()
+  add_rows(edit out, all.size, number_room, (row, edit buffer, at) => {
+    end = writer.put(edit buffer, at, all[row])
+    put_byte(edit buffer, end, ' ')
+  })
+
+  expect out.utf8_lossy() == all.map(rank => "{rank} ").join("")
+}

@@ -1,24 +1,23 @@
 // Writes the merit list as CSV. Each core sorts a page, takes its turn at the sweep, and writes the
 // page's rows while they're still in its cache.
 import tasks
-import ./merit { Merit, Page, Sweep }
-import ./output { Snippets, number_room, put_byte, put_number }
-import ./records { Candidate, Rows }
+import ./categories { Categories, ListNumber, overall }
+import ./merit { Merit, Page, Ranks, Sweep }
+import ./output { RankWriter, Snippets, number_room, put_byte }
+import ./records { Rows }
 import ./results { Results }
 import ./tally { Rank }
 
 pub inline fn write<E: Copy>(results: Results, print: concurrent fn([u8]) fails E) fails E {
   print(header(results))
   reasons = results.reasons()
-  labels = results.merit.categories.columns.map(
-    column => Snippets.of(",", column.cells.map(cell => cell.labels), ",")
-  )
+  cells = CellTable.new(results.merit.categories)
   with Turns = SharedSweep { sweep: Sweep.new(results.merit) } {
     results.merit.fold(
       (),
       (take page, rows) => {
         ranks = wait_for_ranks(results.merit, page)
-        page_rows(results, reasons, labels, page, rows, ranks)
+        page_rows(results, reasons, cells, page, rows, ranks)
       },
       (edit _, take bytes) => print(bytes),
     )
@@ -35,23 +34,17 @@ fn header(results: Results) -> List<u8> {
   out
 }
 
-// A page's ranks. `above` is the candidate before its first, and a column's ranks are in row order.
-data Ranks { above: Candidate?, overall: List<Rank>, by_column: List<List<Rank>> }
-
 locked port Turns = SharedSweep { rank_if_next }
 
 const page_swept = tasks.Notify.new()
 
 type SharedSweep { sweep: Sweep }
 
-simd fn SharedSweep.rank_if_next(edit self, merit: Merit, page: Page) -> Ranks? {
+fn SharedSweep.rank_if_next(edit self, merit: Merit, page: Page) -> Ranks? {
   if page.number != @sweep.pages { return none }
-  above = @sweep.last
-  var by_column = List.filled(page.cell_numbers.size, List<Rank>())
-  for edit ranks in by_column { ranks.reserve(page.candidates.size) }
-  overall = @sweep.rank(merit, page, (column, _, _, rank) => by_column[column].push(rank))
+  ranks = @sweep.rank(merit, page)
   page_swept.wake_all()
-  Ranks { above, overall, by_column }
+  ranks
 }
 
 // Pages are started in order and each is finished, so the turn always comes.
@@ -65,47 +58,67 @@ fn wait_for_ranks(merit: Merit, page: Page) -> Ranks {
   }
 }
 
-// One category column of a page.
-type ColumnCells { labels: read Snippets, list_counts: [u32], cell_numbers: [u32], ranks: [Rank] }
+// What a row needs from the cells of all the category columns, which are numbered in one series.
+// `first_cells` has each column's first number, and `room` is enough for a cell from each.
+type CellTable { labels: Snippets, lists: List<CellLists>, first_cells: List<Size>, room: Size }
+
+// Most cells have just one list, so it's kept where it's quickest to reach.
+data CellLists { count: Size, first: ListNumber, others: List<ListNumber> }
+
+fn CellTable.new(categories: Categories) -> CellTable {
+  var labels = List<Text>(), lists = List<CellLists>(), first_cells = List<Size>(), room = 0
+  for column in categories.columns {
+    first_cells.push(lists.size)
+    for cell in column.cells {
+      labels.push(cell.labels)
+      others = cell.lists[min(1, cell.lists.size)..].list()
+      lists.push(CellLists {
+        count: cell.lists.size,
+        first: cell.lists.first() else overall,
+        others,
+      })
+    }
+
+    room += number_room * (column.cells.map(cell => cell.lists.size).max() else 0)
+  }
+
+  snippets = Snippets.of(",", labels, ",")
+  CellTable { labels: snippets, lists, first_cells, room: room + snippets.room * first_cells.size }
+}
+
+// Where a list's next rank is among the page's members' ranks, and how its last was written.
+data ListCursor { next: Size, writer: RankWriter = RankWriter.new() }
 
 simd fn page_rows(
   results: Results,
   reasons: Snippets,
-  labels: [Snippets],
+  cells: CellTable,
   take page: Page,
   rows: Rows,
   ranks: Ranks,
 ) -> List<u8> {
-  ids = results.ids.cells(page.candidates, rows)
+  ids = results.ids.cells(results.ids.tags(page.candidates, rows))
   page.deciders[0] = results.reason_below(ranks.above, page.candidates[0])
-  var columns = List<ColumnCells>(), room = number_room + ids.room() + reasons.room
-  for i, column in results.merit.categories.columns {
-    columns.push(ColumnCells {
-      labels: labels[i],
-      list_counts: column.list_counts,
-      cell_numbers: page.cell_numbers[i],
-      ranks: ranks.by_column[i],
-    })
+  var cursors = page.members.bounds.map(next => ListCursor { next })
+  var overall_writer = RankWriter.new()
+  columns =
+    List.filled_by(cells.first_cells.size, i => (cells.first_cells[i], page.cell_numbers[i][..]))
 
-    room += labels[i].room + number_room * column.most_lists
-  }
-
-  var out = List<u8>(), ranks_written = List<Size>.filled(columns.size, 0)
+  var out = List<u8>()
+  room = number_room + ids.room() + reasons.room + cells.room
   output.add_rows(edit out, page.candidates.size, room, (row, edit buffer, start) => {
-    var at = put_number(edit buffer, start, ranks.overall[row])
+    var at = overall_writer.put(edit buffer, start, ranks.overall[row])
     at = ids.put(edit buffer, at, row)
     at = reasons.put(edit buffer, at, page.deciders[row])
-    for i, column in columns {
-      cell = column.cell_numbers[row]
-      at = column.labels.put(edit buffer, at, cell)
-      count = column.list_counts[cell]
-      if count == 0 { continue }
-      first = ranks_written[i]
-      ranks_written[i] = first + count
-      at = put_number(edit buffer, at, column.ranks[first])
-      for later in first + 1..first + count {
+    for (first_cell, cell_numbers) in columns {
+      cell = first_cell + cell_numbers[row]
+      at = cells.labels.put(edit buffer, at, cell)
+      lists = cells.lists[cell]
+      if lists.count == 0 { continue }
+      at = cursors[lists.first].put_next(edit buffer, at, ranks.members)
+      for list in lists.others {
         at = put_byte(edit buffer, at, ';')
-        at = put_number(edit buffer, at, column.ranks[later])
+        at = cursors[list].put_next(edit buffer, at, ranks.members)
       }
     }
 
@@ -113,4 +126,10 @@ simd fn page_rows(
   })
 
   out
+}
+
+inline fn ListCursor.put_next(edit self, edit buffer: [u8], at: Size, ranks: [Rank]) -> Size {
+  rank = ranks[@next]
+  @next += 1
+  @writer.put(edit buffer, at, rank)
 }

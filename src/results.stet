@@ -64,8 +64,10 @@ pub fn Results.reasons(self) -> Snippets {
 
 // Returns the position in `reasons` of why a candidate is below the one `above`, if there is one.
 pub fn Results.reason_below(self, above: Candidate?, candidate: Candidate) -> Decider {
-  if above is some(one) { @merit.decider(one, candidate) } else { @merit.keys.tie() + 1 }
+  if above is some(one) { @merit.decider(one, candidate) } else { @top() }
 }
+
+pub fn Results.top(self) -> Decider { @merit.keys.tie() + 1 }
 
 // Writes a score under one of the rules, for a person to read.
 pub fn Results.written(self, rule: Size, score: Units?) -> Text {

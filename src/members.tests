@@ -1,0 +1,36 @@
+import random
+import ./categories { Dictionary }
+
+type LabelCount = Int where 0 <= it <= 100
+
+test "each list has just its own rows in order, with few labels or many" (
+  label_counts: [LabelCount; 2],
+  row_count: u8,
+  seed: u8,
+) {
+  var rng = random.new(seed), categories = Categories.new(), cell_numbers = List<List<u32>>()
+  for labels in label_counts {
+    var dictionary = Dictionary.new()
+    _ = dictionary.number_of(List.filled_by(labels, label => "{label}").join(";"))
+    cell_numbers.push(List.filled_by(row_count, _ => {
+      dictionary.number_of(
+        List.filled_by(min(rng.below(3), labels), _ => "{rng.below(labels)}").join(";")
+      )
+    }))
+
+    categories.add_column("c", dictionary, 0)
+  }
+
+  var expected = List.filled(categories.list_names.size, List<Row>())
+  for i, column in categories.columns {
+    for row, cell in cell_numbers[i] {
+      for list in column.cells[cell].lists { expected[list].push(Row(row)) }
+    }
+  }
+
+  members = Members.of(categories, cell_numbers)
+  expect List.filled_by(
+    members.bounds.size - 1,
+    list => members.rows[members.bounds[list]..members.bounds[list + 1]].list(),
+  ) == expected
+}
