@@ -67,8 +67,9 @@ fn entries_at(merit: Merit, page: Page, ranks: Ranks, row: Size) -> List<Entry> 
     },
   ]
   members = page.members
+  cell_numbers = merit.categories.cell_numbers(merit.records.select([page.candidates[row]]))
   for i, column in merit.categories.columns {
-    for list in column.cells[page.cell_numbers[i][row]].lists {
+    for list in column.cells[cell_numbers[i][0]].lists {
       first = members.bounds[list]
       at = first
         + members.rows[first..members.bounds[list + 1]].partition_point(other => other < row)

@@ -3,7 +3,8 @@
 import cpu/simd512
 import ./categories { ListNumber, overall }
 import ./keys { Decider }
-import ./merit { Page, Ranks, Sweep, max_run }
+import ./members { Row }
+import ./merit { Page, Ranks, Sweep }
 import ./narrow { Narrow }
 import ./records { Candidate, Rows }
 import ./results { Results }
@@ -30,10 +31,13 @@ pub data Stretch {
 //   the rule that tells the two apart. A list's first member in the page has no use for one.
 type KeptPage {
   tags: List<u8>,
-  steps: Narrow,
+  steps: List<Narrow>,
   first_place: Size = 0,
   rank_blocks: List<RankBlock> = [],
 }
+
+// Steps are narrowed this many at a time. A large list's take one byte each, and a small one's two.
+const step_block = 4096
 
 // The overall ranks of 64 rows. `untied` has a bit for each whose rank is its own, which is one
 // more than its place. The others have the rank of the row before.
@@ -74,27 +78,39 @@ fn packed_tags(results: Results, page: Page, rows: Rows) -> List<u8> {
   bytes
 }
 
-simd fn steps_of(results: Results, page: Page, rows: Rows) -> Narrow {
+simd fn steps_of(results: Results, page: Page, rows: Rows) -> List<Narrow> {
   simd512.enable()
   (members, shift) = (page.members.rows[..], reason_bits(results))
-  var steps = List<u64>()
-  steps.reserve_exact(members.size)
-  if not members.is_empty() { steps.push(0) }
-  for first in 1..members.size by max_run {
-    with_above = members[first - 1..].first_items(max_run + 1)
+  var starts = page.members.bounds[..]
+  List.filled_by(members.size.ceil_div(step_block), block => {
+    first = block * step_block
+    var with_above: List<Row> = [members[max(first - 1, 0)]]
+    with_above.extend(members[first..].first_items(step_block))
     deciders = results.merit.keys.deciders(rows.select(with_above))[..with_above.size]
-    for i in 1..with_above.size {
-      gap = max(with_above[i], with_above[i - 1]) - with_above[i - 1]
-      steps.push((u64(gap) << shift) | u64(deciders[i]))
+    var steps = List.filled_by(with_above.size - 1, i => {
+      gap = max(with_above[i + 1], with_above[i]) - with_above[i]
+      (u64(gap) << shift) | u64(deciders[i + 1])
+    })
+
+    // These span two lists, and might be large enough to widen all the others.
+    while starts.first() is some(start) and start < first + steps.size {
+      steps[start - first] = 0
+      starts = starts[1..]
     }
-  }
 
-  // These span two lists, and might be large enough to widen all the others.
-  for first in page.members.bounds {
-    if first < steps.size { steps[first] = 0 }
-  }
+    Narrow.of(steps)
+  })
+}
 
-  Narrow.of(steps)
+// Fills `steps` with those from position `from` on.
+fn KeptPage.read_steps(self, from: Size, edit steps: [u64]) {
+  var done = 0
+  while done < steps.size {
+    at = from + done
+    count = min(steps.size - done, step_block - at % step_block)
+    @steps[at / step_block].widen(at % step_block, edit steps[done..done + count])
+    done += count
+  }
 }
 
 type Sweeping { sweep: Sweep, by_list: List<List<Stretch>>, pages: List<KeptPage> = [] }
@@ -171,7 +187,7 @@ pub simd fn Lists.entries(
     page = @pages[stretch.page]
     steps.clear()
     steps.grow_to(stretch.size, 0)
-    page.steps.widen(stretch.from, edit steps)
+    page.read_steps(stretch.from, edit steps)
     steps[0] = stretch.first_reason
 
     // The sweep's tally carries on from where it was, and so gives the same ranks again.

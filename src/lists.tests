@@ -1,3 +1,4 @@
+import ./merit { max_run }
 import ./roster { Request }
 import ./rule { Rule }
 import ./samples { PageSize, SampleRule, plain_keys, results_of, sample_sheet }

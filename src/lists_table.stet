@@ -5,13 +5,16 @@ import ./merit { max_run }
 import ./output { RankWriter, Snippets, number_room, put_byte }
 import ./results { Results }
 
+// The system takes large writes faster, but they have to stay in the cache until then.
+const piece_rows_wanted = 3 * max_run
+
 pub inline fn write<E: Copy>(results: Results, print: concurrent fn([u8]) fails E) fails E {
   swept = Lists.sweep(results)
   reasons = results.reasons()
   names = Snippets.of("", results.merit.categories.list_names, ",")
   print("list,rank,id,placed_by,overall_rank\n")
   cores.fold(
-    pieces(swept.stretches.map(stretch => stretch.size), max_run),
+    pieces(swept.stretches.map(stretch => stretch.size), piece_rows_wanted),
     :in_order,
     (),
     ((from, to)) => piece_rows(results, swept, names, reasons, swept.stretches[from..to]),

@@ -17,15 +17,16 @@ const lanes = 32
 // Up to about here, a vector scan for each of a column's lists is quicker than counting.
 const max_scanned_lists = 64
 
-// `cell_numbers` has each row's cell, for each of the categories' columns.
-pub fn Members.of(categories: Categories, cell_numbers: [List<u32>]) -> Members {
+// `cell_numbers` gives each row's cell in one of the categories' columns.
+pub inline fn Members.of(categories: Categories, cell_numbers: fn(Size) -> List<u32>) -> Members {
   var members = Members { bounds: [0, 0], rows: [] }
-  members.rows.reserve(cell_numbers.sum(cells => cells.size + lanes))
   for i, column in categories.columns {
+    cells = cell_numbers(i)
+    if i == 0 { members.rows.reserve(cells.size * categories.columns.size) }
     if column.list_count <= max_scanned_lists {
-      members.scan(column, cell_numbers[i])
+      members.scan(column, cells)
     } else {
-      members.count_and_place(column, cell_numbers[i])
+      members.count_and_place(column, cells)
     }
   }
 

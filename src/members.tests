@@ -28,7 +28,7 @@ test "each list has just its own rows in order, with few labels or many" (
     }
   }
 
-  members = Members.of(categories, cell_numbers)
+  members = Members.of(categories, column => cell_numbers[column])
   expect List.filled_by(
     members.bounds.size - 1,
     list => members.rows[members.bounds[list]..members.bounds[list + 1]].list(),

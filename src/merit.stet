@@ -13,14 +13,13 @@ pub data Merit { keys: Keys, records: Records, categories: Categories, sort: Sor
 
 // A stretch of the merit order, with all that the sweep reads already looked up. A
 // candidate's *row* is their position in it.
-// - `deciders` has the rule that put each below the one before. For the first it only says whether
-//   they're tied, since the page before may not have been sorted yet.
-// - `cell_numbers` has a list for each category column.
+//
+// `deciders` has the rule that put each below the one before. For the first it only says whether
+// they're tied, since the page before may not have been sorted yet.
 pub data Page {
   number: Size,
   candidates: List<Candidate>,
   deciders: List<Decider>,
-  cell_numbers: List<List<u32>>,
   members: Members,
 }
 
@@ -35,9 +34,9 @@ pub inline fn Merit.fold<State: Owned, R: Copy + Owned, E: Copy>(
     Sorted { above, candidates, rows } = take sorted
     var deciders = @keys.deciders(rows)
     deciders[0] = if above is some(one) { @decider(one, candidates[0]) } else { 0 }
-    cell_numbers = @categories.cell_numbers(rows)
-    members = Members.of(@categories, cell_numbers)
-    f(Page { number, candidates, deciders, cell_numbers, members }, rows)
+    members =
+      Members.of(@categories, column => rows.small_numbers(@categories.columns[column].slot))
+    f(Page { number, candidates, deciders, members }, rows)
   }, add)
 }
 

@@ -101,8 +101,9 @@ simd fn page_rows(
   page.deciders[0] = results.reason_below(ranks.above, page.candidates[0])
   var cursors = page.members.bounds.map(next => ListCursor { next })
   var overall_writer = RankWriter.new()
+  all_cell_numbers = results.merit.categories.cell_numbers(rows)
   columns =
-    List.filled_by(cells.first_cells.size, i => (cells.first_cells[i], page.cell_numbers[i][..]))
+    List.filled_by(cells.first_cells.size, i => (cells.first_cells[i], all_cell_numbers[i][..]))
 
   var out = List<u8>()
   room = number_room + ids.room() + reasons.room + cells.room

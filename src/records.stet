@@ -19,11 +19,11 @@ pub const block_candidates = 1 << 16
 // In a loop over scattered candidates, how far ahead to ask for their memory.
 pub const prefetch_distance = 24
 
-// This many records stay in the nearest cache while each slot in turn is filled.
-const packed_at_once = 1024
+// This many records stay in the cache while each slot in turn is filled.
+const packed_at_once = 2048
 
 // What these blocks were made from is freed before the next are made, so they can have its memory.
-const blocks_at_once = 24
+const blocks_at_once = 16
 
 pub type Records {
   pub readonly count: Size,
@@ -55,12 +55,18 @@ pub inline fn Records.pack<Batch: Owned>(
     blocks.append(parallel.filled_by(wave, block => {
       first = done + block * block_candidates
       end = min(first + block_candidates, count)
-      var words = List.filled((end - first) * words_each, u64(0)), at = first
+      var words = List<u64>(), at = first
+      words.reserve_exact((end - first) * words_each)
       while at < end {
         batch = starts.partition_point(start => start <= at) - 1
-        var rows = Rows.new(min(min(end, starts[batch + 1]) - at, packed_at_once), words_each)
+        size = min(min(end, starts[batch + 1]) - at, packed_at_once)
+        var rows = Rows {
+          count: size,
+          words: List.filled_by(words_each, _ => List.filled(size, u64(0))),
+        }
+
         fill(left[batch], at - starts[batch], edit rows)
-        rows.interleave(edit words[(at - first) * words_each..])
+        rows.append_to(edit words)
         at += rows.count
       }
 
@@ -95,49 +101,45 @@ pub inline fn Records.map_block<T>(self, block: Size, slot: Slot, f: fn(u64) -> 
 }
 
 // Copies these candidates' records, in this order.
-pub fn Records.select(self, candidates: [Candidate]) -> Rows {
-  var rows = Rows.new(candidates.size, @words_each)
-  match @words_each {  // The usual sizes get loops of their own, which are unrolled.
-    1 => gather(@blocks, 1, candidates, edit rows.words)
-    2 => gather(@blocks, 2, candidates, edit rows.words)
-    else => gather(@blocks, @words_each, candidates, edit rows.words)
-  }
+pub simd fn Records.select(self, candidates: [Candidate]) -> Rows {
+  var words = List.filled(@words_each, List<u64>())
+  for edit word in words { word.reserve_exact(candidates.size) }
+  (blocks, stride) = (@blocks[..], @words_each)
 
-  rows
-}
-
-inline fn gather(blocks: [List<u64>], words_each: Size, candidates: [Candidate], edit to: [u64]) {
-  for row, candidate in candidates {
-    if candidates.get(row + prefetch_distance) is some(later) {
-      blocks[later / block_candidates].prefetch(Int(later % block_candidates) * words_each)
+  // A group's records are asked for while the group before is copied.
+  for first in 0..candidates.size by prefetch_distance {
+    for later in candidates[first..].first_items(2 * prefetch_distance)[
+      min(prefetch_distance, candidates.size - first)..
+    ] {
+      blocks[later / block_candidates].prefetch(Int(later % block_candidates) * stride)
     }
 
-    record = blocks[candidate / block_candidates].chunk(candidate % block_candidates, words_each)
-    for word in 0..words_each { to[word * candidates.size + row] = record[word] }
+    group = candidates[first..].first_items(prefetch_distance)
+    for i, edit word in words {
+      for candidate in group {
+        word.push(
+          blocks[candidate / block_candidates][Int(candidate % block_candidates) * stride + i]
+        )
+      }
+    }
   }
+
+  Rows { count: candidates.size, words }
 }
 
-// Copies of some records. All their first words come first, then all their second, so that a slot
-// is read or written by a vector loop.
-pub type Rows { pub readonly count: Size, words_each: Size, words: List<u64> }
-
-fn Rows.new(count: Size, words_each: Size) -> Rows {
-  Rows { count, words_each, words: List.filled(count * words_each, u64(0)) }
-}
+// Copies of some records. All their first words are in one list, all their second in the next, and
+// so on, so that a slot is read or written by a vector loop.
+pub type Rows { pub readonly count: Size, words: List<List<u64>> }
 
 // Returns one word of each row.
-pub inline fn Rows.word(self, word: Size) -> [u64] { @words.chunk(word, @count) }
+pub inline fn Rows.word(self, word: Size) -> [u64] { @words[word][..@count] }
 
 // Copies the rows at these positions, in this order.
 pub fn Rows.select(self, positions: [u16]) -> Rows {
-  var rows = Rows.new(positions.size, @words_each)
-  for word in 0..@words_each {
-    from = @word(word)
-    edit to = rows.words.chunk(word, positions.size)
-    for row, position in positions { to[row] = from[position] }
+  Rows {
+    count: positions.size,
+    words: @words.map(word => positions.map(position => word[position])),
   }
-
-  rows
 }
 
 // Fills an empty slot with a number for each row.
@@ -151,10 +153,10 @@ pub simd fn Rows.put(edit self, slot: Slot, numbers: [u64]) {
   if slot.width == 0 { return }
 
   shift = slot.low_bit % 64
-  edit low = @words.chunk(slot.low_bit / 64, numbers.size)
+  edit low = @words[slot.low_bit / 64][..numbers.size]
   for i, number in numbers { low[i] |= number <<% shift }
   if shift + slot.width > 64 {
-    edit high = @words.chunk(slot.low_bit / 64 + 1, numbers.size)
+    edit high = @words[slot.low_bit / 64 + 1][..numbers.size]
     for i, number in numbers { high[i] |= number >> (64 - shift) }
   }
 }
@@ -182,8 +184,17 @@ inline fn Rows.unpack<Number>(self, slot: Slot, convert: fn(u64) -> Number) -> L
   List.filled_by(low.size, i => convert(((low[i] >> shift) | (high[i] <<% (64 - shift))) & mask))
 }
 
-fn Rows.interleave(self, edit to: [u64]) {
-  for word in 0..@words_each {
-    for row, bits in @word(word) { to[row * @words_each + word] = bits }
+// Appends the rows as records, each with its words together.
+simd fn Rows.append_to(self, edit block: List<u64>) {
+  simd512.enable()
+  match @words {
+    [only] => block.extend(only)
+    [low, high] => for row, word in low[..high.size] {  // The usual size gets a vector loop.
+      block.push(word)
+      block.push(high[row])
+    }
+    else => for row in 0..@count {
+      for word in @words { block.push(word[row]) }
+    }
   }
 }

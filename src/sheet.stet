@@ -9,6 +9,9 @@ import ./roster { Batch, Layout, Piece, Request, Roster }
 // How far past each multiple of the piece size to look for the start of a row.
 const search_bytes = 4096
 
+// Huge pages spare a large sheet most of its page faults. A small one would only take more memory.
+const huge_pages_from = 1 << 27
+
 // Reads standard input if there's no path.
 pub fn read(path: Path?, request: Request, piece_bytes: Size = 1 << 20) -> Roster {
   require piece_bytes > 0
@@ -17,6 +20,8 @@ pub fn read(path: Path?, request: Request, piece_bytes: Size = 1 << 20) -> Roste
   file = (take opened) else return read_in_order(io.stdin(), request, piece_bytes)
   stat = file.stat()
   if stat.kind is :file and stat.size > piece_bytes {
+    if stat.size > huge_pages_from { cores.use_huge_pages() }
+
     // These pieces are never held whole, so they can be larger.
     roster = read_side_by_side(file, stat.size, request, 4 * piece_bytes)
     if take roster is some(whole) { return whole }

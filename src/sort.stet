@@ -12,8 +12,8 @@ import ./keys { Digit }
 import ./passes { Memory, counter_bytes }
 import ./records { Candidate, Records, Rows }
 
-// It leaves room below `max_few` for a band that's larger than its sample suggested.
-pub const default_page_size = 50_000
+// About as many as keep a page's work in a core's own cache.
+pub const default_page_size = 28_000
 
 // Clearing a wider digit's counters for every page would take longer than sorting it.
 const max_paged_digit_bits = 20
