@@ -36,6 +36,7 @@ pub data Column {
   name: Text,
   cells: List<Cell>,
   slot: Slot,
+  first_list: ListNumber,
   list_count: Size,
   list_bits: List<u64>,
 }
@@ -68,7 +69,7 @@ pub fn Categories.add_column(edit self, name: Str, column: Dictionary, low_bit: 
     cell.lists.sum(list => if list - first < 64 { u64(1) << (list - first) } else { 0 })
   })
 
-  @columns.push(Column { name, cells, slot, list_count: lists.size, list_bits })
+  @columns.push(Column { name, cells, slot, first_list: first, list_count: lists.size, list_bits })
 }
 
 // Gives `rows` the cell numbers of a part's candidates, from position `from` on. Each column has

@@ -70,9 +70,7 @@ fn entries_at(merit: Merit, page: Page, ranks: Ranks, row: Size) -> List<Entry> 
   cell_numbers = merit.categories.cell_numbers(merit.records.select([page.candidates[row]]))
   for i, column in merit.categories.columns {
     for list in column.cells[cell_numbers[i][0]].lists {
-      first = members.bounds[list]
-      at = first
-        + members.rows[first..members.bounds[list + 1]].partition_point(other => other < row)
+      at = members.position(list, u16(row))
       run = ranks.runs[ranks.runs.partition_point(each_run => each_run.to <= at)]
       above = if at == run.from { run.above } else { some(page.candidates[members.rows[at - 1]]) }
       found.push(Entry { list, rank: ranks.members[at], above })

@@ -11,16 +11,18 @@ import ./results { Results }
 import ./tally { Rank, Tally }
 
 // `stretches` has the lists one after another.
-pub type Lists { pages: List<KeptPage> = [], pub readonly stretches: List<Stretch> = [] }
+pub type Lists { pages: List<KeptPage>, pub readonly stretches: List<StretchAt> }
+
+// One of a page's stretches.
+pub data StretchAt { page: u32 = 0, index: u32 = 0, size: u16 = 0 }
 
 // Some members of a list in a row, all from one page. The first is at `first_row` there, and their
 // steps are from `from` on. `tally` is the list's before they joined it.
-pub data Stretch {
+data Stretch {
   list: ListNumber,
-  page: u32,
   from: Size,
   size: u16,
-  first_row: u16,
+  first_row: Row,
   first_reason: Decider,
   tally: Tally,
 }
@@ -34,6 +36,7 @@ type KeptPage {
   steps: List<Narrow>,
   first_place: Size = 0,
   rank_blocks: List<RankBlock> = [],
+  stretches: List<Stretch> = [],
 }
 
 // Steps are narrowed this many at a time. A large list's take one byte each, and a small one's two.
@@ -50,10 +53,7 @@ fn reason_bits(results: Results) -> ReasonBits { results.top().bit_width() }
 pub fn Lists.sweep(results: Results) -> Lists {
   merit = results.merit
   var swept = merit.fold(
-    Sweeping {
-      sweep: Sweep.new(merit),
-      by_list: List.filled(merit.categories.list_names.size, []),
-    },
+    Sweeping { sweep: Sweep.new(merit) },
     (take page, rows) => {
       kept = KeptPage {
         tags: packed_tags(results, page, rows),
@@ -65,10 +65,31 @@ pub fn Lists.sweep(results: Results) -> Lists {
     (edit sweeping, take found) => sweeping.add(results, found.0, take found.1),
   )
 
-  var stretches = List<Stretch>()
-  stretches.reserve_exact(swept.by_list.sum(list => list.size))
-  for list in take swept.by_list { stretches.append(list) }
+  stretches = in_list_order(swept.pages, merit.categories.list_names.size)
   Lists { pages: take swept.pages, stretches }
+}
+
+fn in_list_order(pages: [KeptPage], list_count: Size) -> List<StretchAt> {
+  var next = List<Size>.filled(list_count, 0), count = 0
+  for page in pages {
+    for stretch in page.stretches { next[stretch.list] += 1 }
+  }
+
+  for edit size in next { count += replace(edit size, count) }
+  var ordered = List.filled(count, StretchAt {})
+  for number, page in pages {
+    for index, stretch in page.stretches {
+      ordered[next[stretch.list]] = StretchAt {
+        page: u32(number),
+        index: u32(index),
+        size: stretch.size,
+      }
+
+      next[stretch.list] += 1
+    }
+  }
+
+  ordered
 }
 
 fn packed_tags(results: Results, page: Page, rows: Rows) -> List<u8> {
@@ -113,17 +134,17 @@ fn KeptPage.read_steps(self, from: Size, edit steps: [u64]) {
   }
 }
 
-type Sweeping { sweep: Sweep, by_list: List<List<Stretch>>, pages: List<KeptPage> = [] }
+type Sweeping { sweep: Sweep, pages: List<KeptPage> = [] }
 
 fn Sweeping.add(edit self, results: Results, page: Page, take kept: KeptPage) {
   kept.first_place = @sweep.size_of(overall)
   ranks = @sweep.rank(results.merit, page)
   kept.rank_blocks = rank_blocks(ranks.overall, kept.first_place)
   reasons = first_reasons(results, page, ranks)
+  kept.stretches.reserve_exact(ranks.runs.size)
   for i, run in ranks.runs {
-    @by_list[run.list].push(Stretch {
+    kept.stretches.push(Stretch {
       list: run.list,
-      page: u32(page.number),
       from: run.from,
       size: u16(run.to - run.from),
       first_row: page.members.rows[run.from],
@@ -176,15 +197,16 @@ pub data Entry { list: ListNumber, rank: Rank, reason: Decider, overall_rank: Ra
 pub simd fn Lists.entries(
   self,
   results: Results,
-  stretches: [Stretch],
+  stretches: [StretchAt],
 ) -> (List<Entry>, List<u64>) {
   var entries = List<Entry>(), tags = List<u64>(), steps = List<u64>()
   count = stretches.sum(stretch => Int(stretch.size))
   entries.reserve_exact(count)
   tags.reserve_exact(count)
   (shift, width) = (reason_bits(results), results.ids.tag_bytes())
-  for stretch in stretches {
-    page = @pages[stretch.page]
+  for at in stretches {
+    page = @pages[at.page]
+    stretch = page.stretches[at.index]
     steps.clear()
     steps.grow_to(stretch.size, 0)
     page.read_steps(stretch.from, edit steps)

@@ -12,7 +12,10 @@ table Quota | cell: Str {
 
 // Returns each member's rank, id and overall rank. The ids are numbers, from 0.
 fn members_of(results: Results, swept: Lists, list: ListNumber) -> List<(Int, Int, Int)> {
-  (entries, tags) = swept.entries(results, swept.stretches.filter(stretch => stretch.list == list))
+  (entries, tags) = swept.entries(
+    results,
+    swept.stretches.filter(at => swept.pages[at.page].stretches[at.index].list == list),
+  )
   :numbers(numbers) = results.ids.cells(tags) else panic("the ids are numbers")
   List.filled_by(entries.size, i => {
     (Int(entries[i].rank), "{numbers[i]}".bytes[1..].to_int() else -1, Int(entries[i].overall_rank))

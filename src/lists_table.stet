@@ -1,6 +1,6 @@
 // Writes the category lists as CSV, in pieces so that all cores can share the work.
 import cores
-import ./lists { Lists, Stretch }
+import ./lists { Lists, StretchAt }
 import ./merit { max_run }
 import ./output { RankWriter, Snippets, number_room, put_byte }
 import ./results { Results }
@@ -44,7 +44,7 @@ simd fn piece_rows(
   swept: Lists,
   names: Snippets,
   reasons: Snippets,
-  stretches: [Stretch],
+  stretches: [StretchAt],
 ) -> List<u8> {
   (entries, tags) = swept.entries(results, stretches)
   ids = results.ids.cells(tags)

@@ -2,31 +2,36 @@
 import masks
 import cpu/filters
 import cpu/simd512
+import sorted/numbers
 import ./categories { Categories, Column, ListNumber }
 
 // A candidate's position in a page.
 pub type Row = u16
 
-// A list's members are the `rows` from its bound up to the next, in order. The overall list has
-// none here, since it has every row.
-pub type Members { pub readonly bounds: List<Size>, pub readonly rows: List<Row> }
+// `lists` has the categories' lists that have members here, in order. The members of one are the
+// `rows` from its bound up to the next, in order.
+pub type Members {
+  pub readonly lists: List<ListNumber> = [],
+  pub readonly bounds: List<Size> = [0],
+  pub readonly rows: List<Row> = [],
+}
 
 // Rows are tested for a list this many at a time.
 const lanes = 32
 
-// Up to about here, a vector scan for each of a column's lists is quicker than counting.
+// Up to about here, a vector scan for each of a column's lists is quicker than a sort.
 const max_scanned_lists = 64
 
 // `cell_numbers` gives each row's cell in one of the categories' columns.
 pub inline fn Members.of(categories: Categories, cell_numbers: fn(Size) -> List<u32>) -> Members {
-  var members = Members { bounds: [0, 0], rows: [] }
+  var members = Members {}
   for i, column in categories.columns {
     cells = cell_numbers(i)
     if i == 0 { members.rows.reserve(cells.size * categories.columns.size) }
     if column.list_count <= max_scanned_lists {
       members.scan(column, cells)
     } else {
-      members.count_and_place(column, cells)
+      members.sort(column, cells)
     }
   }
 
@@ -54,29 +59,32 @@ simd fn Members.scan(edit self, column: Column, cell_numbers: [u32]) {
         for k in 0..lanes { rows[k] = rows[k] +% lanes }
       }
 
+      if count == 0 { continue }
+      @lists.push(column.first_list + first + bit)
       @rows.extend(found[..count])
       @bounds.push(@rows.size)
     }
   }
 }
 
-fn Members.count_and_place(edit self, column: Column, cell_numbers: [u32]) {
-  first: ListNumber = @bounds.size - 1
-  @bounds.grow_by(column.list_count, 0)
-
-  // Each size becomes the start of its list, and moves up to the end as the list is filled.
-  edit next = @bounds[1..]
-  for cell in cell_numbers {
-    for list in column.cells[cell].lists { next[list] += 1 }
-  }
-
-  var end = @rows.size
-  for edit size in next[first..] { end += replace(edit size, end) }
-  @rows.grow_to(end, 0)
+// It takes no longer for a million lists than for a hundred.
+fn Members.sort(edit self, column: Column, cell_numbers: [u32]) {
+  var pairs = List<u64>()
   for row, cell in cell_numbers {
-    for list in column.cells[cell].lists {
-      @rows[next[list]] = Row(row)
-      next[list] += 1
-    }
+    for list in column.cells[cell].lists { pairs.push((u64(list) << 16) | u64(Row(row))) }
   }
+
+  numbers.sort_u64s(edit pairs)
+  for i, pair in pairs {
+    @rows.push(Row.wrap(pair))
+    if i + 1 < pairs.size and pairs[i + 1] >> 16 == pair >> 16 { continue }
+    @lists.push(Int(pair >> 16))
+    @bounds.push(@rows.size)
+  }
+}
+
+// Returns where a row is in `rows`, as a member of one of its lists.
+pub fn Members.position(self, list: ListNumber, row: Row) -> Size {
+  i = @lists.partition_point(other => other < list)
+  @bounds[i] + @rows[@bounds[i]..@bounds[i + 1]].partition_point(other => other < row)
 }

@@ -29,8 +29,11 @@ test "each list has just its own rows in order, with few labels or many" (
   }
 
   members = Members.of(categories, column => cell_numbers[column])
-  expect List.filled_by(
-    members.bounds.size - 1,
-    list => members.rows[members.bounds[list]..members.bounds[list + 1]].list(),
-  ) == expected
+  var found = List.filled(expected.size, List<Row>())
+  for i, list in members.lists {
+    found[list] = members.rows[members.bounds[i]..members.bounds[i + 1]].list()
+    for k, row in found[list] { expect members.position(list, row) == members.bounds[i] + k }
+  }
+
+  expect found == expected and members.lists.is_sorted()
 }

@@ -87,9 +87,10 @@ pub simd fn Sweep.rank(edit self, merit: Merit, page: Page) -> Ranks {
 
   var members = List<Rank>(), runs = List<Run>()
   members.reserve_exact(page.members.rows.size)
-  for list, edit tally in @tallies {
-    for from in page.members.bounds[list]..page.members.bounds[list + 1] by max_run {
-      rows = page.members.rows[from..page.members.bounds[list + 1]].first_items(max_run)
+  for i, list in page.members.lists {
+    edit tally = @tallies[list]
+    for from in page.members.bounds[i]..page.members.bounds[i + 1] by max_run {
+      rows = page.members.rows[from..page.members.bounds[i + 1]].first_items(max_run)
       last = replace(edit @last_members[list], page.candidates[rows[rows.size - 1]])
       runs.push(Run { list, from, to: from + rows.size, above: last, tally })
 

@@ -2,6 +2,7 @@
 // page's rows while they're still in its cache.
 import tasks
 import ./categories { Categories, ListNumber, overall }
+import ./members { Members }
 import ./merit { Merit, Page, Ranks, Sweep }
 import ./output { RankWriter, Snippets, number_room, put_byte }
 import ./records { Rows }
@@ -87,7 +88,27 @@ fn CellTable.new(categories: Categories) -> CellTable {
 }
 
 // Where a list's next rank is among the page's members' ranks, and how its last was written.
-data ListCursor { next: Size, writer: RankWriter = RankWriter.new() }
+data ListCursor { next: Size = 0, writer: RankWriter = RankWriter.new() }
+
+// There may be far more lists than a page has rows, so only the first are looked up by position.
+type Cursors { first: List<ListCursor> = [], later: Map<ListNumber, ListCursor> = Map() }
+
+const max_first_lists = 8192
+
+fn Cursors.new(members: Members) -> Cursors {
+  var cursors = Cursors {}
+  for i, list in members.lists {
+    cursor = ListCursor { next: members.bounds[i] }
+    if list < max_first_lists {
+      cursors.first.grow_to(list, ListCursor {})
+      cursors.first.push(cursor)
+    } else {
+      cursors.later[list] = cursor
+    }
+  }
+
+  cursors
+}
 
 simd fn page_rows(
   results: Results,
@@ -99,7 +120,7 @@ simd fn page_rows(
 ) -> List<u8> {
   ids = results.ids.cells(results.ids.tags(page.candidates, rows))
   page.deciders[0] = results.reason_below(ranks.above, page.candidates[0])
-  var cursors = page.members.bounds.map(next => ListCursor { next })
+  var cursors = Cursors.new(page.members)
   var overall_writer = RankWriter.new()
   all_cell_numbers = results.merit.categories.cell_numbers(rows)
   columns =
@@ -116,10 +137,10 @@ simd fn page_rows(
       at = cells.labels.put(edit buffer, at, cell)
       lists = cells.lists[cell]
       if lists.count == 0 { continue }
-      at = cursors[lists.first].put_next(edit buffer, at, ranks.members)
+      at = cursors.put_next(edit buffer, at, lists.first, ranks.members)
       for list in lists.others {
         at = put_byte(edit buffer, at, ';')
-        at = cursors[list].put_next(edit buffer, at, ranks.members)
+        at = cursors.put_next(edit buffer, at, list, ranks.members)
       }
     }
 
@@ -129,8 +150,20 @@ simd fn page_rows(
   out
 }
 
-inline fn ListCursor.put_next(edit self, edit buffer: [u8], at: Size, ranks: [Rank]) -> Size {
-  rank = ranks[@next]
-  @next += 1
-  @writer.put(edit buffer, at, rank)
+inline fn Cursors.put_next(
+  edit self,
+  edit buffer: [u8],
+  at: Size,
+  list: ListNumber,
+  ranks: [Rank],
+) -> Size {
+  edit cursor = if list < @first.size {
+    @first[list]
+  } else {
+    @later.get(list) else panic("a row's lists have members")
+  }
+
+  rank = ranks[cursor.next]
+  cursor.next += 1
+  cursor.writer.put(edit buffer, at, rank)
 }

@@ -1,4 +1,6 @@
 import ./model { Exam }
+import ./roster { Request }
+import ./rule { Rule }
 import ./samples { PageSize, Printed, exam_results }
 
 fn expect_models_list(exam: Exam, page_size: Size) {
@@ -14,4 +16,18 @@ test "it matches a slow model, with pages of any size" (exam: Exam, page_size: P
 
 test "pages are swept in order, however the cores take turns" {
   simulate(() => expect_models_list(samples.tied_exam(), 2))
+}
+
+test "more lists than are looked up by position" {
+  count = max_first_lists + 10
+  rows = List.filled_by(count, id => "{id},{id},{id.zero_pad(5)};all\n")
+  request = Request { rules: [Rule { column: "x", order: :lowest }], category_columns: ["q"] }
+  with Printed = samples.Paper {} {
+    write(
+      samples.results_of("id,x,q\n{rows.join("")}", request, 1 << 16, 5000),
+      bytes => Printed.add(bytes),
+    )
+    expect Printed.text().lines()[2..].map(line => "{line}")
+      == List.filled_by(count, id => "{id + 1},{id},x,{id.zero_pad(5)};all,1;{id + 1}")[1..]
+  }
 }
