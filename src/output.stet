@@ -15,6 +15,9 @@ pub const number_room = 24
 // Rows are gathered in a buffer of about this size, which stays in the nearest cache.
 const buffer_bytes = 8192
 
+// Rows that are longer than this are no guide to the size of the others.
+const long_row_bytes = 256
+
 // Adds rows to `out`. `put_row` is given a row's number, a buffer, and where to write in it. It may
 // use up to `row_room` bytes.
 pub inline fn add_rows(
@@ -29,7 +32,10 @@ pub inline fn add_rows(
     at = put_row(row, edit buffer, at)
     if at >= buffer_bytes {
       // The rows so far are a guide to the rest, so `out` seldom has to be moved.
-      if out.is_empty() { out.reserve(at + at * count / (row + 1) * 9 / 8) }
+      if out.is_empty() {
+        out.reserve(at + min(at / (row + 1), long_row_bytes) * count * 9 / 8)
+      }
+
       out.extend(buffer[..at])
       at = 0
     }

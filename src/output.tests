@@ -1,3 +1,5 @@
+import sim
+
 type Number = u64 where it < 10_000_000_000_000_000
 
 fn written(numbers: [u64]) -> Text {
@@ -43,4 +45,19 @@ test "ranks are written as text has them, in any order" (ranks: List<u32>) {
   })
 
   expect out.utf8_lossy() == all.map(rank => "{rank} ").join("")
+}
+
+test "one huge row doesn't make it set aside as much for each of the rest" {
+  snippets = Snippets.of("", ["x".repeat(100_000), "y"], "")
+  var out = List<u8>()
+  allocated = sim.bytes_allocated(() => {
+    add_rows(
+      edit out,
+      1000,
+      snippets.room,
+      (row, edit buffer, at) => snippets.put(edit buffer, at, min(row, 1)),
+    )
+  })
+
+  expect out.size == 100_999 and allocated < 1_000_000
 }
