@@ -63,12 +63,20 @@ simd fn offsets_to_codes(field: Field, places: Places, stored: Stored, edit numb
   span = stored.span else return numbers.fill(missing)
   scale = 10.pow(places - stored.places)
   lowest = field.code(span.lowest * scale)
-  is_rising = field.code(span.highest * scale) > lowest
+  if scale > 1 {
+    for edit number in numbers {
+      number = if number == 0 { 0 } else { (number - 1) * u64(scale) + 1 }
+    }
+  }
 
-  // A falling code adds a negative step, in two's complement.
-  step = u64.wrap(if is_rising { scale } else { -scale })
-  for edit number in numbers {
-    number = if number == 0 { missing } else { lowest +% (number -% 1) *% step }
+  if field.code(span.highest * scale) > lowest {
+    for edit number in numbers {
+      number = if number == 0 { missing } else { lowest + number - 1 }
+    }
+  } else {
+    for edit number in numbers {
+      number = if number == 0 { missing } else { lowest + 1 - number }
+    }
   }
 }
 
@@ -105,7 +113,7 @@ pub simd fn Keys.deciders(self, rows: Rows) -> List<Decider> {
       }
     }
 
-    for k in 0..lanes { narrowed[k] = u32.wrap(found[k]) }
+    for k in 0..lanes { narrowed[k] = u32(found[k]) }
     deciders.extend(narrowed)
   }
 

@@ -90,7 +90,7 @@ inline fn Labels.search(edit self, window: Window, cell: Cell) -> u32 {
     (short_key(first, size), u64(0), u64(0))
   } else {
     last = u16(size - 8)
-    (first, window.word_at(start +% last / 2), window.word_at(start +% last))
+    (first, window.word_at(start + last / 2), window.word_at(start + last))
   }
 
   var at = Int(

@@ -218,7 +218,7 @@ pub simd fn Lists.entries(
       row += u16(step >> shift)
       page.tags.prefetch(Int(row) * width)
       overall_rank = page.overall_rank(row)
-      reason = u32.wrap(step & ((u64(1) << shift) - 1))
+      reason = u32(step & ((u64(1) << shift) - 1))
       entries.push(Entry {
         list: stretch.list,
         rank: tally.admit(overall_rank),

@@ -56,6 +56,8 @@ simd fn Members.scan(edit self, column: Column, cell_numbers: [u32]) {
       for group in 0..marks.size / lanes {
         are_members = masks.bitmask_x32(k => marks[lanes * group + k] & wanted != 0)
         count = filters.append_selected_u16(rows, are_members, edit found, count)
+
+        // It wraps only after the last group of a page that's as large as can be.
         for k in 0..lanes { rows[k] = rows[k] +% lanes }
       }
 

@@ -143,13 +143,7 @@ simd fn Stored.of(scores: [Int], places: Places) -> Stored {
   span: Span? = if highest == no_score { none } else { Span { lowest, highest } }
   largest = if highest == no_score { 0 } else { u64(highest - lowest + 1) }
 
-  // Subtracting from `no_score` wraps, in lanes whose result isn't used.
   below_lowest = lowest - 1
-  offsets = Narrow.map(scores, largest, score => if score == no_score {
-    0
-  } else {
-    u64.wrap(score -% below_lowest)
-  })
-
+  offsets = Narrow.map(scores, largest, score => u64(max(score, below_lowest) - below_lowest))
   Stored { places, span, has_missing: least == no_score, offsets }
 }

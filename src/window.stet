@@ -122,7 +122,7 @@ simd fn find_ends(text: [u8], size: Size, edit ends: [Position]) -> Found? {
     found = commas | lfs | crs
     for half in 0..2 {
       var positions = [Position(0); 32]
-      for k in 0..32 { positions[k] = Position.wrap(at + 32 * half) +% Position(k) }
+      for k in 0..32 { positions[k] = Position(at + 32 * half) + Position(k) }
       count = filters.append_selected_u16(
         positions,
         (found >> (32 * half)) & 0xffff_ffff,
@@ -160,8 +160,8 @@ simd fn cells_between(ends: [Position], edit cells: [Cell]) {
 
   simd512.enable()
   for i in 0..ends.size - 1 {
-    start = ends[i] +% 1
-    cells[i] = u32(start) | (u32(ends[i + 1] -% start) << 16)
+    start = ends[i] + 1
+    cells[i] = u32(start) | (u32(ends[i + 1] - start) << 16)
   }
 }
 
@@ -170,13 +170,14 @@ pub simd fn Window.column(self, column: Size) -> List<Cell> {
   simd512.enable()
   simd.enable_gathers()
   (stride, last) = (u32(@ends_per_row), u32((@row_count - 1) * @ends_per_row + column))
+  step = lanes * stride
   var cells = List<Cell>(), at = [u32(0); lanes]
   cells.reserve_exact(@row_count.round_up(lanes))
-  for k in 0..lanes { at[k] = u32(column) +% u32(k) *% stride }
+  for k in 0..lanes { at[k] = u32(column) + u32(k) * stride }
   for _ in 0..@row_count.ceil_div(lanes) {
     var some_cells = [Cell(0); lanes]
     for k in 0..lanes { some_cells[k] = @cells[min(at[k], last) & (max_cells - 1)] }
-    for k in 0..lanes { at[k] = at[k] +% lanes *% stride }
+    for k in 0..lanes { at[k] = at[k] + step }
     cells.extend(some_cells)
   }
 
