@@ -31,3 +31,14 @@ test "more lists than are looked up by position" {
       == List.filled_by(count, id => "{id + 1},{id},x,{id.zero_pad(5)};all,1;{id + 1}")[1..]
   }
 }
+
+type Closed {}
+
+test "no core is left waiting for its turn when the output fails" {
+  results = exam_results(samples.tied_exam(), 2)
+  simulate(() => {
+    expect write(results, bytes => if not bytes.starts_with("rank") {
+      fail Closed {}
+    }) fails Closed {}
+  })
+}

@@ -67,6 +67,17 @@ cmp expected_rank out
 (export STET_CORES=1; merit rank sheet.csv)
 cmp expected_rank out
 
+# Nor on whether the ids are kept as text or as numbers.
+sed 's/^R/0/' sheet.csv > numbered.csv
+merit rank numbered.csv
+sed 's/,R/,0/' expected_rank | cmp - out
+merit lists numbered.csv
+sed 's/,R/,0/' expected_lists | cmp - out
+
+# A reader that leaves early stops every core.
+{ code=0; "$PROGRAM" rank sheet.csv --by total:highest || code=$?; echo $code > code; } | head -n 1 > out
+[ "$(cat code)" = 141 ]
+
 last=$(tail -n 1 expected_rank)
 merit explain sheet.csv "$(echo "$last" | cut -d, -f2)"
 grep -q "overall: rank ${last%%,*} of " out
@@ -75,4 +86,8 @@ grep -q "overall: rank ${last%%,*} of " out
 echo R1,0,0,2008-01-01,S00, >> sheet.csv
 if merit rank sheet.csv 2> err; then exit 1; fi
 grep -q "more than one candidate has the id 'R1'" err
+[ ! -s out ]
+echo R0,AB,0,2008-01-01,S00, >> sheet.csv
+if merit rank sheet.csv 2> err; then exit 1; fi
+grep -q "line $(($(wc -l < sheet.csv))): total is 'AB'" err
 [ ! -s out ]
