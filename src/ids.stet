@@ -52,13 +52,6 @@ pub fn BatchIds.of_texts(take texts: Texts) -> BatchIds {
   if numbers.is_empty() { :written(texts) } else { BatchIds.of_numbers(numbers) }
 }
 
-pub fn BatchIds.count(self) -> Size {
-  match self {
-    :numbered(numbers) => numbers.offsets.count
-    :written(texts) => texts.count()
-  }
-}
-
 pub fn BatchIds.into_texts(take self) -> Texts {
   match take self {
     :written(texts) => texts

@@ -1,6 +1,5 @@
 // Numbers a category column's cells as they're read. Two small hash tables stand in front of the
 // dictionary, and remember the cells that it has numbered.
-import hint
 import masks
 import cpu/simd
 import cpu/simd512
@@ -114,7 +113,6 @@ inline fn Labels.search(edit self, window: Window, cell: Cell) -> u32 {
 }
 
 fn Labels.look_up(edit self, window: Window, cell: Cell) -> u32 {
-  hint.no_inline()
   window.with_text(cell, text => @dictionary.number_of(text.utf8() else panic("a window is UTF-8")))
 }
 

@@ -6,9 +6,6 @@ import ./records { Candidate, Records, Rows }
 import ./sort { Sort, Sorted }
 import ./tally { Rank, Tally }
 
-// A position in the merit order, from 0. Unlike a rank, it's never shared.
-pub type Place = u32
-
 pub data Merit { keys: Keys, records: Records, categories: Categories, sort: Sort }
 
 // A stretch of the merit order, with all that the sweep reads already looked up. A

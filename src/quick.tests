@@ -90,3 +90,14 @@ test "a later window can have finer scores, or ids of another kind" {
 test "more labels than the quick table holds" {
   expect_same_as_plain(List.filled_by(2100, i => "{i},,1,2008-01-01,school {i % 700}\n").join(""))
 }
+
+test "labels of every length that differ in just one byte stay apart" {
+  var rows = ""
+  for size in 1..=26 {
+    for at in 0..size {
+      rows.add("1,,1,2008-01-01,{"a".repeat(at)}b{"a".repeat(size - at - 1)}\n")
+    }
+  }
+
+  expect_same_as_plain(rows.repeat(2))
+}

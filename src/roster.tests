@@ -26,7 +26,7 @@ test "columns are found by name, and others are ignored" {
     "name, born ,total,roll,quota\nAsha,1970-01-03,9.5, R1 ,\nBen,1970-01-02,,R2,",
     "roll",
   ) else panic("a piece is one part")
-  expect part.ids.count() == 2 and part.ids.into_texts().at(0) == "R1".bytes
+  expect part.count == 2 and part.ids.into_texts().at(0) == "R1".bytes
   expect part.scores.map(stored_scores) == [[95, none], [2, 1]]
 }
 
@@ -35,7 +35,7 @@ test "a spreadsheet's CSV is read" {
     "\u{feff}\"roll\",total,born,quota\r\n\r\n\"A,\"\"1\"\"\nx\",\"7\",1970-01-01,\r\n",
     "roll",
   ) else panic("a piece is one part")
-  expect part.ids.count() == 1 and part.ids.into_texts().at(0) == "A,\"1\"\nx".bytes
+  expect part.count == 1 and part.ids.into_texts().at(0) == "A,\"1\"\nx".bytes
   expect stored_scores(part.scores[0]) == [7]
 }
 
