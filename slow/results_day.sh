@@ -1,0 +1,62 @@
+#!/usr/bin/env bash
+# Times the built program, $PROGRAM, on a results day: rank, lists and explain on 20 million
+# candidates. Run it in an empty folder with 6 GB free. To try another size, set CANDIDATES.
+set -eu
+export LC_ALL=C
+count=${CANDIDATES:-20000000}
+
+awk -v count="$count" '
+  function bell() { return (rand() + rand() + rand() + rand() - 2) * 1.73 }
+
+  BEGIN {
+    srand(1)
+    print "roll,name,percentile,maths,physics,chemistry,wrong,born,category,state,gender,quota"
+    split("GEN OBC SC EWS ST", categories, " ")
+    split("pwd sports ncc defence pwd sports", quotas, " ")
+    for (i = 0; i < count; i++) {
+      ability = bell(); total = 0; marks = ""
+      for (subject = 0; subject < 3; subject++) {
+        mark = int(30 + 14 * ability + 12 * bell())
+        mark = mark < -25 ? -25 : mark > 100 ? 100 : mark
+        if (rand() < 0.01) mark = ""
+        total += mark; marks = marks mark ","
+      }
+
+      sitting = int(rand() * 10)
+      percentile = 100 / (1 + exp((90 - total + 1.37 * sitting) / (27 + 0.2 * sitting)))
+      quota = ""
+      if (rand() < 0.12) {
+        first = 1 + int(rand() * 4); quota = quotas[first]
+        for (more = int(rand() * 3); more > 0; more--) quota = quota ";" quotas[first + more]
+      }
+
+      printf "27%010.0f,%s,%.7f,%s%d,%d-%02d-%02d,%s,S%02d,%s,%s\n", i * 104729 % 9999999967,
+        rand() < 0.02 ? "\"Sharma, Priya\"" : "Priya Rao", percentile, marks, rand() * 40,
+        2007 + rand() * 4, 1 + rand() * 12, 1 + rand() * 28, categories[1 + int(rand() ^ 2 * 5)],
+        rand() ^ 2 * 36, rand() < 0.56 ? "M" : "F", quota
+    }
+  }' > sheet.csv
+ids=$(awk -F, -v step=$((count / 200)) 'NR > 1 && NR % step == 2 { print $1 }' sheet.csv)
+
+merit() {
+  TIMEFORMAT="$1: %R s"
+  time "$PROGRAM" "$@" --by percentile:highest --by maths:highest:missing-last \
+    --by physics:highest:missing-last --by chemistry:highest:missing-last --by wrong:lowest \
+    --by born:earliest -c category -c state -c gender -c quota > "$1"
+}
+
+merit rank sheet.csv
+merit lists sheet.csv
+merit explain sheet.csv $ids
+
+# Everyone is ranked, and the three commands agree on those who were explained.
+[ "$(wc -l < rank)" -eq $((count + 1)) ]
+awk -F, -v ids="$(echo $ids)" '
+  BEGIN { wanted_count = split(ids, list, " "); for (i in list) wanted[list[i]] = 1 }
+  FILENAME == "rank" && $2 in wanted { overall[$2] = $1; state[$2] = $7 }
+  FILENAME == "lists" && $3 in wanted {
+    if ($5 != overall[$3] || ($1 ~ /^state=/ && $2 != state[$3])) exit 1
+  }
+  FILENAME == "explain" && $0 in wanted { id = $0 }
+  FILENAME == "explain" && index($0, "  overall: rank " overall[id] " of ") == 1 { agreed++ }
+  END { if (agreed != wanted_count) exit 1 }' rank lists explain
