@@ -1,7 +1,8 @@
 // Says, for a person to read, why candidates are where they are.
 import printf
 import ./categories { ListNumber, overall }
-import ./merit { Merit, Page, Ranks, Sweep }
+import ./merit { Merit, Ranks, Sweep }
+import ./page { Page }
 import ./problem { Problem }
 import ./records { Candidate }
 import ./results { Results }
@@ -50,7 +51,7 @@ fn sweep_for(merit: Merit, wanted: [Candidate]) -> Watch {
     },
     (edit watch, take found) => {
       page = found.0
-      ranks = watch.sweep.rank(merit, page)
+      ranks = watch.sweep.rank(page)
       for row in found.1 {
         watch.entries[page.candidates[row]] = entries_at(merit, page, ranks, row)
       }

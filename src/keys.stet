@@ -19,7 +19,7 @@ pub type Keys {
   pub readonly bits: Size,
   pub readonly fields: List<Field>,
   pub readonly places: List<Places>,
-  slots: List<Slot>,
+  pub readonly slots: List<Slot>,
   pieces: List<FieldPiece>,
 }
 
@@ -83,6 +83,11 @@ simd fn offsets_to_codes(field: Field, places: Places, stored: Stored, edit numb
 // Unpacks a candidate's score under one rule.
 pub fn Keys.score(self, records: Records, candidate: Candidate, rule: Size) -> Units? {
   @fields[rule].score(records.select([candidate]).numbers(@slots[rule])[0])
+}
+
+// Returns a row's code under each rule.
+pub fn Keys.codes(self, rows: Rows, row: Size) -> List<u64> {
+  @slots.map(slot => rows.number(slot, row))
 }
 
 // A rule's position, or `Keys.tie()`.

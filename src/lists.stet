@@ -4,8 +4,9 @@ import cpu/simd512
 import ./categories { ListNumber, overall }
 import ./keys { Decider }
 import ./members { Row }
-import ./merit { Page, Ranks, Sweep }
+import ./merit { Ranks, Sweep }
 import ./narrow { Narrow }
+import ./page { Page }
 import ./records { Candidate, Rows }
 import ./results { Results }
 import ./tally { Rank, Tally }
@@ -138,7 +139,7 @@ type Sweeping { sweep: Sweep, pages: List<KeptPage> = [] }
 
 fn Sweeping.add(edit self, results: Results, page: Page, take kept: KeptPage) {
   kept.first_place = @sweep.size_of(overall)
-  ranks = @sweep.rank(results.merit, page)
+  ranks = @sweep.rank(page)
   kept.rank_blocks = rank_blocks(ranks.overall, kept.first_place)
   reasons = first_reasons(results, page, ranks)
   kept.stretches.reserve_exact(ranks.runs.size)

@@ -2,23 +2,12 @@
 import ./categories { Categories, ListNumber, overall }
 import ./keys { Decider, Keys }
 import ./members { Members }
+import ./page { Entrant, Page }
 import ./records { Candidate, Records, Rows }
 import ./sort { Sort, Sorted }
 import ./tally { Rank, Tally }
 
 pub data Merit { keys: Keys, records: Records, categories: Categories, sort: Sort }
-
-// A stretch of the merit order, with all that the sweep reads already looked up. A
-// candidate's *row* is their position in it.
-//
-// `deciders` has the rule that put each below the one before. For the first it only says whether
-// they're tied, since the page before may not have been sorted yet.
-pub data Page {
-  number: Size,
-  candidates: List<Candidate>,
-  deciders: List<Decider>,
-  members: Members,
-}
 
 // Calls `f` on all cores with each page and its records, and passes the results to `add` in order.
 pub inline fn Merit.fold<State: Owned, R: Copy + Owned, E: Copy>(
@@ -28,12 +17,10 @@ pub inline fn Merit.fold<State: Owned, R: Copy + Owned, E: Copy>(
   add: concurrent fn(edit State, take R) fails E,
 ) -> State fails E {
   @sort.fold(@records, initial, (number, take sorted) => {
-    Sorted { above, candidates, rows } = take sorted
-    var deciders = @keys.deciders(rows)
-    deciders[0] = if above is some(one) { @decider(one, candidates[0]) } else { 0 }
+    Sorted { candidates, rows } = take sorted
     members =
       Members.of(@categories, column => rows.small_numbers(@categories.columns[column].slot))
-    f(Page { number, candidates, deciders, members }, rows)
+    f(Page.new(number, @keys, candidates, rows, members), rows)
   }, add)
 }
 
@@ -44,14 +31,21 @@ pub fn Merit.decider(self, a: Candidate, b: Candidate) -> Decider {
 // How far the sweep has come. `tallies` and `last_members` are by list number.
 pub type Sweep {
   pub readonly pages: Size = 0,
+  page_count: Size,
+  candidate_count: Size,
+  last: Entrant? = none,
   standing: u32 = 0,
   tallies: List<Tally>,
   last_members: List<Candidate?>,
 }
 
 pub fn Sweep.new(merit: Merit) -> Sweep {
+  (page_count, candidate_count) = (merit.sort.page_count(), merit.records.count)
+  if page_count == 0 and candidate_count > 0 { panic("the sort lost a candidate") }
   list_count = merit.categories.list_names.size
   Sweep {
+    page_count,
+    candidate_count,
     tallies: List.filled(list_count, Tally.new()),
     last_members: List.filled(list_count, none),
   }
@@ -69,18 +63,26 @@ pub data Run { list: ListNumber, from: Size, to: Size, above: Candidate?, tally:
 pub const max_run = 4096
 
 // Ranks the next page.
-pub simd fn Sweep.rank(edit self, merit: Merit, page: Page) -> Ranks {
+pub simd fn Sweep.rank(edit self, page: Page) -> Ranks {
   require page.number == @pages
 
-  tie = merit.keys.tie()
   var standing = @standing, everyone = @tallies[overall]
+  if @last is some(last) {
+    if not last.comes_before(page.first) { panic("two pages are out of order") }
+    standing += u32(last.codes != page.first.codes)
+  }
+
+  tie = u32(page.first.codes.size)
   overall_ranks = page.deciders.map(decider => {
     standing += u32(decider != tie)
     everyone.admit(standing)
   })
 
   (@pages, @standing, @tallies[overall]) = (@pages + 1, standing, everyone)
-  above = replace(edit @last_members[overall], page.candidates.last())
+  above = replace(edit @last, page.last)?.candidate
+  if @pages == @page_count and everyone.size != @candidate_count {
+    panic("the sort lost a candidate")
+  }
 
   var members = List<Rank>(), runs = List<Run>()
   members.reserve_exact(page.members.rows.size)

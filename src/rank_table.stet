@@ -3,8 +3,9 @@
 import tasks
 import ./categories { Categories, ListNumber, overall }
 import ./members { Members }
-import ./merit { Merit, Page, Ranks, Sweep }
+import ./merit { Ranks, Sweep }
 import ./output { RankWriter, Snippets, number_room, put_byte }
+import ./page { Page }
 import ./records { Rows }
 import ./results { Results }
 import ./tally { Rank }
@@ -17,7 +18,7 @@ pub inline fn write<E: Copy>(results: Results, print: concurrent fn([u8]) fails 
     results.merit.fold(
       (),
       (take page, rows) => {
-        ranks = wait_for_ranks(results.merit, page)
+        ranks = wait_for_ranks(page)
         page_rows(results, reasons, cells, page, rows, ranks)
       },
       (edit _, take bytes) => print(bytes),
@@ -41,18 +42,18 @@ const page_swept = tasks.Notify.new()
 
 type SharedSweep { sweep: Sweep }
 
-fn SharedSweep.rank_if_next(edit self, merit: Merit, page: Page) -> Ranks? {
+fn SharedSweep.rank_if_next(edit self, page: Page) -> Ranks? {
   if page.number != @sweep.pages { return none }
-  ranks = @sweep.rank(merit, page)
+  ranks = @sweep.rank(page)
   page_swept.wake_all()
   ranks
 }
 
 // Pages are started in order and each is finished, so the turn always comes.
-fn wait_for_ranks(merit: Merit, page: Page) -> Ranks {
+fn wait_for_ranks(page: Page) -> Ranks {
   match take tasks.uncanceled(
     forever,
-    () => page_swept.wait_for_item(() => Turns.rank_if_next(merit, page)),
+    () => page_swept.wait_for_item(() => Turns.rank_if_next(page)),
   ) {
     :ok(ranks) => ranks
     else => panic("only a cancel ends this wait")
@@ -114,12 +115,12 @@ simd fn page_rows(
   results: Results,
   reasons: Snippets,
   cells: CellTable,
-  take page: Page,
+  page: Page,
   rows: Rows,
   ranks: Ranks,
 ) -> List<u8> {
   ids = results.ids.cells(results.ids.tags(page.candidates, rows))
-  page.deciders[0] = results.reason_below(ranks.above, page.candidates[0])
+  first_reason = results.reason_below(ranks.above, page.candidates[0])
   var cursors = Cursors.new(page.members)
   var overall_writer = RankWriter.new()
   all_cell_numbers = results.merit.categories.cell_numbers(rows)
@@ -131,7 +132,7 @@ simd fn page_rows(
   output.add_rows(edit out, page.candidates.size, room, (row, edit buffer, start) => {
     var at = overall_writer.put(edit buffer, start, ranks.overall[row])
     at = ids.put(edit buffer, at, row)
-    at = reasons.put(edit buffer, at, page.deciders[row])
+    at = reasons.put(edit buffer, at, if row == 0 { first_reason } else { page.deciders[row] })
     for (first_cell, cell_numbers) in columns {
       cell = first_cell + cell_numbers[row]
       at = cells.labels.put(edit buffer, at, cell)

@@ -161,6 +161,8 @@ pub simd fn Rows.put(edit self, slot: Slot, numbers: [u64]) {
   }
 }
 
+pub fn Rows.number(self, slot: Slot, row: Size) -> u64 { @select([u16(row)]).numbers(slot)[0] }
+
 // Returns the number that each row has in a slot.
 pub simd fn Rows.numbers(self, slot: Slot) -> List<u64> {
   simd512.enable()

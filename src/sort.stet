@@ -20,8 +20,7 @@ const max_paged_digit_bits = 20
 
 pub type Sort { passes: List<Digit>, memory: Memory, bands: Bands, pages: List<Source> }
 
-// `above` is the candidate before a sorted page, if they're in the same band.
-type Source = unsorted(band: Size) | sorted(above: Candidate?, List<Candidate>)
+type Source = unsorted(band: Size) | sorted(List<Candidate>)
 
 // `passes` has to cover the keys, as a plan's digits do. Its counters have to fit in `memory`.
 pub fn Sort.new(records: Records, passes: [Digit], memory: Memory, page_size: Size) -> Sort {
@@ -50,16 +49,17 @@ pub fn Sort.new(records: Records, passes: [Digit], memory: Memory, page_size: Si
 
     order = counting.sort_many(records, bands.members(band), passes)
     for first in 0..order.size by page_size {
-      pages.push(:sorted(order.get(first - 1), order[first..].first_items(page_size).list()))
+      pages.push(:sorted(order[first..].first_items(page_size).list()))
     }
   }
 
   Sort { passes: passes.list(), memory, bands, pages }
 }
 
-// Some candidates from best to worst, and their records. If `above` is none, the first of them
-// isn't tied with the candidate before.
-pub data Sorted { above: Candidate?, candidates: List<Candidate>, rows: Rows }
+pub fn Sort.page_count(self) -> Size { @pages.size }
+
+// Some candidates from best to worst, and their records.
+pub data Sorted { candidates: List<Candidate>, rows: Rows }
 
 // Calls `f` on all cores with each page and its number, and passes the results to `add` in order.
 pub inline fn Sort.fold<State: Owned, R: Copy + Owned, E: Copy>(
@@ -77,14 +77,14 @@ pub inline fn Sort.fold<State: Owned, R: Copy + Owned, E: Copy>(
 
 fn Sort.page(self, records: Records, page: Size) -> Sorted {
   match @pages[page] {
-    :sorted(above, candidates) => Sorted { above, candidates, rows: records.select(candidates) }
+    :sorted(candidates) => Sorted { candidates, rows: records.select(candidates) }
     :unsorted(band) => {
       members = @bands.members(band)
       rows = records.select(members)
       var table = wait_for_table(@passes)
       order = counting.sort_few(rows, @passes, edit table)
       Tables.give_back(table)
-      Sorted { above: none, candidates: order.map(row => members[row]), rows: rows.select(order) }
+      Sorted { candidates: order.map(row => members[row]), rows: rows.select(order) }
     }
   }
 }

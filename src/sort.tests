@@ -20,18 +20,7 @@ fn expect_plain_order(rules: [SampleRule], count: Size, memory: Int, page_size: 
     (edit all, take page) => all.push(page),
   )
   expect pages.flat_map(page => page.candidates) == expected
-
-  var place = 0
-  for page in pages {
-    expect page.rows == records.select(page.candidates)
-    if page.above is some(above) {
-      expect above == expected[place - 1]
-    } else if place > 0 {
-      expect plain[expected[place - 1]] != plain[expected[place]]
-    }
-
-    place += page.candidates.size
-  }
+  for page in pages { expect page.rows == records.select(page.candidates) }
 }
 
 test "it agrees with a stable comparison sort, whatever the memory and the pages" (
