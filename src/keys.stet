@@ -87,7 +87,8 @@ pub fn Keys.score(self, records: Records, candidate: Candidate, rule: Size) -> U
 
 // Returns a row's code under each rule.
 pub fn Keys.codes(self, rows: Rows, row: Size) -> List<u64> {
-  @slots.map(slot => rows.number(slot, row))
+  one = rows.select([u16(row)])
+  @slots.map(slot => one.numbers(slot)[0])
 }
 
 // A rule's position, or `Keys.tie()`.

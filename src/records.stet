@@ -1,5 +1,7 @@
 // Every candidate's record: a few 64-bit words, least significant first, with numbers packed side
 // by side in them. A record never moves, and looking one up at random misses the cache just once.
+part proofs/records
+
 import parallel
 import cpu/simd512
 import ./field { Width }
@@ -13,6 +15,25 @@ pub data Slot { low_bit: Size, width: Width }
 pub fn Slot.end(self) -> Size { @low_bit + @width }
 
 inline fn Slot.mask(self) -> u64 { (u64(1) << @width) - 1 }
+
+// The number in a slot, given the word where it starts and the next.
+pub spec fn Slot.read(self, low: u64, high: u64) -> u64 {
+  opaque
+
+  bits_at(low, high, @low_bit % 64, @width)
+}
+
+spec fn bits_at(low: u64, high: u64, shift: Shift, width: Width) -> u64 {
+  mask = (u64(1) <<% width) -% 1
+  if shift + width <= 64 { return (low >> shift) & mask }
+  ((low >> shift) | (high <<% (64 - shift))) & mask
+}
+
+type Shift = Int where 0 <= it < 64
+
+pub spec fn Slot.is_apart_from(self, other: Slot) -> Bool {
+  @low_bit + @width <= other.low_bit or other.low_bit + other.width <= @low_bit
+}
 
 pub const block_candidates = 1 << 16
 
@@ -77,6 +98,17 @@ pub inline fn Records.pack<Batch: Owned>(
   Records { count, words_each, blocks }
 }
 
+// One of a candidate's words. Those past the end of a record count as 0.
+pub spec fn Records.word_at(self, word: Int, candidate: Int) -> u64 {
+  if not (0 <= word < @words_each) { return 0 }
+  block = @blocks.get(candidate / block_candidates) else return 0
+  block.get(candidate % block_candidates * @words_each + word) else 0
+}
+
+pub spec fn Records.number(self, slot: Slot, candidate: Int) -> u64 {
+  slot.read(@word_at(slot.low_bit / 64, candidate), @word_at(slot.low_bit / 64 + 1, candidate))
+}
+
 pub fn Records.block_count(self) -> Size { @blocks.size }
 
 // Returns a block's first candidate, and the one after its last.
@@ -102,12 +134,17 @@ pub inline fn Records.map_block<T>(self, block: Size, slot: Slot, f: fn(u64) -> 
 
 // Copies these candidates' records, in this order.
 pub simd fn Records.select(self, candidates: [Candidate]) -> Rows {
+  claim result.are_of(self, candidates)
+
   var words = List.filled(@words_each, List<u64>())
   for edit word in words { word.reserve_exact(candidates.size) }
   (blocks, stride) = (@blocks[..], @words_each)
 
   // A group's records are asked for while the group before is copied.
   for first in 0..candidates.size by prefetch_distance {
+    invariant words.size == @words_each
+    invariant every w in 0..words.size { @is_copied(words[w], w, candidates, first) }
+
     for later in candidates[first..].first_items(2 * prefetch_distance)[
       min(prefetch_distance, candidates.size - first)..
     ] {
@@ -116,7 +153,14 @@ pub simd fn Records.select(self, candidates: [Candidate]) -> Rows {
 
     group = candidates[first..].first_items(prefetch_distance)
     for i, edit word in words {
-      for candidate in group {
+      invariant words.size == @words_each
+      invariant every w in 0..words.size {
+        @is_copied(words[w], w, candidates, if w < i { first + prefetch_distance } else { first })
+      }
+
+      for done, candidate in group {
+        invariant @is_copied(word, i, candidates, first + done)
+
         word.push(
           blocks[candidate / block_candidates][Int(candidate % block_candidates) * stride + i]
         )
@@ -130,12 +174,40 @@ pub simd fn Records.select(self, candidates: [Candidate]) -> Rows {
 // Copies of some records. All their first words are in one list, all their second in the next, and
 // so on, so that a slot is read or written by a vector loop.
 pub type Rows { pub readonly count: Size, words: List<List<u64>> }
+  claim every word in @words { word.size == @count }
+
+// One of a row's words. Those past the end of a record count as 0.
+pub spec fn Rows.word_at(self, word: Int, row: Int) -> u64 {
+  if 0 <= word < @words.size and 0 <= row < @words[word].size { @words[word][row] } else { 0 }
+}
+
+pub spec fn Rows.number(self, slot: Slot, row: Int) -> u64 {
+  slot.read(@word_at(slot.low_bit / 64, row), @word_at(slot.low_bit / 64 + 1, row))
+}
+
+// Each row is a copy of that candidate's record.
+pub spec fn Rows.are_of(self, records: Records, candidates: [Candidate]) -> Bool {
+  @count == candidates.size and every row in 0..@count {
+    every word: Int {
+      @word_at(word, row) == records.word_at(word, candidates[row])
+    }
+  }
+}
 
 // Returns one word of each row.
-pub inline fn Rows.word(self, word: Size) -> [u64] { @words[word][..@count] }
+pub inline fn Rows.word(self, word: Size) -> [u64] {
+  claim result.size == @count and every row in 0..@count { result[row] == @word_at(word, row) }
+
+  @words[word][..@count]
+}
 
 // Copies the rows at these positions, in this order.
 pub fn Rows.select(self, positions: [u16]) -> Rows {
+  claim result.count == positions.size
+  claim every row in 0..positions.size {
+    every word: Int { result.word_at(word, row) == @word_at(word, positions[row]) }
+  }
+
   Rows {
     count: positions.size,
     words: @words.map(word => positions.map(position => word[position])),
@@ -145,26 +217,69 @@ pub fn Rows.select(self, positions: [u16]) -> Rows {
 // Fills an empty slot with a number for each row.
 pub simd fn Rows.put(edit self, slot: Slot, numbers: [u64]) {
   require numbers.size == @count
+  claim @count == old @count
+  claim every row in 0..@count {
+    if (old self).number(slot, row) == 0 { @number(slot, row) == numbers[row] }
+  }
+
+  // The harm: a number never spills into another slot.
+  claim every other: Slot {
+    if other.is_apart_from(slot) {
+      every row in 0..@count { @number(other, row) == (old self).number(other, row) }
+    }
+  }
 
   simd512.enable()
   var all_bits = u64(0)
-  for number in numbers { all_bits |= number }
+  for done, number in numbers {
+    invariant every row in 0..done { numbers[row] <= all_bits }
+
+    all_bits |= number
+  }
+
   if all_bits > slot.mask() { panic("a number doesn't fit its slot") }
-  if slot.width == 0 { return }
+  spec before = self
+  if slot.width > 0 { @add_bits(slot, numbers) }
+  proof added_bits_stay_in_their_slot(before, self, slot, numbers)
+}
+
+inline fn Rows.add_bits(edit self, slot: Slot, numbers: [u64]) {
+  proved require numbers.size == @count
+  claim has_added(old self, self, slot, numbers)
 
   shift = slot.low_bit % 64
   edit low = @words[slot.low_bit / 64][..numbers.size]
-  for i, number in numbers { low[i] |= number <<% shift }
+  spec low_before = low
+  for i, number in numbers {
+    invariant every row in 0..numbers.size {
+      low[row] == if row < i { low_before[row] | (numbers[row] <<% shift) } else { low_before[row] }
+    }
+
+    low[i] |= number <<% shift
+  }
+
   if shift + slot.width > 64 {
     edit high = @words[slot.low_bit / 64 + 1][..numbers.size]
-    for i, number in numbers { high[i] |= number >> (64 - shift) }
+    spec high_before = high
+    for i, number in numbers {
+      invariant every row in 0..numbers.size {
+        high[row]
+          == if row < i {
+            high_before[row] | (numbers[row] >> (64 - shift))
+          } else {
+            high_before[row]
+          }
+      }
+
+      high[i] |= number >> (64 - shift)
+    }
   }
 }
 
-pub fn Rows.number(self, slot: Slot, row: Size) -> u64 { @select([u16(row)]).numbers(slot)[0] }
-
 // Returns the number that each row has in a slot.
 pub simd fn Rows.numbers(self, slot: Slot) -> List<u64> {
+  claim result.size == @count and every row in 0..@count { result[row] == @number(slot, row) }
+
   simd512.enable()
   @unpack(slot, number => number)
 }
@@ -172,12 +287,14 @@ pub simd fn Rows.numbers(self, slot: Slot) -> List<u64> {
 // The same in half the memory, for a slot of up to 32 bits.
 pub simd fn Rows.small_numbers(self, slot: Slot) -> List<u32> {
   require slot.width <= 32
+  claim result.size == @count and every row in 0..@count { result[row] == @number(slot, row) }
 
   simd512.enable()
   @unpack(slot, number => u32.wrap(number))
 }
 
 inline fn Rows.unpack<Number>(self, slot: Slot, convert: fn(u64) -> Number) -> List<Number> {
+  proof reading_by_cases(slot)
   if slot.width == 0 { return List.filled_by(@count, _ => convert(0)) }
   (shift, mask) = (slot.low_bit % 64, slot.mask())
   low = @word(slot.low_bit / 64)

@@ -1,0 +1,163 @@
+// Lemmas about the bits of a slot.
+part of records
+
+// `copied` has this word of the first `count` candidates' records, or of all if there are fewer.
+spec fn Records.is_copied(
+  self,
+  copied: [u64],
+  word: Int,
+  candidates: [Candidate],
+  count: Int,
+) -> Bool {
+  copied.size == min(count, candidates.size)
+    and every row in 0..copied.size { copied[row] == @word_at(word, candidates[row]) }
+}
+
+// What `Slot.read` comes to, in the terms that the code uses.
+proof fn reading_by_cases(slot: Slot) {
+  spec shift = slot.low_bit % 64
+  claim every low: u64 {
+    every high: u64 {
+      slot.read(low, high) <= slot.mask()
+        and slot.read(low, high)
+          == if shift + slot.width <= 64 {
+            (low >> shift) & slot.mask()
+          } else {
+            ((low >> shift) | (high <<% (64 - shift))) & slot.mask()
+          }
+    }
+  } by {
+    unfold slot.read(low, high)
+  }
+}
+
+// The bits that a number adds to a word, which is `distance` words after the one where it starts.
+spec fn spread(number: u64, shift: Shift, width: Width, distance: Int) -> u64 {
+  if distance == 0 { return number <<% shift }
+  if distance == 1 and shift + width > 64 { number >> (64 - shift) } else { 0 }
+}
+
+spec fn has_added(before: Rows, after: Rows, slot: Slot, numbers: [u64]) -> Bool {
+  after.count == before.count and every row in 0..numbers.size {
+    every word: Int {
+      after.word_at(word, row)
+        == before.word_at(word, row)
+          | spread(numbers[row], slot.low_bit % 64, slot.width, word - slot.low_bit / 64)
+    }
+  }
+}
+
+proof fn same_bits_are_equal(a: u64, b: u64) {
+  require every k in 0..64 { has_bit(a, k) == has_bit(b, k) }
+  claim a == b by bits
+}
+
+proof fn bit_of_slot(low: u64, high: u64, shift: Shift, width: Width, k: Shift) {
+  claim has_bit(bits_at(low, high, shift, width), k)
+    == (k < width
+      and if shift + k < 64 {
+        has_bit(low, shift + k)
+      } else {
+        has_bit(high, shift + k - 64)
+      }) by bits
+}
+
+proof fn bit_of_spread(
+  word: u64,
+  number: u64,
+  shift: Shift,
+  width: Width,
+  distance: Int,
+  k: Shift,
+) {
+  require number < 1 << width, -1 <= distance <= 2
+  claim if not (shift <= 64 * distance + k < shift + width) {
+    has_bit(word | spread(number, shift, width, distance), k) == has_bit(word, k)
+  } by bits
+}
+
+proof fn spread_reads_back(number: u64, shift: Shift, width: Width, low: u64, high: u64) {
+  require number < 1 << width, bits_at(low, high, shift, width) == 0
+  claim bits_at(
+    low | spread(number, shift, width, 0),
+    high | spread(number, shift, width, 1),
+    shift,
+    width,
+  ) == number by bits
+}
+
+proof fn spread_misses(
+  number: u64,
+  shift: Shift,
+  width: Width,
+  distance: Int,
+  other_shift: Shift,
+  other_width: Width,
+  low: u64,
+  high: u64,
+) {
+  require number < 1 << width, -1 <= distance <= 1
+  require shift + width <= 64 * distance + other_shift
+    or 64 * distance + other_shift + other_width <= shift
+  claim bits_at(
+    low | spread(number, shift, width, distance),
+    high | spread(number, shift, width, distance + 1),
+    other_shift,
+    other_width,
+  ) == bits_at(low, high, other_shift, other_width) by {
+    (added_low, added_high) =
+      (spread(number, shift, width, distance), spread(number, shift, width, distance + 1))
+    with_added = bits_at(low | added_low, high | added_high, other_shift, other_width)
+    without = bits_at(low, high, other_shift, other_width)
+    prove every k in 0..64 { has_bit(with_added, k) == has_bit(without, k) } by {
+      bit_of_slot(low | added_low, high | added_high, other_shift, other_width, k)
+      bit_of_slot(low, high, other_shift, other_width, k)
+      at = (other_shift + k) % 64
+      bit_of_spread(low, number, shift, width, distance, at)
+      bit_of_spread(high, number, shift, width, distance + 1, at)
+    }
+
+    same_bits_are_equal(with_added, without)
+  }
+}
+
+proof fn added_bits_stay_in_their_slot(before: Rows, after: Rows, slot: Slot, numbers: [u64]) {
+  require has_added(before, after, slot, numbers), every number in numbers { number <= slot.mask() }
+  claim every row in 0..numbers.size {
+    if before.number(slot, row) == 0 { after.number(slot, row) == numbers[row] }
+  } by {
+    word = slot.low_bit / 64
+    spread_reads_back(
+      numbers[row],
+      slot.low_bit % 64,
+      slot.width,
+      before.word_at(word, row),
+      before.word_at(word + 1, row),
+    )
+  }
+
+  claim every other: Slot {
+    if other.is_apart_from(slot) {
+      every row in 0..numbers.size { after.number(other, row) == before.number(other, row) }
+    }
+  } by {
+    prove every row in 0..numbers.size {
+      after.number(other, row) == before.number(other, row)
+    } by {
+      word = other.low_bit / 64
+      distance = word - slot.low_bit / 64
+      if -1 <= distance <= 1 {
+        spread_misses(
+          numbers[row],
+          slot.low_bit % 64,
+          slot.width,
+          distance,
+          other.low_bit % 64,
+          other.width,
+          before.word_at(word, row),
+          before.word_at(word + 1, row),
+        )
+      }
+    }
+  }
+}
