@@ -2,6 +2,8 @@
 //
 // The key is the lowest bits of the candidate's record. Its fields lie side by side with no
 // padding, the first rule's highest, and take as many words as they need.
+part proofs/keys
+
 import cpu/simd512
 import ./field { Field }
 import ./records { Candidate, Records, Rows, Slot }
@@ -22,28 +24,55 @@ pub type Keys {
   pub readonly slots: List<Slot>,
   pieces: List<FieldPiece>,
 }
+  claim are_side_by_side(@fields, @slots, @bits, 0)
+  claim are_pieces_of(@pieces, @slots, 0)
 
 // The bits that one rule's field has in one word of a key. They're listed from the last rule's up.
 data FieldPiece { rule: Decider, word: Size, bits: u64 }
 
-pub fn Keys.new(take fields: List<Field>, take places: List<Places>) -> Keys {
-  var slots = List<Slot>(), pieces = List<FieldPiece>(), bits = 0
-  for rule, field in reverse fields {
-    slots.push(Slot { low_bit: bits, width: field.width() })
-    end = bits + field.width()
-    while bits < end {
-      width = min(end - bits, 64 - bits % 64)
-      pieces.push(FieldPiece {
-        rule: u32(rule),
-        word: bits / 64,
-        bits: ((u64(1) << width) - 1) << (bits % 64),
-      })
+// From `first_rule` on, each field has a slot of its own width, just above the next rule's.
+spec fn are_side_by_side(fields: [Field], slots: [Slot], bits: Int, first_rule: Int) -> Bool {
+  0 <= first_rule <= fields.size
+    and slots.size == fields.size
+    and bits == fields[first_rule..].sum(field => field.width())
+    and every rule in first_rule..slots.size {
+      slots[rule].width == fields[rule].width()
+        and slots[rule].low_bit + slots[rule].width <= bits
+        and every later in rule + 1..slots.size {
+          slots[later].low_bit + slots[later].width <= slots[rule].low_bit
+        }
+    }
+}
 
-      bits += width
+pub fn Keys.new(take fields: List<Field>, take places: List<Places>) -> Keys {
+  claim result.fields == fields and result.places == places
+
+  var slots = List.filled(fields.size, Slot { low_bit: 0, width: 0 }), bits = 0
+  for rule, field in reverse fields {
+    invariant are_side_by_side(fields, slots, bits, rule)
+
+    slots[rule] = Slot { low_bit: bits, width: field.width() }
+    bits += field.width()
+  }
+
+  pieces = pieces_of(slots)
+  Keys { bits, fields, places, slots, pieces }
+}
+
+fn pieces_of(slots: [Slot]) -> List<FieldPiece> {
+  claim are_pieces_of(result, slots, 0)
+
+  var pieces = List<FieldPiece>()
+  for rule, slot in reverse slots {
+    invariant are_pieces_of(pieces, slots, rule)
+
+    for word in [slot.low_bit / 64, slot.low_bit / 64 + 1] {
+      bits = slot.bits_in(word)
+      if bits != 0 { pieces.push(FieldPiece { rule: u32(rule), word, bits }) }
     }
   }
 
-  Keys { bits, fields, places, slots: slots.reversed(), pieces }
+  pieces
 }
 
 // Gives `rows` the keys of a batch's candidates, from position `from` on.
@@ -85,8 +114,14 @@ pub fn Keys.score(self, records: Records, candidate: Candidate, rule: Size) -> U
   @fields[rule].score(records.select([candidate]).numbers(@slots[rule])[0])
 }
 
-// Returns a row's code under each rule.
+// A row's code under each rule.
+pub spec fn Keys.codes_at(self, rows: Rows, row: Int) -> [u64] {
+  @slots.map(slot => rows.number(slot, row))
+}
+
 pub fn Keys.codes(self, rows: Rows, row: Size) -> List<u64> {
+  claim result == @codes_at(rows, row)
+
   one = rows.select([u16(row)])
   @slots.map(slot => one.numbers(slot)[0])
 }
@@ -96,19 +131,39 @@ pub type Decider = u32
 
 pub fn Keys.tie(self) -> Decider { u32(@fields.size) }
 
+// `rule` is the first under which two candidates' codes differ, or one past the last if none is.
+pub spec fn is_decider(rule: Int, a: [u64], b: [u64]) -> Bool {
+  0 <= rule <= a.size
+    and a.size == b.size
+    and (every earlier in 0..rule { a[earlier] == b[earlier] })
+    and (rule == a.size or a[rule] != b[rule])
+}
+
 // Rows are compared this many at a time.
 const lanes = 16
 
 // Returns, for each row, the first rule that tells it from the row before. The first row has
 // nothing to differ from.
 pub simd fn Keys.deciders(self, rows: Rows) -> List<Decider> {
+  claim result.size == rows.count
+  claim every row, rule in result {
+    is_decider(rule, @codes_at(rows, max(row - 1, 0)), @codes_at(rows, row))
+  } by {
+    last_piece_decides(self, rows, row)
+  }
+
   simd512.enable()
   var deciders = List<Decider>()
   deciders.reserve_exact(rows.count)
   if rows.count > 0 { deciders.push(@tie()) }
   while deciders.size + lanes <= rows.count {
+    invariant min(rows.count, 1) <= deciders.size <= rows.count
+    invariant every row, rule in deciders { rule == @last_to_differ(@pieces.size, rows, row) }
+
     var found = [u64(@tie()); lanes], narrowed = [Decider(0); lanes]
-    for piece in @pieces {
+    for done, piece in @pieces {
+      invariant every k in 0..lanes { found[k] == @last_to_differ(done, rows, deciders.size + k) }
+
       words = rows.word(piece.word)[deciders.size - 1..][..lanes + 1]
       for k in 0..lanes {
         found[k] = if (words[k] ^ words[k + 1]) & piece.bits != 0 {
@@ -124,6 +179,11 @@ pub simd fn Keys.deciders(self, rows: Rows) -> List<Decider> {
   }
 
   for row in deciders.size..rows.count {
+    invariant deciders.size == row
+    invariant every earlier, rule in deciders {
+      rule == @last_to_differ(@pieces.size, rows, earlier)
+    }
+
     differing = @pieces.last_where(
       piece => (rows.word(piece.word)[row - 1] ^ rows.word(piece.word)[row]) & piece.bits != 0
     )

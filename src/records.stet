@@ -16,6 +16,13 @@ pub fn Slot.end(self) -> Size { @low_bit + @width }
 
 inline fn Slot.mask(self) -> u64 { (u64(1) << @width) - 1 }
 
+// Returns the bits that a slot has in one of a record's words.
+pub fn Slot.bits_in(self, word: Int) -> u64 {
+  shift = @low_bit % 64
+  if word == @low_bit / 64 { return @mask() <<% shift }
+  if word == @low_bit / 64 + 1 and shift + @width > 64 { @mask() >> (64 - shift) } else { 0 }
+}
+
 // The number in a slot, given the word where it starts and the next.
 pub spec fn Slot.read(self, low: u64, high: u64) -> u64 {
   opaque

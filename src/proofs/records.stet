@@ -161,3 +161,34 @@ proof fn added_bits_stay_in_their_slot(before: Rows, after: Rows, slot: Slot, nu
     }
   }
 }
+
+proof fn masks_tell_apart(
+  shift: Shift,
+  width: Width,
+  a_low: u64,
+  a_high: u64,
+  b_low: u64,
+  b_high: u64,
+) {
+  spec mask = (u64(1) <<% width) -% 1
+  claim (bits_at(a_low, a_high, shift, width) == bits_at(b_low, b_high, shift, width))
+    == ((a_low ^ b_low) & spread(mask, shift, width, 0) == 0
+      and (a_high ^ b_high) & spread(mask, shift, width, 1) == 0) by bits
+}
+
+// Two rows have the same number in a slot just when their words agree in its bits.
+pub proof fn bits_tell_rows_apart(rows: Rows, slot: Slot, a: Int, b: Int) {
+  spec word = slot.low_bit / 64
+  claim (rows.number(slot, a) == rows.number(slot, b))
+    == ((rows.word_at(word, a) ^ rows.word_at(word, b)) & slot.bits_in(word) == 0
+      and (rows.word_at(word + 1, a) ^ rows.word_at(word + 1, b)) & slot.bits_in(word + 1) == 0)
+
+  masks_tell_apart(
+    slot.low_bit % 64,
+    slot.width,
+    rows.word_at(word, a),
+    rows.word_at(word + 1, a),
+    rows.word_at(word, b),
+    rows.word_at(word + 1, b),
+  )
+}
