@@ -2,7 +2,8 @@
 import ./categories { Categories, ListNumber, overall }
 import ./keys { Decider, Keys }
 import ./members { Members }
-import ./page { Entrant, Page }
+import ./merit_list { MeritList }
+import ./page { Page }
 import ./records { Candidate, Records, Rows }
 import ./sort { Sort, Sorted }
 import ./tally { Rank, Tally }
@@ -28,24 +29,18 @@ pub fn Merit.decider(self, a: Candidate, b: Candidate) -> Decider {
   @keys.deciders(@records.select([a, b]))[1]
 }
 
-// How far the sweep has come. `tallies` and `last_members` are by list number.
+// How far the sweep has come. `tallies` and `last_members` are by list number, and the first of
+// each is unused.
 pub type Sweep {
-  pub readonly pages: Size = 0,
-  page_count: Size,
-  candidate_count: Size,
-  last: Entrant? = none,
-  standing: u32 = 0,
+  pub readonly everyone: MeritList,
   tallies: List<Tally>,
   last_members: List<Candidate?>,
 }
 
 pub fn Sweep.new(merit: Merit) -> Sweep {
-  (page_count, candidate_count) = (merit.sort.page_count(), merit.records.count)
-  if page_count == 0 and candidate_count > 0 { panic("the sort lost a candidate") }
   list_count = merit.categories.list_names.size
   Sweep {
-    page_count,
-    candidate_count,
+    everyone: MeritList.new(merit.sort.page_count(), merit.records.count),
     tallies: List.filled(list_count, Tally.new()),
     last_members: List.filled(list_count, none),
   }
@@ -64,25 +59,8 @@ pub const max_run = 4096
 
 // Ranks the next page.
 pub simd fn Sweep.rank(edit self, page: Page) -> Ranks {
-  require page.number == @pages
-
-  var standing = @standing, everyone = @tallies[overall]
-  if @last is some(last) {
-    if not last.comes_before(page.first) { panic("two pages are out of order") }
-    standing += u32(last.codes != page.first.codes)
-  }
-
-  tie = u32(page.first.codes.size)
-  overall_ranks = page.deciders.map(decider => {
-    standing += u32(decider != tie)
-    everyone.admit(standing)
-  })
-
-  (@pages, @standing, @tallies[overall]) = (@pages + 1, standing, everyone)
-  above = replace(edit @last, page.last)?.candidate
-  if @pages == @page_count and everyone.size != @candidate_count {
-    panic("the sort lost a candidate")
-  }
+  above = @everyone.last?.candidate
+  overall_ranks = @everyone.rank(page)
 
   var members = List<Rank>(), runs = List<Run>()
   members.reserve_exact(page.members.rows.size)
@@ -103,4 +81,6 @@ pub simd fn Sweep.rank(edit self, page: Page) -> Ranks {
   Ranks { above, overall: overall_ranks, members, runs }
 }
 
-pub fn Sweep.size_of(self, list: ListNumber) -> u32 { @tallies[list].size }
+pub fn Sweep.size_of(self, list: ListNumber) -> u32 {
+  if list == overall { @everyone.tally.size } else { @tallies[list].size }
+}

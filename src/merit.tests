@@ -16,7 +16,8 @@ const request = Request {
 // Returns the ranks of an order that's cut into two pages, or none if the sweep stops at it.
 fn ranks_of(merit: Merit, order: [Candidate], cut: Size) -> List<Rank>? {
   tasks.isolated(() => {
-    var sweep = Sweep { ..Sweep.new(merit), page_count: 2 }, ranks = List<Rank>()
+    var sweep = Sweep { ..Sweep.new(merit), everyone: MeritList.new(2, merit.records.count) }
+    var ranks = List<Rank>()
     for number, candidates in [order[..cut], order[cut..]] {
       rows = merit.records.select(candidates)
       members = Members.of(merit.categories, _ => [])

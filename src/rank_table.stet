@@ -43,7 +43,7 @@ const page_swept = tasks.Notify.new()
 type SharedSweep { sweep: Sweep }
 
 fn SharedSweep.rank_if_next(edit self, page: Page) -> Ranks? {
-  if page.number != @sweep.pages { return none }
+  if page.number != @sweep.everyone.pages { return none }
   ranks = @sweep.rank(page)
   page_swept.wake_all()
   ranks

@@ -10,8 +10,8 @@ pub type Tally {
   pub readonly size: u32 = 0,
   pub readonly last_standing: u32 = 0,
   last_rank: Rank = 1,
-  standings: ProofOnly<List<u32>> = proof_only([]),
-  ranks: ProofOnly<List<Rank>> = proof_only([]),
+  pub readonly standings: ProofOnly<List<u32>> = proof_only([]),
+  pub readonly ranks: ProofOnly<List<Rank>> = proof_only([]),
 }
   claim @standings.size == @size and @ranks.size == @size
   claim every standing in @standings { standing <= @last_standing }
@@ -20,11 +20,22 @@ pub type Tally {
     if @standings[i] == @last_standing { @ranks[i] == @last_rank } else { @ranks[i] < @last_rank }
   }
 
+  // Each member's rank is one more than the number who are ahead, whoever joins later.
+  claim every i in 0..@size {
+    @ranks[i] == 1 + @standings.count(standing => standing < @standings[i])
+  }
+
+  // The harm: the ranks never reverse two members, and never make or break a tie.
+  claim every i in 0..@size {
+    every j in 0..@size { (@ranks[i] < @ranks[j]) == (@standings[i] < @standings[j]) }
+  }
+
 pub fn Tally.new() -> Tally { Tally {} }
 
 pub fn Tally.admit(edit self, standing: u32) -> Rank {
   require standing >= @last_standing
   claim @standings == old @standings + [standing] and @ranks == old @ranks + [result]
+  claim @last_standing == standing
 
   // A rank is one more than the number of members who are ahead.
   claim result == 1 + (old @standings).count(earlier => earlier < standing)
