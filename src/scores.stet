@@ -78,6 +78,10 @@ pub type TooWide {}
 // Stands for a missing score in a list of plain Ints. It's outside the range of Units.
 pub const no_score = Int.min_value()
 
+pub spec fn score_in(units: Int) -> Int? {
+  if units == no_score { none } else { units }
+}
+
 pub type Column { units: List<Int> = [], pub readonly places: Places = 0 }
 
 pub fn Column.new() -> Column { Column {} }
@@ -111,7 +115,12 @@ pub fn Column.push_extremes(edit self, stored: Stored) fails TooWide {
   for units in [span.lowest, span.highest] { @push(Score { units, places: stored.places }) }
 }
 
-pub fn Column.stored(self) -> Stored { Stored.of(@units, @places) }
+pub fn Column.stored(self) -> Stored {
+  claim result.places == @places and result.offsets.count == @units.size
+  claim every i, units in @units { result.score(i) == score_in(units) }
+
+  Stored.of(@units, @places)
+}
 
 // Gives the column at least this many decimal places.
 fn Column.refine(edit self, places: Places) fails TooWide {
@@ -129,12 +138,48 @@ fn scaled(units: Units, more_places: Places) -> Units fails TooWide {
 
 // One rule's scores for a batch of candidates, in few bytes. An offset is 0 for a missing score, 1
 // for the span's lowest, and so on up. `span` is none if nobody has a score.
-pub data Stored { places: Places, span: Span?, has_missing: Bool, offsets: Narrow }
+pub type Stored {
+  pub readonly places: Places,
+  pub readonly span: Span?,
+  pub readonly has_missing: Bool,
+  pub readonly offsets: Narrow,
+}
+  claim every i in 0..@offsets.count {
+    @offsets.at(i) <= if @span is some(span) { span.highest - span.lowest + 1 } else { 0 }
+  }
+
+  claim @has_missing == any i in 0..@offsets.count { @score(i) is none }
+
+  // The span is the real one: both of its ends are somebody's score.
+  claim if @span is some(span) {
+    (any i in 0..@offsets.count { @score(i) == span.lowest })
+      and any i in 0..@offsets.count { @score(i) == span.highest }
+  }
+
+// The score at a position, in units of the batch's own places.
+pub spec fn Stored.score(self, i: Int) -> Int? {
+  span = @span else return none
+  if @offsets.at(i) == 0 { none } else { span.lowest + @offsets.at(i) - 1 }
+}
 
 simd fn Stored.of(scores: [Int], places: Places) -> Stored {
+  claim result.places == places and result.offsets.count == scores.size
+  claim every i, units in scores { result.score(i) == score_in(units) }
+
   simd512.enable()
   var lowest = Int.max_value(), highest = no_score, least = 0
-  for score in scores {
+  for done, score in scores {
+    invariant (least == no_score) == scores[..done].has(no_score)
+    invariant every earlier in scores[..done] {
+      earlier == no_score or lowest <= earlier <= highest
+    }
+
+    invariant if highest == no_score {
+      lowest == Int.max_value()
+    } else {
+      lowest != no_score and scores[..done].has(lowest) and scores[..done].has(highest)
+    }
+
     lowest = min(lowest, if score == no_score { Int.max_value() } else { score })
     highest = max(highest, score)
     least = min(least, score)
