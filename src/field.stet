@@ -78,12 +78,27 @@ pub fn Field.score(self, code: u64) -> Units? {
   if @is_larger_better { span.highest - from_best } else { span.lowest + from_best }
 }
 
+// `code` is the code of this score, and of no other.
+pub spec fn Field.has_code(self, score: Int?, code: u64) -> Bool {
+  code < @code_count() and match (@score(code), score) {
+    (some(decoded), some(units)) => decoded == units
+    (none, none) => true
+    else => false
+  }
+}
+
+// The field has this rule's direction, and its place for any missing score.
+pub spec fn Field.follows(self, rule: Rule) -> Bool {
+  @is_larger_better == rule.order.is_larger_better
+    and (@missing is none or @missing == rule.missing)
+}
+
 spec fn accepts(rule: Rule, column: [Units?]) -> Bool {
   rule.missing is not none or not column.has(none)
 }
 
 // What a rule means, in the spec's terms.
-spec fn is_ahead(rule: Rule, a: Units?, b: Units?) -> Bool {
+pub spec fn is_ahead(rule: Rule, a: Int?, b: Int?) -> Bool {
   match (a, b) {
     (some(x), some(y)) => if rule.order is :highest | :latest { x > y } else { x < y }
     (none, some(_)) => rule.missing == :first
@@ -97,6 +112,20 @@ pub proof fn codes_follow_the_rule(rule: Rule, column: [Units?], a: Size, b: Siz
   require accepts(rule, column), a < column.size, b < column.size
   claim (Field.measure(rule, column).code(column[a]) < Field.measure(rule, column).code(column[b]))
     == is_ahead(rule, column[a], column[b])
+}
+
+// The same for the codes that are packed into the keys, however they were worked out.
+pub proof fn packed_codes_follow_the_rule(
+  rule: Rule,
+  field: Field,
+  a: Int?,
+  a_code: u64,
+  b: Int?,
+  b_code: u64,
+) {
+  require field.follows(rule), field.has_code(a, a_code), field.has_code(b, b_code)
+  claim (a_code < b_code) == is_ahead(rule, a, b)
+  claim (a_code == b_code) == (a == b)
 }
 
 // The harm: two different scores, such as a missing one and a zero, never get the same code.

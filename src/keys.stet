@@ -77,24 +77,76 @@ fn pieces_of(slots: [Slot]) -> List<FieldPiece> {
 
 // Gives `rows` the keys of a batch's candidates, from position `from` on.
 pub fn Keys.pack(self, scores: [Stored], from: Size, edit rows: Rows) {
+  require scores.size == @fields.size
+  claim rows.count == old rows.count
+  claim if (old rows).are_blank_from(0) {
+    @are_packed(scores, from, rows, scores.size) and rows.are_blank_from(@bits)
+  }
+
   var numbers = List.filled(rows.count, u64(0))
   for rule, stored in scores {
-    stored.offsets.widen(from, edit numbers)
-    offsets_to_codes(@fields[rule], @places[rule], stored, edit numbers)
+    invariant rows.count == old rows.count and numbers.size == rows.count
+    invariant if (old rows).are_blank_from(0) {
+      @are_packed(scores, from, rows, rule)
+        and rows.are_blank_from(@bits)
+        and every later in rule..scores.size {
+          every row in 0..rows.count { rows.number(@slots[later], row) == 0 }
+        }
+    }
+
+    fill_with_codes(@fields[rule], @places[rule], stored, from, edit numbers)
     rows.put(@slots[rule], numbers)
   }
 }
 
+// Under each of the first `count` rules, every row has the code of its candidate's score.
+pub spec fn Keys.are_packed(self, scores: [Stored], from: Int, rows: Rows, count: Int) -> Bool {
+  count <= scores.size
+    and count <= @fields.size
+    and count <= @places.size
+    and every rule in 0..count {
+      every row in 0..rows.count {
+        @fields[rule].has_code(
+          scores[rule].score_with(@places[rule], from + row),
+          rows.number(@slots[rule], row),
+        )
+      }
+    }
+}
+
 // A field's codes are evenly spaced, so those of a batch's lowest and highest scores give the rest.
-simd fn offsets_to_codes(field: Field, places: Places, stored: Stored, edit numbers: [u64]) {
+simd fn fill_with_codes(
+  field: Field,
+  places: Places,
+  stored: Stored,
+  from: Size,
+  edit numbers: [u64],
+) {
+  claim every i, code in numbers { field.has_code(stored.score_with(places, from + i), code) }
+
   simd512.enable()
+  stored.offsets.widen(from, edit numbers)
   missing = if stored.has_missing { field.code(none) } else { 0 }
   span = stored.span else return numbers.fill(missing)
   scale = 10.pow(places - stored.places)
   lowest = field.code(span.lowest * scale)
+  spec offsets = numbers
   if scale > 1 {
     for edit number in numbers {
       number = if number == 0 { 0 } else { (number - 1) * u64(scale) + 1 }
+    }
+  }
+
+  prove every i, number in numbers {
+    if offsets[i] == 0 {
+      number == 0 and stored.has_missing and stored.score_with(places, from + i) is none
+    } else {
+      1 <= number <= span.highest * scale - span.lowest * scale + 1
+        and stored.score_with(places, from + i) == span.lowest * scale + number - 1
+    }
+  } by {
+    if offsets[i] > 0 {
+      scaling_keeps_order(offsets[i] - 1, span.highest - span.lowest, scale)
     }
   }
 

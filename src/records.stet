@@ -192,6 +192,15 @@ pub spec fn Rows.number(self, slot: Slot, row: Int) -> u64 {
   slot.read(@word_at(slot.low_bit / 64, row), @word_at(slot.low_bit / 64 + 1, row))
 }
 
+// Nothing has been put in any slot from `low_bit` up.
+pub spec fn Rows.are_blank_from(self, low_bit: Int) -> Bool {
+  every slot: Slot {
+    if slot.low_bit >= low_bit {
+      every row in 0..@count { @number(slot, row) == 0 }
+    }
+  }
+}
+
 // Each row is a copy of that candidate's record.
 pub spec fn Rows.are_of(self, records: Records, candidates: [Candidate]) -> Bool {
   @count == candidates.size and every row in 0..@count {

@@ -162,6 +162,12 @@ pub spec fn Stored.score(self, i: Int) -> Int? {
   if @offsets.at(i) == 0 { none } else { span.lowest + @offsets.at(i) - 1 }
 }
 
+// The same in units of `places`, which is at least the batch's own.
+pub spec fn Stored.score_with(self, places: Int, i: Int) -> Int? {
+  units = @score(i) else return none
+  units * 10.power(max(places - @places, 0))
+}
+
 simd fn Stored.of(scores: [Int], places: Places) -> Stored {
   claim result.places == places and result.offsets.count == scores.size
   claim every i, units in scores { result.score(i) == score_in(units) }
