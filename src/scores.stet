@@ -5,6 +5,7 @@
 import time
 import cpu/simd512
 import ./narrow { Narrow }
+import ./numeral { are_digits, is_digit, is_number, says, shifted }
 import ./rule { Kind }
 
 pub const max_digits = 18
@@ -24,6 +25,16 @@ pub type Unreadable = not_a_number | not_a_date | too_many_digits
 // A blank cell is a missing score, and is the only way to write one.
 pub fn parse(cell: [u8], kind: Kind) -> Score? fails Unreadable {
   claim (succeeds and result is none) == cell.trim().is_empty()
+  claim if succeeds and result is some(score) {
+    is_written_as(cell.trim(), kind, score.units, score.places)
+  }
+
+  // Nothing that's a number or a date is refused, unless it's too long to be held exactly.
+  claim if kind is :number and is_number(cell.trim()) and cell.trim().size <= max_digits {
+    succeeds
+  }
+
+  claim if kind is :date and time.parsed_date(cell.trim()) is not none { succeeds }
 
   written = cell.trim()
   if written.is_empty() { return none }
@@ -33,17 +44,32 @@ pub fn parse(cell: [u8], kind: Kind) -> Score? fails Unreadable {
   }
 }
 
+pub spec fn is_written_as(written: [u8], kind: Kind, units: Int, places: Int) -> Bool {
+  match kind {
+    :number => says(written, units, places)
+    :date =>
+      time.parsed_date(written) is some(date) and units == time.epoch_day(date) and places == 0
+  }
+}
+
 inline fn parse_number(written: [u8]) -> Score fails Unreadable {
+  claim if succeeds { says(written, result.units, result.places) }
+  claim if is_number(written) and written.size <= max_digits { succeeds }
+
   is_negative = written[0] == '-'
   unsigned = written[Int(is_negative | (written[0] == '+'))..]
   if unsigned == "".bytes or unsigned == ".".bytes { fail :not_a_number }
   sign = 1 - 2 * Int(is_negative)  // Signs are too hard to predict for a branch.
 
   (whole, rest) = read_digits(0, unsigned)
+  prove unsigned == numeral.unsigned(written)
+  proof numeral.parts_are(written, unsigned.size - rest.size)
+  proof numeral.digits_shift_in(unsigned, unsigned.size - rest.size)
   if rest.is_empty() { return Score { units: sign * whole } }
 
   // Zeros at the end would widen the column's range, and tell nobody apart.
   fraction = (rest.strip_prefix(".") else fail :not_a_number).trim_end_chars("0")
+  proof numeral.later_digits_are_ignored(whole, fraction, rest[1..], fraction.size)
   (magnitude, unread) = read_digits(whole, fraction)
   if not unread.is_empty() { fail :not_a_number }
   Score { units: sign * magnitude, places: Places.of(fraction.size) else fail :too_many_digits }
@@ -51,8 +77,28 @@ inline fn parse_number(written: [u8]) -> Score fails Unreadable {
 
 // Returns `leading` followed by the digits at the start of `bytes`, and the bytes after those.
 inline fn read_digits(leading: Units, bytes: [u8]) -> (Units, [u8]) fails Unreadable {
+  claim if succeeds {
+    count = bytes.size - result.1.size
+    count >= 0
+      and result.1 == bytes[count..]
+      and are_digits(bytes[..count])
+      and (count == bytes.size or not is_digit(bytes[count]))
+      and result.0 == shifted(leading, bytes, count)
+  }
+
+  claim every digits_so_far in 0..=max_digits - bytes.size {
+    if 0 <= leading < 10.power(digits_so_far) {
+      succeeds and 0 <= result.0 < 10.power(digits_so_far + bytes.size - result.1.size)
+    }
+  }
+
   var number = leading
   for at, byte in bytes {
+    invariant are_digits(bytes[..at]) and number == shifted(leading, bytes, at)
+    invariant every digits_so_far in 0..=max_digits - bytes.size {
+      if 0 <= leading < 10.power(digits_so_far) { 0 <= number < 10.power(digits_so_far + at) }
+    }
+
     if not byte.is_digit() { return (number, bytes[at..]) }
     if number > max_units / 10 { fail :too_many_digits }
     number = number * 10 + Int(byte - '0')
