@@ -124,6 +124,12 @@ pub type TooWide {}
 // Stands for a missing score in a list of plain Ints. It's outside the range of Units.
 pub const no_score = Int.min_value()
 
+// A blank cell is `no_score`, and any other is exactly what it says.
+pub spec fn is_read_as(written: [u8], kind: Kind, units: Int, places: Int) -> Bool {
+  if written.is_empty() { return units == no_score }
+  -max_units <= units <= max_units and is_written_as(written, kind, units, places)
+}
+
 pub spec fn score_in(units: Int) -> Int? {
   if units == no_score { none } else { units }
 }

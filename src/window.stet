@@ -43,6 +43,29 @@ pub type Window {
   ends_per_row: Size = 0,
 } where text.size == text_bytes, cells.size == max_cells
 
+// The bytes of a cell, with its quotes if it has them.
+pub spec fn Window.written(self, cell: Cell) -> [u8] {
+  @text[start_of(cell)..min(Int(start_of(cell)) + size_of(cell), @text.size)]
+}
+
+// The cell lies between the margin and a comma or a line ending. That the cells which a window
+// finds all do is only tested.
+pub spec fn Window.is_cell(self, cell: Cell) -> Bool {
+  end = Int(start_of(cell)) + size_of(cell)
+  start_of(cell) >= margin and end < 65_536 and @text[end] is ',' | '\r' | '\n'
+}
+
+pub spec fn Window.byte_at(self, position: Int) -> u8 { @text.get(position) else 0 }
+
+pub spec fn byte_of(word: u64, k: Int) -> u8 {
+  if 0 <= k < 8 { u8.wrap(word >> (8 * k)) } else { 0 }
+}
+
+// A word's first `size` bytes are the text's from a position on.
+pub spec fn Window.has_word(self, position: Int, word: u64, size: Int) -> Bool {
+  every k in 0..size { byte_of(word, k) == @byte_at(position + k) }
+}
+
 pub fn Window.new(cell_count: Size) -> Window {
   var text = List.filled(text_bytes, u8(0)), ends = List.filled(window_bytes + 128, Position(0))
   text[margin - 1] = '\n'
@@ -167,6 +190,8 @@ simd fn cells_between(ends: [Position], edit cells: [Cell]) {
 
 // Returns each row's cell in a column. The last is repeated to fill a whole number of `lanes`.
 pub simd fn Window.column(self, column: Size) -> List<Cell> {
+  claim result.size == @row_count.round_up(lanes)
+
   simd512.enable()
   simd.enable_gathers()
   (stride, last) = (u32(@ends_per_row), u32((@row_count - 1) * @ends_per_row + column))
@@ -200,9 +225,17 @@ pub inline fn Window.words(self, cells: [Cell], position: fn(Cell) -> u32) -> Li
 
 // Returns the 4 bytes at the start of each of a column's cells.
 pub inline fn Window.short_words(self, cells: [Cell]) -> List<u32> {
+  claim result.size <= cells.size
+  claim every i, word in result { @has_word(start_of(cells[i]), word, 4) } by {
+    loads_4_bytes(self, start_of(cells[i]))
+  }
+
   var words = List<u32>()
   words.reserve_exact(cells.size)
   for group in 0..cells.size / lanes {
+    invariant words.size == lanes * group
+    invariant every i, word in words { word == @text.load_le32(start_of(cells[i])) }
+
     var at = [u32(0); lanes], some_words = [u32(0); lanes]
     for k in 0..lanes { at[k] = cells[lanes * group + k] }
     for k in 0..lanes { some_words[k] = @text.load_le32(at[k] & 0xffff) }
@@ -210,6 +243,10 @@ pub inline fn Window.short_words(self, cells: [Cell]) -> List<u32> {
   }
 
   words
+}
+
+proof fn loads_4_bytes(window: Window, at: Position) {
+  claim window.has_word(at, window.text.load_le32(at), 4)
 }
 
 // Calls `visit` with what each row's cell in a column says.

@@ -4,11 +4,15 @@
 // with no branches. It returns none unless every cell has the plain shape that it knows. A word's
 // lowest byte is its first, and arithmetic on a word is meant to wrap: its bytes are separate
 // lanes.
+part proofs/words
+
 import cpu/simd
 import cpu/simd512
 import ./ids { max_id_digits }
-import ./scores { no_score }
-import ./window { Cell, Window, size_of }
+import ./numeral { are_digits, shifted }
+import ./rule { Kind }
+import ./scores { is_read_as, no_score }
+import ./window { Cell, Window, byte_of, size_of, start_of }
 
 // A word of text becomes a word of digits by an XOR with this.
 const zeros: u64 = 0x3030_3030_3030_3030
@@ -37,25 +41,56 @@ inline fn value_of_4(digits: u32) -> u32 { (pairs_of_4(digits) *% 0x64_0001) >> 
 // Where the word starts that ends `gap` bytes before the end of a cell.
 inline fn before_end(cell: Cell, gap: u32) -> u32 { cell +% size_of(cell) -% gap -% 8 }
 
+// Each row has the score that its cell says, and `no_score` only if that's blank.
+pub spec fn is_column(
+  scores: [Int],
+  window: Window,
+  cells: [Cell],
+  kind: Kind,
+  places: Int,
+) -> Bool {
+  scores.size <= cells.size and every row, score in scores {
+    if window.is_cell(cells[row]) { is_read_as(window.written(cells[row]), kind, score, places) }
+  }
+}
+
 // Reads cells that are blank, or whole numbers of up to 4 bytes such as 100 and -25.
 pub simd fn small_numbers(window: Window, column: Size) -> List<Int>? {
+  claim if result is some(scores) {
+    scores.size == window.row_count and is_column(scores, window, window.column(column), :number, 0)
+  }
+
   simd512.enable()
   simd.enable_gathers()
   cells = window.column(column)
   words = window.short_words(cells)[..cells.size]
   var scores = List.filled(cells.size, 0), faults = u32(0)
   for row, cell in cells {
-    (word, size) = (words[row] ^ u32.wrap(zeros), size_of(cell))
-    is_negative = word & 0xff == minus
-    unsigned = if is_negative { word & ~0xff } else { word }
-    digits = if size == 0 { 0 } else { unsigned <<% ((32 -% 8 *% size) & 31) }
-    faults |= non_digits_of_4(digits) | u32(size > 4) | u32(is_negative & (size == 1))
-    magnitude = Int(value_of_4(digits))
-    scores[row] = if size == 0 { no_score } else if is_negative { -magnitude } else { magnitude }
+    invariant scores.size == cells.size
+    invariant if faults == 0 { is_column(scores[..row], window, cells, :number, 0) }
+
+    (score, fault) = small_number(words[row], size_of(cell))
+    proof if fault == 0 and window.is_cell(cell) {
+      small_number_is_read(window.written(cell), words[row])
+    }
+
+    scores[row] = score
+    faults |= fault
   }
 
   scores.truncate(window.row_count)
   if faults == 0 { scores } else { none }
+}
+
+// Returns the score of a cell that starts with `text`, and then 0 if it has the right shape.
+inline fn small_number(text: u32, size: u32) -> (Int, u32) {
+  word = text ^ u32.wrap(zeros)
+  is_negative = word & 0xff == minus
+  unsigned = if is_negative { word & ~0xff } else { word }
+  digits = if size == 0 { 0 } else { unsigned <<% ((32 -% 8 *% size) & 31) }
+  fault = non_digits_of_4(digits) | u32(size > 4) | u32(is_negative & (size == 1))
+  magnitude = Int(value_of_4(digits))
+  (if size == 0 { no_score } else if is_negative { -magnitude } else { magnitude }, fault)
 }
 
 pub const max_places = 8
