@@ -211,9 +211,17 @@ pub simd fn Window.column(self, column: Size) -> List<Cell> {
 
 // Returns the 8 bytes at `position(cell)` for each of a column's cells.
 pub inline fn Window.words(self, cells: [Cell], position: fn(Cell) -> u32) -> List<u64> {
+  claim result.size == cells.size / lanes * lanes
+  claim every i, word in result { @has_word(position(cells[i]) & 0xffff, word, 8) } by {
+    loads_8_bytes(self, position(cells[i]) & 0xffff)
+  }
+
   var words = List<u64>()
   words.reserve_exact(cells.size)
   for group in 0..cells.size / lanes {
+    invariant words.size == lanes * group
+    invariant every i, word in words { word == @text.load_le64(position(cells[i]) & 0xffff) }
+
     var at = [u32(0); lanes], some_words = [u64(0); lanes]
     for k in 0..lanes { at[k] = position(cells[lanes * group + k]) }
     for k in 0..lanes { some_words[k] = @text.load_le64(at[k] & 0xffff) }
@@ -243,6 +251,11 @@ pub inline fn Window.short_words(self, cells: [Cell]) -> List<u32> {
   }
 
   words
+}
+
+proof fn loads_8_bytes(window: Window, at: Int) {
+  require 0 <= at < 65_536
+  claim window.has_word(at, window.text.load_le64(at), 8)
 }
 
 proof fn loads_4_bytes(window: Window, at: Position) {

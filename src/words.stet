@@ -4,7 +4,7 @@
 // with no branches. It returns none unless every cell has the plain shape that it knows. A word's
 // lowest byte is its first, and arithmetic on a word is meant to wrap: its bytes are separate
 // lanes.
-part proofs/words
+part proofs/words, proofs/decimals
 
 import cpu/simd
 import cpu/simd512
@@ -104,45 +104,93 @@ pub simd fn decimals(
   column: Size,
   least_places: FewPlaces,
 ) -> (List<Int>, FewPlaces)? {
+  claim if result is some((scores, places)) {
+    places >= least_places
+      and scores.size == window.row_count
+      and is_column(scores, window, window.column(column), :number, places)
+  }
+
   simd512.enable()
   simd.enable_gathers()
   cells = window.column(column)
   count = cells.size
   var wholes = window.words(cells, cell => cell), signs = List.filled(count, 0)
   var fractions = window.words(cells, cell => before_end(cell, 0))
+  spec (fronts, backs) = (wholes, fractions)
 
-  // The whole part's digits move to the end of their word, and the fraction's to the start of
-  // theirs.
   var faults = u64(0), all_fractions = u64(0)
   for row in 0..count {
-    (word, size) = (wholes[row] ^ zeros, u64(size_of(cells[row])))
-    is_negative = word & 0xff == minus
-    unsigned = if is_negative { word & ~0xff } else { word }
-    whole_size = u64(first_marked_byte(non_digits(unsigned)))
-    has_point = whole_size < size
-    places = if has_point { size -% whole_size -% 1 } else { 0 }
-    whole = if whole_size == 0 { 0 } else { unsigned <<% ((64 -% 8 *% whole_size) & 63) }
-    fraction = if places == 0 { 0 } else { (fractions[row] ^ zeros) >> ((64 -% 8 *% places) & 63) }
+    invariant wholes.size == count and fractions.size == count and signs.size == count
+    invariant every later in row..count {
+      wholes[later] == fronts[later] and fractions[later] == backs[later]
+    }
 
-    is_point = (whole_size < 8) & (((unsigned ^ zeros) >> ((8 *% whole_size) & 63)) & 0xff == '.')
-    has_no_digits = (size > 0) & (whole_size +% places == u64(is_negative))
-    faults |= non_digits(fraction)
-      | u64((has_point & (not is_point)) | has_no_digits | (places > 8))
-    all_fractions |= fraction
-    (wholes[row], fractions[row]) = (whole, fraction)
-    signs[row] = if size == 0 { 0 } else if is_negative { -1 } else { 1 }
+    invariant every done in 0..row {
+      fractions[done] <= all_fractions
+        and if faults == 0 and window.is_cell(cells[done]) {
+          has_parts(window.written(cells[done]), wholes[done], fractions[done], signs[done])
+        }
+    }
+
+    parts = decimal_parts(wholes[row], fractions[row], u64(size_of(cells[row])))
+    proof if parts.fault == 0 and window.is_cell(cells[row]) {
+      words_are_the_ends(window, cells[row], wholes[row], fractions[row])
+      parts_are_read(window.written(cells[row]), wholes[row], fractions[row])
+    }
+
+    faults |= parts.fault
+    all_fractions |= parts.fraction
+    (wholes[row], fractions[row], signs[row]) = (parts.whole, parts.fraction, parts.sign)
   }
 
   if faults != 0 { return none }
   places: FewPlaces = max(all_fractions.bit_width().ceil_div(8), least_places)
   (scale, shift) = (u32(10.pow(places)), (64 - 8 * places) % 64)
+  spec only_signs = signs
   for row, edit sign in signs {
+    invariant signs.size == count
+      and every later in row..count { signs[later] == only_signs[later] }
+    invariant is_column(signs[..row], window, cells, :number, places)
+
+    proof if window.is_cell(cells[row]) {
+      parts_join(
+        window.written(cells[row]),
+        wholes[row],
+        fractions[row],
+        sign,
+        all_fractions,
+        places,
+      )
+    }
+
     magnitude = Int.wrap(value_of(wholes[row]) * u64(scale) +% value_of(fractions[row] <<% shift))
     sign = if sign == 0 { no_score } else if sign < 0 { 0 -% magnitude } else { magnitude }
   }
 
   signs.truncate(window.row_count)
   (signs, places)
+}
+
+// The whole part's digits are at the end of their word, and the fraction's at the start of theirs.
+// `sign` is 0 for a blank cell, and `fault` is 0 if the cell has the right shape.
+data DecimalParts { whole: u64, fraction: u64, sign: Int, fault: u64 }
+
+// Takes apart a cell that starts with `front` and ends with `back`.
+inline fn decimal_parts(front: u64, back: u64, size: u64) -> DecimalParts {
+  word = front ^ zeros
+  is_negative = word & 0xff == minus
+  unsigned = if is_negative { word & ~0xff } else { word }
+  whole_size = u64(first_marked_byte(non_digits(unsigned)))
+  has_point = whole_size < size
+  places = if has_point { size -% whole_size -% 1 } else { 0 }
+  whole = if whole_size == 0 { 0 } else { unsigned <<% ((64 -% 8 *% whole_size) & 63) }
+  fraction = if places == 0 { 0 } else { (back ^ zeros) >> ((64 -% 8 *% places) & 63) }
+
+  is_point = (whole_size < 8) & (((unsigned ^ zeros) >> ((8 *% whole_size) & 63)) & 0xff == '.')
+  has_no_digits = (size > 0) & (whole_size +% places == u64(is_negative))
+  fault = non_digits(fraction) | u64((has_point & (not is_point)) | has_no_digits | (places > 8))
+  sign = if size == 0 { 0 } else if is_negative { -1 } else { 1 }
+  DecimalParts { whole, fraction, sign, fault }
 }
 
 // Returns 8 if no byte has its top bit set.
