@@ -4,8 +4,9 @@
 // with no branches. It returns none unless every cell has the plain shape that it knows. A word's
 // lowest byte is its first, and arithmetic on a word is meant to wrap: its bytes are separate
 // lanes.
-part proofs/words, proofs/decimals
+part proofs/words, proofs/decimals, proofs/dates
 
+import time
 import cpu/simd
 import cpu/simd512
 import ./ids { max_id_digits }
@@ -201,6 +202,10 @@ inline fn first_marked_byte(marks: u64) -> Int {
 
 // Reads cells that are blank, or dates such as 2008-02-29 from the year 1 on, as day numbers.
 pub simd fn dates(window: Window, column: Size) -> List<Int>? {
+  claim if result is some(scores) {
+    scores.size == window.row_count and is_column(scores, window, window.column(column), :date, 0)
+  }
+
   simd512.enable()
   simd.enable_gathers()
   cells = window.column(column)
@@ -209,27 +214,49 @@ pub simd fn dates(window: Window, column: Size) -> List<Int>? {
   backs = window.words(cells, cell => before_end(cell, 0))[..count]
   var scores = List.filled(count, 0), faults = u32(0)
   for row in 0..count {
-    (dashed_month, size) = (u32(fronts[row] >> 32), size_of(cells[row]))
-    year_digits = u32.wrap(fronts[row] ^ zeros)
-    other_digits =
-      (((dashed_month >> 8) & 0xffff) | (u32(backs[row] >> 48) << 16)) ^ u32.wrap(zeros)
-    year = value_of_4(year_digits)
-    (month, day) = (pairs_of_4(other_digits) & 0xff, pairs_of_4(other_digits) >> 16)
+    invariant scores.size == count
+    invariant if faults == 0 { is_column(scores[..row], window, cells, :date, 0) }
 
-    is_date = (size == 10)
-      & (dashed_month & 0xff00_00ff == 0x2d00_002d)
-      & (non_digits_of_4(year_digits) | non_digits_of_4(other_digits) == 0)
-      & (year >= 1)
-      & (1 <= month)
-      & (month <= 12)
-      & (1 <= day)
-      & (day <= days_in(year, month))
+    size = size_of(cells[row])
+    date = date_parts(fronts[row], backs[row])
+    is_date = (size == 10) & date.is_real()
+    proof if is_date and window.is_cell(cells[row]) {
+      words_are_the_ends(window, cells[row], fronts[row], backs[row])
+      date_is_read(window.written(cells[row]), fronts[row], backs[row])
+    }
+
     faults |= u32((size != 0) & (not is_date))
-    scores[row] = if size == 0 { no_score } else { day_number(year, month, day) }
+    scores[row] = if size == 0 { no_score } else { day_number(date.year, date.month, date.day) }
   }
 
   scores.truncate(window.row_count)
   if faults == 0 { scores } else { none }
+}
+
+// `has_shape` is true if the digits and dashes are where they should be.
+data DateParts { year: u32, month: u32, day: u32, has_shape: Bool }
+
+// Takes apart a cell of 10 bytes that starts with `front` and ends with `back`.
+inline fn date_parts(front: u64, back: u64) -> DateParts {
+  dashed_month = u32(front >> 32)
+  year_digits = u32.wrap(front ^ zeros)
+  other_digits = (((dashed_month >> 8) & 0xffff) | (u32(back >> 48) << 16)) ^ u32.wrap(zeros)
+  DateParts {
+    year: value_of_4(year_digits),
+    month: pairs_of_4(other_digits) & 0xff,
+    day: pairs_of_4(other_digits) >> 16,
+    has_shape: (dashed_month & 0xff00_00ff == 0x2d00_002d)
+      & (non_digits_of_4(year_digits) | non_digits_of_4(other_digits) == 0),
+  }
+}
+
+inline fn DateParts.is_real(self) -> Bool {
+  @has_shape
+    & (@year >= 1)
+    & (1 <= @month)
+    & (@month <= 12)
+    & (1 <= @day)
+    & (@day <= days_in(@year, @month))
 }
 
 // Exact for every year of four digits.
