@@ -7,9 +7,9 @@ import ./ids { BatchIds }
 import ./labels { Labels }
 import ./roster { Batch, Layout, Part }
 import ./rule { Kind }
-import ./scores { Column }
+import ./scores { Column, is_read_as }
 import ./texts { Texts }
-import ./window { Window }
+import ./window { Cell, Window }
 import ./words
 
 // A part's numbers are narrowed while they're still in the cache. A power of two wastes no memory
@@ -111,6 +111,14 @@ fn IdColumn.take_all(edit self) -> BatchIds {
 
 // Tries the quickest way that could suit the column, and ends with the plain parser.
 fn add_scores(edit column: Column, window: Window, at: Size, kind: Kind) {
+  claim if succeeds {
+    column.continues(old column) and column.units.size == old column.units.size + window.row_count
+  }
+
+  claim if succeeds and (kind is :number or old column.places == 0) {
+    are_read(column.units[old column.units.size..], column.places, window, window.column(at), kind)
+  }
+
   if kind is :date {
     if words.dates(window, at) is some(days) { return column.extend(days, 0) }
   } else if column.places == 0 and words.small_numbers(window, at) is some(units) {
@@ -120,5 +128,62 @@ fn add_scores(edit column: Column, window: Window, at: Size, kind: Kind) {
     return column.extend(units, places)
   }
 
-  window.each_text(at, cell => column.push(scores.parse(cell, kind)))
+  spec before = column
+  cells = window.column(at)
+  for row, cell in cells[..window.row_count] {
+    invariant column.continues(before) and column.units.size == before.units.size + row
+    invariant if kind is :number or before.places == 0 {
+      (kind is :number or column.places == 0)
+        and are_read(column.units[before.units.size..], column.places, window, cells, kind)
+    }
+
+    spec last = column
+    score = window.with_text(cell, text => scores.parse(text, kind))
+    column.push(score)
+    proof scores.continuing_twice(before, last, column)
+    prove if kind is :number or before.places == 0 {
+      are_read(
+        column.units[before.units.size..before.units.size + row],
+        column.places,
+        window,
+        cells,
+        kind,
+      )
+    } by {
+      prove every done in 0..row {
+        is_read(column.units[before.units.size + done], column.places, window, cells[done], kind)
+      } by {
+        scores.rescaling_keeps_the_reading(
+          window.written(cells[done]).trim(),
+          kind,
+          last.units[before.units.size + done],
+          last.places,
+          column.places - last.places,
+        )
+      }
+    }
+
+    proof if score is some(known) {
+      scores.rescaling_keeps_the_reading(
+        window.written(cell).trim(),
+        kind,
+        known.units,
+        known.places,
+        column.places - known.places,
+      )
+    }
+  }
+}
+
+spec fn are_read(units: [Int], places: Int, window: Window, cells: [Cell], kind: Kind) -> Bool {
+  units.size <= cells.size
+    and every row, score in units { is_read(score, places, window, cells[row], kind) }
+}
+
+// A cell that isn't in quotes has the score that it says, apart from any spaces around it.
+spec fn is_read(units: Int, places: Int, window: Window, cell: Cell, kind: Kind) -> Bool {
+  written = window.written(cell)
+  not window.is_cell(cell)
+    or written.starts_with("\"")
+    or is_read_as(written.trim(), kind, units, places)
 }

@@ -134,7 +134,23 @@ pub spec fn score_in(units: Int) -> Int? {
   if units == no_score { none } else { units }
 }
 
-pub type Column { units: List<Int> = [], pub readonly places: Places = 0 }
+pub type Column { pub readonly units: List<Int> = [], pub readonly places: Places = 0 }
+
+// It starts with the scores of `earlier`, exactly, though perhaps in a finer unit.
+pub spec fn Column.continues(self, earlier: Column) -> Bool {
+  @places >= earlier.places
+    and @units.size >= earlier.units.size
+    and every i, units in earlier.units {
+      @units[i] == rescaled(units, @places - earlier.places)
+        and (is_score(@units[i]) or @units[i] == units)
+    }
+}
+
+pub spec fn rescaled(units: Int, more_places: Int) -> Int {
+  if units == no_score { no_score } else { units * 10.power(max(more_places, 0)) }
+}
+
+pub spec fn is_score(units: Int) -> Bool { -max_units <= units <= max_units }
 
 pub fn Column.new() -> Column { Column {} }
 
@@ -146,6 +162,18 @@ pub fn Column.clear(edit self) {
 pub fn Column.scores(self) -> List<Units?> { @units.map(units => Units.of(units)) }
 
 pub fn Column.push(edit self, score: Score?) fails TooWide {
+  claim if succeeds { @continues(old self) and @units.size == old @units.size + 1 }
+  claim if succeeds {
+    last = @units[@units.size - 1]
+    if score is some(known) {
+      @places == max(old @places, known.places)
+        and is_score(last)
+        and last == rescaled(known.units, @places - known.places)
+    } else {
+      @places == old @places and last == no_score
+    }
+  }
+
   some(known) = score else return @units.push(no_score)
   @refine(known.places)
   @units.push(scaled(known.units, @places - known.places))
@@ -154,9 +182,58 @@ pub fn Column.push(edit self, score: Score?) fails TooWide {
 // Adds scores, or `no_score`, that have at least the column's places.
 pub fn Column.extend(edit self, units: [Int], places: Places) fails TooWide {
   require places >= @places
+  claim if succeeds {
+    @continues(old self) and @places == places and @units[old @units.size..] == units
+  }
 
   @refine(places)
   @units.extend(units)
+}
+
+pub proof fn continuing_twice(first: Column, second: Column, third: Column) {
+  require second.continues(first), third.continues(second)
+  claim third.continues(first)
+
+  prove every units in first.units {
+    rescaled(rescaled(units, second.places - first.places), third.places - second.places)
+      == rescaled(units, third.places - first.places)
+  } by {
+    rescaling_twice(units, second.places - first.places, third.places - second.places)
+  }
+}
+
+pub proof fn rescaling_keeps_the_reading(
+  written: [u8],
+  kind: Kind,
+  units: Int,
+  places: Int,
+  more_places: Int,
+) {
+  claim if is_read_as(written, kind, units, places)
+      and (more_places == 0 or (more_places > 0 and kind is :number))
+      and (written.is_empty() or is_score(rescaled(units, more_places))) {
+    is_read_as(written, kind, rescaled(units, more_places), places + more_places)
+  }
+
+  if kind is :number and says(written, units, places) and more_places > 0 {
+    numeral.finer_units_say_the_same(written, units, places, more_places)
+  }
+}
+
+// A number or a date has no spaces around it.
+pub proof fn scores_need_no_trimming(written: [u8], kind: Kind, units: Int, places: Int) {
+  about is_read_as
+  claim if is_read_as(written, kind, units, places) { written.trim() == written }
+}
+
+proof fn rescaling_twice(units: Int, first: Int, second: Int) {
+  require first >= 0, second >= 0
+  decreases second
+  claim if rescaled(units, first) != no_score or units == no_score {
+    rescaled(rescaled(units, first), second) == rescaled(units, first + second)
+  }
+
+  if second > 0 { rescaling_twice(units, first, second - 1) }
 }
 
 // Adds a batch's lowest and highest scores, and a missing one if it has any. A column of just those
@@ -176,6 +253,10 @@ pub fn Column.stored(self) -> Stored {
 
 // Gives the column at least this many decimal places.
 fn Column.refine(edit self, places: Places) fails TooWide {
+  claim if succeeds {
+    @continues(old self) and @units.size == old @units.size and @places == max(old @places, places)
+  }
+
   if places <= @places { return }
   for edit units in @units {
     if units != no_score { units = scaled(units, places - @places) }
@@ -185,6 +266,12 @@ fn Column.refine(edit self, places: Places) fails TooWide {
 }
 
 fn scaled(units: Units, more_places: Places) -> Units fails TooWide {
+  claim if is_score(units * 10.power(more_places)) {
+    succeeds and result == units * 10.power(more_places)
+  } else {
+    fails
+  }
+
   Units.of(units.checked_mul(powers_of_ten[more_places]) else fail TooWide {}) else fail TooWide {}
 }
 
