@@ -10,7 +10,7 @@ import ./problem { Problem }
 import ./records { Candidate, Records }
 import ./roster { Request, Roster }
 import ./rule { Rule }
-import ./scores { Score, Units }
+import ./scores { Score, Units, no_score }
 import ./sort { Sort, default_page_size }
 
 pub data Results { rules: List<Rule>, passes: List<Digit>, ids: Ids, merit: Merit }
@@ -21,9 +21,7 @@ pub fn Results.new(
   memory: Memory,
   page_size: Size = default_page_size,
 ) -> Results {
-  extremes = roster.extremes
-  fields = List.filled_by(extremes.size, i => Field.measure(request.rules[i], extremes[i].scores()))
-  keys = Keys.new(fields, extremes.map(column => column.places))
+  keys = measure(request.rules, roster)
 
   // A record has the key in its lowest bits, then a cell number for each category column, then the
   // id.
@@ -55,6 +53,27 @@ pub fn Results.new(
     ids,
     merit: Merit { keys, records, categories: lists, sort: order },
   }
+}
+
+fn measure(rules: [Rule], roster: Roster) -> Keys {
+  claim result.fields.size == roster.extremes.size and result.places.size == roster.extremes.size
+  claim every i, field in result.fields { i < rules.size and field.follows(rules[i]) }
+
+  // The range is the real one: its ends are somebody's scores, and it has a code for a missing
+  // score only if somebody lacks one.
+  claim if roster.has_real_extremes() {
+    every i, field in result.fields {
+      (field.missing is none or roster.has_score(i, no_score, result.places[i]))
+        and if field.span is some(span) {
+          roster.has_score(i, span.lowest, result.places[i])
+            and roster.has_score(i, span.highest, result.places[i])
+        }
+    }
+  }
+
+  extremes = roster.extremes
+  fields = List.filled_by(extremes.size, i => Field.measure(rules[i], extremes[i].scores()))
+  Keys.new(fields, extremes.map(column => column.places))
 }
 
 // What `placed_by` can say, after a comma: each rule's column, then a tie, and then the top.

@@ -84,6 +84,9 @@ pub data JoinedPart {
   renumbered: Frozen<List<List<u32>>>,
 }
 
+// Each candidate has a number of 32 bits, and so has each rank.
+pub const max_candidates = 4_294_967_295
+
 // The whole sheet. `extremes` has a column for each rule, with the ends of each part's range, and
 // `dictionaries` has one for each category column.
 pub data Roster {
@@ -94,7 +97,23 @@ pub data Roster {
   dictionaries: List<Dictionary>,
 }
 
+// Every one of a rule's extremes is somebody's score.
+pub spec fn Roster.has_real_extremes(self) -> Bool {
+  every rule, column in @extremes {
+    every units in column.units { @has_score(rule, units, column.places) }
+  }
+}
+
+// Somebody has this score under a rule, in units of `places`.
+pub spec fn Roster.has_score(self, rule: Int, units: Int, places: Int) -> Bool {
+  any part in @parts {
+    part.scores.get(rule) is some(stored) and stored.has(units, places)
+  }
+}
+
 pub fn Roster.new(layout: Layout) -> Roster {
+  claim result.has_real_extremes()
+
   Roster {
     extremes: List.filled(layout.rules.size, Column.new()),
     dictionaries: List.filled(layout.categories_at.size, Dictionary.new()),
@@ -102,24 +121,100 @@ pub fn Roster.new(layout: Layout) -> Roster {
 }
 
 pub fn Roster.add(edit self, layout: Layout, take batch: Batch) fails Problem {
+  spec total = old @count + (old batch).parts.sum(part => part.count)
+  claim if succeeds and (old self).has_real_extremes() { @has_real_extremes() }
+
+  // A sheet is refused for its size only if some candidate would have no number.
+  claim if succeeds {
+    @count == total and (batch.parts.is_empty() or total <= max_candidates)
+  }
+
+  claim if fails :too_many_candidates { total > max_candidates }
+
   renumbered = Frozen.of(
     List.filled_by(@dictionaries.size, i => @dictionaries[i].merge(batch.dictionaries[i]))
   )
-  for part in take batch.parts {
-    Part { count, ids, scores, cell_numbers } = take part
-    if @count + count > u32.max_value() { fail :too_many_candidates }
-    @count += count
-    for i, stored in scores {
-      @extremes[i].push_extremes(stored) catch _ { fail :column_too_wide(layout.rules[i].1.column) }
+  spec parts = batch.parts
+  for done, part in take batch.parts {
+    invariant @count == old @count + parts[..done].sum(each_part => each_part.count)
+    invariant done == 0 or @count <= max_candidates
+    invariant if (old self).has_real_extremes() { @has_real_extremes() }
+
+    if @count + part.count > max_candidates { fail :too_many_candidates }
+    @add_part(layout, part, renumbered)
+  }
+}
+
+fn Roster.add_part(
+  edit self,
+  layout: Layout,
+  take part: Part,
+  take renumbered: Frozen<List<List<u32>>>,
+) fails Problem {
+  claim never fails :too_many_candidates
+  claim if succeeds { @count == old @count + part.count }
+  claim if succeeds and (old self).has_real_extremes() { @has_real_extremes() }
+
+  Part { count, ids, scores, cell_numbers } = take part
+  @count += count
+  for i, stored in scores {
+    invariant @extremes.size == old @extremes.size and i <= @extremes.size
+    invariant every later in i..@extremes.size { @extremes[later] == (old @extremes)[later] }
+    invariant every done in 0..i {
+      has_added_extremes((old @extremes)[done], @extremes[done], scores[done])
     }
 
-    numbers = @add_ids(ids)
-    @parts.push(JoinedPart { count, ids: numbers, scores, cell_numbers, renumbered })
+    @extremes[i].push_extremes(stored) catch _ { fail :column_too_wide(layout.rules[i].1.column) }
+  }
+
+  numbers = @add_ids(ids)
+  @parts.push(JoinedPart { count, ids: numbers, scores, cell_numbers, renumbered })
+  proof if (old self).has_real_extremes() { extremes_stay_real(old self, self) }
+}
+
+spec fn has_added_extremes(before: Column, after: Column, stored: Stored) -> Bool {
+  after.continues(before)
+    and every i in before.units.size..after.units.size { stored.has(after.units[i], after.places) }
+}
+
+proof fn extremes_stay_real(before: Roster, after: Roster) {
+  require before.has_real_extremes(), after.extremes.size == before.extremes.size
+  require after.parts.size == before.parts.size + 1,
+    every i, part in before.parts { after.parts[i].scores == part.scores }
+  require every rule, column in after.extremes {
+    if after.parts[before.parts.size].scores.get(rule) is some(stored) {
+      has_added_extremes(before.extremes[rule], column, stored)
+    } else {
+      column == before.extremes[rule]
+    }
+  }
+
+  claim after.has_real_extremes()
+
+  prove every rule, earlier in before.extremes {
+    every i, units in earlier.units {
+      after.has_score(rule, after.extremes[rule].units[i], after.extremes[rule].places)
+    }
+  } by {
+    more_places = after.extremes[rule].places - earlier.places
+    if before.parts.find_where(
+      part => part.scores.get(rule) is some(stored) and stored.has(units, earlier.places)
+    ) is some(at) {
+      scores.finer_units_are_still_had(
+        after.parts[at].scores[rule],
+        units,
+        earlier.places,
+        more_places,
+      )
+    }
   }
 }
 
 // Returns a part's ids if they stay as numbers. One id that isn't a number turns them all to text.
 fn Roster.add_ids(edit self, take ids: BatchIds) -> Numbers? {
+  claim @parts.size == old @parts.size
+    and every i, part in @parts { part.scores == (old @parts)[i].scores }
+
   if @id_texts is none and ids is :numbered(numbers) { return numbers }
   var texts = @id_texts.take() else @take_numbered_ids()
   texts.append(ids.into_texts())

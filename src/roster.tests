@@ -79,3 +79,15 @@ test "a damaged sheet is read or refused, without a panic" (position: u16, new_b
     () => refusal(sheet),
   )
 }
+
+test "a sheet can have 4,294,967,295 candidates, and no more" {
+  piece = Piece { first_line: 1, bytes: "roll,total\nA,1\nB,2\n".bytes.list() }
+  layout = Layout.new(Request { rules: [Rule { column: "total", order: :highest }] }, piece)
+  var roster = Roster { ..Roster.new(layout), count: 4_294_967_293 }
+  roster.add(layout, Batch.read(layout, piece))
+  expect roster.count == u32.max_value()
+
+  roster.count = 4_294_967_294
+  expect roster.add(layout, Batch.read(layout, piece)) fails :too_many_candidates
+  expect Problem.too_many_candidates.message() == "there are more than 4,294,967,295 candidates"
+}

@@ -239,9 +239,19 @@ proof fn rescaling_twice(units: Int, first: Int, second: Int) {
 // Adds a batch's lowest and highest scores, and a missing one if it has any. A column of just those
 // has the same range and the same places as the whole one.
 pub fn Column.push_extremes(edit self, stored: Stored) fails TooWide {
+  claim if succeeds { @continues(old self) }
+  claim if succeeds {
+    every i in old @units.size..@units.size { stored.has(@units[i], @places) }
+  }
+
   if stored.has_missing { @push(none) }
   span = stored.span else return
-  for units in [span.lowest, span.highest] { @push(Score { units, places: stored.places }) }
+  spec with_missing = self
+  @push(Score { units: span.lowest, places: stored.places })
+  spec with_lowest = self
+  @push(Score { units: span.highest, places: stored.places })
+  proof continuing_twice(with_missing, with_lowest, self)
+  proof continuing_twice(old self, with_missing, self)
 }
 
 pub fn Column.stored(self) -> Stored {
@@ -305,6 +315,31 @@ pub spec fn Stored.score(self, i: Int) -> Int? {
 pub spec fn Stored.score_with(self, places: Int, i: Int) -> Int? {
   units = @score(i) else return none
   units * 10.power(max(places - @places, 0))
+}
+
+// Somebody in the batch has this score, in units of `places`.
+pub spec fn Stored.has(self, units: Int, places: Int) -> Bool {
+  (units == no_score or (is_score(units) and places >= @places))
+    and any i in 0..@offsets.count { @score_with(places, i) == score_in(units) }
+}
+
+pub proof fn finer_units_are_still_had(stored: Stored, units: Int, places: Int, more_places: Int) {
+  require more_places >= 0
+
+  spec finer = rescaled(units, more_places)
+  claim if stored.has(units, places) and (is_score(finer) or finer == units) {
+    stored.has(finer, places + more_places)
+  }
+
+  if places >= stored.places { powers_multiply(places - stored.places, more_places) }
+}
+
+proof fn powers_multiply(first: Int, second: Int) {
+  require first >= 0, second >= 0
+  decreases second
+  claim 10.power(first + second) == 10.power(first) * 10.power(second)
+
+  if second > 0 { powers_multiply(first, second - 1) }
 }
 
 simd fn Stored.of(scores: [Int], places: Places) -> Stored {
