@@ -17,11 +17,19 @@ pub type Bands { pub readonly count: Size, blocks: List<Dealt<u16>> }
 pub fn Bands.deal(records: Records, key_bits: Size, size: Size) -> Bands {
   require size > 0
 
+  // Any two bands in a row have more than `size` candidates between them, to go by the sample.
+  claim result.count >= 1 and result.count / 2 * (size + 1) <= records.count
+
   width = if records.count > size { min(key_bits, max_prefix_bits) } else { 0 }
   prefix = Slot { low_bit: key_bits - width, width }
   band_of = band_of_each_prefix(records, prefix, size)
   count = Int(band_of[band_of.size - 1]) + 1
   blocks = parallel.filled_by(records.block_count(), block => {
+    (first, end) = records.block_range(block)
+    if count == 1 {
+      return piles.single(List.filled_by(end - first, i => u16(i)))
+    }
+
     bands = records.map_block(block, prefix, top => band_of[Int(top)])
     piles.deal(bands.size, count, i => bands[i], i => u16(i))
   })
@@ -31,6 +39,7 @@ pub fn Bands.deal(records: Records, key_bits: Size, size: Size) -> Bands {
 
 fn band_of_each_prefix(records: Records, prefix: Slot, size: Size) -> List<u16> {
   require size > 0
+  claim every band in result { (band + 1) / 2 * (size + 1) <= records.count }
 
   step = size.ceil_div(samples_per_band)
   sampled = List.filled_by(records.count / step, i => Candidate(i * step))
@@ -38,7 +47,13 @@ fn band_of_each_prefix(records: Records, prefix: Slot, size: Size) -> List<u16> 
   numbers.sort_u32s(edit sample)
 
   var band_of = List<u16>(), band = u16(0), filled = 0
-  for alike in sample.chunks_by(top => top) {
+  runs = sample.chunks_by(top => top)
+  for done, alike in runs {
+    invariant every earlier in band_of { earlier <= band }
+    invariant filled >= 0
+      and (band + 1) / 2 * (size + 1) + (if band % 2 == 0 { filled } else { 0 })
+        <= runs[..done].sum(run => run.size) * step
+
     band_of.grow_to(alike[0], band)
     if filled > 0 and filled + alike.size * step > size { (band, filled) = (band + 1, 0) }
     filled += alike.size * step

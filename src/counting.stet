@@ -10,13 +10,15 @@ import ./records { Candidate, Records, Rows }
 pub const max_few = 65_535
 
 // One core's counters for `sort_few`. They're kept as bytes so that four can be summed as one word.
-pub type Table { bytes: List<u8> }
+pub unique type Table { bytes: List<u8> }
 
 pub fn Table.bytes_for(passes: [Digit]) -> Size {
   max(2 << (passes.map(pass => pass.width).max() else 0), 8)
 }
 
 pub fn Table.new(passes: [Digit]) -> Table {
+  claim result.bytes.size == Table.bytes_for(passes)
+
   Table { bytes: List.filled(Table.bytes_for(passes), u8(0)) }
 }
 

@@ -17,6 +17,7 @@ pub inline fn deal<Item: Plain>(
   item: fn(Size) -> Item,
 ) -> Dealt<Item> {
   require count > 0
+  claim result.bounds.size == pile_count + 1  // These are its only counters.
 
   // Each size becomes the start of its pile, and moves up to the end as the pile is filled.
   var bounds = List.filled(pile_count + 1, u32(0)), start = u32(0)
@@ -32,6 +33,11 @@ pub inline fn deal<Item: Plain>(
   }
 
   Dealt { bounds, items }
+}
+
+// One pile needs no counting.
+pub fn single<Item>(take items: List<Item>) -> Dealt<Item> {
+  Dealt { bounds: [0, u32(items.size)], items }
 }
 
 pub fn sizes<Item>(blocks: [Dealt<Item>], pile_count: Size) -> List<Size> {

@@ -9,7 +9,7 @@ import tasks
 import ./bands { Bands }
 import ./counting { Table, max_few }
 import ./keys { Digit }
-import ./passes { Memory, counter_bytes }
+import ./passes { Memory, counter_bytes, table_bytes }
 import ./records { Candidate, Records, Rows }
 
 // About as many as keep a page's work in a core's own cache.
@@ -19,25 +19,23 @@ pub const default_page_size = 28_000
 const max_paged_digit_bits = 20
 
 pub type Sort { passes: List<Digit>, memory: Memory, bands: Bands, pages: List<Source> }
+  // A table can always be lent, so no core waits for good.
+  claim Table.bytes_for(@passes) <= @memory
 
 type Source = unsorted(band: Size) | sorted(List<Candidate>)
 
-// `passes` has to cover the keys, as a plan's digits do. Its counters have to fit in `memory`.
+// `passes` has to cover the keys, as a plan's digits do.
 pub fn Sort.new(records: Records, passes: [Digit], memory: Memory, page_size: Size) -> Sort {
   require 0 < page_size <= max_few
-
-  // Dealing counts too, with a counter for each band on each core. Any two bands in a row are
-  // larger than the size that they aim for.
-  max_bands = memory / (counter_bytes * cores.count()) - 1
-  can_page = passes.all(pass => pass.width <= max_paged_digit_bits)
-  band_size = if can_page and max_bands >= 2 {
-    max(page_size, records.count.ceil_div(max_bands / 2))
-  } else {
-    max(records.count, 1)
+  proved require every pass in passes { table_bytes(pass.width) <= memory }
+  claim before counting.sort_many(_, _, used) {
+    every pass in used { table_bytes(pass.width) <= memory }
   }
 
+  can_page = passes.all(pass => pass.width <= max_paged_digit_bits)
+  wanted = if can_page { page_size } else { max(records.count, 1) }
   key_bits = passes.sum(pass => Int(pass.width))
-  bands = Bands.deal(records, key_bits, band_size)
+  bands = deal(records, key_bits, wanted, memory, cores.count())
 
   var pages = List<Source>()
   for band, size in bands.sizes() {
@@ -56,6 +54,18 @@ pub fn Sort.new(records: Records, passes: [Digit], memory: Memory, page_size: Si
   Sort { passes: passes.list(), memory, bands, pages }
 }
 
+// Aims for bands of `size` candidates, or larger ones if there would be too many to count.
+fn deal(records: Records, key_bits: Size, size: Size, memory: Memory, core_count: Size) -> Bands {
+  require size > 0, core_count > 0
+
+  // Each core has a counter for each band and one more, unless there's just one band. They all fit.
+  claim result.count == 1 or (result.count + 1) * counter_bytes * core_count <= memory
+
+  max_pairs = (memory / (counter_bytes * core_count) - 1) / 2
+  smallest = if max_pairs > 0 { records.count.ceil_div(max_pairs) } else { records.count }
+  Bands.deal(records, key_bits, max(size, smallest))
+}
+
 pub fn Sort.page_count(self) -> Size { @pages.size }
 
 // Some candidates from best to worst, and their records.
@@ -69,13 +79,19 @@ pub inline fn Sort.fold<State: Owned, R: Copy + Owned, E: Copy>(
   f: concurrent fn(Size, take Sorted) -> R fails E,
   add: concurrent fn(edit State, take R) fails E,
 ) -> State fails E {
-  with Tables = TablePool { unmade: @memory / Table.bytes_for(@passes) } {
+  // The pool has the only counters that a page is sorted with.
+  claim never uses Table.new except [TablePool.borrow, f, add]
+  claim never uses counting.sort_many except [f, add]
+
+  with Tables = TablePool { memory: @memory } {
     numbers = List.filled_by(@pages.size, page => Size(page))
     cores.fold(numbers, :in_order, initial, page => f(page, @page(records, page)), add)
   }
 }
 
 fn Sort.page(self, records: Records, page: Size) -> Sorted {
+  claim result.rows.are_of(records, result.candidates)
+
   match @pages[page] {
     :sorted(candidates) => Sorted { candidates, rows: records.select(candidates) }
     :unsorted(band) => {
@@ -105,11 +121,22 @@ fn wait_for_table(passes: [Digit]) -> Table {
 
 const table_returned = tasks.Notify.new()
 
-type TablePool { unmade: Size, free: List<Table> = [] }
+// `made_bytes` is the size of all the tables that it has made, whether they're lent or free.
+type TablePool { memory: Memory, made_bytes: Size = 0, free: List<Table> = [] }
+  claim @made_bytes <= @memory
+  claim every method except [borrow] { @made_bytes == old @made_bytes }
+  claim every method { @memory == old @memory }
 
 fn TablePool.borrow(edit self, passes: [Digit]) -> Table? {
-  if not @free.is_empty() or @unmade == 0 { return @free.pop() }
-  @unmade -= 1
+  claim Table.new.calls.size <= 1
+  claim @made_bytes == old @made_bytes + Table.new.calls.size * Table.bytes_for(passes)
+  claim (result is none)
+    == (old @free.is_empty() and old @made_bytes + Table.bytes_for(passes) > @memory)
+
+  if not @free.is_empty() { return @free.pop() }
+  bytes = Table.bytes_for(passes)
+  if bytes > @memory - @made_bytes { return none }
+  @made_bytes += bytes
   Table.new(passes)
 }
 

@@ -1,6 +1,8 @@
 import ./passes { plan }
 import ./records { block_candidates }
-import ./samples { SampleRule, plain_keys, sample_keys }
+import ./rule { Rule }
+import ./samples { SampleRule, keys_of, plain_keys, sample_keys }
+import ./scores { Column, Score }
 
 type Count = Int where 0 <= it <= 60
 type SmallMemory = Int where 8 <= it <= 4096
@@ -55,9 +57,18 @@ test "cores share the two tables that fit, in any order" {
 
 test "no more tables are lent than fit" {
   digits = plan(20, 4096)
-  var pool = TablePool { unmade: 4096 / Table.bytes_for(digits) }
+  var pool = TablePool { memory: 4096 }
   (first, second) = (pool.borrow(digits), pool.borrow(digits))
   expect first is not none and pool.borrow(digits) is none
   pool.give_back(second else panic("two tables fit"))
   expect pool.borrow(digits) is not none
+}
+
+test "bands are as small as asked, unless the cores couldn't all count that many" {
+  var column = Column.new()
+  for units in 0..60 { column.push(Score { units }) }
+  (keys, records) = keys_of([(Rule { column: "x", order: :lowest }, column)], 60)
+  expect deal(records, keys.bits, 10, 1 << 20, 4).sizes() == [10, 10, 10, 10, 10, 10]
+  expect deal(records, keys.bits, 10, 4 * 4 * 5, 4).sizes() == [30, 30]
+  expect deal(records, keys.bits, 10, 8, 64).sizes() == [60]
 }
