@@ -13,16 +13,25 @@ pub const overall: ListNumber = 0
 
 // A category column's different cells, numbered in the order that they were first seen.
 pub type Dictionary { numbers: Map<Text, u32> = Map() }
+  claim every i, entry in @numbers.entry_list() { entry.value == i }
+
+// The cells, by number.
+pub spec fn Dictionary.cells(self) -> [Text] { @numbers.entry_list().map(entry => entry.key) }
 
 pub fn Dictionary.new() -> Dictionary { Dictionary {} }
 
 pub fn Dictionary.number_of(edit self, cell: Str) -> u32 {
+  claim (old self).cells().is_prefix_of(@cells()) and @cells().get(result) == cell
+
   unused = u32(@numbers.size)
   @numbers.get_or_insert(cell, unused)
 }
 
 // Takes in a batch's cells, and returns the number here for each of its numbers.
 pub fn Dictionary.merge(edit self, batch: Dictionary) -> List<u32> {
+  claim (old self).cells().is_prefix_of(@cells()) and result.size == batch.cells().size
+  claim every i, number in result { @cells().get(number) == batch.cells()[i] }
+
   batch.numbers.map((cell, _) => @number_of(cell))
 }
 
@@ -32,13 +41,32 @@ pub data Cell { labels: Text, lists: List<ListNumber> }
 
 // A candidate's record has the number of their cell in `slot`. For each cell, `list_bits` says
 // which of the column's first 64 lists it's in.
-pub data Column {
-  name: Text,
-  cells: List<Cell>,
-  slot: Slot,
-  first_list: ListNumber,
-  list_count: Size,
-  list_bits: List<u64>,
+pub type Column {
+  pub readonly name: Text,
+  pub readonly cells: List<Cell>,
+  pub readonly slot: Slot,
+  pub readonly first_list: ListNumber,
+  pub readonly list_count: Size,
+  pub readonly list_bits: List<u64>,
+}
+  claim every cell in @cells {
+    is_rising(cell.lists)
+      and every list in cell.lists { @first_list <= list < @first_list + @list_count }
+  }
+
+  claim @list_bits.size == @cells.size
+    and every i, cell in @cells { are_bits_of(@list_bits[i], cell.lists, @first_list) }
+
+pub spec fn is_rising(numbers: [Int]) -> Bool {
+  every j in 0..numbers.size {
+    every i in 0..j { numbers[i] < numbers[j] }
+  }
+}
+
+pub spec fn are_bits_of(bits: u64, lists: [ListNumber], first_list: Int) -> Bool {
+  every k in 0..64 {
+    has_bit(bits, k) == any list in lists { list == first_list + k }
+  }
 }
 
 // After "overall", the lists are named COLUMN=LABEL, in order of column and then of label.
@@ -46,30 +74,98 @@ pub type Categories {
   pub readonly list_names: List<Text> = ["overall"],
   pub readonly columns: List<Column> = [],
 }
+  // No list belongs to two columns, and the overall one belongs to none.
+  claim @list_names.size > overall and every j, column in @columns {
+    overall < column.first_list
+      and column.first_list + column.list_count <= @list_names.size
+      and every i in 0..j {
+        @columns[i].first_list + @columns[i].list_count <= column.first_list
+      }
+  }
 
 pub fn Categories.new() -> Categories { Categories {} }
 
 // The column's slot in the records starts at `low_bit`.
 pub fn Categories.add_column(edit self, name: Str, column: Dictionary, low_bit: Size) {
+  claim @columns.size == old @columns.size + 1 and (old @columns).is_prefix_of(@columns)
+  claim (old @list_names).is_prefix_of(@list_names)
+
+  // Each cell is in the lists that are named after its labels, and in no others.
+  claim @columns.last() is some(added)
+    and added.cells.size == column.cells().size
+    and every i, cell in added.cells {
+      own = labels_in(column.cells()[i])
+      cell.lists.size == own.size
+        and every k, list in cell.lists { @list_names[list] == "{name}={own[k]}" }
+    }
+
   labels_by_cell = column.numbers.map((cell, _) => labels_in(cell))
-  first = @list_names.size
-  var lists = Map<Text, ListNumber>()
-  for label in sorted_set(labels_by_cell.flatten()) {
-    lists[label] = @list_names.size
-    @list_names.push("{name}={label}")
+  labels = sorted_set(labels_by_cell.flatten())
+  added = Column.new(name, labels_by_cell, labels, @list_names.size, low_bit)
+  @list_names.append(labels.map(label => "{name}={label}"))
+  @columns.push(added)
+}
+
+// Each of `labels` gets a list, from `first_list` on.
+fn Column.new(
+  name: Str,
+  labels_by_cell: [List<Text>],
+  labels: [Text],
+  first_list: ListNumber,
+  low_bit: Size,
+) -> Column {
+  proved require is_sorted_set(labels), every own in labels_by_cell { is_sorted_set(own) }
+  claim result.first_list == first_list and result.list_count == labels.size
+  claim result.cells.size == labels_by_cell.size
+
+  // A cell is in the list of each of its labels, and in no other.
+  claim every i, cell in result.cells {
+    cell.lists.size == labels_by_cell[i].size
+      and every k, list in cell.lists { labels[list - first_list] == labels_by_cell[i][k] }
   }
 
-  cells = labels_by_cell.map(labels => Cell {
-    labels: labels.join(";"),
-    lists: labels.map(label => lists.get(label) else panic("every label has a list")),
-  })
+  var positions = Map<Text, Size>()
+  for position, label in labels {
+    invariant every known, at in positions { labels.get(at) == known }
+
+    positions[label] = position
+  }
+
+  var cells = List<Cell>()
+  for done, own in labels_by_cell {
+    invariant cells.size == done and every i, cell in cells {
+      are_lists_of(cell.lists, labels_by_cell[i], labels, first_list)
+    }
+
+    lists = own.map(
+      label => ListNumber(first_list + (positions.get(label) else panic("every label has a list")))
+    )
+    cells.push(Cell { labels: own.join(";"), lists })
+  }
 
   slot = Slot { low_bit, width: u64(max(cells.size - 1, 0)).bit_width() }
-  list_bits = cells.map(cell => {
-    cell.lists.sum(list => if list - first < 64 { u64(1) << (list - first) } else { 0 })
-  })
+  list_bits = cells.map(cell => bits_of(cell.lists, first_list))
+  Column { name, cells, slot, first_list, list_count: labels.size, list_bits }
+}
 
-  @columns.push(Column { name, cells, slot, first_list: first, list_count: lists.size, list_bits })
+spec fn are_lists_of(lists: [ListNumber], own: [Text], labels: [Text], first_list: Int) -> Bool {
+  lists.size == own.size and every k, list in lists { labels.get(list - first_list) == own[k] }
+}
+
+fn bits_of(lists: [ListNumber], first_list: ListNumber) -> u64 {
+  claim are_bits_of(result, lists, first_list)
+
+  var bits = u64(0)
+  for done, list in lists {
+    invariant are_bits_of(bits, lists[..done], first_list)
+
+    if 0 <= list - first_list < 64 {
+      proof set_bit_if(bits, list - first_list, true)
+      bits |= u64(1) << (list - first_list)
+    }
+  }
+
+  bits
 }
 
 // Gives `rows` the cell numbers of a part's candidates, from position `from` on. Each column has
@@ -97,6 +193,12 @@ pub fn Categories.cell_numbers(self, rows: Rows) -> List<List<u32>> {
 }
 
 fn labels_in(cell: Str) -> List<Text> {
+  claim is_sorted_set(result)
+  claim every label: Text {
+    result.has(label)
+      == (not label.is_empty() and any part in cell.split(';') { part.trim() == label })
+  }
+
   var labels = List<Text>()
   for label in cell.split(';') {
     if not label.trim().is_empty() { labels.push(label.trim()) }
@@ -105,7 +207,16 @@ fn labels_in(cell: Str) -> List<Text> {
   sorted_set(labels)
 }
 
+spec fn is_sorted_set(labels: [Text]) -> Bool {
+  every j in 0..labels.size {
+    every i in 0..j { labels[i] < labels[j] }
+  }
+}
+
 fn sorted_set(take labels: List<Text>) -> List<Text> {
+  claim is_sorted_set(result)
+  claim every label: Text { result.has(label) == (old labels).has(label) }
+
   labels.sort()
   labels.dedup()
   labels
