@@ -1,19 +1,44 @@
 // Sorts a page's rows into the lists that they're in.
+part proofs/members
+
 import masks
 import cpu/filters
 import cpu/simd512
 import sorted/numbers
-import ./categories { Categories, Column, ListNumber }
+import ./categories { Categories, Column, ListNumber, overall }
 
 // A candidate's position in a page.
 pub type Row = u16
 
 // `lists` has the categories' lists that have members here, in order. The members of one are the
-// `rows` from its bound up to the next, in order.
+// `rows` from its bound up to the next, in order. `owners` has the list for each of `rows`.
 pub type Members {
   pub readonly lists: List<ListNumber> = [],
   pub readonly bounds: List<Size> = [0],
   pub readonly rows: List<Row> = [],
+  pub readonly owners: ProofOnly<List<ListNumber>> = proof_only([]),
+}
+  // No list comes twice, and no row comes twice in a list.
+  claim are_in_order(@owners, @rows)
+  claim are_cut(@owners, @lists, @bounds) and @bounds[@lists.size] == @rows.size
+
+pub spec fn Members.has(self, list: Int, row: Int) -> Bool {
+  any at, owner in @owners { owner == list and @rows.get(at) == row }
+}
+
+// Each of the column's lists has just the rows whose cells are in it.
+pub spec fn Members.has_column(self, column: Column, cell_numbers: [u32]) -> Bool {
+  every list in column.first_list..column.first_list + column.list_count {
+    every row in 0..65_536 {
+      @has(list, row) == is_member(column, cell_numbers, list, row)
+    }
+  }
+}
+
+pub spec fn is_member(column: Column, cell_numbers: [u32], list: Int, row: Int) -> Bool {
+  cell_numbers.get(row) is some(number)
+    and column.cells.get(number) is some(cell)
+    and any own in cell.lists { own == list }
 }
 
 // Rows are tested for a list this many at a time.
@@ -24,8 +49,23 @@ const max_scanned_lists = 64
 
 // `cell_numbers` gives each row's cell in one of the categories' columns.
 pub inline fn Members.of(categories: Categories, cell_numbers: fn(Size) -> List<u32>) -> Members {
+  claim every i, column in categories.columns { result.has_column(column, cell_numbers(i)) }
+  claim every list in result.lists { overall < list < categories.list_names.size }
+
   var members = Members {}
   for i, column in categories.columns {
+    invariant every done in 0..i {
+      members.has_column(categories.columns[done], cell_numbers(done))
+    }
+
+    invariant every list in members.owners {
+      i > 0
+        and overall
+          < list
+          < categories.columns[i - 1].first_list + categories.columns[i - 1].list_count
+    }
+
+    spec before = members
     cells = cell_numbers(i)
     if i == 0 { members.rows.reserve(cells.size * categories.columns.size) }
     if column.list_count <= max_scanned_lists {
@@ -33,13 +73,22 @@ pub inline fn Members.of(categories: Categories, cell_numbers: fn(Size) -> List<
     } else {
       members.sort(column, cells)
     }
+
+    prove every done in 0..i {
+      members.has_column(categories.columns[done], cell_numbers(done))
+    } by {
+      earlier_columns_stay(before, members, column, categories.columns[done], cell_numbers(done))
+    }
   }
 
   members
 }
 
 simd fn Members.scan(edit self, column: Column, cell_numbers: [u32]) {
-  require column.list_count <= max_scanned_lists
+  require column.list_count <= max_scanned_lists, cell_numbers.size <= 65_536
+  proved require every list in @owners { list < column.first_list }
+  claim @adds_lists(old self, column.first_list, column.first_list + column.list_count)
+  claim @has_column(column, cell_numbers)
 
   simd512.enable()
   var marks = List.filled(cell_numbers.size.round_up(lanes), u16(0))
@@ -47,42 +96,187 @@ simd fn Members.scan(edit self, column: Column, cell_numbers: [u32]) {
 
   // A row's mark has a bit for each of 16 lists.
   for first in 0..column.list_count by 16 {
-    list_bits = column.list_bits[..]
-    for row, cell in cell_numbers { marks[row] = u16.wrap(list_bits[cell] >> first) }
-    for bit in 0..min(column.list_count - first, 16) {
-      wanted = u16(1) << bit
-      var count = 0, rows = [Row(0); lanes]
-      for k in 0..lanes { rows[k] = Row(k) }
-      for group in 0..marks.size / lanes {
-        are_members = masks.bitmask_x32(k => marks[lanes * group + k] & wanted != 0)
-        count = filters.append_selected_u16(rows, are_members, edit found, count)
+    invariant marks.size == cell_numbers.size.round_up(lanes)
+    invariant every row in cell_numbers.size..marks.size { marks[row] == 0 }
+    invariant @is_scanned(old self, column, cell_numbers, min(first, column.list_count))
 
-        // It wraps only after the last group of a page that's as large as can be.
-        for k in 0..lanes { rows[k] = rows[k] +% lanes }
+    list_bits = column.list_bits[..]
+    for row, cell in cell_numbers {
+      invariant marks.size == cell_numbers.size.round_up(lanes)
+      invariant every padding in cell_numbers.size..marks.size { marks[padding] == 0 }
+      invariant every done in 0..row {
+        list_bits.get(cell_numbers[done]) is some(bits) and marks[done] == u16.wrap(bits >> first)
       }
 
-      if count == 0 { continue }
-      @lists.push(column.first_list + first + bit)
-      @rows.extend(found[..count])
-      @bounds.push(@rows.size)
+      marks[row] = u16.wrap(list_bits[cell] >> first)
+    }
+
+    for bit in 0..min(column.list_count - first, 16) {
+      invariant @is_scanned(old self, column, cell_numbers, first + bit)
+
+      list = ListNumber(column.first_list + first + bit)
+      count = find_marked(marks, u16(1) << bit, edit found)
+      prove every row in 0..65_536 {
+        is_marked(marks, u16(1) << bit, row) == is_member(column, cell_numbers, list, row)
+      } by {
+        if row < cell_numbers.size { mark_has_its_bit(list_bits[cell_numbers[row]], first, bit) }
+      }
+
+      spec before = self
+      if count > 0 { @add_list(list, found[..count]) }
+      proof one_more_list(
+        old self,
+        before,
+        self,
+        column,
+        cell_numbers,
+        first + bit,
+        list,
+        found[..count],
+      )
     }
   }
 }
 
-// It takes no longer for a million lists than for a hundred.
-fn Members.sort(edit self, column: Column, cell_numbers: [u32]) {
-  var pairs = List<u64>()
-  for row, cell in cell_numbers {
-    for list in column.cells[cell].lists { pairs.push((u64(list) << 16) | u64(Row(row))) }
+// Starts `found` with the rows whose marks have the `wanted` bit, and returns how many there are.
+inline fn find_marked(marks: [u16], wanted: u16, edit found: [Row]) -> Size {
+  proved require marks.size % lanes == 0, marks.size <= 65_536
+  claim result <= found.size and are_marked(found[..result], marks, wanted, marks.size)
+
+  var count = 0, rows = [Row(0); lanes]
+  for k in 0..lanes { rows[k] = Row(k) }
+  for group in 0..marks.size / lanes {
+    invariant every k in 0..lanes { rows[k] == (lanes * group + k) % 65_536 }
+    invariant 0 <= count <= found.size and are_marked(found[..count], marks, wanted, lanes * group)
+
+    are_members = masks.bitmask_x32(k => marks[lanes * group + k] & wanted != 0)
+    spec (earlier, start) = (found[..count], count)
+    count = filters.append_selected_u16(rows, are_members, edit found, count)
+    prove start <= count <= found.size and found[..start] == earlier
+    prove every k in 0..lanes {
+      has_bit(are_members, k) == is_marked(marks, wanted, lanes * group + k)
+    }
+
+    prove every k in 0..lanes {
+      if has_bit(are_members, k) {
+        any at in start..count { found[at] == rows[k] }
+      }
+    }
+
+    prove every at in start..count {
+      any k in 0..lanes { has_bit(are_members, k) and found[at] == rows[k] }
+    }
+
+    proof one_more_group(earlier, found[..count], marks, wanted, lanes * group, rows, are_members)
+
+    // It wraps only after the last group of a page that's as large as can be.
+    for k in 0..lanes { rows[k] = rows[k] +% lanes }
   }
 
-  numbers.sort_u64s(edit pairs)
+  count
+}
+
+inline fn Members.add_list(edit self, list: ListNumber, rows: [Row]) {
+  proved require rows.size > 0, every earlier in @owners { earlier < list }
+  claim @rows == old @rows + rows and @owners == old @owners + rows.map(_ => list)
+
+  // std's vector filter keeps its lanes in order, but that isn't proved here.
+  if not check_rising(rows) { panic("a list's rows are out of order") }
+  @lists.push(list)
+  @rows.extend(rows)
+  @bounds.push(@rows.size)
+  @owners = proof_only(@owners + rows.map(_ => list))
+}
+
+inline fn check_rising(rows: [Row]) -> Bool {
+  claim result == are_rising(rows)
+
+  var has_fallen = false
+  for i in 1..rows.size {
+    invariant has_fallen == not are_rising(rows[..min(i, rows.size)])
+
+    has_fallen |= rows[i - 1] >= rows[i]
+  }
+
+  not has_fallen
+}
+
+// It takes no longer for a million lists than for a hundred.
+fn Members.sort(edit self, column: Column, cell_numbers: [u32]) {
+  proved require every list in @owners { list < column.first_list }
+  claim @adds_lists(old self, column.first_list, column.first_list + column.list_count)
+  claim @has_column(column, cell_numbers)
+
+  pairs = sorted_pairs(column, cell_numbers)
   for i, pair in pairs {
-    @rows.push(Row.wrap(pair))
-    if i + 1 < pairs.size and pairs[i + 1] >> 16 == pair >> 16 { continue }
-    @lists.push(Int(pair >> 16))
+    invariant @rows == old @rows + pairs[..i].map(each_pair => row_of(each_pair))
+    invariant @owners == old @owners + pairs[..i].map(each_pair => list_of(each_pair))
+    invariant are_cut(@owners, @lists, @bounds)
+    invariant @bounds[@lists.size] == @rows.size
+      or (0 < i < pairs.size
+        and old @rows.size <= @bounds[@lists.size]
+        and every at in @bounds[@lists.size]..@rows.size { @owners[at] == list_of(pairs[i]) })
+    invariant i == pairs.size or every list in @lists { list < list_of(pairs[i]) }
+
+    @rows.push(row_of(pair))
+    @owners = proof_only(@owners + [list_of(pair)])
+    if i + 1 < pairs.size and list_of(pairs[i + 1]) == list_of(pair) { continue }
+    @lists.push(list_of(pair))
     @bounds.push(@rows.size)
   }
+
+  prove every list in column.first_list..column.first_list + column.list_count {
+    every row in 0..65_536 {
+      @has(list, row) == is_member(column, cell_numbers, list, row)
+    }
+  } by {
+    if pairs.find_where(pair => pair == list * 65_536 + row) is some(i) {
+      prove @owners[old @rows.size + i] == list and @rows[old @rows.size + i] == row
+    }
+  }
+}
+
+inline fn list_of(pair: u64) -> ListNumber { Int(pair >> 16) }
+
+inline fn row_of(pair: u64) -> Row { Row.wrap(pair) }
+
+// Returns a *pair* for each row in each of its lists, with the list above the row's 16 bits.
+fn sorted_pairs(column: Column, cell_numbers: [u32]) -> List<u64> {
+  claim every j in 0..result.size {
+    every i in 0..j { result[i] < result[j] }
+  }
+
+  claim every pair in result { is_member(column, cell_numbers, list_of(pair), row_of(pair)) }
+  claim every list in column.first_list..column.first_list + column.list_count {
+    every row in 0..cell_numbers.size {
+      if is_member(column, cell_numbers, list, row) {
+        row < 65_536 and any pair in result { pair == list * 65_536 + row }
+      }
+    }
+  }
+
+  var pairs = List<u64>()
+  for row, cell in cell_numbers {
+    invariant are_pairs_of(pairs, column, cell_numbers, row, 0)
+
+    lists = column.cells[cell].lists[..]
+    for done, list in lists {
+      invariant are_pairs_of(
+        pairs,
+        column,
+        cell_numbers,
+        row,
+        if done == 0 { 0 } else { lists[done - 1] + 1 },
+      )
+
+      pairs.push(u64(list) * 65_536 + u64(Row(row)))
+    }
+  }
+
+  spec unsorted = pairs
+  numbers.sort_u64s(edit pairs)
+  proof permutation_distinct(pairs, unsorted, pair => pair)
+  pairs
 }
 
 // Returns where a row is in `rows`, as a member of one of its lists.
