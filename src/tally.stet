@@ -53,6 +53,13 @@ pub fn Tally.admit(edit self, standing: u32) -> Rank {
   @last_rank
 }
 
+// These are the ranks of members who join next, with these standings.
+pub spec fn Tally.would_give(self, standings: [u32], ranks: [Rank]) -> Bool {
+  ranks.size == standings.size and every i, rank in ranks {
+    rank == 1 + (@standings + standings[..i]).count(earlier => earlier < standings[i])
+  }
+}
+
 test "tied members share a rank, and the next rank skips" {
   var tally = Tally.new()
   standings: List<u32> = [3, 3, 4, 9, 9, 9, 10]
