@@ -1,11 +1,12 @@
 // Says, for a person to read, why candidates are where they are.
 import printf
 import ./categories { ListNumber, overall }
-import ./merit { Merit, Ranks, Sweep }
+import ./merit { Merit }
 import ./page { Page }
 import ./problem { Problem }
 import ./records { Candidate }
 import ./results { Results }
+import ./sweep { Ranks, Sweep }
 import ./tally { Rank }
 
 // Returns each candidate's id, followed by a line for each of their lists.

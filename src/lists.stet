@@ -4,11 +4,11 @@ import cpu/simd512
 import ./categories { ListNumber, overall }
 import ./keys { Decider }
 import ./members { Row }
-import ./merit { Ranks, Sweep }
 import ./narrow { Narrow }
 import ./page { Page }
 import ./records { Candidate, Rows }
 import ./results { Results }
+import ./sweep { Ranks, Sweep }
 import ./tally { Rank, Tally }
 
 // `stretches` has the lists one after another.

@@ -1,7 +1,7 @@
-import ./merit { max_run }
 import ./roster { Request }
 import ./rule { Rule }
 import ./samples { PageSize, SampleRule, plain_keys, results_of, sample_sheet }
+import ./sweep { max_run }
 
 table Quota | cell: Str {
   neither   | ""

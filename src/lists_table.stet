@@ -1,9 +1,9 @@
 // Writes the category lists as CSV, in pieces so that all cores can share the work.
 import cores
 import ./lists { Lists, StretchAt }
-import ./merit { max_run }
 import ./output { RankWriter, Snippets, number_room, put_byte }
 import ./results { Results }
+import ./sweep { max_run }
 
 // The system takes large writes faster, but they have to stay in the cache until then.
 const piece_rows_wanted = 3 * max_run

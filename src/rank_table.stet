@@ -3,11 +3,11 @@
 import tasks
 import ./categories { Categories, ListNumber, overall }
 import ./members { Members }
-import ./merit { Ranks, Sweep }
 import ./output { RankWriter, Snippets, number_room, put_byte }
 import ./page { Page }
 import ./records { Rows }
 import ./results { Results }
+import ./sweep { Ranks, Sweep }
 import ./tally { Rank }
 
 pub inline fn write<E: Copy>(results: Results, print: concurrent fn([u8]) fails E) fails E {

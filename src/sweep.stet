@@ -1,0 +1,315 @@
+// The one sweep that ranks the candidates in every list.
+import ./categories { ListNumber, is_rising, overall }
+import ./members { Members, Row }
+import ./merit { Merit }
+import ./merit_list { MeritList }
+import ./page { Page }
+import ./records { Candidate }
+import ./tally { Rank, Tally }
+
+// How far the sweep has come. `lists` is by list number, and its first is unused.
+pub type Sweep { pub readonly everyone: MeritList, lists: List<CategoryList> }
+  claim every list in @lists { list.is_part_of(@everyone) }
+
+pub fn Sweep.new(merit: Merit) -> Sweep {
+  Sweep {
+    everyone: MeritList.new(merit.sort.page_count(), merit.records.count),
+    lists: List.filled(merit.categories.list_names.size, CategoryList {}),
+  }
+}
+
+// A category's list so far. `places` has each member's position in the overall list.
+data CategoryList {
+  tally: Tally = Tally.new(),
+  last: Candidate? = none,
+  places: ProofOnly<List<Int>> = proof_only([]),
+}
+
+// Its members are in their overall order, none twice, and their overall ranks are their standings.
+spec fn CategoryList.is_part_of(self, everyone: MeritList) -> Bool {
+  is_rising(@places)
+    and @tally.size == @places.size
+    and (every i, place in @places { everyone.tally.ranks.get(place) == @tally.standings[i] })
+    and @last == @member_before(@places.size, everyone)
+}
+
+spec fn CategoryList.member_before(self, position: Int, everyone: MeritList) -> Candidate? {
+  place = @places.get(position - 1) else return none
+  everyone.order.get(place)
+}
+
+// What the sweep found in a page. `overall` is by row, `members` goes with the page's members, and
+// `above` is the candidate before the first row.
+pub data Ranks { above: Candidate?, overall: List<Rank>, members: List<Rank>, runs: List<Run> }
+
+// The page's members `from..to`, who are all in one list. `above` is the member before them, and
+// `tally` is the list's before they joined it.
+pub data Run { list: ListNumber, from: Size, to: Size, above: Candidate?, tally: Tally }
+
+// A run is written out whole, so it's kept short enough for the cache.
+pub const max_run = 4096
+
+// Ranks the next page.
+pub simd fn Sweep.rank(edit self, page: Page) -> Ranks {
+  spec members = page.members
+  claim @everyone.order == old @everyone.order + page.candidates
+  claim @everyone.codes == old @everyone.codes + page.codes
+  claim @everyone.tally.ranks == old @everyone.tally.ranks + result.overall
+  claim result.above == (old @everyone.order).last()
+
+  // Each list gains its own members and no others, and the ranks that are returned are theirs.
+  claim have_gained(
+    old @lists,
+    @lists,
+    members,
+    members.lists.size,
+    old @everyone.order.size,
+    result.members,
+  )
+  claim every run in result.runs { run.gives(members, result.overall, result.members) }
+
+  spec first_place = @everyone.order.size
+  above = @everyone.last?.candidate
+  overall_ranks = @everyone.rank(page)
+
+  var member_ranks = List<Rank>(), runs = List<Run>()
+  member_ranks.reserve_exact(page.members.rows.size)
+  for i, list in page.members.lists {
+    invariant member_ranks.size == members.bounds[i]
+    invariant have_gained(old @lists, @lists, members, i, first_place, member_ranks)
+    invariant every each_list in @lists { each_list.is_part_of(@everyone) }
+    invariant every run in runs { run.gives(members, overall_ranks, member_ranks) }
+
+    spec (lists_before, ranks_before) = (@lists, member_ranks)
+    @lists[list].add(page, i, overall_ranks, edit member_ranks, edit runs, proof_only(@everyone))
+    proof one_more_gain(
+      old @lists,
+      lists_before,
+      @lists,
+      members,
+      i,
+      first_place,
+      ranks_before,
+      member_ranks,
+    )
+  }
+
+  Ranks { above, overall: overall_ranks, members: member_ranks, runs }
+}
+
+// Adds the page's members of its `i`th list. The page has just joined `everyone`.
+inline fn CategoryList.add(
+  edit self,
+  page: Page,
+  i: Size,
+  overall_ranks: [Rank],
+  edit ranks: List<Rank>,
+  edit runs: List<Run>,
+  everyone: ProofOnly<MeritList>,
+) {
+  spec members = page.members
+  spec first_place = everyone.order.size - page.candidates.size
+  proved require i < members.lists.size and ranks.size == members.bounds[i]
+  proved require first_place >= 0
+    and everyone.order[first_place..] == page.candidates
+    and everyone.tally.ranks[first_place..] == overall_ranks
+  proved require @is_part_of(everyone) and every place in @places { place < first_place }
+  proved require every run in runs { run.gives(members, overall_ranks, ranks) }
+  claim (old ranks).is_prefix_of(ranks)
+    and has_gained(
+      old self,
+      self,
+      members,
+      members.bounds[i],
+      members.bounds[i + 1],
+      first_place,
+      ranks,
+    )
+  claim ranks.size == members.bounds[i + 1] and @is_part_of(everyone)
+  claim every run in runs { run.gives(members, overall_ranks, ranks) }
+
+  // A run's `above` is the member just above its first.
+  claim (old runs).is_prefix_of(runs) and every run in runs[old runs.size..] {
+    run.list == members.lists[i]
+      and run.tally.size == old @places.size + run.from - members.bounds[i]
+      and run.above == @member_before(run.tally.size, everyone)
+  }
+
+  (start, end) = (page.members.bounds[i], page.members.bounds[i + 1])
+  for from in start..end by max_run {
+    invariant ranks.size == min(from, end)
+      and (old ranks).is_prefix_of(ranks)
+      and @is_part_of(everyone)
+    invariant has_gained(old self, self, members, start, min(from, end), first_place, ranks)
+    invariant every run in runs { run.gives(members, overall_ranks, ranks) }
+    invariant (old runs).is_prefix_of(runs) and every run in runs[old runs.size..] {
+      run.list == members.lists[i]
+        and run.tally.size == old @places.size + run.from - start
+        and run.tally.size <= @places.size
+        and run.above == @member_before(run.tally.size, everyone)
+    }
+
+    rows = page.members.rows[from..end].first_items(max_run)
+    above = replace(edit @last, page.candidates[rows[rows.size - 1]])
+    runs.push(Run { list: page.members.lists[i], from, to: from + rows.size, above, tally: @tally })
+    @tally = admit_all(@tally, rows, overall_ranks, edit ranks)
+    @places = proof_only(@places + rows.map(row => first_place + row))
+  }
+}
+
+// An overall rank serves as the standing in the other lists.
+inline fn admit_all(
+  take tally: Tally,
+  rows: [Row],
+  overall_ranks: [Rank],
+  edit ranks: List<Rank>,
+) -> Tally {
+  claim (old ranks).is_prefix_of(ranks) and ranks.size == old ranks.size + rows.size
+  claim result.ranks == old tally.ranks + ranks[old ranks.size..]
+  claim (every row in rows { row < overall_ranks.size })
+    and result.standings == old tally.standings + standings_of(rows, overall_ranks)
+  claim (old tally).would_give(standings_of(rows, overall_ranks), ranks[old ranks.size..])
+
+  for done, row in rows {
+    invariant (old ranks).is_prefix_of(ranks) and ranks.size == old ranks.size + done
+    invariant tally.ranks == old tally.ranks + ranks[old ranks.size..]
+    invariant (every earlier in rows[..done] { earlier < overall_ranks.size })
+      and tally.standings == old tally.standings + standings_of(rows, overall_ranks)[..done]
+    invariant (old tally).would_give(
+      standings_of(rows, overall_ranks)[..done],
+      ranks[old ranks.size..],
+    )
+
+    ranks.push(tally.admit(overall_ranks[row]))
+  }
+
+  tally
+}
+
+pub spec fn standings_of(rows: [Row], overall_ranks: [Rank]) -> [Rank] {
+  rows.map(row => overall_ranks.get(row) else 0)
+}
+
+// Carrying on with the run's tally gives its members the ranks that they have in `ranks`.
+pub spec fn Run.gives(self, members: Members, overall_ranks: [Rank], ranks: [Rank]) -> Bool {
+  @from < @to <= ranks.size
+    and @to <= members.rows.size
+    and (every at in @from..@to {
+      members.owners[at] == @list and members.rows[at] < overall_ranks.size
+    })
+    and @tally.would_give(standings_of(members.rows[@from..@to], overall_ranks), ranks[@from..@to])
+}
+
+pub fn Sweep.size_of(self, list: ListNumber) -> u32 {
+  if list == overall { @everyone.tally.size } else { @lists[list].tally.size }
+}
+
+// In a category's list, a rank is one more than the number of its members who are ahead.
+pub proof fn category_ranks_count_who_is_ahead(sweep: Sweep, number: Size, member: Size) {
+  spec (list, codes) = (sweep.lists[number], sweep.everyone.codes)
+
+  require number < sweep.lists.size, member < list.places.size
+
+  claim list.tally.ranks[member]
+    == 1 + list.places.count(place => codes[place] < codes[list.places[member]])
+
+  prove every i in 0..list.places.size {
+    (list.tally.standings[i] < list.tally.standings[member])
+      == (codes[list.places[i]] < codes[list.places[member]])
+  } by {
+    merit_list.ranks_follow_merit(sweep.everyone, list.places[i], list.places[member])
+  }
+
+  prove every n in 0..=list.places.size {
+    list.tally.standings[..n].count(other => other < list.tally.standings[member])
+      == list.places[..n].count(place => codes[place] < codes[list.places[member]])
+  }
+}
+
+// The harm: a category's list never reverses two candidates, and never makes or breaks a tie.
+pub proof fn categories_keep_the_overall_order(sweep: Sweep, number: Size, a: Size, b: Size) {
+  spec (list, overall_ranks) = (sweep.lists[number], sweep.everyone.tally.ranks)
+
+  require number < sweep.lists.size, a < list.places.size, b < list.places.size
+
+  claim (a < b) == (list.places[a] < list.places[b])
+  claim (list.tally.ranks[a] < list.tally.ranks[b])
+    == (overall_ranks[list.places[a]] < overall_ranks[list.places[b]])
+  claim (list.tally.ranks[a] == list.tally.ranks[b])
+    == (overall_ranks[list.places[a]] == overall_ranks[list.places[b]])
+}
+
+// The list has gained the page's members `from..to`, with the ranks that they have in `ranks`.
+spec fn has_gained(
+  before: CategoryList,
+  after: CategoryList,
+  members: Members,
+  from: Int,
+  to: Int,
+  first_place: Int,
+  ranks: [Rank],
+) -> Bool {
+  0 <= from <= to <= ranks.size
+    and to <= members.rows.size
+    and after.places == before.places + members.rows[from..to].map(row => first_place + row)
+    and after.tally.ranks == before.tally.ranks + ranks[from..to]
+}
+
+// The first `count` of the page's lists have gained their members, and the rest are as they were.
+spec fn have_gained(
+  before: [CategoryList],
+  after: [CategoryList],
+  members: Members,
+  count: Int,
+  first_place: Int,
+  ranks: [Rank],
+) -> Bool {
+  after.size == before.size
+    and 0 <= count <= members.lists.size
+    and (every i, list in members.lists[..count] {
+      list < after.size
+        and has_gained(
+          before[list],
+          after[list],
+          members,
+          members.bounds[i],
+          members.bounds[i + 1],
+          first_place,
+          ranks,
+        )
+    })
+    and every list in 0..after.size {
+      after[list] == before[list] or any i in 0..count { members.lists[i] == list }
+    }
+}
+
+proof fn one_more_gain(
+  start: [CategoryList],
+  before: [CategoryList],
+  after: [CategoryList],
+  members: Members,
+  i: Int,
+  first_place: Int,
+  ranks_before: [Rank],
+  ranks: [Rank],
+) {
+  spec list = members.lists[i]
+
+  require have_gained(start, before, members, i, first_place, ranks_before),
+    i < members.lists.size,
+    ranks_before.is_prefix_of(ranks)
+  require list < before.size,
+    after.size == before.size,
+    every other in 0..after.size { other == list or after[other] == before[other] }
+  require has_gained(
+    before[list],
+    after[list],
+    members,
+    members.bounds[i],
+    members.bounds[i + 1],
+    first_place,
+    ranks,
+  )
+
+  claim have_gained(start, after, members, i + 1, first_place, ranks)
+}
