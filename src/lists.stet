@@ -1,11 +1,12 @@
 // Every category's list, as the sweep leaves it. All that a row of a list needs is kept in merit
 // order, so that writing the lists never has to look a record up.
 import cpu/simd512
-import ./categories { ListNumber, overall }
+import ./categories { ListNumber }
 import ./keys { Decider }
 import ./members { Row }
 import ./narrow { Narrow }
 import ./page { Page }
+import ./page_ranks { PageRanks }
 import ./records { Candidate, Rows }
 import ./results { Results }
 import ./sweep { Ranks, Sweep }
@@ -35,17 +36,12 @@ data Stretch {
 type KeptPage {
   tags: List<u8>,
   steps: List<Narrow>,
-  first_place: Size = 0,
-  rank_blocks: List<RankBlock> = [],
+  overall: PageRanks = PageRanks.of([], 0),
   stretches: List<Stretch> = [],
 }
 
 // Steps are narrowed this many at a time. A large list's take one byte each, and a small one's two.
 const step_block = 4096
-
-// The overall ranks of 64 rows. `untied` has a bit for each whose rank is its own, which is one
-// more than its place. The others have the rank of the row before.
-data RankBlock { first_rank: Rank, untied: u64 }
 
 type ReasonBits = Int where 0 <= it <= 32
 
@@ -138,9 +134,9 @@ fn KeptPage.read_steps(self, from: Size, edit steps: [u64]) {
 type Sweeping { sweep: Sweep, pages: List<KeptPage> = [] }
 
 fn Sweeping.add(edit self, results: Results, page: Page, take kept: KeptPage) {
-  kept.first_place = @sweep.size_of(overall)
+  first_place = @sweep.everyone.tally.size
   ranks = @sweep.rank(page)
-  kept.rank_blocks = rank_blocks(ranks.overall, kept.first_place)
+  kept.overall = PageRanks.of(ranks.overall, first_place)
   reasons = first_reasons(results, page, ranks)
   kept.stretches.reserve_exact(ranks.runs.size)
   for i, run in ranks.runs {
@@ -173,24 +169,6 @@ fn first_reasons(results: Results, page: Page, ranks: Ranks) -> List<Decider> {
   })
 }
 
-simd fn rank_blocks(ranks: [Rank], first_place: Size) -> List<RankBlock> {
-  List.filled_by(ranks.size.ceil_div(64), block => {
-    var untied = u64(0)
-    for i, rank in ranks[64 * block..].first_items(64) {
-      untied |= u64(rank == first_place + 64 * block + i + 1) << (i & 63)
-    }
-
-    RankBlock { first_rank: ranks[64 * block], untied }
-  })
-}
-
-inline fn KeptPage.overall_rank(self, row: u16) -> Rank {
-  block = @rank_blocks[row / 64]
-  untied_so_far = block.untied <<% (63 - row % 64)
-  if untied_so_far == 0 { return block.first_rank }
-  Rank(@first_place + row - untied_so_far.leading_zeros() + 1)
-}
-
 // A row of a list, but for its id. `reason` is a position in `Results.reasons`.
 pub data Entry { list: ListNumber, rank: Rank, reason: Decider, overall_rank: Rank }
 
@@ -218,7 +196,7 @@ pub simd fn Lists.entries(
     for edit step in steps {
       row += u16(step >> shift)
       page.tags.prefetch(Int(row) * width)
-      overall_rank = page.overall_rank(row)
+      overall_rank = page.overall.at(row)
       reason = u32(step & ((u64(1) << shift) - 1))
       entries.push(Entry {
         list: stretch.list,

@@ -42,6 +42,11 @@ pub simd fn MeritList.rank(edit self, page: Page) -> List<Rank> {
   claim @order == old @order + page.candidates and @codes == old @codes + page.codes
   claim @tally.ranks == old @tally.ranks + result
 
+  // A row has the rank of the one before, or else one more than its place.
+  claim every row in 1..result.size {
+    result[row] == result[row - 1] or result[row] == old @order.size + row + 1
+  }
+
   var tally = @tally, standing = @tally.last_standing
   if @last is some(last) {
     if not last.comes_before(page.first) { panic("two pages are out of order") }
@@ -54,6 +59,10 @@ pub simd fn MeritList.rank(edit self, page: Page) -> List<Rank> {
   for row, decider in page.deciders {
     invariant are_standings_of(tally.standings, @codes + page.codes[..row])
     invariant tally.ranks == @tally.ranks + ranks
+    invariant every done in 1..row {
+      ranks[done] == ranks[done - 1] or ranks[done] == @order.size + done + 1
+    }
+
     invariant if row > 0 {
       tally.standings.last() == standing and tally.last_standing == standing
     } else {

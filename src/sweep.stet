@@ -55,6 +55,11 @@ pub simd fn Sweep.rank(edit self, page: Page) -> Ranks {
   claim @everyone.order == old @everyone.order + page.candidates
   claim @everyone.codes == old @everyone.codes + page.codes
   claim @everyone.tally.ranks == old @everyone.tally.ranks + result.overall
+  claim every row in 1..result.overall.size {
+    result.overall[row] == result.overall[row - 1]
+      or result.overall[row] == old @everyone.order.size + row + 1
+  }
+
   claim result.above == (old @everyone.order).last()
 
   // Each list gains its own members and no others, and the ranks that are returned are theirs.
