@@ -1,14 +1,13 @@
 // Every category's list, as the sweep leaves it. All that a row of a list needs is kept in merit
 // order, so that writing the lists never has to look a record up.
-import cpu/simd512
 import ./categories { ListNumber }
 import ./keys { Decider }
 import ./members { Row }
-import ./narrow { Narrow }
 import ./page { Page }
 import ./page_ranks { PageRanks }
 import ./records { Candidate, Rows }
 import ./results { Results }
+import ./steps { Steps }
 import ./sweep { Ranks, Sweep }
 import ./tally { Rank, Tally }
 
@@ -29,23 +28,13 @@ data Stretch {
   tally: Tally,
 }
 
-// - `tags` has each row's id tag, `tag_bytes` apart, with room at the end to load the last as a
-//   word.
-// - A member's *step* is the rows since the member before, and below that, in `reason_bits` bits,
-//   the rule that tells the two apart. A list's first member in the page has no use for one.
+// `tags` has each row's id tag, `tag_bytes` apart, with room at the end to load the last as a word.
 type KeptPage {
   tags: List<u8>,
-  steps: List<Narrow>,
+  steps: Steps,
   overall: PageRanks = PageRanks.of([], 0),
   stretches: List<Stretch> = [],
 }
-
-// Steps are narrowed this many at a time. A large list's take one byte each, and a small one's two.
-const step_block = 4096
-
-type ReasonBits = Int where 0 <= it <= 32
-
-fn reason_bits(results: Results) -> ReasonBits { results.top().bit_width() }
 
 pub fn Lists.sweep(results: Results) -> Lists {
   merit = results.merit
@@ -54,7 +43,7 @@ pub fn Lists.sweep(results: Results) -> Lists {
     (take page, rows) => {
       kept = KeptPage {
         tags: packed_tags(results, page, rows),
-        steps: steps_of(results, page, rows),
+        steps: Steps.of(merit.keys, page.members, rows),
       }
 
       (page, kept)
@@ -94,41 +83,6 @@ fn packed_tags(results: Results, page: Page, rows: Rows) -> List<u8> {
   var bytes = List.filled(rows.count * width + 8, u8(0))
   for row, tag in results.ids.tags(page.candidates, rows) { bytes.store_le64(row * width, tag) }
   bytes
-}
-
-simd fn steps_of(results: Results, page: Page, rows: Rows) -> List<Narrow> {
-  simd512.enable()
-  (members, shift) = (page.members.rows[..], reason_bits(results))
-  var starts = page.members.bounds[..]
-  List.filled_by(members.size.ceil_div(step_block), block => {
-    first = block * step_block
-    var with_above: List<Row> = [members[max(first - 1, 0)]]
-    with_above.extend(members[first..].first_items(step_block))
-    deciders = results.merit.keys.deciders(rows.select(with_above))[..with_above.size]
-    var steps = List.filled_by(with_above.size - 1, i => {
-      gap = max(with_above[i + 1], with_above[i]) - with_above[i]
-      (u64(gap) << shift) | u64(deciders[i + 1])
-    })
-
-    // These span two lists, and might be large enough to widen all the others.
-    while starts.first() is some(start) and start < first + steps.size {
-      steps[start - first] = 0
-      starts = starts[1..]
-    }
-
-    Narrow.of(steps)
-  })
-}
-
-// Fills `steps` with those from position `from` on.
-fn KeptPage.read_steps(self, from: Size, edit steps: [u64]) {
-  var done = 0
-  while done < steps.size {
-    at = from + done
-    count = min(steps.size - done, step_block - at % step_block)
-    @steps[at / step_block].widen(at % step_block, edit steps[done..done + count])
-    done += count
-  }
 }
 
 type Sweeping { sweep: Sweep, pages: List<KeptPage> = [] }
@@ -182,14 +136,15 @@ pub simd fn Lists.entries(
   count = stretches.sum(stretch => Int(stretch.size))
   entries.reserve_exact(count)
   tags.reserve_exact(count)
-  (shift, width) = (reason_bits(results), results.ids.tag_bytes())
+  width = results.ids.tag_bytes()
   for at in stretches {
     page = @pages[at.page]
     stretch = page.stretches[at.index]
     steps.clear()
     steps.grow_to(stretch.size, 0)
-    page.read_steps(stretch.from, edit steps)
+    page.steps.read(stretch.from, edit steps)
     steps[0] = stretch.first_reason
+    shift = page.steps.reason_bits
 
     // The sweep's tally carries on from where it was, and so gives the same ranks again.
     var row = stretch.first_row, tally = stretch.tally

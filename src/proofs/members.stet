@@ -165,3 +165,8 @@ spec fn are_pairs_of(
       }
     }
 }
+
+pub proof fn lists_start_at_their_bounds(members: Members, i: Int) {
+  require 0 <= i < members.lists.size
+  claim i == 0 or members.owners[members.bounds[i] - 1] != members.owners[members.bounds[i]]
+}
