@@ -1,58 +1,36 @@
 // Every category's list, as the sweep leaves it. All that a row of a list needs is kept in merit
 // order, so that writing the lists never has to look a record up.
-import ./categories { ListNumber }
+import ./kept_page { Entry, KeptPage, SteppedPage }
 import ./keys { Decider }
-import ./members { Row }
 import ./page { Page }
-import ./page_ranks { PageRanks }
 import ./records { Candidate, Rows }
 import ./results { Results }
-import ./steps { Steps }
 import ./sweep { Ranks, Sweep }
-import ./tally { Rank, Tally }
 
-// `stretches` has the lists one after another.
-pub type Lists { pages: List<KeptPage>, pub readonly stretches: List<StretchAt> }
+// `stretches` has the lists one after another. For each page, `tags` has each row's id tag,
+// `tag_bytes` apart, with room at the end to load the last as a word.
+pub type Lists {
+  pages: List<KeptPage>,
+  tags: List<List<u8>>,
+  pub readonly stretches: List<StretchAt>,
+}
 
 // One of a page's stretches.
 pub data StretchAt { page: u32 = 0, index: u32 = 0, size: u16 = 0 }
-
-// Some members of a list in a row, all from one page. The first is at `first_row` there, and their
-// steps are from `from` on. `tally` is the list's before they joined it.
-data Stretch {
-  list: ListNumber,
-  from: Size,
-  size: u16,
-  first_row: Row,
-  first_reason: Decider,
-  tally: Tally,
-}
-
-// `tags` has each row's id tag, `tag_bytes` apart, with room at the end to load the last as a word.
-type KeptPage {
-  tags: List<u8>,
-  steps: Steps,
-  overall: PageRanks = PageRanks.of([], 0),
-  stretches: List<Stretch> = [],
-}
 
 pub fn Lists.sweep(results: Results) -> Lists {
   merit = results.merit
   var swept = merit.fold(
     Sweeping { sweep: Sweep.new(merit) },
     (take page, rows) => {
-      kept = KeptPage {
-        tags: packed_tags(results, page, rows),
-        steps: Steps.of(merit.keys, page.members, rows),
-      }
-
-      (page, kept)
+      tags = packed_tags(results, page, rows)
+      (SteppedPage.new(merit.keys, page, rows), tags)
     },
     (edit sweeping, take found) => sweeping.add(results, found.0, take found.1),
   )
 
   stretches = in_list_order(swept.pages, merit.categories.list_names.size)
-  Lists { pages: take swept.pages, stretches }
+  Lists { pages: take swept.pages, tags: take swept.tags, stretches }
 }
 
 fn in_list_order(pages: [KeptPage], list_count: Size) -> List<StretchAt> {
@@ -85,26 +63,15 @@ fn packed_tags(results: Results, page: Page, rows: Rows) -> List<u8> {
   bytes
 }
 
-type Sweeping { sweep: Sweep, pages: List<KeptPage> = [] }
+type Sweeping { sweep: Sweep, pages: List<KeptPage> = [], tags: List<List<u8>> = [] }
 
-fn Sweeping.add(edit self, results: Results, page: Page, take kept: KeptPage) {
+fn Sweeping.add(edit self, results: Results, stepped: SteppedPage, take tags: List<u8>) {
   first_place = @sweep.everyone.tally.size
-  ranks = @sweep.rank(page)
-  kept.overall = PageRanks.of(ranks.overall, first_place)
-  reasons = first_reasons(results, page, ranks)
-  kept.stretches.reserve_exact(ranks.runs.size)
-  for i, run in ranks.runs {
-    kept.stretches.push(Stretch {
-      list: run.list,
-      from: run.from,
-      size: u16(run.to - run.from),
-      first_row: page.members.rows[run.from],
-      first_reason: reasons[i],
-      tally: run.tally,
-    })
-  }
-
-  @pages.push(kept)
+  ranks = @sweep.rank(stepped.page)
+  @pages.push(
+    KeptPage.new(stepped, ranks, first_place, first_reasons(results, stepped.page, ranks))
+  )
+  @tags.push(tags)
 }
 
 // Returns why each run's first member is below the member above.
@@ -123,48 +90,27 @@ fn first_reasons(results: Results, page: Page, ranks: Ranks) -> List<Decider> {
   })
 }
 
-// A row of a list, but for its id. `reason` is a position in `Results.reasons`.
-pub data Entry { list: ListNumber, rank: Rank, reason: Decider, overall_rank: Rank }
-
 // Returns the entries of these stretches, and their ids' tags.
 pub simd fn Lists.entries(
   self,
   results: Results,
   stretches: [StretchAt],
 ) -> (List<Entry>, List<u64>) {
-  var entries = List<Entry>(), tags = List<u64>(), steps = List<u64>()
+  var entries = List<Entry>(), tags = List<u64>(), rows = List<u64>()
   count = stretches.sum(stretch => Int(stretch.size))
   entries.reserve_exact(count)
   tags.reserve_exact(count)
   width = results.ids.tag_bytes()
+  mask = (u64(1) << (8 * width)) - 1
   for at in stretches {
-    page = @pages[at.page]
-    stretch = page.stretches[at.index]
-    steps.clear()
-    steps.grow_to(stretch.size, 0)
-    page.steps.read(stretch.from, edit steps)
-    steps[0] = stretch.first_reason
-    shift = page.steps.reason_bits
-
-    // The sweep's tally carries on from where it was, and so gives the same ranks again.
-    var row = stretch.first_row, tally = stretch.tally
-    for edit step in steps {
-      row += u16(step >> shift)
-      page.tags.prefetch(Int(row) * width)
-      overall_rank = page.overall.at(row)
-      reason = u32(step & ((u64(1) << shift) - 1))
-      entries.push(Entry {
-        list: stretch.list,
-        rank: tally.admit(overall_rank),
-        reason,
-        overall_rank,
-      })
-
-      step = row
-    }
-
-    mask = (u64(1) << (8 * width)) - 1
-    for each_row in steps { tags.push(page.tags.load_le64(Int(each_row) * width) & mask) }
+    page_tags = @tags[at.page][..]
+    @pages[at.page].add_entries(
+      at.index,
+      edit entries,
+      edit rows,
+      row => page_tags.prefetch(Int(row) * width),
+    )
+    for row in rows { tags.push(page_tags.load_le64(Int(row) * width) & mask) }
   }
 
   (entries, tags)

@@ -1,3 +1,4 @@
+import ./categories { ListNumber }
 import ./roster { Request }
 import ./rule { Rule }
 import ./samples { PageSize, SampleRule, plain_keys, results_of, sample_sheet }
