@@ -88,6 +88,7 @@ pub fn Categories.new() -> Categories { Categories {} }
 // The column's slot in the records starts at `low_bit`.
 pub fn Categories.add_column(edit self, name: Str, column: Dictionary, low_bit: Size) {
   claim @columns.size == old @columns.size + 1 and (old @columns).is_prefix_of(@columns)
+  claim @columns[@columns.size - 1].slot.low_bit == low_bit
   claim (old @list_names).is_prefix_of(@list_names)
 
   // Each cell is in the lists that are named after its labels, and in no others.
@@ -116,7 +117,7 @@ fn Column.new(
 ) -> Column {
   proved require is_sorted_set(labels), every own in labels_by_cell { is_sorted_set(own) }
   claim result.first_list == first_list and result.list_count == labels.size
-  claim result.cells.size == labels_by_cell.size
+  claim result.cells.size == labels_by_cell.size and result.slot.low_bit == low_bit
 
   // A cell is in the list of each of its labels, and in no other.
   claim every i, cell in result.cells {
@@ -178,12 +179,82 @@ pub fn Categories.pack(
   from: Size,
   edit rows: Rows,
 ) {
+  claim rows.count == old rows.count
+  claim every low_bit: Size {
+    if @start_at(low_bit) and (old rows).are_blank_from(low_bit) {
+      rows.keep_below(old rows, low_bit)
+        and @are_packed(cell_numbers, renumbered, from, rows, @columns.size)
+    }
+  }
+
   var numbers = List.filled(rows.count, u64(0))
   for i, column in @columns {
+    invariant rows.count == old rows.count and numbers.size == rows.count
+    invariant every low_bit: Size {
+      if @start_at(low_bit) and (old rows).are_blank_from(low_bit) {
+        rows.keep_below(old rows, low_bit)
+          and @are_packed(cell_numbers, renumbered, from, rows, i)
+          and every later in i..@columns.size {
+            every row in 0..rows.count { rows.number(@columns[later].slot, row) == 0 }
+          }
+      }
+    }
+
     cell_numbers[i].widen(from, edit numbers)
     merged = renumbered[i][..]
-    for edit number in numbers { number = merged[Int(number)] }
+    for row, edit number in numbers {
+      invariant numbers.size == rows.count
+        and every later in row..numbers.size { numbers[later] == cell_numbers[i].at(from + later) }
+      invariant every done in 0..row {
+        is_cell_number(numbers[done], cell_numbers, renumbered, i, from + done)
+      }
+
+      number = merged[Int(number)]
+    }
+
     rows.put(column.slot, numbers)
+  }
+}
+
+// In each of the first `count` columns, every row has the number of its candidate's cell.
+pub spec fn Categories.are_packed(
+  self,
+  cell_numbers: [Narrow],
+  renumbered: [List<u32>],
+  from: Int,
+  rows: Rows,
+  count: Int,
+) -> Bool {
+  count <= @columns.size and every i in 0..count {
+    every row in 0..rows.count {
+      is_cell_number(rows.number(@columns[i].slot, row), cell_numbers, renumbered, i, from + row)
+    }
+  }
+}
+
+// It's the roster's number for the cell that a part has in a column, at a position.
+pub spec fn is_cell_number(
+  number: u64,
+  cell_numbers: [Narrow],
+  renumbered: [List<u32>],
+  column: Int,
+  position: Int,
+) -> Bool {
+  cell_numbers.get(column) is some(own)
+    and renumbered.get(column) is some(merged)
+    and merged.get(own.at(position)) is some(found)
+    and found == number
+}
+
+// Returns the bit after the columns' slots, which start at `low_bit`.
+pub fn Categories.end(self, low_bit: Size) -> Size { @columns.last()?.slot.end() else low_bit }
+
+// The columns' slots lie one above another, from `low_bit` up.
+pub spec fn Categories.start_at(self, low_bit: Int) -> Bool {
+  every j, column in @columns {
+    low_bit <= column.slot.low_bit and every i in 0..j {
+      @columns[i].slot.low_bit + @columns[i].slot.width <= column.slot.low_bit
+    }
   }
 }
 

@@ -85,6 +85,8 @@ pub fn Ids.width(self) -> Size {
 
 // Gives `rows` the ids of a batch's candidates, from position `from` on.
 pub simd fn Ids.pack(self, batch: Numbers, from: Size, edit rows: Rows) {
+  claim self is :numbered(slot, _, _) and rows.keep_below(old rows, slot.low_bit)
+
   simd512.enable()
   :numbered(slot, lowest, _) = self else panic("only numbered ids go in the records")
   var numbers = List.filled(rows.count, u64(0))

@@ -30,6 +30,10 @@ pub spec fn Slot.read(self, low: u64, high: u64) -> u64 {
   bits_at(low, high, @low_bit % 64, @width)
 }
 
+pub spec fn Slot.number_in(self, record: [u64]) -> u64 {
+  @read(record.get(@low_bit / 64) else 0, record.get(@low_bit / 64 + 1) else 0)
+}
+
 spec fn bits_at(low: u64, high: u64, shift: Shift, width: Width) -> u64 {
   mask = (u64(1) <<% width) -% 1
   if shift + width <= 64 { return (low >> shift) & mask }
@@ -61,48 +65,150 @@ pub type Records {
 
 // Makes records of `bits` bits from batches that have `sizes` candidates. `fill` is given a batch,
 // a position in it, and empty rows for the candidates from there on.
+//
+// `is_right` is only for proofs. It says what `fill` makes true of the record for a position.
 pub inline fn Records.pack<Batch: Owned>(
   take batches: List<Batch>,
   sizes: [Size],
   bits: Size,
   fill: pure fn(Batch, Size, edit Rows),
+  is_right: pure fn(Batch, Size, ProofOnly<List<u64>>) -> ProofOnly<Bool> = anything,
 ) -> Records {
+  require batches.size == sizes.size
+  claim result.count == sizes.sum()
+  claim every batch, size in sizes {
+    every i in 0..size {
+      is_right((old batches)[batch], i, result.record(sizes[..batch].sum() + i))
+    }
+  }
+
   words_each = max(bits.ceil_div(64), 1)
   var starts: List<Size> = [0]
-  for size in sizes { starts.push(starts[starts.size - 1] + size) }
+  for done, size in sizes {
+    invariant starts.size == done + 1
+      and every batch, start in starts { start == sizes[..batch].sum() }
+    invariant is_sorted(starts)
+
+    starts.push(starts[starts.size - 1] + size)
+  }
+
   count = starts[sizes.size]
+  spec (all, all_starts) = (batches, starts)
+  spec var freed = 0
 
   var blocks = List<List<u64>>(), left = batches
   while blocks.size * block_candidates < count {
+    invariant 0 <= freed <= sizes.size and left == all[freed..] and starts == all_starts[freed..]
+    invariant starts[0] <= blocks.size * block_candidates
+    invariant every block, words in blocks {
+      is_block(words, all, all_starts, block * block_candidates, count, words_each, is_right)
+    }
+
     done = blocks.size * block_candidates
     used_up = starts.partition_point(start => start <= done) - 1
     left.remove_range(0, used_up)
     starts.remove_range(0, used_up)
+    spec freed += used_up
 
     wave = min((count - done).ceil_div(block_candidates), blocks_at_once)
-    blocks.append(parallel.filled_by(wave, block => {
-      first = done + block * block_candidates
-      end = min(first + block_candidates, count)
-      var words = List<u64>(), at = first
-      words.reserve_exact((end - first) * words_each)
-      while at < end {
-        batch = starts.partition_point(start => start <= at) - 1
-        size = min(min(end, starts[batch + 1]) - at, packed_at_once)
-        var rows = Rows {
-          count: size,
-          words: List.filled_by(words_each, _ => List.filled(size, u64(0))),
-        }
+    made = parallel.filled_by(wave, block => {
+      pack_block(left, starts, done + block * block_candidates, count, words_each, fill, is_right)
+    })
 
-        fill(left[batch], at - starts[batch], edit rows)
-        rows.append_to(edit words)
-        at += rows.count
-      }
+    prove every block, words in made {
+      is_block(words, all, all_starts, done + block * block_candidates, count, words_each, is_right)
+    } by {
+      freed_batches_are_behind(
+        words,
+        all,
+        all_starts,
+        freed,
+        done + block * block_candidates,
+        count,
+        words_each,
+        is_right,
+      )
+    }
 
-      words
-    }))
+    blocks.append(made)
   }
 
   Records { count, words_each, blocks }
+}
+
+pub fn anything<Batch>(
+  _batch: Batch,
+  _position: Size,
+  _record: ProofOnly<List<u64>>,
+) -> ProofOnly<Bool> {
+  proof_only(true)
+}
+
+// Makes the records of one block, from candidate `first` on. `starts` has each batch's first.
+inline fn pack_block<Batch>(
+  batches: [Batch],
+  starts: [Size],
+  first: Size,
+  count: Size,
+  words_each: Size,
+  fill: pure fn(Batch, Size, edit Rows),
+  is_right: pure fn(Batch, Size, ProofOnly<List<u64>>) -> ProofOnly<Bool>,
+) -> List<u64> {
+  proved require is_sorted(starts),
+    starts.size == batches.size + 1,
+    starts[0] <= first <= count,
+    starts[batches.size] == count,
+    words_each > 0
+  claim is_block(result, batches, starts, first, count, words_each, is_right)
+
+  end = min(first + block_candidates, count)
+  var words = List<u64>(), at = first
+  words.reserve_exact((end - first) * words_each)
+  while at < end {
+    invariant first <= at <= end
+      and is_block(words, batches, starts, first, at, words_each, is_right)
+
+    batch = starts.partition_point(start => start <= at) - 1
+    size = min(min(end, starts[batch + 1]) - at, packed_at_once)
+    var rows = Rows.blank(size, words_each)
+    fill(batches[batch], at - starts[batch], edit rows)
+    if rows.count != size or rows.words.size != words_each { panic("rows keep their size") }
+    prove every row in 0..size {
+      is_right(batches[batch], at - starts[batch] + row, rows.record(row))
+    }
+
+    spec before = words
+    rows.append_to(edit words)
+    prove every earlier in 0..at - first {
+      record_in(words, words_each, earlier) == record_in(before, words_each, earlier)
+    } by {
+      scaling_keeps_order(earlier, at - first, words_each)
+    }
+
+    prove every candidate in at..at + size {
+      record_in(words, words_each, candidate - first) == rows.record(candidate - at)
+    } by {
+      copied_rows_are_records(rows, before, words, at - first, candidate - at)
+    }
+
+    at += size
+  }
+
+  words
+}
+
+fn Rows.blank(count: Size, words_each: Size) -> Rows {
+  claim result.count == count and result.words.size == words_each
+  claim result.are_blank_from(0) by {
+    prove every slot: Slot { slot.read(0, 0) == 0 } by { reading_by_cases(slot) }
+  }
+
+  Rows { count, words: List.filled_by(words_each, _ => List.filled(count, u64(0))) }
+}
+
+pub spec fn Records.record(self, candidate: Int) -> [u64] {
+  block = @blocks.get(candidate / block_candidates) else return []
+  record_in(block, @words_each, candidate % block_candidates)
 }
 
 // One of a candidate's words. Those past the end of a record count as 0.
@@ -188,6 +294,10 @@ pub spec fn Rows.word_at(self, word: Int, row: Int) -> u64 {
   if 0 <= word < @words.size and 0 <= row < @words[word].size { @words[word][row] } else { 0 }
 }
 
+pub spec fn Rows.record(self, row: Int) -> [u64] {
+  range_list(0, @words.size).map(word => @word_at(word, row))
+}
+
 pub spec fn Rows.number(self, slot: Slot, row: Int) -> u64 {
   slot.read(@word_at(slot.low_bit / 64, row), @word_at(slot.low_bit / 64 + 1, row))
 }
@@ -197,6 +307,15 @@ pub spec fn Rows.are_blank_from(self, low_bit: Int) -> Bool {
   every slot: Slot {
     if slot.low_bit >= low_bit {
       every row in 0..@count { @number(slot, row) == 0 }
+    }
+  }
+}
+
+// Its slots that end by `end_bit` are as they were in `before`.
+pub spec fn Rows.keep_below(self, before: Rows, end_bit: Int) -> Bool {
+  @count == before.count and every slot: Slot {
+    if slot.low_bit + slot.width <= end_bit {
+      every row in 0..@count { @number(slot, row) == before.number(slot, row) }
     }
   }
 }
@@ -321,15 +440,26 @@ inline fn Rows.unpack<Number>(self, slot: Slot, convert: fn(u64) -> Number) -> L
 
 // Appends the rows as records, each with its words together.
 simd fn Rows.append_to(self, edit block: List<u64>) {
+  claim (old block).is_prefix_of(block) and @is_copied_to(block[old block.size..], @count)
+
   simd512.enable()
   match @words {
     [only] => block.extend(only)
     [low, high] => for row, word in low[..high.size] {  // The usual size gets a vector loop.
+      invariant (old block).is_prefix_of(block) and @is_copied_to(block[old block.size..], row)
+
       block.push(word)
       block.push(high[row])
     }
     else => for row in 0..@count {
-      for word in @words { block.push(word[row]) }
+      invariant (old block).is_prefix_of(block) and @is_copied_to(block[old block.size..], row)
+
+      spec before = block
+      for done, word in @words {
+        invariant block == before + @words[..done].map(earlier => earlier[row])
+
+        block.push(word[row])
+      }
     }
   }
 }

@@ -5,9 +5,10 @@ import ./ids { Ids }
 import ./keys { Decider, Digit, Keys }
 import ./merit { Merit }
 import ./output { Snippets }
+import ./packing
 import ./passes { Memory }
 import ./problem { Problem }
-import ./records { Candidate, Records }
+import ./records { Candidate }
 import ./roster { Request, Roster }
 import ./rule { Rule }
 import ./scores { Score, Units, no_score }
@@ -22,27 +23,19 @@ pub fn Results.new(
   page_size: Size = default_page_size,
 ) -> Results {
   keys = measure(request.rules, roster)
-
-  // A record has the key in its lowest bits, then a cell number for each category column, then the
-  // id.
-  var lists = Categories.new(), bits = keys.bits
+  var lists = Categories.new()
   for i, dictionary in roster.dictionaries {
-    lists.add_column(request.category_columns[i], dictionary, bits)
-    bits = lists.columns[i].slot.end()
+    invariant lists.start_at(keys.bits)
+
+    lists.add_column(request.category_columns[i], dictionary, lists.end(keys.bits))
   }
 
   ids: Ids = match take roster.id_texts {
     some(texts) => :written(texts)
-    none => Ids.of_numbers(roster.parts.filter_map(part => part.ids), bits)
+    none => Ids.of_numbers(roster.parts.filter_map(part => part.ids), lists.end(keys.bits))
   }
 
-  sizes = roster.parts.map(part => part.count)
-  records = Records.pack(take roster.parts, sizes, bits + ids.width(), (part, from, edit rows) => {
-    keys.pack(part.scores, from, edit rows)
-    lists.pack(part.cell_numbers, part.renumbered, from, edit rows)
-    if part.ids is some(numbers) { ids.pack(numbers, from, edit rows) }
-  })
-
+  records = packing.pack(keys, lists, ids, take roster.parts)
   if ids.first_repeat(records) is some(id) { fail Problem.repeated_id(id.utf8_lossy()) }
 
   digits = passes.plan(keys.bits, memory)

@@ -192,3 +192,90 @@ pub proof fn bits_tell_rows_apart(rows: Rows, slot: Slot, a: Int, b: Int) {
     rows.word_at(word + 1, b),
   )
 }
+
+// `block` has the first `count` rows, each with its words together.
+spec fn Rows.is_copied_to(self, block: [u64], count: Int) -> Bool {
+  block.size == count * @words.size and every row in 0..count {
+    every word in 0..@words.size { block.get(row * @words.size + word) == @word_at(word, row) }
+  }
+}
+
+spec fn record_in(block: [u64], words_each: Int, position: Int) -> [u64] {
+  claim result.size == max(words_each, 0)
+    and every word, found in result { found == (block.get(position * words_each + word) else 0) }
+
+  range_list(0, max(words_each, 0)).map(word => block.get(position * words_each + word) else 0)
+}
+
+spec fn is_sorted(starts: [Size]) -> Bool {
+  every j in 0..starts.size {
+    every i in 0..j { starts[i] <= starts[j] }
+  }
+}
+
+// `words` has a right record for each candidate from `first` on, up to a block of them.
+spec fn is_block<Batch>(
+  words: [u64],
+  batches: [Batch],
+  starts: [Size],
+  first: Int,
+  count: Int,
+  words_each: Size,
+  is_right: fn(Batch, Size, ProofOnly<List<u64>>) -> ProofOnly<Bool>,
+) -> Bool {
+  end = min(first + block_candidates, count)
+  starts.size == batches.size + 1
+    and words.size == (end - first) * words_each
+    and every batch in 0..batches.size {
+      every candidate in max(first, starts[batch])..min(end, starts[batch + 1]) {
+        is_right(
+          batches[batch],
+          candidate - starts[batch],
+          record_in(words, words_each, candidate - first),
+        )
+      }
+    }
+}
+
+proof fn freed_batches_are_behind<Batch>(
+  words: [u64],
+  batches: [Batch],
+  starts: [Size],
+  freed: Int,
+  first: Int,
+  count: Int,
+  words_each: Size,
+  is_right: fn(Batch, Size, ProofOnly<List<u64>>) -> ProofOnly<Bool>,
+) {
+  require is_sorted(starts),
+    starts.size == batches.size + 1,
+    0 <= freed <= batches.size,
+    starts[freed] <= first
+  require is_block(words, batches[freed..], starts[freed..], first, count, words_each, is_right)
+  claim is_block(words, batches, starts, first, count, words_each, is_right)
+}
+
+proof fn copied_rows_are_records(
+  rows: Rows,
+  before: [u64],
+  after: [u64],
+  count_before: Int,
+  row: Int,
+) {
+  require before.size == count_before * rows.words.size,
+    before.is_prefix_of(after),
+    rows.is_copied_to(after[before.size..], rows.count)
+  require 0 <= row < rows.count
+  claim record_in(after, rows.words.size, count_before + row) == rows.record(row)
+}
+
+// A slot has the same number however its record is looked at.
+pub proof fn numbers_are_in_rows(rows: Rows, slot: Slot, row: Int) {
+  about slot.number_in(rows.record(row))
+  claim slot.number_in(rows.record(row)) == rows.number(slot, row)
+}
+
+pub proof fn numbers_are_in_records(records: Records, slot: Slot, candidate: Int) {
+  about slot.number_in(records.record(candidate))
+  claim slot.number_in(records.record(candidate)) == records.number(slot, candidate)
+}
