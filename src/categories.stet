@@ -260,6 +260,11 @@ pub spec fn Categories.start_at(self, low_bit: Int) -> Bool {
 
 // Returns each row's cell number, by column.
 pub fn Categories.cell_numbers(self, rows: Rows) -> List<List<u32>> {
+  claim result.size == @columns.size and every i, column in @columns {
+    result[i].size == rows.count
+      and every row, number in result[i] { number == rows.number(column.slot, row) }
+  }
+
   @columns.map(column => rows.small_numbers(column.slot))
 }
 

@@ -171,6 +171,11 @@ pub spec fn Keys.codes_at(self, rows: Rows, row: Int) -> [u64] {
   @slots.map(slot => rows.number(slot, row))
 }
 
+// The same for a candidate.
+pub spec fn Keys.codes_of(self, records: Records, candidate: Int) -> [u64] {
+  @slots.map(slot => records.number(slot, candidate))
+}
+
 pub fn Keys.codes(self, rows: Rows, row: Size) -> List<u64> {
   claim result == @codes_at(rows, row)
 

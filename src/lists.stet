@@ -1,7 +1,7 @@
 // Every category's list, as the sweep leaves it. All that a row of a list needs is kept in merit
 // order, so that writing the lists never has to look a record up.
 import ./kept_page { Entry, KeptPage, SteppedPage }
-import ./keys { Decider }
+import ./keys { Decider, is_decider }
 import ./page { Page }
 import ./records { Candidate, Rows }
 import ./results { Results }
@@ -76,8 +76,26 @@ fn Sweeping.add(edit self, results: Results, stepped: SteppedPage, take tags: Li
 
 // Returns why each run's first member is below the member above.
 fn first_reasons(results: Results, page: Page, ranks: Ranks) -> List<Decider> {
+  spec keys = results.merit.keys
+  spec records = results.merit.records
+  claim result.size == ranks.runs.size and every i, run in ranks.runs {
+    page.members.rows.get(run.from) is some(row)
+      and page.candidates.get(row) is some(first)
+      and if run.above is some(above) {
+        is_decider(result[i], keys.codes_of(records, above), keys.codes_of(records, first))
+      } else {
+        result[i] == keys.fields.size + 1
+      }
+  }
+
   var pairs = List<Candidate>()
-  for run in ranks.runs {
+  for done, run in ranks.runs {
+    invariant pairs.size == 2 * done and every i, earlier in ranks.runs[..done] {
+      page.members.rows.get(earlier.from) is some(row)
+        and page.candidates.get(row) == pairs[2 * i + 1]
+        and pairs[2 * i] == (earlier.above else pairs[2 * i + 1])
+    }
+
     first = page.candidates[page.members.rows[run.from]]
     pairs.extend([run.above else first, first])
   }

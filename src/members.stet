@@ -47,15 +47,16 @@ const lanes = 32
 // Up to about here, a vector scan for each of a column's lists is quicker than a sort.
 const max_scanned_lists = 64
 
-// `cell_numbers` gives each row's cell in one of the categories' columns.
-pub inline fn Members.of(categories: Categories, cell_numbers: fn(Size) -> List<u32>) -> Members {
-  claim every i, column in categories.columns { result.has_column(column, cell_numbers(i)) }
+// `cell_numbers` has each row's cell, by column.
+pub fn Members.of(categories: Categories, cell_numbers: [List<u32>]) -> Members {
+  require cell_numbers.size == categories.columns.size
+  claim every i, column in categories.columns { result.has_column(column, cell_numbers[i]) }
   claim every list in result.lists { overall < list < categories.list_names.size }
 
   var members = Members {}
   for i, column in categories.columns {
     invariant every done in 0..i {
-      members.has_column(categories.columns[done], cell_numbers(done))
+      members.has_column(categories.columns[done], cell_numbers[done])
     }
 
     invariant every list in members.owners {
@@ -66,7 +67,7 @@ pub inline fn Members.of(categories: Categories, cell_numbers: fn(Size) -> List<
     }
 
     spec before = members
-    cells = cell_numbers(i)
+    cells = cell_numbers[i]
     if i == 0 { members.rows.reserve(cells.size * categories.columns.size) }
     if column.list_count <= max_scanned_lists {
       members.scan(column, cells)
@@ -75,9 +76,9 @@ pub inline fn Members.of(categories: Categories, cell_numbers: fn(Size) -> List<
     }
 
     prove every done in 0..i {
-      members.has_column(categories.columns[done], cell_numbers(done))
+      members.has_column(categories.columns[done], cell_numbers[done])
     } by {
-      earlier_columns_stay(before, members, column, categories.columns[done], cell_numbers(done))
+      earlier_columns_stay(before, members, column, categories.columns[done], cell_numbers[done])
     }
   }
 

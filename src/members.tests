@@ -28,7 +28,7 @@ test "each list has just its own rows in order, with few labels or many" (
     }
   }
 
-  members = Members.of(categories, column => cell_numbers[column])
+  members = Members.of(categories, cell_numbers)
   var found = List.filled(expected.size, List<Row>())
   for i, list in members.lists {
     found[list] = members.rows[members.bounds[i]..members.bounds[i + 1]].list()

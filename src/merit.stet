@@ -1,6 +1,6 @@
 // The candidates in merit order, a checked page at a time.
-import ./categories { Categories }
-import ./keys { Decider, Keys }
+import ./categories { Categories, Column }
+import ./keys { Decider, Keys, is_decider }
 import ./members { Members }
 import ./page { Page }
 import ./records { Candidate, Records, Rows }
@@ -17,12 +17,39 @@ pub inline fn Merit.fold<State: Owned, R: Copy + Owned, E: Copy>(
 ) -> State fails E {
   @sort.fold(@records, initial, (number, take sorted) => {
     Sorted { candidates, rows } = take sorted
-    members =
-      Members.of(@categories, column => rows.small_numbers(@categories.columns[column].slot))
-    f(Page.new(number, @keys, candidates, rows, members), rows)
+    f(@page(number, candidates, rows), rows)
   }, add)
 }
 
+// The sweep gets the candidates' own codes, and their own lists.
+pub fn Merit.page(self, number: Size, take candidates: List<Candidate>, rows: Rows) -> Page {
+  proved require rows.are_of(@records, candidates)
+  claim result.number == number and result.candidates == old candidates
+  claim every row, candidate in result.candidates {
+    result.codes[row] == @keys.codes_of(@records, candidate)
+  }
+
+  claim every column in @categories.columns {
+    every list in column.first_list..column.first_list + column.list_count {
+      every row in 0..65_536 {
+        result.members.has(list, row)
+          == (result.candidates.get(row) is some(candidate) and @is_in(candidate, column, list))
+      }
+    }
+  }
+
+  cell_numbers = @categories.cell_numbers(rows)
+  Page.new(number, @keys, candidates, rows, Members.of(@categories, cell_numbers))
+}
+
+// The cell that a candidate's record has in a column is in this list.
+spec fn Merit.is_in(self, candidate: Candidate, column: Column, list: Int) -> Bool {
+  column.cells.get(@records.number(column.slot, candidate)) is some(cell)
+    and any own in cell.lists { own == list }
+}
+
 pub fn Merit.decider(self, a: Candidate, b: Candidate) -> Decider {
+  claim is_decider(result, @keys.codes_of(@records, a), @keys.codes_of(@records, b))
+
   @keys.deciders(@records.select([a, b]))[1]
 }

@@ -1,10 +1,13 @@
 // Makes every candidate's record. It has the key in its lowest bits, then a cell number for each
 // category column, then the id.
 import ./categories { Categories, is_cell_number }
+import ./field { is_ahead, packed_codes_follow_the_rule }
 import ./ids { Ids }
-import ./keys { Keys }
+import ./keys { Keys, is_decider }
+import ./page { decider_gives_the_order }
 import ./records { Records, Rows }
 import ./roster { JoinedPart }
+import ./rule { Rule }
 
 pub fn pack(keys: Keys, categories: Categories, ids: Ids, take parts: List<JoinedPart>) -> Records {
   proved require are_apart(keys, categories, ids)
@@ -91,4 +94,51 @@ fn pack_part(
   keys.pack(part.scores, from, edit rows)
   categories.pack(part.cell_numbers, part.renumbered, from, edit rows)
   if part.ids is some(numbers) { ids.pack(numbers, from, edit rows) }
+}
+
+// Some candidate's score under each rule.
+pub spec fn scores_at(keys: Keys, part: JoinedPart, i: Int) -> [Int?] {
+  range_list(0, part.scores.size)
+    .map(rule => part.scores[rule].score_with(keys.places.get(rule) else 0, i))
+}
+
+// This joins the sheet's scores to the codes that the sweep ranks by. The first rule under which
+// two candidates' codes differ is the first under which their scores do, the codes that are less
+// belong to the one whom that rule puts ahead, and the codes are equal only if all the scores are.
+pub proof fn codes_compare_as_the_rules_do(
+  rules: [Rule],
+  keys: Keys,
+  categories: Categories,
+  records: Records,
+  a: Int,
+  a_part: JoinedPart,
+  a_position: Int,
+  b: Int,
+  b_part: JoinedPart,
+  b_position: Int,
+  decider: Int,
+) {
+  spec (a_scores, b_scores) =
+    (scores_at(keys, a_part, a_position), scores_at(keys, b_part, b_position))
+  spec (a_codes, b_codes) = (keys.codes_of(records, a), keys.codes_of(records, b))
+
+  require rules.size == keys.fields.size, every i, field in keys.fields { field.follows(rules[i]) }
+  require is_record_of(records.record(a), keys, categories, a_part, a_position)
+  require is_record_of(records.record(b), keys, categories, b_part, b_position)
+  require 0 <= decider <= rules.size, every rule in 0..decider { a_scores[rule] == b_scores[rule] }
+  require decider == rules.size or a_scores[decider] != b_scores[decider]
+
+  claim is_decider(decider, a_codes, b_codes)
+  claim (a_codes < b_codes)
+    == (decider < rules.size and is_ahead(rules[decider], a_scores[decider], b_scores[decider]))
+  claim (a_codes == b_codes) == (decider == rules.size)
+
+  prove every i, field in keys.fields {
+    (a_codes[i] < b_codes[i]) == is_ahead(rules[i], a_scores[i], b_scores[i])
+      and (a_codes[i] == b_codes[i]) == (a_scores[i] == b_scores[i])
+  } by {
+    packed_codes_follow_the_rule(rules[i], field, a_scores[i], a_codes[i], b_scores[i], b_codes[i])
+  }
+
+  decider_gives_the_order(decider, a_codes, b_codes)
 }

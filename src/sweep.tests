@@ -19,9 +19,8 @@ fn ranks_of(merit: Merit, order: [Candidate], cut: Size) -> List<Rank>? {
     var sweep = Sweep { ..Sweep.new(merit), everyone: MeritList.new(2, merit.records.count) }
     var ranks = List<Rank>()
     for number, candidates in [order[..cut], order[cut..]] {
-      rows = merit.records.select(candidates)
-      members = Members.of(merit.categories, _ => [])
-      ranks.extend(sweep.rank(Page.new(number, merit.keys, candidates, rows, members)).overall)
+      page = merit.page(number, candidates, merit.records.select(candidates))
+      ranks.extend(sweep.rank(page).overall)
     }
 
     ranks
