@@ -37,3 +37,13 @@ test "each list has just its own rows in order, with few labels or many" (
 
   expect found == expected and members.lists.is_sorted()
 }
+
+test "the last row of the largest page is in its list" {
+  var dictionary = Dictionary.new(), categories = Categories.new()
+  _ = dictionary.number_of(List.filled_by(each(1, 70), label => "b{label}").join(";"))
+  (blank, wanted) = (dictionary.number_of(""), dictionary.number_of("a"))
+  categories.add_column("c", dictionary, 0)
+  cell_numbers = List.filled_by(65_535, row => if row % 65_534 == 0 { wanted } else { blank })
+  members = Members.of(categories, [cell_numbers])
+  expect members.lists == [1] and members.rows == [0, 65_534]
+}

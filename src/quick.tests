@@ -101,3 +101,9 @@ test "labels of every length that differ in just one byte stay apart" {
 
   expect_same_as_plain(rows.repeat(2))
 }
+
+test "a blank id, or a missing score that no rule places, is left for the plain reader to refuse" {
+  bad_row = each(",,1,2008-01-01,\n", " ,,1,2008-01-01,\n", "2,,1,,\n", "2,,1,\" \",\n")
+  layout = Layout.new(request, Piece { first_line: 1, bytes: header.bytes.list() })
+  expect_refused(layout, "1,,1,2008-01-01,\n".repeat(each(0, 5000)) + bad_row)
+}

@@ -66,6 +66,8 @@ test "a missing score is refused unless its rule places it" {
 }
 
 test "scores are never rounded to fit" {
+  expect refusal(header + "A,1000000000000000000,2008-01-01,\n")
+    == "line 2: total is '1000000000000000000', which has more than 18 digits"
   expect refusal(header + "A,100,2008-01-01,\nB,0.0000000000000001,2008-01-01,\n")
     == "the scores in total need more than 18 digits to be compared exactly"
 }

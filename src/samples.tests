@@ -125,13 +125,17 @@ pub fn results_of(sheet: Str, request: Request, memory: Memory, page_size: Size)
 pub type PageSize = Int where 1 <= it <= 8
 
 pub fn exam_results(exam: Exam, page_size: Size) -> Results {
+  results_of(exam.sheet(), exam_request(exam), 1024, page_size)
+}
+
+pub fn exam_request(exam: Exam) -> Request {
   rules = List.filled_by(3, i => Rule {
     column: "m{i}",
     order: if exam.preferences[i].is_highest_first { :highest } else { :lowest },
     missing: if exam.preferences[i].is_missing_first { :first } else { :last },
   })
 
-  results_of(exam.sheet(), Request { rules, category_columns: ["q"] }, 1024, page_size)
+  Request { rules, category_columns: ["q"] }
 }
 
 // It has several bands, and ties that run across small pages.

@@ -1,8 +1,11 @@
 import system { FakeDisk }
 import ./categories { Dictionary }
+import ./lists_table
+import ./model { Exam }
+import ./rank_table
 import ./results { Results }
 import ./rule { Rule }
-import ./samples { written_scores }
+import ./samples { PageSize, Paper, Printed, exam_request, written_scores }
 import ./texts { Texts }
 
 with Fs, Disk, FileInfo, FileControl = FakeDisk.new()
@@ -79,4 +82,22 @@ test "a good file is read side by side, and one with misleading quotes is still 
     "roll,total,quota\n" + List.filled_by(5, i => "\",{i}\nX,1,\",{i},\",\nY,2,\"\n").join("")
   expect read_in_pieces(misleading, piece_bytes).contents()
     == read_in_pieces(misleading, 1000).contents()
+}
+
+type PieceBytes = Int where 1 <= it <= 40
+
+// Each piece has its own decimal places, extremes and cell numbers, which the roster has to join.
+test "both tables match a slow model, however the sheet was cut into pieces" (
+  exam: Exam,
+  piece_bytes: PieceBytes,
+  page_size: PageSize,
+) {
+  io.save("exam.csv", exam.sheet())
+  roster = read("exam.csv", exam_request(exam), piece_bytes)
+  results = Results.new(exam_request(exam), roster, 1024, page_size)
+  with Printed = Paper {} {
+    rank_table.write(results, bytes => Printed.add(bytes))
+    lists_table.write(results, bytes => Printed.add(bytes))
+    expect Printed.text() == exam.merit_list() + exam.category_lists()
+  }
 }

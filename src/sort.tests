@@ -72,3 +72,17 @@ test "bands are as small as asked, unless the cores couldn't all count that many
   expect deal(records, keys.bits, 10, 4 * 4 * 5, 4).sizes() == [30, 30]
   expect deal(records, keys.bits, 10, 8, 64).sizes() == [60]
 }
+
+test "a page as large as two-byte counters allow, with nearly everyone in one counter" {
+  var column = Column.new()
+  for row in 0..max_few {
+    column.push(Score { units: if row == 7 { each(0, 9) } else { 4 } })
+  }
+
+  (keys, records) = keys_of([(Rule { column: "x", order: :lowest }, column)], max_few)
+  digits = plan(keys.bits, 1024)
+  var table = Table.new(digits)
+  everyone = List.filled_by(max_few, row => u32(row))
+  order = counting.sort_few(records.select(everyone), digits, edit table)
+  expect order.map(row => u32(row)) == everyone.sorted_by(row => column.units[row])
+}

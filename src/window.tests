@@ -8,6 +8,7 @@ fn window_rows(text: [u8], cell_count: Size) -> List<List<Text>>? {
     first = rows.size
     rows.grow_by(window.row_count, [])
     for column in 0..cell_count {
+      expect window.column(column).all(cell => is_between_margin_and_separator(window, cell))
       var row = first
       window.each_text(column, cell => {
         rows[row].push(cell.utf8_lossy())
@@ -17,6 +18,12 @@ fn window_rows(text: [u8], cell_count: Size) -> List<List<Text>>? {
   }
 
   rows
+}
+
+// The proofs of the quick readers take this for granted, as `Window.is_cell`.
+fn is_between_margin_and_separator(window: Window, cell: Cell) -> Bool {
+  end = Int(start_of(cell)) + size_of(cell)
+  start_of(cell) >= margin and end < 65_536 and window.text[end] is ',' | '\r' | '\n'
 }
 
 fn plain_rows(text: Str) -> List<List<Text>>? {
