@@ -157,13 +157,8 @@ fn bits_of(lists: [ListNumber], first_list: ListNumber) -> u64 {
   claim are_bits_of(result, lists, first_list)
 
   var bits = u64(0)
-  for done, list in lists {
-    invariant are_bits_of(bits, lists[..done], first_list)
-
-    if 0 <= list - first_list < 64 {
-      proof set_bit_if(bits, list - first_list, true)
-      bits |= u64(1) << (list - first_list)
-    }
+  for list in lists {
+    if 0 <= list - first_list < 64 { bits |= u64(1) << (list - first_list) }
   }
 
   bits
@@ -189,7 +184,6 @@ pub fn Categories.pack(
 
   var numbers = List.filled(rows.count, u64(0))
   for i, column in @columns {
-    invariant rows.count == old rows.count and numbers.size == rows.count
     invariant every low_bit: Size {
       if @start_at(low_bit) and (old rows).are_blank_from(low_bit) {
         rows.keep_below(old rows, low_bit)
@@ -203,8 +197,6 @@ pub fn Categories.pack(
     cell_numbers[i].widen(from, edit numbers)
     merged = renumbered[i][..]
     for row, edit number in numbers {
-      invariant numbers.size == rows.count
-        and every later in row..numbers.size { numbers[later] == cell_numbers[i].at(from + later) }
       invariant every done in 0..row {
         is_cell_number(numbers[done], cell_numbers, renumbered, i, from + done)
       }

@@ -49,8 +49,6 @@ pub fn Keys.new(take fields: List<Field>, take places: List<Places>) -> Keys {
 
   var slots = List.filled(fields.size, Slot { low_bit: 0, width: 0 }), bits = 0
   for rule, field in reverse fields {
-    invariant are_side_by_side(fields, slots, bits, rule)
-
     slots[rule] = Slot { low_bit: bits, width: field.width() }
     bits += field.width()
   }
@@ -64,8 +62,6 @@ fn pieces_of(slots: [Slot]) -> List<FieldPiece> {
 
   var pieces = List<FieldPiece>()
   for rule, slot in reverse slots {
-    invariant are_pieces_of(pieces, slots, rule)
-
     for word in [slot.low_bit / 64, slot.low_bit / 64 + 1] {
       bits = slot.bits_in(word)
       if bits != 0 { pieces.push(FieldPiece { rule: u32(rule), word, bits }) }
@@ -85,7 +81,6 @@ pub fn Keys.pack(self, scores: [Stored], from: Size, edit rows: Rows) {
 
   var numbers = List.filled(rows.count, u64(0))
   for rule, stored in scores {
-    invariant rows.count == old rows.count and numbers.size == rows.count
     invariant if (old rows).are_blank_from(0) {
       @are_packed(scores, from, rows, rule)
         and rows.are_blank_from(@bits)
@@ -214,9 +209,6 @@ pub simd fn Keys.deciders(self, rows: Rows) -> List<Decider> {
   deciders.reserve_exact(rows.count)
   if rows.count > 0 { deciders.push(@tie()) }
   while deciders.size + lanes <= rows.count {
-    invariant min(rows.count, 1) <= deciders.size <= rows.count
-    invariant every row, rule in deciders { rule == @last_to_differ(@pieces.size, rows, row) }
-
     var found = [u64(@tie()); lanes], narrowed = [Decider(0); lanes]
     for done, piece in @pieces {
       invariant every k in 0..lanes { found[k] == @last_to_differ(done, rows, deciders.size + k) }

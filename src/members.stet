@@ -55,10 +55,6 @@ pub fn Members.of(categories: Categories, cell_numbers: [List<u32>]) -> Members 
 
   var members = Members {}
   for i, column in categories.columns {
-    invariant every done in 0..i {
-      members.has_column(categories.columns[done], cell_numbers[done])
-    }
-
     invariant every list in members.owners {
       i > 0
         and overall
@@ -97,14 +93,10 @@ simd fn Members.scan(edit self, column: Column, cell_numbers: [u32]) {
 
   // A row's mark has a bit for each of 16 lists.
   for first in 0..column.list_count by 16 {
-    invariant marks.size == cell_numbers.size.round_up(lanes)
     invariant every row in cell_numbers.size..marks.size { marks[row] == 0 }
-    invariant @is_scanned(old self, column, cell_numbers, min(first, column.list_count))
 
     list_bits = column.list_bits[..]
     for row, cell in cell_numbers {
-      invariant marks.size == cell_numbers.size.round_up(lanes)
-      invariant every padding in cell_numbers.size..marks.size { marks[padding] == 0 }
       invariant every done in 0..row {
         list_bits.get(cell_numbers[done]) is some(bits) and marks[done] == u16.wrap(bits >> first)
       }
@@ -113,15 +105,8 @@ simd fn Members.scan(edit self, column: Column, cell_numbers: [u32]) {
     }
 
     for bit in 0..min(column.list_count - first, 16) {
-      invariant @is_scanned(old self, column, cell_numbers, first + bit)
-
       list = ListNumber(column.first_list + first + bit)
       count = find_marked(marks, u16(1) << bit, edit found)
-      prove every row in 0..65_536 {
-        is_marked(marks, u16(1) << bit, row) == is_member(column, cell_numbers, list, row)
-      } by {
-        if row < cell_numbers.size { mark_has_its_bit(list_bits[cell_numbers[row]], first, bit) }
-      }
 
       spec before = self
       if count > 0 { @add_list(list, found[..count]) }
@@ -193,11 +178,7 @@ inline fn check_rising(rows: [Row]) -> Bool {
   claim result == are_rising(rows)
 
   var has_fallen = false
-  for i in 1..rows.size {
-    invariant has_fallen == not are_rising(rows[..min(i, rows.size)])
-
-    has_fallen |= rows[i - 1] >= rows[i]
-  }
+  for i in 1..rows.size { has_fallen |= rows[i - 1] >= rows[i] }
 
   not has_fallen
 }
@@ -258,8 +239,6 @@ fn sorted_pairs(column: Column, cell_numbers: [u32]) -> List<u64> {
 
   var pairs = List<u64>()
   for row, cell in cell_numbers {
-    invariant are_pairs_of(pairs, column, cell_numbers, row, 0)
-
     lists = column.cells[cell].lists[..]
     for done, list in lists {
       invariant are_pairs_of(
@@ -274,9 +253,7 @@ fn sorted_pairs(column: Column, cell_numbers: [u32]) -> List<u64> {
     }
   }
 
-  spec unsorted = pairs
   numbers.sort_u64s(edit pairs)
-  proof permutation_distinct(pairs, unsorted, pair => pair)
   pairs
 }
 

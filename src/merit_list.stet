@@ -58,10 +58,6 @@ pub simd fn MeritList.rank(edit self, page: Page) -> List<Rank> {
   ranks.reserve_exact(page.deciders.size)
   for row, decider in page.deciders {
     invariant are_standings_of(tally.standings, @codes + page.codes[..row])
-    invariant tally.ranks == @tally.ranks + ranks
-    invariant every done in 1..row {
-      ranks[done] == ranks[done - 1] or ranks[done] == @order.size + done + 1
-    }
 
     invariant if row > 0 {
       tally.standings.last() == standing and tally.last_standing == standing

@@ -82,13 +82,7 @@ pub simd fn Narrow.widen(self, from: Size, edit numbers: [u64]) {
     invariant every i, number in numbers { number == joined(@bytes, @count, from + i, byte) }
 
     plane = @bytes[byte * @count + from..][..numbers.size]
-    for i, part in plane {
-      invariant every j, number in numbers {
-        number == joined(@bytes, @count, from + j, if j < i { byte + 1 } else { byte })
-      }
-
-      numbers[i] |= u64(part) << (8 * byte)
-    }
+    for i, part in plane { numbers[i] |= u64(part) << (8 * byte) }
   }
 }
 

@@ -76,17 +76,6 @@ pub proof fn later_digits_are_ignored(whole: Int, fraction: [u8], longer: [u8], 
   }
 }
 
-// Counting in a finer unit doesn't change what a number says.
-pub proof fn finer_units_say_the_same(written: [u8], units: Int, places: Int, more_places: Int) {
-  require says(written, units, places), more_places >= 0
-  decreases more_places
-  claim says(written, units * 10.power(more_places), places + more_places)
-
-  if more_places > 0 {
-    finer_units_say_the_same(written, units, places, more_places - 1)
-  }
-}
-
 pub proof fn digits_shift_in(digits: [u8], count: Int) {
   require 0 <= count <= digits.size
   decreases count

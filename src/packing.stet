@@ -140,5 +140,6 @@ pub proof fn codes_compare_as_the_rules_do(
     packed_codes_follow_the_rule(rules[i], field, a_scores[i], a_codes[i], b_scores[i], b_codes[i])
   }
 
+  // What holds rule by rule decides the whole comparison.
   decider_gives_the_order(decider, a_codes, b_codes)
 }

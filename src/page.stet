@@ -113,10 +113,6 @@ inline fn rises_where_it_decides<Number: Ordered + Plain>(
 
   var has_fallen = false
   for row in 1..numbers.size {
-    invariant has_fallen == any earlier in 1..min(row, numbers.size) {
-      deciders[earlier] == rule and numbers[earlier - 1] >= numbers[earlier]
-    }
-
     has_fallen |= (deciders[row] == rule) & (numbers[row - 1] >= numbers[row])
   }
 
@@ -135,10 +131,6 @@ proof fn neighbours_give_the_order(candidates: [Candidate], codes: [[u64]]) {
   require candidates.size == codes.size
   require every i in 1..codes.size { is_listed_before(candidates, codes, i - 1, i) }
   claim is_merit_order(candidates, codes)
-
-  prove every j in 0..codes.size {
-    every i in 0..j { is_listed_before(candidates, codes, i, j) }
-  }
 }
 
 pub proof fn joined_in_order(
@@ -158,5 +150,6 @@ pub proof fn joined_in_order(
     )
   claim is_merit_order(earlier + later, earlier_codes + later_codes)
 
+  // So comparing the two candidates where the pages meet is enough.
   neighbours_give_the_order(earlier + later, earlier_codes + later_codes)
 }

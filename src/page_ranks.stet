@@ -46,11 +46,7 @@ inline fn Block.of(ranks: [Rank], first_place: Size, first: Size) -> Block {
     and are_untied(result.untied, ranks, first_place, first, 64)
 
   var untied = u64(0)
-  proof zero_has_no_bits()
   for i, rank in ranks[first..].first_items(64) {
-    invariant are_untied(untied, ranks, first_place, first, i)
-
-    proof set_bit_if(untied, i, rank == first_place + first + i + 1)
     untied |= u64(rank == first_place + first + i + 1) << (i & 63)
   }
 

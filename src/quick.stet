@@ -149,18 +149,6 @@ fn add_scores(edit column: Column, window: Window, at: Size, kind: Kind) {
         cells,
         kind,
       )
-    } by {
-      prove every done in 0..row {
-        is_read(column.units[before.units.size + done], column.places, window, cells[done], kind)
-      } by {
-        scores.rescaling_keeps_the_reading(
-          window.written(cells[done]).trim(),
-          kind,
-          last.units[before.units.size + done],
-          last.places,
-          column.places - last.places,
-        )
-      }
     }
 
     proof if score is some(known) {

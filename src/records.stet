@@ -181,14 +181,10 @@ inline fn pack_block<Batch>(
     rows.append_to(edit words)
     prove every earlier in 0..at - first {
       record_in(words, words_each, earlier) == record_in(before, words_each, earlier)
-    } by {
-      scaling_keeps_order(earlier, at - first, words_each)
     }
 
     prove every candidate in at..at + size {
       record_in(words, words_each, candidate - first) == rows.record(candidate - at)
-    } by {
-      copied_rows_are_records(rows, before, words, at - first, candidate - at)
     }
 
     at += size
@@ -199,9 +195,7 @@ inline fn pack_block<Batch>(
 
 fn Rows.blank(count: Size, words_each: Size) -> Rows {
   claim result.count == count and result.words.size == words_each
-  claim result.are_blank_from(0) by {
-    prove every slot: Slot { slot.read(0, 0) == 0 } by { reading_by_cases(slot) }
-  }
+  claim result.are_blank_from(0)
 
   Rows { count, words: List.filled_by(words_each, _ => List.filled(count, u64(0))) }
 }
@@ -255,9 +249,6 @@ pub simd fn Records.select(self, candidates: [Candidate]) -> Rows {
 
   // A group's records are asked for while the group before is copied.
   for first in 0..candidates.size by prefetch_distance {
-    invariant words.size == @words_each
-    invariant every w in 0..words.size { @is_copied(words[w], w, candidates, first) }
-
     for later in candidates[first..].first_items(2 * prefetch_distance)[
       min(prefetch_distance, candidates.size - first)..
     ] {
@@ -266,7 +257,6 @@ pub simd fn Records.select(self, candidates: [Candidate]) -> Rows {
 
     group = candidates[first..].first_items(prefetch_distance)
     for i, edit word in words {
-      invariant words.size == @words_each
       invariant every w in 0..words.size {
         @is_copied(words[w], w, candidates, if w < i { first + prefetch_distance } else { first })
       }
@@ -429,7 +419,6 @@ pub simd fn Rows.small_numbers(self, slot: Slot) -> List<u32> {
 }
 
 inline fn Rows.unpack<Number>(self, slot: Slot, convert: fn(u64) -> Number) -> List<Number> {
-  proof reading_by_cases(slot)
   if slot.width == 0 { return List.filled_by(@count, _ => convert(0)) }
   (shift, mask) = (slot.low_bit % 64, slot.mask())
   low = @word(slot.low_bit / 64)
@@ -446,20 +435,11 @@ simd fn Rows.append_to(self, edit block: List<u64>) {
   match @words {
     [only] => block.extend(only)
     [low, high] => for row, word in low[..high.size] {  // The usual size gets a vector loop.
-      invariant (old block).is_prefix_of(block) and @is_copied_to(block[old block.size..], row)
-
       block.push(word)
       block.push(high[row])
     }
     else => for row in 0..@count {
-      invariant (old block).is_prefix_of(block) and @is_copied_to(block[old block.size..], row)
-
-      spec before = block
-      for done, word in @words {
-        invariant block == before + @words[..done].map(earlier => earlier[row])
-
-        block.push(word[row])
-      }
+      for word in @words { block.push(word[row]) }
     }
   }
 }

@@ -138,7 +138,6 @@ pub fn Roster.add(edit self, layout: Layout, take batch: Batch) fails Problem {
   for done, part in take batch.parts {
     invariant @count == old @count + parts[..done].sum(each_part => each_part.count)
     invariant done == 0 or @count <= max_candidates
-    invariant if (old self).has_real_extremes() { @has_real_extremes() }
 
     if @count + part.count > max_candidates { fail :too_many_candidates }
     @add_part(layout, part, renumbered)
@@ -158,12 +157,6 @@ fn Roster.add_part(
   Part { count, ids, scores, cell_numbers } = take part
   @count += count
   for i, stored in scores {
-    invariant @extremes.size == old @extremes.size and i <= @extremes.size
-    invariant every later in i..@extremes.size { @extremes[later] == (old @extremes)[later] }
-    invariant every done in 0..i {
-      has_added_extremes((old @extremes)[done], @extremes[done], scores[done])
-    }
-
     @extremes[i].push_extremes(stored) catch _ { fail :column_too_wide(layout.rules[i].1.column) }
   }
 

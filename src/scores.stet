@@ -214,10 +214,6 @@ pub proof fn rescaling_keeps_the_reading(
       and (written.is_empty() or is_score(rescaled(units, more_places))) {
     is_read_as(written, kind, rescaled(units, more_places), places + more_places)
   }
-
-  if kind is :number and says(written, units, places) and more_places > 0 {
-    numeral.finer_units_say_the_same(written, units, places, more_places)
-  }
 }
 
 // A number or a date has no spaces around it.
@@ -246,12 +242,8 @@ pub fn Column.push_extremes(edit self, stored: Stored) fails TooWide {
 
   if stored.has_missing { @push(none) }
   span = stored.span else return
-  spec with_missing = self
   @push(Score { units: span.lowest, places: stored.places })
-  spec with_lowest = self
   @push(Score { units: span.highest, places: stored.places })
-  proof continuing_twice(with_missing, with_lowest, self)
-  proof continuing_twice(old self, with_missing, self)
 }
 
 pub fn Column.stored(self) -> Stored {

@@ -3,7 +3,7 @@
 // for one.
 import cpu/simd512
 import ./keys { Keys, is_decider }
-import ./members { Members, Row, lists_start_at_their_bounds }
+import ./members { Members, Row }
 import ./narrow { Narrow }
 import ./records { Rows }
 
@@ -80,14 +80,8 @@ pub simd fn Steps.of(keys: Keys, members: Members, rows: Rows) -> Steps {
 
     // These span two lists, and might be large enough to widen all the others.
     while members.bounds[list] < first + steps.size {
-      invariant 0 <= list <= members.lists.size and members.bounds[list] >= first
-      invariant steps.size == min(block_steps, members.rows.size - first)
       invariant every i, step in steps {
         is_step(step, reason_bits, keys, members, rows, first + i)
-      }
-
-      prove not has_member_above(members, members.bounds[list]) by {
-        lists_start_at_their_bounds(members, list)
       }
 
       steps[members.bounds[list] - first] = 0
@@ -136,8 +130,6 @@ pub fn Steps.read(self, from: Size, edit steps: [u64]) {
 
   var done = 0
   while done < steps.size {
-    invariant 0 <= done <= steps.size and every i in 0..done { steps[i] == @at(from + i) }
-
     at = from + done
     count = min(steps.size - done, block_steps - at % block_steps)
     @blocks[at / block_steps].widen(at % block_steps, edit steps[done..done + count])

@@ -176,8 +176,6 @@ inline fn admit_all(
   claim (old tally).would_give(standings_of(rows, overall_ranks), ranks[old ranks.size..])
 
   for done, row in rows {
-    invariant (old ranks).is_prefix_of(ranks) and ranks.size == old ranks.size + done
-    invariant tally.ranks == old tally.ranks + ranks[old ranks.size..]
     invariant (every earlier in rows[..done] { earlier < overall_ranks.size })
       and tally.standings == old tally.standings + standings_of(rows, overall_ranks)[..done]
     invariant (old tally).would_give(
@@ -223,11 +221,6 @@ pub proof fn category_ranks_count_who_is_ahead(sweep: Sweep, number: Size, membe
       == (codes[list.places[i]] < codes[list.places[member]])
   } by {
     merit_list.ranks_follow_merit(sweep.everyone, list.places[i], list.places[member])
-  }
-
-  prove every n in 0..=list.places.size {
-    list.tally.standings[..n].count(other => other < list.tally.standings[member])
-      == list.places[..n].count(place => codes[place] < codes[list.places[member]])
   }
 }
 

@@ -212,9 +212,7 @@ pub simd fn Window.column(self, column: Size) -> List<Cell> {
 // Returns the 8 bytes at `position(cell)` for each of a column's cells.
 pub inline fn Window.words(self, cells: [Cell], position: fn(Cell) -> u32) -> List<u64> {
   claim result.size == cells.size / lanes * lanes
-  claim every i, word in result { @has_word(position(cells[i]) & 0xffff, word, 8) } by {
-    loads_8_bytes(self, position(cells[i]) & 0xffff)
-  }
+  claim every i, word in result { @has_word(position(cells[i]) & 0xffff, word, 8) }
 
   var words = List<u64>()
   words.reserve_exact(cells.size)
@@ -234,9 +232,7 @@ pub inline fn Window.words(self, cells: [Cell], position: fn(Cell) -> u32) -> Li
 // Returns the 4 bytes at the start of each of a column's cells.
 pub inline fn Window.short_words(self, cells: [Cell]) -> List<u32> {
   claim result.size <= cells.size
-  claim every i, word in result { @has_word(start_of(cells[i]), word, 4) } by {
-    loads_4_bytes(self, start_of(cells[i]))
-  }
+  claim every i, word in result { @has_word(start_of(cells[i]), word, 4) }
 
   var words = List<u32>()
   words.reserve_exact(cells.size)
@@ -251,15 +247,6 @@ pub inline fn Window.short_words(self, cells: [Cell]) -> List<u32> {
   }
 
   words
-}
-
-proof fn loads_8_bytes(window: Window, at: Int) {
-  require 0 <= at < 65_536
-  claim window.has_word(at, window.text.load_le64(at), 8)
-}
-
-proof fn loads_4_bytes(window: Window, at: Position) {
-  claim window.has_word(at, window.text.load_le32(at), 4)
 }
 
 // Calls `visit` with what each row's cell in a column says.

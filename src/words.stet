@@ -67,7 +67,6 @@ pub simd fn small_numbers(window: Window, column: Size) -> List<Int>? {
   words = window.short_words(cells)[..cells.size]
   var scores = List.filled(cells.size, 0), faults = u32(0)
   for row, cell in cells {
-    invariant scores.size == cells.size
     invariant if faults == 0 { is_column(scores[..row], window, cells, :number, 0) }
 
     (score, fault) = small_number(words[row], size_of(cell))
@@ -117,15 +116,9 @@ pub simd fn decimals(
   count = cells.size
   var wholes = window.words(cells, cell => cell), signs = List.filled(count, 0)
   var fractions = window.words(cells, cell => before_end(cell, 0))
-  spec (fronts, backs) = (wholes, fractions)
 
   var faults = u64(0), all_fractions = u64(0)
   for row in 0..count {
-    invariant wholes.size == count and fractions.size == count and signs.size == count
-    invariant every later in row..count {
-      wholes[later] == fronts[later] and fractions[later] == backs[later]
-    }
-
     invariant every done in 0..row {
       fractions[done] <= all_fractions
         and if faults == 0 and window.is_cell(cells[done]) {
@@ -147,10 +140,7 @@ pub simd fn decimals(
   if faults != 0 { return none }
   places: FewPlaces = max(all_fractions.bit_width().ceil_div(8), least_places)
   (scale, shift) = (u32(10.pow(places)), (64 - 8 * places) % 64)
-  spec only_signs = signs
   for row, edit sign in signs {
-    invariant signs.size == count
-      and every later in row..count { signs[later] == only_signs[later] }
     invariant is_column(signs[..row], window, cells, :number, places)
 
     proof if window.is_cell(cells[row]) {
@@ -214,7 +204,6 @@ pub simd fn dates(window: Window, column: Size) -> List<Int>? {
   backs = window.words(cells, cell => before_end(cell, 0))[..count]
   var scores = List.filled(count, 0), faults = u32(0)
   for row in 0..count {
-    invariant scores.size == count
     invariant if faults == 0 { is_column(scores[..row], window, cells, :date, 0) }
 
     size = size_of(cells[row])

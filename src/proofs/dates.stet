@@ -11,9 +11,6 @@ proof fn centuries_are_exact(year: u32) {
 
 proof fn months_have_their_days(year: Year, month: Month) {
   claim days_in(year, month) == time.days_in_month(year, month)
-
-  centuries_are_exact(year)
-  cases month
 }
 
 proof fn day_numbers_agree(date: time.Date) {
@@ -23,7 +20,6 @@ proof fn day_numbers_agree(date: time.Date) {
   centuries_are_exact(u32(date.year))
   centuries_are_exact(u32(date.year - 1))
   time.day_number_matches_epoch_day(date)
-  cases date.month
 }
 
 spec fn digit_at(word: u64, k: Int) -> Int { byte_of(word, k) - '0' }

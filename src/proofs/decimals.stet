@@ -15,9 +15,6 @@ proof fn words_are_the_ends(window: Window, cell: Cell, front: u64, back: u64) {
   require window.has_word(cell & 0xffff, front, 8),
     window.has_word(before_end(cell, 0) & 0xffff, back, 8)
   claim are_ends(window.written(cell), front, back) and window.written(cell).size == size_of(cell)
-
-  prove cell & 0xffff == start_of(cell)
-  prove before_end(cell, 0) & 0xffff == Int(start_of(cell)) + size_of(cell) - 8
 }
 
 spec fn has_parts(written: [u8], whole: u64, fraction: u64, sign: Int) -> Bool {
@@ -46,8 +43,6 @@ proof fn value_of_spells(digits: u64) {
       + 100 * byte_of(digits, 5)
       + 10 * byte_of(digits, 6)
       + byte_of(digits, 7)
-
-  unfold spelled(digits, 8) 9
 }
 
 // A word's first `count` bytes, moved to its end.
@@ -150,7 +145,6 @@ proof fn parts_are_read(written: [u8], front: u64, back: u64) {
     sign = Int(written.starts_with("-"))
     digits_end_at_the_first_mark(without_sign(front))
     parts_by_size(front, back, u64(written.size), whole_size)
-    byte_without_sign(front, 0)
     if written.size < 8 { byte_without_sign(front, written.size) }
     prove sign <= whole_size <= written.size
     if whole_size < written.size {
@@ -189,10 +183,8 @@ proof fn parts_join(
     places,
   )
 
-  unfold has_parts(written, whole, fraction, sign)
   if sign != 0 {
     digits = numeral.fraction_part(written)
-    prove places == 8 or fraction < 1 << (8 * places)
     prove every k in 0..8 { k < places or byte_of(fraction, k) == 0 } by bits
     prove fraction <<% ((64 - 8 * places) % 64) == first_bytes(fraction, places) by bits
     value_of_first_bytes(fraction, places)

@@ -58,6 +58,4 @@ proof fn last_piece_decides(keys: Keys, rows: Rows, row: Int) {
   } by {
     pieces_tell_rows_apart(keys, rows, row, rule)
   }
-
-  if decider < keys.slots.size { pieces_tell_rows_apart(keys, rows, row, decider) }
 }

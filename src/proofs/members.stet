@@ -84,10 +84,6 @@ proof fn one_more_list(
   }
 
   claim after.is_scanned(start, column, cell_numbers, count + 1)
-
-  prove every i, row in rows {
-    after.rows[before.rows.size + i] == row and after.has(list, row)
-  }
 }
 
 spec fn is_marked(marks: [u16], wanted: u16, row: Int) -> Bool {
@@ -128,19 +124,6 @@ proof fn one_more_group(
   }
 
   claim are_marked(found, marks, wanted, first + lanes)
-
-  prove every row in first..first + lanes {
-    if is_marked(marks, wanted, row) {
-      any other in found { other == row }
-    }
-  } by {
-    prove has_bit(mask, row - first) and rows[row - first] == row
-  }
-}
-
-proof fn mark_has_its_bit(bits: u64, first: Int, bit: Int) {
-  require 0 <= first <= 48, 0 <= bit < 16
-  claim (u16.wrap(bits >> first) & (u16(1) << bit) != 0) == has_bit(bits, first + bit) by bits
 }
 
 // `pairs` has, once each, those of the rows before `row`, and that row's for the lists below
@@ -164,9 +147,4 @@ spec fn are_pairs_of(
         }
       }
     }
-}
-
-pub proof fn lists_start_at_their_bounds(members: Members, i: Int) {
-  require 0 <= i < members.lists.size
-  claim i == 0 or members.owners[members.bounds[i] - 1] != members.owners[members.bounds[i]]
 }

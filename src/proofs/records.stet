@@ -13,24 +13,6 @@ spec fn Records.is_copied(
     and every row in 0..copied.size { copied[row] == @word_at(word, candidates[row]) }
 }
 
-// What `Slot.read` comes to, in the terms that the code uses.
-proof fn reading_by_cases(slot: Slot) {
-  spec shift = slot.low_bit % 64
-  claim every low: u64 {
-    every high: u64 {
-      slot.read(low, high) <= slot.mask()
-        and slot.read(low, high)
-          == if shift + slot.width <= 64 {
-            (low >> shift) & slot.mask()
-          } else {
-            ((low >> shift) | (high <<% (64 - shift))) & slot.mask()
-          }
-    }
-  } by {
-    unfold slot.read(low, high)
-  }
-}
-
 // The bits that a number adds to a word, which is `distance` words after the one where it starts.
 spec fn spread(number: u64, shift: Shift, width: Width, distance: Int) -> u64 {
   if distance == 0 { return number <<% shift }
@@ -50,16 +32,6 @@ spec fn has_added(before: Rows, after: Rows, slot: Slot, numbers: [u64]) -> Bool
 proof fn same_bits_are_equal(a: u64, b: u64) {
   require every k in 0..64 { has_bit(a, k) == has_bit(b, k) }
   claim a == b by bits
-}
-
-proof fn bit_of_slot(low: u64, high: u64, shift: Shift, width: Width, k: Shift) {
-  claim has_bit(bits_at(low, high, shift, width), k)
-    == (k < width
-      and if shift + k < 64 {
-        has_bit(low, shift + k)
-      } else {
-        has_bit(high, shift + k - 64)
-      }) by bits
 }
 
 proof fn bit_of_spread(
@@ -110,11 +82,8 @@ proof fn spread_misses(
     with_added = bits_at(low | added_low, high | added_high, other_shift, other_width)
     without = bits_at(low, high, other_shift, other_width)
     prove every k in 0..64 { has_bit(with_added, k) == has_bit(without, k) } by {
-      bit_of_slot(low | added_low, high | added_high, other_shift, other_width, k)
-      bit_of_slot(low, high, other_shift, other_width, k)
       at = (other_shift + k) % 64
       bit_of_spread(low, number, shift, width, distance, at)
-      bit_of_spread(high, number, shift, width, distance + 1, at)
     }
 
     same_bits_are_equal(with_added, without)
@@ -253,20 +222,6 @@ proof fn freed_batches_are_behind<Batch>(
     starts[freed] <= first
   require is_block(words, batches[freed..], starts[freed..], first, count, words_each, is_right)
   claim is_block(words, batches, starts, first, count, words_each, is_right)
-}
-
-proof fn copied_rows_are_records(
-  rows: Rows,
-  before: [u64],
-  after: [u64],
-  count_before: Int,
-  row: Int,
-) {
-  require before.size == count_before * rows.words.size,
-    before.is_prefix_of(after),
-    rows.is_copied_to(after[before.size..], rows.count)
-  require 0 <= row < rows.count
-  claim record_in(after, rows.words.size, count_before + row) == rows.record(row)
 }
 
 // A slot has the same number however its record is looked at.

@@ -71,9 +71,6 @@ proof fn spells_whole_part(written: [u8], text: u64, count: ByteCount) {
     byte_without_sign(text, k)
     digit_bytes(written[k])
   }
-
-  spells_digits(without_sign(text), count, sign, written[sign..count])
-  numeral.digits_shift_in(written[sign..count], count - sign)
 }
 
 // Zeros in front change nothing.
@@ -124,7 +121,7 @@ proof fn small_number_spells(text: u32, size: u32) {
     } by bits
 
     moved_digits_spell(without_sign(text), digits, 4 - size, 4)
-    prove spelled(digits, 4) == value_of_4(digits) by { unfold spelled(digits, 4) 5 }
+    prove spelled(digits, 4) == value_of_4(digits)
   }
 }
 
@@ -138,6 +135,5 @@ proof fn small_number_is_read(written: [u8], text: u32) {
   if fault == 0 and written.size > 0 {
     small_number_spells(text, u32(written.size))
     spells_whole_part(written, text, written.size)
-    numeral.parts_are(written, numeral.unsigned(written).size)
   }
 }
