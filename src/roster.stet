@@ -2,6 +2,8 @@
 //
 // A large sheet is read in pieces, each into a batch of its own, and the batches make up the
 // roster.
+part proofs/roster
+
 import csv
 import ./categories { Dictionary }
 import ./ids { BatchIds, Numbers }
@@ -163,44 +165,6 @@ fn Roster.add_part(
   numbers = @add_ids(ids)
   @parts.push(JoinedPart { count, ids: numbers, scores, cell_numbers, renumbered })
   proof if (old self).has_real_extremes() { extremes_stay_real(old self, self) }
-}
-
-spec fn has_added_extremes(before: Column, after: Column, stored: Stored) -> Bool {
-  after.continues(before)
-    and every i in before.units.size..after.units.size { stored.has(after.units[i], after.places) }
-}
-
-proof fn extremes_stay_real(before: Roster, after: Roster) {
-  require before.has_real_extremes(), after.extremes.size == before.extremes.size
-  require after.parts.size == before.parts.size + 1,
-    every i, part in before.parts { after.parts[i].scores == part.scores }
-  require every rule, column in after.extremes {
-    if after.parts[before.parts.size].scores.get(rule) is some(stored) {
-      has_added_extremes(before.extremes[rule], column, stored)
-    } else {
-      column == before.extremes[rule]
-    }
-  }
-
-  claim after.has_real_extremes()
-
-  prove every rule, earlier in before.extremes {
-    every i, units in earlier.units {
-      after.has_score(rule, after.extremes[rule].units[i], after.extremes[rule].places)
-    }
-  } by {
-    more_places = after.extremes[rule].places - earlier.places
-    if before.parts.find_where(
-      part => part.scores.get(rule) is some(stored) and stored.has(units, earlier.places)
-    ) is some(at) {
-      scores.finer_units_are_still_had(
-        after.parts[at].scores[rule],
-        units,
-        earlier.places,
-        more_places,
-      )
-    }
-  }
 }
 
 // Returns a part's ids if they stay as numbers. One id that isn't a number turns them all to text.

@@ -2,6 +2,8 @@
 //
 // Nothing here rounds. A score is a whole number of units, and all the scores in a column are
 // counted in the same unit: that of the one with the most decimal places. A date is its day number.
+part proofs/scores
+
 import time
 import cpu/simd512
 import ./narrow { Narrow }
@@ -190,48 +192,6 @@ pub fn Column.extend(edit self, units: [Int], places: Places) fails TooWide {
   @units.extend(units)
 }
 
-pub proof fn continuing_twice(first: Column, second: Column, third: Column) {
-  require second.continues(first), third.continues(second)
-  claim third.continues(first)
-
-  prove every units in first.units {
-    rescaled(rescaled(units, second.places - first.places), third.places - second.places)
-      == rescaled(units, third.places - first.places)
-  } by {
-    rescaling_twice(units, second.places - first.places, third.places - second.places)
-  }
-}
-
-pub proof fn rescaling_keeps_the_reading(
-  written: [u8],
-  kind: Kind,
-  units: Int,
-  places: Int,
-  more_places: Int,
-) {
-  claim if is_read_as(written, kind, units, places)
-      and (more_places == 0 or (more_places > 0 and kind is :number))
-      and (written.is_empty() or is_score(rescaled(units, more_places))) {
-    is_read_as(written, kind, rescaled(units, more_places), places + more_places)
-  }
-}
-
-// A number or a date has no spaces around it.
-pub proof fn scores_need_no_trimming(written: [u8], kind: Kind, units: Int, places: Int) {
-  about is_read_as
-  claim if is_read_as(written, kind, units, places) { written.trim() == written }
-}
-
-proof fn rescaling_twice(units: Int, first: Int, second: Int) {
-  require first >= 0, second >= 0
-  decreases second
-  claim if rescaled(units, first) != no_score or units == no_score {
-    rescaled(rescaled(units, first), second) == rescaled(units, first + second)
-  }
-
-  if second > 0 { rescaling_twice(units, first, second - 1) }
-}
-
 // Adds a batch's lowest and highest scores, and a missing one if it has any. A column of just those
 // has the same range and the same places as the whole one.
 pub fn Column.push_extremes(edit self, stored: Stored) fails TooWide {
@@ -313,25 +273,6 @@ pub spec fn Stored.score_with(self, places: Int, i: Int) -> Int? {
 pub spec fn Stored.has(self, units: Int, places: Int) -> Bool {
   (units == no_score or (is_score(units) and places >= @places))
     and any i in 0..@offsets.count { @score_with(places, i) == score_in(units) }
-}
-
-pub proof fn finer_units_are_still_had(stored: Stored, units: Int, places: Int, more_places: Int) {
-  require more_places >= 0
-
-  spec finer = rescaled(units, more_places)
-  claim if stored.has(units, places) and (is_score(finer) or finer == units) {
-    stored.has(finer, places + more_places)
-  }
-
-  if places >= stored.places { powers_multiply(places - stored.places, more_places) }
-}
-
-proof fn powers_multiply(first: Int, second: Int) {
-  require first >= 0, second >= 0
-  decreases second
-  claim 10.power(first + second) == 10.power(first) * 10.power(second)
-
-  if second > 0 { powers_multiply(first, second - 1) }
 }
 
 simd fn Stored.of(scores: [Int], places: Places) -> Stored {
