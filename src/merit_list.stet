@@ -39,6 +39,9 @@ pub fn MeritList.new(page_count: Size, candidate_count: Size) -> MeritList {
 // Adds the next page, and returns each row's rank.
 pub simd fn MeritList.rank(edit self, page: Page) -> List<Rank> {
   require page.number == @pages
+  claim @pages == old @pages + 1
+    and @page_count == old @page_count
+    and @candidate_count == old @candidate_count
   claim @order == old @order + page.candidates and @codes == old @codes + page.codes
   claim @tally.ranks == old @tally.ranks + result
 

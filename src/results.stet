@@ -22,6 +22,27 @@ pub fn Results.new(
   memory: Memory,
   page_size: Size = default_page_size,
 ) -> Results {
+  // The keys follow the rules that were asked for, and each record is its own candidate's.
+  claim if succeeds {
+    merit = result.merit
+    sizes = (old roster).parts.map(part => part.count)
+    (every i, field in merit.keys.fields {
+      i < request.rules.size and field.follows(request.rules[i])
+    })
+      and merit.records.count == sizes.sum()
+      and every number, part in (old roster).parts {
+        every i in 0..part.count {
+          packing.is_record_of(
+            merit.records.record(sizes[..number].sum() + i),
+            merit.keys,
+            merit.categories,
+            part,
+            i,
+          )
+        }
+      }
+  }
+
   keys = measure(request.rules, roster)
   var lists = Categories.new()
   for i, dictionary in roster.dictionaries {

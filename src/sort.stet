@@ -19,7 +19,7 @@ pub const default_page_size = 28_000
 const max_paged_digit_bits = 20
 
 pub type Sort { passes: List<Digit>, memory: Memory, bands: Bands, pages: List<Source> }
-  // A table can always be lent, so no core waits for good.
+  // At least one table fits, so the pool has one to lend.
   claim Table.bytes_for(@passes) <= @memory
 
 type Source = unsorted(band: Size) | sorted(List<Candidate>)

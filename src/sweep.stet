@@ -14,6 +14,9 @@ pub type Sweep { pub readonly everyone: MeritList, lists: List<CategoryList> }
   claim every list in @lists { list.is_part_of(@everyone) }
 
 pub fn Sweep.new(merit: Merit) -> Sweep {
+  claim result.everyone.order.is_empty() and result.everyone.candidate_count == merit.records.count
+  claim every list in result.lists { list.places.is_empty() }
+
   Sweep {
     everyone: MeritList.new(merit.sort.page_count(), merit.records.count),
     lists: List.filled(merit.categories.list_names.size, CategoryList {}),
@@ -75,6 +78,9 @@ pub simd fn Sweep.rank(edit self, page: Page) -> Ranks {
   )
   claim every run in result.runs { run.gives(members, result.overall, result.members) }
 
+  // The runs have every member once.
+  claim are_end_to_end(result.runs, members.rows.size)
+
   spec first_place = @everyone.order.size
   above = @everyone.last?.candidate
   overall_ranks = @everyone.rank(page)
@@ -82,7 +88,7 @@ pub simd fn Sweep.rank(edit self, page: Page) -> Ranks {
   var member_ranks = List<Rank>(), runs = List<Run>()
   member_ranks.reserve_exact(page.members.rows.size)
   for i, list in page.members.lists {
-    invariant member_ranks.size == members.bounds[i]
+    invariant member_ranks.size == members.bounds[i] and are_end_to_end(runs, member_ranks.size)
     invariant have_gained(old @lists, @lists, members, i, first_place, member_ranks)
     invariant every each_list in @lists { each_list.is_part_of(@everyone) }
     invariant every run in runs { run.gives(members, overall_ranks, member_ranks) }
@@ -133,6 +139,7 @@ inline fn CategoryList.add(
       ranks,
     )
   claim ranks.size == members.bounds[i + 1] and @is_part_of(everyone)
+  claim if are_end_to_end(old runs, old ranks.size) { are_end_to_end(runs, ranks.size) }
   claim every run in runs { run.gives(members, overall_ranks, ranks) }
 
   // A run's `above` is the member just above its first.
@@ -147,6 +154,7 @@ inline fn CategoryList.add(
     invariant ranks.size == min(from, end)
       and (old ranks).is_prefix_of(ranks)
       and @is_part_of(everyone)
+    invariant if are_end_to_end(old runs, old ranks.size) { are_end_to_end(runs, ranks.size) }
     invariant has_gained(old self, self, members, start, min(from, end), first_place, ranks)
     invariant every run in runs { run.gives(members, overall_ranks, ranks) }
     invariant (old runs).is_prefix_of(runs) and every run in runs[old runs.size..] {
@@ -193,6 +201,11 @@ inline fn admit_all(
 
 pub spec fn standings_of(rows: [Row], overall_ranks: [Rank]) -> [Rank] {
   rows.map(row => overall_ranks.get(row) else 0)
+}
+
+spec fn are_end_to_end(runs: [Run], end: Int) -> Bool {
+  (runs.last()?.to else 0) == end
+    and every i, run in runs { run.from == (runs.get(i - 1)?.to else 0) }
 }
 
 // Carrying on with the run's tally gives its members the ranks that they have in `ranks`.
