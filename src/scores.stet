@@ -200,6 +200,18 @@ pub fn Column.push_extremes(edit self, stored: Stored) fails TooWide {
     every i in old @units.size..@units.size { stored.has(@units[i], @places) }
   }
 
+  // Every score of the batch's is between two that it adds, or is missing as one of them is.
+  claim if succeeds {
+    added = @units[old @units.size..]
+    every i in 0..stored.offsets.count {
+      if stored.score_with(@places, i) is some(units) {
+        added.size >= 2 and added[added.size - 2] <= units <= added[added.size - 1]
+      } else {
+        added.first() == no_score
+      }
+    }
+  }
+
   if stored.has_missing { @push(none) }
   span = stored.span else return
   @push(Score { units: span.lowest, places: stored.places })

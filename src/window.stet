@@ -231,7 +231,7 @@ pub inline fn Window.words(self, cells: [Cell], position: fn(Cell) -> u32) -> Li
 
 // Returns the 4 bytes at the start of each of a column's cells.
 pub inline fn Window.short_words(self, cells: [Cell]) -> List<u32> {
-  claim result.size <= cells.size
+  claim result.size == cells.size / lanes * lanes
   claim every i, word in result { @has_word(start_of(cells[i]), word, 4) }
 
   var words = List<u32>()
