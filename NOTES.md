@@ -1,7 +1,7 @@
 # Notes
 
 ## Open questions about the spec
-- **What is "its memory"?** It's taken to be the counting sort's counters, on all cores together, which are the only memory that depends on the number of passes. The candidates themselves are always held in memory.
+- **What is "its memory"?** It's taken to be the counting sort's counters, on all cores together, which are the only memory that depends on the number of passes. The candidates themselves are always held in memory, and so is where each band's candidates start.
 - **Does dealing candidates into bands count as a pass?** It's taken not to. Candidate numbers are first dealt into bands by the top bits of their keys, so that a core can sort a band inside its cache. Each band then goes through the passes that `passes` shows, apart from any that couldn't change its order. The keys never move: a core works from a copy of its band's.
 - **Who states the rule for missing scores?** The allocator does, for each tie-break rule. There's no default: a missing score under a rule that doesn't place it stops the run.
 - **Where do tied candidates go within their shared rank?** They're listed in the order of the input, which carries no merit.
@@ -25,4 +25,5 @@
 - Lists come in the order of the `--category` options, and then by their labels' bytes. A cell's labels are printed in that order too.
 - Each field takes a whole number of bits, and a pass is planned, and shown by `passes`, as a power of two of 4-byte counters. A small band needs only 2-byte ones, and cores share as many tables of those as the memory holds. `K`, `M` and `G` are powers of 1,024.
 - The tables end their lines with LF, and ids and labels aren't altered to stop a spreadsheet from running them as formulas. `explain` does replace control characters.
+- If the sort's answer is ever out of order or incomplete, the run stops with the code 101, and doesn't rank the page where that shows.
 - A reader that closes the output early, as `head` does, ends the run quietly with the code 141.

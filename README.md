@@ -75,11 +75,37 @@ The machine was shared, and at quiet times these were nearly halved. slow/result
 It's quickest on a file rather than a pipe, with ids of up to 15 digits, no blank lines, and no quotes or spaces around the scores. Other sheets can take about three times as long, and a column with hundreds of thousands of labels longer still. More `--counter-memory` than the default doesn't help, and passes of over 20 bits are slower.
 
 ## What's proved
-- Under any one rule, the better of two scores gets the smaller code, with missing scores first or last as stated. Two different scores, such as a missing one and a zero, never get the same code. The command asks for the codes of a missing score and of the lowest and highest in each few thousand rows. Working out the codes between those is only tested.
-- A rule's field has just enough bits for the range of the scores that it's measured from. Those are the lowest and highest in each few thousand rows, and finding them is only tested.
-- The plain reader takes a cell for a missing score if it's blank, and only then. Most cells go through a quicker reader, which is only tested against it.
-- The planned passes cover each bit of the key once, and each one's counters fit in the memory allowed. No fewer passes, of up to 32 bits each, would do. That all the cores' counters together fit is only tested.
-- As members join a list in merit order, each one's rank is one more than the number who are ahead. So tied members share a rank, the next rank skips, and the list never reverses or ties two whom that order had apart. That they do come in order is checked at run time. Getting each rank to its row of the output is only tested.
+Each of these is about a run that gets that far. None says that a run can't stop.
+
+**Reading a score.** A cell is a missing score if it's blank, and only then. Any other that's accepted is exactly the number or the date that it says, and keeps that value as its column moves to a finer unit. The plain reader accepts every real date, and every number of up to 18 bytes. For the quick readers of whole numbers, decimals and dates, the proof starts from where a cell lies in the text. Finding the cells, taking off their quotes and handing each to the right column are only tested.
+
+**Measuring.** Both ends of a rule's range are somebody's score, it has a code for a missing score only if somebody lacks one, and its field has just enough bits for those codes. A sheet is refused for its size just when it has more than 4,294,967,295 candidates. These hold for the pieces that have been joined. That every piece is, and only once, is only tested.
+
+**Keys.** Each candidate's record has the code of their own score under every rule, and the number of their own cell in every category column, and none spills into another. Two candidates' codes first differ under the first rule that tells their scores apart. The lesser codes belong to the one whom that rule puts ahead, with a missing score first or last as stated. So a missing score never gets the code of a zero, or of any other score.
+
+**Categories.** A cell is in the lists of its labels and no others, once each. Each list gets just the candidates whose cells are in it. The quick reader's tables of the cells that it has seen are only tested.
+
+**Ranks.** These rest on the check of the sort that's described below.
+- Nobody is listed below a candidate whom they beat.
+- In every list, a rank is one more than the number of members who are ahead. So candidates who are equal under every rule share a rank, and the next rank skips.
+- A category's list never reverses two candidates' overall order, and never makes or breaks a tie.
+- Once the last page has been swept, every candidate is in the overall list once.
+- The rule that's worked out for two neighbours, overall or in a category, is the first that tells them apart.
+- `lists` keeps the ranks in a shorter form, and gets back exactly those that the sweep gave.
+
+The proofs end at those ranks and rules. Putting each on its own row of the output, beside the right id, is only tested.
+
+**Memory.** The planned passes cover each bit of the key once, and no fewer passes, of up to 32 bits each, would fit in the memory allowed. The counters of all the cores together fit in it while they deal candidates into bands, and while they sort pages. So do those of a pass over a larger band. That these three never run at the same time follows from the order of the calls, and isn't proved.
+
+## What's checked on every run
+The sort itself, which is dealing into bands and the counting passes, isn't proved. Its answer is checked before it's ranked: each candidate has to come after the one before, by their keys and then by the order of the input, within a page and from one page to the next, and the last page has to complete the count. The check is proved, and only one order passes it, so the memory and the number of cores can't change a rank. That a category's members come in order is checked too.
+
+If a check fails, `merit` has a bug, and stops with the exit code 101. `rank` may have printed some rows by then, so discard them.
 
 ## What's only tested
-Reading the CSV and its numbers, finding repeated ids, packing codes into keys, the counting sort, finding ties and the deciding rule, putting candidates in their categories, and writing the output. These are compared with plain versions and a slow model on generated sheets, and with `sort` and `awk` on two million candidates.
+- Finding the rows and cells of the CSV, cutting the sheet into pieces, and the wording of refusals.
+- Reading, keeping and writing ids, and finding repeated ones.
+- That the sort does find the right order, and that the sweep is given every page.
+- Writing the tables and explanations, which includes the order of the lists, and picking each row's ranks and its neighbour above.
+
+These are compared with plain versions and a slow model on generated sheets, and with `sort` and `awk` on two million candidates.
