@@ -77,7 +77,7 @@ It's quickest on a file rather than a pipe, with ids of up to 15 digits, no blan
 ## What's proved
 Each of these is about a run that gets that far. None says that a run can't stop.
 
-**Reading a score.** A cell is a missing score if it's blank, and only then. Any other that's accepted is exactly the number or the date that it says, and keeps that value as its column moves to a finer unit. The plain reader accepts every real date, and every number of up to 18 bytes. For the quick readers of whole numbers, decimals and dates, the proof starts from where a cell lies in the text. Finding the cells, taking off their quotes and handing each to the right column are only tested.
+**Reading a score.** A cell is a missing score if it's blank, and only then. Any other that's accepted is exactly the number or the date that it says, and keeps that value as its column moves to a finer unit. The plain reader accepts every real date, and every number of up to 18 bytes, though their column may still be too wide. For the quick readers of whole numbers, decimals and dates, the proof starts from where a cell lies in the text. Finding the cells, taking off their quotes and handing each to the right column are only tested.
 
 **Measuring.** Both ends of a rule's range are somebody's score, it has a code for a missing score only if somebody lacks one, and its field has just enough bits for those codes. A sheet is refused for its size just when it has more than 4,294,967,295 candidates. These hold for the pieces that have been joined. That every piece is, and only once, is only tested.
 
@@ -95,7 +95,7 @@ Each of these is about a run that gets that far. None says that a run can't stop
 
 The proofs end at those ranks and rules. Putting each on its own row of the output, beside the right id, is only tested.
 
-**Memory.** The planned passes cover each bit of the key once, and no fewer passes, of up to 32 bits each, would fit in the memory allowed. The counters of all the cores together fit in it while they deal candidates into bands, and while they sort pages. So do those of a pass over a larger band. That these three never run at the same time follows from the order of the calls, and isn't proved.
+**Memory.** The planned passes cover each bit of the key once, and no fewer passes, of up to 32 bits each, would fit in the memory allowed. There are few enough bands for every core to have a counter for each in that memory. The tables that the cores share to sort pages fit in it together, and a larger band only gets passes whose planned counters fit. It isn't proved that dealing and a larger band's passes take no more counters than that, or that the three stages never overlap.
 
 ## What's checked on every run
 The sort itself, which is dealing into bands and the counting passes, isn't proved. Its answer is checked before it's ranked: each candidate has to come after the one before, by their keys and then by the order of the input, within a page and from one page to the next, and the last page has to complete the count. The check is proved, and only one order passes it, so the memory and the number of cores can't change a rank. That a category's members come in order is checked too.

@@ -26,7 +26,7 @@ pub fn Merit.page(self, number: Size, take candidates: List<Candidate>, rows: Ro
   proved require rows.are_of(@records, candidates)
   claim result.number == number and result.candidates == old candidates
   claim every row, candidate in result.candidates {
-    result.codes[row] == @keys.codes_of(@records, candidate)
+    candidate < @records.count and result.codes[row] == @keys.codes_of(@records, candidate)
   }
 
   claim every column in @categories.columns {

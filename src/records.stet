@@ -62,6 +62,9 @@ pub type Records {
   words_each: Size where it > 0,
   blocks: List<List<u64>>,
 }
+  claim every number, block in @blocks {
+    block.size == min(@count - number * block_candidates, block_candidates) * @words_each
+  }
 
 // Makes records of `bits` bits from batches that have `sizes` candidates. `fill` is given a batch,
 // a position in it, and empty rows for the candidates from there on.
@@ -310,13 +313,15 @@ pub spec fn Rows.keep_below(self, before: Rows, end_bit: Int) -> Bool {
   }
 }
 
-// Each row is a copy of that candidate's record.
+// Each is a real candidate, and their row is a copy of their record.
 pub spec fn Rows.are_of(self, records: Records, candidates: [Candidate]) -> Bool {
-  @count == candidates.size and every row in 0..@count {
-    every word: Int {
-      @word_at(word, row) == records.word_at(word, candidates[row])
+  @count == candidates.size
+    and (every candidate in candidates { candidate < records.count })
+    and every row in 0..@count {
+      every word: Int {
+        @word_at(word, row) == records.word_at(word, candidates[row])
+      }
     }
-  }
 }
 
 // Returns one word of each row.

@@ -9,8 +9,9 @@ spec fn Records.is_copied(
   candidates: [Candidate],
   count: Int,
 ) -> Bool {
-  copied.size == min(count, candidates.size)
-    and every row in 0..copied.size { copied[row] == @word_at(word, candidates[row]) }
+  copied.size == min(count, candidates.size) and every row in 0..copied.size {
+    candidates[row] < @count and copied[row] == @word_at(word, candidates[row])
+  }
 }
 
 // The bits that a number adds to a word, which is `distance` words after the one where it starts.
