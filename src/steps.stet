@@ -70,7 +70,6 @@ pub simd fn Steps.of(keys: Keys, members: Members, rows: Rows) -> Steps {
   var blocks = List<Narrow>(), list = 0
   for block in 0..members.rows.size.ceil_div(block_steps) {
     invariant blocks.size == block and 0 <= list <= members.lists.size
-    invariant members.bounds[list] >= min(block * block_steps, members.rows.size)
     invariant every at in 0..min(block * block_steps, members.rows.size) {
       is_step(blocks[at / block_steps].at(at % block_steps), reason_bits, keys, members, rows, at)
     }

@@ -238,7 +238,6 @@ pub inline fn Window.short_words(self, cells: [Cell]) -> List<u32> {
   words.reserve_exact(cells.size)
   for group in 0..cells.size / lanes {
     invariant words.size == lanes * group
-    invariant every i, word in words { word == @text.load_le32(start_of(cells[i])) }
 
     var at = [u32(0); lanes], some_words = [u32(0); lanes]
     for k in 0..lanes { at[k] = cells[lanes * group + k] }

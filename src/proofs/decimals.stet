@@ -146,7 +146,6 @@ proof fn parts_are_read(written: [u8], front: u64, back: u64) {
     digits_end_at_the_first_mark(without_sign(front))
     parts_by_size(front, back, u64(written.size), whole_size)
     if written.size < 8 { byte_without_sign(front, written.size) }
-    prove sign <= whole_size <= written.size
     if whole_size < written.size {
       byte_without_sign(front, whole_size)
       point_byte(written[whole_size])

@@ -69,7 +69,6 @@ proof fn spells_whole_part(written: [u8], text: u64, count: ByteCount) {
     }
   } by {
     byte_without_sign(text, k)
-    digit_bytes(written[k])
   }
 }
 
@@ -114,11 +113,7 @@ proof fn small_number_spells(text: u32, size: u32) {
     unsigned = if word & 0xff == minus { word & ~0xff } else { word }
     prove (word & 0xff == minus) == (byte_of(text, 0) == '-') by bits
     digits = unsigned <<% ((32 -% 8 *% size) & 31)
-    prove non_digits_of_4(digits) == 0 and size <= 4
     value_of_4_spells(digits)
-    prove every k in 0..4 {
-      byte_of(digits, k) == byte_of(without_sign(text), k + size - 4)
-    } by bits
 
     moved_digits_spell(without_sign(text), digits, 4 - size, 4)
     prove spelled(digits, 4) == value_of_4(digits)
