@@ -129,6 +129,20 @@ test "both tables match a slow model" (exam: Exam, memory: SmallMemory) with sce
   })
 }
 
+test "a no-break space doesn't make another list, or hide a repeated id" with scenarios {
+  command = "lists - --by x:highest --category c"
+  with_tool(() => {
+    expect run_command(command, input: "id,x,c\nA,1,OBC\u{a0}\nB,2,OBC\nC,3,\u{a0}\n")
+      == printed("""
+        list,rank,id,placed_by,overall_rank
+        c=OBC,1,B,(top),2
+        c=OBC,2,A,x,3
+        """)
+    expect run_command(command, input: "id,x,c\nA,1,\nA\u{a0},2,\n")
+      == refused(1, "more than one candidate has the id 'A'")
+  })
+}
+
 test "cells are quoted where CSV needs it" with scenarios {
   sheet = "\"a,b\",who,\"c\"\"\"\n2,\"Rao, P\",\"x,y\"\n1,\"1\n2\",\n"
   with_tool(() => {
