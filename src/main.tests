@@ -129,6 +129,36 @@ test "both tables match a slow model" (exam: Exam, memory: SmallMemory) with sce
   })
 }
 
+const spaces: List<Char> = List
+  .filled_by(0x3001, code => Char.of(u32(code)) else 'x')
+  .filter(char => char.is_space() and char is not '\r' | '\n')
+
+// Each column is tried by itself, since a cell in one can decide which reader takes the others.
+test "spaces of any kind around a heading, an id, a score or a label change nothing" (
+  exam: Exam,
+  before: List<u8>,
+  after: List<u8>,
+) with scenarios {
+  column = each(0..5)
+  var sheet = ""
+  for line in exam.sheet().lines() {
+    var cells = line.split(',').map(cell => "{cell}")
+    cells[column] = cells[column].split(';')
+      .map(word => "{some_spaces(before)}{word}{some_spaces(after)}")
+      .join(";")
+    sheet.add("{cells.join(",")}\n")
+  }
+
+  with_tool(() => {
+    expect run_command("rank - {exam.options()}", input: sheet)
+      == CommandResult { stdout: exam.merit_list() }
+  })
+}
+
+fn some_spaces(picks: [u8]) -> Text {
+  picks.map(pick => "{spaces[Int(pick) % spaces.size]}").join("")
+}
+
 test "a no-break space doesn't make another list, or hide a repeated id" with scenarios {
   command = "lists - --by x:highest --category c"
   with_tool(() => {
