@@ -3,6 +3,7 @@
 // A category column's cell has any number of labels, with `;` between them, and each label in each
 // column is a list. Millions of candidates share a few different cells, so a candidate stores only
 // the number of theirs.
+import unicode
 import ./narrow { Narrow }
 import ./records { Rows, Slot }
 
@@ -264,12 +265,15 @@ fn labels_in(cell: Str) -> List<Text> {
   claim is_sorted_set(result)
   claim every label: Text {
     result.has(label)
-      == (not label.is_empty() and any part in cell.split(';') { part.trim() == label })
+      == (not label.is_empty() and any part in cell.split(';') { unicode.trim(part) == label })
   }
 
   var labels = List<Text>()
-  for label in cell.split(';') {
-    if not label.trim().is_empty() { labels.push(label.trim()) }
+  for part in cell.split(';') {
+    invariant every earlier in labels { not earlier.is_empty() }
+
+    label = unicode.trim(part)
+    if not label.is_empty() { labels.push(label) }
   }
 
   sorted_set(labels)

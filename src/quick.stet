@@ -3,6 +3,7 @@
 //
 // It finds the same candidates as `Batch.read` would, or else returns none. It never says what's
 // wrong with a sheet.
+import unicode
 import ./ids { BatchIds }
 import ./labels { Labels }
 import ./roster { Batch, Layout, Part }
@@ -93,7 +94,7 @@ fn IdColumn.add(edit self, window: Window, at: Size) {
   }
 
   window.each_text(at, cell => {
-    id = cell.trim()
+    id = unicode.trim(cell.utf8() else panic("a window is UTF-8"))
     if id.is_empty() { fail BlankId {} }
     @texts.push(id)
   })

@@ -5,6 +5,7 @@
 part proofs/roster
 
 import csv
+import unicode
 import ./categories { Dictionary }
 import ./ids { BatchIds, Numbers }
 import ./narrow { Narrow }
@@ -40,8 +41,8 @@ pub fn Layout.new(request: Request, first: Piece) -> Layout fails Problem {
 }
 
 fn position_in(header: [Text], name: Str) -> Size fails Problem {
-  if header.count(heading => heading.trim() == name) > 1 { fail :ambiguous_column(name) }
-  header.find_where(heading => heading.trim() == name) else fail :no_such_column(name)
+  if header.count(heading => unicode.trim(heading) == name) > 1 { fail :ambiguous_column(name) }
+  header.find_where(heading => unicode.trim(heading) == name) else fail :no_such_column(name)
 }
 
 // Some candidates in a row. `scores` has a column for each rule, and `cell_numbers` one for each
@@ -200,12 +201,12 @@ fn Columns.add_row(edit self, layout: Layout, line: Size, row: [Text]) fails Pro
     fail :in_row(line, :wrong_cell_count(row.size, layout.cell_count))
   }
 
-  id = row[layout.id_at].trim()
+  id = unicode.trim(row[layout.id_at])
   if id.is_empty() { fail :in_row(line, :blank_id) }
   @ids.push(id)
 
   for i, (at, rule) in layout.rules {
-    score = scores.parse(row[at], rule.order.kind) catch reason {
+    score = scores.parse(unicode.trim(row[at]), rule.order.kind) catch reason {
       fail :in_row(line, :unreadable(rule.column, row[at], reason))
     }
 
