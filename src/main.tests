@@ -1,5 +1,6 @@
 // These tests run the real main on a simulated machine.
-import server/scenarios { CommandResult, run_command, start_command }
+import sim
+import server/scenarios { CommandResult, run_command, start_command, write_file }
 import ./model { Exam }
 
 const candidates = """
@@ -196,6 +197,19 @@ test "a sheet that's refused prints no ranks" with scenarios {
     expect run_command("rank in.csv {rules} --id category")
       == refused(1, "more than one candidate has the id 'OBC'")
     expect run_command("rank none.csv {rules}") == refused(2, `"none.csv": no such file or folder`)
+  })
+}
+
+test "a sheet that's still being written isn't ranked as if it were whole" with scenarios {
+  with_tool(() => {
+    write_file("in.csv", "roll,total\nA,280\nB,29")
+    (result, _) = sim.pause_at_file_operation(
+      5,  // By now it has the size of the file.
+      1m,
+      () => run_command("rank in.csv --by total:highest"),
+      _ => write_file("in.csv", "roll,total\nA,280\nB,291\nC,300\n"),
+    )
+    expect result == refused(2, `"in.csv": it has changed since it was read`)
   })
 }
 
