@@ -21,6 +21,7 @@
 - Two missing scores are equal, so the next rule decides between them.
 - `87.5` and `87.50` are the same score, and `explain` shows the shorter form.
 - Blank lines are skipped. A row with a blank id, or with more or fewer cells than the header, is refused.
+- A file has changed if its size or its time differs once it has been read. One that's renamed or replaced by a rename meanwhile is read as it was.
 - A blank category cell puts a candidate in none of that column's lists, and a label that's repeated in a cell counts once.
 - Lists come in the order of the `--category` options, and then by their labels' bytes. A cell's labels are printed in that order too.
 - Each field takes a whole number of bits, and a pass is planned, and shown by `passes`, as a power of two of 4-byte counters. A small band needs only 2-byte ones, and cores share as many tables of those as the memory holds. `K`, `M` and `G` are powers of 1,024.

@@ -59,7 +59,7 @@ The sheet is UTF-8 CSV with a header on its first line. Pass `-` to read it from
 
 Numbers are exact decimals. A column's numbers may have up to 18 digits once they're all written with the same number of places, and more are refused, never rounded. A sheet can have up to 4,294,967,295 candidates.
 
-The exit code is 1 for a mistake in the sheet or an unknown id, 2 for a wrong command line or a file that can't be read, and 3 if the output couldn't all be written. Nothing is printed unless the whole sheet is good.
+The exit code is 1 for a mistake in the sheet or an unknown id, 2 for a wrong command line or a file that can't be read or that changes while it's being read, and 3 if the output couldn't all be written. Nothing is printed unless the whole sheet is good.
 
 ## Speed
 On four cores, with six rules, four category columns and 12-digit roll numbers, for 20 million candidates in a sheet of 1.4 GB:

@@ -19,11 +19,30 @@ pub fn read(path: Path?, request: Request, piece_bytes: Size = 1 << 20) -> Roste
   opened: io.File? = if path is some(named) { io.open(named) } else { io.open_stdin() }
   file = (take opened) else return read_in_order(io.stdin(), request, piece_bytes)
   stat = file.stat()
-  if stat.kind is :file and stat.size > piece_bytes {
-    if stat.size > huge_pages_from { cores.use_huge_pages() }
+  if stat.kind is not :file { return read_in_order(file.reader(), request, piece_bytes) }
+  roster = read_file(file, stat.size, request, piece_bytes) catch e {
+    check_unchanged(file, stat)  // A row that's half written isn't the sheet's mistake.
+    fail e
+  }
+
+  check_unchanged(file, stat)
+  roster
+}
+
+// A file that's written while it's being read may have given parts of two sheets.
+fn check_unchanged(file: io.File, before: io.Stat) {
+  now = file.stat()
+  if now.size != before.size or now.modified != before.modified { fail file.error(:changed) }
+}
+
+fn read_file(file: io.File, size: Size, request: Request, piece_bytes: Size) -> Roster {
+  require piece_bytes > 0
+
+  if size > piece_bytes {
+    if size > huge_pages_from { cores.use_huge_pages() }
 
     // These pieces are never held whole, so they can be larger.
-    roster = read_side_by_side(file, stat.size, request, 4 * piece_bytes)
+    roster = read_side_by_side(file, size, request, 4 * piece_bytes)
     if take roster is some(whole) { return whole }
   }
 
