@@ -1,4 +1,4 @@
-import system { FakeDisk }
+import system { FakeDisk, FakeStdin }
 import ./categories { Dictionary }
 import ./lists_table
 import ./model { Exam }
@@ -45,6 +45,13 @@ test "the first bad row is reported, with its line in the whole sheet" {
     8,
     :wrong_cell_count(2, 3),
   )
+}
+
+test "a stray quote is reported without reading the rest of the sheet"
+    with Stdin = FakeStdin.new([]) {
+  Stdin.input = concat(["roll,total,quota\nA,1,O\"BC\n", "B,2,OBC\n".repeat(50_000)])
+  expect read(none, request, 64) fails Problem.in_row(2, :bad_csv(:bare_quote))
+  expect Stdin.input.size > 300_000
 }
 
 test "an id can't be repeated, even in another piece" {
