@@ -54,6 +54,38 @@ test "a stray quote is reported without reading the rest of the sheet"
   expect Stdin.input.size > 300_000
 }
 
+table Token | text: Str {
+  cells     | "A,1,"
+  heading   | "roll,total,quota,"
+  accent    | "é"
+  quote     | "\""
+  quoted    | "\"x\"\"\ny\""
+  cr        | "\r"
+  lf        | "\n"
+  crlf      | "\r\n"
+}
+
+// Returns the number of candidates, or else what's wrong.
+fn verdict(path: Path?, piece_bytes: Size) -> Text {
+  roster = read(path, request, piece_bytes) catch Problem(problem) { return problem.message() }
+  "{roster.count}"
+}
+
+// The pipe stays open after a mistake, so a reader that needs its end gives no verdict.
+test "pieces never change a verdict, and only an open quote needs the end of the input" (
+  tokens: List<Token>,
+  piece_bytes: PieceBytes,
+) with Stdin = FakeStdin.new([]) {
+  start = each("\u{feff}\"roll\",total,quota", "roll,total,quota\nA,1,")
+  sheet = start + tokens.map(token => token.text).join("") + "\nB,2,x".repeat(30 + 9 * tokens.size)
+  io.save("sheet.csv", sheet)
+  whole = verdict("sheet.csv", 1 << 20)
+
+  Stdin.input = sheet.bytes.list()
+  Stdin.stays_open = whole.starts_with("line") and not whole.ends_with("a quote isn't closed")
+  expect verdict(none, piece_bytes) == whole
+}
+
 test "an id can't be repeated, even in another piece" {
   roster = read_in_pieces(awkward + "\n A ,1,", each(8, 1000))
   expect Results.new(request, roster, 64) fails Problem.repeated_id("A")
