@@ -217,6 +217,15 @@ fn Columns.add_row(edit self, layout: Layout, line: Size, row: [Text]) fails Pro
   for i, at in layout.categories_at { @cell_numbers[i].push(@dictionaries[i].number_of(row[at])) }
 }
 
+// Fails if a row that starts with these bytes is bad CSV, whatever follows them.
+pub fn check_row_start(line: Size, bytes: [u8]) fails Problem {
+  whole_chars = bytes.trim_partial_char()
+  start = whole_chars.strip_suffix("\r") else whole_chars  // Its LF may come next.
+  Piece { first_line: line, bytes: start.list() }.each_row((_, _) => {}) catch problem {
+    if problem is not :in_row(_, :bad_csv(:unclosed_quote)) { fail problem }
+  }
+}
+
 // Calls `visit` with each row that isn't a blank line, and the number of the line where it starts.
 inline fn Piece.each_row(self, visit: fn(Size, [Text]) fails Problem) fails Problem {
   // An ordinary reader would drop a byte-order mark from the start of every piece.

@@ -4,7 +4,7 @@ import io
 import ./cuts
 import ./problem { Problem }
 import ./quick
-import ./roster { Batch, Layout, Piece, Request, Roster }
+import ./roster { Batch, Layout, Piece, Request, Roster, check_row_start }
 
 // How far past each multiple of the piece size to look for the start of a row.
 const search_bytes = 4096
@@ -148,7 +148,11 @@ fn Pieces.buffer_whole_rows(edit self) -> Size {
   var wanted = @piece_bytes
   loop {
     if @input.fill(wanted) < wanted { return @input.buffered().size }
-    if cuts.last_row_end(@input.buffered()[..wanted]) is some(end) { return end }
-    wanted *= 2  // The row is longer than a piece.
+    bytes = @input.buffered()[..wanted]
+    if cuts.last_row_end(bytes) is some(end) { return end }
+
+    // The row is longer than a piece, unless a stray quote or CR hides its end.
+    check_row_start(@next_line, bytes)
+    wanted *= 2
   }
 }
