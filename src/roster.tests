@@ -59,6 +59,11 @@ test "a bad row is refused, with its line" {
   expect refusal(concat([before, [0xff], ",5,2008-01-01,\n"])) == "line 5: it isn't UTF-8"
 }
 
+test "a quote that's left open is blamed on its own row, and not on the next to have one" {
+  expect refusal(header + "A,5,2008-01-01,\"x\nB,5,2008-01-01,\nC,5,2008-01-01,\"y,z\"\n")
+    == "line 2: there's text after a cell's closing quote"
+}
+
 test "a missing score is refused unless its rule places it" {
   expect refusal(header + "A,,2008-01-01,\n") == "accepted"
   expect refusal(header + "A,5,,\n")
