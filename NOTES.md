@@ -20,7 +20,7 @@
 - Only a blank cell is missing. `NA`, `AB` and `-` are refused, like any other score that can't be read, and so are `1e3` and `1,5`.
 - Two missing scores are equal, so the next rule decides between them.
 - `87.5` and `87.50` are the same score, and `explain` shows the shorter form.
-- Blank lines are skipped. A row with a blank id, or with more or fewer cells than the header, is refused.
+- Blank lines are skipped. A row with a blank id, or with more or fewer cells than the header, is refused. A refusal gives the line where the row starts, or the one that isn't UTF-8.
 - A file has changed if its size or its time differs once it has been read. One that's renamed or replaced by a rename meanwhile is read as it was.
 - A blank category cell puts a candidate in none of that column's lists, and a label that's repeated in a cell counts once.
 - Lists come in the order of the `--category` options, and then by their labels' bytes. A cell's labels are printed in that order too.

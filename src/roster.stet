@@ -30,7 +30,7 @@ pub data Layout {
 
 pub fn Layout.new(request: Request, first: Piece) -> Layout fails Problem {
   var rows = csv.reader_with_blank_lines(first.text(), ',')
-  if not (rows.next() catch e { fail first.bad_csv(e) }) { fail :no_header }
+  if not (rows.next() catch e { fail first.bad_csv(rows.line, e.kind) }) { fail :no_header }
   header = rows.row
   Layout {
     cell_count: header.size,
@@ -230,7 +230,7 @@ pub fn check_row_start(line: Size, bytes: [u8]) fails Problem {
 inline fn Piece.each_row(self, visit: fn(Size, [Text]) fails Problem) fails Problem {
   // An ordinary reader would drop a byte-order mark from the start of every piece.
   var rows = csv.reader_with_blank_lines(@text(), ',')
-  while rows.next() catch e { fail @bad_csv(e) } {
+  while rows.next() catch e { fail @bad_csv(rows.line, e.kind) } {
     if rows.row != [""] { visit(@first_line + rows.line - 1, rows.row) }
   }
 }
@@ -244,6 +244,7 @@ fn Piece.text(self) -> Str fails Problem {
   if @first_line == 1 { text.trim_prefix("\u{feff}") } else { text }
 }
 
-fn Piece.bad_csv(self, error: csv.ParseError) -> Problem {
-  :in_row(@first_line + error.line - 1, :bad_csv(error.kind))
+// It blames the line where the row starts, since a quote that's left open only shows at the next.
+fn Piece.bad_csv(self, row_line: Size, kind: csv.ErrorKind) -> Problem {
+  :in_row(@first_line + row_line - 1, :bad_csv(kind))
 }
