@@ -175,6 +175,13 @@ test "a no-break space doesn't make another list, or hide a repeated id" with sc
   })
 }
 
+test "a heading or an id can be named just as the sheet spells it" with scenarios {
+  with_tool(() => {
+    expect run_command("explain - 'A  ' --by ' x:highest'", input: "id, x\nA  , 1\n")
+      == printed("A\n  overall: rank 1 of 1, at the top")
+  })
+}
+
 test "cells are quoted where CSV needs it" with scenarios {
   sheet = "\"a,b\",who,\"c\"\"\"\n2,\"Rao, P\",\"x,y\"\n1,\"1\n2\",\n"
   with_tool(() => {
