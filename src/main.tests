@@ -157,6 +157,20 @@ test "spaces of any kind around a heading, an id, a score or a label change noth
   })
 }
 
+test "spaces around any name on the command line change nothing" (before: List<u8>, after: List<u8>)
+    with scenarios {
+  command = each(
+    "rank in.csv --id '<roll>' --by '<total>:highest' --category '<quota>'",
+    "lists in.csv --by '<maths>:highest:missing-last' --category '<quota>'",
+    "explain in.csv '<A3>' A4 --by '<born>:earliest'",
+    "rank in.csv {rules} --category quota --category '<quota>'",
+  )
+  with_tool(() => {
+    expect run_command(command.replace("<", some_spaces(before)).replace(">", some_spaces(after)))
+      == run_command(command.replace("<", "").replace(">", ""))
+  })
+}
+
 fn some_spaces(picks: [u8]) -> Text {
   picks.map(pick => "{spaces[Int(pick) % spaces.size]}").join("")
 }
