@@ -3,6 +3,7 @@ import cli
 import io
 import settings
 import system
+import unicode
 import ./explain
 import ./lists_table
 import ./passes { Memory }
@@ -42,7 +43,9 @@ type Command =
 
 type WantedIds = List<Text> where it.size > 0
 type Rules = List<Rule> where it.size > 0, "at least one rule is needed"
-type CategoryColumns = List<Text> where Set.of(it).size == it.size, "a column is named twice"
+
+type CategoryColumns = List<Text>
+  where Set.of(trimmed(it)).size == it.size, "a column is named twice"
 
 data MemorySize { bytes: Memory }
 
@@ -64,21 +67,24 @@ fn run(options: Options) {
   match options.command {
     :rank(file) => rank_table.write(rank_sheet(options, file.path()), bytes => print(bytes))
     :lists(file) => lists_table.write(rank_sheet(options, file.path()), bytes => print(bytes))
-    :explain(file, ids) => print(explain.entries(rank_sheet(options, file.path()), ids))
+    :explain(file, ids) => print(explain.entries(rank_sheet(options, file.path()), trimmed(ids)))
     :passes(file) => print(summary.ranges_and_passes(rank_sheet(options, file.path())))
   }
 }
 
 fn rank_sheet(options: Options, path: Path?) -> Results {
   request = Request {
-    id_column: options.id_column,
-    rules: options.rules,
-    category_columns: options.category_columns,
+    id_column: options.id_column.map(name => "{unicode.trim(name)}"),
+    rules: options.rules.map(rule => Rule { ..rule, column: unicode.trim(rule.column) }),
+    category_columns: trimmed(options.category_columns),
   }
 
   roster = sheet.read(path, request)
   Results.new(request, roster, options.counter_memory.bytes)
 }
+
+// Spaces around a heading or an id are ignored here, as they are in the sheet.
+fn trimmed(names: [Text]) -> List<Text> { names.map(name => "{unicode.trim(name)}") }
 
 fn print(bytes: [u8]) {
   io.write_stdout(bytes) catch error { fail LostOutput { error } }
