@@ -86,6 +86,38 @@ pub type Categories {
 
 pub fn Categories.new() -> Categories { Categories {} }
 
+// The columns' slots in the records start at `low_bit`.
+pub fn Categories.of(names: [Text], dictionaries: [Dictionary], low_bit: Size) -> Categories {
+  require names.size == dictionaries.size
+  claim result.columns.size == names.size and result.start_at(low_bit)
+
+  // In every column, each cell is in the lists that are named after its labels, and in no others.
+  claim every number, column in result.columns {
+    column.cells.size == dictionaries[number].cells().size and every i, cell in column.cells {
+      result.are_named(cell.lists, names[number], labels_in(dictionaries[number].cells()[i]))
+    }
+  }
+
+  var lists = Categories.new()
+  for done, dictionary in dictionaries {
+    invariant lists.columns.size == done and lists.start_at(low_bit)
+    invariant every number, column in lists.columns {
+      column.cells.size == dictionaries[number].cells().size and every i, cell in column.cells {
+        lists.are_named(cell.lists, names[number], labels_in(dictionaries[number].cells()[i]))
+      }
+    }
+
+    lists.add_column(names[done], dictionary, lists.end(low_bit))
+  }
+
+  lists
+}
+
+spec fn Categories.are_named(self, lists: [ListNumber], column: Str, labels: [Text]) -> Bool {
+  lists.size == labels.size
+    and every k, list in lists { @list_names.get(list) == "{column}={labels[k]}" }
+}
+
 // The column's slot in the records starts at `low_bit`.
 pub fn Categories.add_column(edit self, name: Str, column: Dictionary, low_bit: Size) {
   claim @columns.size == old @columns.size + 1 and (old @columns).is_prefix_of(@columns)

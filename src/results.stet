@@ -22,6 +22,20 @@ pub fn Results.new(
   memory: Memory,
   page_size: Size = default_page_size,
 ) -> Results {
+  require roster.extremes.size == request.rules.size
+
+  // No rule or category column is left out, and the passes are planned for all the memory.
+  claim if succeeds {
+    merit = result.merit
+    merit.keys.fields.size == request.rules.size
+      and merit.keys == measure(request.rules, old roster)
+      and merit.categories
+        == Categories.of(request.category_columns, (old roster).dictionaries, merit.keys.bits)
+      and result.passes == passes.plan(merit.keys.bits, memory)
+  }
+
+  claim before Sort.new(_, used, allowed, _) { allowed == memory and passes.plan returned used }
+
   // The keys follow the rules that were asked for, and each record is its own candidate's.
   claim if succeeds {
     merit = result.merit
@@ -44,13 +58,7 @@ pub fn Results.new(
   }
 
   keys = measure(request.rules, roster)
-  var lists = Categories.new()
-  for i, dictionary in roster.dictionaries {
-    invariant lists.start_at(keys.bits)
-
-    lists.add_column(request.category_columns[i], dictionary, lists.end(keys.bits))
-  }
-
+  lists = Categories.of(request.category_columns, roster.dictionaries, keys.bits)
   ids: Ids = match take roster.id_texts {
     some(texts) => :written(texts)
     none => Ids.of_numbers(roster.parts.filter_map(part => part.ids), lists.end(keys.bits))
