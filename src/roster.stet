@@ -114,6 +114,38 @@ pub spec fn Roster.has_score(self, rule: Int, units: Int, places: Int) -> Bool {
   }
 }
 
+// It starts with the parts of `earlier`, and their cells have the same numbers.
+pub spec fn Roster.continues(self, earlier: Roster) -> Bool {
+  keep_numbers(earlier.dictionaries, @dictionaries)
+    and @parts.size >= earlier.parts.size
+    and every i, part in earlier.parts {
+      @parts[i].count == part.count
+        and @parts[i].scores == part.scores
+        and @parts[i].cell_numbers == part.cell_numbers
+        and @parts[i].renumbered == part.renumbered
+    }
+}
+
+spec fn keep_numbers(before: [Dictionary], after: [Dictionary]) -> Bool {
+  after.size == before.size
+    and every i, dictionary in before { dictionary.cells().is_prefix_of(after[i].cells()) }
+}
+
+// In each column, a cell's new number is that of the same text in `merged`.
+spec fn renumbers(renumbered: [List<u32>], batch: [Dictionary], merged: [Dictionary]) -> Bool {
+  renumbered.size == merged.size
+    and merged.size <= batch.size
+    and every column, numbers in renumbered {
+      numbers.size == batch[column].cells().size and every i, number in numbers {
+        merged[column].cells().get(number) == batch[column].cells()[i]
+      }
+    }
+}
+
+spec fn JoinedPart.is_of(self, part: Part) -> Bool {
+  @count == part.count and @scores == part.scores and @cell_numbers == part.cell_numbers
+}
+
 pub fn Roster.new(layout: Layout) -> Roster {
   claim result.has_real_extremes()
 
@@ -134,17 +166,46 @@ pub fn Roster.add(edit self, layout: Layout, take batch: Batch) fails Problem {
 
   claim if fails :too_many_candidates { total > max_candidates }
 
-  renumbered = Frozen.of(
-    List.filled_by(@dictionaries.size, i => @dictionaries[i].merge(batch.dictionaries[i]))
-  )
+  // The batch's parts join in order, with their own scores and cells, and earlier ones keep theirs.
+  claim if succeeds {
+    @continues(old self)
+      and @parts.size == old @parts.size + (old batch).parts.size
+      and every i, part in (old batch).parts {
+        joined = @parts[old @parts.size + i]
+        joined.is_of(part) and renumbers(joined.renumbered, (old batch).dictionaries, @dictionaries)
+      }
+  }
+
+  renumbered = Frozen.of(merge(edit @dictionaries, batch.dictionaries))
+  spec merged = @dictionaries
   spec parts = batch.parts
   for done, part in take batch.parts {
     invariant @count == old @count + parts[..done].sum(each_part => each_part.count)
     invariant done == 0 or @count <= max_candidates
+    invariant @dictionaries == merged and @continues(old self)
+    invariant @parts.size == old @parts.size + done and every i in 0..done {
+      joined = @parts[old @parts.size + i]
+      joined.is_of(parts[i]) and joined.renumbered == renumbered
+    }
 
     if @count + part.count > max_candidates { fail :too_many_candidates }
     @add_part(layout, part, renumbered)
   }
+}
+
+// Takes in a batch's cells, and returns each column's new numbers for them.
+fn merge(edit dictionaries: [Dictionary], batch: [Dictionary]) -> List<List<u32>> {
+  claim keep_numbers(old dictionaries, dictionaries) and renumbers(result, batch, dictionaries)
+
+  var renumbered = List<List<u32>>()
+  for done in 0..dictionaries.size {
+    invariant keep_numbers(old dictionaries, dictionaries)
+    invariant renumbers(renumbered, batch, dictionaries[..done])
+
+    renumbered.push(dictionaries[done].merge(batch[done]))
+  }
+
+  renumbered
 }
 
 fn Roster.add_part(
@@ -155,6 +216,14 @@ fn Roster.add_part(
 ) fails Problem {
   claim never fails :too_many_candidates
   claim if succeeds { @count == old @count + part.count }
+  claim if succeeds {
+    @dictionaries == old @dictionaries
+      and @continues(old self)
+      and @parts.size == old @parts.size + 1
+      and @parts[old @parts.size].is_of(old part)
+      and @parts[old @parts.size].renumbered == old renumbered
+  }
+
   claim if succeeds and (old self).has_real_extremes() { @has_real_extremes() }
 
   Part { count, ids, scores, cell_numbers } = take part
@@ -170,8 +239,7 @@ fn Roster.add_part(
 
 // Returns a part's ids if they stay as numbers. One id that isn't a number turns them all to text.
 fn Roster.add_ids(edit self, take ids: BatchIds) -> Numbers? {
-  claim @parts.size == old @parts.size
-    and every i, part in @parts { part.scores == (old @parts)[i].scores }
+  claim @parts.size == old @parts.size and @continues(old self)
 
   if @id_texts is none and ids is :numbered(numbers) { return numbers }
   var texts = @id_texts.take() else @take_numbered_ids()
