@@ -72,14 +72,14 @@ On four cores, with six rules, four category columns and 12-digit roll numbers, 
 
 The machine was shared, and at quiet times these were nearly halved. slow/results_day.sh makes such a sheet and times them. At 110 million candidates, with the output discarded, `rank` takes 12 s and 2.4 GB, and `lists` 15 s and 3.7 GB.
 
-It's quickest on a file rather than a pipe, with ids of up to 15 digits, no blank lines, and no quotes or spaces around the scores. Other sheets can take about three times as long, and a column with hundreds of thousands of labels longer still. More `--counter-memory` than the default doesn't help, and passes of over 20 bits are slower.
+It's quickest on a file rather than a pipe, with ids of up to 15 digits, no blank lines, and no quotes or spaces around the scores. Other sheets can take about three times as long, and a column with hundreds of thousands of labels longer still. If most candidates' keys start alike, as when one score is far from all the others, a run takes nearly twice the memory. More `--counter-memory` than the default doesn't help, and passes of over 20 bits are slower.
 
 ## What's proved
 Each of these is about a run that gets that far. None says that a run can't stop.
 
-**Reading a score.** A cell is a missing score if it's blank, and only then. Any other that's accepted is exactly the number or the date that it says, and keeps that value as its column moves to a finer unit. The plain reader accepts every real date, and every number of up to 18 bytes, though their column may still be too wide. For the quick readers of whole numbers, decimals and dates, the proof starts from where a cell lies in the text. Finding the cells, taking off their quotes and handing each to the right column are only tested.
+**Reading a score.** A cell is a missing score if it's blank, and only then. Any other that's accepted is exactly the number or the date that it says, and keeps that value as its column moves to a finer unit. The plain reader accepts every real date, and every number of up to 18 bytes, though their column may still be too wide. For the quick readers of whole numbers, decimals and dates, the proof starts from where a cell lies in the text. Finding the cells, taking off their quotes and any spaces that aren't ASCII, and handing each to the right column are only tested.
 
-**Measuring.** Both ends of a rule's range are somebody's score, it has a code for a missing score only if somebody lacks one, and its field has just enough bits for those codes. A sheet is refused for its size just when it has more than 4,294,967,295 candidates. These hold for the pieces that have been joined. That every piece is, and only once, is only tested.
+**Measuring.** Both ends of a rule's range are somebody's score, it has a code for a missing score only if somebody lacks one, and its field has just enough bits for those codes. A sheet is refused for its size just when it has more than 4,294,967,295 candidates. These hold for the pieces that have been joined, and each joins with its own scores and cells. That every piece is joined, and only once, is only tested.
 
 **Keys.** Each candidate's record has the code of their own score under every rule, and the number of their own cell in every category column, and none spills into another. Two candidates' codes first differ under the first rule that tells their scores apart. The lesser codes belong to the one whom that rule puts ahead, with a missing score first or last as stated. So a missing score never gets the code of a zero, or of any other score.
 
@@ -98,12 +98,13 @@ The proofs end at those ranks and rules. Putting each on its own row of the outp
 **Memory.** The planned passes cover each bit of the key once, and no fewer passes, of up to 32 bits each, would fit in the memory allowed. There are few enough bands for every core to have a counter for each in that memory. The tables that the cores share to sort pages fit in it together, and a larger band only gets passes whose planned counters fit. It isn't proved that dealing and a larger band's passes take no more counters than that, or that the three stages never overlap.
 
 ## What's checked on every run
-The sort itself, which is dealing into bands and the counting passes, isn't proved. Its answer is checked before it's ranked: each candidate has to come after the one before, by their keys and then by the order of the input, within a page and from one page to the next, and the last page has to complete the count. The check is proved, and only one order passes it, so the memory and the number of cores can't change a rank. That a category's members come in order is checked too.
+The sort itself, which is dealing into bands and the counting passes, isn't proved. Its answer is checked before it's ranked: each candidate has to come after the one before, by their keys and then by the order of the input, within a page and from one page to the next, and the last page has to complete the count. The check is proved, and only one order passes it, so the memory and the number of cores can't change a rank. That a category's members come in order is checked too, and so is that a column was read for each rule and each `--category`.
 
 If a check fails, `merit` has a bug, and stops with the exit code 101. `rank` may have printed some rows by then, so discard them.
 
 ## What's only tested
-- Finding the rows and cells of the CSV, cutting the sheet into pieces, and the wording of refusals.
+- Reading the command line, and finding the columns that it names.
+- Finding the rows and cells of the CSV, cutting the sheet into pieces, noticing that it changed, and the wording of refusals.
 - Reading, keeping and writing ids, and finding repeated ones.
 - That the sort does find the right order, and that the sweep is given every page.
 - Writing the tables and explanations, which includes the order of the lists, and picking each row's ranks and its neighbour above.
