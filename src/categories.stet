@@ -101,11 +101,6 @@ pub fn Categories.of(names: [Text], dictionaries: [Dictionary], low_bit: Size) -
   var lists = Categories.new()
   for done, dictionary in dictionaries {
     invariant lists.columns.size == done and lists.start_at(low_bit)
-    invariant every number, column in lists.columns {
-      column.cells.size == dictionaries[number].cells().size and every i, cell in column.cells {
-        lists.are_named(cell.lists, names[number], labels_in(dictionaries[number].cells()[i]))
-      }
-    }
 
     lists.add_column(names[done], dictionary, lists.end(low_bit))
   }

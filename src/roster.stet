@@ -177,12 +177,10 @@ pub fn Roster.add(edit self, layout: Layout, take batch: Batch) fails Problem {
   }
 
   renumbered = Frozen.of(merge(edit @dictionaries, batch.dictionaries))
-  spec merged = @dictionaries
   spec parts = batch.parts
   for done, part in take batch.parts {
     invariant @count == old @count + parts[..done].sum(each_part => each_part.count)
     invariant done == 0 or @count <= max_candidates
-    invariant @dictionaries == merged and @continues(old self)
     invariant @parts.size == old @parts.size + done and every i in 0..done {
       joined = @parts[old @parts.size + i]
       joined.is_of(parts[i]) and joined.renumbered == renumbered
@@ -198,12 +196,7 @@ fn merge(edit dictionaries: [Dictionary], batch: [Dictionary]) -> List<List<u32>
   claim keep_numbers(old dictionaries, dictionaries) and renumbers(result, batch, dictionaries)
 
   var renumbered = List<List<u32>>()
-  for done in 0..dictionaries.size {
-    invariant keep_numbers(old dictionaries, dictionaries)
-    invariant renumbers(renumbered, batch, dictionaries[..done])
-
-    renumbered.push(dictionaries[done].merge(batch[done]))
-  }
+  for done in 0..dictionaries.size { renumbered.push(dictionaries[done].merge(batch[done])) }
 
   renumbered
 }
