@@ -22,6 +22,13 @@ pub data Span { lowest: Units, highest: Units } where lowest <= highest
 // The number units / 10^places.
 pub data Score { units: Units, places: Places = 0 }
 
+// It's exact, whatever places the two have.
+pub inline fn Score.is_at_most(self, other: Score) -> Bool {
+  claim result == (@units * 10.power(other.places) <= other.units * 10.power(@places))
+
+  i128(@units) * powers_of_ten[other.places] <= i128(other.units) * powers_of_ten[@places]
+}
+
 pub type Unreadable = not_a_number | not_a_date | too_many_digits
 
 // A blank cell is a missing score, and is the only way to write one.
