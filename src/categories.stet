@@ -266,6 +266,13 @@ pub spec fn is_cell_number(
     and found == number
 }
 
+// Returns the list of a label in a column, if any cell there has it.
+pub fn Categories.find(self, column_name: Str, label: Str) -> ListNumber? {
+  column = try @columns.first_where(each_column => each_column.name == column_name)
+  names = @list_names[column.first_list..column.first_list + column.list_count]
+  column.first_list + (try names.find("{column_name}={label}"))
+}
+
 // Returns the bit after the columns' slots, which start at `low_bit`.
 pub fn Categories.end(self, low_bit: Size) -> Size { @columns.last()?.slot.end() else low_bit }
 

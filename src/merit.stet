@@ -1,12 +1,13 @@
 // The candidates in merit order, a checked page at a time.
 import ./categories { Categories, Column }
 import ./keys { Decider, Keys, is_decider }
+import ./marks { Marks }
 import ./members { Members }
 import ./page { Page }
 import ./records { Candidate, Records, Rows }
 import ./sort { Sort, Sorted }
 
-pub data Merit { keys: Keys, records: Records, categories: Categories, sort: Sort }
+pub data Merit { keys: Keys, records: Records, categories: Categories, marks: Marks, sort: Sort }
 
 // Calls `f` on all cores with each page and its records, and passes the results to `add` in order.
 pub inline fn Merit.fold<State: Owned, R: Copy + Owned, E: Copy>(

@@ -49,7 +49,7 @@ pub spec fn is_record_of(
   part: JoinedPart,
   i: Int,
 ) -> Bool {
-  part.scores.size == keys.fields.size
+  part.scores.size >= keys.fields.size
     and keys.places.size >= keys.fields.size
     and (every rule, field in keys.fields {
       field.has_code(
@@ -83,22 +83,32 @@ fn pack_part(
   from: Size,
   edit rows: Rows,
 ) {
-  claim rows.count == old rows.count and part.scores.size == keys.fields.size
+  claim rows.count == old rows.count and part.scores.size >= keys.fields.size
   claim if are_apart(keys, categories, ids) and (old rows).are_blank_from(0) {
-    keys.are_packed(part.scores, from, rows, part.scores.size)
+    keys.are_packed(part.scores, from, rows, keys.fields.size)
       and categories.are_packed(
         part.cell_numbers, part.renumbered, from, rows, categories.columns.size,
       )
   }
 
-  keys.pack(part.scores, from, edit rows)
+  keys.pack(part.scores[..keys.fields.size], from, edit rows)
   categories.pack(part.cell_numbers, part.renumbered, from, edit rows)
   if part.ids is some(numbers) { ids.pack(numbers, from, edit rows) }
 }
 
+// Makes records of just the scores that the parts have from column `first` on.
+pub fn pack_scores(keys: Keys, parts: [JoinedPart], first: Size) -> Records {
+  Records.pack(
+    List.filled_by(parts.size, number => Size(number)),
+    parts.map(part => part.count),
+    keys.bits,
+    (number, from, edit rows) => keys.pack(parts[number].scores[first..], from, edit rows),
+  )
+}
+
 // Some candidate's score under each rule.
 pub spec fn scores_at(keys: Keys, part: JoinedPart, i: Int) -> [Int?] {
-  range_list(0, part.scores.size)
+  range_list(0, min(keys.fields.size, part.scores.size))
     .map(rule => part.scores[rule].score_with(keys.places.get(rule) else 0, i))
 }
 

@@ -8,6 +8,7 @@ pub type Problem =
   | no_header
   | no_such_column(Text)
   | ambiguous_column(Text)
+  | no_such_label(column: Text, label: Text)
   | column_too_wide(Text)
   | repeated_id(Text)
   | no_such_id(Text)
@@ -27,6 +28,8 @@ pub fn Problem.message(self) -> Text {
     :no_header => "the input is empty, and needs a header that names its columns"
     :no_such_column(name) => "the header has no column named '{name}'"
     :ambiguous_column(name) => "the header has more than one column named '{name}'"
+    :no_such_label(column, label) =>
+      "a mark is for the label '{label}', which no row has in {column}"
     :column_too_wide(name) =>
       "the scores in {name} need more than {max_digits} digits to be compared exactly"
     :repeated_id(id) => "more than one candidate has the id '{id}'"

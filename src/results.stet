@@ -3,6 +3,7 @@ import ./categories { Categories }
 import ./field { Field }
 import ./ids { Ids }
 import ./keys { Decider, Digit, Keys }
+import ./marks { Marks }
 import ./merit { Merit }
 import ./output { Snippets }
 import ./packing
@@ -22,7 +23,7 @@ pub fn Results.new(
   memory: Memory,
   page_size: Size = default_page_size,
 ) -> Results {
-  require roster.extremes.size == request.rules.size
+  require roster.extremes.size == request.rules.size + request.marked_columns().size
 
   // No rule or category column is left out, and the passes are planned for all the memory.
   claim if succeeds {
@@ -59,6 +60,7 @@ pub fn Results.new(
 
   keys = measure(request.rules, roster)
   lists = Categories.of(request.category_columns, roster.dictionaries, keys.bits)
+  marks = marks_of(request, roster, lists)
   ids: Ids = match take roster.id_texts {
     some(texts) => :written(texts)
     none => Ids.of_numbers(roster.parts.filter_map(part => part.ids), lists.end(keys.bits))
@@ -73,27 +75,38 @@ pub fn Results.new(
     rules: request.rules,
     passes: digits,
     ids,
-    merit: Merit { keys, records, categories: lists, sort: order },
+    merit: Merit { keys, records, categories: lists, marks, sort: order },
   }
 }
 
-fn measure(rules: [Rule], roster: Roster) -> Keys {
-  claim result.fields.size == roster.extremes.size and result.places.size == roster.extremes.size
+fn marks_of(request: Request, roster: Roster, lists: Categories) -> Marks fails Problem {
+  first = request.rules.size
+  keys = measure(request.marked_columns(), roster, first)
+
+  // With no marks, nobody needs a record.
+  parts = if request.marks.is_empty() { roster.parts[..0] } else { roster.parts[..] }
+  records = packing.pack_scores(keys, parts, first)
+  Marks.new(request, lists, keys, records)
+}
+
+// The rules are for the roster's columns from `first` on.
+fn measure(rules: [Rule], roster: Roster, first: Size = 0) -> Keys {
+  claim result.fields.size == rules.size and result.places.size == rules.size
   claim every i, field in result.fields { i < rules.size and field.follows(rules[i]) }
 
   // The range is the real one: its ends are somebody's scores, and it has a code for a missing
   // score only if somebody lacks one.
   claim if roster.has_real_extremes() {
     every i, field in result.fields {
-      (field.missing is none or roster.has_score(i, no_score, result.places[i]))
+      (field.missing is none or roster.has_score(first + i, no_score, result.places[i]))
         and if field.span is some(span) {
-          roster.has_score(i, span.lowest, result.places[i])
-            and roster.has_score(i, span.highest, result.places[i])
+          roster.has_score(first + i, span.lowest, result.places[i])
+            and roster.has_score(first + i, span.highest, result.places[i])
         }
     }
   }
 
-  extremes = roster.extremes
+  extremes = roster.extremes[first..first + rules.size]
   fields = List.filled_by(extremes.size, i => Field.measure(rules[i], extremes[i].scores()))
   Keys.new(fields, extremes.map(column => column.places))
 }

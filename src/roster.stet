@@ -8,19 +8,36 @@ import csv
 import unicode
 import ./categories { Dictionary }
 import ./ids { BatchIds, Numbers }
+import ./mark { Mark }
 import ./narrow { Narrow }
 import ./problem { Problem, RowProblem }
-import ./rule { Rule }
+import ./rule { Order, Rule }
 import ./scores { Column, Stored }
 import ./texts { Texts }
 
 // What to read from the sheet. The ids are in the first column unless another is named.
-pub data Request { id_column: Text? = none, rules: List<Rule>, category_columns: List<Text> = [] }
+pub data Request {
+  id_column: Text? = none,
+  rules: List<Rule>,
+  category_columns: List<Text> = [],
+  marks: List<Mark> = [],
+}
+
+// Each column that has a mark, once. It's read and packed as if for a rule that allows blanks.
+pub fn Request.marked_columns(self) -> List<Rule> {
+  var columns = List<Rule>()
+  for mark in @marks {
+    order: Order = if mark.kind is :date { :earliest } else { :lowest }
+    columns.push_unique(Rule { column: mark.column, order, missing: :last })
+  }
+
+  columns
+}
 
 // Some whole rows of the sheet. The piece that starts at line 1 starts with the header.
 pub data Piece { first_line: Size, bytes: List<u8> }
 
-// Where in a row to find each thing that was requested.
+// Where in a row to find each thing that was requested. `rules` ends with the marked columns.
 pub data Layout {
   cell_count: Size,
   id_at: Size,
@@ -35,7 +52,9 @@ pub fn Layout.new(request: Request, first: Piece) -> Layout fails Problem {
   Layout {
     cell_count: header.size,
     id_at: if request.id_column is some(name) { position_in(header, name) } else { 0 },
-    rules: request.rules.map(rule => (position_in(header, rule.column), rule)),
+    rules: (request.rules + request.marked_columns()).map(
+      rule => (position_in(header, rule.column), rule)
+    ),
     categories_at: request.category_columns.map(name => position_in(header, name)),
   }
 }
