@@ -64,7 +64,7 @@ fn entries_at(merit: Merit, page: Page, ranks: Ranks, row: Size) -> List<Entry> 
   var found: List<Entry> = [
     Entry {
       list: overall,
-      rank: ranks.overall[row],
+      rank: ranks.merit[row],
       above: page.candidates.get(row - 1) else ranks.above,
     },
   ]

@@ -33,18 +33,18 @@ pub data Stretch {
 pub type KeptPage {
   pub readonly stretches: List<Stretch>,
   steps: Steps,
-  overall: PageRanks,
+  merit: PageRanks,
   rows: ProofOnly<List<Row>>,
   ranks: ProofOnly<List<Rank>>,
 }
-  claim every stretch in @stretches { stretch.leads_to(@steps, @rows, @overall.ranks, @ranks) }
+  claim every stretch in @stretches { stretch.leads_to(@steps, @rows, @merit.ranks, @ranks) }
 
 // Its steps lead to its members' rows, and its tally gives them their ranks.
 spec fn Stretch.leads_to(
   self,
   steps: Steps,
   rows: [Row],
-  overall_ranks: [Rank],
+  merit_ranks: [Rank],
   ranks: [Rank],
 ) -> Bool {
   to = @from + @size
@@ -52,11 +52,11 @@ spec fn Stretch.leads_to(
     and to <= rows.size
     and to <= ranks.size
     and @first_row == rows[@from]
-    and (every at in @from..to { rows[at] < overall_ranks.size })
+    and (every at in @from..to { rows[at] < merit_ranks.size })
     and (every at in @from + 1..to {
       rows[at - 1] + gap_in(steps.at(at), steps.reason_bits) == rows[at]
     })
-    and @tally.would_give(standings_of(rows[@from..to], overall_ranks), ranks[@from..to])
+    and @tally.would_give(standings_of(rows[@from..to], merit_ranks), ranks[@from..to])
 }
 
 // `first_place` is the number of candidates before the page, and `first_reasons` says why each
@@ -68,10 +68,10 @@ pub fn KeptPage.new(
   first_reasons: [Decider],
 ) -> KeptPage {
   spec members = stepped.page.members
-  proved require are_ranks_from(first_place, ranks.overall)
-  proved require every run in ranks.runs { run.gives(members, ranks.overall, ranks.members) }
+  proved require are_ranks_from(first_place, ranks.merit)
+  proved require every run in ranks.runs { run.gives(members, ranks.merit, ranks.members) }
   claim result.rows == members.rows and result.steps == stepped.steps
-  claim result.ranks == ranks.members and result.overall.ranks == ranks.overall
+  claim result.ranks == ranks.members and result.merit.ranks == ranks.merit
   claim result.stretches.size == ranks.runs.size and every i, run in ranks.runs {
     stretch = result.stretches[i]
     stretch.list == run.list
@@ -95,7 +95,7 @@ pub fn KeptPage.new(
   KeptPage {
     stretches,
     steps: stepped.steps,
-    overall: PageRanks.of(ranks.overall, first_place),
+    merit: PageRanks.of(ranks.merit, first_place),
     rows: proof_only(members.rows),
     ranks: proof_only(ranks.members),
   }
@@ -124,7 +124,7 @@ pub inline fn KeptPage.add_entries(
   rows[0] = 0
 
   // The sweep's tally carries on from where it was, and so gives the same ranks again.
-  spec standings = standings_of(@rows[stretch.from..stretch.from + stretch.size], @overall.ranks)
+  spec standings = standings_of(@rows[stretch.from..stretch.from + stretch.size], @merit.ranks)
   var row = stretch.first_row, tally = stretch.tally
   for k, edit step in rows {
     invariant rows.size == stretch.size and (k > 0 or rows[0] == 0)
@@ -136,7 +136,7 @@ pub inline fn KeptPage.add_entries(
 
     row += u16(gap_in(step, @steps.reason_bits))
     on_row(row)
-    overall_rank = @overall.at(row)
+    overall_rank = @merit.at(row)
     reason = if k == 0 { stretch.first_reason } else { u32(reason_in(step, @steps.reason_bits)) }
     entries.push(Entry {
       list: stretch.list,
@@ -157,7 +157,7 @@ spec fn KeptPage.are_entries(self, stretch: Stretch, entries: [Entry], rows: [u6
       and rows[k] == row
       and entry.list == stretch.list
       and @ranks.get(at) == entry.rank
-      and @overall.ranks.get(row) == entry.overall_rank
+      and @merit.ranks.get(row) == entry.overall_rank
       and entry.reason
         == if k == 0 { stretch.first_reason } else { reason_in(@steps.at(at), @steps.reason_bits) }
   }

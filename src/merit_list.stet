@@ -1,4 +1,6 @@
-// The overall list, as far as the sweep has come. It takes pages only in merit order.
+// Everyone who was sorted, as far as the sweep has come. It takes pages only in merit order.
+//
+// A *merit rank* is a rank among all of these. It's the overall rank, unless there are marks.
 import ./page { Entrant, Page, is_merit_order, joined_in_order }
 import ./records { Candidate }
 import ./tally { Rank, Tally }

@@ -1,4 +1,4 @@
-// A page's overall ranks, in two bits a row.
+// A page's merit ranks, in two bits a row.
 import ./members { Row }
 import ./tally { Rank }
 

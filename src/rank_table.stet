@@ -130,7 +130,7 @@ simd fn page_rows(
   var out = List<u8>()
   room = number_room + ids.room() + reasons.room + cells.room
   output.add_rows(edit out, page.candidates.size, room, (row, edit buffer, start) => {
-    var at = overall_writer.put(edit buffer, start, ranks.overall[row])
+    var at = overall_writer.put(edit buffer, start, ranks.merit[row])
     at = ids.put(edit buffer, at, row)
     at = reasons.put(edit buffer, at, if row == 0 { first_reason } else { page.deciders[row] })
     for (first_cell, cell_numbers) in columns {

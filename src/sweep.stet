@@ -23,14 +23,14 @@ pub fn Sweep.new(merit: Merit) -> Sweep {
   }
 }
 
-// A category's list so far. `places` has each member's position in the overall list.
+// A category's list so far. `places` has each member's position in the merit list.
 data CategoryList {
   tally: Tally = Tally.new(),
   last: Candidate? = none,
   places: ProofOnly<List<Int>> = proof_only([]),
 }
 
-// Its members are in their overall order, none twice, and their overall ranks are their standings.
+// Its members are in merit order, none twice, and their merit ranks are their standings.
 spec fn CategoryList.is_part_of(self, everyone: MeritList) -> Bool {
   is_rising(@places)
     and @tally.size == @places.size
@@ -43,9 +43,9 @@ spec fn CategoryList.member_before(self, position: Int, everyone: MeritList) -> 
   everyone.order.get(place)
 }
 
-// What the sweep found in a page. `overall` is by row, `members` goes with the page's members, and
+// What the sweep found in a page. `merit` is by row, `members` goes with the page's members, and
 // `above` is the candidate before the first row.
-pub data Ranks { above: Candidate?, overall: List<Rank>, members: List<Rank>, runs: List<Run> }
+pub data Ranks { above: Candidate?, merit: List<Rank>, members: List<Rank>, runs: List<Run> }
 
 // The page's members `from..to`, who are all in one list. `above` is the member before them, and
 // `tally` is the list's before they joined it.
@@ -59,10 +59,10 @@ pub simd fn Sweep.rank(edit self, page: Page) -> Ranks {
   spec members = page.members
   claim @everyone.order == old @everyone.order + page.candidates
   claim @everyone.codes == old @everyone.codes + page.codes
-  claim @everyone.tally.ranks == old @everyone.tally.ranks + result.overall
-  claim every row in 1..result.overall.size {
-    result.overall[row] == result.overall[row - 1]
-      or result.overall[row] == old @everyone.order.size + row + 1
+  claim @everyone.tally.ranks == old @everyone.tally.ranks + result.merit
+  claim every row in 1..result.merit.size {
+    result.merit[row] == result.merit[row - 1]
+      or result.merit[row] == old @everyone.order.size + row + 1
   }
 
   claim result.above == (old @everyone.order).last()
@@ -76,14 +76,14 @@ pub simd fn Sweep.rank(edit self, page: Page) -> Ranks {
     old @everyone.order.size,
     result.members,
   )
-  claim every run in result.runs { run.gives(members, result.overall, result.members) }
+  claim every run in result.runs { run.gives(members, result.merit, result.members) }
 
   // The runs have every member once.
   claim are_end_to_end(result.runs, members.rows.size)
 
   spec first_place = @everyone.order.size
   above = @everyone.last?.candidate
-  overall_ranks = @everyone.rank(page)
+  merit_ranks = @everyone.rank(page)
 
   var member_ranks = List<Rank>(), runs = List<Run>()
   member_ranks.reserve_exact(page.members.rows.size)
@@ -91,10 +91,10 @@ pub simd fn Sweep.rank(edit self, page: Page) -> Ranks {
     invariant member_ranks.size == members.bounds[i] and are_end_to_end(runs, member_ranks.size)
     invariant have_gained(old @lists, @lists, members, i, first_place, member_ranks)
     invariant every each_list in @lists { each_list.is_part_of(@everyone) }
-    invariant every run in runs { run.gives(members, overall_ranks, member_ranks) }
+    invariant every run in runs { run.gives(members, merit_ranks, member_ranks) }
 
     spec (lists_before, ranks_before) = (@lists, member_ranks)
-    @lists[list].add(page, i, overall_ranks, edit member_ranks, edit runs, proof_only(@everyone))
+    @lists[list].add(page, i, merit_ranks, edit member_ranks, edit runs, proof_only(@everyone))
     proof one_more_gain(
       old @lists,
       lists_before,
@@ -107,7 +107,7 @@ pub simd fn Sweep.rank(edit self, page: Page) -> Ranks {
     )
   }
 
-  Ranks { above, overall: overall_ranks, members: member_ranks, runs }
+  Ranks { above, merit: merit_ranks, members: member_ranks, runs }
 }
 
 // Adds the page's members of its `i`th list. The page has just joined `everyone`.
@@ -115,7 +115,7 @@ inline fn CategoryList.add(
   edit self,
   page: Page,
   i: Size,
-  overall_ranks: [Rank],
+  merit_ranks: [Rank],
   edit ranks: List<Rank>,
   edit runs: List<Run>,
   everyone: ProofOnly<MeritList>,
@@ -125,9 +125,9 @@ inline fn CategoryList.add(
   proved require i < members.lists.size and ranks.size == members.bounds[i]
   proved require first_place >= 0
     and everyone.order[first_place..] == page.candidates
-    and everyone.tally.ranks[first_place..] == overall_ranks
+    and everyone.tally.ranks[first_place..] == merit_ranks
   proved require @is_part_of(everyone) and every place in @places { place < first_place }
-  proved require every run in runs { run.gives(members, overall_ranks, ranks) }
+  proved require every run in runs { run.gives(members, merit_ranks, ranks) }
   claim (old ranks).is_prefix_of(ranks)
     and has_gained(
       old self,
@@ -140,7 +140,7 @@ inline fn CategoryList.add(
     )
   claim ranks.size == members.bounds[i + 1] and @is_part_of(everyone)
   claim if are_end_to_end(old runs, old ranks.size) { are_end_to_end(runs, ranks.size) }
-  claim every run in runs { run.gives(members, overall_ranks, ranks) }
+  claim every run in runs { run.gives(members, merit_ranks, ranks) }
 
   // A run's `above` is the member just above its first.
   claim (old runs).is_prefix_of(runs) and every run in runs[old runs.size..] {
@@ -156,7 +156,7 @@ inline fn CategoryList.add(
       and @is_part_of(everyone)
     invariant if are_end_to_end(old runs, old ranks.size) { are_end_to_end(runs, ranks.size) }
     invariant has_gained(old self, self, members, start, min(from, end), first_place, ranks)
-    invariant every run in runs { run.gives(members, overall_ranks, ranks) }
+    invariant every run in runs { run.gives(members, merit_ranks, ranks) }
     invariant (old runs).is_prefix_of(runs) and every run in runs[old runs.size..] {
       run.list == members.lists[i]
         and run.tally.size == old @places.size + run.from - start
@@ -167,40 +167,40 @@ inline fn CategoryList.add(
     rows = page.members.rows[from..end].first_items(max_run)
     above = replace(edit @last, page.candidates[rows[rows.size - 1]])
     runs.push(Run { list: page.members.lists[i], from, to: from + rows.size, above, tally: @tally })
-    @tally = admit_all(@tally, rows, overall_ranks, edit ranks)
+    @tally = admit_all(@tally, rows, merit_ranks, edit ranks)
     @places = proof_only(@places + rows.map(row => first_place + row))
   }
 }
 
-// An overall rank serves as the standing in the other lists.
+// A merit rank serves as the standing in every list.
 inline fn admit_all(
   take tally: Tally,
   rows: [Row],
-  overall_ranks: [Rank],
+  merit_ranks: [Rank],
   edit ranks: List<Rank>,
 ) -> Tally {
   claim (old ranks).is_prefix_of(ranks) and ranks.size == old ranks.size + rows.size
   claim result.ranks == old tally.ranks + ranks[old ranks.size..]
-  claim (every row in rows { row < overall_ranks.size })
-    and result.standings == old tally.standings + standings_of(rows, overall_ranks)
-  claim (old tally).would_give(standings_of(rows, overall_ranks), ranks[old ranks.size..])
+  claim (every row in rows { row < merit_ranks.size })
+    and result.standings == old tally.standings + standings_of(rows, merit_ranks)
+  claim (old tally).would_give(standings_of(rows, merit_ranks), ranks[old ranks.size..])
 
   for done, row in rows {
-    invariant (every earlier in rows[..done] { earlier < overall_ranks.size })
-      and tally.standings == old tally.standings + standings_of(rows, overall_ranks)[..done]
+    invariant (every earlier in rows[..done] { earlier < merit_ranks.size })
+      and tally.standings == old tally.standings + standings_of(rows, merit_ranks)[..done]
     invariant (old tally).would_give(
-      standings_of(rows, overall_ranks)[..done],
+      standings_of(rows, merit_ranks)[..done],
       ranks[old ranks.size..],
     )
 
-    ranks.push(tally.admit(overall_ranks[row]))
+    ranks.push(tally.admit(merit_ranks[row]))
   }
 
   tally
 }
 
-pub spec fn standings_of(rows: [Row], overall_ranks: [Rank]) -> [Rank] {
-  rows.map(row => overall_ranks.get(row) else 0)
+pub spec fn standings_of(rows: [Row], merit_ranks: [Rank]) -> [Rank] {
+  rows.map(row => merit_ranks.get(row) else 0)
 }
 
 spec fn are_end_to_end(runs: [Run], end: Int) -> Bool {
@@ -209,13 +209,13 @@ spec fn are_end_to_end(runs: [Run], end: Int) -> Bool {
 }
 
 // Carrying on with the run's tally gives its members the ranks that they have in `ranks`.
-pub spec fn Run.gives(self, members: Members, overall_ranks: [Rank], ranks: [Rank]) -> Bool {
+pub spec fn Run.gives(self, members: Members, merit_ranks: [Rank], ranks: [Rank]) -> Bool {
   @from < @to <= ranks.size
     and @to <= members.rows.size
     and (every at in @from..@to {
-      members.owners[at] == @list and members.rows[at] < overall_ranks.size
+      members.owners[at] == @list and members.rows[at] < merit_ranks.size
     })
-    and @tally.would_give(standings_of(members.rows[@from..@to], overall_ranks), ranks[@from..@to])
+    and @tally.would_give(standings_of(members.rows[@from..@to], merit_ranks), ranks[@from..@to])
 }
 
 pub fn Sweep.size_of(self, list: ListNumber) -> u32 {
@@ -240,16 +240,16 @@ pub proof fn category_ranks_count_who_is_ahead(sweep: Sweep, number: Size, membe
 }
 
 // The harm: a category's list never reverses two candidates, and never makes or breaks a tie.
-pub proof fn categories_keep_the_overall_order(sweep: Sweep, number: Size, a: Size, b: Size) {
-  spec (list, overall_ranks) = (sweep.lists[number], sweep.everyone.tally.ranks)
+pub proof fn categories_keep_the_merit_order(sweep: Sweep, number: Size, a: Size, b: Size) {
+  spec (list, merit_ranks) = (sweep.lists[number], sweep.everyone.tally.ranks)
 
   require number < sweep.lists.size, a < list.places.size, b < list.places.size
 
   claim (a < b) == (list.places[a] < list.places[b])
   claim (list.tally.ranks[a] < list.tally.ranks[b])
-    == (overall_ranks[list.places[a]] < overall_ranks[list.places[b]])
+    == (merit_ranks[list.places[a]] < merit_ranks[list.places[b]])
   claim (list.tally.ranks[a] == list.tally.ranks[b])
-    == (overall_ranks[list.places[a]] == overall_ranks[list.places[b]])
+    == (merit_ranks[list.places[a]] == merit_ranks[list.places[b]])
 }
 
 // The list has gained the page's members `from..to`, with the ranks that they have in `ranks`.

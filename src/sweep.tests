@@ -20,7 +20,7 @@ fn ranks_of(merit: Merit, order: [Candidate], cut: Size) -> List<Rank>? {
     var ranks = List<Rank>()
     for number, candidates in [order[..cut], order[cut..]] {
       page = merit.page(number, candidates, merit.records.select(candidates))
-      ranks.extend(sweep.rank(page).overall)
+      ranks.extend(sweep.rank(page).merit)
     }
 
     ranks
