@@ -19,10 +19,18 @@ pub fn entries(results: Results, ids: [Text]) -> Text {
   var out = ""
   for i, candidate in wanted {
     add_line(edit out, ids[i])
-    for entry in watch.entries.get(candidate) else panic("every candidate is swept") {
-      name = merit.categories.list_names[entry.list]
-      why = reason(results, entry.above, candidate)
-      add_line(edit out, "  {name}: rank {entry.rank} of {watch.sweep.size_of(entry.list)}, {why}")
+    ranked = watch.entries.get(candidate) else panic("every candidate is swept")
+    for list in lists_of(merit, candidate) {
+      standing = if merit.marks.first_failure(candidate, list) is some(failure) {
+        score = failure.score.map(known => known.written(failure.mark.kind)) else "missing"
+        "not ranked, fails {failure.mark} ({score})"
+      } else {
+        entry = ranked.first_where(each_entry => each_entry.list == list) else panic("they qualify")
+        why = reason(results, entry.above, candidate)
+        "rank {entry.rank} of {watch.sweep.size_of(merit, list)}, {why}"
+      }
+
+      add_line(edit out, "  {merit.categories.list_names[list]}: {standing}")
     }
   }
 
@@ -60,26 +68,31 @@ fn sweep_for(merit: Merit, wanted: [Candidate]) -> Watch {
   )
 }
 
-fn entries_at(merit: Merit, page: Page, ranks: Ranks, row: Size) -> List<Entry> {
-  var found: List<Entry> = [
-    Entry {
-      list: overall,
-      rank: ranks.merit[row],
-      above: page.candidates.get(row - 1) else ranks.above,
-    },
-  ]
-  members = page.members
-  cell_numbers = merit.categories.cell_numbers(merit.records.select([page.candidates[row]]))
-  for i, column in merit.categories.columns {
-    for list in column.cells[cell_numbers[i][0]].lists {
-      at = members.position(list, u16(row))
-      run = ranks.runs[ranks.runs.partition_point(each_run => each_run.to <= at)]
-      above = if at == run.from { run.above } else { some(page.candidates[members.rows[at - 1]]) }
-      found.push(Entry { list, rank: ranks.members[at], above })
-    }
-  }
+// Returns the lists that a candidate belongs to, in order.
+fn lists_of(merit: Merit, candidate: Candidate) -> List<ListNumber> {
+  var lists: List<ListNumber> = [overall]
+  cell_numbers = merit.categories.cell_numbers(merit.records.select([candidate]))
+  for i, column in merit.categories.columns { lists.extend(column.cells[cell_numbers[i][0]].lists) }
+  lists
+}
 
-  found
+// Returns a row's entry in each list where it's ranked.
+fn entries_at(merit: Merit, page: Page, ranks: Ranks, row: Size) -> List<Entry> {
+  members = page.members
+  lists_of(merit, page.candidates[row]).filter_map(list => {
+    if list == overall and merit.marks.is_empty() {
+      return Entry {
+        list,
+        rank: ranks.merit[row],
+        above: page.candidates.get(row - 1) else ranks.above,
+      }
+    }
+
+    at = try members.position(list, u16(row))
+    run = ranks.runs[ranks.runs.partition_point(each_run => each_run.to <= at)]
+    above = if at == run.from { run.above } else { some(page.candidates[members.rows[at - 1]]) }
+    Entry { list, rank: ranks.members[at], above }
+  })
 }
 
 fn reason(results: Results, member_above: Candidate?, candidate: Candidate) -> Text {

@@ -12,8 +12,10 @@ test "each entry has the rank and the member above that a slow model's lists hav
   // The model's rows are LIST,RANK,ID and so on, and a candidate's id is their number.
   overall_rows = exam.merit_list().lines()[1..].map(row => "overall,{row}")
   var expected = Map<Candidate, List<Entry>>(), above: Candidate? = none, last_list = overall
+  for id in everyone.filter(id => id % 3 != 1) { expected[id] = [] }
   for row in overall_rows + exam.category_lists().lines()[1..].map(row => "{row}") {
     cells = row.split(',').list()
+    if cells[1] == "-" { continue }
     list = results.merit.categories.list_names.find_where(name => name == cells[0])
       else panic("it's a list")
     (rank, id) = (u32(cells[1].to_int() else 0), u32(cells[2].to_int() else 0))

@@ -1,17 +1,21 @@
 // Every category's list, as the sweep leaves it. All that a row of a list needs is kept in merit
 // order, so that writing the lists never has to look a record up.
+import ./categories { overall }
 import ./kept_page { Entry, KeptPage, SteppedPage }
 import ./keys { Decider, is_decider }
 import ./page { Page }
 import ./records { Candidate, Rows }
 import ./results { Results }
 import ./sweep { Ranks, Sweep }
+import ./tally { Rank }
 
 // `stretches` has the lists one after another. For each page, `tags` has each row's id tag,
-// `tag_bytes` apart, with room at the end to load the last as a word.
+// `tag_bytes` apart, with room at the end to load the last as a word. If there are marks,
+// `overall_ranks` has each row's too.
 pub type Lists {
   pages: List<KeptPage>,
   tags: List<List<u8>>,
+  overall_ranks: List<List<Rank>>,
   pub readonly stretches: List<StretchAt>,
 }
 
@@ -30,19 +34,26 @@ pub fn Lists.sweep(results: Results) -> Lists {
   )
 
   stretches = in_list_order(swept.pages, merit.categories.list_names.size)
-  Lists { pages: take swept.pages, tags: take swept.tags, stretches }
+  Lists {
+    pages: take swept.pages,
+    tags: take swept.tags,
+    overall_ranks: take swept.overall_ranks,
+    stretches,
+  }
 }
 
+// The overall list is left out.
 fn in_list_order(pages: [KeptPage], list_count: Size) -> List<StretchAt> {
   var next = List<Size>.filled(list_count, 0), count = 0
   for page in pages {
-    for stretch in page.stretches { next[stretch.list] += 1 }
+    for stretch in page.stretches { next[stretch.list] += Int(stretch.list != overall) }
   }
 
   for edit size in next { count += replace(edit size, count) }
   var ordered = List.filled(count, StretchAt {})
   for number, page in pages {
     for index, stretch in page.stretches {
+      if stretch.list == overall { continue }
       ordered[next[stretch.list]] = StretchAt {
         page: u32(number),
         index: u32(index),
@@ -63,7 +74,12 @@ fn packed_tags(results: Results, page: Page, rows: Rows) -> List<u8> {
   bytes
 }
 
-type Sweeping { sweep: Sweep, pages: List<KeptPage> = [], tags: List<List<u8>> = [] }
+type Sweeping {
+  sweep: Sweep,
+  pages: List<KeptPage> = [],
+  tags: List<List<u8>> = [],
+  overall_ranks: List<List<Rank>> = [],
+}
 
 fn Sweeping.add(edit self, results: Results, stepped: SteppedPage, take tags: List<u8>) {
   first_place = @sweep.everyone.tally.size
@@ -72,6 +88,7 @@ fn Sweeping.add(edit self, results: Results, stepped: SteppedPage, take tags: Li
     KeptPage.new(stepped, ranks, first_place, first_reasons(results, stepped.page, ranks))
   )
   @tags.push(tags)
+  if not results.merit.marks.is_empty() { @overall_ranks.push(ranks.overall(stepped.page.members)) }
 }
 
 // Returns why each run's first member is below the member above.
@@ -129,6 +146,13 @@ pub simd fn Lists.entries(
       row => page_tags.prefetch(Int(row) * width),
     )
     for row in rows { tags.push(page_tags.load_le64(Int(row) * width) & mask) }
+
+    // A kept page gives merit ranks, which are the overall ones only if there are no marks.
+    if @overall_ranks.get(at.page) is some(by_row) {
+      for k, edit entry in entries[entries.size - rows.size..] {
+        entry.overall_rank = by_row[Int(rows[k])]
+      }
+    }
   }
 
   (entries, tags)

@@ -57,7 +57,7 @@ simd fn piece_rows(
     at = ids.put(edit buffer, at, row)
     at = reasons.put(edit buffer, at, entry.reason)
     at = put_byte(edit buffer, at, ',')
-    at = overall_ranks.put(edit buffer, at, entry.overall_rank)
+    at = overall_ranks.put_or_dash(edit buffer, at, entry.overall_rank)
     put_byte(edit buffer, at, '\n')
   })
 

@@ -6,6 +6,7 @@ import system
 import unicode
 import ./explain
 import ./lists_table
+import ./mark { Mark }
 import ./passes { Memory }
 import ./problem { Problem }
 import ./rank_table
@@ -19,11 +20,15 @@ import ./summary
 //
 // A RULE is COLUMN:highest or COLUMN:lowest for numbers, and COLUMN:earliest or COLUMN:latest for
 // dates such as 2008-02-29. If its column has blank cells, add :missing-first or :missing-last.
+//
+// A MARK is COLUMN:min:VALUE or COLUMN:max:VALUE, for every list. With a list's name added, as in
+// total:min:50:category=SC, it's for that list alone, where it replaces the general one.
 data Options {
   command: Command,
   rules: Rules,  // what to rank by. Each later rule breaks the ties that are left
   id_column: Text?,  // the column that identifies a candidate, if it isn't the first
   category_columns: CategoryColumns,  // a column of labels, with ; between them. Each gets a list
+  marks: List<Mark>,  // a mark that a candidate has to meet to be ranked
   counter_memory: MemorySize = MemorySize { bytes: 1 << 20 },  // the most for the sort's counters
 }
 
@@ -32,6 +37,7 @@ Options is cli.Cli {
   rules as "-b --by RULE",
   id_column as "--id COLUMN",
   category_columns as "-c --category COLUMN",
+  marks as "--qualify MARK",
   counter_memory as "--counter-memory SIZE"
 }
 
@@ -77,6 +83,7 @@ fn rank_sheet(options: Options, path: Path?) -> Results {
     id_column: options.id_column.map(name => "{unicode.trim(name)}"),
     rules: options.rules.map(rule => Rule { ..rule, column: unicode.trim(rule.column) }),
     category_columns: trimmed(options.category_columns),
+    marks: options.marks,
   }
 
   roster = sheet.read(path, request)

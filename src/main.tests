@@ -119,6 +119,60 @@ test "the passes follow the real ranges and the memory" with scenarios {
   })
 }
 
+const percentiles = """
+  id,pct,born,cat
+  B1,93.24,2001-10-01,GEN
+  B2,93.23,2002-01-01,GEN
+  B3,99,2001-09-30,SC
+  B4,95,2009-01-01,SC
+  B5,94,2003-01-01,merit
+  B6,98,1996-09-30,SC
+  B7,97,2008-12-31,merit
+  B8,96,,GEN
+  """
+
+const by_percentile = "--by pct:highest --category cat"
+
+const age_limits =
+  "--qualify pct:min:93.2362 --qualify born:min:2001-10-01 --qualify born:max:2008-12-31"
+    + " --qualify born:min:1996-10-01:cat=SC --qualify pct:min:95:cat=merit"
+
+test "each list ranks only those who meet its marks" with scenarios {
+  with_tool(() => {
+    expect run_command("rank - {by_percentile} {age_limits}", input: percentiles) == printed("""
+      rank,id,placed_by,cat,cat_rank
+      -,B3,(unqualified),SC,1
+      -,B6,(unqualified),SC,-
+      1,B7,(top),merit,1
+      -,B8,(unqualified),GEN,-
+      -,B4,(unqualified),SC,-
+      2,B5,pct,merit,-
+      3,B1,pct,GEN,1
+      -,B2,(unqualified),GEN,-
+      """)
+  })
+}
+
+test "an entry names the first of a list's marks that's failed" with scenarios {
+  with_tool(() => {
+    expect run_command("explain - B2 B4 B6 B5 {by_percentile} {age_limits}", input: percentiles)
+      == printed("""
+        B2
+          overall: not ranked, fails pct:min:93.2362 (93.23)
+          cat=GEN: not ranked, fails pct:min:93.2362 (93.23)
+        B4
+          overall: not ranked, fails born:max:2008-12-31 (2009-01-01)
+          cat=SC: not ranked, fails born:max:2008-12-31 (2009-01-01)
+        B6
+          overall: not ranked, fails born:min:2001-10-01 (1996-09-30)
+          cat=SC: not ranked, fails born:min:1996-10-01:cat=SC (1996-09-30)
+        B5
+          overall: rank 2 of 3, below B7 by rule 1, pct:highest (94 against 97)
+          cat=merit: not ranked, fails pct:min:95:cat=merit (94)
+        """)
+  })
+}
+
 type SmallMemory = Int where 8 <= it <= 4096
 
 test "both tables match a slow model" (exam: Exam, memory: SmallMemory) with scenarios {

@@ -1,7 +1,8 @@
 // Which marks each list has, and which of them a candidate fails.
-import ./categories { Categories, ListNumber }
+import ./categories { Categories, ListNumber, overall }
 import ./keys { Keys }
 import ./mark { Mark }
+import ./members { Members, Row }
 import ./problem { Problem }
 import ./records { Candidate, Records }
 import ./roster { Request }
@@ -47,6 +48,8 @@ fn list_of(mark: Mark, categories: Categories) -> ListNumber? fails Problem {
   categories.find(wanted.column, wanted.label) else fail :no_such_label(wanted.column, wanted.label)
 }
 
+pub fn Marks.is_empty(self) -> Bool { @bars.is_empty() }
+
 // Returns the positions in `bars` of a list's marks, in order.
 fn Marks.of_list(self, list: ListNumber) -> List<Size> {
   var own = List<Size>()
@@ -65,6 +68,40 @@ fn Marks.codes(self, candidates: [Candidate]) -> List<List<u64>> {
 
 inline fn Marks.score(self, column: Size, code: u64) -> Score? {
   Score { units: try @keys.fields[column].score(code), places: @keys.places[column] }
+}
+
+// Returns those of a page's members who meet all of their list's marks, and the same for the
+// overall list, which all of its `candidates` belong to.
+pub fn Marks.qualified(self, candidates: [Candidate], members: Members) -> Members {
+  codes = @codes(candidates)
+  var qualified = Members.new()
+  @add_qualified(codes, overall, List.filled_by(candidates.size, row => Row(row)), edit qualified)
+  for i, list in members.lists {
+    @add_qualified(
+      codes,
+      list,
+      members.rows[members.bounds[i]..members.bounds[i + 1]],
+      edit qualified,
+    )
+  }
+
+  qualified
+}
+
+fn Marks.add_qualified(
+  self,
+  codes: [List<u64>],
+  list: ListNumber,
+  rows: [Row],
+  edit qualified: Members,
+) {
+  var left = rows.list()
+  for i in @of_list(list) {
+    bar = @bars[i]
+    left.retain(row => bar.mark.is_met_by(@score(bar.column, codes[bar.column][row])))
+  }
+
+  if not left.is_empty() { qualified.add_list(list, left) }
 }
 
 // A mark that a candidate doesn't meet, and their score in its column.

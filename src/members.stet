@@ -10,8 +10,9 @@ import ./categories { Categories, Column, ListNumber, overall }
 // A candidate's position in a page.
 pub type Row = u16
 
-// `lists` has the categories' lists that have members here, in order. The members of one are the
-// `rows` from its bound up to the next, in order. `owners` has the list for each of `rows`.
+// `lists` has the lists that have members here, in order. The members of one are the `rows` from
+// its bound up to the next, in order. `owners` has the list for each of `rows`. The overall list is
+// among them only if there are marks, since it otherwise has every row.
 pub type Members {
   pub readonly lists: List<ListNumber> = [],
   pub readonly bounds: List<Size> = [0],
@@ -21,6 +22,8 @@ pub type Members {
   // No list comes twice, and no row comes twice in a list.
   claim are_in_order(@owners, @rows)
   claim are_cut(@owners, @lists, @bounds) and @bounds[@lists.size] == @rows.size
+
+pub fn Members.new() -> Members { Members {} }
 
 pub spec fn Members.has(self, list: Int, row: Int) -> Bool {
   any at, owner in @owners { owner == list and @rows.get(at) == row }
@@ -162,7 +165,7 @@ inline fn find_marked(marks: [u16], wanted: u16, edit found: [Row]) -> Size {
   count
 }
 
-inline fn Members.add_list(edit self, list: ListNumber, rows: [Row]) {
+pub inline fn Members.add_list(edit self, list: ListNumber, rows: [Row]) {
   proved require rows.size > 0, every earlier in @owners { earlier < list }
   claim @rows == old @rows + rows and @owners == old @owners + rows.map(_ => list)
 
@@ -257,8 +260,15 @@ fn sorted_pairs(column: Column, cell_numbers: [u32]) -> List<u64> {
   pairs
 }
 
-// Returns where a row is in `rows`, as a member of one of its lists.
-pub fn Members.position(self, list: ListNumber, row: Row) -> Size {
+// Returns where a row is in `rows`, if it's a member of this list.
+pub fn Members.position(self, list: ListNumber, row: Row) -> Size? {
   i = @lists.partition_point(other => other < list)
-  @bounds[i] + @rows[@bounds[i]..@bounds[i + 1]].partition_point(other => other < row)
+  if @lists.get(i) != list { return none }
+  at = @bounds[i] + @rows[@bounds[i]..@bounds[i + 1]].partition_point(other => other < row)
+  if at < @bounds[i + 1] and @rows[at] == row { at } else { none }
+}
+
+// The overall list's members, who are the first in `rows`.
+pub fn Members.overall_rows(self) -> [Row] {
+  @rows[..if @lists.first() == overall { @bounds[1] } else { 0 }]
 }

@@ -40,7 +40,9 @@ pub fn Merit.page(self, number: Size, take candidates: List<Candidate>, rows: Ro
   }
 
   cell_numbers = @categories.cell_numbers(rows)
-  Page.new(number, @keys, candidates, rows, Members.of(@categories, cell_numbers))
+  var members = Members.of(@categories, cell_numbers)
+  if not @marks.is_empty() { members = @marks.qualified(candidates, members) }
+  Page.new(number, @keys, candidates, rows, members)
 }
 
 // The cell that a candidate's record has in a column is in this list.

@@ -19,14 +19,31 @@ pub table Quota | cell: Str | is_in_a: Bool | is_in_b: Bool {
   both          | "b; a"    | true          | true
 }
 
-pub data Person { marks: [Mark; 3], quota: Quota }
+// What a cutoff can be. Some equal a score, and some have more places than any.
+pub table Level | written: Str | thousandths: Int {
+  low           | "-1"         | -1000
+  near_zero     | "-.005"      | -5
+  zero          | "0"          | 0
+  under_half    | "0.499"      | 499
+  half          | "0.50"       | 500
+  high          | "7"          | 7000
+}
+
+// `trial` is column 3, which no rule reads. A cutoff with no `label` is general.
+pub data Cutoff { column: Int where 0 <= it <= 3, is_min: Bool, level: Level, label: Label? }
+pub type Label = a | b
+
+pub data Terms { cutoffs: [Cutoff?; 4] }
+pub data Person { marks: [Mark; 3], quota: Quota, trial: Mark = :missing }
 pub data Preference { is_highest_first: Bool, is_missing_first: Bool }
-pub data Exam { people: List<Person>, preferences: [Preference; 3] }
+pub data Exam { people: List<Person>, preferences: [Preference; 3], terms: Terms? = none }
 
 pub fn Exam.sheet(self) -> Text {
-  var sheet = "id,m0,m1,m2,q\n"
+  var sheet = "id,m0,m1,m2,q,m3\n"
   for id, person in @people {
-    sheet.add("{id},{person.marks.map(mark => mark.cell).join(",")},{person.quota.cell}\n")
+    sheet.add(
+      "{id},{person.marks.map(mark => mark.cell).join(",")},{person.quota.cell},{person.trial.cell}\n"
+    )
   }
 
   sheet
@@ -41,53 +58,97 @@ pub fn Exam.options(self) -> Text {
     )
   }
 
+  for cutoff in @cutoffs() { options.add(" --qualify {cutoff.written()}") }
   options
 }
 
-pub fn Exam.merit_list(self) -> Text {
-  everyone = @list_of(_ => true)
-  in_a = @list_of(quota => quota.is_in_a)
-  in_b = @list_of(quota => quota.is_in_b)
-  var out = "rank,id,placed_by,q,q_rank\n"
-  for at, id in everyone {
-    var labels = List<Text>(), ranks = List<Text>()
-    for (label, list) in [("a", in_a), ("b", in_b)] {
-      if not list.has(id) { continue }
-      labels.push(label)
-      ranks.push("{@rank(list, id)}")
-    }
+pub fn Cutoff.written(self) -> Text {
+  list = if @label is some(label) { ":q={label.name}" } else { "" }
+  "m{@column}:{if @is_min { "min" } else { "max" }}:{@level.written}{list}"
+}
 
-    out.add(
-      "{@rank(everyone, id)},{id},{@placed_by(everyone, at)},{labels.join(";")},{ranks.join(";")}\n"
-    )
+// Leaves out those that the command refuses: a repeat, and one for a list that nobody is in.
+pub fn Exam.cutoffs(self) -> List<Cutoff> {
+  var kept = List<Cutoff>()
+  terms = @terms else return kept
+  for given in terms.cutoffs {
+    cutoff = given else continue
+    if kept.any(other => other.is_like(cutoff) and other.label == cutoff.label) { continue }
+    if cutoff.label is none or not @members(cutoff.label).is_empty() { kept.push(cutoff) }
+  }
+
+  kept
+}
+
+fn Cutoff.is_like(self, other: Cutoff) -> Bool {
+  @column == other.column and @is_min == other.is_min
+}
+
+pub fn Exam.merit_list(self) -> Text {
+  overall = @list_of(none)
+  lists = Label.all.map(label => @list_of(label))
+  var out = "rank,id,placed_by,q,q_rank\n"
+  for id in @in_order(@members(none)) {
+    own = Label.all.filter(label => @belongs(id, label))
+    labels = own.map(label => label.name).join(";")
+    ranks = own.map(label => @rank(lists[Int(label)], id)).join(";")
+    placed_by = overall.find(id).map(at => @placed_by(overall, at)) else "(unqualified)"
+    out.add("{@rank(overall, id)},{id},{placed_by},{labels},{ranks}\n")
   }
 
   out
 }
 
 pub fn Exam.category_lists(self) -> Text {
-  everyone = @list_of(_ => true)
+  overall = @list_of(none)
   var out = "list,rank,id,placed_by,overall_rank\n"
-  for (label, list) in [
-    ("a", @list_of(quota => quota.is_in_a)),
-    ("b", @list_of(quota => quota.is_in_b)),
-  ] {
+  for label in Label.all {
+    list = @list_of(label)
     for at, id in list {
-      out.add("q={label},{@rank(list, id)},{id},{@placed_by(list, at)},{@rank(everyone, id)}\n")
+      out.add("q={label.name},{@rank(list, id)},{id},{@placed_by(list, at)},{@rank(overall, id)}\n")
     }
   }
 
   out
 }
 
+// With no label, these are about the overall list.
+fn Exam.members(self, label: Label?) -> List<Int> {
+  List.filled_by(@people.size, id => id).filter(id => @belongs(id, label))
+}
+
+fn Exam.belongs(self, id: Int, label: Label?) -> Bool {
+  match label {
+    none => true
+    some(:a) => @people[id].quota.is_in_a
+    some(:b) => @people[id].quota.is_in_b
+  }
+}
+
 // Each list is sorted by itself, without looking at the overall order.
-fn Exam.list_of(self, is_member: fn(Quota) -> Bool) -> List<Int> {
-  var ids = List.filled_by(@people.size, id => id).filter(id => is_member(@people[id].quota))
+fn Exam.list_of(self, label: Label?) -> List<Int> {
+  all = @cutoffs()
+  own = all.filter(cutoff => cutoff.label == label)
+  general =
+    all.filter(cutoff => cutoff.label is none and not own.any(other => other.is_like(cutoff)))
+  @in_order(@members(label).filter(id => (own + general).all(cutoff => @meets(id, cutoff))))
+}
+
+fn Exam.meets(self, id: Int, cutoff: Cutoff) -> Bool {
+  person = @people[id]
+  score = (person.marks.get(cutoff.column) else person.trial).hundredths else return false
+  gap = 10 * i128(score) - cutoff.level.thousandths
+  if cutoff.is_min { gap >= 0 } else { gap <= 0 }
+}
+
+fn Exam.in_order(self, take ids: List<Int>) -> List<Int> {
   ids.sort_with((a, b) => @beats(a, b))
   ids
 }
 
-fn Exam.rank(self, list: [Int], id: Int) -> Int { 1 + list.count(other => @beats(other, id)) }
+fn Exam.rank(self, list: [Int], id: Int) -> Text {
+  if list.has(id) { "{1 + list.count(other => @beats(other, id))}" } else { "-" }
+}
 
 fn Exam.placed_by(self, list: [Int], at: Int) -> Text {
   if at == 0 { return "(top)" }

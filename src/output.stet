@@ -1,6 +1,8 @@
 // Writes CSV rows quickly. Every piece is stored as whole words, which may run past its end, and
 // the next piece then overwrites the excess. Each function takes a position, and returns the next.
 
+import ./tally { Rank, no_rank }
+
 const needs_quotes = ascii_set(",\"\r\n")
 
 // Returns a cell as CSV writes it.
@@ -90,6 +92,11 @@ pub type RankWriter { base: RankBase = -10_000, head: u64 = 0, head_size: u8 = 0
 type RankBase = Int where -10_000 <= it <= u32.max_value()
 
 pub fn RankWriter.new() -> RankWriter { RankWriter {} }
+
+// Writes a dash for `no_rank`.
+pub inline fn RankWriter.put_or_dash(edit self, edit buffer: [u8], at: Size, rank: Rank) -> Size {
+  if rank == no_rank { put_byte(edit buffer, at, '-') } else { @put(edit buffer, at, rank) }
+}
 
 pub inline fn RankWriter.put(edit self, edit buffer: [u8], at: Size, number: u32) -> Size {
   if not (0 <= number - @base < 10_000) {

@@ -2,6 +2,7 @@
 // page's rows while they're still in its cache.
 import tasks
 import ./categories { Categories, ListNumber, overall }
+import ./keys { Decider }
 import ./members { Members }
 import ./output { RankWriter, Snippets, number_room, put_byte }
 import ./page { Page }
@@ -88,8 +89,9 @@ fn CellTable.new(categories: Categories) -> CellTable {
   CellTable { labels: snippets, lists, first_cells, room: room + snippets.room * first_cells.size }
 }
 
-// Where a list's next rank is among the page's members' ranks, and how its last was written.
-data ListCursor { next: Size = 0, writer: RankWriter = RankWriter.new() }
+// Where a list's next member is among the page's, where its members end, and how its last rank was
+// written.
+data ListCursor { next: Size = 0, end: Size = 0, writer: RankWriter = RankWriter.new() }
 
 // There may be far more lists than a page has rows, so only the first are looked up by position.
 type Cursors { first: List<ListCursor> = [], later: Map<ListNumber, ListCursor> = Map() }
@@ -99,7 +101,7 @@ const max_first_lists = 8192
 fn Cursors.new(members: Members) -> Cursors {
   var cursors = Cursors {}
   for i, list in members.lists {
-    cursor = ListCursor { next: members.bounds[i] }
+    cursor = ListCursor { next: members.bounds[i], end: members.bounds[i + 1] }
     if list < max_first_lists {
       cursors.first.grow_to(list, ListCursor {})
       cursors.first.push(cursor)
@@ -111,6 +113,19 @@ fn Cursors.new(members: Members) -> Cursors {
   cursors
 }
 
+// Returns what placed each row in the overall list, when there are marks.
+fn overall_reasons(results: Results, page: Page, rows: Rows, ranks: Ranks) -> List<Decider> {
+  var by_row = List.filled(rows.count, results.unqualified())
+  ranked = page.members.overall_rows()
+  first = ranked.first() else return by_row
+  for at, decider in results.merit.keys.deciders(rows.select(ranked)) {
+    by_row[ranked[at]] = decider
+  }
+
+  by_row[first] = results.reason_below(ranks.runs[0].above, page.candidates[first])
+  by_row
+}
+
 simd fn page_rows(
   results: Results,
   reasons: Snippets,
@@ -119,8 +134,48 @@ simd fn page_rows(
   rows: Rows,
   ranks: Ranks,
 ) -> List<u8> {
+  // Each case gets a loop of its own, so that a run with no marks never asks who is ranked.
+  if results.merit.marks.is_empty() {
+    first_reason = results.reason_below(ranks.above, page.candidates[0])
+    return ranked_rows(
+      results,
+      reasons,
+      cells,
+      page,
+      rows,
+      ranks,
+      row => (ranks.merit[row], if row == 0 { first_reason } else { page.deciders[row] }),
+      (_, _) => true,
+    )
+  }
+
+  overall_ranks = ranks.overall(page.members)
+  placed_by = overall_reasons(results, page, rows, ranks)
+  ranked_rows(
+    results,
+    reasons,
+    cells,
+    page,
+    rows,
+    ranks,
+    row => (overall_ranks[row], placed_by[row]),
+    (cursor, row) => cursor.next < cursor.end and page.members.rows[cursor.next] == row,
+  )
+}
+
+// `overall_entry` gives a row's overall rank and its reason, and `is_next` says whether a row is a
+// list's next member.
+inline fn ranked_rows(
+  results: Results,
+  reasons: Snippets,
+  cells: CellTable,
+  page: Page,
+  rows: Rows,
+  ranks: Ranks,
+  overall_entry: fn(Size) -> (Rank, Decider),
+  is_next: fn(ListCursor, Size) -> Bool,
+) -> List<u8> {
   ids = results.ids.cells(results.ids.tags(page.candidates, rows))
-  first_reason = results.reason_below(ranks.above, page.candidates[0])
   var cursors = Cursors.new(page.members)
   var overall_writer = RankWriter.new()
   all_cell_numbers = results.merit.categories.cell_numbers(rows)
@@ -130,18 +185,25 @@ simd fn page_rows(
   var out = List<u8>()
   room = number_room + ids.room() + reasons.room + cells.room
   output.add_rows(edit out, page.candidates.size, room, (row, edit buffer, start) => {
-    var at = overall_writer.put(edit buffer, start, ranks.merit[row])
+    (rank, reason) = overall_entry(row)
+    var at = overall_writer.put_or_dash(edit buffer, start, rank)
     at = ids.put(edit buffer, at, row)
-    at = reasons.put(edit buffer, at, if row == 0 { first_reason } else { page.deciders[row] })
+    at = reasons.put(edit buffer, at, reason)
     for (first_cell, cell_numbers) in columns {
       cell = first_cell + cell_numbers[row]
       at = cells.labels.put(edit buffer, at, cell)
       lists = cells.lists[cell]
       if lists.count == 0 { continue }
-      at = cursors.put_next(edit buffer, at, lists.first, ranks.members)
+      at = cursors.put_next(
+        edit buffer,
+        at,
+        lists.first,
+        ranks.members,
+        cursor => is_next(cursor, row),
+      )
       for list in lists.others {
         at = put_byte(edit buffer, at, ';')
-        at = cursors.put_next(edit buffer, at, list, ranks.members)
+        at = cursors.put_next(edit buffer, at, list, ranks.members, cursor => is_next(cursor, row))
       }
     }
 
@@ -151,19 +213,22 @@ simd fn page_rows(
   out
 }
 
+// Writes a row's rank in one of its lists, or a dash if it isn't ranked there.
 inline fn Cursors.put_next(
   edit self,
   edit buffer: [u8],
   at: Size,
   list: ListNumber,
   ranks: [Rank],
+  is_ranked: fn(ListCursor) -> Bool,
 ) -> Size {
   edit cursor = if list < @first.size {
     @first[list]
   } else {
-    @later.get(list) else panic("a row's lists have members")
+    @later.get(list) else return put_byte(edit buffer, at, '-')
   }
 
+  if not is_ranked(cursor) { return put_byte(edit buffer, at, '-') }
   rank = ranks[cursor.next]
   cursor.next += 1
   cursor.writer.put(edit buffer, at, rank)

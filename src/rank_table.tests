@@ -1,3 +1,4 @@
+import ./mark { Mark }
 import ./model { Exam }
 import ./roster { Request }
 import ./rule { Rule }
@@ -29,6 +30,24 @@ test "more lists than are looked up by position" {
     )
     expect Printed.text().lines()[2..].map(line => "{line}")
       == List.filled_by(count, id => "{id + 1},{id},x,{id.zero_pad(5)};all,1;{id + 1}")[1..]
+  }
+}
+
+test "a list that's too late to be looked up by position may have nobody ranked" {
+  count = max_first_lists + 2
+  rows = List.filled_by(count, id => "{id},{id},{id.zero_pad(5)}\n")
+  request = Request {
+    rules: [Rule { column: "x", order: :lowest }],
+    category_columns: ["q"],
+    marks: [Mark.read("x:max:{count - 2}") else panic("it's a mark")],
+  }
+
+  with Printed = samples.Paper {} {
+    write(
+      samples.results_of("id,x,q\n{rows.join("")}", request, 1 << 16, 5000),
+      bytes => Printed.add(bytes),
+    )
+    expect Printed.text().ends_with("\n8193,8192,x,08192,1\n-,8193,(unqualified),08193,-\n")
   }
 }
 

@@ -111,9 +111,10 @@ fn measure(rules: [Rule], roster: Roster, first: Size = 0) -> Keys {
   Keys.new(fields, extremes.map(column => column.places))
 }
 
-// What `placed_by` can say, after a comma: each rule's column, then a tie, and then the top.
+// What `placed_by` can say, after a comma: each rule's column, then a tie, the top, and last that
+// there's no overall rank.
 pub fn Results.reasons(self) -> Snippets {
-  Snippets.of(",", @rules.map(rule => rule.column) + ["(tie)", "(top)"], "")
+  Snippets.of(",", @rules.map(rule => rule.column) + ["(tie)", "(top)", "(unqualified)"], "")
 }
 
 // Returns the position in `reasons` of why a candidate is below the one `above`, if there is one.
@@ -122,6 +123,8 @@ pub fn Results.reason_below(self, above: Candidate?, candidate: Candidate) -> De
 }
 
 pub fn Results.top(self) -> Decider { @merit.keys.tie() + 1 }
+
+pub fn Results.unqualified(self) -> Decider { @top() + 1 }
 
 // Writes a score under one of the rules, for a person to read.
 pub fn Results.written(self, rule: Size, score: Units?) -> Text {

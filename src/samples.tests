@@ -2,6 +2,7 @@
 import random
 import ./field { Field }
 import ./keys { Keys }
+import ./mark
 import ./model { Exam, Mark, Person, Preference, Quota }
 import ./passes { Memory }
 import ./records { Records }
@@ -135,7 +136,8 @@ pub fn exam_request(exam: Exam) -> Request {
     missing: if exam.preferences[i].is_missing_first { :first } else { :last },
   })
 
-  Request { rules, category_columns: ["q"] }
+  marks = exam.cutoffs().map(cutoff => mark.Mark.read(cutoff.written()) else panic("it's a mark"))
+  Request { rules, category_columns: ["q"], marks }
 }
 
 // It has several bands, and ties that run across small pages.

@@ -7,9 +7,10 @@ import ./merit { Merit }
 import ./merit_list { MeritList }
 import ./page { Page }
 import ./records { Candidate }
-import ./tally { Rank, Tally }
+import ./tally { Rank, Tally, no_rank }
 
-// How far the sweep has come. `lists` is by list number, and its first is unused.
+// How far the sweep has come. `lists` is by list number, and its first is used only if there
+// are marks.
 pub type Sweep { pub readonly everyone: MeritList, lists: List<CategoryList> }
   claim every list in @lists { list.is_part_of(@everyone) }
 
@@ -218,8 +219,20 @@ pub spec fn Run.gives(self, members: Members, merit_ranks: [Rank], ranks: [Rank]
     and @tally.would_give(standings_of(members.rows[@from..@to], merit_ranks), ranks[@from..@to])
 }
 
-pub fn Sweep.size_of(self, list: ListNumber) -> u32 {
-  if list == overall { @everyone.tally.size } else { @lists[list].tally.size }
+// Returns each row's overall rank, or `no_rank`, when there are marks.
+pub fn Ranks.overall(self, members: Members) -> List<Rank> {
+  var by_row = List.filled(@merit.size, no_rank)
+  for at, row in members.overall_rows() { by_row[row] = @members[at] }
+  by_row
+}
+
+// The number who are ranked in a list so far.
+pub fn Sweep.size_of(self, merit: Merit, list: ListNumber) -> u32 {
+  if list == overall and merit.marks.is_empty() {
+    @everyone.tally.size
+  } else {
+    @lists[list].tally.size
+  }
 }
 
 // In a category's list, a rank is one more than the number of its members who are ahead.

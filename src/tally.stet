@@ -5,6 +5,9 @@
 
 pub type Rank = u32
 
+// Stands for a rank that a candidate doesn't hold.
+pub const no_rank: Rank = 0
+
 // `standings` and `ranks` are those of the members so far.
 pub type Tally {
   pub readonly size: u32 = 0,
