@@ -78,14 +78,17 @@ fn run(options: Options) {
   }
 }
 
-fn rank_sheet(options: Options, path: Path?) -> Results {
-  request = Request {
-    id_column: options.id_column.map(name => "{unicode.trim(name)}"),
-    rules: options.rules.map(rule => Rule { ..rule, column: unicode.trim(rule.column) }),
-    category_columns: trimmed(options.category_columns),
-    marks: options.marks,
+fn Options.request(self) -> Request {
+  Request {
+    id_column: @id_column.map(name => "{unicode.trim(name)}"),
+    rules: @rules.map(rule => Rule { ..rule, column: unicode.trim(rule.column) }),
+    category_columns: trimmed(@category_columns),
+    marks: @marks,
   }
+}
 
+fn rank_sheet(options: Options, path: Path?) -> Results {
+  request = options.request()
   roster = sheet.read(path, request)
   Results.new(request, roster, options.counter_memory.bytes)
 }
@@ -99,6 +102,11 @@ fn print(bytes: [u8]) {
 
 fn main() -> u8 {
   options = cli.read<Options>("merit", reject_repeats: true) catch e { return cli.report(e) }
+  request = options.request()
+  if mark.conflict(request.marks, request.rules, request.category_columns) is some(message) {
+    return io.report(2, "merit: {system.unquoted_line(message)}")
+  }
+
   run(options) catch failure {
     return match failure {
       Problem(problem) => io.report(1, "merit: {system.unquoted_line(problem.message())}")

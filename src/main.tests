@@ -173,6 +173,37 @@ test "an entry names the first of a list's marks that's failed" with scenarios {
   })
 }
 
+fn rank_percentiles(options: Str) -> CommandResult {
+  run_command("rank - {by_percentile} {options}", input: percentiles)
+}
+
+test "marks that can't be used together exit with 2" with scenarios {
+  with_tool(() => {
+    expect rank_percentiles(
+      "--qualify pct:min:90:cat=SC --qualify pct:min:95 --qualify pct:min:85:cat=SC"
+    ) == refused(2, "pct:min:90:cat=SC and pct:min:85:cat=SC set the same mark twice")
+    expect rank_percentiles("--qualify 'pct :max:9:cat = SC' --qualify pct:max:9:cat=SC").exit_code
+      == 2
+    expect rank_percentiles("--qualify pct:min:90 --qualify pct:min:90").exit_code == 2
+    expect rank_percentiles("--qualify pct:min:90:id=B1")
+      == refused(2, "the list in pct:min:90:id=B1 isn't in a --category column")
+    expect rank_percentiles("--qualify pct:min:2001-01-01")
+      == refused(2, "pct:min:2001-01-01 makes pct both numbers and dates")
+    expect rank_percentiles("--qualify born:min:2001-01-01 --qualify born:max:5:cat=SC")
+      == refused(2, "born:min:2001-01-01 makes born both numbers and dates")
+    expect rank_percentiles("--qualify pct:min").exit_code == 2
+  })
+}
+
+test "a mark for a column or a label that the sheet lacks exits with 1" with scenarios {
+  with_tool(() => {
+    expect rank_percentiles("--qualify age:min:17")
+      == refused(1, "the header has no column named 'age'")
+    expect rank_percentiles("--qualify pct:min:95 --qualify pct:min:90:cat=Sc")
+      == refused(1, "a mark is for the label 'Sc', which no row has in cat")
+  })
+}
+
 type SmallMemory = Int where 8 <= it <= 4096
 
 test "both tables match a slow model" (exam: Exam, memory: SmallMemory) with scenarios {

@@ -2,7 +2,7 @@
 // the name of the one list that it's for.
 import unicode
 import ./list_name { ListName }
-import ./rule { Kind }
+import ./rule { Kind, Rule }
 import ./scores { Score }
 
 pub type Bound = min | max
@@ -49,6 +49,29 @@ fn read_value(text: Str) -> (Kind, Score)? {
   for kind in Kind.all {
     value = scores.parse(text, kind) catch _ { continue }
     return (kind, try value)
+  }
+
+  none
+}
+
+// Says why these marks can't be used together, or with these rules and category columns.
+pub fn conflict(marks: [Mark], rules: [Rule], category_columns: [Text]) -> Text? {
+  lists = marks.map(mark => mark.list?.among(category_columns))
+  for i, mark in marks {
+    if mark.list is not none and lists[i] is none {
+      return "the list in {mark} isn't in a --category column"
+    }
+
+    if rules.any(rule => rule.column == mark.column and rule.order.kind != mark.kind)
+        or marks.any(other => other.column == mark.column and other.kind != mark.kind) {
+      return "{mark} makes {mark.column} both numbers and dates"
+    }
+
+    for k, earlier in marks[..i] {
+      if earlier.column == mark.column and earlier.bound == mark.bound and lists[k] == lists[i] {
+        return "{earlier} and {mark} set the same mark twice"
+      }
+    }
   }
 
   none
