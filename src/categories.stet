@@ -295,7 +295,7 @@ pub fn Categories.cell_numbers(self, rows: Rows) -> List<List<u32>> {
   @columns.map(column => rows.small_numbers(column.slot))
 }
 
-fn labels_in(cell: Str) -> List<Text> {
+pub fn labels_in(cell: Str) -> List<Text> {
   claim is_sorted_set(result)
   claim every label: Text {
     result.has(label)

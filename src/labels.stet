@@ -80,8 +80,8 @@ inline fn short_key(word: u64, size: u32) -> u64 {
 
 inline fn short_place(key: u64) -> u32 { u32((key *% golden_ratio) >> (64 - short_bits)) }
 
-// Returns the number of a cell that isn't in the short table.
-inline fn Labels.search(edit self, window: Window, cell: Cell) -> u32 {
+// Returns the number of any cell, without searching the short table.
+pub inline fn Labels.search(edit self, window: Window, cell: Cell) -> u32 {
   (start, size) = (start_of(cell), size_of(cell))
   if size > max_long_bytes { return @look_up(window, cell) }
   first = window.word_at(start)

@@ -4,6 +4,7 @@
 // It finds the same candidates as `Batch.read` would, or else returns none. It never says what's
 // wrong with a sheet.
 import unicode
+import ./excluded { Aside }
 import ./ids { BatchIds }
 import ./labels { Labels }
 import ./roster { Batch, Layout, Part }
@@ -35,11 +36,17 @@ pub inline fn read_from<E>(
   var parts = List<Part>(), at = 0
   while at < size {
     at += try window.load(size - at, part_rows - columns.count, (edit to) => fetch(at, edit to))
-    columns.add(layout, window) catch _ { return none }
-    if columns.count == part_rows or at == size { parts.push(try columns.take_part(layout)) }
+    columns.add(layout, edit window) catch _ { return none }
+    if columns.count == part_rows or (at == size and columns.count > 0) {
+      parts.push(try columns.take_part(layout))
+    }
   }
 
-  Batch { parts, dictionaries: columns.labels.map(labels => labels.dictionary) }
+  Batch {
+    parts,
+    excluded: columns.aside.group(),
+    dictionaries: columns.labels.map(labels => labels.dictionary),
+  }
 }
 
 // The part that's being read. Its lists keep their memory from one part to the next.
@@ -48,20 +55,52 @@ type Columns {
   ids: IdColumn = IdColumn {},
   scores: List<Column>,
   labels: List<Labels>,
+  aside: Aside,
 }
 
 fn Columns.new(layout: Layout) -> Columns {
   Columns {
     scores: List.filled(layout.rules.size, Column.new()),
     labels: List.filled_by(layout.categories_at.size, _ => Labels.new()),
+    aside: Aside.new(layout.categories_at.size),
   }
 }
 
-fn Columns.add(edit self, layout: Layout, window: Window) {
+fn Columns.add(edit self, layout: Layout, edit window: Window) {
+  if not layout.exclusions.names.is_empty() {
+    window.retain_rows((rows, row) => not @set_aside(layout, rows, row))
+    if window.row_count == 0 { return }
+  }
+
   @count += window.row_count
   @ids.add(window, layout.id_at)
   for i, (at, rule) in layout.rules { add_scores(edit @scores[i], window, at, rule.order.kind) }
   for i, at in layout.categories_at { @labels[i].add(window, at) }
+}
+
+// Returns false if the row isn't excluded.
+inline fn Columns.set_aside(edit self, layout: Layout, window: Window, row: Size) -> Bool {
+  option = layout.exclusions.first_match(column => {
+    window.with_text(window.cell(row, column.at), cell => column.first_match(text_of(cell)))
+  }) else return false
+
+  window.with_text(window.cell(row, layout.id_at), cell => {
+    @aside.push(
+      id_in(cell),
+      option,
+      i => @labels[i].search(window, window.cell(row, layout.categories_at[i])),
+    )
+  })
+
+  true
+}
+
+inline fn text_of(cell: [u8]) -> Str { cell.utf8() else panic("a window is UTF-8") }
+
+inline fn id_in(cell: [u8]) -> Str {
+  id = unicode.trim(text_of(cell))
+  if id.is_empty() { fail BlankId {} }
+  id
 }
 
 // Returns none if a score is missing that its rule doesn't place.
@@ -93,11 +132,7 @@ fn IdColumn.add(edit self, window: Window, at: Size) {
     return @numbers.extend(numbers)
   }
 
-  window.each_text(at, cell => {
-    id = unicode.trim(cell.utf8() else panic("a window is UTF-8"))
-    if id.is_empty() { fail BlankId {} }
-    @texts.push(id)
-  })
+  window.each_text(at, cell => @texts.push(id_in(cell)))
 }
 
 fn IdColumn.take_all(edit self) -> BatchIds {

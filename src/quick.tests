@@ -1,4 +1,6 @@
 import sim
+import ./categories { Categories }
+import ./exclusion { Exclusion }
 import ./roster { Piece, Request }
 import ./rule { Rule }
 import ./samples { batch_rows }
@@ -80,6 +82,43 @@ test "generated sheets read as the plain reader reads them" (style: u8, count: u
   rows = List.filled_by(count, _ => any_row(style, 1 + 2 * Int(count)) + ending).join("")
   trace(rows)
   expect_same_as_plain(rows)
+}
+
+const excluding = Request {
+  ..request,
+  exclusions: ["quota=ncc", "name=Asha", "total=-"].map(
+    text => Exclusion.read(text) else panic("it's one")
+  ),
+}
+
+// Returns the id, scores and cell of each who is kept, and then the id, option and cell of each who
+// is excluded. The two readers may number the cells differently.
+fn contents(batch: Batch) -> (List<(List<u8>, List<Text>, Text)>, List<(List<u8>, u64, Text)>) {
+  cells = Categories.of(["quota"], batch.dictionaries, 0).columns[0].cells.map(cell => cell.labels)
+  kept = batch_rows(batch).map(((id, scores, numbers)) => (id, scores, cells[Int(numbers[0])]))
+  group = batch.excluded else return (kept, [])
+  (ids, options, numbers) =
+    (group.ids.into_texts(), group.options.list(), group.cell_numbers[0].list())
+  (kept, List.filled_by(group.count(), i => (ids.at(i).list(), options[i], cells[Int(numbers[i])])))
+}
+
+fn expect_same_excluded(rows: Str) {
+  layout = Layout.new(excluding, Piece { first_line: 1, bytes: header.bytes.list() })
+  piece = Piece { first_line: 2, bytes: rows.bytes.list() }
+  plain = Batch.read(layout, piece) catch _ { return expect_refused(layout, rows) }
+  expect read(layout, rows, 37).map(contents) == contents(plain)
+}
+
+test "it excludes those whom the plain reader does" (style: u8, count: u8) {
+  ending = if style % 3 == 0 { "\r\n" } else { "\n" }
+  expect_same_excluded(
+    List.filled_by(count, _ => any_row(style, 1 + 2 * Int(count)) + ending).join("")
+  )
+}
+
+test "whole windows may be excluded, and a blank id among them is still refused" {
+  (kept, absent) = ("1,,1,2008-01-01,a\n".repeat(each(0, 37, 40)), "2,Asha,AB,,b\n".repeat(3000))
+  expect_same_excluded(each(kept + absent, absent + kept, "{kept} ,Asha,AB,,b\n"))
 }
 
 test "a later window can have finer scores, or ids of another kind" {

@@ -7,6 +7,8 @@ part proofs/roster
 import csv
 import unicode
 import ./categories { Dictionary }
+import ./excluded { Aside, Excluded, Group }
+import ./exclusion { Exclusion, Exclusions }
 import ./ids { BatchIds, Numbers }
 import ./mark { Mark }
 import ./narrow { Narrow }
@@ -21,6 +23,7 @@ pub data Request {
   rules: List<Rule>,
   category_columns: List<Text> = [],
   marks: List<Mark> = [],
+  exclusions: List<Exclusion> = [],
 }
 
 // Each column that has a mark, once. It's read and packed as if for a rule that allows blanks.
@@ -43,6 +46,7 @@ pub data Layout {
   id_at: Size,
   rules: List<(Size, Rule)>,
   categories_at: List<Size>,
+  exclusions: Exclusions,
 }
 
 pub fn Layout.new(request: Request, first: Piece) -> Layout fails Problem {
@@ -56,7 +60,19 @@ pub fn Layout.new(request: Request, first: Piece) -> Layout fails Problem {
       rule => (position_in(header, rule.column), rule)
     ),
     categories_at: request.category_columns.map(name => position_in(header, name)),
+    exclusions: exclusions_in(header, request.exclusions),
   }
+}
+
+fn exclusions_in(header: [Text], options: [Exclusion]) -> Exclusions fails Problem {
+  headings = header.map(heading => "{unicode.trim(heading)}")
+  var exclusions = Exclusions.new()
+  for option in options {
+    reading = option.name.among(headings) else fail :no_such_column(option.name.readings[0].column)
+    exclusions.add(position_in(header, reading.column), reading.column, reading.label)
+  }
+
+  exclusions
 }
 
 fn position_in(header: [Text], name: Str) -> Size fails Problem {
@@ -68,8 +84,9 @@ fn position_in(header: [Text], name: Str) -> Size fails Problem {
 // category column.
 pub data Part { count: Size, ids: BatchIds, scores: List<Stored>, cell_numbers: List<Narrow> }
 
-// The candidates of one piece, with a dictionary of its own for each category column.
-pub data Batch { parts: List<Part>, dictionaries: List<Dictionary> }
+// The candidates of one piece, with a dictionary of its own for each category column. Those who
+// are excluded are in no part.
+pub data Batch { parts: List<Part>, excluded: Group?, dictionaries: List<Dictionary> }
 
 // The plain reader, which takes any valid CSV and says what's wrong with the rest.
 pub fn Batch.read(layout: Layout, piece: Piece) -> Batch fails Problem {
@@ -78,12 +95,14 @@ pub fn Batch.read(layout: Layout, piece: Piece) -> Batch fails Problem {
     scores: List.filled(layout.rules.size, Column.new()),
     dictionaries: List.filled(layout.categories_at.size, Dictionary.new()),
     cell_numbers: List.filled(layout.categories_at.size, List<u64>()),
+    aside: Aside.new(layout.categories_at.size),
   }
 
   piece.each_row((line, row) => if line > 1 { columns.add_row(layout, line, row) })
   count = columns.ids.count()
+  excluded = columns.aside.group()
   if count == 0 {
-    return Batch { parts: [], dictionaries: columns.dictionaries }
+    return Batch { parts: [], excluded, dictionaries: columns.dictionaries }
   }
 
   part = Part {
@@ -93,7 +112,7 @@ pub fn Batch.read(layout: Layout, piece: Piece) -> Batch fails Problem {
     cell_numbers: columns.cell_numbers.map(numbers => Narrow.of(numbers)),
   }
 
-  Batch { parts: [part], dictionaries: columns.dictionaries }
+  Batch { parts: [part], excluded, dictionaries: columns.dictionaries }
 }
 
 // A part that has joined the roster. It has no `ids` once the roster has them as text, and
@@ -110,11 +129,12 @@ pub data JoinedPart {
 pub const max_candidates = 4_294_967_295
 
 // The whole sheet. `extremes` has a column for each rule, with the ends of each part's range, and
-// `dictionaries` has one for each category column.
+// `dictionaries` has one for each category column. `count` leaves out the excluded.
 pub data Roster {
   count: Size = 0,
   id_texts: Texts? = none,
   parts: List<JoinedPart> = [],
+  excluded: Excluded,
   extremes: List<Column>,
   dictionaries: List<Dictionary>,
 }
@@ -169,6 +189,7 @@ pub fn Roster.new(layout: Layout) -> Roster {
   claim result.has_real_extremes()
 
   Roster {
+    excluded: Excluded { option_names: layout.exclusions.names },
     extremes: List.filled(layout.rules.size, Column.new()),
     dictionaries: List.filled(layout.categories_at.size, Dictionary.new()),
   }
@@ -196,6 +217,7 @@ pub fn Roster.add(edit self, layout: Layout, take batch: Batch) fails Problem {
   }
 
   renumbered = Frozen.of(merge(edit @dictionaries, batch.dictionaries))
+  if batch.excluded.take() is some(group) { @excluded.add(group, renumbered) }
   spec parts = batch.parts
   for done, part in take batch.parts {
     invariant @count == old @count + parts[..done].sum(each_part => each_part.count)
@@ -274,6 +296,7 @@ type Columns {
   scores: List<Column>,
   dictionaries: List<Dictionary>,
   cell_numbers: List<List<u64>>,
+  aside: Aside,
 }
 
 fn Columns.add_row(edit self, layout: Layout, line: Size, row: [Text]) fails Problem {
@@ -283,6 +306,10 @@ fn Columns.add_row(edit self, layout: Layout, line: Size, row: [Text]) fails Pro
 
   id = unicode.trim(row[layout.id_at])
   if id.is_empty() { fail :in_row(line, :blank_id) }
+  if layout.exclusions.first_match(column => column.first_match(row[column.at])) is some(option) {
+    return @aside.push(id, option, i => @dictionaries[i].number_of(row[layout.categories_at[i]]))
+  }
+
   @ids.push(id)
 
   for i, (at, rule) in layout.rules {

@@ -70,6 +70,26 @@ test "a missing score is refused unless its rule places it" {
     == "line 2: born is missing. Say where it goes, with born:earliest:missing-last or :missing-first"
 }
 
+fn read_excluding(option: Str, sheet: Str) -> Batch {
+  request = Request {
+    rules: [Rule { column: "total", order: :highest }],
+    exclusions: [Exclusion.read(option) else panic("it's one")],
+  }
+
+  piece = Piece { first_line: 1, bytes: sheet.bytes.list() }
+  Batch.read(Layout.new(request, piece), piece)
+}
+
+test "an excluded row's scores aren't read, but its id and its cells are checked" {
+  start = "roll,total,status (1=out)\nA,5,\n"
+  option = "status (1=out)=1"
+  batch = read_excluding(option, start + "B,{each("AB", "", "0.125")},x; 1\n")
+  expect batch.parts == read_excluding(option, start).parts and batch.excluded?.count() == 1
+  expect read_excluding(option, start + " ,AB,1\n") fails :in_row(3, :blank_id)
+  expect read_excluding(option, start + "B,AB,1,\n") fails :in_row(3, :wrong_cell_count(4, 3))
+  expect read_excluding("state=1", start) fails :no_such_column("state")
+}
+
 test "scores are never rounded to fit" {
   expect refusal(header + "A,1000000000000000000,2008-01-01,\n")
     == "line 2: total is '1000000000000000000', which has more than 18 digits"

@@ -209,6 +209,23 @@ pub simd fn Window.column(self, column: Size) -> List<Cell> {
   cells
 }
 
+pub inline fn Window.cell(self, row: Size, column: Size) -> Cell {
+  @cells[row * @ends_per_row + column]
+}
+
+// Leaves out the rows that `is_kept` refuses, which is asked of each in turn. There may be none
+// left.
+pub inline fn Window.retain_rows<E>(edit self, is_kept: fn(Window, Size) -> Bool fails E) fails E {
+  var kept = 0
+  for row in 0..@row_count {
+    if not is_kept(self, row) { continue }
+    for column in 0..@cell_count { @cells[kept * @ends_per_row + column] = @cell(row, column) }
+    kept += 1
+  }
+
+  @row_count = kept
+}
+
 // Returns the 8 bytes at `position(cell)` for each of a column's cells.
 pub inline fn Window.words(self, cells: [Cell], position: fn(Cell) -> u32) -> List<u64> {
   claim result.size == cells.size / lanes * lanes
