@@ -1,11 +1,14 @@
 // Searches a hash of every candidate's id, without ever holding all the hashes whole.
 //
-// `hashes_in` gives the hashes for one of the records' blocks. Only a hash's top bits are compared,
+// `hashes_in` gives the hashes for one block of the ids. Only a hash's top bits are compared,
 // so each search may also return a few that don't match, which the caller has to weed out.
 import parallel
 import sorted/numbers
 import ./piles
-import ./records { Candidate, Records }
+
+pub data Extent { id_count: Size, block_count: Size }
+
+pub data Place { block: Size, position: Size }
 
 const max_pile_bits = 12
 
@@ -13,29 +16,29 @@ type PileBits = Int where 0 <= it <= max_pile_bits
 
 // The top bits of a hash pick its pile, and the next 32 are its *fingerprint*. A pile has about
 // 40,000 hashes, up to where there would be too many piles to deal into quickly.
-fn pile_bits(records: Records) -> PileBits {
-  min(u64(records.count / 40_000).bit_width(), max_pile_bits)
+fn pile_bits(extent: Extent) -> PileBits {
+  min(u64(extent.id_count / 40_000).bit_width(), max_pile_bits)
 }
 
-// Returns, in order, the candidates who have one of the `wanted` hashes.
-pub inline fn candidates_with(
-  records: Records,
+// Returns, in order, the places of the ids that have one of the `wanted` hashes.
+pub inline fn places_with(
+  extent: Extent,
   wanted: [u64],
   hashes_in: pure fn(Size) -> List<u64>,
-) -> List<Candidate> {
+) -> List<Place> {
   if wanted.is_empty() { return [] }
-  ignored_bits = 32 - pile_bits(records)
+  ignored_bits = 32 - pile_bits(extent)
   tops = Set.of(wanted.map(hash => hash >> ignored_bits))
 
   // Nearly every hash is ruled out by its first 16 bits, before the slower Set is asked.
   var may_be_wanted = List.filled(1 << 16, false)
   for hash in wanted { may_be_wanted[Int(hash >> 48)] = true }
   parallel
-    .filled_by(records.block_count(), block => {
-      var found = List<Candidate>()
-      for i, hash in hashes_in(block) {
+    .filled_by(extent.block_count, block => {
+      var found = List<Place>()
+      for position, hash in hashes_in(block) {
         if may_be_wanted[Int(hash >> 48)] and tops.has(hash >> ignored_bits) {
-          found.push(u32(records.block_range(block).0 + i))
+          found.push(Place { block, position })
         }
       }
 
@@ -45,10 +48,10 @@ pub inline fn candidates_with(
 }
 
 // Returns the hashes that more than one candidate has.
-pub inline fn repeated(records: Records, hashes_in: pure fn(Size) -> List<u64>) -> List<u64> {
-  bits = pile_bits(records)
+pub inline fn repeated(extent: Extent, hashes_in: pure fn(Size) -> List<u64>) -> List<u64> {
+  bits = pile_bits(extent)
   blocks =
-    parallel.filled_by(records.block_count(), block => deal_fingerprints(hashes_in(block), bits))
+    parallel.filled_by(extent.block_count, block => deal_fingerprints(hashes_in(block), bits))
   parallel
     .filled_by(1 << bits, pile => {
       fingerprints =

@@ -6,7 +6,7 @@
 import xxh
 import cpu/simd512
 import ./field { Width }
-import ./hashes
+import ./hashes { Extent, Place }
 import ./narrow { Narrow }
 import ./output { Snippets }
 import ./records { Candidate, Records, Rows, Slot }
@@ -50,6 +50,24 @@ pub fn BatchIds.of_texts(take texts: Texts) -> BatchIds {
   }
 
   if numbers.is_empty() { :written(texts) } else { BatchIds.of_numbers(numbers) }
+}
+
+fn BatchIds.count(self) -> Size {
+  match self {
+    :written(texts) => texts.count()
+    :numbered(numbers) => numbers.offsets.count
+  }
+}
+
+fn BatchIds.at(self, position: Size) -> List<u8> {
+  match self {
+    :written(texts) => texts.at(position).list()
+    :numbered(numbers) => {
+      var offset = [u64(0)]
+      numbers.offsets.widen(position, edit offset)
+      id_of(numbers.lowest + offset[0])
+    }
+  }
 }
 
 pub fn BatchIds.into_texts(take self) -> Texts {
@@ -153,15 +171,17 @@ pub fn Ids.of(self, records: Records, candidate: Candidate) -> List<u8> {
 pub fn Ids.find(self, records: Records, wanted: [Text]) -> List<Candidate?> {
   var found = Map<List<u8>, Candidate>()
   wanted_hashes = wanted.filter_map(id => @hash_of(id))
-  for candidate in hashes.candidates_with(
-    records,
-    wanted_hashes,
-    block => @hashes(records, block),
-  ) {
+  extent = Extent { id_count: records.count, block_count: records.block_count() }
+  for place in hashes.places_with(extent, wanted_hashes, block => @hashes(records, block)) {
+    candidate = candidate_at(records, place)
     found[@of(records, candidate)] = candidate
   }
 
   wanted.map(id => found.get(id))
+}
+
+fn candidate_at(records: Records, place: Place) -> Candidate {
+  Candidate(records.block_range(place.block).0 + place.position)
 }
 
 // Returns a hash of each id in one of the records' blocks. Equal ids have equal hashes.
@@ -178,7 +198,8 @@ fn Ids.hashes(self, records: Records, block: Size) -> List<u64> {
 // Returns none for an id that can't be one of these.
 fn Ids.hash_of(self, id: [u8]) -> u64? {
   :numbered(slot, lowest, _) = self else return xxh.xxh64(id)
-  scrambled(try (try number_of(id)).checked_sub(lowest), slot)
+  offset = try (try number_of(id)).checked_sub(lowest)
+  if offset.bit_width() > slot.width { none } else { scrambled(offset, slot) }
 }
 
 // Only the top `slot.width` bits are used, and no two numbers in the slot get the same ones.
@@ -188,23 +209,39 @@ inline fn scrambled(offset: u64, slot: Slot) -> u64 {
 
 inline fn top_bits(count: Width) -> u64 { ~(u64.max_value() >> count) }
 
-// Returns the first id that's also an earlier candidate's.
+// Returns the first id that's also an earlier candidate's. The `excluded` count as coming last.
 //
 // A set of all the ids would take several times the memory and the time of searching their hashes.
 // So only ids that share a hash go in the set, and usually there are none.
-pub fn Ids.first_repeat(self, records: Records) -> List<u8>? {
-  if self is :numbered(_, _, true) { return none }
-  @first_repeat_by(records, block => @hashes(records, block))
+pub fn Ids.first_repeat(self, records: Records, excluded: [read BatchIds] = []) -> List<u8>? {
+  if excluded.is_empty() and self is :numbered(_, _, true) { return none }
+  @first_repeat_by(records, excluded, block => {
+    batch = excluded.get(block - records.block_count()) else return @hashes(records, block)
+    texts = (copy batch).into_texts()
+    List.filled_by(texts.count(), i => @hash_of(texts.at(i)) else xxh.xxh64(texts.at(i)))
+  })
 }
 
+// Each of `excluded` is one more block, after those of the records.
 inline fn Ids.first_repeat_by(
   self,
   records: Records,
+  excluded: [read BatchIds],
   hashes_in: pure fn(Size) -> List<u64>,
 ) -> List<u8>? {
+  extent = Extent {
+    id_count: records.count + excluded.sum(batch => batch.count()),
+    block_count: records.block_count() + excluded.size,
+  }
+
   var seen = Set<List<u8>>()
-  for candidate in hashes.candidates_with(records, hashes.repeated(records, hashes_in), hashes_in) {
-    id = @of(records, candidate)
+  for place in hashes.places_with(extent, hashes.repeated(extent, hashes_in), hashes_in) {
+    id = if excluded.get(place.block - records.block_count()) is some(batch) {
+      batch.at(place.position)
+    } else {
+      @of(records, candidate_at(records, place))
+    }
+
     if seen.has(id) { return id }
     seen.add(id)
   }

@@ -46,7 +46,31 @@ test "the first repeat is found, even if different ids share a hash" (
   (ids, records) = ids_of(written)
   expected = first.map(i => written[i].bytes.list())
   expect ids.first_repeat(records) == expected
-  expect ids.first_repeat_by(records, _ => written.map(id => u64(id.size) << 60)) == expected
+  expect ids.first_repeat_by(records, [], _ => written.map(id => u64(id.size) << 60)) == expected
+}
+
+fn batch_of(written: [Text]) -> BatchIds {
+  var texts = Texts.new()
+  for id in written { texts.push(id) }
+  BatchIds.of_texts(texts)
+}
+
+// Each of the three runs may be kept as numbers or as text, whatever the others are.
+test "an excluded id can't repeat any other, excluded or not" (
+  rolls: [List<u8>; 3],
+  has_text: [Bool; 3],
+) {
+  runs = List.filled_by(3, run => {
+    written = rolls[run].first_items(8).map(roll => "{roll % 64}")
+    if has_text[run] { written + ["R{rolls[run].size % 4}"] } else { written }
+  })
+
+  all = runs.flatten()
+  first = List.filled_by(all.size, i => all[..i].has(all[i])).find(true)
+  (ids, records) = ids_of(runs[0])
+  batches = runs[1..].filter(run => not run.is_empty()).map(run => batch_of(run))
+  expect ids.first_repeat(records, batches.map(batch => batch))
+    == first.map(i => all[i].bytes.list())
 }
 
 test "a repeat is found among more ids than one pile or block holds" {

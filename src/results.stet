@@ -1,5 +1,6 @@
 // Takes a roster through measuring, packing and sorting, to what the reports need.
 import ./categories { Categories }
+import ./excluded { Excluded }
 import ./field { Field }
 import ./ids { Ids }
 import ./keys { Decider, Digit, Keys }
@@ -15,7 +16,13 @@ import ./rule { Rule }
 import ./scores { Score, Units, no_score }
 import ./sort { Sort, default_page_size }
 
-pub data Results { rules: List<Rule>, passes: List<Digit>, ids: Ids, merit: Merit }
+pub data Results {
+  rules: List<Rule>,
+  passes: List<Digit>,
+  ids: Ids,
+  merit: Merit,
+  excluded: Excluded,
+}
 
 pub fn Results.new(
   request: Request,
@@ -67,7 +74,10 @@ pub fn Results.new(
   }
 
   records = packing.pack(keys, lists, ids, take roster.parts)
-  if ids.first_repeat(records) is some(id) { fail Problem.repeated_id(id.utf8_lossy()) }
+  excluded = take roster.excluded
+  if ids.first_repeat(records, excluded.groups.map(group => group.ids)) is some(id) {
+    fail Problem.repeated_id(id.utf8_lossy())
+  }
 
   digits = passes.plan(keys.bits, memory)
   order = Sort.new(records, digits, memory, page_size)
@@ -75,6 +85,7 @@ pub fn Results.new(
     rules: request.rules,
     passes: digits,
     ids,
+    excluded,
     merit: Merit { keys, records, categories: lists, marks, sort: order },
   }
 }
