@@ -1,5 +1,6 @@
 // The candidates who are excluded. They're set aside as they're read, and never get a record, so
 // nothing that's measured, sorted or ranked can depend on them.
+import parallel
 import ./ids { BatchIds }
 import ./narrow { Narrow }
 import ./texts { Texts }
@@ -43,4 +44,22 @@ pub fn Excluded.add(edit self, take group: Group, renumbered: [List<u32>]) {
   }
 
   @groups.push(group)
+}
+
+// Returns the option that excluded each of these ids, for those that one did.
+pub fn Excluded.options_of(self, ids: [Text]) -> Map<Text, Text> {
+  wanted = Set.of(ids.map(id => id.bytes.list()))
+  found = parallel.filled_by(@groups.size, number => {
+    texts = (copy @groups[number].ids).into_texts()
+    var pairs = List<(Text, Text)>()
+    for i, option in @groups[number].options.list() {
+      if wanted.has(texts.at(i)) {
+        pairs.push((texts.at(i).utf8_lossy(), @option_names[Int(option)]))
+      }
+    }
+
+    pairs
+  })
+
+  Map.of_pairs(found.flatten())
 }

@@ -9,16 +9,26 @@ import ./results { Results }
 import ./sweep { Ranks, Sweep }
 import ./tally { Rank }
 
-// Returns each candidate's id, followed by a line for each of their lists.
+// Returns each candidate's id, followed by a line for each of their lists, or one that says why
+// they're excluded.
 pub fn entries(results: Results, ids: [Text]) -> Text {
   merit = results.merit
   found = results.ids.find(merit.records, ids)
-  wanted = List.filled_by(ids.size, i => found[i] else fail Problem.no_such_id(ids[i]))
-  watch = sweep_for(merit, wanted)
+  excluded_by = results.excluded.options_of(ids)
+  for i, id in ids {
+    if found[i] is none and not excluded_by.has(id) { fail Problem.no_such_id(id) }
+  }
+
+  watch = sweep_for(merit, found.filter_map(candidate => candidate))
 
   var out = ""
-  for i, candidate in wanted {
-    add_line(edit out, ids[i])
+  for i, id in ids {
+    add_line(edit out, id)
+    candidate = found[i] else {
+      add_line(edit out, "  excluded by {excluded_by.get(id) else panic("the id was found")}")
+      continue
+    }
+
     ranked = watch.entries.get(candidate) else panic("every candidate is swept")
     for list in lists_of(merit, candidate) {
       standing = if merit.marks.first_failure(candidate, list) is some(failure) {

@@ -6,10 +6,11 @@ test "each entry has the rank and the member above that a slow model's lists hav
   page_size: PageSize,
 ) {
   results = exam_results(exam, page_size)
-  everyone = List.filled_by(exam.people.size, id => Candidate(id))
+  ids = List.filled_by(exam.people.size, id => id).filter(id => not exam.is_excluded(id))
+  everyone = List.filled_by(ids.size, id => Candidate(id))
   watch = sweep_for(results.merit, everyone.filter(id => id % 3 != 1))
 
-  // The model's rows are LIST,RANK,ID and so on, and a candidate's id is their number.
+  // The model's rows are LIST,RANK,ID and so on, and a candidate's number is their place in `ids`.
   overall_rows = exam.merit_list().lines()[1..].map(row => "overall,{row}")
   var expected = Map<Candidate, List<Entry>>(), above: Candidate? = none, last_list = overall
   for id in everyone.filter(id => id % 3 != 1) { expected[id] = [] }
@@ -18,7 +19,8 @@ test "each entry has the rank and the member above that a slow model's lists hav
     if cells[1] == "-" { continue }
     list = results.merit.categories.list_names.find_where(name => name == cells[0])
       else panic("it's a list")
-    (rank, id) = (u32(cells[1].to_int() else 0), u32(cells[2].to_int() else 0))
+    rank = u32(cells[1].to_int() else 0)
+    id = u32(ids.find(cells[2].to_int() else 0) else panic("they aren't excluded"))
     if list != last_list { above = none }
     if id % 3 != 1 {
       expected.get_or_insert(id, []).push(Entry { list, rank, above })

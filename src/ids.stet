@@ -145,6 +145,17 @@ pub simd fn Ids.cells(self, take tags: List<u64>) -> IdCells {
   }
 }
 
+pub fn BatchIds.cells(self) -> IdCells {
+  match self {
+    :numbered(numbers) => :numbers(numbers.offsets.list().map(offset => numbers.lowest + offset))
+    :written(texts) => {
+      var snippets = Snippets.new()
+      for i in 0..texts.count() { snippets.push_cell(texts.at(i)) }
+      :snippets(snippets)
+    }
+  }
+}
+
 pub fn IdCells.room(self) -> Size {
   if self is :snippets(snippets) { 1 + snippets.room } else { output.number_room }
 }

@@ -4,6 +4,7 @@ import io
 import settings
 import system
 import unicode
+import ./exclusion { Exclusion }
 import ./explain
 import ./lists_table
 import ./mark { Mark }
@@ -29,6 +30,8 @@ data Options {
   id_column: Text?,  // the column that identifies a candidate, if it isn't the first
   category_columns: CategoryColumns,  // a column of labels, with ; between them. Each gets a list
   marks: List<Mark>,  // a mark that a candidate has to meet to be ranked
+  // a label, such as status=absent, that takes a candidate out of every list
+  exclusions: List<Exclusion>,
   counter_memory: MemorySize = MemorySize { bytes: 1 << 20 },  // the most for the sort's counters
 }
 
@@ -38,6 +41,7 @@ Options is cli.Cli {
   id_column as "--id COLUMN",
   category_columns as "-c --category COLUMN",
   marks as "--qualify MARK",
+  exclusions as "--exclude COLUMN=LABEL",
   counter_memory as "--counter-memory SIZE"
 }
 
@@ -84,6 +88,7 @@ fn Options.request(self) -> Request {
     rules: @rules.map(rule => Rule { ..rule, column: unicode.trim(rule.column) }),
     category_columns: trimmed(@category_columns),
     marks: @marks,
+    exclusions: @exclusions,
   }
 }
 

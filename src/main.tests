@@ -173,6 +173,116 @@ test "an entry names the first of a list's marks that's failed" with scenarios {
   })
 }
 
+const results_sheet = """
+  roll,total,maths,born,trial,category,quota,status
+  A1,150,60,2008-05-01,,GEN,,
+  A2,AB,AB,,,SC,sports,absent
+  A3,150,9,2008-03-03,70,GEN,sports,
+  A4,100,10,2008-01-10,39.5,OBC,pwd;sports,
+  A5,99.5,40,2007-11-30,40,SC,pwd;sports,
+  A6,99.5,40,2007-11-30,,SC,,
+  A7,200,80,2008-02-02,90,ST,sports,withheld; absent
+  A8,150,,2008-06-06,,SC,,
+  A9,50,10,2008-08-08,,SC,pwd,
+  A10,160,70,2008-04-04,,GEN,,
+  A11,150,60,2008-05-01,55,OBC,sports,
+  """
+
+const terms = "--qualify total:min:100 --qualify maths:min:10 --qualify total:min:50:category=SC"
+  + " --qualify total:min:99.5:quota=pwd --qualify trial:min:40:quota=sports"
+  + " --exclude status=absent --exclude status=withheld --exclude status=debarred"
+
+fn on_terms(command: Str, sheet: Str = results_sheet) -> CommandResult {
+  run_command("{command} {rules} {categories} {terms}", input: sheet)
+}
+
+test "rank prints everyone, with the excluded last" with scenarios {
+  with_tool(() => {
+    expect on_terms("rank -") == printed("""
+      rank,id,placed_by,category,category_rank,quota,quota_rank
+      1,A10,(top),GEN,1,,
+      2,A1,total,GEN,2,,
+      2,A11,(tie),OBC,1,sports,1
+      -,A3,(unqualified),GEN,-,sports,-
+      -,A8,(unqualified),SC,-,,
+      4,A4,total,OBC,2,pwd;sports,1;-
+      -,A5,(unqualified),SC,1,pwd;sports,2;-
+      -,A6,(unqualified),SC,1,,
+      -,A9,(unqualified),SC,3,pwd,-
+      -,A2,(excluded),SC,-,sports,-
+      -,A7,(excluded),ST,-,sports,-
+      """)
+  })
+}
+
+test "lists prints only those who are ranked" with scenarios {
+  with_tool(() => {
+    expect on_terms("lists -") == printed("""
+      list,rank,id,placed_by,overall_rank
+      category=GEN,1,A10,(top),1
+      category=GEN,2,A1,total,2
+      category=OBC,1,A11,(top),2
+      category=OBC,2,A4,total,4
+      category=SC,1,A5,(top),-
+      category=SC,1,A6,(tie),-
+      category=SC,3,A9,total,-
+      quota=pwd,1,A4,(top),4
+      quota=pwd,2,A5,total,-
+      quota=sports,1,A11,(top),2
+      """)
+  })
+}
+
+test "an entry counts only those who are ranked, or names the first option that excludes"
+    with scenarios {
+  with_tool(() => {
+    expect on_terms("explain - A3 A4 A5 A7 A8") == printed("""
+      A3
+        overall: not ranked, fails maths:min:10 (9)
+        category=GEN: not ranked, fails maths:min:10 (9)
+        quota=sports: not ranked, fails maths:min:10 (9)
+      A4
+        overall: rank 4 of 4, below A11 by rule 1, total:highest (100 against 150)
+        category=OBC: rank 2 of 2, below A11 by rule 1, total:highest (100 against 150)
+        quota=pwd: rank 1 of 2, at the top
+        quota=sports: not ranked, fails trial:min:40:quota=sports (39.5)
+      A5
+        overall: not ranked, fails total:min:100 (99.5)
+        category=SC: rank 1 of 3, at the top
+        quota=pwd: rank 2 of 2, below A4 by rule 1, total:highest (99.5 against 100)
+        quota=sports: not ranked, fails total:min:100 (99.5)
+      A7
+        excluded by status=absent
+      A8
+        overall: not ranked, fails maths:min:10 (missing)
+        category=SC: not ranked, fails maths:min:10 (missing)
+      """)
+    expect on_terms("explain - A7 A12") == refused(1, "no candidate has the id 'A12'")
+  })
+}
+
+test "passes neither counts nor measures the excluded, and ignores the marks" with scenarios {
+  present = results_sheet.lines().filter(line => not line.ends_with("absent")).join("\n")
+  with_tool(() => {
+    expect on_terms("passes -").stdout.starts_with("9 candidates")
+    expect on_terms("passes -") == run_command("passes - {rules}", input: present)
+  })
+}
+
+test "an excluded candidate's id is still checked" with scenarios {
+  id = each("A1", "A2")
+  with_tool(() => {
+    expect on_terms("rank -", results_sheet + "\n{id},AB,,,,,,absent")
+      == refused(1, "more than one candidate has the id '{id}'")
+  })
+}
+
+test "a list may have marks though all its members are excluded" with scenarios {
+  with_tool(() => {
+    expect on_terms("rank - --qualify total:max:1:category=ST") == on_terms("rank -")
+  })
+}
+
 fn rank_percentiles(options: Str) -> CommandResult {
   run_command("rank - {by_percentile} {options}", input: percentiles)
 }
@@ -226,7 +336,7 @@ test "spaces of any kind around a heading, an id, a score or a label change noth
   before: List<u8>,
   after: List<u8>,
 ) with scenarios {
-  column = each(0..5)
+  column = each(0..7)
   var sheet = ""
   for line in exam.sheet().lines() {
     var cells = line.split(',').map(cell => "{cell}")
@@ -249,6 +359,8 @@ test "spaces around any name on the command line change nothing" (before: List<u
     "lists in.csv --by '<maths>:highest:missing-last' --category '<quota>'",
     "explain in.csv '<A3>' A4 --by '<born>:earliest'",
     "rank in.csv {rules} --category quota --category '<quota>'",
+    "rank in.csv {rules} --category quota --qualify '<total>:min:<281>:<quota>=<pwd>'",
+    "explain in.csv A3 {rules} --exclude '<quota>=<pwd>'",
   )
   with_tool(() => {
     expect run_command(command.replace("<", some_spaces(before)).replace(">", some_spaces(after)))
@@ -361,7 +473,13 @@ test "whenever a sheet changes, it's read as one whole version, or refused for c
 }
 
 test "a wrong command line exits with 2" with scenarios {
-  options = each("", "--by total", "{rules} --counter-memory 7", "{rules} -c quota -c quota")
+  options = each(
+    "",
+    "--by total",
+    "{rules} --counter-memory 7",
+    "{rules} -c quota -c quota",
+    "{rules} --exclude quota",
+  )
   with_tool(() => {
     result = run_command("rank in.csv {options}")
     expect result.exit_code == 2 and result.stdout == ""

@@ -33,16 +33,27 @@ pub table Level | written: Str | thousandths: Int {
 pub data Cutoff { column: Int where 0 <= it <= 3, is_min: Bool, level: Level, label: Label? }
 pub type Label = a | b
 
-pub data Terms { cutoffs: [Cutoff?; 4] }
-pub data Person { marks: [Mark; 3], quota: Quota, trial: Mark = :missing }
+// Only `absent` is ever excluded.
+pub table Status | cell: Str         | is_absent: Bool {
+  blank          | ""                | false
+  present        | "present"         | false
+  look_alike     | "Absent;absentee" | false
+  absent         | "absent"          | true
+  absent_too     | "late; absent"    | true
+}
+
+pub data Terms { cutoffs: [Cutoff?; 4], excludes_absent: Bool }
+pub data Person { marks: [Mark; 3], quota: Quota, trial: Mark = :missing, status: Status = :blank }
 pub data Preference { is_highest_first: Bool, is_missing_first: Bool }
 pub data Exam { people: List<Person>, preferences: [Preference; 3], terms: Terms? = none }
 
 pub fn Exam.sheet(self) -> Text {
-  var sheet = "id,m0,m1,m2,q,m3\n"
+  var sheet = "id,m0,m1,m2,q,m3,status\n"
   for id, person in @people {
+    var scores = person.marks.map(mark => mark.cell)
+    if @is_excluded(id) and person.trial is not :zero { scores[Int(person.trial) % 3] = "AB" }
     sheet.add(
-      "{id},{person.marks.map(mark => mark.cell).join(",")},{person.quota.cell},{person.trial.cell}\n"
+      "{id},{scores.join(",")},{person.quota.cell},{person.trial.cell},{person.status.cell}\n"
     )
   }
 
@@ -58,8 +69,15 @@ pub fn Exam.options(self) -> Text {
     )
   }
 
+  if @excludes_absent() { options.add(" --exclude status=absent") }
   for cutoff in @cutoffs() { options.add(" --qualify {cutoff.written()}") }
   options
+}
+
+pub fn Exam.excludes_absent(self) -> Bool { @terms is some(terms) and terms.excludes_absent }
+
+pub fn Exam.is_excluded(self, id: Int) -> Bool {
+  @excludes_absent() and @people[id].status.is_absent
 }
 
 pub fn Cutoff.written(self) -> Text {
@@ -88,11 +106,13 @@ pub fn Exam.merit_list(self) -> Text {
   overall = @list_of(none)
   lists = Label.all.map(label => @list_of(label))
   var out = "rank,id,placed_by,q,q_rank\n"
-  for id in @in_order(@members(none)) {
+  excluded = @members(none).filter(id => @is_excluded(id))
+  for id in @in_order(@members(none).filter(id => not excluded.has(id))) + excluded {
     own = Label.all.filter(label => @belongs(id, label))
     labels = own.map(label => label.name).join(";")
     ranks = own.map(label => @rank(lists[Int(label)], id)).join(";")
-    placed_by = overall.find(id).map(at => @placed_by(overall, at)) else "(unqualified)"
+    unranked = if excluded.has(id) { "(excluded)" } else { "(unqualified)" }
+    placed_by = overall.find(id).map(at => @placed_by(overall, at)) else "{unranked}"
     out.add("{@rank(overall, id)},{id},{placed_by},{labels},{ranks}\n")
   }
 
@@ -131,7 +151,10 @@ fn Exam.list_of(self, label: Label?) -> List<Int> {
   own = all.filter(cutoff => cutoff.label == label)
   general =
     all.filter(cutoff => cutoff.label is none and not own.any(other => other.is_like(cutoff)))
-  @in_order(@members(label).filter(id => (own + general).all(cutoff => @meets(id, cutoff))))
+  @in_order(
+    @members(label)
+      .filter(id => not @is_excluded(id) and (own + general).all(cutoff => @meets(id, cutoff)))
+  )
 }
 
 fn Exam.meets(self, id: Int, cutoff: Cutoff) -> Bool {

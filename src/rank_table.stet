@@ -1,7 +1,9 @@
 // Writes the merit list as CSV. Each core sorts a page, takes its turn at the sweep, and writes the
 // page's rows while they're still in its cache.
+import cores
 import tasks
 import ./categories { Categories, ListNumber, overall }
+import ./excluded { Group }
 import ./keys { Decider }
 import ./members { Members }
 import ./output { RankWriter, Snippets, number_room, put_byte }
@@ -25,6 +27,15 @@ pub inline fn write<E: Copy>(results: Results, print: concurrent fn([u8]) fails 
       (edit _, take bytes) => print(bytes),
     )
   }
+
+  groups = results.excluded.groups
+  cores.fold(
+    List.filled_by(groups.size, number => number),
+    :in_order,
+    (),
+    number => excluded_rows(cells, groups[number]),
+    (edit _, take bytes) => print(bytes),
+  )
 }
 
 fn header(results: Results) -> List<u8> {
@@ -232,4 +243,29 @@ inline fn Cursors.put_next(
   rank = ranks[cursor.next]
   cursor.next += 1
   cursor.writer.put(edit buffer, at, rank)
+}
+
+fn excluded_rows(cells: CellTable, group: Group) -> List<u8> {
+  ids = group.ids.cells()
+  reason = Snippets.of(",", ["(excluded)"], "")
+  cell_numbers = group.cell_numbers.map(numbers => numbers.list())
+  var out = List<u8>()
+  room = number_room + ids.room() + reason.room + cells.room
+  output.add_rows(edit out, group.count(), room, (row, edit buffer, start) => {
+    var at = put_byte(edit buffer, start, '-')
+    at = ids.put(edit buffer, at, row)
+    at = reason.put(edit buffer, at, 0)
+    for i, first_cell in cells.first_cells {
+      cell = first_cell + Int(cell_numbers[i][row])
+      at = cells.labels.put(edit buffer, at, cell)
+      for k in 0..cells.lists[cell].count {
+        if k > 0 { at = put_byte(edit buffer, at, ';') }
+        at = put_byte(edit buffer, at, '-')
+      }
+    }
+
+    put_byte(edit buffer, at, '\n')
+  })
+
+  out
 }

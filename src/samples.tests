@@ -1,5 +1,6 @@
 // Generated score sheets, and the plain versions that the packed keys are compared with.
 import random
+import ./exclusion { Exclusion }
 import ./field { Field }
 import ./keys { Keys }
 import ./mark
@@ -137,7 +138,13 @@ pub fn exam_request(exam: Exam) -> Request {
   })
 
   marks = exam.cutoffs().map(cutoff => mark.Mark.read(cutoff.written()) else panic("it's a mark"))
-  Request { rules, category_columns: ["q"], marks }
+  absent = Exclusion.read("status=absent") else panic("it's an exclusion")
+  Request {
+    rules,
+    category_columns: ["q"],
+    marks,
+    exclusions: if exam.excludes_absent() { [absent] } else { [] },
+  }
 }
 
 // It has several bands, and ties that run across small pages.
