@@ -4,6 +4,7 @@ import io
 import settings
 import system
 import unicode
+import ./counts
 import ./exclusion { Exclusion }
 import ./explain
 import ./lists_table
@@ -49,6 +50,7 @@ type Command =
   | rank(file: cli.FileOrDash)  // print the merit list, with each candidate's category ranks
   | lists(file: cli.FileOrDash)  // print every category's list
   | explain(file: cli.FileOrDash, id: WantedIds)  // say why candidates are where they are
+  | counts(file: cli.FileOrDash)  // count who is excluded, unqualified and ranked in each list
   | passes(file: cli.FileOrDash)  // show each rule's real range, and the passes that the sort takes
 
 type WantedIds = List<Text> where it.size > 0
@@ -78,6 +80,7 @@ fn run(options: Options) {
     :rank(file) => rank_table.write(rank_sheet(options, file.path()), bytes => print(bytes))
     :lists(file) => lists_table.write(rank_sheet(options, file.path()), bytes => print(bytes))
     :explain(file, ids) => print(explain.entries(rank_sheet(options, file.path()), trimmed(ids)))
+    :counts(file) => print(counts.table_of(rank_sheet(options, file.path())))
     :passes(file) => print(summary.ranges_and_passes(rank_sheet(options, file.path())))
   }
 }

@@ -261,6 +261,27 @@ test "an entry counts only those who are ranked, or names the first option that 
   })
 }
 
+test "counts has every list, even one where nobody is ranked" with scenarios {
+  with_tool(() => {
+    expect on_terms("counts -") == printed("""
+      list,candidates,excluded,unqualified,ranked
+      overall,11,2,5,4
+      category=GEN,3,0,1,2
+      category=OBC,2,0,0,2
+      category=SC,5,1,1,3
+      category=ST,1,1,0,0
+      quota=pwd,3,0,1,2
+      quota=sports,6,2,3,1
+      """)
+    expect run_command("counts - --by x:lowest -c c", input: "id,x,c\nA,1,\"a,b\"\nB,2,\n")
+      == printed("list,candidates,excluded,unqualified,ranked\noverall,2,0,0,2\n\"c=a,b\",1,0,0,1")
+    expect run_command(
+      "counts - {by_percentile} --qualify pct:min:95 --qualify pct:min:90:cat=Sc",
+      input: percentiles,
+    ) == refused(1, "a mark is for the label 'Sc', which no row has in cat")
+  })
+}
+
 test "passes neither counts nor measures the excluded, and ignores the marks" with scenarios {
   present = results_sheet.lines().filter(line => not line.ends_with("absent")).join("\n")
   with_tool(() => {

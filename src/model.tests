@@ -132,6 +132,20 @@ pub fn Exam.category_lists(self) -> Text {
   out
 }
 
+pub fn Exam.counts(self) -> Text {
+  var out = "list,candidates,excluded,unqualified,ranked\n"
+  lists: List<(Text, Label?)> = [("overall", none), ("q=a", :a), ("q=b", :b)]
+  for (name, label) in lists {
+    (members, ranked) = (@members(label), @list_of(label))
+    if label is not none and members.is_empty() { continue }
+    excluded = members.count(id => @is_excluded(id))
+    unqualified = members.count(id => not @is_excluded(id) and not ranked.has(id))
+    out.add("{name},{members.size},{excluded},{unqualified},{ranked.size}\n")
+  }
+
+  out
+}
+
 // With no label, these are about the overall list.
 fn Exam.members(self, label: Label?) -> List<Int> {
   List.filled_by(@people.size, id => id).filter(id => @belongs(id, label))

@@ -1,5 +1,6 @@
 import system { FakeDisk, FakeStdin }
 import ./categories { Dictionary }
+import ./counts
 import ./lists_table
 import ./model { Exam }
 import ./rank_table
@@ -126,7 +127,7 @@ test "a good file is read side by side, and one with misleading quotes is still 
 type PieceBytes = Int where 1 <= it <= 40
 
 // Each piece has its own decimal places, extremes and cell numbers, which the roster has to join.
-test "both tables match a slow model, however the sheet was cut into pieces" (
+test "the tables match a slow model, however the sheet was cut into pieces" (
   exam: Exam,
   piece_bytes: PieceBytes,
   page_size: PageSize,
@@ -139,4 +140,6 @@ test "both tables match a slow model, however the sheet was cut into pieces" (
     lists_table.write(results, bytes => Printed.add(bytes))
     expect Printed.text() == exam.merit_list() + exam.category_lists()
   }
+
+  expect counts.table_of(results) == exam.counts().bytes
 }
