@@ -1,6 +1,7 @@
 #!/usr/bin/env bash
 # Times the built program, $PROGRAM, on a results day: rank, lists and explain on 20 million
-# candidates. Run it in an empty folder with 6 GB free. To try another size, set CANDIDATES.
+# candidates, and then some with marks and exclusions. Run it in an empty folder with 6 GB free. To
+# try another size, set CANDIDATES.
 set -eu
 export LC_ALL=C
 count=${CANDIDATES:-20000000}
@@ -60,3 +61,12 @@ awk -F, -v ids="$(echo $ids)" '
   FILENAME == "explain" && $0 in wanted { id = $0 }
   FILENAME == "explain" && index($0, "  overall: rank " overall[id] " of ") == 1 { agreed++ }
   END { if (agreed != wanted_count) exit 1 }' rank lists explain
+
+# The same with marks and exclusions. The counts agree with both tables.
+terms="--qualify percentile:min:40 --qualify maths:min:5 --qualify born:max:2010-06-01
+  --qualify percentile:min:20:category=SC --exclude state=S05 --exclude quota=ncc"
+echo "with marks and exclusions"
+for command in rank lists counts; do merit $command sheet.csv $terms; done
+[ "$(wc -l < rank)" -eq $((count + 1)) ]
+grep -qx "overall,$count,$(grep -cF '(excluded)' rank),$(grep -cF '(unqualified)' rank),[0-9]*" counts
+[ "$(wc -l < lists)" -eq "$(awk -F, 'NR > 2 { ranked += $5 } END { printf "%.0f", ranked + 1 }' counts)" ]
