@@ -77,7 +77,15 @@ pub fn conflict(marks: [Mark], rules: [Rule], category_columns: [Text]) -> Text?
   none
 }
 
+// The number units / 10^places is on the right side of the value, or equals it.
+pub spec fn Mark.allows(self, units: Int, places: Int) -> Bool {
+  gap = units * 10.power(@value.places) - @value.units * 10.power(max(places, 0))
+  if @bound is :min { gap >= 0 } else { gap <= 0 }
+}
+
 pub inline fn Mark.is_met_by(self, score: Score?) -> Bool {
+  claim result == (score is some(held) and @allows(held.units, held.places))
+
   known = score else return false
   match @bound {
     :min => @value.is_at_most(known)

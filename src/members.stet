@@ -112,7 +112,7 @@ simd fn Members.scan(edit self, column: Column, cell_numbers: [u32]) {
       count = find_marked(marks, u16(1) << bit, edit found)
 
       spec before = self
-      if count > 0 { @add_list(list, found[..count]) }
+      @add_list(list, found[..count])
       proof one_more_list(
         old self,
         before,
@@ -165,9 +165,12 @@ inline fn find_marked(marks: [u16], wanted: u16, edit found: [Row]) -> Size {
   count
 }
 
+// A list with no rows is left out.
 pub inline fn Members.add_list(edit self, list: ListNumber, rows: [Row]) {
-  proved require rows.size > 0, every earlier in @owners { earlier < list }
+  proved require every earlier in @owners { earlier < list }
   claim @rows == old @rows + rows and @owners == old @owners + rows.map(_ => list)
+
+  if rows.is_empty() { return }
 
   // std's vector filter keeps its lanes in order, but that isn't proved here.
   if not check_rising(rows) { panic("a list's rows are out of order") }

@@ -1,5 +1,5 @@
 // The candidates in merit order, a checked page at a time.
-import ./categories { Categories, Column }
+import ./categories { Categories, Column, overall }
 import ./keys { Decider, Keys, is_decider }
 import ./marks { Marks }
 import ./members { Members }
@@ -30,12 +30,22 @@ pub fn Merit.page(self, number: Size, take candidates: List<Candidate>, rows: Ro
     candidate < @records.count and result.codes[row] == @keys.codes_of(@records, candidate)
   }
 
+  // A list has just those who belong to it and meet its marks.
   claim every column in @categories.columns {
     every list in column.first_list..column.first_list + column.list_count {
       every row in 0..65_536 {
         result.members.has(list, row)
-          == (result.candidates.get(row) is some(candidate) and @is_in(candidate, column, list))
+          == (result.candidates.get(row) is some(candidate)
+            and @is_in(candidate, column, list)
+            and @marks.qualifies(candidate, list))
       }
+    }
+  }
+
+  claim if not @marks.bars.is_empty() {
+    every row in 0..65_536 {
+      result.members.has(overall, row)
+        == (result.candidates.get(row) is some(candidate) and @marks.qualifies(candidate, overall))
     }
   }
 
