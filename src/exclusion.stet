@@ -46,6 +46,14 @@ pub inline fn Exclusions.first_match(self, match_in: fn(LabelColumn) -> Size?) -
 }
 
 pub fn LabelColumn.first_match(self, cell: Str) -> Size? {
+  claim (result is none) == every label in labels_in(cell) { not @options.has(label) }
+  claim if result is some(first) {
+    (any label in labels_in(cell) { @options.get(label) == first })
+      and every label in labels_in(cell) {
+        if @options.get(label) is some(option) { first <= option }
+      }
+  }
+
   if cell.is_empty() { return none }
   labels_in(cell).filter_map(label => @options.get(label)).min()
 }

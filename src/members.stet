@@ -273,5 +273,8 @@ pub fn Members.position(self, list: ListNumber, row: Row) -> Size? {
 
 // The overall list's members, who are the first in `rows`.
 pub fn Members.overall_rows(self) -> [Row] {
+  claim result.is_prefix_of(@rows)
+    and every at, owner in @owners { (owner == overall) == (at < result.size) }
+
   @rows[..if @lists.first() == overall { @bounds[1] } else { 0 }]
 }

@@ -98,12 +98,48 @@ fn pack_part(
 
 // Makes records of just the scores that the parts have from column `first` on.
 pub fn pack_scores(keys: Keys, parts: [JoinedPart], first: Size) -> Records {
+  spec sizes = parts.map(part => part.count)
+  claim every number, part in parts {
+    every i in 0..part.count {
+      has_scores_of(result.record(sizes[..number].sum() + i), keys, part, first, i)
+    }
+  }
+
   Records.pack(
     List.filled_by(parts.size, number => Size(number)),
     parts.map(part => part.count),
     keys.bits,
     (number, from, edit rows) => keys.pack(parts[number].scores[first..], from, edit rows),
+    (number, i, record) => has_right_scores(record, keys, parts[number], first, i),
   )
+}
+
+fn has_right_scores(
+  record: ProofOnly<List<u64>>,
+  keys: Keys,
+  part: JoinedPart,
+  first: Size,
+  i: Size,
+) -> ProofOnly<Bool> {
+  proof_only(has_scores_of(record, keys, part, first, i))
+}
+
+// The record has the codes of the scores that a part has at position `i`, from column `first` on.
+pub spec fn has_scores_of(
+  record: [u64],
+  keys: Keys,
+  part: JoinedPart,
+  first: Size,
+  i: Int,
+) -> Bool {
+  part.scores.size == first + keys.fields.size
+    and keys.places.size >= keys.fields.size
+    and every column, field in keys.fields {
+      field.has_code(
+        part.scores[first + column].score_with(keys.places[column], i),
+        keys.slots[column].number_in(record),
+      )
+    }
 }
 
 // Some candidate's score under each rule.

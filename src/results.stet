@@ -65,6 +65,10 @@ pub fn Results.new(
       }
   }
 
+  claim if succeeds {
+    are_marks_of(result.merit.marks, request, old roster, result.merit.categories)
+  }
+
   keys = measure(request.rules, roster)
   lists = Categories.of(request.category_columns, roster.dictionaries, keys.bits)
   marks = marks_of(request, roster, lists)
@@ -90,7 +94,26 @@ pub fn Results.new(
   }
 }
 
+// They're the marks that were asked for, and each candidate is held to them by their own scores.
+spec fn are_marks_of(marks: Marks, request: Request, roster: Roster, lists: Categories) -> Bool {
+  sizes = roster.parts.map(part => part.count)
+  marks.are_those_of(request, lists)
+    and (request.marks.is_empty() or every number, part in roster.parts {
+      every i in 0..part.count {
+        packing.has_scores_of(
+          marks.records.record(sizes[..number].sum() + i),
+          marks.keys,
+          part,
+          request.rules.size,
+          i,
+        )
+      }
+    })
+}
+
 fn marks_of(request: Request, roster: Roster, lists: Categories) -> Marks fails Problem {
+  claim if succeeds { are_marks_of(result, request, roster, lists) }
+
   first = request.rules.size
   keys = measure(request.marked_columns(), roster, first)
 

@@ -221,6 +221,13 @@ pub spec fn Run.gives(self, members: Members, merit_ranks: [Rank], ranks: [Rank]
 
 // Returns each row's overall rank, or `no_rank`, when there are marks.
 pub fn Ranks.overall(self, members: Members) -> List<Rank> {
+  claim result.size == @merit.size
+  claim every at, owner in members.owners {
+    if owner == overall { result.get(members.rows[at]) == @members.get(at) }
+  }
+
+  claim every row, rank in result { rank == no_rank or members.has(overall, row) }
+
   var by_row = List.filled(@merit.size, no_rank)
   for at, row in members.overall_rows() { by_row[row] = @members[at] }
   by_row
@@ -263,6 +270,30 @@ pub proof fn categories_keep_the_merit_order(sweep: Sweep, number: Size, a: Size
     == (merit_ranks[list.places[a]] < merit_ranks[list.places[b]])
   claim (list.tally.ranks[a] == list.tally.ranks[b])
     == (merit_ranks[list.places[a]] == merit_ranks[list.places[b]])
+}
+
+// The harm: two candidates who are in two lists stand in the same order in both, and tie in both or
+// neither. They're members `a` and `b` of one list, and `other_a` and `other_b` of the other.
+pub proof fn two_lists_agree(
+  sweep: Sweep,
+  number: Size,
+  a: Size,
+  b: Size,
+  other_number: Size,
+  other_a: Size,
+  other_b: Size,
+) {
+  spec (list, other) = (sweep.lists[number], sweep.lists[other_number])
+
+  require number < sweep.lists.size, a < list.places.size, b < list.places.size
+  require other_number < sweep.lists.size
+  require other.places.get(other_a) == list.places[a], other.places.get(other_b) == list.places[b]
+
+  claim (a < b) == (other_a < other_b)
+  claim (list.tally.ranks[a] < list.tally.ranks[b])
+    == (other.tally.ranks[other_a] < other.tally.ranks[other_b])
+  claim (list.tally.ranks[a] == list.tally.ranks[b])
+    == (other.tally.ranks[other_a] == other.tally.ranks[other_b])
 }
 
 // The list has gained the page's members `from..to`, with the ranks that they have in `ranks`.
