@@ -47,6 +47,38 @@ Build it with `stet release -o out/merit`. Then, in sh or bash:
     1     0-13      64.0 KiB
     2     14-27     64.0 KiB
 
+## Who is ranked
+`--qualify` sets the marks that a list's members have to meet, and `--exclude` takes candidates out of every list. Ranks, ties, "of N" and the person just above then count only those who are ranked in that list, so a candidate can have a category rank and no overall one:
+
+    $ terms='--qualify maths:min:10 --qualify maths:min:0:category=SC --exclude roll=A7'
+    $ out/merit rank example.csv $rules --category category $terms
+    rank,id,placed_by,category,category_rank
+    1,A2,(top),OBC,1
+    2,A5,total,GEN,1
+    3,A1,born,GEN,2
+    3,A4,(tie),OBC,2
+    -,A6,(unqualified),SC,1
+    -,A3,(unqualified),SC,-
+    -,A7,(excluded),OBC,-
+
+`rank` still prints everyone, in merit order and then the excluded in the order of the input, with `-` for a rank that they don't hold. `lists` prints only ranked members. `explain` names the first of a list's marks that's failed, or the first `--exclude` that matches:
+
+    $ out/merit explain example.csv A6 A7 $rules --category category $terms
+    A6
+      overall: not ranked, fails maths:min:10 (0)
+      category=SC: rank 1 of 1, at the top
+    A7
+      excluded by roll=A7
+
+`counts` sums up every list:
+
+    $ out/merit counts example.csv $rules --category category $terms
+    list,candidates,excluded,unqualified,ranked
+    overall,7,1,2,4
+    category=GEN,2,0,0,2
+    category=OBC,3,1,0,2
+    category=SC,2,0,1,1
+
 ## The sheet and the options
 The sheet is UTF-8 CSV with a header on its first line. Pass `-` to read it from standard input.
 
@@ -54,12 +86,14 @@ The sheet is UTF-8 CSV with a header on its first line. Pass `-` to read it from
 |-|-|
 | `--by COLUMN:ORDER[:MISSING]` | A rule. Each later one breaks the ties that are left. ORDER is `highest` or `lowest` for numbers, and `earliest` or `latest` for dates such as 2008-02-29. MISSING is `missing-first` or `missing-last`, and places a blank cell among those whom the earlier rules left equal. Without it, a blank cell is an error. |
 | `--category COLUMN` | A column of labels, with `;` between them. Each label gets a list. It can be repeated. |
+| `--qualify COLUMN:min:VALUE[:LIST]`, or with `max` | A mark, for every list. VALUE is a number or a date, and the column needn't be a rule's. A score that equals VALUE meets it, and a blank never does. With a LIST, such as `category=SC`, it's for that list alone, and there replaces the general mark with the same column and the same `min` or `max`. It can be repeated. |
+| `--exclude COLUMN=LABEL` | Takes those with the label out of every list. The column needn't be a `--category`, and nobody need have the label. Their scores aren't read, and `passes` leaves them out, but their ids and their number of cells are checked. It can be repeated. |
 | `--id COLUMN` | The column that identifies a candidate, if it isn't the first. No two may have the same id. |
 | `--counter-memory SIZE` | The most memory for the sort's counters on all cores together, 1M by default. More means fewer passes. It doesn't include the candidates themselves. |
 
-Numbers are exact decimals. A column's numbers may have up to 18 digits once they're all written with the same number of places, and more are refused, never rounded. A sheet can have up to 4,294,967,295 candidates.
+Numbers are exact decimals. A column's numbers may have up to 18 digits once they're all written with the same number of places, and more are refused, never rounded. A sheet can have up to 4,294,967,295 candidates who aren't excluded.
 
-The exit code is 1 for a mistake in the sheet or an unknown id, 2 for a wrong command line or a file that can't be read or that changes while it's being read, and 3 if the output couldn't all be written. Nothing is printed unless the whole sheet is good.
+The exit code is 1 for a mistake in the sheet, an unknown column or id, or a mark for a label that no row has. It's 2 for a wrong command line or a file that can't be read or that changes while it's being read, and 3 if the output couldn't all be written. A command line is wrong if it sets the same mark twice, has a mark for a list whose column isn't a `--category`, or has one that makes a column both numbers and dates. Nothing is printed unless the whole sheet is good.
 
 ## Speed
 On four cores, with six rules, four category columns and 12-digit roll numbers, for 20 million candidates in a sheet of 1.4 GB:
@@ -69,6 +103,9 @@ On four cores, with six rules, four category columns and 12-digit roll numbers, 
 | `rank` | 1.3 GB | 2.1 s | 455 MB |
 | `lists` | 3.0 GB | 3.1 s | 650 MB |
 | `explain` of 200 | 0.1 MB | 1.3 s | 455 MB |
+| `rank`, with four marks and two exclusions | 1.1 GB | 3.2 s | 710 MB |
+| `lists`, with the same | 1.2 GB | 3.3 s | 790 MB |
+| `counts`, with the same | 2 KB | 1.9 s | 710 MB |
 
 The machine was shared, and at quiet times these were nearly halved. slow/results_day.sh makes such a sheet and times them. At 110 million candidates, with the output discarded, `rank` takes 12 s and 2.4 GB, and `lists` 15 s and 3.7 GB.
 
@@ -79,34 +116,38 @@ Each of these is about a run that gets that far. None says that a run can't stop
 
 **Reading a score.** A cell is a missing score if it's blank, and only then. Any other that's accepted is exactly the number or the date that it says, and keeps that value as its column moves to a finer unit. The plain reader accepts every real date, and every number of up to 18 bytes, though their column may still be too wide. For the quick readers of whole numbers, decimals and dates, the proof starts from where a cell lies in the text. Finding the cells, taking off their quotes and any spaces that aren't ASCII, and handing each to the right column are only tested.
 
-**Measuring.** Both ends of a rule's range are somebody's score, it has a code for a missing score only if somebody lacks one, and its field has just enough bits for those codes. A sheet is refused for its size just when it has more than 4,294,967,295 candidates. These hold for the pieces that have been joined, and each joins with its own scores and cells. That every piece is joined, and only once, is only tested.
+**Measuring.** Both ends of a rule's range are somebody's score, it has a code for a missing score only if somebody lacks one, and its field has just enough bits for those codes. A sheet is refused for its size just when it has more than 4,294,967,295 candidates who aren't excluded. These hold for the pieces that have been joined, and each joins with its own scores and cells. That every piece is joined, and only once, is only tested.
 
 **Keys.** Each candidate's record has the code of their own score under every rule, and the number of their own cell in every category column, and none spills into another. Two candidates' codes first differ under the first rule that tells their scores apart. The lesser codes belong to the one whom that rule puts ahead, with a missing score first or last as stated. So a missing score never gets the code of a zero, or of any other score.
 
-**Categories.** A cell is in the lists of its labels and no others, once each. Each list gets just the candidates whose cells are in it. The quick reader's tables of the cells that it has seen are only tested.
+**Categories.** A cell is in the lists of its labels and no others, once each. Each list gets just the candidates whose cells are in it and who meet its marks. The quick reader's tables of the cells that it has seen are only tested.
 
-**Ranks.** These rest on the check of the sort that's described below.
+**Marks.** A list's marks are its own, and the general ones that none of those replaces. No mark is left out, and each is for a list of the name that it gives. A candidate is held to them by their own scores, which are compared exactly, and a blank meets none. The overall list gets just those who meet the general marks. The failure that's found for `explain` is the first of the list's marks that isn't met, and there's one just when the candidate doesn't qualify. Who is excluded is only tested.
+
+**Ranks.** These rest on the check of the sort that's described below. A list's members are those who are ranked in it.
 - Nobody is listed below a candidate whom they beat.
 - In every list, a rank is one more than the number of members who are ahead. So candidates who are equal under every rule share a rank, and the next rank skips.
-- A category's list never reverses two candidates' overall order, and never makes or breaks a tie.
-- Once the last page has been swept, every candidate is in the overall list once.
+- Two candidates who are both ranked in two lists stand in the same order in both, and tie in both or neither.
+- Once the last page has been swept, every candidate who isn't excluded is in the merit order once. Nobody is in a list twice.
 - The rule that's worked out for two neighbours, overall or in a category, is the first that tells them apart.
-- `lists` keeps the ranks in a shorter form, and gets back exactly those that the sweep gave.
+- `lists` keeps the ranks in a shorter form, and gets back exactly those that the sweep gave. With marks, its `overall_rank` is looked up afterward, which is only tested.
 
 The proofs end at those ranks and rules. Putting each on its own row of the output, beside the right id, is only tested.
 
 **Memory.** The planned passes cover each bit of the key once, and no fewer passes, of up to 32 bits each, would fit in the memory allowed. There are few enough bands for every core to have a counter for each in that memory. The tables that the cores share to sort pages fit in it together, and a larger band only gets passes whose planned counters fit. It isn't proved that dealing and a larger band's passes take no more counters than that, or that the three stages never overlap.
 
 ## What's checked on every run
-The sort itself, which is dealing into bands and the counting passes, isn't proved. Its answer is checked before it's ranked: each candidate has to come after the one before, by their keys and then by the order of the input, within a page and from one page to the next, and the last page has to complete the count. The check is proved, and only one order passes it, so the memory and the number of cores can't change a rank. That a category's members come in order is checked too, and so is that a column was read for each rule and each `--category`.
+The sort itself, which is dealing into bands and the counting passes, isn't proved. Its answer is checked before it's ranked: each candidate has to come after the one before, by their keys and then by the order of the input, within a page and from one page to the next, and the last page has to complete the count. The check is proved, and only one order passes it, so the memory and the number of cores can't change a rank. That a list's members come in order is checked too, and so is that a column was read for each rule, each column with marks and each `--category`.
 
 If a check fails, `merit` has a bug, and stops with the exit code 101. `rank` may have printed some rows by then, so discard them.
 
 ## What's only tested
-- Reading the command line, and finding the columns that it names.
+- Reading the command line, refusing marks that can't be used together, and finding the columns that it names.
+- Setting the excluded aside, and printing them.
 - Finding the rows and cells of the CSV, cutting the sheet into pieces, noticing that it changed, and the wording of refusals.
 - Reading, keeping and writing ids, and finding repeated ones.
 - That the sort does find the right order, and that the sweep is given every page.
+- The numbers in `counts`.
 - Writing the tables and explanations, which includes the order of the lists, and picking each row's ranks and its neighbour above.
 
-These are compared with plain versions and a slow model on generated sheets, and with `sort` and `awk` on two million candidates.
+These are compared with plain versions and a slow model on generated sheets, and with `sort` and `awk` on two million candidates. On a million, each list under marks and exclusions is compared with the ranking of a sheet that `awk` has filtered for it.
