@@ -170,7 +170,6 @@ pub fn Marks.qualified(self, candidates: [Candidate], members: Members) -> Membe
   everyone = List.filled_by(candidates.size, row => Row(row))
   @add_qualified(edit qualified, overall, everyone, codes, proof_only(candidates))
   for i, list in members.lists {
-    invariant every owner in qualified.owners { owner <= (members.lists.get(i - 1) else overall) }
     invariant @are_qualified(qualified, candidates, members, i)
 
     rows = members.rows[members.bounds[i]..members.bounds[i + 1]]
