@@ -122,6 +122,9 @@ pub spec fn Marks.are_those_of(self, request: Request, categories: Categories) -
     bar.mark == request.marks[i]
       and request.marked_columns().get(bar.column)?.column == bar.mark.column
       and is_list_of(bar.list, bar.mark, categories)
+      and every other in @bars {
+        (other.column == bar.column) == (other.mark.column == bar.mark.column)
+      }
   }
 }
 
