@@ -1,19 +1,19 @@
 # Notes
 
 ## Open questions about the spec
-- **Should the 18-digit limit on a column hold for one that only has marks?** It does, since its cells are read as scores. The alternative is to compare each cell with the marks by itself.
-- **Is `--exclude 'status=absent;withheld'` malformed?** It's taken to be, and exits with 2. No label has a `;`, so it would exclude nobody, and say nothing.
-- **Can a mark be for the overall list alone?** It can't: `total:min:100:overall` exits with 2, as `overall` has no `--category` column.
+- **Is a sum missing when only some of its cells are blank?** It is, and goes where its rule says. Adding up the rest would take the blank for a zero, against rule 4.
 
 ## Rules that must always hold
 1. Nobody is ranked below a candidate whom they beat on the first rule that tells the two apart.
 2. Candidates who are equal under every rule share a rank, and the next rank skips: in every list, a rank is one more than the number of those ranked in it who are ahead.
 3. Two candidates who are both ranked in two lists stand in the same order in both, and tie in both or neither.
-4. A missing score goes where its rule says. It's never taken for zero, or for any other score.
+4. A missing score goes where its rule says. It's never taken for zero, or for any other score, even in a sum.
 5. A candidate is ranked in a list, once, just when they belong to it, aren't excluded and meet all of its marks. A blank never meets a mark. Everyone belongs to the overall list, and `rank` prints everyone once.
 6. The rule that's shown for a candidate is the first that tells them from the person ranked just above, in that list.
 7. The sort takes the fewest passes whose counters fit in the memory allowed, and that memory never changes a rank.
 8. Someone who isn't ranked in a list never affects a rank, or the rule shown, in it.
+9. Sums are exact: two candidates whose scores add up to the same number are equal under that rule, whatever the order of its columns.
+10. A name that a heading has whole means that column, and never a sum.
 
 ## Other rules
 - Spaces around a heading, an id, a score or a label are ignored, in the sheet and on the command line. That includes tabs, no-break spaces and the rest of Unicode's. Upper and lower case are different, so `OBC` and `obc` are two lists.
@@ -21,7 +21,12 @@
 - Two missing scores are equal, so the next rule decides between them.
 - `87.5` and `87.50` are the same score, and `explain` shows the shorter form.
 - Blank lines after the header are skipped, and so is a line with just `""`. A row with a blank id, or with more or fewer cells than the header, is refused. A refusal gives the line where the row starts, or the one that isn't UTF-8.
-- A mark's column is read for everyone who isn't excluded, even if the mark isn't for any list of theirs. A VALUE of more than 18 digits is malformed.
+- A mark's column is read for everyone who isn't excluded, even if the mark isn't for any list of theirs. A VALUE of more than 18 digits is malformed, and a column that only has marks is under the 18-digit limit too.
+- A mark can't be for the overall list alone: `total:min:100:overall` exits with 2.
+- `--exclude 'status=absent;withheld'` exits with 2. No label has a `;`, so it would exclude nobody, and say nothing.
+- Every cell of a sum is read, even if another is blank. An empty part is refused even if a heading is empty, and a heading with a `+` in it can't be a part.
+- A sum's totals are measured and limited as a column that held them would be, so 0.5 and 0.5 make 1, which needs no decimal place. Each cell may have 18 digits, and there's no limit on a summed column as a whole, or on a total partway.
+- A date mark on a summed column makes it both numbers and dates, and exits with 2. That's only known once the header has been read.
 - A column's name and a label may have `:` or `=` in them. A mark's column ends at the first `:min:` or `:max:` after which the rest can be read. `COLUMN=LABEL` is cut at the first `=` that leaves a `--category` for a mark, or a heading for `--exclude`.
 - A label that only excluded candidates have still makes a list, which may have marks.
 - The limit of 4,294,967,295 candidates leaves out the excluded, who count as coming last when a repeated id is named.
