@@ -5,6 +5,14 @@ test "each entry has the rank and the member above that a slow model's lists hav
   exam: Exam,
   page_size: PageSize,
 ) {
+  expect_models_entries(exam, page_size)
+}
+
+test "a plain exam's entries match a slow model" (exam: Exam, page_size: PageSize) {
+  expect_models_entries(exam.plain(), page_size)
+}
+
+fn expect_models_entries(exam: Exam, page_size: Size) {
   results = exam_results(exam, page_size)
   ids = List.filled_by(exam.people.size, id => id).filter(id => not exam.is_excluded(id))
   everyone = List.filled_by(ids.size, id => Candidate(id))

@@ -6,6 +6,14 @@ test "pieces have every stretch, in order" {
 }
 
 test "it matches a slow model, with pages of any size" (exam: Exam, page_size: PageSize) {
+  expect_models_lists(exam, page_size)
+}
+
+test "a plain exam's lists match a slow model" (exam: Exam, page_size: PageSize) {
+  expect_models_lists(exam.plain(), page_size)
+}
+
+fn expect_models_lists(exam: Exam, page_size: Size) {
   with Printed = Paper {} {
     write(exam_results(exam, page_size), bytes => Printed.add(bytes))
     expect Printed.text() == exam.category_lists()

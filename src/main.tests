@@ -338,6 +338,14 @@ test "a mark for a column or a label that the sheet lacks exits with 1" with sce
 type SmallMemory = Int where 8 <= it <= 4096
 
 test "both tables match a slow model" (exam: Exam, memory: SmallMemory) with scenarios {
+  expect_models_tables(exam, memory)
+}
+
+test "a plain exam's tables match a slow model" (exam: Exam, memory: SmallMemory) with scenarios {
+  expect_models_tables(exam.plain(), memory)
+}
+
+fn expect_models_tables(exam: Exam, memory: SmallMemory) {
   options = "{exam.options()} --counter-memory {memory}"
   with_tool(() => {
     expect run_command("rank - {options}", input: exam.sheet())
@@ -357,7 +365,27 @@ test "spaces of any kind around a heading, an id, a score or a label change noth
   before: List<u8>,
   after: List<u8>,
 ) with scenarios {
-  column = each(0..7)
+  expect_spaces_ignored(exam, each(0..7), before, after)
+}
+
+// One test's budget would give these too few runs, so the columns are shared between two.
+test "spaces of any kind change no id or label of a plain exam" (
+  exam: Exam,
+  before: List<u8>,
+  after: List<u8>,
+) with scenarios {
+  expect_spaces_ignored(exam.plain(), each(0, 4), before, after)
+}
+
+test "spaces of any kind change no score of a plain exam" (
+  exam: Exam,
+  before: List<u8>,
+  after: List<u8>,
+) with scenarios {
+  expect_spaces_ignored(exam.plain(), each(1..=3), before, after)
+}
+
+fn expect_spaces_ignored(exam: Exam, column: Size, before: [u8], after: [u8]) {
   var sheet = ""
   for line in exam.sheet().lines() {
     var cells = line.split(',').map(cell => "{cell}")

@@ -47,6 +47,10 @@ pub data Person { marks: [Mark; 3], quota: Quota, trial: Mark = :missing, status
 pub data Preference { is_highest_first: Bool, is_missing_first: Bool }
 pub data Exam { people: List<Person>, preferences: [Preference; 3], terms: Terms? = none }
 
+// A test's runs share a budget of work, even those of an `each`. So plain exams get tests of their
+// own.
+pub fn Exam.plain(self) -> Exam { Exam { people: @people, preferences: @preferences } }
+
 pub fn Exam.sheet(self) -> Text {
   var sheet = "id,m0,m1,m2,q,m3,status\n"
   for id, person in @people {

@@ -15,6 +15,10 @@ test "it matches a slow model, with pages of any size" (exam: Exam, page_size: P
   expect_models_list(exam, page_size)
 }
 
+test "a plain exam's list matches a slow model" (exam: Exam, page_size: PageSize) {
+  expect_models_list(exam.plain(), page_size)
+}
+
 test "pages are swept in order, however the cores take turns" {
   simulate(() => expect_models_list(samples.tied_exam(), 2))
 }

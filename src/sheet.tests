@@ -132,6 +132,31 @@ test "the tables match a slow model, however the sheet was cut into pieces" (
   piece_bytes: PieceBytes,
   page_size: PageSize,
 ) {
+  results = expect_models_tables(exam, piece_bytes, page_size)
+  expect counts.table_of(results) == exam.counts().bytes
+}
+
+// One test's budget would give plain exams too few runs, so two share the sizes.
+type FewBytes = PieceBytes where it <= 20
+type MoreBytes = PieceBytes where it > 20
+
+test "a plain exam's tables match a slow model, in pieces of about a row" (
+  exam: Exam,
+  piece_bytes: FewBytes,
+  page_size: PageSize,
+) {
+  _ = expect_models_tables(exam.plain(), piece_bytes, page_size)
+}
+
+test "a plain exam's tables match a slow model, in larger pieces" (
+  exam: Exam,
+  piece_bytes: MoreBytes,
+  page_size: PageSize,
+) {
+  _ = expect_models_tables(exam.plain(), piece_bytes, page_size)
+}
+
+fn expect_models_tables(exam: Exam, piece_bytes: PieceBytes, page_size: PageSize) -> Results {
   io.save("exam.csv", exam.sheet())
   roster = read("exam.csv", exam_request(exam), piece_bytes)
   results = Results.new(exam_request(exam), roster, 1024, page_size)
@@ -141,5 +166,5 @@ test "the tables match a slow model, however the sheet was cut into pieces" (
     expect Printed.text() == exam.merit_list() + exam.category_lists()
   }
 
-  expect counts.table_of(results) == exam.counts().bytes
+  results
 }
