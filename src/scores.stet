@@ -12,7 +12,7 @@ import ./rule { Kind }
 
 pub const max_digits = 18
 const max_units = 999_999_999_999_999_999
-const powers_of_ten: List<Int> = List.filled_by(max_digits + 1, exponent => 10.pow(exponent))
+pub const powers_of_ten: List<Int> = List.filled_by(max_digits + 1, exponent => 10.pow(exponent))
 
 pub type Units = Int where -max_units <= it <= max_units
 pub type Places = Int where 0 <= it <= max_digits
