@@ -52,7 +52,7 @@ test "a mark's column is read as scores of its kind, and a rule still has to pla
   )
   expect results_with(["total:min:1"], "id,total,c\n0,,\n") fails Problem.in_row(
     2,
-    :unplaced_missing_score(_),
+    :unplaced_missing_score(_, _),
   )
 }
 

@@ -8,6 +8,7 @@ pub type Problem =
   | no_header
   | no_such_column(Text)
   | ambiguous_column(Text)
+  | empty_term(sum: Text)
   | no_such_label(column: Text, label: Text)
   | column_too_wide(Text)
   | repeated_id(Text)
@@ -20,7 +21,8 @@ pub type RowProblem =
   | wrong_cell_count(found: Size, expected: Size)
   | blank_id
   | unreadable(column: Text, cell: Text, Unreadable)
-  | unplaced_missing_score(Rule)
+  | unplaced_missing_score(column: Text, Rule)
+  | total_too_long(sum: Text)
 
 pub fn Problem.message(self) -> Text {
   match self {
@@ -28,6 +30,7 @@ pub fn Problem.message(self) -> Text {
     :no_header => "the input is empty, and needs a header that names its columns"
     :no_such_column(name) => "the header has no column named '{name}'"
     :ambiguous_column(name) => "the header has more than one column named '{name}'"
+    :empty_term(sum) => "the header has no column named '{sum}', and as a sum it has an empty part"
     :no_such_label(column, label) =>
       "a mark is for the label '{label}', which no row has in {column}"
     :column_too_wide(name) =>
@@ -46,8 +49,9 @@ fn RowProblem.message(self) -> Text {
       "it has {found.with_noun("cell", "cells")}, and the header has {expected}"
     :blank_id => "the id is blank"
     :unreadable(column, cell, reason) => "{column} is '{cell}', which {complaint(reason)}"
-    :unplaced_missing_score(rule) =>
-      "{rule.column} is missing. Say where it goes, with {rule}:missing-last or :missing-first"
+    :unplaced_missing_score(column, rule) =>
+      "{column} is missing. Say where it goes, with {rule}:missing-last or :missing-first"
+    :total_too_long(sum) => "the total of {sum} has more than {max_digits} digits"
   }
 }
 

@@ -7,10 +7,11 @@ import unicode
 import ./excluded { Aside }
 import ./ids { BatchIds }
 import ./labels { Labels }
-import ./roster { Batch, Layout, Part }
+import ./roster { Batch, Layout, Part, Term }
 import ./rule { Kind }
-import ./scores { Column, is_read_as }
+import ./scores { Column, TooWide, is_read_as }
 import ./texts { Texts }
+import ./total
 import ./window { Cell, Window }
 import ./words
 
@@ -74,7 +75,13 @@ fn Columns.add(edit self, layout: Layout, edit window: Window) {
 
   @count += window.row_count
   @ids.add(window, layout.id_at)
-  for i, (at, rule) in layout.rules { add_scores(edit @scores[i], window, at, rule.order.kind) }
+  for i, (source, rule) in layout.rules {
+    match source {
+      :column(at) => add_scores(edit @scores[i], window, at, rule.order.kind)
+      :sum(terms) => add_totals(edit @scores[i], window, terms)
+    }
+  }
+
   for i, at in layout.categories_at { @labels[i].add(window, at) }
 }
 
@@ -143,6 +150,28 @@ fn IdColumn.take_all(edit self) -> BatchIds {
   var texts = numbered.into_texts()
   texts.append(replace(edit @texts, Texts.new()))
   BatchIds.of_texts(texts)
+}
+
+fn add_totals(edit column: Column, window: Window, terms: [Term]) {
+  var summed = List.filled(terms.size, Column.new())
+  for i, term in terms {
+    add_scores(edit summed[i], window, term.at, :number) catch TooWide(_) {
+      return add_totals_by_row(edit column, window, terms)
+    }
+  }
+
+  total.push_each(edit column, summed, window.row_count)
+}
+
+// The totals may fit in one unit even if a summed column's scores don't.
+fn add_totals_by_row(edit column: Column, window: Window, terms: [Term]) {
+  for row in 0..window.row_count {
+    parts = terms.map(term => {
+      window.with_text(window.cell(row, term.at), text => scores.parse(text, :number))
+    })
+
+    column.push(total.of(parts))
+  }
 }
 
 // Tries the quickest way that could suit the column, and ends with the plain parser.

@@ -16,8 +16,8 @@ const request = Request {
 }
 
 // The quick reader has to agree with the plain one, on whether the rows are good too.
-fn expect_same_as_plain(rows: Str) {
-  layout = Layout.new(request, Piece { first_line: 1, bytes: header.bytes.list() })
+fn expect_same_as_plain(rows: Str, wanted: Request = request) {
+  layout = Layout.new(wanted, Piece { first_line: 1, bytes: header.bytes.list() })
   piece = Piece { first_line: 2, bytes: rows.bytes.list() }
   plain = Batch.read(layout, piece) catch _ { return expect_refused(layout, rows) }
   expect read(layout, rows) == plain
@@ -82,6 +82,31 @@ test "generated sheets read as the plain reader reads them" (style: u8, count: u
   rows = List.filled_by(count, _ => any_row(style, 1 + 2 * Int(count)) + ending).join("")
   trace(rows)
   expect_same_as_plain(rows)
+}
+
+const summing = Request {
+  rules: [Rule { column: "total+name+total", order: :lowest, missing: :last }],
+}
+
+fn any_term(style: Int) -> Text {
+  sign = sim.one_of(["", "-"])
+  match style % 4 {
+    0 => sim.one_of(["", "{sign}{any_digits(1 + Sim.below(3))}"])
+    1 => "{sign}{any_digits(2)}.{sim.one_of(["0", "25", "5", "75"])}"
+    2 => "{sign}{any_digits(1 + Sim.below(6))}.{any_digits(Sim.below(11))}"
+    else => sim.one_of(["\"1.5\"", " 2 ", "\" \"", "+.5"])
+  }
+}
+
+test "it finds the totals that the plain reader does" (style: u8, count: u8) {
+  rows = List.filled_by(count, id => "{id},{any_term(style)},{any_term(style / 4)},,\n")
+  expect_same_as_plain(rows.join(""), summing)
+}
+
+test "a later window can have finer totals, or ones that are refused" {
+  first = "1,0.5,{each("7", "0.25", "49999999999999999")},,\n".repeat(1500)
+  last = each("1,2", "0.75,0.125", ",", "AB,", "0,999999999999999999")
+  expect_same_as_plain("{first}2,{last},,\n", summing)
 }
 
 const excluding = Request {

@@ -14,8 +14,9 @@ import ./mark { Mark }
 import ./narrow { Narrow }
 import ./problem { Problem, RowProblem }
 import ./rule { Order, Rule }
-import ./scores { Column, Stored }
+import ./scores { Column, Score, Stored }
 import ./texts { Texts }
+import ./total
 
 // What to read from the sheet. The ids are in the first column unless another is named.
 pub data Request {
@@ -40,11 +41,17 @@ pub fn Request.marked_columns(self) -> List<Rule> {
 // Some whole rows of the sheet. The piece that starts at line 1 starts with the header.
 pub data Piece { first_line: Size, bytes: List<u8> }
 
+// Where a rule's scores come from: the column at a position, or the total of several.
+pub type Source = column(Size) | sum(List<Term>)
+
+// One of a sum's columns.
+pub data Term { at: Size, name: Text }
+
 // Where in a row to find each thing that was requested. `rules` ends with the marked columns.
 pub data Layout {
   cell_count: Size,
   id_at: Size,
-  rules: List<(Size, Rule)>,
+  rules: List<(Source, Rule)>,
   categories_at: List<Size>,
   exclusions: Exclusions,
 }
@@ -56,12 +63,26 @@ pub fn Layout.new(request: Request, first: Piece) -> Layout fails Problem {
   Layout {
     cell_count: header.size,
     id_at: if request.id_column is some(name) { position_in(header, name) } else { 0 },
-    rules: (request.rules + request.marked_columns()).map(
-      rule => (position_in(header, rule.column), rule)
-    ),
+    rules: request.rules.map(rule => (source_in(header, rule), rule))
+      + request.marked_columns()
+        .map(rule => (Source.column(position_in(header, rule.column)), rule)),
     categories_at: request.category_columns.map(name => position_in(header, name)),
     exclusions: exclusions_in(header, request.exclusions),
   }
+}
+
+// A name is only a sum if it can't be anything else.
+fn source_in(header: [Text], rule: Rule) -> Source fails Problem {
+  name = rule.column
+  if rule.order.kind is :date
+      or not name.has('+')
+      or header.any(heading => unicode.trim(heading) == name) {
+    return :column(position_in(header, name))
+  }
+
+  parts = name.split('+').map(part => unicode.trim(part))
+  if parts.any(part => part.is_empty()) { fail :empty_term(name) }
+  :sum(parts.map(part => Term { at: position_in(header, part), name: part }))
 }
 
 fn exclusions_in(header: [Text], options: [Exclusion]) -> Exclusions fails Problem {
@@ -312,16 +333,31 @@ fn Columns.add_row(edit self, layout: Layout, line: Size, row: [Text]) fails Pro
 
   @ids.push(id)
 
-  for i, (at, rule) in layout.rules {
-    score = scores.parse(unicode.trim(row[at]), rule.order.kind) catch reason {
-      fail :in_row(line, :unreadable(rule.column, row[at], reason))
-    }
-
-    if score is none and rule.missing is none { fail :in_row(line, :unplaced_missing_score(rule)) }
+  for i, (source, rule) in layout.rules {
+    score = score_in(row, source, rule) catch problem { fail :in_row(line, problem) }
     @scores[i].push(score) catch _ { fail :column_too_wide(rule.column) }
   }
 
   for i, at in layout.categories_at { @cell_numbers[i].push(@dictionaries[i].number_of(row[at])) }
+}
+
+inline fn score_in(row: [Text], source: Source, rule: Rule) -> Score? fails RowProblem {
+  match source {
+    :column(at) => read_cell(row[at], rule.column, rule)
+    :sum(terms) => {
+      parts = terms.map(term => read_cell(row[term.at], term.name, rule))
+      total.of(parts) catch _ { fail :total_too_long(rule.column) }
+    }
+  }
+}
+
+inline fn read_cell(cell: Str, column: Str, rule: Rule) -> Score? fails RowProblem {
+  score = scores.parse(unicode.trim(cell), rule.order.kind) catch reason {
+    fail :unreadable(column, cell, reason)
+  }
+
+  if score is none and rule.missing is none { fail :unplaced_missing_score(column, rule) }
+  score
 }
 
 // Fails if a row that starts with these bytes is bad CSV, whatever follows them.

@@ -1,5 +1,5 @@
 import tasks
-import ./samples { stored_scores }
+import ./samples { stored_scores, written_scores }
 
 fn read_sheet(sheet: [u8], id_column: Text? = none) -> List<Part> {
   rules: List<Rule> = [
@@ -95,6 +95,40 @@ test "scores are never rounded to fit" {
     == "line 2: total is '1000000000000000000', which has more than 18 digits"
   expect refusal(header + "A,100,2008-01-01,\nB,0.0000000000000001,2008-01-01,\n")
     == "the scores in total need more than 18 digits to be compared exactly"
+}
+
+// Returns the totals, or else what's wrong.
+fn totals(sum: Str, sheet: Str) -> Text {
+  request = Request { rules: [Rule { column: sum, order: :highest, missing: :last }] }
+  piece = Piece { first_line: 1, bytes: sheet.bytes.list() }
+  batch = Batch.read(Layout.new(request, piece), piece) catch e { return e.message() }
+  written_scores(batch.parts[0].scores[0]).join(" ")
+}
+
+test "each part of a sum is one heading" {
+  sheet = "id, a ,b,,C++,twice,twice\nA,1,2,4,8,16,32\n"
+  expect totals(each("a+b", "b \t+\u{a0}a"), sheet) == "3"
+  expect totals("a+twice", sheet) == "the header has more than one column named 'twice'"
+  expect totals("a+b", "id,a,b,a+b, a+b\n") == "the header has more than one column named 'a+b'"
+  sum = each("a+", "+a", "a+ +b", "+", "a+C++")
+  expect totals(sum, sheet)
+    == "the header has no column named '{sum}', and as a sum it has an empty part"
+}
+
+test "every cell of a sum is read, even beside a blank" {
+  expect totals(each("a+b", "b+a"), "id,a,b\nA,,AB\n")
+    == "line 2: b is 'AB', which isn't a number such as 87 or -12.25"
+}
+
+test "a sum's totals are under the limit on digits, and its columns aren't" {
+  start = "id,a,b\nA,999999999999999999,-1\n"
+  expect totals("a+b", start + "B,0.25,0.75\n") == "999999999999999998 1"
+  expect totals("a+b", start + "B,0.25,0.25\n")
+    == "the scores in a+b need more than 18 digits to be compared exactly"
+  expect totals("a+b", start + "B,999999999999999999,1\n")
+    == "line 3: the total of a+b has more than 18 digits"
+  expect totals("a+b", start + "B,1000000000000000000,-1\n")
+    == "line 3: a is '1000000000000000000', which has more than 18 digits"
 }
 
 test "a damaged sheet is read or refused, without a panic" (position: u16, new_byte: u8?) {

@@ -170,6 +170,10 @@ pub fn Column.clear(edit self) {
 
 pub fn Column.scores(self) -> List<Units?> { @units.map(units => Units.of(units)) }
 
+pub inline fn Column.score(self, row: Size) -> Score? {
+  Units.of(@units[row]).map(units => Score { units, places: @places })
+}
+
 pub fn Column.push(edit self, score: Score?) fails TooWide {
   claim if succeeds { @continues(old self) and @units.size == old @units.size + 1 }
   claim if succeeds {

@@ -112,6 +112,14 @@ test "scores aren't rounded to join two pieces" {
   ) fails Problem.column_too_wide("total")
 }
 
+test "a summed column may be too wide by itself, wherever the sheet is cut" {
+  io.save("sum.csv", "roll,a,b\nA,999999999999999999,-1\nB,0.25,0.75\nC,1,2\n")
+  summing = Request { rules: [Rule { column: "a+b", order: :highest }] }
+  roster = read("sum.csv", summing, each(1..=60))
+  expect roster.parts.flat_map(part => written_scores(part.scores[0]))
+    == ["999999999999999998", "1", "3"]
+}
+
 test "a good file is read side by side, and one with misleading quotes is still read" {
   piece_bytes = each(1..=40)
   io.save("good.csv", awkward)

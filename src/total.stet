@@ -1,5 +1,5 @@
 // Adds up a candidate's scores exactly, for a rule on the sum of several columns.
-import ./scores { Places, Score, Units, max_digits, powers_of_ten }
+import ./scores { Column, Places, Score, Units, max_digits, powers_of_ten }
 
 // Every score is a whole number of the finest unit, and this many of those make 1.
 const one = 1_000_000_000_000_000_000
@@ -21,6 +21,15 @@ pub fn of(scores: [Score?]) -> Score? fails TooLong {
 
   whole = Int.of(wholes + fractions / one) else fail TooLong {}
   shortest(whole, Int(fractions % one))
+}
+
+// Adds to `totals` the total of each of the first `count` rows of the `summed` columns.
+pub fn push_each(edit totals: Column, summed: [Column], count: Size) {
+  var scores = List<Score?>.filled(summed.size, none)
+  for row in 0..count {
+    for i, column in summed { scores[i] = column.score(row) }
+    totals.push(of(scores))
+  }
 }
 
 // Returns whole + fraction / one. The two may differ in sign.
