@@ -22,6 +22,7 @@ import ./summary
 //
 // A RULE is COLUMN:highest or COLUMN:lowest for numbers, and COLUMN:earliest or COLUMN:latest for
 // dates such as 2008-02-29. If its column has blank cells, add :missing-first or :missing-last.
+// With highest or lowest, COLUMN may be a sum, as in maths+physics:highest.
 //
 // A MARK is COLUMN:min:VALUE or COLUMN:max:VALUE, for every list. With a list's name added, as in
 // total:min:50:category=SC, it's for that list alone, where it replaces the general one.
@@ -117,7 +118,8 @@ fn main() -> u8 {
 
   run(options) catch failure {
     return match failure {
-      Problem(problem) => io.report(1, "merit: {system.unquoted_line(problem.message())}")
+      Problem(problem) =>
+        io.report(problem.exit_code(), "merit: {system.unquoted_line(problem.message())}")
       io.Error(error) => io.report(2, "merit: {error}")
       LostOutput(lost) if lost.error.reason is :closed => 141  // As after `| head`.
       LostOutput(lost) => io.report(3, "merit: the output is incomplete: {lost.error}")

@@ -462,6 +462,16 @@ test "only a rule on numbers takes a sum" with scenarios {
   })
 }
 
+test "a date mark on a summed column exits with 2, unless the name is a heading" with scenarios {
+  command = "rank - --by a+b:highest --qualify b:min:2001-01-01"
+  with_tool(() => {
+    expect run_command(command, input: "roll,a,b\nA,1,2008-01-01\n")
+      == refused(2, "b:min:2001-01-01 makes b both numbers and dates")
+    expect run_command(command, input: "roll,a+b,b\nA,1,2008-01-01\n")
+      == printed("rank,id,placed_by\n1,A,(top)")
+  })
+}
+
 test "a blank makes a sum missing, and is never taken for zero" with scenarios {
   sheet = "roll,a,b\nA,90,\nB,-1,0\nC,,\nD,,5\n"
   with_tool(() => {

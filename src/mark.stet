@@ -64,7 +64,7 @@ pub fn conflict(marks: [Mark], rules: [Rule], category_columns: [Text]) -> Text?
 
     if rules.any(rule => rule.column == mark.column and rule.order.kind != mark.kind)
         or marks.any(other => other.column == mark.column and other.kind != mark.kind) {
-      return "{mark} makes {mark.column} both numbers and dates"
+      return mark.mixed_kinds()
     }
 
     for k, earlier in marks[..i] {
@@ -76,6 +76,8 @@ pub fn conflict(marks: [Mark], rules: [Rule], category_columns: [Text]) -> Text?
 
   none
 }
+
+pub fn Mark.mixed_kinds(self) -> Text { "{self} makes {@column} both numbers and dates" }
 
 // The number units / 10^places is on the right side of the value, or equals it.
 pub spec fn Mark.allows(self, units: Int, places: Int) -> Bool {

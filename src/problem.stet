@@ -1,5 +1,6 @@
 // The reasons that a score sheet can't be ranked.
 import csv
+import ./mark { Mark }
 import ./rule { Rule }
 import ./scores { Unreadable, max_digits }
 
@@ -9,6 +10,7 @@ pub type Problem =
   | no_such_column(Text)
   | ambiguous_column(Text)
   | empty_term(sum: Text)
+  | date_mark_on_summed(Mark)
   | no_such_label(column: Text, label: Text)
   | column_too_wide(Text)
   | repeated_id(Text)
@@ -24,6 +26,11 @@ pub type RowProblem =
   | unplaced_missing_score(column: Text, Rule)
   | total_too_long(sum: Text)
 
+// One is a mistake in the command line, though it takes the header to tell.
+pub fn Problem.exit_code(self) -> u8 {
+  if self is :date_mark_on_summed(_) { 2 } else { 1 }
+}
+
 pub fn Problem.message(self) -> Text {
   match self {
     :in_row(line, problem) => "line {line}: {problem.message()}"
@@ -31,6 +38,7 @@ pub fn Problem.message(self) -> Text {
     :no_such_column(name) => "the header has no column named '{name}'"
     :ambiguous_column(name) => "the header has more than one column named '{name}'"
     :empty_term(sum) => "the header has no column named '{sum}', and as a sum it has an empty part"
+    :date_mark_on_summed(mark) => mark.mixed_kinds()
     :no_such_label(column, label) =>
       "a mark is for the label '{label}', which no row has in {column}"
     :column_too_wide(name) =>

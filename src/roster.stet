@@ -60,7 +60,7 @@ pub fn Layout.new(request: Request, first: Piece) -> Layout fails Problem {
   var rows = csv.reader_with_blank_lines(first.text(), ',')
   if not (rows.next() catch e { fail first.bad_csv(rows.line, e.kind) }) { fail :no_header }
   header = rows.row
-  Layout {
+  layout = Layout {
     cell_count: header.size,
     id_at: if request.id_column is some(name) { position_in(header, name) } else { 0 },
     rules: request.rules.map(rule => (source_in(header, rule), rule))
@@ -69,6 +69,16 @@ pub fn Layout.new(request: Request, first: Piece) -> Layout fails Problem {
     categories_at: request.category_columns.map(name => position_in(header, name)),
     exclusions: exclusions_in(header, request.exclusions),
   }
+
+  for mark in request.marks {
+    if mark.kind is :date and layout.is_summed(mark.column) { fail :date_mark_on_summed(mark) }
+  }
+
+  layout
+}
+
+fn Layout.is_summed(self, column: Str) -> Bool {
+  @rules.any(((source, _)) => source is :sum(terms) and terms.any(term => term.name == column))
 }
 
 // A name is only a sum if it can't be anything else.
