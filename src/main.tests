@@ -1,7 +1,7 @@
 // These tests run the real main on a simulated machine.
 import sim
 import server/scenarios { CommandResult, run_command, start_command, write_file }
-import ./model { Exam }
+import ./model { Exam, SummedExam }
 import ./samples { written_scores }
 
 const candidates = """
@@ -501,6 +501,18 @@ fn expect_models_tables(exam: Exam, memory: SmallMemory) {
       == CommandResult { stdout: exam.merit_list() }
     expect run_command("lists - {options}", input: exam.sheet())
       == CommandResult { stdout: exam.category_lists() }
+  })
+}
+
+test "every command treats a sum as a column that a slow model added by hand" (summed: SummedExam)
+    with scenarios {
+  ids = List.filled_by(summed.exam.people.size, id => "{id}").join(" ")
+  command = each("rank -", "lists -", "counts -", "passes -", "explain - 0 {ids}")
+  with_tool(() => {
+    result = run_command("{command} {summed.options()}", input: summed.sheet())
+    by_hand = run_command("{command} {summed.options()}", input: summed.sheet_with_totals())
+    expect result.exit_code == by_hand.exit_code and result.stdout == by_hand.stdout
+    expect result.exit_code == 0 or summed.has_huge_scores or ids.is_empty()
   })
 }
 

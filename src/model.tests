@@ -66,16 +66,15 @@ pub fn Exam.sheet(self) -> Text {
 
 pub fn Exam.options(self) -> Text {
   var options = "--category q"
-  for i, preference in @preferences {
-    order = if preference.is_highest_first { "highest" } else { "lowest" }
-    options.add(
-      " --by m{i}:{order}:missing-{if preference.is_missing_first { "first" } else { "last" }}"
-    )
-  }
-
+  for i, preference in @preferences { options.add(" --by m{i}:{preference.written()}") }
   if @excludes_absent() { options.add(" --exclude status=absent") }
   for cutoff in @cutoffs() { options.add(" --qualify {cutoff.written()}") }
   options
+}
+
+fn Preference.written(self) -> Text {
+  order = if @is_highest_first { "highest" } else { "lowest" }
+  "{order}:missing-{if @is_missing_first { "first" } else { "last" }}"
 }
 
 pub fn Exam.excludes_absent(self) -> Bool { @terms is some(terms) and terms.excludes_absent }
@@ -208,4 +207,49 @@ fn Exam.first_difference(self, a: Int, b: Int) -> Int? {
   [0, 1, 2].find_where(
     rule => @people[a].marks[rule].hundredths != @people[b].marks[rule].hundredths
   )
+}
+
+// An exam where a rule on a sum comes before the others, or between them. It has to come out as if
+// the totals had been added to the sheet by hand. It's a type of its own, so that it takes no runs
+// from the other exams.
+pub data SummedExam {
+  exam: Exam,
+  columns: Summed,
+  preference: Preference,
+  before_rule: Int where 0 <= it <= 2,
+  has_huge_scores: Bool,  // These often make the totals too wide.
+}
+
+pub type ScoreColumn = m0 | m1 | m2 | m3
+pub type Summed = List<ScoreColumn> where 2 <= it.size <= 4
+
+fn SummedExam.name(self) -> Text { @columns.map(column => column.name).join("+") }
+
+pub fn SummedExam.options(self) -> Text {
+  next = "--by m{@before_rule}:"
+  @exam.options().replace(next, "--by {@name()}:{@preference.written()} {next}")
+}
+
+pub fn SummedExam.sheet(self) -> Text {
+  if @has_huge_scores { @exam.sheet() } else { @exam.sheet().replace(Mark.huge.cell, "1") }
+}
+
+// Its last heading is the whole name of the sum.
+pub fn SummedExam.sheet_with_totals(self) -> Text {
+  sheet = @sheet()
+  lines = sheet.lines()
+  rows = List.filled_by(@exam.people.size, id => "{lines[id + 1]},{@total(id)}\n")
+  "{lines[0]},{@name()}\n{rows.join("")}"
+}
+
+fn SummedExam.total(self, id: Int) -> Text {
+  person = @exam.people[id]
+  var total = 0
+  for column in @columns {
+    mark = person.marks.get(Int(column)) else person.trial
+    hundredths = mark.hundredths else return ""
+    total += if mark is :huge and not @has_huge_scores { 100 } else { hundredths }
+  }
+
+  "{if total < 0 { "-" } else { "" }}{total.abs() / 100}.{(total.abs() % 100).zero_pad(2)}"
 }
