@@ -1,7 +1,7 @@
 #!/usr/bin/env bash
 # Times the built program, $PROGRAM, on a results day: rank, lists and explain on 20 million
-# candidates, and then some with marks and exclusions. Run it in an empty folder with 6 GB free. To
-# try another size, set CANDIDATES.
+# candidates, and then some with marks and exclusions, and with a sum. Run it in an empty folder with
+# 6 GB free. To try another size, set CANDIDATES.
 set -eu
 export LC_ALL=C
 count=${CANDIDATES:-20000000}
@@ -70,3 +70,20 @@ for command in rank lists counts; do merit $command sheet.csv $terms; done
 [ "$(wc -l < rank)" -eq $((count + 1)) ]
 grep -qx "overall,$count,$(grep -cF '(excluded)' rank),$(grep -cF '(unqualified)' rank),[0-9]*" counts
 [ "$(wc -l < lists)" -eq "$(awk -F, 'NR > 2 { ranked += $5 } END { printf "%.0f", ranked + 1 }' counts)" ]
+
+# A sum as the first rule. The top candidate has the highest total that awk finds.
+echo "with a sum"
+sum="--by maths+physics+chemistry:highest:missing-last"
+for command in rank lists counts passes; do merit $command sheet.csv $sum; done
+[ "$(wc -l < rank)" -eq $((count + 1)) ]
+top=$(sed -n '2{p;q}' rank | cut -d, -f2)
+merit explain sheet.csv "$top" $sum
+grep -q "overall: rank 1 of $count, at the top" explain
+awk -F, -v top="$top" '
+  # A name may have a comma, so the columns are counted from the right.
+  NR > 1 && $(NF - 8) != "" && $(NF - 7) != "" && $(NF - 6) != "" {
+    total = $(NF - 8) + $(NF - 7) + $(NF - 6)
+    if (total > highest) highest = total
+    if ($1 == top) own = total
+  }
+  END { exit own != highest }' sheet.csv
