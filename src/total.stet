@@ -33,16 +33,10 @@ pub fn of(scores: [Score?]) -> Score? fails TooLong {
   // Many scores in the finest unit could overflow even an i128, so whole numbers are kept apart.
   var wholes = i128(0), fractions = i128(0)
   for done, given in scores {
-    invariant not scores[..done].has(none)
     invariant wholes * one + fractions == exact_sum(scores[..done])
 
     score = try given
     scale = powers_of_ten[score.places]
-    prove score.units / scale * one + score.units % scale * powers_of_ten[max_digits - score.places]
-        == finest(score.units, score.places) by {
-      cases score.places
-    }
-
     wholes += score.units / scale
     fractions += score.units % scale * powers_of_ten[max_digits - score.places]
   }
@@ -71,7 +65,6 @@ pub fn push_each(edit totals: Column, summed: [Column], count: Size) {
     }
 
     for i, column in summed {
-      invariant cells.size == summed.size
       invariant cells[..i].has(none) == summed[..i].any(earlier => not has_score(earlier, row))
       invariant if not cells[..i].has(none) { exact_sum(cells[..i]) == row_sum(summed[..i], row) }
 
@@ -126,8 +119,8 @@ fn shortest(whole: Int, fraction: Int) -> Score fails TooLong {
   }
 
   units = i128(whole) * powers_of_ten[places] + fraction / powers_of_ten[max_digits - places]
-  prove finest(units, places) == whole * one + fraction by { cases places }
-  prove places == 0 or units % 10 != 0 by { cases places }
+  prove finest(units, places) == whole * one + fraction
+  prove places == 0 or units % 10 != 0
   prove every score: Score {
     if finest(score.units, score.places) == finest(units, places) { is_score(units) }
   } by {

@@ -16,7 +16,6 @@ proof fn finer_units_say_the_same(units: Int, places: Places, more: Places) {
   claim if places <= more {
     finest(units * 10.power(more - places), more) == finest(units, places)
   } by {
-    cases places
     cases more
   }
 }
