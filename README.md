@@ -47,6 +47,15 @@ Build it with `stet release -o out/merit`. Then, in sh or bash:
     1     0-13      64.0 KiB
     2     14-27     64.0 KiB
 
+## Sums
+A `highest` or `lowest` rule can be on several columns joined by `+`. Its score is their exact total, and it's named as you wrote it:
+
+    $ out/merit explain example.csv A6 --by total+maths:highest:missing-last
+    A6
+      overall: rank 5 of 7, below A5 by rule 1, total+maths:highest:missing-last (280 against 375)
+
+If any of a candidate's cells is blank, their total is missing. A column that's named twice counts twice, and a summed column may have rules and marks of its own. A heading with the whole name, such as `C++`, always means that column. Rules on dates and the other options take just one column.
+
 ## Who is ranked
 `--qualify` sets the marks that a list's members have to meet, and `--exclude` takes candidates out of every list. Ranks, ties, "of N" and the person just above then count only those who are ranked in that list, so a candidate can have a category rank and no overall one:
 
@@ -91,9 +100,9 @@ The sheet is UTF-8 CSV with a header on its first line. Pass `-` to read it from
 | `--id COLUMN` | The column that identifies a candidate, if it isn't the first. No two may have the same id. |
 | `--counter-memory SIZE` | The most memory for the sort's counters on all cores together, 1M by default. More means fewer passes. It doesn't include the candidates themselves. |
 
-Numbers are exact decimals. A column's numbers may have up to 18 digits once they're all written with the same number of places, and more are refused, never rounded. A sheet can have up to 4,294,967,295 candidates who aren't excluded.
+Numbers are exact decimals. A column's numbers may have up to 18 digits once they're all written with the same number of places, and more are refused, never rounded. The same goes for a sum's totals. A sheet can have up to 4,294,967,295 candidates who aren't excluded.
 
-The exit code is 1 for a mistake in the sheet, an unknown column or id, or a mark for a label that no row has. It's 2 for a wrong command line or a file that can't be read or that changes while it's being read, and 3 if the output couldn't all be written. A command line is wrong if it sets the same mark twice, has a mark for a list whose column isn't a `--category`, or has one that makes a column both numbers and dates. Nothing is printed unless the whole sheet is good.
+The exit code is 1 for a mistake in the sheet, an unknown column or id, a sum with an empty part, or a mark for a label that no row has. It's 2 for a wrong command line or a file that can't be read or that changes while it's being read, and 3 if the output couldn't all be written. A command line is wrong if it sets the same mark twice, has a mark for a list whose column isn't a `--category`, or has one that makes a column both numbers and dates. Nothing is printed unless the whole sheet is good.
 
 ## Speed
 On four cores, with six rules, four category columns and 12-digit roll numbers, for 20 million candidates in a sheet of 1.4 GB:
@@ -106,6 +115,7 @@ On four cores, with six rules, four category columns and 12-digit roll numbers, 
 | `rank`, with four marks and two exclusions | 1.1 GB | 3.2 s | 710 MB |
 | `lists`, with the same | 1.2 GB | 3.3 s | 790 MB |
 | `counts`, with the same | 2 KB | 1.9 s | 710 MB |
+| `rank`, with no marks, and a sum of three columns as a seventh rule | 1.3 GB | 1.8 s | 490 MB |
 
 The machine was shared, and at quiet times these were nearly halved. slow/results_day.sh makes such a sheet and times them. At 110 million candidates, with the output discarded, `rank` takes 12 s and 2.4 GB, and `lists` 15 s and 3.7 GB.
 
@@ -115,6 +125,8 @@ It's quickest on a file rather than a pipe, with ids of up to 15 digits, no blan
 Each of these is about a run that gets that far. None says that a run can't stop.
 
 **Reading a score.** A cell is a missing score if it's blank, and only then. Any other that's accepted is exactly the number or the date that it says, and keeps that value as its column moves to a finer unit. The plain reader accepts every real date, and every number of up to 18 bytes, though their column may still be too wide. For the quick readers of whole numbers, decimals and dates, the proof starts from where a cell lies in the text. Finding the cells, taking off their quotes and any spaces that aren't ASCII, and handing each to the right column are only tested.
+
+**Sums.** A total is missing just when one of its scores is. Any other is exactly their sum, with no more places than it needs, and is refused only if that has more than 18 digits, though the totals together may still be too wide. So scores that add up to the same number have the same total, in any order. Cutting the name into columns, and handing each row's cells to be added, are only tested.
 
 **Measuring.** Both ends of a rule's range are somebody's score, it has a code for a missing score only if somebody lacks one, and its field has just enough bits for those codes. A sheet is refused for its size just when it has more than 4,294,967,295 candidates who aren't excluded. These hold for the pieces that have been joined, and each joins with its own scores and cells. That every piece is joined, and only once, is only tested.
 
@@ -150,4 +162,4 @@ If a check fails, `merit` has a bug, and stops with the exit code 101. `rank` ma
 - The numbers in `counts`.
 - Writing the tables and explanations, which includes the order of the lists, and picking each row's ranks and its neighbour above.
 
-These are compared with plain versions and a slow model on generated sheets, and with `sort` and `awk` on two million candidates. On a million, each list under marks and exclusions is compared with the ranking of a sheet that `awk` has filtered for it.
+These are compared with plain versions and a slow model on generated sheets, and with `sort` and `awk` on two million candidates. On a million, each list under marks and exclusions is compared with the ranking of a sheet that `awk` has filtered for it, and sums with a sheet to which `awk` has added the totals.
