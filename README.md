@@ -122,44 +122,46 @@ The machine was shared, and at quiet times these were nearly halved. slow/result
 It's quickest on a file rather than a pipe, with ids of up to 15 digits, no blank lines, and no quotes or spaces around the scores. Other sheets can take about three times as long, and a column with hundreds of thousands of labels longer still. If most candidates' keys start alike, as when one score is far from all the others, a run takes nearly twice the memory. More `--counter-memory` than the default doesn't help, and passes of over 20 bits are slower.
 
 ## What's proved
-Each of these is about a run that gets that far. None says that a run can't stop.
+The proofs cover the steps from a cell's text to a rank. Finding the cells in the sheet, and printing the answers, are [only tested](#whats-only-tested). Nor is it proved that a run finishes: these hold if it does.
 
-**Reading a score.** A cell is a missing score if it's blank, and only then. Any other that's accepted is exactly the number or the date that it says, and keeps that value as its column moves to a finer unit. The plain reader accepts every real date, and every number of up to 18 bytes, though their column may still be too wide. For the quick readers of whole numbers, decimals and dates, the proof starts from where a cell lies in the text. Finding the cells, taking off their quotes and any spaces that aren't ASCII, and handing each to the right column are only tested.
+**Scores.** A blank cell is a missing score, and no other cell is. Any other that's accepted is read as exactly the number or the date that it says, and is never rounded. Every real date can be read, and so can every number of up to 18 characters, though its column may still be over the 18-digit limit.
 
-**Sums.** A total is missing just when one of its scores is. Any other is exactly their sum, with no more places than it needs, and is refused only if that has more than 18 digits, though the totals together may still be too wide. So scores that add up to the same number have the same total, in any order. Cutting the name into columns, and handing each row's cells to be added, are only tested.
+**Sums.** A total is missing just when one of its scores is. Otherwise it's exactly their sum, so scores that add up to the same number tie, in any order. A total is refused only if it has more than 18 digits, though the totals together may still be over a column's limit.
 
-**Measuring.** Both ends of a rule's range are somebody's score, it has a code for a missing score only if somebody lacks one, and its field has just enough bits for those codes. A sheet is refused for its size just when it has more than 4,294,967,295 candidates who aren't excluded. These hold for the pieces that have been joined, and each joins with its own scores and cells. That every piece is joined, and only once, is only tested.
+**Rules.** Two candidates are compared by their own scores, under the first rule that tells them apart. A missing score goes first or last as that rule says, and is never taken for zero or any other score.
 
-**Keys.** Each candidate's record has the code of their own score under every rule, and the number of their own cell in every category column, and none spills into another. Two candidates' codes first differ under the first rule that tells their scores apart. The lesser codes belong to the one whom that rule puts ahead, with a missing score first or last as stated. So a missing score never gets the code of a zero, or of any other score.
+**Categories and marks.**
+- A list ranks just those who have its label and meet all of its marks. The overall list ranks just those who meet the general marks.
+- A list's marks are its own, and the general ones that none of those replaces.
+- A mark is compared exactly with the candidate's own score, and a blank meets none.
+- The mark that `explain` finds is the first of the list's that the candidate fails, and it finds one just when they don't qualify.
 
-**Categories.** A cell is in the lists of its labels and no others, once each. Each list gets just the candidates whose cells are in it and who meet its marks. The quick reader's tables of the cells that it has seen are only tested.
-
-**Marks.** A list's marks are its own, and the general ones that none of those replaces. No mark is left out, and each is for a list of the name that it gives. A candidate is held to them by their own scores, which are compared exactly, and a blank meets none. The overall list gets just those who meet the general marks. The failure that's found for `explain` is the first of the list's marks that isn't met, and there's one just when the candidate doesn't qualify. Who is excluded is only tested.
-
-**Ranks.** These rest on the check of the sort that's described below. A list's members are those who are ranked in it.
+**Ranks.** These rest on the check of the sort that's described below.
 - Nobody is listed below a candidate whom they beat.
-- In every list, a rank is one more than the number of members who are ahead. So candidates who are equal under every rule share a rank, and the next rank skips.
+- In every list, a rank is one more than the number of those ranked in it who are ahead. So candidates who are equal under every rule share a rank, and the next rank skips.
 - Two candidates who are both ranked in two lists stand in the same order in both, and tie in both or neither.
-- Once the last page has been swept, every candidate who isn't excluded is in the merit order once. Nobody is in a list twice.
-- The rule that's worked out for two neighbours, overall or in a category, is the first that tells them apart.
-- `lists` keeps the ranks in a shorter form, and gets back exactly those that the sweep gave. With marks, its `overall_rank` is looked up afterward, which is only tested.
+- The sort loses nobody, and nobody is in a list twice.
+- The rule that's found for two neighbours in a list is the first that tells them apart.
+- `lists` works out the same category ranks as `rank`.
 
-The proofs end at those ranks and rules. Putting each on its own row of the output, beside the right id, is only tested.
-
-**Memory.** The planned passes cover each bit of the key once, and no fewer passes, of up to 32 bits each, would fit in the memory allowed. There are few enough bands for every core to have a counter for each in that memory. The tables that the cores share to sort pages fit in it together, and a larger band only gets passes whose planned counters fit. It isn't proved that dealing and a larger band's passes take no more counters than that, or that the three stages never overlap.
+**Size and memory.**
+- A sheet is refused for its size just when it has more than 4,294,967,295 candidates who aren't excluded.
+- Both ends of a rule's range are somebody's score, and the rule takes no more bits than it needs for that range and any missing score.
+- The plan that `passes` shows covers each bit of the key once. It has the fewest passes whose counters fit in `--counter-memory`, at 4 bytes a counter and up to 32 bits a pass. That the sort really stays within that memory is proved for only part of its work.
 
 ## What's checked on every run
-The sort itself, which is dealing into bands and the counting passes, isn't proved. Its answer is checked before it's ranked: each candidate has to come after the one before, by their keys and then by the order of the input, within a page and from one page to the next, and the last page has to complete the count. The check is proved, and only one order passes it, so the memory and the number of cores can't change a rank. That a list's members come in order is checked too, and so is that a column was read for each rule, each column with marks and each `--category`.
+The sort itself isn't proved. Its answer is checked as it's ranked: each candidate has to come after the one before, by the rules and then by the order of the input, and nobody may be left out. The check is proved, and only one order passes it, so the memory and the number of cores can't change a rank.
+
+Three more things that the proofs rely on are checked as the program runs: each list's members come in order, each score and category fits the bits that it's packed into, and a column was read for every rule, mark and `--category`.
 
 If a check fails, `merit` has a bug, and stops with the exit code 101. `rank` may have printed some rows by then, so discard them.
 
 ## What's only tested
-- Reading the command line, refusing marks that can't be used together, and finding the columns that it names.
-- Setting the excluded aside, and printing them.
-- Finding the rows and cells of the CSV, cutting the sheet into pieces, noticing that it changed, and the wording of refusals.
-- Reading, keeping and writing ids, and finding repeated ones.
-- That the sort does find the right order, and that the sweep is given every page.
-- The numbers in `counts`.
-- Writing the tables and explanations, which includes the order of the lists, and picking each row's ranks and its neighbour above.
+- **The command line:** reading the rules and marks, refusing marks that can't be used together, cutting a sum into its columns, and finding each column that's named.
+- **Reading the sheet:** taking every row just once, finding its cells, taking off their quotes and spaces, and giving each cell to the right candidate and the right rule, sum, mark or category.
+- **Refusals:** of a blank that its rule doesn't place, a repeated id, bad CSV or a sheet that changed, and the wording of them all.
+- **Exclusions:** who is excluded, and keeping them out of every list.
+- **The sort:** that it finds the right order, and that all of its answer goes on to be checked and ranked.
+- **The output:** printing each rank and rule beside the right id, picking the neighbour just above, and the order of the lists. So are the scores that `explain` and `passes` show, the numbers in `counts`, and the `overall_rank` in `lists` when there are marks.
 
-These are compared with plain versions and a slow model on generated sheets, and with `sort` and `awk` on two million candidates. On a million, each list under marks and exclusions is compared with the ranking of a sheet that `awk` has filtered for it, and sums with a sheet to which `awk` has added the totals.
+These are compared with simpler versions and a slow model on generated sheets, and with `sort` and `awk` on two million candidates. On a million, each list under marks and exclusions is compared with the ranking of a sheet that `awk` has filtered for it, and sums with a sheet to which `awk` has added the totals.
