@@ -611,6 +611,29 @@ test "cells are quoted where CSV needs it" with scenarios {
   })
 }
 
+const stray_quote = "it runs over several lines that each look like a row, so a quote may be stray"
+
+test "ditto marks don't swallow the candidates between them" with scenarios {
+  sheet = "roll,total,remarks\nA1,60,verified\nA2,80,\"\nA3,95,late\nA4,70,\"\nA5,50,\n"
+  with_tool(() => {
+    expect run_command("rank - --by total:highest", input: sheet)
+      == refused(1, "line 3: {stray_quote}")
+  })
+}
+
+test "an address may have line breaks and commas" with scenarios {
+  sheet = "roll,total,category,address\nA1,60,GEN,\"12 Hill Road, Camp\nPune, MH, India\"\n"
+    + "A2,80,SC,\"Flat 2\n\nLake View\"\nA3,70,GEN,\"\"\"\"\n"
+  with_tool(() => {
+    expect run_command("rank - --by total:highest -c category", input: sheet) == printed("""
+      rank,id,placed_by,category,category_rank
+      1,A2,(top),SC,1
+      2,A3,total,GEN,1
+      3,A1,total,GEN,2
+      """)
+  })
+}
+
 test "a sheet with no candidates has an empty list" with scenarios {
   with_tool(() => {
     expect run_command("rank - --by x:lowest", input: "id,x\n") == printed("rank,id,placed_by")
