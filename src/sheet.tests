@@ -87,6 +87,58 @@ test "pieces never change a verdict, and only an open quote needs the end of the
   expect verdict(none, piece_bytes) == whole
 }
 
+table Remark | text: Str {
+  blank      | ""
+  plain      | "late"
+  quoted     | "\"late, ill\""
+  ditto      | "\""
+  opening    | "\"late"
+  closing    | "5'6\""
+}
+
+// Stray quotes that don't pair up are bad CSV, so the sheet is tried after each row.
+test "if each line is a whole row, everyone is read or the sheet is refused" (
+  heading: Remark,
+  remarks: [Remark; 4],
+  piece_bytes: PieceBytes,
+) {
+  (after, ending) = (each("", ",x"), each("\n", "\r\n"))
+  var sheet = "roll,total,quota,{heading.text}{after}"
+  for id, remark in remarks {
+    sheet.add("{ending}{id},1,,{remark.text}{after}")
+    roster = read_in_pieces(sheet, piece_bytes) catch Problem(_) { continue }
+    expect roster.count == id + 1
+  }
+}
+
+type Commas = Int where 0 <= it <= 5
+
+// The sheet has five columns, and `lines` has the number of commas on each line of one quoted cell.
+test "a row or a header is refused just when two of its lines have commas enough for a row" (
+  lines: List<Commas>,
+  padding: u8,
+  is_header: Bool,
+  piece_bytes: PieceBytes,
+) {
+  commas = lines.first_items(each(2, 4))
+  cell = "\"{commas.map(count => "x".repeat(padding % 70) + ",".repeat(count)).join("\n")}\""
+  (heading, note) = if is_header { (cell[..], "") } else { ("note", cell[..]) }
+  honest = "A,1,,\"x\ny\",\n"
+  io.save("sheet.csv", "roll,total,quota,{heading},z\n{honest}B,2,,{note},\n{honest}")
+
+  // Three commas come before the cell, and one after it.
+  full_lines = List
+    .filled_by(commas.size, i => commas[i] + 3 * Int(i == 0) + Int(i == commas.size - 1))
+    .count(count => count >= 4)
+  found = verdict("sheet.csv", each(piece_bytes, 1 << 20))
+  if full_lines < 2 {
+    expect found == "3"
+  } else {
+    expect found.starts_with("line {if is_header { 1 } else { 4 }}:")
+    expect found.ends_with("a quote may be stray")
+  }
+}
+
 test "an id can't be repeated, even in another piece" {
   roster = read_in_pieces(awkward + "\n A ,1,", each(8, 1000))
   expect Results.new(request, roster, 64) fails Problem.repeated_id("A")
