@@ -1,7 +1,7 @@
 # Notes
 
 ## Open questions about the spec
-- **Is a sum missing when only some of its cells are blank?** It is, and goes where its rule says. Adding up the rest would take the blank for a zero, against rule 4.
+- **Should a stray quote that adds cells to the header be refused too?** A whole row has as many cells as the header is read to have. The two lines `roll,total,"remarks` and `A1",60,x` are read as a header of five, so neither has commas enough. Any ordinary row after them is refused for having three cells, but if there's none, A1 is lost silently, against rule 11. A stricter rule would refuse honest headings with line breaks, so it's left as it is.
 
 ## Rules that must always hold
 1. Nobody is ranked below a candidate whom they beat on the first rule that tells the two apart.
@@ -14,6 +14,7 @@
 8. Someone who isn't ranked in a list never affects a rank, or the rule shown, in it.
 9. Sums are exact: two candidates whose scores add up to the same number are equal under that rule, whatever the order of its columns.
 10. A name that a heading has whole means that column, and never a sum.
+11. If each line of a sheet is a candidate's whole row, stray quotes never lose one silently: `rank` prints them all, or refuses the sheet.
 
 ## Other rules
 - Spaces around a heading, an id, a score or a label are ignored, in the sheet and on the command line. That includes tabs, no-break spaces and the rest of Unicode's. Upper and lower case are different, so `OBC` and `obc` are two lists.
@@ -34,6 +35,7 @@
 - A file has changed if its size or its time differs once it has been read. One that's renamed or replaced by a rename meanwhile is read as it was.
 - Labels or ids that only look alike are different. An `é` that's written as one character differs from one that's written as two, and a zero-width space counts.
 - A row may be of any length. So a quote that's left open, with no other after it, is only refused at the end of the sheet, and takes about twice the sheet's size in memory.
+- For the rule on stray quotes, a line ends at a line feed, and an excluded candidate's row counts too. In a sheet of one column, no cell can have a line break.
 - A sheet needn't end with a line break, so one that was cut short before the run is ranked as it is.
 - Tied candidates are listed in the order of the input, which carries no merit.
 - Two of the output's names may be the same. `--category rank` gives `rank`'s table two columns named `rank`, and the label `b=c` of column `a` looks like the label `c` of column `a=b`.

@@ -104,6 +104,11 @@ Numbers are exact decimals. A column's numbers may have up to 18 digits once the
 
 The exit code is 1 for a mistake in the sheet, an unknown column or id, a sum with an empty part, or a mark for a label that no row has. It's 2 for a wrong command line or a file that can't be read or that changes while it's being read, and 3 if the output couldn't all be written. A command line is wrong if it sets the same mark twice, has a mark for a list whose column isn't a `--category`, or has one that makes a column both numbers and dates. Nothing is printed unless the whole sheet is good.
 
+## Slips that are refused
+These would rank the wrong people, so they exit with 1:
+
+- **Stray quotes.** Two of them, such as ditto marks, make one cell of all the rows between. So a row or a header that runs over several lines is refused if two or more of those lines each have enough commas for a whole row, quoted or not. With four columns, that's three commas or more. Other cells with line breaks, such as most addresses, are read, but an honest cell may be refused too. Then take out its line breaks, or some of its commas.
+
 ## Speed
 On four cores, with six rules, four category columns and 12-digit roll numbers, for 20 million candidates in a sheet of 1.4 GB:
 

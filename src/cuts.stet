@@ -1,5 +1,7 @@
 // Finds where CSV rows end, without reading their cells. A line feed ends a row if an even number
 // of quotes come before it.
+import masks
+import cpu/simd512
 
 const before_a_cell = ascii_set(",\n")
 const after_a_cell = ascii_set(",\r\n")
@@ -47,6 +49,54 @@ fn seems_to_start_in_quotes(bytes: [u8]) -> Bool {
   }
 
   false
+}
+
+// Two stray quotes make one cell of all the rows between them. The sign of that is a row with two
+// or more lines that each have enough commas, quoted or not, to be a row by themselves. This
+// returns where the first such row starts. `bytes` has to begin at the start of a row.
+pub simd fn first_swallowing_row(bytes: [u8], cell_count: Size) -> Size? {
+  simd512.enable()
+  var last_block = [u8(0); 64], line_commas = 0, has_full_line = false, in_quotes = u64(0)
+  left_over = bytes.size % 64
+  last_block[..left_over].copy_from(bytes.last_items(left_over))
+  last_block[left_over] = '\n'
+
+  for at in 0..=bytes.size by 64 {
+    block = if at + 64 <= bytes.size { bytes[at..at + 64] } else { last_block[..] }
+    inside = prefix_xor(equal_to(block, 0, '"')) ^ in_quotes
+    in_quotes = 0 -% (inside >> 63)
+    commas = equal_to(block, 0, ',')
+    var line_feeds = equal_to(block, 0, '\n')
+    while line_feeds != 0 {
+      line_feed = line_feeds & (0 -% line_feeds)
+      commas_before = (commas & (line_feed - 1)).count_ones()
+      is_full = line_commas + commas_before >= cell_count - 1
+      if has_full_line & is_full {
+        return last_row_end(bytes[..at + masks.first_set_bit(line_feeds)]) else 0
+      }
+
+      has_full_line = (has_full_line | is_full) & (inside & line_feed != 0)
+      line_commas = -commas_before
+      line_feeds ^= line_feed
+    }
+
+    line_commas += commas.count_ones()
+  }
+
+  none
+}
+
+pub inline fn equal_to(text: [u8], at: Size, byte: u8) -> u64 {
+  require at + 64 <= text.size
+
+  masks.bitmask_x64(k => text[at + k] == byte)
+}
+
+// Sets each bit that has an odd number of set bits up to and including it.
+pub inline fn prefix_xor(bits: u64) -> u64 {
+  var sum = bits
+  for step in 0..6 { sum ^= sum <<% (1 << step) }
+  sum
 }
 
 test "a line feed in quotes doesn't end a row" {

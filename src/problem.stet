@@ -20,6 +20,7 @@ pub type Problem =
 pub type RowProblem =
   | not_utf8
   | bad_csv(csv.ErrorKind)
+  | swallows_rows
   | wrong_cell_count(found: Size, expected: Size)
   | blank_id
   | unreadable(column: Text, cell: Text, Unreadable)
@@ -53,6 +54,8 @@ fn RowProblem.message(self) -> Text {
   match self {
     :not_utf8 => "it isn't UTF-8"
     :bad_csv(kind) => "{kind.message()}"
+    :swallows_rows =>
+      "it runs over several lines that each look like a row, so a quote may be stray"
     :wrong_cell_count(found, expected) =>
       "it has {found.with_noun("cell", "cells")}, and the header has {expected}"
     :blank_id => "the id is blank"

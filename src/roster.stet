@@ -7,6 +7,7 @@ part proofs/roster
 import csv
 import unicode
 import ./categories { Dictionary }
+import ./cuts
 import ./excluded { Aside, Excluded, Group }
 import ./exclusion { Exclusion, Exclusions }
 import ./ids { BatchIds, Numbers }
@@ -60,6 +61,7 @@ pub fn Layout.new(request: Request, first: Piece) -> Layout fails Problem {
   var rows = csv.reader_with_blank_lines(first.text(), ',')
   if not (rows.next() catch e { fail first.bad_csv(rows.line, e.kind) }) { fail :no_header }
   header = rows.row
+  if first.swallowing_line(header.size) == 1 { fail :in_row(1, :swallows_rows) }
   layout = Layout {
     cell_count: header.size,
     id_at: if request.id_column is some(name) { position_in(header, name) } else { 0 },
@@ -129,7 +131,12 @@ pub fn Batch.read(layout: Layout, piece: Piece) -> Batch fails Problem {
     aside: Aside.new(layout.categories_at.size),
   }
 
-  piece.each_row((line, row) => if line > 1 { columns.add_row(layout, line, row) })
+  swallowing_line = piece.swallowing_line(layout.cell_count)
+  piece.each_row((line, row) => {
+    if line == swallowing_line { fail Problem.in_row(line, :swallows_rows) }
+    if line > 1 { columns.add_row(layout, line, row) }
+  })
+
   count = columns.ids.count()
   excluded = columns.aside.group()
   if count == 0 {
@@ -386,6 +393,12 @@ inline fn Piece.each_row(self, visit: fn(Size, [Text]) fails Problem) fails Prob
   while rows.next() catch e { fail @bad_csv(rows.line, e.kind) } {
     if rows.row != [""] { visit(@first_line + rows.line - 1, rows.row) }
   }
+}
+
+// Returns the line where a row first seems to have swallowed others, by a stray quote.
+fn Piece.swallowing_line(self, cell_count: Size) -> Size? {
+  start = try cuts.first_swallowing_row(@bytes, cell_count)
+  @first_line + @bytes[..start].count(byte => byte == '\n')
 }
 
 fn Piece.text(self) -> Str fails Problem {

@@ -179,9 +179,13 @@ test "a good file is read side by side, and one with misleading quotes is still 
 
   // Each of these quotes looks as if it could do the opposite of what it does.
   misleading =
-    "roll,total,quota\n" + List.filled_by(5, i => "\",{i}\nX,1,\",{i},\",\nY,2,\"\n").join("")
+    "roll,total,quota\n" + List.filled_by(5, i => "\",{i}\nX,1,\",{i},\",\nY2,\"\n").join("")
   expect read_in_pieces(misleading, piece_bytes).contents()
     == read_in_pieces(misleading, 1000).contents()
+  expect read_in_pieces(misleading.replace("Y2", "Y,2"), piece_bytes) fails Problem.in_row(
+    2,
+    :swallows_rows,
+  )
 }
 
 type PieceBytes = Int where 1 <= it <= 40

@@ -1,11 +1,13 @@
 // Finds where the cells of a few hundred CSV rows end, 64 bytes at a time.
 //
 // It takes only rows that are well formed and all alike: the same number of cells, the same line
-// ending and no blank lines. For anything else it gives up, and the plain reader decides.
+// ending, no blank lines and no sign of a stray quote. For anything else it gives up, and the plain
+// reader decides.
 import masks
 import cpu/filters
 import cpu/simd
 import cpu/simd512
+import ./cuts { equal_to, first_swallowing_row, prefix_xor }
 
 // A window's text and its cells' ends stay in the nearest cache while each column is read.
 pub const window_bytes = 16_384
@@ -113,13 +115,24 @@ fn Window.find_rows(edit self, size: Size, max_rows: Size) -> Size? {
     if @text[end] != '\n' or (found.returns > 0 and @text[end - 1] != '\r') { return none }
   }
 
+  if found.has_quoted_line_feed
+      and first_swallowing_row(@text[margin..margin + size], @cell_count) is not none {
+    return none
+  }
+
   @row_count = min(@row_count, max_rows)
   cells_between(@ends[..=@row_count * @ends_per_row], edit @cells)
   min(Int(@ends[@row_count * @ends_per_row]) + 1 - margin, size)
 }
 
-// What's outside quotes, apart from `is_ascii`, which is about all the text.
-data Found { ends: Size, line_feeds: Size, returns: Size, is_ascii: Bool }
+// The counts are of what's outside quotes.
+data Found {
+  ends: Size,
+  line_feeds: Size,
+  returns: Size,
+  is_ascii: Bool,
+  has_quoted_line_feed: Bool,
+}
 
 // Returns none if a quote is out of place.
 simd fn find_ends(text: [u8], size: Size, edit ends: [Position]) -> Found? {
@@ -127,6 +140,7 @@ simd fn find_ends(text: [u8], size: Size, edit ends: [Position]) -> Found? {
 
   simd512.enable()
   var count = 1, line_feeds = 0, returns = 0, high_bits = u64(0), in_quotes = u64(0)
+  var quoted_lfs = u64(0)
   for at in margin..margin + size by 64 {
     var (commas, lfs, crs) =
       (equal_to(text, at, ','), equal_to(text, at, '\n'), equal_to(text, at, '\r'))
@@ -136,6 +150,7 @@ simd fn find_ends(text: [u8], size: Size, edit ends: [Position]) -> Found? {
       inside = prefix_xor(quotes) ^ in_quotes
       if has_stray_quote(text, at, quotes & inside, quotes & ~inside) { return none }
       in_quotes = 0 -% (inside >> 63)
+      quoted_lfs |= lfs & inside
       (commas, lfs, crs) = (commas & ~inside, lfs & ~inside, crs & ~inside)
     }
 
@@ -155,7 +170,13 @@ simd fn find_ends(text: [u8], size: Size, edit ends: [Position]) -> Found? {
     }
   }
 
-  Found { ends: count - 1, line_feeds, returns, is_ascii: high_bits == 0 }
+  Found {
+    ends: count - 1,
+    line_feeds,
+    returns,
+    is_ascii: high_bits == 0,
+    has_quoted_line_feed: quoted_lfs != 0,
+  }
 }
 
 // A quote can open only at the start of a cell and close only at its end, unless it's doubled.
@@ -163,19 +184,6 @@ inline fn has_stray_quote(text: [u8], at: Size, opening: u64, closing: u64) -> B
   before = equal_to(text, at - 1, ',') | equal_to(text, at - 1, '\n') | equal_to(text, at - 1, '"')
   after = equal_to(text, at + 1, ',') | equal_to(text, at + 1, '\n') | equal_to(text, at + 1, '"')
   ((opening & ~before) | (closing & ~(after | equal_to(text, at + 1, '\r')))) != 0
-}
-
-inline fn equal_to(text: [u8], at: Size, byte: u8) -> u64 {
-  require at + 64 <= text.size
-
-  masks.bitmask_x64(k => text[at + k] == byte)
-}
-
-// Sets each bit that has an odd number of set bits up to and including it.
-inline fn prefix_xor(bits: u64) -> u64 {
-  var sum = bits
-  for step in 0..6 { sum ^= sum <<% (1 << step) }
-  sum
 }
 
 simd fn cells_between(ends: [Position], edit cells: [Cell]) {
