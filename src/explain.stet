@@ -30,12 +30,13 @@ pub fn entries(results: Results, ids: [Text]) -> Text {
     }
 
     ranked = watch.entries.get(candidate) else panic("every candidate is swept")
+    by_list = Map.of(ranked, entry => (entry.list, entry))
     for list in lists_of(merit, candidate) {
       standing = if merit.marks.first_failure(candidate, list) is some(failure) {
         score = failure.score.map(known => known.written(failure.mark.kind)) else "missing"
         "not ranked, fails {failure.mark} ({score})"
       } else {
-        entry = ranked.first_where(each_entry => each_entry.list == list) else panic("they qualify")
+        entry = by_list.get(list) else panic("they qualify")
         why = reason(results, entry.above, candidate)
         "rank {entry.rank} of {watch.sweep.size_of(merit, list)}, {why}"
       }
