@@ -304,6 +304,22 @@ test "a list may have marks though all its members are excluded" with scenarios 
   })
 }
 
+fn no_such_status(label: Str) -> CommandResult {
+  refused(
+    1,
+    "no row has the label '{label}' in status. Each --exclude takes one label, as COLUMN=LABEL",
+  )
+}
+
+test "an exclusion with a comma or a second = doesn't quietly exclude nobody" with scenarios {
+  (command, label) = (each("rank", "counts"), each("absent,withheld", "=absent"))
+  sheet = "roll,total,status\nA1,90,absent\nA2,80,withheld\nA3,70,\n"
+  with_tool(() => {
+    expect run_command("{command} - --by total:highest --exclude status={label}", input: sheet)
+      == no_such_status(label)
+  })
+}
+
 fn rank_percentiles(options: Str) -> CommandResult {
   run_command("rank - {by_percentile} {options}", input: percentiles)
 }
