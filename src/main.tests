@@ -320,6 +320,41 @@ test "an exclusion with a comma or a second = doesn't quietly exclude nobody" wi
   })
 }
 
+table Reason | label: Str | could_be_a_slip: Bool {
+  a          | "a"        | false
+  b          | "b"        | false
+  comma      | "a, b"     | true
+  equals     | "=a"       | true
+  pair       | "a=b"      | true
+}
+
+fn labels_cell(labels: [Str]) -> Text { "\"{labels.join("; ")}\"" }
+
+// A blank line sends the sheet to the plain reader. The labels in `other` mustn't count.
+test "an exclusion is refused just when it could be a slip and no row has its label" (
+  excluded: [Reason; 2],
+  rows: [[Reason?; 2]; 3],
+) with scenarios {
+  statuses = rows.map(row => row.filter_map(reason => reason))
+  var sheet = "roll,total,status,other\n" + each("", "\n")
+  for id, status in statuses {
+    sheet.add("{id},1,{labels_cell(status.map(reason => reason.label))},\"a, b;=a;a=b\"\n")
+  }
+
+  options = excluded.map(reason => "--exclude 'status={reason.label}'").join(" ")
+  slip =
+    excluded.first_where(reason => reason.could_be_a_slip and not statuses.flatten().has(reason))
+  count = statuses.count(status => status.any(reason => excluded.has(reason)))
+  with_tool(() => {
+    result = run_command("counts - --by total:highest --exclude other=x {options}", input: sheet)
+    expect result == match slip {
+      some(reason) => no_such_status(reason.label)
+      none =>
+        printed("list,candidates,excluded,unqualified,ranked\noverall,3,{count},0,{3 - count}")
+    }
+  })
+}
+
 fn rank_percentiles(options: Str) -> CommandResult {
   run_command("rank - {by_percentile} {options}", input: percentiles)
 }
