@@ -25,6 +25,7 @@
 - A mark's column is read for everyone who isn't excluded, even if the mark isn't for any list of theirs. A VALUE of more than 18 digits is malformed, and a column that only has marks is under the 18-digit limit too.
 - A mark can't be for the overall list alone: `total:min:100:overall` exits with 2.
 - `--exclude 'status=absent;withheld'` exits with 2. No label has a `;`, so it would exclude nobody, and say nothing.
+- An exclusion with a `,` or an `=` is only refused once the whole sheet has been read. So a bad row is reported instead, such as the `AB` of someone whom it was meant to exclude.
 - Every cell of a sum is read, even if another is blank. An empty part is refused even if a heading is empty, and a heading with a `+` in it can't be a part.
 - A sum's totals are measured and limited as a column that held them would be, so 0.5 and 0.5 make 1, which needs no decimal place. Each cell may have 18 digits, and there's no limit on a summed column as a whole, or on a total partway.
 - A date mark on a summed column makes it both numbers and dates, and exits with 2. That's only known once the header has been read.

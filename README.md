@@ -96,7 +96,7 @@ The sheet is UTF-8 CSV with a header on its first line. Pass `-` to read it from
 | `--by COLUMN:ORDER[:MISSING]` | A rule. Each later one breaks the ties that are left. ORDER is `highest` or `lowest` for numbers, and `earliest` or `latest` for dates such as 2008-02-29. MISSING is `missing-first` or `missing-last`, and places a blank cell among those whom the earlier rules left equal. Without it, a blank cell is an error. |
 | `--category COLUMN` | A column of labels, with `;` between them. Each label gets a list. It can be repeated. |
 | `--qualify COLUMN:min:VALUE[:LIST]`, or with `max` | A mark, for every list. VALUE is a number or a date, and the column needn't be a rule's. A score that equals VALUE meets it, and a blank never does. With a LIST, such as `category=SC`, it's for that list alone, and there replaces the general mark with the same column and the same `min` or `max`. It can be repeated. |
-| `--exclude COLUMN=LABEL` | Takes those with the label out of every list. The column needn't be a `--category`, and nobody need have the label. Their scores aren't read, and `passes` leaves them out, but their ids and their number of cells are checked. It can be repeated. |
+| `--exclude COLUMN=LABEL` | Takes those with the label out of every list. The column needn't be a `--category`, and nobody need have the label, unless it [looks like a slip](#slips-that-are-refused). Their scores aren't read, and `passes` leaves them out, but their ids and their number of cells are checked. It can be repeated. |
 | `--id COLUMN` | The column that identifies a candidate, if it isn't the first. No two may have the same id. |
 | `--counter-memory SIZE` | The most memory for the sort's counters on all cores together, 1M by default. More means fewer passes. It doesn't include the candidates themselves. |
 
@@ -107,6 +107,7 @@ The exit code is 1 for a mistake in the sheet, an unknown column or id, a sum wi
 ## Slips that are refused
 These would rank the wrong people, so they exit with 1:
 
+- **A comma or a second `=` in `--exclude`,** as in `status=absent,withheld` or `status==absent`. A LABEL with either is refused unless some row has that very label. It's fine for nobody to have any other label.
 - **Stray quotes.** Two of them, such as ditto marks, make one cell of all the rows between. So a row or a header that runs over several lines is refused if two or more of those lines each have enough commas for a whole row, quoted or not. With four columns, that's three commas or more. Other cells with line breaks, such as most addresses, are read, but an honest cell may be refused too. Then take out its line breaks, or some of its commas.
 
 ## Speed

@@ -2,20 +2,35 @@
 // nothing that's measured, sorted or ranked can depend on them.
 import parallel
 import ./ids { BatchIds }
+import ./list_name { Reading }
 import ./narrow { Narrow }
 import ./texts { Texts }
 
 // Those of one batch, in the order of the input. `options` has the first option that each matches,
-// and `cell_numbers` has a column for each category column.
-pub data Group { ids: BatchIds, options: Narrow, cell_numbers: List<Narrow> }
+// and `cell_numbers` has a column for each category column. `are_matched` says of each option
+// whether any of them has its label.
+pub data Group {
+  ids: BatchIds,
+  options: Narrow,
+  are_matched: List<Bool>,
+  cell_numbers: List<Narrow>,
+}
 
 pub fn Group.count(self) -> Size { @options.count }
 
 // A group that's being read.
-pub type Aside { ids: Texts = Texts.new(), options: List<u64> = [], cell_numbers: List<List<u64>> }
+pub type Aside {
+  ids: Texts = Texts.new(),
+  options: List<u64> = [],
+  pub are_matched: List<Bool>,
+  cell_numbers: List<List<u64>>,
+}
 
-pub fn Aside.new(category_count: Size) -> Aside {
-  Aside { cell_numbers: List.filled(category_count, List<u64>()) }
+pub fn Aside.new(option_count: Size, category_count: Size) -> Aside {
+  Aside {
+    are_matched: List.filled(option_count, false),
+    cell_numbers: List.filled(category_count, List<u64>()),
+  }
 }
 
 // `cell_number` gives the number of the candidate's cell in a category column.
@@ -30,12 +45,17 @@ pub fn Aside.group(self) -> Group? {
   Group {
     ids: BatchIds.of_texts(@ids),
     options: Narrow.of(@options),
+    are_matched: @are_matched,
     cell_numbers: @cell_numbers.map(numbers => Narrow.of(numbers)),
   }
 }
 
-// `option_names` has each `--exclude` option as COLUMN=LABEL.
-pub data Excluded { option_names: List<Text> = [], groups: List<Group> = [] }
+// `options` has the column and the label of each `--exclude`.
+pub data Excluded { options: List<Reading> = [], groups: List<Group> = [] }
+
+pub fn Excluded.are_matched(self) -> List<Bool> {
+  List.filled_by(@options.size, option => @groups.any(group => group.are_matched[option]))
+}
 
 // `renumbered` turns the cell numbers of the group's batch into the roster's.
 pub fn Excluded.add(edit self, take group: Group, renumbered: [List<u32>]) {
@@ -54,7 +74,7 @@ pub fn Excluded.options_of(self, ids: [Text]) -> Map<Text, Text> {
     var pairs = List<(Text, Text)>()
     for i, option in @groups[number].options.list() {
       if wanted.has(texts.at(i)) {
-        pairs.push((texts.at(i).utf8_lossy(), @option_names[Int(option)]))
+        pairs.push((texts.at(i).utf8_lossy(), @options[Int(option)].name()))
       }
     }
 

@@ -1,6 +1,7 @@
 // The labels that take a candidate out of every list, and which of them a row has.
 import ./categories { labels_in }
-import ./list_name { ListName }
+import ./list_name { ListName, Reading }
+import ./problem { Problem }
 
 // One `--exclude` option. It's known by its position among them.
 pub data Exclusion { written: Text, name: ListName }
@@ -23,20 +24,31 @@ pub Exclusion is FromText {
   }
 }
 
-// The options, by column, so that a cell is read once however many there are. `names` has each as
-// COLUMN=LABEL.
-pub type Exclusions { pub readonly names: List<Text> = [], columns: List<LabelColumn> = [] }
+// The options, in order and by column, so that a cell is read once however many there are.
+pub type Exclusions { pub readonly options: List<Reading> = [], columns: List<LabelColumn> = [] }
 
 // A column's position in a row, and the first option for each label that has one.
 pub type LabelColumn { pub readonly at: Size, options: Map<Text, Size> = Map() }
 
 pub fn Exclusions.new() -> Exclusions { Exclusions {} }
 
-pub fn Exclusions.add(edit self, at: Size, column_name: Str, label: Str) {
+pub fn Exclusions.add(edit self, at: Size, option: Reading) {
   i = @columns.find_where(column => column.at == at) else @columns.size
   if i == @columns.size { @columns.push(LabelColumn { at }) }
-  _ = @columns[i].options.get_or_insert(label, @names.size)
-  @names.push("{column_name}={label}")
+  _ = @columns[i].options.get_or_insert(option.label, @options.size)
+  @options.push(option)
+}
+
+// A label with a comma or an `=` is taken for a slip, unless some row has it. `are_matched` says of
+// each option whether `first_match` came across its label.
+pub fn check_for_slips(options: [Reading], are_matched: [Bool]) fails Problem {
+  var matched = Set<Reading>()  // Of options that are the same, only the first is ever matched.
+  for i, option in options {
+    if are_matched[i] { matched.add(option) }
+    if (option.label.has(',') or option.label.has('=')) and not matched.has(option) {
+      fail :excludes_nobody(option.column, option.label)
+    }
+  }
 }
 
 // Returns the first option that matches a row. `match_in` gives `first_match` of its cell in a
@@ -45,7 +57,8 @@ pub inline fn Exclusions.first_match(self, match_in: fn(LabelColumn) -> Size?) -
   @columns.filter_map(match_in).min()
 }
 
-pub fn LabelColumn.first_match(self, cell: Str) -> Size? {
+// It also notes every option that matches in `are_matched`.
+pub fn LabelColumn.first_match(self, cell: Str, edit are_matched: [Bool]) -> Size? {
   claim (result is none) == every label in labels_in(cell) { not @options.has(label) }
   claim if result is some(first) {
     (any label in labels_in(cell) { @options.get(label) == first })
@@ -55,7 +68,9 @@ pub fn LabelColumn.first_match(self, cell: Str) -> Size? {
   }
 
   if cell.is_empty() { return none }
-  labels_in(cell).filter_map(label => @options.get(label)).min()
+  options = labels_in(cell).filter_map(label => @options.get(label))
+  for option in options { are_matched[option] = true }
+  options.min()
 }
 
 test "an option has a column and one label" {
@@ -64,12 +79,14 @@ test "an option has a column and one label" {
 }
 
 test "the first option that matches is found, whatever the order of the columns and the labels" {
-  var exclusions = Exclusions.new()
+  var exclusions = Exclusions.new(), are_matched = [false; 5]
   for (at, label) in [(1, "x"), (0, "z"), (1, "y"), (0, "y"), (1, "x")] {
-    exclusions.add(at, "c", label)
+    exclusions.add(at, Reading { column: "c", label })
   }
 
   rows: List<List<Str>> = [["", ""], ["x", "z;X;xy"], ["y", ""], ["y; z", "y"], ["z", "y;\u{a0}x"]]
-  expect rows.map(row => exclusions.first_match(column => column.first_match(row[column.at])))
-    == [none, none, 3, 1, 0]
+  expect rows.map(
+    row => exclusions.first_match(column => column.first_match(row[column.at], edit are_matched))
+  ) == [none, none, 3, 1, 0]
+  expect are_matched == [true, true, true, true, false]
 }

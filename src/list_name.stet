@@ -6,6 +6,8 @@ pub data ListName { readings: List<Reading> } where readings.size > 0
 
 pub data Reading { column: Text, label: Text }
 
+pub fn Reading.name(self) -> Text { "{@column}={@label}" }
+
 pub fn ListName.parse(text: Str) -> ListName? {
   var readings = List<Reading>()
   for at, byte in text.bytes {

@@ -12,6 +12,7 @@ pub type Problem =
   | empty_term(sum: Text)
   | date_mark_on_summed(Mark)
   | no_such_label(column: Text, label: Text)
+  | excludes_nobody(column: Text, label: Text)
   | column_too_wide(Text)
   | repeated_id(Text)
   | no_such_id(Text)
@@ -42,6 +43,8 @@ pub fn Problem.message(self) -> Text {
     :date_mark_on_summed(mark) => mark.mixed_kinds()
     :no_such_label(column, label) =>
       "a mark is for the label '{label}', which no row has in {column}"
+    :excludes_nobody(column, label) =>
+      "no row has the label '{label}' in {column}. Each --exclude takes one label, as COLUMN=LABEL"
     :column_too_wide(name) =>
       "the scores in {name} need more than {max_digits} digits to be compared exactly"
     :repeated_id(id) => "more than one candidate has the id '{id}'"

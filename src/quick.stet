@@ -63,12 +63,12 @@ fn Columns.new(layout: Layout) -> Columns {
   Columns {
     scores: List.filled(layout.rules.size, Column.new()),
     labels: List.filled_by(layout.categories_at.size, _ => Labels.new()),
-    aside: Aside.new(layout.categories_at.size),
+    aside: Aside.new(layout.exclusions.options.size, layout.categories_at.size),
   }
 }
 
 fn Columns.add(edit self, layout: Layout, edit window: Window) {
-  if not layout.exclusions.names.is_empty() {
+  if not layout.exclusions.options.is_empty() {
     window.retain_rows((rows, row) => not @set_aside(layout, rows, row))
     if window.row_count == 0 { return }
   }
@@ -88,7 +88,10 @@ fn Columns.add(edit self, layout: Layout, edit window: Window) {
 // Returns false if the row isn't excluded.
 inline fn Columns.set_aside(edit self, layout: Layout, window: Window, row: Size) -> Bool {
   option = layout.exclusions.first_match(column => {
-    window.with_text(window.cell(row, column.at), cell => column.first_match(text_of(cell)))
+    window.with_text(
+      window.cell(row, column.at),
+      cell => column.first_match(text_of(cell), edit @aside.are_matched),
+    )
   }) else return false
 
   window.with_text(window.cell(row, layout.id_at), cell => {

@@ -1,6 +1,7 @@
 // Takes a roster through measuring, packing and sorting, to what the reports need.
 import ./categories { Categories }
 import ./excluded { Excluded }
+import ./exclusion
 import ./field { Field }
 import ./ids { Ids }
 import ./keys { Decider, Digit, Keys }
@@ -69,6 +70,7 @@ pub fn Results.new(
     are_marks_of(result.merit.marks, request, old roster, result.merit.categories)
   }
 
+  exclusion.check_for_slips(roster.excluded.options, roster.excluded.are_matched())
   keys = measure(request.rules, roster)
   lists = Categories.of(request.category_columns, roster.dictionaries, keys.bits)
   marks = marks_of(request, roster, lists)

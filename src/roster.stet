@@ -102,7 +102,7 @@ fn exclusions_in(header: [Text], options: [Exclusion]) -> Exclusions fails Probl
   var exclusions = Exclusions.new()
   for option in options {
     reading = option.name.among(headings) else fail :no_such_column(option.name.readings[0].column)
-    exclusions.add(position_in(header, reading.column), reading.column, reading.label)
+    exclusions.add(position_in(header, reading.column), reading)
   }
 
   exclusions
@@ -128,7 +128,7 @@ pub fn Batch.read(layout: Layout, piece: Piece) -> Batch fails Problem {
     scores: List.filled(layout.rules.size, Column.new()),
     dictionaries: List.filled(layout.categories_at.size, Dictionary.new()),
     cell_numbers: List.filled(layout.categories_at.size, List<u64>()),
-    aside: Aside.new(layout.categories_at.size),
+    aside: Aside.new(layout.exclusions.options.size, layout.categories_at.size),
   }
 
   swallowing_line = piece.swallowing_line(layout.cell_count)
@@ -227,7 +227,7 @@ pub fn Roster.new(layout: Layout) -> Roster {
   claim result.has_real_extremes()
 
   Roster {
-    excluded: Excluded { option_names: layout.exclusions.names },
+    excluded: Excluded { options: layout.exclusions.options },
     extremes: List.filled(layout.rules.size, Column.new()),
     dictionaries: List.filled(layout.categories_at.size, Dictionary.new()),
   }
@@ -344,7 +344,9 @@ fn Columns.add_row(edit self, layout: Layout, line: Size, row: [Text]) fails Pro
 
   id = unicode.trim(row[layout.id_at])
   if id.is_empty() { fail :in_row(line, :blank_id) }
-  if layout.exclusions.first_match(column => column.first_match(row[column.at])) is some(option) {
+  if layout.exclusions.first_match(
+    column => column.first_match(row[column.at], edit @aside.are_matched)
+  ) is some(option) {
     return @aside.push(id, option, i => @dictionaries[i].number_of(row[layout.categories_at[i]]))
   }
 
