@@ -39,5 +39,22 @@ expect_alike_in_time() {
   awk "BEGIN { exit $one > 7 * $shared }" || { echo "$1 took $one s, against $shared s"; exit 1; }
 }
 
-make_sheets 4 'for (k = 0; k < 40; k++) if (rand() < 0.25) has(int(k / 10), "L" k)'
-expect_alike_in_time rank
+# Prints a checksum of a table's rows, list by list, without their columns' names.
+lists_in() {
+  "$PROGRAM" "$@" --by total:highest | cut -d= -f2 | cksum
+}
+
+# The labels have to sort as their columns do.
+expect_alike() {
+  make_sheets "$@"
+  for command in rank lists counts passes 'explain 7'; do expect_alike_in_time $command; done
+  for command in lists counts; do
+    [ "$(lists_in $command one.csv -c all)" = "$(lists_in $command several.csv $several)" ] ||
+      { echo "$command differs"; exit 1; }
+  done
+}
+
+# Five of 100 labels, out of order. Then about 10 of 40, and then two of 4,000.
+expect_alike 5 'for (k = 4; k >= 0; k--) has(k, "C" k int(rand() * 20))'
+expect_alike 4 'for (k = 10; k < 50; k++) if (rand() < 0.25) has(int(k / 10) - 1, "L" k)'
+expect_alike 2 'for (k = 0; k < 2; k++) has(k, "school " k int(rand() * 2000))'
