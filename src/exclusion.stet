@@ -1,5 +1,5 @@
 // The labels that take a candidate out of every list, and which of them a row has.
-import ./categories { labels_in }
+import ./dictionary { labels_in }
 import ./list_name { ListName, Reading }
 import ./problem { Problem }
 

@@ -3,7 +3,7 @@
 import masks
 import cpu/simd
 import cpu/simd512
-import ./categories { Dictionary }
+import ./dictionary { Dictionary }
 import ./narrow { Narrow }
 import ./window { Cell, Window, lanes, size_of, start_of }
 

@@ -1,5 +1,5 @@
 import random
-import ./categories { Dictionary }
+import ./dictionary { Dictionary }
 
 type LabelCount = Int where 0 <= it <= 100
 

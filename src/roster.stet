@@ -6,8 +6,8 @@ part proofs/roster
 
 import csv
 import unicode
-import ./categories { Dictionary }
 import ./cuts
+import ./dictionary { Dictionary }
 import ./excluded { Aside, Excluded, Group }
 import ./exclusion { Exclusion, Exclusions }
 import ./ids { BatchIds, Numbers }

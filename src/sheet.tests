@@ -1,6 +1,6 @@
 import system { FakeDisk, FakeStdin }
-import ./categories { Dictionary }
 import ./counts
+import ./dictionary { Dictionary }
 import ./lists_table
 import ./model { Exam }
 import ./rank_table
