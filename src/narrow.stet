@@ -86,6 +86,25 @@ pub simd fn Narrow.widen(self, from: Size, edit numbers: [u64]) {
   }
 }
 
+// For a few numbers, this is quicker than `widen`.
+pub inline fn Narrow.get(self, i: Size) -> u64 {
+  require i < @count
+  claim result == @at(i)
+
+  var number = u64(0)
+  for byte in 0..@width {
+    invariant number == joined(@bytes, @count, i, byte)
+
+    number |= u64(@bytes[byte * @count + i]) << (8 * byte)
+  }
+
+  number
+}
+
+pub inline fn Narrow.prefetch(self, i: Size) {
+  for byte in 0..@width { @bytes.prefetch(byte * @count + i) }
+}
+
 pub fn Narrow.list(self) -> List<u64> {
   claim result.size == @count and every i, number in result { number == @at(i) }
 

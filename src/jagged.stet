@@ -1,0 +1,70 @@
+// Millions of short lists of numbers, which take a byte or two each if they're small.
+import ./narrow { Narrow }
+import ./records { prefetch_distance }
+
+const block_lists = 4096
+
+// Each full block is narrowed, and shared between copies. The lists since the last are end to end
+// in `numbers`, each up to its place in `ends`. `longest` is the size of the longest list.
+pub type Jagged {
+  pub readonly longest: Size = 0,
+  blocks: List<Frozen<Block>> = [],
+  ends: List<Size> = [],
+  numbers: List<u64> = [],
+}
+
+data Block { ends: List<Size>, numbers: Narrow }
+
+pub fn Jagged.new() -> Jagged { Jagged {} }
+
+pub fn Jagged.count(self) -> Size { @blocks.size * block_lists + @ends.size }
+
+pub inline fn Jagged.push(edit self, list: [u64]) {
+  @longest = max(@longest, list.size)
+  @numbers.extend(list)
+  @ends.push(@numbers.size)
+  if @ends.size == block_lists {
+    @blocks.push(Frozen.of(Block { ends: @ends, numbers: Narrow.of(@numbers) }))
+    @ends.clear()
+    @numbers.clear()
+  }
+}
+
+// Replaces `list` with the one at a position.
+pub inline fn Jagged.read(self, position: Size, edit list: List<u64>) {
+  require position < @count()
+
+  i = position % block_lists
+  list.clear()
+  block = @blocks.get(position / block_lists)
+    else return list.extend(@numbers[start_of(@ends, i)..@ends[i]])
+  for at in start_of(block.ends, i)..block.ends[i] { list.push(block.numbers.get(at)) }
+}
+
+inline fn start_of(ends: [Size], i: Size) -> Size {
+  if i == 0 { 0 } else { ends[i - 1] }
+}
+
+// In a loop that reads the lists at scattered `positions`, asks for the memory of later ones.
+pub inline fn Jagged.look_ahead(self, positions: [u32], done: Size) {
+  if positions.get(done + prefetch_distance) is some(far)
+      and @blocks.get(far / block_lists) is some(block) {
+    block.ends.prefetch(far % block_lists)
+  }
+
+  if positions.get(done + prefetch_distance / 2) is some(near)
+      and @blocks.get(near / block_lists) is some(block) {
+    block.numbers.prefetch(start_of(block.ends, near % block_lists))
+  }
+}
+
+test "lists come back as they were, from full blocks and from the last" (lists: [List<u64>; 3]) {
+  var jagged = Jagged.new(), found: List<u64> = [7]
+  count = each(2, block_lists, block_lists + 2)
+  for i in 0..count { jagged.push(lists[i % 3]) }
+  expect jagged.count() == count
+  for i in [0, 1, count - 2, count - 1] {
+    jagged.read(i, edit found)
+    expect found == lists[i % 3] and found.size <= jagged.longest
+  }
+}
