@@ -15,6 +15,7 @@
 9. Sums are exact: two candidates whose scores add up to the same number are equal under that rule, whatever the order of its columns.
 10. A name that a heading has whole means that column, and never a sum.
 11. If each line of a sheet is a candidate's whole row, stray quotes never lose one silently: `rank` prints them all, or refuses the sheet.
+12. A list has the same members and ranks whether its label shares a column with many others or not.
 
 ## Other rules
 - Spaces around a heading, an id, a score or a label are ignored, in the sheet and on the command line. That includes tabs, no-break spaces and the rest of Unicode's. Upper and lower case are different, so `OBC` and `obc` are two lists.

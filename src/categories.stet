@@ -3,7 +3,8 @@
 // A category column's cell has any number of labels, with `;` between them, and each label in each
 // column is a list. A candidate stores only the number that the column's dictionary gave their
 // cell.
-import ./dictionary { Dictionary, is_sorted_set, labels_in, sorted_set }
+import ./dictionary { Dictionary, SplitCells, has_label, is_sorted_set, labels_in, sorted_set }
+import ./jagged { Jagged }
 import ./narrow { Narrow }
 import ./records { Rows, Slot }
 
@@ -16,23 +17,47 @@ pub const overall: ListNumber = 0
 // has the list for each.
 pub data Cell { labels: Text, lists: List<ListNumber> }
 
-// A candidate's record has the number of their cell in `slot`. For each cell, `list_bits` says
-// which of the column's first 64 lists it's in.
+// A column's cells, as its dictionary left them. For each whole cell, `list_bits` says which of the
+// column's first 64 lists it's in. Split ones have their labels' numbers, and a list for each
+// label.
+pub type Cells =
+  | whole(cells: List<Cell>, list_bits: List<u64>)
+  | split(label_numbers: Jagged, list_by_label: List<ListNumber>)
+
+// A candidate's record has the number of their cell in `slot`. Each of `labels` has a list, from
+// `first_list` on.
 pub type Column {
   pub readonly name: Text,
-  pub readonly cells: List<Cell>,
+  pub readonly labels: List<Text>,
+  pub readonly cells: Cells,
   pub readonly slot: Slot,
   pub readonly first_list: ListNumber,
   pub readonly list_count: Size,
-  pub readonly list_bits: List<u64>,
 }
-  claim every cell in @cells {
-    is_rising(cell.lists)
-      and every list in cell.lists { @first_list <= list < @first_list + @list_count }
-  }
+  claim is_sorted_set(@labels) and @list_count == @labels.size
+  claim @cells.are_within(@first_list, @list_count)
 
-  claim @list_bits.size == @cells.size
-    and every i, cell in @cells { are_bits_of(@list_bits[i], cell.lists, @first_list) }
+spec fn Cells.are_within(self, first_list: Int, list_count: Int) -> Bool {
+  match self {
+    :whole(cells, list_bits) => list_bits.size == cells.size and every i, cell in cells {
+      is_rising(cell.lists)
+        and are_bits_of(list_bits[i], cell.lists, first_list)
+        and every list in cell.lists { first_list <= list < first_list + list_count }
+    }
+    :split(_, list_by_label) => every list in list_by_label {
+      first_list <= list < first_list + list_count
+    }
+  }
+}
+
+// The cell with this number is in a list.
+pub spec fn Cells.is_in(self, number: Int, list: Int) -> Bool {
+  match self {
+    :whole(cells, _) => cells.get(number) is some(cell) and any own in cell.lists { own == list }
+    :split(label_numbers, list_by_label) => label_numbers.lists.get(number) is some(own)
+      and any label in own { list_by_label.get(label) == list }
+  }
+}
 
 pub spec fn is_rising(numbers: [Int]) -> Bool {
   every j in 0..numbers.size {
@@ -66,13 +91,7 @@ pub fn Categories.new() -> Categories { Categories {} }
 pub fn Categories.of(names: [Text], dictionaries: [Dictionary], low_bit: Size) -> Categories {
   require names.size == dictionaries.size
   claim result.columns.size == names.size and result.start_at(low_bit)
-
-  // In every column, each cell is in the lists that are named after its labels, and in no others.
-  claim every number, column in result.columns {
-    column.cells.size == dictionaries[number].cells().size and every i, cell in column.cells {
-      result.are_named(cell.lists, names[number], labels_in(dictionaries[number].cells()[i]))
-    }
-  }
+  claim every i, column in result.columns { result.is_column_of(column, names[i], dictionaries[i]) }
 
   var lists = Categories.new()
   for done, dictionary in dictionaries {
@@ -84,9 +103,21 @@ pub fn Categories.of(names: [Text], dictionaries: [Dictionary], low_bit: Size) -
   lists
 }
 
-spec fn Categories.are_named(self, lists: [ListNumber], column: Str, labels: [Text]) -> Bool {
-  lists.size == labels.size
-    and every k, list in lists { @list_names.get(list) == "{column}={labels[k]}" }
+// Each of the dictionary's cells is in the lists that are named after its labels, and in no others.
+spec fn Categories.is_column_of(self, column: Column, name: Str, dictionary: Dictionary) -> Bool {
+  column.cells.are_those_of(dictionary.cells(), column.labels, column.first_list)
+    and every k, label in column.labels {
+      @list_names.get(column.first_list + k) == "{name}={label}"
+    }
+}
+
+// Every label of these texts is among `labels`, and each text is in the lists of just its own.
+spec fn Cells.are_those_of(self, texts: [Text], labels: [Text], first_list: Int) -> Bool {
+  every i, text in texts {
+    (every label: Text {
+      if has_label(text, label) { labels.has(label) }
+    }) and every k, label in labels { @is_in(i, first_list + k) == has_label(text, label) }
+  }
 }
 
 // The column's slot in the records starts at `low_bit`.
@@ -94,63 +125,82 @@ pub fn Categories.add_column(edit self, name: Str, column: Dictionary, low_bit: 
   claim @columns.size == old @columns.size + 1 and (old @columns).is_prefix_of(@columns)
   claim @columns[@columns.size - 1].slot.low_bit == low_bit
   claim (old @list_names).is_prefix_of(@list_names)
+  claim @columns.last() is some(added) and @is_column_of(added, name, column)
 
-  // Each cell is in the lists that are named after its labels, and in no others.
-  claim @columns.last() is some(added)
-    and added.cells.size == column.cells().size
-    and every i, cell in added.cells {
-      own = labels_in(column.cells()[i])
-      cell.lists.size == own.size
-        and every k, list in cell.lists { @list_names[list] == "{name}={own[k]}" }
-    }
-
-  labels_by_cell = column.numbers.map((cell, _) => labels_in(cell))
-  labels = sorted_set(labels_by_cell.flatten())
-  added = Column.new(name, labels_by_cell, labels, @list_names.size, low_bit)
-  @list_names.append(labels.map(label => "{name}={label}"))
+  added = Column.new(name, column, @list_names.size, low_bit)
+  @list_names.append(added.labels.map(label => "{name}={label}"))
   @columns.push(added)
 }
 
-// Each of `labels` gets a list, from `first_list` on.
-fn Column.new(
-  name: Str,
-  labels_by_cell: [List<Text>],
-  labels: [Text],
-  first_list: ListNumber,
-  low_bit: Size,
-) -> Column {
-  proved require is_sorted_set(labels), every own in labels_by_cell { is_sorted_set(own) }
-  claim result.first_list == first_list and result.list_count == labels.size
-  claim result.cells.size == labels_by_cell.size and result.slot.low_bit == low_bit
+fn Column.new(name: Str, dictionary: Dictionary, first_list: ListNumber, low_bit: Size) -> Column {
+  claim result.first_list == first_list and result.slot.low_bit == low_bit
+  claim result.cells.are_those_of(dictionary.cells(), result.labels, first_list)
 
-  // A cell is in the list of each of its labels, and in no other.
-  claim every i, cell in result.cells {
-    cell.lists.size == labels_by_cell[i].size
-      and every k, list in cell.lists { labels[list - first_list] == labels_by_cell[i][k] }
+  (labels, cells) = match dictionary {
+    :whole(whole) => whole_cells(whole.cells.map(cell => labels_in(cell)), first_list)
+    :split(split) => split_cells(split, first_list)
   }
 
-  var positions = Map<Text, Size>()
-  for position, label in labels {
-    invariant every known, at in positions { labels.get(at) == known }
+  slot = Slot { low_bit, width: u64(max(cells.count() - 1, 0)).bit_width() }
+  Column { name, list_count: labels.size, labels, cells, slot, first_list }
+}
 
-    positions[label] = position
+fn Cells.count(self) -> Size {
+  match self {
+    :whole(cells, _) => cells.size
+    :split(label_numbers, _) => label_numbers.count()
+  }
+}
+
+// Returns all the labels, and the cells.
+fn whole_cells(labels_by_cell: [List<Text>], first_list: ListNumber) -> (List<Text>, Cells) {
+  proved require every own in labels_by_cell { is_sorted_set(own) }
+  claim is_sorted_set(result.0) and result.1.are_within(first_list, result.0.size)
+  claim every i, own in labels_by_cell {
+    (every label in own { result.0.has(label) })
+      and every k, label in result.0 { result.1.is_in(i, first_list + k) == own.has(label) }
   }
 
+  labels = sorted_set(labels_by_cell.flatten())
+  lists = lists_by_label(labels, first_list)
   var cells = List<Cell>()
   for done, own in labels_by_cell {
     invariant cells.size == done and every i, cell in cells {
       are_lists_of(cell.lists, labels_by_cell[i], labels, first_list)
     }
 
-    lists = own.map(
-      label => ListNumber(first_list + (positions.get(label) else panic("every label has a list")))
-    )
-    cells.push(Cell { labels: own.join(";"), lists })
+    cells.push(Cell { labels: own.join(";"), lists: lists_for(own, lists) })
   }
 
-  slot = Slot { low_bit, width: u64(max(cells.size - 1, 0)).bit_width() }
   list_bits = cells.map(cell => bits_of(cell.lists, first_list))
-  Column { name, cells, slot, first_list, list_count: labels.size, list_bits }
+  (labels, :whole(cells, list_bits))
+}
+
+fn split_cells(split: SplitCells, first_list: ListNumber) -> (List<Text>, Cells) {
+  claim is_sorted_set(result.0) and result.1.are_within(first_list, result.0.size)
+  claim result.1.are_those_of(split.cells, result.0, first_list)
+
+  by_number = split.labels.map(label => label)
+  labels = sorted_set(by_number)
+  list_by_label = lists_for(by_number, lists_by_label(labels, first_list))
+  (labels, :split(split.label_numbers, list_by_label))
+}
+
+fn lists_by_label(labels: [Text], first_list: ListNumber) -> Map<Text, ListNumber> {
+  claim every label, list in result { labels.get(list - first_list) == label }
+
+  var lists = Map<Text, ListNumber>()
+  for position, label in labels {
+    invariant every known, list in lists { labels.get(list - first_list) == known }
+
+    lists[label] = first_list + position
+  }
+
+  lists
+}
+
+fn lists_for(labels: [Text], lists: Map<Text, ListNumber>) -> List<ListNumber> {
+  labels.map(label => lists.get(label) else panic("every label has a list"))
 }
 
 spec fn are_lists_of(lists: [ListNumber], own: [Text], labels: [Text], first_list: Int) -> Bool {
@@ -165,6 +215,83 @@ fn bits_of(lists: [ListNumber], first_list: ListNumber) -> u64 {
     if 0 <= list - first_list < 64 { bits |= u64(1) << (list - first_list) }
   }
 
+  bits
+}
+
+// Works out one cell's `lists` at a time, and keeps its memory for the next.
+pub type CellReader { pub readonly lists: List<ListNumber> = [], labels: List<u64> = [] }
+
+pub fn CellReader.new() -> CellReader { CellReader {} }
+
+// Reads a row's cell. It's quickest if the rows are read in order.
+pub inline fn CellReader.read(edit self, column: Column, cell_numbers: [u32], row: Size) {
+  claim row < cell_numbers.size and is_rising(@lists)
+  claim every list: Int {
+    column.cells.is_in(cell_numbers[row], list) == any own in @lists { own == list }
+  }
+
+  @lists.clear()
+  match column.cells {
+    :whole(cells, _) => for list in cells[cell_numbers[row]].lists { @lists.push(list) }
+    :split(label_numbers, list_by_label) => {
+      label_numbers.look_ahead(cell_numbers, row)
+      label_numbers.read(cell_numbers[row], edit @labels)
+      for label in @labels { @lists.push(list_by_label[Int(label)]) }
+      if @lists.size <= max_few_lists { sort_few(edit @lists) } else { @lists.sort() }
+      @lists.dedup()
+    }
+  }
+}
+
+const max_few_lists = 16
+
+// An insertion sort that never branches on the order, which can't be predicted.
+inline fn sort_few(edit lists: [ListNumber]) {
+  for done in 1..lists.size {
+    var carried = lists[done]
+    for i in 0..done {
+      (lists[i], carried) = (min(lists[i], carried), max(lists[i], carried))
+    }
+
+    lists[done] = carried
+  }
+}
+
+// No cell has more labels than this.
+pub fn Column.most_labels(self) -> Size {
+  match @cells {
+    :whole(cells, _) => cells.map(cell => cell.lists.size).max() else 0
+    :split(label_numbers, _) => label_numbers.longest
+  }
+}
+
+// Returns which of the column's first 64 lists each of these cells is in.
+pub fn Column.list_bits(self, cell_numbers: [u32]) -> List<u64> {
+  claim result.size == cell_numbers.size and every row, bits in result {
+    every k in 0..64 {
+      has_bit(bits, k) == @cells.is_in(cell_numbers[row], @first_list + k)
+    }
+  }
+
+  match @cells {
+    :whole(_, list_bits) => cell_numbers.map(number => list_bits[number])
+    :split(label_numbers, list_by_label) => {
+      label_bits = list_by_label.map(list => bits_of([list], @first_list))
+      var by_row = List<u64>(), labels = List<u64>()
+      for row, number in cell_numbers {
+        label_numbers.look_ahead(cell_numbers, row)
+        label_numbers.read(number, edit labels)
+        by_row.push(union_of(labels, label_bits))
+      }
+
+      by_row
+    }
+  }
+}
+
+inline fn union_of(labels: [u64], label_bits: [u64]) -> u64 {
+  var bits = u64(0)
+  for label in labels { bits |= label_bits[Int(label)] }
   bits
 }
 

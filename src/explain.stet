@@ -1,6 +1,6 @@
 // Says, for a person to read, why candidates are where they are.
 import printf
-import ./categories { ListNumber, overall }
+import ./categories { CellReader, ListNumber, overall }
 import ./merit { Merit }
 import ./page { Page }
 import ./problem { Problem }
@@ -81,9 +81,13 @@ fn sweep_for(merit: Merit, wanted: [Candidate]) -> Watch {
 
 // Returns the lists that a candidate belongs to, in order.
 fn lists_of(merit: Merit, candidate: Candidate) -> List<ListNumber> {
-  var lists: List<ListNumber> = [overall]
+  var lists: List<ListNumber> = [overall], cell = CellReader.new()
   cell_numbers = merit.categories.cell_numbers(merit.records.select([candidate]))
-  for i, column in merit.categories.columns { lists.extend(column.cells[cell_numbers[i][0]].lists) }
+  for i, column in merit.categories.columns {
+    cell.read(column, cell_numbers[i], 0)
+    lists.extend(cell.lists)
+  }
+
   lists
 }
 

@@ -11,6 +11,7 @@ pub type Jagged {
   blocks: List<Frozen<Block>> = [],
   ends: List<Size> = [],
   numbers: List<u64> = [],
+  pub readonly lists: ProofOnly<List<List<u64>>> = proof_only([]),
 }
 
 data Block { ends: List<Size>, numbers: Narrow }
@@ -21,12 +22,23 @@ pub fn Jagged.count(self) -> Size { @blocks.size * block_lists + @ends.size }
 
 pub inline fn Jagged.push(edit self, list: [u64]) {
   @longest = max(@longest, list.size)
+  @lists = proof_only(@lists + [list])
   @numbers.extend(list)
   @ends.push(@numbers.size)
   if @ends.size == block_lists {
     @blocks.push(Frozen.of(Block { ends: @ends, numbers: Narrow.of(@numbers) }))
     @ends.clear()
     @numbers.clear()
+  }
+}
+
+// Adds the lists of `later`, with each number replaced by the one at that position in `renumbered`.
+pub fn Jagged.append(edit self, later: Jagged, renumbered: [u32]) {
+  var list = List<u64>()
+  for position in 0..later.count() {
+    later.read(position, edit list)
+    for edit number in list { number = renumbered[Int(number)] }
+    @push(list)
   }
 }
 
@@ -45,16 +57,21 @@ inline fn start_of(ends: [Size], i: Size) -> Size {
   if i == 0 { 0 } else { ends[i - 1] }
 }
 
-// In a loop that reads the lists at scattered `positions`, asks for the memory of later ones.
+// In a loop that reads the lists at scattered `positions`, asks for the memory of later ones. It
+// does a group at once, so that the waits overlap.
 pub inline fn Jagged.look_ahead(self, positions: [u32], done: Size) {
-  if positions.get(done + prefetch_distance) is some(far)
-      and @blocks.get(far / block_lists) is some(block) {
-    block.ends.prefetch(far % block_lists)
+  if done % prefetch_distance != 0 { return }
+  near = positions[min(done + prefetch_distance, positions.size)..]
+  far = near[min(prefetch_distance, near.size)..]
+  for position in far.first_items(prefetch_distance) {
+    block = @blocks.get(position / block_lists) else continue
+    block.ends.prefetch(position % block_lists)
   }
 
-  if positions.get(done + prefetch_distance / 2) is some(near)
-      and @blocks.get(near / block_lists) is some(block) {
-    block.numbers.prefetch(start_of(block.ends, near % block_lists))
+  for position in near.first_items(prefetch_distance) {
+    block = @blocks.get(position / block_lists) else continue
+    block.numbers.prefetch(start_of(block.ends, position % block_lists))
+    block.numbers.prefetch(block.ends[position % block_lists])
   }
 }
 

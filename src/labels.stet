@@ -33,14 +33,14 @@ data LongEntry {
 }
 
 pub type Labels {
-  pub readonly dictionary: Dictionary = Dictionary.new(),
+  pub readonly dictionary: Dictionary,
   numbers: List<u64> = [],
   short: List<u64> = List.filled(1 << short_bits, unused_short),
   long: List<LongEntry> = List.filled(1 << long_bits, LongEntry {}),
   long_entries: Size = 0,
 } where short.size == 1 << short_bits, long.size == 1 << long_bits
 
-pub fn Labels.new() -> Labels { Labels {} }
+pub fn Labels.new(room: Size) -> Labels { Labels { dictionary: Dictionary.new(room) } }
 
 pub simd fn Labels.add(edit self, window: Window, column: Size) {
   simd512.enable()

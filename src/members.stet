@@ -5,7 +5,7 @@ import masks
 import cpu/filters
 import cpu/simd512
 import sorted/numbers
-import ./categories { Categories, Column, ListNumber, overall }
+import ./categories { Categories, CellReader, Column, ListNumber, overall }
 
 // A candidate's position in a page.
 pub type Row = u16
@@ -39,9 +39,7 @@ pub spec fn Members.has_column(self, column: Column, cell_numbers: [u32]) -> Boo
 }
 
 pub spec fn is_member(column: Column, cell_numbers: [u32], list: Int, row: Int) -> Bool {
-  cell_numbers.get(row) is some(number)
-    and column.cells.get(number) is some(cell)
-    and any own in cell.lists { own == list }
+  cell_numbers.get(row) is some(number) and column.cells.is_in(number, list)
 }
 
 // Rows are tested for a list this many at a time.
@@ -91,6 +89,7 @@ simd fn Members.scan(edit self, column: Column, cell_numbers: [u32]) {
   claim @has_column(column, cell_numbers)
 
   simd512.enable()
+  list_bits = column.list_bits(cell_numbers)
   var marks = List.filled(cell_numbers.size.round_up(lanes), u16(0))
   var found = List.filled(marks.size + lanes, Row(0))
 
@@ -98,13 +97,10 @@ simd fn Members.scan(edit self, column: Column, cell_numbers: [u32]) {
   for first in 0..column.list_count by 16 {
     invariant every row in cell_numbers.size..marks.size { marks[row] == 0 }
 
-    list_bits = column.list_bits[..]
-    for row, cell in cell_numbers {
-      invariant every done in 0..row {
-        list_bits.get(cell_numbers[done]) is some(bits) and marks[done] == u16.wrap(bits >> first)
-      }
+    for row, bits in list_bits {
+      invariant every done in 0..row { marks[done] == u16.wrap(list_bits[done] >> first) }
 
-      marks[row] = u16.wrap(list_bits[cell] >> first)
+      marks[row] = u16.wrap(bits >> first)
     }
 
     for bit in 0..min(column.list_count - first, 16) {
@@ -243,9 +239,10 @@ fn sorted_pairs(column: Column, cell_numbers: [u32]) -> List<u64> {
     }
   }
 
-  var pairs = List<u64>()
-  for row, cell in cell_numbers {
-    lists = column.cells[cell].lists[..]
+  var pairs = List<u64>(), cell = CellReader.new()
+  for row in 0..cell_numbers.size {
+    cell.read(column, cell_numbers, row)
+    lists = cell.lists[..]
     for done, list in lists {
       invariant are_pairs_of(
         pairs,

@@ -1,5 +1,6 @@
 import random
-import ./dictionary { Dictionary }
+import ./dictionary { Dictionary, default_room }
+import ./samples { lists_of_cell }
 
 type LabelCount = Int where 0 <= it <= 100
 
@@ -10,7 +11,7 @@ test "each list has just its own rows in order, with few labels or many" (
 ) {
   var rng = random.new(seed), categories = Categories.new(), cell_numbers = List<List<u32>>()
   for labels in label_counts {
-    var dictionary = Dictionary.new()
+    var dictionary = Dictionary.new(each(default_room, 0))
     _ = dictionary.number_of(List.filled_by(labels, label => "{label}").join(";"))
     cell_numbers.push(List.filled_by(row_count, _ => {
       dictionary.number_of(
@@ -24,7 +25,7 @@ test "each list has just its own rows in order, with few labels or many" (
   var expected = List.filled(categories.list_names.size, List<Row>())
   for i, column in categories.columns {
     for row, cell in cell_numbers[i] {
-      for list in column.cells[cell].lists { expected[list].push(Row(row)) }
+      for list in lists_of_cell(column, cell) { expected[list].push(Row(row)) }
     }
   }
 
@@ -39,7 +40,7 @@ test "each list has just its own rows in order, with few labels or many" (
 }
 
 test "the last row of the largest page is in its list" {
-  var dictionary = Dictionary.new(), categories = Categories.new()
+  var dictionary = Dictionary.new(each(default_room, 0)), categories = Categories.new()
   _ = dictionary.number_of(List.filled_by(each(1, 70), label => "b{label}").join(";"))
   (blank, wanted) = (dictionary.number_of(""), dictionary.number_of("a"))
   categories.add_column("c", dictionary, 0)

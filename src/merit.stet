@@ -57,8 +57,7 @@ pub fn Merit.page(self, number: Size, take candidates: List<Candidate>, rows: Ro
 
 // The cell that a candidate's record has in a column is in this list.
 spec fn Merit.is_in(self, candidate: Candidate, column: Column, list: Int) -> Bool {
-  column.cells.get(@records.number(column.slot, candidate)) is some(cell)
-    and any own in cell.lists { own == list }
+  column.cells.is_in(@records.number(column.slot, candidate), list)
 }
 
 pub fn Merit.decider(self, a: Candidate, b: Candidate) -> Decider {

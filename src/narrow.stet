@@ -91,6 +91,7 @@ pub inline fn Narrow.get(self, i: Size) -> u64 {
   require i < @count
   claim result == @at(i)
 
+  if @width == 1 { return @bytes[i] }
   var number = u64(0)
   for byte in 0..@width {
     invariant number == joined(@bytes, @count, i, byte)

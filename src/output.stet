@@ -135,7 +135,7 @@ pub inline fn Snippets.push_cell(edit self, cell: [u8]) {
   if cell.any(byte => needs_quotes.has(byte)) { @push(quoted(cell)) } else { @push(cell) }
 }
 
-fn Snippets.push(edit self, text: [u8]) {
+pub fn Snippets.push(edit self, text: [u8]) {
   var head = [u8(0); head_bytes]
   size = min(text.size, head_bytes)
   head[..size].copy_from(text[..size])

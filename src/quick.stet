@@ -62,7 +62,7 @@ type Columns {
 fn Columns.new(layout: Layout) -> Columns {
   Columns {
     scores: List.filled(layout.rules.size, Column.new()),
-    labels: List.filled_by(layout.categories_at.size, _ => Labels.new()),
+    labels: List.filled_by(layout.categories_at.size, _ => Labels.new(layout.dictionary_room)),
     aside: Aside.new(layout.exclusions.options.size, layout.categories_at.size),
   }
 }

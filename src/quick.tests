@@ -1,9 +1,8 @@
 import sim
-import ./categories { Categories }
 import ./exclusion { Exclusion }
 import ./roster { Piece, Request }
 import ./rule { Rule }
-import ./samples { batch_rows }
+import ./samples { batch_rows, whole_cells }
 
 const header = "roll,name,total,born,quota\n"
 
@@ -20,10 +19,13 @@ fn expect_same_as_plain(rows: Str, wanted: Request = request) {
   layout = Layout.new(wanted, Piece { first_line: 1, bytes: header.bytes.list() })
   piece = Piece { first_line: 2, bytes: rows.bytes.list() }
   plain = Batch.read(layout, piece) catch _ { return expect_refused(layout, rows) }
-  expect read(layout, rows) == plain
+  at_once = read(layout, rows) else panic("the rows are good")
+  expect at_once.parts == plain.parts and at_once.excluded == plain.excluded
+  expect whole_cells(at_once.dictionaries) == whole_cells(plain.dictionaries)
 
   in_parts = read(layout, rows, 37) else panic("the rows are good")
-  expect batch_rows(in_parts) == batch_rows(plain) and in_parts.dictionaries == plain.dictionaries
+  expect batch_rows(in_parts) == batch_rows(plain)
+  expect whole_cells(in_parts.dictionaries) == whole_cells(plain.dictionaries)
 }
 
 fn expect_refused(layout: Layout, rows: Str) { expect read(layout, rows) is none }
@@ -119,7 +121,7 @@ const excluding = Request {
 // Returns the id, scores and cell of each who is kept, and then the id, option and cell of each who
 // is excluded. The two readers may number the cells differently.
 fn contents(batch: Batch) -> (List<(List<u8>, List<Text>, Text)>, List<(List<u8>, u64, Text)>) {
-  cells = Categories.of(["quota"], batch.dictionaries, 0).columns[0].cells.map(cell => cell.labels)
+  cells = whole_cells(batch.dictionaries)[0]
   kept = batch_rows(batch).map(((id, scores, numbers)) => (id, scores, cells[Int(numbers[0])]))
   group = batch.excluded else return (kept, [])
   (ids, options, numbers) =

@@ -2,9 +2,10 @@
 // page's rows while they're still in its cache.
 import cores
 import tasks
-import ./categories { Categories, ListNumber, overall }
+import ./categories { Categories, CellReader, ListNumber, overall }
 import ./excluded { Group }
 import ./keys { Decider }
+import ./label_writer { LabelWriter }
 import ./members { Members }
 import ./output { RankWriter, Snippets, number_room, put_byte }
 import ./page { Page }
@@ -33,7 +34,7 @@ pub inline fn write<E: Copy>(results: Results, print: concurrent fn([u8]) fails 
     List.filled_by(groups.size, number => number),
     :in_order,
     (),
-    number => excluded_rows(cells, groups[number]),
+    number => excluded_rows(results.merit.categories, cells, groups[number]),
     (edit _, take bytes) => print(bytes),
   )
 }
@@ -72,18 +73,27 @@ fn wait_for_ranks(page: Page) -> Ranks {
   }
 }
 
-// What a row needs from the cells of all the category columns, which are numbered in one series.
-// `first_cells` has each column's first number, and `room` is enough for a cell from each.
-type CellTable { labels: Snippets, lists: List<CellLists>, first_cells: List<Size>, room: Size }
+// What a row needs from the cells of all the category columns. The whole ones are numbered in one
+// series, and `room` is enough for a cell from each column.
+type CellTable { labels: Snippets, lists: List<CellLists>, columns: List<ColumnCells>, room: Size }
+
+type ColumnCells = whole(first_cell: Size) | split(LabelWriter)
 
 // Most cells have just one list, so it's kept where it's quickest to reach.
 data CellLists { count: Size, first: ListNumber, others: List<ListNumber> }
 
 fn CellTable.new(categories: Categories) -> CellTable {
-  var labels = List<Text>(), lists = List<CellLists>(), first_cells = List<Size>(), room = 0
+  var labels = List<Text>(), lists = List<CellLists>(), columns = List<ColumnCells>(), room = 0
   for column in categories.columns {
-    first_cells.push(lists.size)
-    for cell in column.cells {
+    :whole(cells, _) = column.cells else {
+      writer = LabelWriter.new(column)
+      room += writer.room + number_room * column.most_labels()
+      columns.push(:split(writer))
+      continue
+    }
+
+    columns.push(:whole(lists.size))
+    for cell in cells {
       labels.push(cell.labels)
       others = cell.lists[min(1, cell.lists.size)..].list()
       lists.push(CellLists {
@@ -93,11 +103,11 @@ fn CellTable.new(categories: Categories) -> CellTable {
       })
     }
 
-    room += number_room * (column.cells.map(cell => cell.lists.size).max() else 0)
+    room += number_room * column.most_labels()
   }
 
   snippets = Snippets.of(",", labels, ",")
-  CellTable { labels: snippets, lists, first_cells, room: room + snippets.room * first_cells.size }
+  CellTable { labels: snippets, lists, columns, room: room + snippets.room * columns.size }
 }
 
 // Where a list's next member is among the page's, where its members end, and how its last rank was
@@ -189,9 +199,9 @@ inline fn ranked_rows(
   ids = results.ids.cells(results.ids.tags(page.candidates, rows))
   var cursors = Cursors.new(page.members)
   var overall_writer = RankWriter.new()
-  all_cell_numbers = results.merit.categories.cell_numbers(rows)
-  columns =
-    List.filled_by(cells.first_cells.size, i => (cells.first_cells[i], all_cell_numbers[i][..]))
+  categories = results.merit.categories
+  cell_numbers = categories.cell_numbers(rows)
+  var reader = CellReader.new()
 
   var out = List<u8>()
   room = number_room + ids.room() + reasons.room + cells.room
@@ -200,8 +210,27 @@ inline fn ranked_rows(
     var at = overall_writer.put_or_dash(edit buffer, start, rank)
     at = ids.put(edit buffer, at, row)
     at = reasons.put(edit buffer, at, reason)
-    for (first_cell, cell_numbers) in columns {
-      cell = first_cell + cell_numbers[row]
+    for i, column in cells.columns {
+      cell = match column {
+        :whole(first_cell) => first_cell + cell_numbers[i][row]
+        :split(writer) => {
+          reader.read(categories.columns[i], cell_numbers[i], row)
+          at = writer.put(edit buffer, at, reader.lists)
+          for k, list in reader.lists {
+            if k > 0 { at = put_byte(edit buffer, at, ';') }
+            at = cursors.put_next(
+              edit buffer,
+              at,
+              list,
+              ranks.members,
+              cursor => is_next(cursor, row),
+            )
+          }
+
+          continue
+        }
+      }
+
       at = cells.labels.put(edit buffer, at, cell)
       lists = cells.lists[cell]
       if lists.count == 0 { continue }
@@ -245,20 +274,24 @@ inline fn Cursors.put_next(
   cursor.writer.put(edit buffer, at, rank)
 }
 
-fn excluded_rows(cells: CellTable, group: Group) -> List<u8> {
+fn excluded_rows(categories: Categories, cells: CellTable, group: Group) -> List<u8> {
   ids = group.ids.cells()
   reason = Snippets.of(",", ["(excluded)"], "")
-  cell_numbers = group.cell_numbers.map(numbers => numbers.list())
-  var out = List<u8>()
+  cell_numbers = group.cell_numbers.map(numbers => numbers.list().map(number => u32(number)))
+  var out = List<u8>(), reader = CellReader.new()
   room = number_room + ids.room() + reason.room + cells.room
   output.add_rows(edit out, group.count(), room, (row, edit buffer, start) => {
     var at = put_byte(edit buffer, start, '-')
     at = ids.put(edit buffer, at, row)
     at = reason.put(edit buffer, at, 0)
-    for i, first_cell in cells.first_cells {
-      cell = first_cell + Int(cell_numbers[i][row])
-      at = cells.labels.put(edit buffer, at, cell)
-      for k in 0..cells.lists[cell].count {
+    for i, column in cells.columns {
+      reader.read(categories.columns[i], cell_numbers[i], row)
+      at = match column {
+        :whole(first_cell) => cells.labels.put(edit buffer, at, first_cell + cell_numbers[i][row])
+        :split(writer) => writer.put(edit buffer, at, reader.lists)
+      }
+
+      for k in 0..reader.lists.size {
         if k > 0 { at = put_byte(edit buffer, at, ';') }
         at = put_byte(edit buffer, at, '-')
       }

@@ -7,7 +7,7 @@ part proofs/roster
 import csv
 import unicode
 import ./cuts
-import ./dictionary { Dictionary }
+import ./dictionary { Dictionary, default_room }
 import ./excluded { Aside, Excluded, Group }
 import ./exclusion { Exclusion, Exclusions }
 import ./ids { BatchIds, Numbers }
@@ -26,6 +26,7 @@ pub data Request {
   category_columns: List<Text> = [],
   marks: List<Mark> = [],
   exclusions: List<Exclusion> = [],
+  dictionary_room: Size = default_room,
 }
 
 // Each column that has a mark, once. It's read and packed as if for a rule that allows blanks.
@@ -55,6 +56,7 @@ pub data Layout {
   rules: List<(Source, Rule)>,
   categories_at: List<Size>,
   exclusions: Exclusions,
+  dictionary_room: Size,
 }
 
 pub fn Layout.new(request: Request, first: Piece) -> Layout fails Problem {
@@ -70,6 +72,7 @@ pub fn Layout.new(request: Request, first: Piece) -> Layout fails Problem {
         .map(rule => (Source.column(position_in(header, rule.column)), rule)),
     categories_at: request.category_columns.map(name => position_in(header, name)),
     exclusions: exclusions_in(header, request.exclusions),
+    dictionary_room: request.dictionary_room,
   }
 
   for mark in request.marks {
@@ -126,7 +129,7 @@ pub fn Batch.read(layout: Layout, piece: Piece) -> Batch fails Problem {
   var columns = Columns {
     ids: Texts.new(),
     scores: List.filled(layout.rules.size, Column.new()),
-    dictionaries: List.filled(layout.categories_at.size, Dictionary.new()),
+    dictionaries: List.filled(layout.categories_at.size, Dictionary.new(layout.dictionary_room)),
     cell_numbers: List.filled(layout.categories_at.size, List<u64>()),
     aside: Aside.new(layout.exclusions.options.size, layout.categories_at.size),
   }
@@ -229,7 +232,7 @@ pub fn Roster.new(layout: Layout) -> Roster {
   Roster {
     excluded: Excluded { options: layout.exclusions.options },
     extremes: List.filled(layout.rules.size, Column.new()),
-    dictionaries: List.filled(layout.categories_at.size, Dictionary.new()),
+    dictionaries: List.filled(layout.categories_at.size, Dictionary.new(layout.dictionary_room)),
   }
 }
 

@@ -1,5 +1,7 @@
 // Generated score sheets, and the plain versions that the packed keys are compared with.
 import random
+import ./categories { CellReader, ListNumber }
+import ./dictionary { Dictionary }
 import ./exclusion { Exclusion }
 import ./field { Field }
 import ./keys { Keys }
@@ -91,6 +93,20 @@ pub fn batch_rows(batch: Batch) -> List<(List<u8>, List<Text>, List<u64>)> {
       )
     })
   })
+}
+
+// Returns each column's cells by number, for a sheet that has too few for them to be split.
+pub fn whole_cells(dictionaries: [Dictionary]) -> List<List<Text>> {
+  dictionaries.map(dictionary => {
+    :whole(whole) = dictionary else panic("the cells are whole")
+    whole.cells.map(cell => cell)
+  })
+}
+
+pub fn lists_of_cell(column: categories.Column, number: u32) -> List<ListNumber> {
+  var cell = CellReader.new()
+  cell.read(column, [number], 0)
+  cell.lists
 }
 
 pub fn written_scores(stored: Stored) -> List<Text> {

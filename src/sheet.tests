@@ -1,12 +1,14 @@
 import system { FakeDisk, FakeStdin }
 import ./counts
-import ./dictionary { Dictionary }
+import ./dictionary { default_room }
+import ./exclusion { Exclusion }
+import ./explain
 import ./lists_table
 import ./model { Exam }
 import ./rank_table
 import ./results { Results }
 import ./rule { Rule }
-import ./samples { PageSize, Paper, Printed, exam_request, written_scores }
+import ./samples { PageSize, Paper, Printed, exam_request, whole_cells, written_scores }
 import ./texts { Texts }
 
 with Fs, Disk, FileInfo, FileControl = FakeDisk.new()
@@ -25,13 +27,13 @@ fn read_in_pieces(sheet: Str, piece_bytes: Size) -> Roster {
 const awkward = "roll,total,quota\r\nA,7,x\r\n\"B\n\"\"2\",,\"y,z\"\n\n\u{feff}C,-0.25,x\nD,1.5,w"
 
 // Returns all that a roster says, however it was cut into batches.
-fn Roster.contents(self) -> (Texts?, List<Text>, List<Dictionary>, List<u32>) {
+fn Roster.contents(self) -> (Texts?, List<Text>, List<List<Text>>, List<u32>) {
   scores = @parts.flat_map(part => written_scores(part.scores[0]))
   cell_numbers = @parts.flat_map(part => {
     part.cell_numbers[0].list().map(number => part.renumbered[0][Int(number)])
   })
 
-  (@id_texts, scores, @dictionaries, cell_numbers)
+  (@id_texts, scores, whole_cells(@dictionaries), cell_numbers)
 }
 
 test "a sheet reads the same in pieces of any size" {
@@ -200,6 +202,52 @@ test "the tables match a slow model, however the sheet was cut into pieces" (
   expect counts.table_of(results) == exam.counts().bytes
 }
 
+// With no room, a piece's cells are split after its first with a `;`, and so are the roster's.
+test "the tables match a slow model when the cells are split" (
+  exam: Exam,
+  piece_bytes: PieceBytes,
+  page_size: PageSize,
+) {
+  results = expect_models_tables(exam, piece_bytes, page_size, 0)
+  expect counts.table_of(results) == exam.counts().bytes
+}
+
+const odd_labels: List<Str> = [
+  "",
+  "a",
+  " b ",
+  "x,y",
+  "5'6\"\"",
+  "two\nlines",
+  "longer than a snippet's head",
+]
+
+test "every command prints split cells as it does whole ones" (
+  cells: List<List<u8>>,
+  piece_bytes: PieceBytes,
+) {
+  var sheet = "roll,total,status,quota\n0,0,,a;b\n"
+  for i, picks in cells {
+    labels = picks.first_items(3).map(pick => odd_labels[pick % 7])
+    sheet.add("{i + 1},{i % 3},{i % 4},\"{labels.join(";")}\"\n")
+  }
+
+  io.save("sheet.csv", sheet)
+  whole = Request { ..request, exclusions: [Exclusion.read("status=2") else panic("it's one")] }
+  expect all_reports(Request { ..whole, dictionary_room: 0 }, cells.size + 1, piece_bytes)
+    == all_reports(whole, cells.size + 1, 1 << 20)
+}
+
+fn all_reports(wanted: Request, count: Size, piece_bytes: Size) -> Text {
+  results = Results.new(wanted, read("sheet.csv", wanted, piece_bytes), 1024)
+  with Printed = Paper {} {
+    rank_table.write(results, bytes => Printed.add(bytes))
+    lists_table.write(results, bytes => Printed.add(bytes))
+    Printed.add(counts.table_of(results))
+    Printed.text() + explain.entries(results, List.filled_by(count, id => "{id}"))
+  }
+}
+
 // One test's budget would give plain exams too few runs, so two share the sizes.
 type FewBytes = PieceBytes where it <= 20
 type MoreBytes = PieceBytes where it > 20
@@ -220,9 +268,14 @@ test "a plain exam's tables match a slow model, in larger pieces" (
   _ = expect_models_tables(exam.plain(), piece_bytes, page_size)
 }
 
-fn expect_models_tables(exam: Exam, piece_bytes: PieceBytes, page_size: PageSize) -> Results {
+fn expect_models_tables(
+  exam: Exam,
+  piece_bytes: PieceBytes,
+  page_size: PageSize,
+  dictionary_room: Size = default_room,
+) -> Results {
   io.save("exam.csv", exam.sheet())
-  roster = read("exam.csv", exam_request(exam), piece_bytes)
+  roster = read("exam.csv", Request { ..exam_request(exam), dictionary_room }, piece_bytes)
   results = Results.new(exam_request(exam), roster, 1024, page_size)
   with Printed = Paper {} {
     rank_table.write(results, bytes => Printed.add(bytes))
