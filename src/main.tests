@@ -355,6 +355,56 @@ test "an exclusion is refused just when it could be a slip and no row has its la
   })
 }
 
+fn other_capitals(column: Str, found: Str, named: Str) -> CommandResult {
+  refused(
+    1,
+    "a candidate has the label '{found}' in {column}, and an option names '{named}', which differs only in its capitals",
+  )
+}
+
+test "a label in other capitals doesn't escape an exclusion, or its list's mark" with scenarios {
+  with_tool(() => {
+    expect run_command(
+      "rank - --by total:highest --exclude status=absent",
+      input: "roll,total,status\nA1,90,late;Absent\nA2,80,absent\nA3,70,\n",
+    ) == other_capitals("status", "Absent", "absent")
+    expect run_command(
+      "lists - --by total:highest -c category --qualify total:min:50 --qualify total:min:40:category=OBC",
+      input: "roll,total,category\nA1,90,GEN\nA2,45,OBC\nA3,48,Obc\n",
+    ) == other_capitals("category", "Obc", "OBC")
+  })
+}
+
+test "other capitals are fine if they're named, or only the excluded have them, or no option cares"
+    with scenarios {
+  sheet = """
+    roll,total,category,status
+    A1,99,Obc,Absent
+    A2,98,GEN,absent;ABSENT
+    A3,97,GEN,"absent;copied, reported"
+    A4,45,OBC,
+    A5,42,obc,
+    A6,60,gen,
+    A7,55,GEN,
+    """
+  options = "--qualify total:min:50 --qualify total:min:40:category=OBC"
+    + " --qualify total:min:40:category=obc --exclude status=absent --exclude status=Absent"
+    + " --exclude 'status=copied, reported' --exclude status=debarred"
+  with_tool(() => {
+    expect run_command("rank - --by total:highest -c category {options}", input: sheet)
+      == printed("""
+        rank,id,placed_by,category,category_rank
+        1,A6,(top),gen,1
+        2,A7,total,GEN,1
+        -,A4,(unqualified),OBC,1
+        -,A5,(unqualified),obc,1
+        -,A1,(excluded),Obc,-
+        -,A2,(excluded),GEN,-
+        -,A3,(excluded),GEN,-
+        """)
+  })
+}
+
 fn rank_percentiles(options: Str) -> CommandResult {
   run_command("rank - {by_percentile} {options}", input: percentiles)
 }
