@@ -405,6 +405,57 @@ test "other capitals are fine if they're named, or only the excluded have them, 
   })
 }
 
+// Spellings of the same `word` differ only in the case of the letters A to Z.
+table Spelling | label: Str | word: Int {
+  lower        | "sc"       | 0
+  upper        | "SC"       | 0
+  mixed        | "Sc"       | 0
+  longer       | "SCs"      | 1
+  accent       | "é"        | 2
+  upper_accent | "É"        | 3
+}
+
+data Naming { column: Int where 0 <= it <= 1, spelling: Spelling, is_mark: Bool }
+
+// A blank line sends the sheet to the plain reader. Its first row is excluded, and has every label.
+test "a sheet is refused just when someone who isn't excluded has an unnamed spelling of a named label" (
+  namings: [Naming; 2],
+  rows: [[[Spelling?; 2]; 2]; 2],
+) with scenarios {
+  all = Spelling.all.map(spelling => spelling.label).join(";")
+  var sheet = "roll,total,c0,c1\n{each("", "\n")}X,1,{all},{all}\n"
+  var refusals = List<CommandResult>()
+  for id, row in rows {
+    cells = row.map(cell => cell.filter_map(spelling => spelling))
+    sheet.add("{id},1,{cells.map(cell => labels_cell(cell.map(own => own.label))).join(",")}\n")
+    if namings.any(naming => not naming.is_mark and cells[naming.column].has(naming.spelling)) {
+      continue
+    }
+
+    for naming in namings {
+      for own in cells[naming.column] {
+        is_named = namings.any(other => other.column == naming.column and other.spelling == own)
+        if own.word == naming.spelling.word and not is_named {
+          refusals.push(other_capitals("c{naming.column}", own.label, naming.spelling.label))
+        }
+      }
+    }
+  }
+
+  var options = "--by total:highest --exclude roll=X"
+  for i, naming in namings {
+    option = if naming.is_mark { "--qualify total:{["min", "max"][i]}:1:" } else { "--exclude " }
+    options.add(" {option}c{naming.column}={naming.spelling.label}")
+    category = " -c c{naming.column}"
+    if naming.is_mark and not options.contains(category) { options.add(category) }
+  }
+
+  with_tool(() => {
+    result = run_command("passes - {options}", input: sheet)
+    expect if refusals.is_empty() { result.exit_code == 0 } else { refusals.has(result) }
+  })
+}
+
 fn rank_percentiles(options: Str) -> CommandResult {
   run_command("rank - {by_percentile} {options}", input: percentiles)
 }
