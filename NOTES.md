@@ -18,7 +18,7 @@
 12. A list has the same members and ranks whether its label shares a column with many others or not.
 
 ## Other rules
-- Spaces around a heading, an id, a score or a label are ignored, in the sheet and on the command line. That includes tabs, no-break spaces and the rest of Unicode's. Upper and lower case are different, so `OBC` and `obc` are two lists.
+- Spaces around a heading, an id, a score or a label are ignored, in the sheet and on the command line. That includes tabs, no-break spaces and the rest of Unicode's. Upper and lower case are different.
 - Only a blank cell is missing. `NA`, `AB` and `-` are refused, like any other score that can't be read, and so are `1e3` and `1,5`.
 - Two missing scores are equal, so the next rule decides between them.
 - `87.5` and `87.50` are the same score, and `explain` shows the shorter form.

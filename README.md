@@ -108,6 +108,7 @@ The exit code is 1 for a mistake in the sheet, an unknown column or id, a sum wi
 These would rank the wrong people, so they exit with 1:
 
 - **A comma or a second `=` in `--exclude`,** as in `status=absent,withheld` or `status==absent`. A LABEL with either is refused unless some row has that very label. It's fine for nobody to have any other label.
+- **A label in other capitals.** Where an exclusion or a mark names a label, no candidate who isn't excluded may have one in that column that differs only in the case of the letters A to Z, as `Absent` does from `absent`. A spelling that an exclusion or a mark itself names for that column is allowed. Otherwise `OBC` and `obc` are two lists. Other misspellings, such as `absnet`, aren't noticed.
 - **Stray quotes.** Two of them, such as ditto marks, make one cell of all the rows between. So a row or a header that runs over several lines is refused if two or more of those lines each have enough commas for a whole row, quoted or not. With four columns, that's three commas or more. Other cells with line breaks, such as most addresses, are read, but an honest cell may be refused too. Then take out its line breaks, or some of its commas.
 
 ## Speed

@@ -1,4 +1,5 @@
 // The labels that take a candidate out of every list, and which of them a row has.
+import unicode
 import ./dictionary { labels_in }
 import ./list_name { ListName, Reading }
 import ./problem { Problem }
@@ -25,7 +26,10 @@ pub Exclusion is FromText {
 }
 
 // The options, in order and by column, so that a cell is read once however many there are.
-pub type Exclusions { pub readonly options: List<Reading> = [], columns: List<LabelColumn> = [] }
+pub type Exclusions {
+  pub readonly options: List<Reading> = [],
+  pub readonly columns: List<LabelColumn> = [],
+}
 
 // A column's position in a row, and the first option for each label that has one.
 pub type LabelColumn { pub readonly at: Size, options: Map<Text, Size> = Map() }
@@ -68,9 +72,16 @@ pub fn LabelColumn.first_match(self, cell: Str, edit are_matched: [Bool]) -> Siz
   }
 
   if cell.is_empty() { return none }
-  options = labels_in(cell).filter_map(label => @options.get(label))
-  for option in options { are_matched[option] = true }
-  options.min()
+  var least: Size? = none
+  for part in cell.split(';') {
+    label = unicode.trim(part)
+    if not label.is_empty() and @options.get(label) is some(option) {
+      are_matched[option] = true
+      least = min(least else option, option)
+    }
+  }
+
+  least
 }
 
 test "an option has a column and one label" {

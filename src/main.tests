@@ -278,7 +278,7 @@ test "counts has every list, even one where nobody is ranked" with scenarios {
     expect run_command(
       "counts - {by_percentile} --qualify pct:min:95 --qualify pct:min:90:cat=Sc",
       input: percentiles,
-    ) == refused(1, "a mark is for the label 'Sc', which no row has in cat")
+    ) == other_capitals("cat", "SC", "Sc")
   })
 }
 
@@ -483,7 +483,9 @@ test "a mark for a column or a label that the sheet lacks exits with 1" with sce
     expect rank_percentiles("--qualify age:min:17")
       == refused(1, "the header has no column named 'age'")
     expect rank_percentiles("--qualify pct:min:95 --qualify pct:min:90:cat=Sc")
-      == refused(1, "a mark is for the label 'Sc', which no row has in cat")
+      == other_capitals("cat", "SC", "Sc")
+    expect rank_percentiles("--qualify pct:min:95 --qualify pct:min:90:cat=ST")
+      == refused(1, "a mark is for the label 'ST', which no row has in cat")
   })
 }
 

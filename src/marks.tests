@@ -41,7 +41,8 @@ test "the other general marks still apply, and the first that's failed is found"
 }
 
 test "a mark's list has to be somebody's" {
-  expect results_with(["total:min:1:c=Easy"]) fails Problem.no_such_label("c", "Easy")
+  expect results_with(["total:min:1:c=Easy"]) fails Problem.other_capitals("c", "easy", "Easy")
+  expect results_with(["total:min:1:c=easier"]) fails Problem.no_such_label("c", "easier")
 }
 
 test "a mark's column is read as scores of its kind, and a rule still has to place a blank" {

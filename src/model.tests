@@ -34,12 +34,12 @@ pub data Cutoff { column: Int where 0 <= it <= 3, is_min: Bool, level: Level, la
 pub type Label = a | b
 
 // Only `absent` is ever excluded.
-pub table Status | cell: Str         | is_absent: Bool {
-  blank          | ""                | false
-  present        | "present"         | false
-  look_alike     | "Absent;absentee" | false
-  absent         | "absent"          | true
-  absent_too     | "late; absent"    | true
+pub table Status | cell: Str        | is_absent: Bool {
+  blank          | ""               | false
+  present        | "present"        | false
+  look_alike     | "absen;Absentee" | false
+  absent         | "absent"         | true
+  absent_too     | "late; absent"   | true
 }
 
 pub data Terms { cutoffs: [Cutoff?; 4], excludes_absent: Bool }

@@ -13,6 +13,7 @@ pub type Problem =
   | date_mark_on_summed(Mark)
   | no_such_label(column: Text, label: Text)
   | excludes_nobody(column: Text, label: Text)
+  | other_capitals(column: Text, found: Text, named: Text)
   | column_too_wide(Text)
   | repeated_id(Text)
   | no_such_id(Text)
@@ -45,6 +46,7 @@ pub fn Problem.message(self) -> Text {
       "a mark is for the label '{label}', which no row has in {column}"
     :excludes_nobody(column, label) =>
       "no row has the label '{label}' in {column}. Each --exclude takes one label, as COLUMN=LABEL"
+    :other_capitals(column, found, named) => "a candidate has the label '{found}' in {column}, and an option names '{named}', which differs only in its capitals"
     :column_too_wide(name) =>
       "the scores in {name} need more than {max_digits} digits to be compared exactly"
     :repeated_id(id) => "more than one candidate has the id '{id}'"

@@ -73,6 +73,10 @@ fn Columns.add(edit self, layout: Layout, edit window: Window) {
     if window.row_count == 0 { return }
   }
 
+  for (at, spellings) in layout.spellings {
+    window.each_text(at, cell => spellings.check(text_of(cell)))
+  }
+
   @count += window.row_count
   @ids.add(window, layout.id_at)
   for i, (source, rule) in layout.rules {

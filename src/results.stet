@@ -1,5 +1,5 @@
 // Takes a roster through measuring, packing and sorting, to what the reports need.
-import ./categories { Categories }
+import ./categories { Categories, CellReader }
 import ./excluded { Excluded }
 import ./exclusion
 import ./field { Field }
@@ -16,6 +16,7 @@ import ./roster { Request, Roster }
 import ./rule { Rule }
 import ./scores { Score, Units, no_score }
 import ./sort { Sort, default_page_size }
+import ./spellings { Spellings }
 
 pub data Results {
   rules: List<Rule>,
@@ -73,6 +74,7 @@ pub fn Results.new(
   exclusion.check_for_slips(roster.excluded.options, roster.excluded.are_matched())
   keys = measure(request.rules, roster)
   lists = Categories.of(request.category_columns, roster.dictionaries, keys.bits)
+  check_spellings(request, roster, lists)
   marks = marks_of(request, roster, lists)
   ids: Ids = match take roster.id_texts {
     some(texts) => :written(texts)
@@ -93,6 +95,29 @@ pub fn Results.new(
     ids,
     excluded,
     merit: Merit { keys, records, categories: lists, marks, sort: order },
+  }
+}
+
+// The readers check the columns that exclusions are on, row by row. A category column's labels are
+// known by now, so its candidates are only looked at if one of those is in other capitals.
+fn check_spellings(request: Request, roster: Roster, lists: Categories) fails Problem {
+  named = roster.excluded.options + request.marked_labels()
+  var cell = CellReader.new()
+  for i, column in lists.columns {
+    spellings = Spellings.new(column.name, named)
+    are_wrong = column.labels.map(label => spellings.problem_with(label) is not none)
+    if not are_wrong.has(true) { continue }
+    for part in roster.parts {
+      cell_numbers = part.cell_numbers[i].list().map(number => part.renumbered[i][Int(number)])
+      for row in 0..part.count {
+        cell.read(column, cell_numbers, row)
+        for list in cell.lists {
+          if are_wrong[list - column.first_list] {
+            spellings.check(column.labels[list - column.first_list])
+          }
+        }
+      }
+    }
   }
 }
 

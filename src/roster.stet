@@ -11,11 +11,13 @@ import ./dictionary { Dictionary, default_room }
 import ./excluded { Aside, Excluded, Group }
 import ./exclusion { Exclusion, Exclusions }
 import ./ids { BatchIds, Numbers }
+import ./list_name { Reading }
 import ./mark { Mark }
 import ./narrow { Narrow }
 import ./problem { Problem, RowProblem }
 import ./rule { Order, Rule }
 import ./scores { Column, Score, Stored }
+import ./spellings { Spellings }
 import ./texts { Texts }
 import ./total
 
@@ -40,6 +42,11 @@ pub fn Request.marked_columns(self) -> List<Rule> {
   columns
 }
 
+// The labels whose lists have marks of their own.
+pub fn Request.marked_labels(self) -> List<Reading> {
+  @marks.filter_map(mark => mark.list?.among(@category_columns))
+}
+
 // Some whole rows of the sheet. The piece that starts at line 1 starts with the header.
 pub data Piece { first_line: Size, bytes: List<u8> }
 
@@ -49,13 +56,15 @@ pub type Source = column(Size) | sum(List<Term>)
 // One of a sum's columns.
 pub data Term { at: Size, name: Text }
 
-// Where in a row to find each thing that was requested. `rules` ends with the marked columns.
+// Where in a row to find each thing that was requested. `rules` ends with the marked columns, and
+// `spellings` has each column that an exclusion is on.
 pub data Layout {
   cell_count: Size,
   id_at: Size,
   rules: List<(Source, Rule)>,
   categories_at: List<Size>,
   exclusions: Exclusions,
+  spellings: List<(Size, Spellings)> = [],
   dictionary_room: Size,
 }
 
@@ -64,7 +73,7 @@ pub fn Layout.new(request: Request, first: Piece) -> Layout fails Problem {
   if not (rows.next() catch e { fail first.bad_csv(rows.line, e.kind) }) { fail :no_header }
   header = rows.row
   if first.swallowing_line(header.size) == 1 { fail :in_row(1, :swallows_rows) }
-  layout = Layout {
+  var layout = Layout {
     cell_count: header.size,
     id_at: if request.id_column is some(name) { position_in(header, name) } else { 0 },
     rules: request.rules.map(rule => (source_in(header, rule), rule))
@@ -79,6 +88,10 @@ pub fn Layout.new(request: Request, first: Piece) -> Layout fails Problem {
     if mark.kind is :date and layout.is_summed(mark.column) { fail :date_mark_on_summed(mark) }
   }
 
+  named = layout.exclusions.options + request.marked_labels()
+  layout.spellings = layout.exclusions.columns.map(
+    column => (column.at, Spellings.new(unicode.trim(header[column.at]), named))
+  )
   layout
 }
 
@@ -353,6 +366,7 @@ fn Columns.add_row(edit self, layout: Layout, line: Size, row: [Text]) fails Pro
     return @aside.push(id, option, i => @dictionaries[i].number_of(row[layout.categories_at[i]]))
   }
 
+  for (at, spellings) in layout.spellings { spellings.check(row[at]) }
   @ids.push(id)
 
   for i, (source, rule) in layout.rules {
