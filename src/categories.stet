@@ -236,9 +236,22 @@ pub inline fn CellReader.read(edit self, column: Column, cell_numbers: [u32], ro
     :split(label_numbers, list_by_label) => {
       label_numbers.look_ahead(cell_numbers, row)
       label_numbers.read(cell_numbers[row], edit @labels)
-      for label in @labels { @lists.push(list_by_label[Int(label)]) }
+      for done, label in @labels {
+        invariant @lists.size == done
+          and every i in 0..done { list_by_label.get(@labels[i]) == @lists[i] }
+
+        @lists.push(list_by_label[Int(label)])
+      }
+
+      prove every list: ListNumber {
+        column.cells.is_in(cell_numbers[row], list) == @lists.has(list)
+      }
+
       if @lists.size <= max_few_lists { sort_few(edit @lists) } else { @lists.sort() }
       @lists.dedup()
+      prove every list: ListNumber {
+        column.cells.is_in(cell_numbers[row], list) == @lists.has(list)
+      }
     }
   }
 }
@@ -247,6 +260,12 @@ const max_few_lists = 16
 
 // An insertion sort that never branches on the order, which can't be predicted.
 inline fn sort_few(edit lists: [ListNumber]) {
+  claim every j in 0..lists.size {
+    every i in 0..j { lists[i] <= lists[j] }
+  }
+
+  claim every list: ListNumber { lists.has(list) == (old lists).has(list) }
+
   for done in 1..lists.size {
     var carried = lists[done]
     for i in 0..done {
@@ -290,6 +309,11 @@ pub fn Column.list_bits(self, cell_numbers: [u32]) -> List<u64> {
 }
 
 inline fn union_of(labels: [u64], label_bits: [u64]) -> u64 {
+  claim every k in 0..64 {
+    has_bit(result, k)
+      == any label in labels { label_bits.get(label) is some(own) and has_bit(own, k) }
+  }
+
   var bits = u64(0)
   for label in labels { bits |= label_bits[Int(label)] }
   bits

@@ -19,6 +19,39 @@ inline fn Numbering.number_of(edit self, text: Str) -> u32 {
   @numbers.get_or_insert(text, unused)
 }
 
+// Replaces `numbers` with those of a cell's labels.
+inline fn Numbering.number_labels(edit self, cell: Str, edit numbers: List<u64>) {
+  claim (old self).texts().is_prefix_of(@texts()) and are_labels_of(cell, numbers, @texts())
+
+  numbers.clear()
+  spec parts = cell.split(';').remaining()
+  spec var done = 0
+  for part in cell.split(';') {
+    invariant 0 <= done <= parts.size and _rest.remaining() == parts[done..]
+    invariant (old self).texts().is_prefix_of(@texts())
+    invariant every number in numbers {
+      number < @texts().size and has_label(cell, @texts()[number])
+    }
+
+    invariant every i in 0..done {
+      unicode.trim(parts[i]).is_empty()
+        or any number in numbers { @texts().get(number) == unicode.trim(parts[i]) }
+    }
+
+    label = unicode.trim(part)
+    if not label.is_empty() { numbers.push(@number_of(label)) }
+    spec done += 1
+  }
+}
+
+// Takes in another's texts, and returns the number here for each of its numbers.
+fn Numbering.merge(edit self, other: Numbering) -> List<u32> {
+  claim (old self).texts().is_prefix_of(@texts()) and result.size == other.texts().size
+  claim every i, number in result { @texts().get(number) == other.texts()[i] }
+
+  other.numbers.map((text, _) => @number_of(text))
+}
+
 // Returns `f` of each text, by number.
 pub inline fn Numbering.map<T>(self, f: fn(Text) -> T) -> List<T> {
   @numbers.map((text, _) => f(text))
@@ -42,6 +75,19 @@ pub type SplitCells {
   pub readonly label_numbers: Jagged = Jagged.new(),
   scratch: List<u64> = [],
   pub readonly cells: ProofOnly<List<Text>> = proof_only([]),
+}
+  claim @label_numbers.lists.size == @cells.size and every i, cell in @cells {
+    are_labels_of(cell, @label_numbers.lists[i], @labels.texts())
+  }
+
+// They're the numbers of all of a cell's labels, and of no others.
+pub spec fn are_labels_of(cell: Str, numbers: [u64], labels: [Text]) -> Bool {
+  (every number in numbers { number < labels.size and has_label(cell, labels[number]) })
+    and every label: Text {
+      if has_label(cell, label) {
+        any number in numbers { labels.get(number) == label }
+      }
+    }
 }
 
 // The cells, by number.
@@ -90,19 +136,23 @@ inline fn WholeCells.number_of(edit self, cell: Str) -> u32 {
 }
 
 fn WholeCells.split(self) -> SplitCells {
+  claim result.cells == @cells.texts()
+
   var split = SplitCells {}
-  for cell, _ in @cells.numbers { _ = split.push(cell) }
+  for done in 0..@cells.numbers.size {
+    invariant split.cells == @cells.texts()[..done]
+
+    _ = split.push(@cells.numbers.key_at(done))
+  }
+
   split
 }
 
 // Returns the cell's number.
 fn SplitCells.push(edit self, cell: Str) -> u32 {
-  @scratch.clear()
-  for part in cell.split(';') {
-    label = unicode.trim(part)
-    if not label.is_empty() { @scratch.push(@labels.number_of(label)) }
-  }
+  claim @cells == old @cells + [cell] and result == old @cells.size
 
+  @labels.number_labels(cell, edit @scratch)
   @label_numbers.push(@scratch)
   @cells = proof_only(@cells + [cell])
   u32(@label_numbers.count() - 1)
@@ -110,15 +160,23 @@ fn SplitCells.push(edit self, cell: Str) -> u32 {
 
 // Returns the cells' numbers.
 fn SplitCells.append(edit self, later: SplitCells) -> List<u32> {
+  claim @cells == old @cells + later.cells
+  claim result.size == later.cells.size
+    and every i, number in result { number == old @cells.size + i }
+
   first = @label_numbers.count()
-  renumbered = later.labels.map(label => @labels.number_of(label))
+  renumbered = @labels.merge(later.labels)
   @label_numbers.append(later.label_numbers, renumbered)
   @cells = proof_only(@cells + later.cells)
   List.filled_by(later.label_numbers.count(), i => u32(first + i))
 }
 
 pub spec fn has_label(cell: Str, label: Str) -> Bool {
-  not label.is_empty() and any part in cell.split(';') { unicode.trim(part) == label }
+  opaque
+
+  cell.size <= Size.max_items()
+    and not label.is_empty()
+    and any part in cell.split(';') { unicode.trim(part) == label }
 }
 
 pub fn labels_in(cell: Str) -> List<Text> {

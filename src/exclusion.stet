@@ -73,7 +73,24 @@ pub fn LabelColumn.first_match(self, cell: Str, edit are_matched: [Bool]) -> Siz
 
   if cell.is_empty() { return none }
   var least: Size? = none
+  spec parts = cell.split(';').remaining()
+  spec var done = 0
   for part in cell.split(';') {
+    invariant 0 <= done <= parts.size and _rest.remaining() == parts[done..]
+    invariant if least is some(known) {
+      any i in 0..done {
+        not unicode.trim(parts[i]).is_empty() and @options.get(unicode.trim(parts[i])) == known
+      }
+    }
+
+    invariant every i in 0..done {
+      if not unicode.trim(parts[i]).is_empty()
+          and @options.get(unicode.trim(parts[i])) is some(other) {
+        least is some(known) and known <= other
+      }
+    }
+
+    spec done += 1
     label = unicode.trim(part)
     if not label.is_empty() and @options.get(label) is some(option) {
       are_matched[option] = true

@@ -13,14 +13,33 @@ pub type Jagged {
   numbers: List<u64> = [],
   pub readonly lists: ProofOnly<List<List<u64>>> = proof_only([]),
 }
+  claim @ends.size < block_lists and @lists.size == @blocks.size * block_lists + @ends.size
+  claim (@ends.last() else 0) == @numbers.size
+  claim every i in 0..@ends.size {
+    list = @lists[@blocks.size * block_lists + i]
+    start_of(@ends, i) + list.size == @ends[i]
+      and @ends[i] <= @numbers.size
+      and every k, number in list { @numbers[start_of(@ends, i) + k] == number }
+  }
+
+  claim every number, block in @blocks {
+    every i in 0..block_lists { block.has(i, @lists[number * block_lists + i]) }
+  }
 
 data Block { ends: List<Size>, numbers: Narrow }
+
+spec fn Block.has(self, i: Int, list: [u64]) -> Bool {
+  start = @ends.get(i - 1) else 0
+  @ends.get(i) == start + list.size and every k, number in list { @numbers.at(start + k) == number }
+}
 
 pub fn Jagged.new() -> Jagged { Jagged {} }
 
 pub fn Jagged.count(self) -> Size { @blocks.size * block_lists + @ends.size }
 
 pub inline fn Jagged.push(edit self, list: [u64]) {
+  claim @lists == old @lists + [list]
+
   @longest = max(@longest, list.size)
   @lists = proof_only(@lists + [list])
   @numbers.extend(list)
@@ -34,17 +53,31 @@ pub inline fn Jagged.push(edit self, list: [u64]) {
 
 // Adds the lists of `later`, with each number replaced by the one at that position in `renumbered`.
 pub fn Jagged.append(edit self, later: Jagged, renumbered: [u32]) {
+  claim (old @lists).is_prefix_of(@lists) and @lists.size == old @lists.size + later.lists.size
+  claim every i, own in later.lists { is_renumbered(@lists[old @lists.size + i], own, renumbered) }
+
   var list = List<u64>()
   for position in 0..later.count() {
+    invariant (old @lists).is_prefix_of(@lists) and @lists.size == old @lists.size + position
+    invariant every i in 0..position {
+      is_renumbered(@lists[old @lists.size + i], later.lists[i], renumbered)
+    }
+
     later.read(position, edit list)
     for edit number in list { number = renumbered[Int(number)] }
     @push(list)
   }
 }
 
+spec fn is_renumbered(after: [u64], before: [u64], renumbered: [u32]) -> Bool {
+  after.size == before.size
+    and every k, number in before { renumbered.get(number) is some(new) and new == after[k] }
+}
+
 // Replaces `list` with the one at a position.
 pub inline fn Jagged.read(self, position: Size, edit list: List<u64>) {
   require position < @count()
+  claim list == @lists[position]
 
   i = position % block_lists
   list.clear()
