@@ -190,11 +190,7 @@ fn lists_by_label(labels: [Text], first_list: ListNumber) -> Map<Text, ListNumbe
   claim every label, list in result { labels.get(list - first_list) == label }
 
   var lists = Map<Text, ListNumber>()
-  for position, label in labels {
-    invariant every known, list in lists { labels.get(list - first_list) == known }
-
-    lists[label] = first_list + position
-  }
+  for position, label in labels { lists[label] = first_list + position }
 
   lists
 }

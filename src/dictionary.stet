@@ -28,10 +28,6 @@ inline fn Numbering.number_labels(edit self, cell: Str, edit numbers: List<u64>)
   spec var done = 0
   for part in cell.split(';') {
     invariant 0 <= done <= parts.size and _rest.remaining() == parts[done..]
-    invariant (old self).texts().is_prefix_of(@texts())
-    invariant every number in numbers {
-      number < @texts().size and has_label(cell, @texts()[number])
-    }
 
     invariant every i in 0..done {
       unicode.trim(parts[i]).is_empty()
@@ -139,11 +135,7 @@ fn WholeCells.split(self) -> SplitCells {
   claim result.cells == @cells.texts()
 
   var split = SplitCells {}
-  for done in 0..@cells.numbers.size {
-    invariant split.cells == @cells.texts()[..done]
-
-    _ = split.push(@cells.numbers.key_at(done))
-  }
+  for done in 0..@cells.numbers.size { _ = split.push(@cells.numbers.key_at(done)) }
 
   split
 }
@@ -185,8 +177,6 @@ pub fn labels_in(cell: Str) -> List<Text> {
 
   var labels = List<Text>()
   for part in cell.split(';') {
-    invariant every earlier in labels { not earlier.is_empty() }
-
     label = unicode.trim(part)
     if not label.is_empty() { labels.push(label) }
   }

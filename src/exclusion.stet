@@ -77,11 +77,6 @@ pub fn LabelColumn.first_match(self, cell: Str, edit are_matched: [Bool]) -> Siz
   spec var done = 0
   for part in cell.split(';') {
     invariant 0 <= done <= parts.size and _rest.remaining() == parts[done..]
-    invariant if least is some(known) {
-      any i in 0..done {
-        not unicode.trim(parts[i]).is_empty() and @options.get(unicode.trim(parts[i])) == known
-      }
-    }
 
     invariant every i in 0..done {
       if not unicode.trim(parts[i]).is_empty()

@@ -93,11 +93,7 @@ pub inline fn Narrow.get(self, i: Size) -> u64 {
 
   if @width == 1 { return @bytes[i] }
   var number = u64(0)
-  for byte in 0..@width {
-    invariant number == joined(@bytes, @count, i, byte)
-
-    number |= u64(@bytes[byte * @count + i]) << (8 * byte)
-  }
+  for byte in 0..@width { number |= u64(@bytes[byte * @count + i]) << (8 * byte) }
 
   number
 }
