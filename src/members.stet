@@ -240,6 +240,7 @@ fn sorted_pairs(column: Column, cell_numbers: [u32]) -> List<u64> {
   }
 
   var pairs = List<u64>(), cell = CellReader.new()
+  pairs.reserve(cell_numbers.size)
   for row in 0..cell_numbers.size {
     cell.read(column, cell_numbers, row)
     lists = cell.lists[..]
