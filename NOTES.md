@@ -32,7 +32,7 @@
 - A date mark on a summed column makes it both numbers and dates, and exits with 2. That's only known once the header has been read.
 - A column's name and a label may have `:` or `=` in them. A mark's column ends at the first `:min:` or `:max:` after which the rest can be read. `COLUMN=LABEL` is cut at the first `=` that leaves a `--category` for a mark, or a heading for `--exclude`.
 - A label that only excluded candidates have still makes a list, which may have marks.
-- The limit of 4,294,967,295 candidates leaves out the excluded, who count as coming last when a repeated id is named.
+- The limit of 4,294,967,295 candidates leaves out the excluded, who count as coming last when a repeated id is named. But a column of freely overlapping labels may give every row's cell a number, even an excluded one's, and past that limit the run stops with 101.
 - `passes` counts and measures the unqualified, and shows no column that only has marks.
 - A file has changed if its size or its time differs once it has been read. One that's renamed or replaced by a rename meanwhile is read as it was.
 - Labels or ids that only look alike are different. An `é` that's written as one character differs from one that's written as two, and a zero-width space counts.

@@ -102,7 +102,7 @@ The sheet is UTF-8 CSV with a header on its first line. Pass `-` to read it from
 
 Numbers are exact decimals. A column's numbers may have up to 18 digits once they're all written with the same number of places, and more are refused, never rounded. The same goes for a sum's totals. A sheet can have up to 4,294,967,295 candidates who aren't excluded.
 
-The exit code is 1 for a mistake in the sheet, an unknown column or id, a sum with an empty part, or a mark for a label that no row has. It's 2 for a wrong command line or a file that can't be read or that changes while it's being read, and 3 if the output couldn't all be written. A command line is wrong if it sets the same mark twice, has a mark for a list whose column isn't a `--category`, or has one that makes a column both numbers and dates. Nothing is printed unless the whole sheet is good.
+The exit code is 1 for a mistake in the sheet, an unknown column or id, a sum with an empty part, a mark for a label that no row has, or one of [the slips below](#slips-that-are-refused). It's 2 for a wrong command line or a file that can't be read or that changes while it's being read, and 3 if the output couldn't all be written. A command line is wrong if it sets the same mark twice, has a mark for a list whose column isn't a `--category`, or has one that makes a column both numbers and dates. Nothing is printed unless the whole sheet is good.
 
 ## Slips that are refused
 These would rank the wrong people, so they exit with 1:
@@ -126,6 +126,8 @@ On four cores, with six rules, four category columns and 12-digit roll numbers, 
 
 The machine was shared, and at quiet times these were nearly halved. slow/results_day.sh makes such a sheet and times them. At 110 million candidates, with the output discarded, `rank` takes 12 s and 2.4 GB, and `lists` 15 s and 3.7 GB.
 
+Labels may overlap freely in one column. That takes two to four times as long as the same labels shared among several columns, and up to three times the memory. With 10 million candidates who each have about 10 of 40 labels, `rank` takes 0.9 s and 450 MB, against 0.5 s and 260 MB in four columns.
+
 It's quickest on a file rather than a pipe, with ids of up to 15 digits, no blank lines, and no quotes or spaces around the scores. Other sheets can take about three times as long, and a column with hundreds of thousands of labels longer still. If most candidates' keys start alike, as when one score is far from all the others, a run takes nearly twice the memory. More `--counter-memory` than the default doesn't help, and passes of over 20 bits are slower.
 
 ## What's proved
@@ -138,7 +140,7 @@ The proofs cover the steps from a cell's text to a rank. Finding the cells in th
 **Rules.** Two candidates are compared by their own scores, under the first rule that tells them apart. A missing score goes first or last as that rule says, and is never taken for zero or any other score.
 
 **Categories and marks.**
-- A list ranks just those who have its label and meet all of its marks. The overall list ranks just those who meet the general marks.
+- A list ranks just those who have its label and meet all of its marks, however many other labels share its column. The overall list ranks just those who meet the general marks.
 - A list's marks are its own, and the general ones that none of those replaces.
 - A mark is compared exactly with the candidate's own score, and a blank meets none.
 - The mark that `explain` finds is the first of the list's that the candidate fails, and it finds one just when they don't qualify.
@@ -166,7 +168,7 @@ If a check fails, `merit` has a bug, and stops with the exit code 101. `rank` ma
 ## What's only tested
 - **The command line:** reading the rules and marks, refusing marks that can't be used together, cutting a sum into its columns, and finding each column that's named.
 - **Reading the sheet:** taking every row just once, finding its cells, taking off their quotes and spaces, and giving each cell to the right candidate and the right rule, sum, mark or category.
-- **Refusals:** of a blank that its rule doesn't place, a repeated id, bad CSV or a sheet that changed, and the wording of them all.
+- **Refusals:** of a blank that its rule doesn't place, a repeated id, bad CSV, stray quotes, a slip in `--exclude`, a label in other capitals or a sheet that changed, and the wording of them all.
 - **Exclusions:** who is excluded, and keeping them out of every list.
 - **The sort:** that it finds the right order, and that all of its answer goes on to be checked and ranked.
 - **The output:** printing each rank and rule beside the right id, picking the neighbour just above, and the order of the lists. So are the scores that `explain` and `passes` show, the numbers in `counts`, and the `overall_rank` in `lists` when there are marks.

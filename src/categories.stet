@@ -13,8 +13,8 @@ pub type ListNumber = Size
 
 pub const overall: ListNumber = 0
 
-// One of a column's different cells. `labels` has them sorted, with `;` between them, and `lists`
-// has the list for each.
+// A cell that's kept whole. `labels` has its labels sorted, with `;` between them, and `lists` has
+// the list for each.
 pub data Cell { labels: Text, lists: List<ListNumber> }
 
 // A column's cells, as its dictionary left them. For each whole cell, `list_bits` says which of the

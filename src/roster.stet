@@ -21,7 +21,8 @@ import ./spellings { Spellings }
 import ./texts { Texts }
 import ./total
 
-// What to read from the sheet. The ids are in the first column unless another is named.
+// What to read from the sheet. The ids are in the first column unless another is named. Only
+// tests set `dictionary_room`, so that a small sheet's cells are split.
 pub data Request {
   id_column: Text? = none,
   rules: List<Rule>,
