@@ -1,25 +1,17 @@
 # Notes
 
-## Open questions about the spec
-- **Should a stray quote that adds cells to the header be refused too?** A whole row has as many cells as the header is read to have. The two lines `roll,total,"remarks` and `A1",60,x` are read as a header of five, so neither has commas enough. Any ordinary row after them is refused for having three cells, but if there's none, A1 is lost silently, against rule 11. A stricter rule would refuse honest headings with line breaks, so it's left as it is.
-
 ## Rules that must always hold
-1. Nobody is ranked below a candidate whom they beat on the first rule that tells the two apart.
-2. Candidates who are equal under every rule share a rank, and the next rank skips: in every list, a rank is one more than the number of those ranked in it who are ahead.
-3. Two candidates who are both ranked in two lists stand in the same order in both, and tie in both or neither.
-4. A missing score goes where its rule says. It's never taken for zero, or for any other score, even in a sum.
-5. A candidate is ranked in a list, once, just when they belong to it, aren't excluded and meet all of its marks. A blank never meets a mark. Everyone belongs to the overall list, and `rank` prints everyone once.
-6. The rule that's shown for a candidate is the first that tells them from the person ranked just above, in that list.
-7. The sort takes the fewest passes whose counters fit in the memory allowed, and that memory never changes a rank.
-8. Someone who isn't ranked in a list never affects a rank, or the rule shown, in it.
-9. Sums are exact: two candidates whose scores add up to the same number are equal under that rule, whatever the order of its columns.
-10. A name that a heading has whole means that column, and never a sum.
-11. If each line of a sheet is a candidate's whole row, stray quotes never lose one silently: `rank` prints them all, or refuses the sheet.
-12. A list has the same members and ranks whether its label shares a column with many others or not.
+1. Nobody is ranked below a candidate whom they beat on the first rule that tells the two apart. So two candidates who are both ranked in two lists stand in the same order in both, and tie in both or neither.
+2. A place in a list depends only on those who are ranked in that list. A rank is one more than the number of them who are ahead, so candidates who are equal under every rule share a rank, and the next rank skips. The rule that's shown is the first that tells a candidate from the one ranked just above.
+3. A candidate is ranked in a list, once, just when they belong to it, aren't excluded and meet all of its marks, however many other labels share its column. Everyone belongs to the overall list, and `rank` prints everyone once.
+4. A missing score goes where its rule says, and never meets a mark. It's never taken for zero, or for any other score, even in a sum.
+5. Sums are exact: two candidates whose scores add up to the same number are equal under that rule, whatever the order of its columns. A name that a heading has whole means that column, and never a sum.
+6. The sort takes the fewest passes whose counters fit in the memory allowed, and that memory never changes a rank.
+7. If each line of a sheet is a candidate's whole row, stray quotes never lose one silently: `rank` prints them all, or refuses the sheet. The exception is a stray quote that adds cells to the header, which loses the rows that it takes in if no ordinary row follows them.
 
 ## Other rules
 - Spaces around a heading, an id, a score or a label are ignored, in the sheet and on the command line. That includes tabs, no-break spaces and the rest of Unicode's. Upper and lower case are different.
-- Only a blank cell is missing. `NA`, `AB` and `-` are refused, like any other score that can't be read, and so are `1e3` and `1,5`.
+- `NA`, `AB` and `-` are refused, like any other score that can't be read, and so are `1e3` and `1,5`.
 - Two missing scores are equal, so the next rule decides between them.
 - `87.5` and `87.50` are the same score, and `explain` shows the shorter form.
 - Blank lines after the header are skipped, and so is a line with just `""`. A row with a blank id, or with more or fewer cells than the header, is refused. A refusal gives the line where the row starts, or the one that isn't UTF-8.
@@ -32,7 +24,8 @@
 - A date mark on a summed column makes it both numbers and dates, and exits with 2. That's only known once the header has been read.
 - A column's name and a label may have `:` or `=` in them. A mark's column ends at the first `:min:` or `:max:` after which the rest can be read. `COLUMN=LABEL` is cut at the first `=` that leaves a `--category` for a mark, or a heading for `--exclude`.
 - A label that only excluded candidates have still makes a list, which may have marks.
-- The limit of 4,294,967,295 candidates leaves out the excluded, who count as coming last when a repeated id is named. But a column of freely overlapping labels may give every row's cell a number, even an excluded one's, and past that limit the run stops with 101.
+- The excluded count as coming last when a repeated id is named.
+- In a column of freely overlapping labels, excluded rows may count towards the limit of 4,294,967,295, and past it the run stops with 101.
 - `passes` counts and measures the unqualified, and shows no column that only has marks.
 - A file has changed if its size or its time differs once it has been read. One that's renamed or replaced by a rename meanwhile is read as it was.
 - Labels or ids that only look alike are different. An `é` that's written as one character differs from one that's written as two, and a zero-width space counts.
@@ -45,7 +38,6 @@
 - Lists come in the order of the `--category` options, and then by their labels' bytes. A cell's labels are printed in that order too.
 - `--counter-memory` leaves out where each band's candidates start, which can take more than the counters. A small sheet still gets the fewest passes, so two candidates can take all of 16G.
 - Dealing candidates into bands, by the top bits of their keys, doesn't count as a pass. Each band goes through the passes that `passes` shows, apart from any that couldn't change its order.
-- Each field takes a whole number of bits, and a pass is planned, and shown by `passes`, as a power of two of 4-byte counters. A small band needs only 2-byte ones, and cores share as many tables of those as the memory holds. `K`, `M` and `G` are powers of 1,024.
+- Each field takes a whole number of bits, and a pass is planned, and shown by `passes`, as a power of two of counters. A small band needs only 2-byte ones, and cores share as many tables of those as the memory holds. `K`, `M` and `G` are powers of 1,024.
 - The tables end their lines with LF, and ids and labels aren't altered to stop a spreadsheet from running them as formulas. `explain` does replace control characters.
-- If the sort's answer is ever out of order or incomplete, the run stops with the code 101, and doesn't rank the page where that shows.
 - A reader that closes the output early, as `head` does, ends the run quietly with the code 141.

@@ -111,6 +111,8 @@ These would rank the wrong people, so they exit with 1:
 - **A label in other capitals.** Where an exclusion or a mark names a label, no candidate who isn't excluded may have one in that column that differs only in the case of the letters A to Z, as `Absent` does from `absent`. A spelling that an exclusion or a mark itself names for that column is allowed. Otherwise `OBC` and `obc` are two lists. Other misspellings, such as `absnet`, aren't noticed.
 - **Stray quotes.** Two of them, such as ditto marks, make one cell of all the rows between. So a row or a header that runs over several lines is refused if two or more of those lines each have enough commas for a whole row, quoted or not. With four columns, that's three commas or more. Other cells with line breaks, such as most addresses, are read, but an honest cell may be refused too. Then take out its line breaks, or some of its commas.
 
+The check for stray quotes has one gap. A whole row has as many cells as the header is read to have, and a stray quote can add cells to the header. The two lines `roll,total,"remarks` and `A1",60,x` are read as one header of five cells, so neither has enough commas. Any ordinary row after them is refused for having three cells, but if there's none, A1 is lost without a warning.
+
 ## Speed
 On four cores, with six rules, four category columns and 12-digit roll numbers, for 20 million candidates in a sheet of 1.4 GB:
 
@@ -163,7 +165,7 @@ The sort itself isn't proved. Its answer is checked as it's ranked: each candida
 
 Three more things that the proofs rely on are checked as the program runs: each list's members come in order, each score and category fits the bits that it's packed into, and a column was read for every rule, mark and `--category`.
 
-If a check fails, `merit` has a bug, and stops with the exit code 101. `rank` may have printed some rows by then, so discard them.
+If a check fails, `merit` has a bug, and stops with the exit code 101. It doesn't rank the rows where the fault shows, but `rank` may have printed earlier ones, so discard them.
 
 ## What's only tested
 - **The command line:** reading the rules and marks, refusing marks that can't be used together, cutting a sum into its columns, and finding each column that's named.
