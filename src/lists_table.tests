@@ -1,5 +1,5 @@
 import ./model { Exam }
-import ./samples { PageSize, Paper, Printed, exam_results }
+import ./samples { PageSize, exam_results, printed_lists }
 
 test "pieces have every stretch, in order" {
   expect pieces([1, 99, 100, 98, 3, 2], 100) == [(0, 2), (2, 3), (3, 4), (4, 6)]
@@ -14,8 +14,5 @@ test "a plain exam's lists match a slow model" (exam: Exam, page_size: PageSize)
 }
 
 fn expect_models_lists(exam: Exam, page_size: Size) {
-  with Printed = Paper {} {
-    write(exam_results(exam, page_size), bytes => Printed.add(bytes))
-    expect Printed.text() == exam.category_lists()
-  }
+  expect printed_lists(exam_results(exam, page_size)) == exam.category_lists()
 }

@@ -1,6 +1,5 @@
 import ./list_name { Reading }
-
-fn mark_of(text: Str) -> Mark { Mark.read(text) else panic("it's a mark") }
+import ./samples { mark_of }
 
 fn meets(cell: Str, text: Str) -> Bool {
   mark = mark_of(text)

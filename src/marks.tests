@@ -1,6 +1,6 @@
 import ./results { Results }
 import ./rule { Rule }
-import ./samples { results_of }
+import ./samples { mark_of, results_of }
 
 const sheet = """
   id,total,born,c
@@ -14,7 +14,7 @@ fn results_with(marks: [Str], rows: Str = sheet) -> Results {
   request = Request {
     rules: [Rule { column: "total", order: :highest }],
     category_columns: ["c"],
-    marks: marks.map(text => Mark.read(text) else panic("it's a mark")),
+    marks: marks.map(mark_of),
   }
 
   results_of(rows, request, 64, 100)

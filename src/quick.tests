@@ -1,8 +1,7 @@
 import sim
-import ./exclusion { Exclusion }
 import ./roster { Piece, Request }
 import ./rule { Rule }
-import ./samples { batch_rows, whole_cells }
+import ./samples { batch_rows, exclusion_of, first_piece, whole_cells }
 
 const header = "roll,name,total,born,quota\n"
 
@@ -16,7 +15,7 @@ const request = Request {
 
 // The quick reader has to agree with the plain one, on whether the rows are good too.
 fn expect_same_as_plain(rows: Str, wanted: Request = request) {
-  layout = Layout.new(wanted, Piece { first_line: 1, bytes: header.bytes.list() })
+  layout = Layout.new(wanted, first_piece(header))
   piece = Piece { first_line: 2, bytes: rows.bytes.list() }
   plain = Batch.read(layout, piece) catch _ { return expect_refused(layout, rows) }
   at_once = read(layout, rows) else panic("the rows are good")
@@ -113,9 +112,7 @@ test "a later window can have finer totals, or ones that are refused" {
 
 const excluding = Request {
   ..request,
-  exclusions: ["quota=ncc", "name=Asha", "total=-"].map(
-    text => Exclusion.read(text) else panic("it's one")
-  ),
+  exclusions: ["quota=ncc", "name=Asha", "total=-"].map(exclusion_of),
 }
 
 // Returns the id, scores and cell of each who is kept, and then the id, option and cell of each who
@@ -130,7 +127,7 @@ fn contents(batch: Batch) -> (List<(List<u8>, List<Text>, Text)>, List<(List<u8>
 }
 
 fn expect_same_excluded(rows: Str) {
-  layout = Layout.new(excluding, Piece { first_line: 1, bytes: header.bytes.list() })
+  layout = Layout.new(excluding, first_piece(header))
   piece = Piece { first_line: 2, bytes: rows.bytes.list() }
   plain = Batch.read(layout, piece) catch _ { return expect_refused(layout, rows) }
   expect read(layout, rows, 37).map(contents) == contents(plain)
@@ -170,6 +167,6 @@ test "labels of every length that differ in just one byte stay apart" {
 
 test "a blank id, or a missing score that no rule places, is left for the plain reader to refuse" {
   bad_row = each(",,1,2008-01-01,\n", " ,,1,2008-01-01,\n", "2,,1,,\n", "2,,1,\" \",\n")
-  layout = Layout.new(request, Piece { first_line: 1, bytes: header.bytes.list() })
+  layout = Layout.new(request, first_piece(header))
   expect_refused(layout, "1,,1,2008-01-01,\n".repeat(each(0, 5000)) + bad_row)
 }

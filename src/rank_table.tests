@@ -1,14 +1,10 @@
-import ./mark { Mark }
 import ./model { Exam }
 import ./roster { Request }
 import ./rule { Rule }
-import ./samples { PageSize, Printed, exam_results }
+import ./samples { PageSize, exam_results, mark_of, printed_ranks, results_of }
 
 fn expect_models_list(exam: Exam, page_size: Size) {
-  with Printed = samples.Paper {} {
-    write(exam_results(exam, page_size), bytes => Printed.add(bytes))
-    expect Printed.text() == exam.merit_list()
-  }
+  expect printed_ranks(exam_results(exam, page_size)) == exam.merit_list()
 }
 
 test "it matches a slow model, with pages of any size" (exam: Exam, page_size: PageSize) {
@@ -23,36 +19,29 @@ test "pages are swept in order, however the cores take turns" {
   simulate(() => expect_models_list(samples.tied_exam(), 2))
 }
 
+// Each row has an id, a score `x` and some labels.
+fn ranks_of(rows: [Text], marks: [Str] = []) -> Text {
+  request = Request {
+    rules: [Rule { column: "x", order: :lowest }],
+    category_columns: ["q"],
+    marks: marks.map(mark_of),
+  }
+
+  printed_ranks(results_of("id,x,q\n{rows.join("")}", request, 1 << 16, 5000))
+}
+
 test "more lists than are looked up by position" {
   count = max_first_lists + 10
   rows = List.filled_by(count, id => "{id},{id},{id.zero_pad(5)};all\n")
-  request = Request { rules: [Rule { column: "x", order: :lowest }], category_columns: ["q"] }
-  with Printed = samples.Paper {} {
-    write(
-      samples.results_of("id,x,q\n{rows.join("")}", request, 1 << 16, 5000),
-      bytes => Printed.add(bytes),
-    )
-    expect Printed.text().lines()[2..].map(line => "{line}")
-      == List.filled_by(count, id => "{id + 1},{id},x,{id.zero_pad(5)};all,1;{id + 1}")[1..]
-  }
+  expect ranks_of(rows).lines()[2..].map(line => "{line}")
+    == List.filled_by(count, id => "{id + 1},{id},x,{id.zero_pad(5)};all,1;{id + 1}")[1..]
 }
 
 test "a list that's too late to be looked up by position may have nobody ranked" {
   count = max_first_lists + 2
   rows = List.filled_by(count, id => "{id},{id},{id.zero_pad(5)}\n")
-  request = Request {
-    rules: [Rule { column: "x", order: :lowest }],
-    category_columns: ["q"],
-    marks: [Mark.read("x:max:{count - 2}") else panic("it's a mark")],
-  }
-
-  with Printed = samples.Paper {} {
-    write(
-      samples.results_of("id,x,q\n{rows.join("")}", request, 1 << 16, 5000),
-      bytes => Printed.add(bytes),
-    )
-    expect Printed.text().ends_with("\n8193,8192,x,08192,1\n-,8193,(unqualified),08193,-\n")
-  }
+  expect ranks_of(rows, ["x:max:{count - 2}"])
+    .ends_with("\n8193,8192,x,08192,1\n-,8193,(unqualified),08193,-\n")
 }
 
 type Closed {}

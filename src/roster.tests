@@ -1,5 +1,10 @@
 import tasks
-import ./samples { stored_scores, written_scores }
+import ./samples { exclusion_of, first_piece, stored_scores, written_scores }
+
+fn batch_of(request: Request, sheet: [u8]) -> Batch {
+  piece = first_piece(sheet)
+  Batch.read(Layout.new(request, piece), piece)
+}
 
 fn read_sheet(sheet: [u8], id_column: Text? = none) -> List<Part> {
   rules: List<Rule> = [
@@ -7,11 +12,7 @@ fn read_sheet(sheet: [u8], id_column: Text? = none) -> List<Part> {
     Rule { column: "born", order: :earliest },
   ]
 
-  piece = Piece { first_line: 1, bytes: sheet.list() }
-  Batch.read(
-    Layout.new(Request { id_column, rules, category_columns: ["quota"] }, piece),
-    piece,
-  ).parts
+  batch_of(Request { id_column, rules, category_columns: ["quota"] }, sheet).parts
 }
 
 fn refusal(sheet: [u8]) -> Text {
@@ -73,11 +74,10 @@ test "a missing score is refused unless its rule places it" {
 fn read_excluding(option: Str, sheet: Str) -> Batch {
   request = Request {
     rules: [Rule { column: "total", order: :highest }],
-    exclusions: [Exclusion.read(option) else panic("it's one")],
+    exclusions: [exclusion_of(option)],
   }
 
-  piece = Piece { first_line: 1, bytes: sheet.bytes.list() }
-  Batch.read(Layout.new(request, piece), piece)
+  batch_of(request, sheet)
 }
 
 test "an excluded row's scores aren't read, but its id and its cells are checked" {
@@ -100,8 +100,7 @@ test "scores are never rounded to fit" {
 // Returns the totals, or else what's wrong.
 fn totals(sum: Str, sheet: Str) -> Text {
   request = Request { rules: [Rule { column: sum, order: :highest, missing: :last }] }
-  piece = Piece { first_line: 1, bytes: sheet.bytes.list() }
-  batch = Batch.read(Layout.new(request, piece), piece) catch e { return e.message() }
+  batch = batch_of(request, sheet) catch e { return e.message() }
   written_scores(batch.parts[0].scores[0]).join(" ")
 }
 
@@ -142,7 +141,7 @@ test "a damaged sheet is read or refused, without a panic" (position: u16, new_b
 }
 
 test "a sheet can have 4,294,967,295 candidates, and no more" {
-  piece = Piece { first_line: 1, bytes: "roll,total\nA,1\nB,2\n".bytes.list() }
+  piece = first_piece("roll,total\nA,1\nB,2\n")
   layout = Layout.new(Request { rules: [Rule { column: "total", order: :highest }] }, piece)
   var roster = Roster { ..Roster.new(layout), count: 4_294_967_293 }
   roster.add(layout, Batch.read(layout, piece))

@@ -5,9 +5,11 @@ import ./dictionary { Dictionary }
 import ./exclusion { Exclusion }
 import ./field { Field }
 import ./keys { Keys }
+import ./lists_table
 import ./mark
 import ./model { Exam, Mark, Person, Preference, Quota }
 import ./passes { Memory }
+import ./rank_table
 import ./records { Records }
 import ./results { Results }
 import ./roster { Batch, Layout, Piece, Request, Roster }
@@ -132,8 +134,14 @@ pub fn sample_sheet(rules: [SampleRule], labels: [Str]) -> (Text, Request) {
   ("{header}\n{lines.join("\n")}", Request { rules: requested, category_columns: ["quota"] })
 }
 
+pub fn first_piece(sheet: [u8]) -> Piece { Piece { first_line: 1, bytes: sheet.list() } }
+
+pub fn mark_of(text: Str) -> mark.Mark { mark.Mark.read(text) else panic("it's a mark") }
+
+pub fn exclusion_of(text: Str) -> Exclusion { Exclusion.read(text) else panic("it's an exclusion") }
+
 pub fn results_of(sheet: Str, request: Request, memory: Memory, page_size: Size) -> Results {
-  piece = Piece { first_line: 1, bytes: sheet.bytes.list() }
+  piece = first_piece(sheet)
   layout = Layout.new(request, piece)
   var roster = Roster.new(layout)
   roster.add(layout, Batch.read(layout, piece))
@@ -153,13 +161,11 @@ pub fn exam_request(exam: Exam) -> Request {
     missing: if exam.preferences[i].is_missing_first { :first } else { :last },
   })
 
-  marks = exam.cutoffs().map(cutoff => mark.Mark.read(cutoff.written()) else panic("it's a mark"))
-  absent = Exclusion.read("status=absent") else panic("it's an exclusion")
   Request {
     rules,
     category_columns: ["q"],
-    marks,
-    exclusions: if exam.excludes_absent() { [absent] } else { [] },
+    marks: exam.cutoffs().map(cutoff => mark_of(cutoff.written())),
+    exclusions: if exam.excludes_absent() { [exclusion_of("status=absent")] } else { [] },
   }
 }
 
@@ -174,11 +180,28 @@ pub fn tied_exam() -> Exam {
   Exam { people, preferences: [Preference { is_highest_first: true, is_missing_first: false }; 3] }
 }
 
+pub fn printed_ranks(results: Results) -> Text { printed(:ranks, results) }
+
+pub fn printed_lists(results: Results) -> Text { printed(:lists, results) }
+
+type Report = ranks | lists
+
+fn printed(report: Report, results: Results) -> Text {
+  with Printed = Paper {} {
+    match report {
+      :ranks => rank_table.write(results, bytes => Printed.add(bytes))
+      :lists => lists_table.write(results, bytes => Printed.add(bytes))
+    }
+
+    Printed.text()
+  }
+}
+
 // Collects what any core prints.
-pub locked port Printed = Paper { add, text }
+locked port Printed = Paper { add, text }
 
-pub data Paper { bytes: List<u8> = [] }
+data Paper { bytes: List<u8> = [] }
 
-pub fn Paper.add(edit self, bytes: [u8]) { @bytes.extend(bytes) }
+fn Paper.add(edit self, bytes: [u8]) { @bytes.extend(bytes) }
 
-pub fn Paper.text(self) -> Text { @bytes.utf8_lossy() }
+fn Paper.text(self) -> Text { @bytes.utf8_lossy() }

@@ -1,14 +1,13 @@
 import system { FakeDisk, FakeStdin }
 import ./counts
 import ./dictionary { default_room }
-import ./exclusion { Exclusion }
 import ./explain
-import ./lists_table
 import ./model { Exam }
-import ./rank_table
 import ./results { Results }
 import ./rule { Rule }
-import ./samples { PageSize, Paper, Printed, exam_request, whole_cells, written_scores }
+import ./samples {
+  PageSize, exam_request, exclusion_of, printed_lists, printed_ranks, whole_cells, written_scores,
+}
 import ./texts { Texts }
 
 with Fs, Disk, FileInfo, FileControl = FakeDisk.new()
@@ -233,19 +232,17 @@ test "every command prints split cells as it does whole ones" (
   }
 
   io.save("sheet.csv", sheet)
-  whole = Request { ..request, exclusions: [Exclusion.read("status=2") else panic("it's one")] }
+  whole = Request { ..request, exclusions: [exclusion_of("status=2")] }
   expect all_reports(Request { ..whole, dictionary_room: 0 }, cells.size + 1, piece_bytes)
     == all_reports(whole, cells.size + 1, 1 << 20)
 }
 
 fn all_reports(wanted: Request, count: Size, piece_bytes: Size) -> Text {
   results = Results.new(wanted, read("sheet.csv", wanted, piece_bytes), 1024)
-  with Printed = Paper {} {
-    rank_table.write(results, bytes => Printed.add(bytes))
-    lists_table.write(results, bytes => Printed.add(bytes))
-    Printed.add(counts.table_of(results))
-    Printed.text() + explain.entries(results, List.filled_by(count, id => "{id}"))
-  }
+  printed_ranks(results)
+    + printed_lists(results)
+    + counts.table_of(results).utf8_lossy()
+    + explain.entries(results, List.filled_by(count, id => "{id}"))
 }
 
 // One test's budget would give plain exams too few runs, so two share the sizes.
@@ -277,11 +274,7 @@ fn expect_models_tables(
   io.save("exam.csv", exam.sheet())
   roster = read("exam.csv", Request { ..exam_request(exam), dictionary_room }, piece_bytes)
   results = Results.new(exam_request(exam), roster, 1024, page_size)
-  with Printed = Paper {} {
-    rank_table.write(results, bytes => Printed.add(bytes))
-    lists_table.write(results, bytes => Printed.add(bytes))
-    expect Printed.text() == exam.merit_list() + exam.category_lists()
-  }
-
+  expect printed_ranks(results) == exam.merit_list()
+  expect printed_lists(results) == exam.category_lists()
   results
 }
