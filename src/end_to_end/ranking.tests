@@ -106,3 +106,20 @@ test "cells are quoted where CSV needs it" with scenarios {
       == "rank,id,placed_by,\"c\"\"\",\"c\"\"_rank\"\n1,\"1\n2\",(top),,\n2,\"Rao, P\",\"a,b\",\"x,y\",1\n"
   })
 }
+
+test "a spreadsheet's export is ranked, with its quotes, blank lines and absentees" with scenarios {
+  sheet = "\u{feff}total,roll,college,status\r\n70,\"Rao, P\",\"Arts, Pune;Law\",\r\n\r\n"
+    + "AB,007,\"Law; Arts, Pune;Law\",absent\r\n70.0,7,\"St \"\"A\"\"\",\r\n"
+    + "90,B2,,absent\r\n80,B3,Law;Law,\r\n"
+  options = "--by total:highest --category college --exclude status=absent --id roll"
+  with_tool(() => {
+    expect run_command("rank - {options}", input: sheet) == printed("""
+      rank,id,placed_by,college,college_rank
+      1,B3,(top),Law,1
+      2,"Rao, P",total,"Arts, Pune;Law",1;2
+      2,7,(tie),"St ""A""",1
+      -,007,(excluded),"Arts, Pune;Law",-;-
+      -,B2,(excluded),,
+      """)
+  })
+}

@@ -152,6 +152,65 @@ test "a blank makes a sum missing, and is never taken for zero" with scenarios {
   })
 }
 
+const with_blanks = """
+  roll,a,b,born,quota
+  A1,90,,2008-01-01,ncc
+  A2,0,0,,ncc
+  A3,,5,2008-03-01,pwd
+  A4,-1,0.5,2007-05-05,ncc;pwd
+  A5,1,-1,2008-02-29,pwd
+  A6,,,2008-03-01,pwd
+  """
+
+test "explain shows a missing total as missing, and two of them tie" with scenarios {
+  options = "--by a+b:highest:missing-last --by born:latest:missing-first --category quota"
+  with_tool(() => {
+    expect run_command("explain - A5 A3 A6 A1 {options}", input: with_blanks) == printed("""
+      A5
+        overall: rank 2 of 6, below A2 by rule 2, born:latest:missing-first (2008-02-29 against missing)
+        quota=pwd: rank 1 of 4, at the top
+      A3
+        overall: rank 4 of 6, below A4 by rule 1, a+b:highest:missing-last (missing against -0.5)
+        quota=pwd: rank 3 of 4, below A4 by rule 1, a+b:highest:missing-last (missing against -0.5)
+      A6
+        overall: rank 4 of 6, tied with A3 under every rule
+        quota=pwd: rank 3 of 4, tied with A3 under every rule
+      A1
+        overall: rank 6 of 6, below A6 by rule 2, born:latest:missing-first (2008-01-01 against 2008-03-01)
+        quota=ncc: rank 3 of 3, below A4 by rule 1, a+b:highest:missing-last (missing against -0.5)
+      """)
+  })
+}
+
+test "missing totals may come first, and a summed column may have a list's mark" with scenarios {
+  options = "--by a+b:lowest:missing-first --category quota --qualify a:max:0:quota=ncc"
+  with_tool(() => {
+    expect run_command("lists - {options}", input: with_blanks) == printed("""
+      list,rank,id,placed_by,overall_rank
+      quota=ncc,1,A4,(top),4
+      quota=ncc,2,A2,a+b,5
+      quota=pwd,1,A3,(top),1
+      quota=pwd,1,A6,(tie),1
+      quota=pwd,3,A4,a+b,4
+      quota=pwd,4,A5,a+b,5
+      """)
+  })
+}
+
+test "a sheet with blanks is still refused for an unplaced total, or a date mark on a summed column"
+    with scenarios {
+  with_tool(() => {
+    expect run_command("lists - --by a+b:highest --category quota", input: with_blanks) == refused(
+      1,
+      "line 2: b is missing. Say where it goes, with a+b:highest:missing-last or :missing-first",
+    )
+    expect run_command(
+      "rank - --by a+b:highest:missing-last --qualify b:min:2008-01-01",
+      input: with_blanks,
+    ) == refused(2, "b:min:2008-01-01 makes b both numbers and dates")
+  })
+}
+
 test "every command treats a sum as a column that a slow model added by hand" (summed: SummedExam)
     with scenarios {
   ids = List.filled_by(summed.exam.people.size, id => "{id}").join(" ")

@@ -161,6 +161,21 @@ test "counts has every list, even one where nobody is ranked" with scenarios {
   })
 }
 
+test "counts has every list even if everyone is excluded" with scenarios {
+  sheet = "roll,total,category,status\nA1,AB,ST,absent\nA2,,SC,absent\n"
+  options = "--by total:highest --category category --category status"
+    + " --qualify total:min:40:category=ST --exclude status=absent"
+  with_tool(() => {
+    expect run_command("counts - {options}", input: sheet) == printed("""
+      list,candidates,excluded,unqualified,ranked
+      overall,2,2,0,0
+      category=SC,1,1,0,0
+      category=ST,1,1,0,0
+      status=absent,2,2,0,0
+      """)
+  })
+}
+
 test "passes neither counts nor measures the excluded, and ignores the marks" with scenarios {
   present = results_sheet.lines().filter(line => not line.ends_with("absent")).join("\n")
   with_tool(() => {
@@ -169,11 +184,45 @@ test "passes neither counts nor measures the excluded, and ignores the marks" wi
   })
 }
 
+test "passes measures the unqualified, and shows no column that only has marks" with scenarios {
+  sheet = """
+    roll,total,sitting,born,viva
+    A1,10,1,2008-02-28,5
+    A2,25,1,2008-03-01,900
+    A3,,1,2008-02-29,
+    """
+  options = "--by total:highest:missing-last --by sitting:lowest --by born:earliest"
+    + " --qualify viva:min:10 --counter-memory 32"
+  with_tool(() => {
+    expect run_command("passes - {options}", input: sheet) == printed("""
+      3 candidates, with keys of 7 bits
+
+      rule                        from        to          bits
+      total:highest:missing-last  10          25             5
+      sitting:lowest              1           1              0
+      born:earliest               2008-02-28  2008-03-01     2
+
+      pass  key bits  counters
+      1     0-2           32 B
+      2     3-4           16 B
+      3     5-6           16 B
+      """)
+  })
+}
+
 test "an excluded candidate's id is still checked" with scenarios {
   id = each("A1", "A2")
   with_tool(() => {
     expect on_terms("rank -", results_sheet + "\n{id},AB,,,,,,absent")
       == refused(1, "more than one candidate has the id '{id}'")
+  })
+}
+
+test "an excluded candidate can't repeat an id that's a number either" with scenarios {
+  sheet = "roll,total,status\n101,50,\n102,60,\n101,AB,absent\n"
+  with_tool(() => {
+    expect run_command("rank - --by total:highest --exclude status=absent", input: sheet)
+      == refused(1, "more than one candidate has the id '101'")
   })
 }
 
