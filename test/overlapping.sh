@@ -1,8 +1,9 @@
 #!/usr/bin/env bash
-# Gives the built program, $PROGRAM, the same labels in one column and shared among several. It
-# compares their processor time, which depends little on the machine or its load.
+# Gives the built program, $PROGRAM, the same labels in one column and shared among several. The two
+# have to make the same lists, in a similar time.
 set -eu
 export LC_ALL=C
+. "$(dirname "$0")/timing.bash"
 
 # Takes a number of columns, and awk code that calls `has(column, label)` for a candidate's labels.
 make_sheets() {
@@ -25,18 +26,11 @@ make_sheets() {
   several=$(seq -f '-c c%g' 0 $(($1 - 1)))
 }
 
-# Prints the least processor time of three runs.
-seconds() {
-  TIMEFORMAT='%U %S'
-  for _ in 1 2 3; do time "$PROGRAM" "$@" --by total:highest > /dev/null 2>&3 || exit; done 3>&2 2> times
-  awk '{ print $1 + $2 }' times | sort -g | head -n 1
-}
-
 # The aim is about five times. The rest is for a busy machine.
 expect_alike_in_time() {
-  one=$(seconds "$1" one.csv "${@:2}" -c all)
-  shared=$(seconds "$1" several.csv "${@:2}" $several)
-  awk "BEGIN { exit $one > 7 * $shared }" || { echo "$1 took $one s, against $shared s"; exit 1; }
+  one=$(least_seconds 3 /dev/null "$1" one.csv "${@:2}" -c all)
+  shared=$(least_seconds 3 /dev/null "$1" several.csv "${@:2}" $several)
+  expect_within "$1" "$one" 7 "$shared"
 }
 
 # Prints a checksum of a table's rows, list by list, without their columns' names.
