@@ -1,5 +1,5 @@
 import ./categories { ListNumber }
-import ./roster { Request }
+import ./request { Request }
 import ./rule { Rule }
 import ./samples { PageSize, SampleRule, plain_keys, results_of, sample_sheet }
 import ./sweep { max_run }

@@ -12,8 +12,8 @@ import ./mark { Mark }
 import ./passes { Memory }
 import ./problem { Problem }
 import ./rank_table
+import ./request { Request }
 import ./results { Results }
-import ./roster { Request }
 import ./rule { Rule }
 import ./sheet
 import ./summary

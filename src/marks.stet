@@ -5,7 +5,7 @@ import ./mark { Mark }
 import ./members { Members, Row }
 import ./problem { Problem }
 import ./records { Candidate, Records }
-import ./roster { Request }
+import ./request { Request }
 import ./scores { Score }
 
 // A mark, with its column's position among those that have marks, and its list if it isn't general.

@@ -7,7 +7,8 @@ import unicode
 import ./excluded { Aside }
 import ./ids { BatchIds }
 import ./labels { Labels }
-import ./roster { Batch, Layout, Part, Term }
+import ./layout { Layout, Term }
+import ./roster { Batch, Part }
 import ./rule { Kind }
 import ./scores { Column, TooWide, is_read_as }
 import ./texts { Texts }

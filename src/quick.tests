@@ -1,11 +1,12 @@
 import sim
-import ./roster { Piece, Request }
+import ./piece { Piece }
+import ./request { Request }
 import ./rule { Rule }
 import ./samples { batch_rows, exclusion_of, first_piece, whole_cells }
 
 const header = "roll,name,total,born,quota\n"
 
-const request = Request {
+const by_total_and_age = Request {
   rules: [
     Rule { column: "total", order: :highest, missing: :last },
     Rule { column: "born", order: :earliest },
@@ -14,7 +15,7 @@ const request = Request {
 }
 
 // The quick reader has to agree with the plain one, on whether the rows are good too.
-fn expect_same_as_plain(rows: Str, wanted: Request = request) {
+fn expect_same_as_plain(rows: Str, wanted: Request = by_total_and_age) {
   layout = Layout.new(wanted, first_piece(header))
   piece = Piece { first_line: 2, bytes: rows.bytes.list() }
   plain = Batch.read(layout, piece) catch _ { return expect_refused(layout, rows) }
@@ -111,7 +112,7 @@ test "a later window can have finer totals, or ones that are refused" {
 }
 
 const excluding = Request {
-  ..request,
+  ..by_total_and_age,
   exclusions: ["quota=ncc", "name=Asha", "total=-"].map(exclusion_of),
 }
 
@@ -167,6 +168,6 @@ test "labels of every length that differ in just one byte stay apart" {
 
 test "a blank id, or a missing score that no rule places, is left for the plain reader to refuse" {
   bad_row = each(",,1,2008-01-01,\n", " ,,1,2008-01-01,\n", "2,,1,,\n", "2,,1,\" \",\n")
-  layout = Layout.new(request, first_piece(header))
+  layout = Layout.new(by_total_and_age, first_piece(header))
   expect_refused(layout, "1,,1,2008-01-01,\n".repeat(each(0, 5000)) + bad_row)
 }

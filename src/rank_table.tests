@@ -1,5 +1,5 @@
 import ./model { Exam }
-import ./roster { Request }
+import ./request { Request }
 import ./rule { Rule }
 import ./samples { PageSize, exam_results, mark_of, printed_ranks, results_of }
 

@@ -12,7 +12,8 @@ import ./packing
 import ./passes { Memory }
 import ./problem { Problem }
 import ./records { Candidate }
-import ./roster { Request, Roster }
+import ./request { Request }
+import ./roster { Roster }
 import ./rule { Rule }
 import ./scores { Score, Units, no_score }
 import ./sort { Sort, default_page_size }

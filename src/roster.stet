@@ -4,131 +4,18 @@
 // roster.
 part proofs/roster
 
-import csv
 import unicode
-import ./cuts
-import ./dictionary { Dictionary, default_room }
+import ./dictionary { Dictionary }
 import ./excluded { Aside, Excluded, Group }
-import ./exclusion { Exclusion, Exclusions }
 import ./ids { BatchIds, Numbers }
-import ./list_name { Reading }
-import ./mark { Mark }
+import ./layout { Layout, Source }
 import ./narrow { Narrow }
+import ./piece { Piece }
 import ./problem { Problem, RowProblem }
-import ./rule { Order, Rule }
+import ./rule { Rule }
 import ./scores { Column, Score, Stored }
-import ./spellings { Spellings }
 import ./texts { Texts }
 import ./total
-
-// What to read from the sheet. The ids are in the first column unless another is named. Only
-// tests set `dictionary_room`, so that a small sheet's cells are split.
-pub data Request {
-  id_column: Text? = none,
-  rules: List<Rule>,
-  category_columns: List<Text> = [],
-  marks: List<Mark> = [],
-  exclusions: List<Exclusion> = [],
-  dictionary_room: Size = default_room,
-}
-
-// Each column that has a mark, once. It's read and packed as if for a rule that allows blanks.
-pub fn Request.marked_columns(self) -> List<Rule> {
-  var columns = List<Rule>()
-  for mark in @marks {
-    order: Order = if mark.kind is :date { :earliest } else { :lowest }
-    columns.push_unique(Rule { column: mark.column, order, missing: :last })
-  }
-
-  columns
-}
-
-// The labels whose lists have marks of their own.
-pub fn Request.marked_labels(self) -> List<Reading> {
-  @marks.filter_map(mark => mark.list?.among(@category_columns))
-}
-
-// Some whole rows of the sheet. The piece that starts at line 1 starts with the header.
-pub data Piece { first_line: Size, bytes: List<u8> }
-
-// Where a rule's scores come from: the column at a position, or the total of several.
-pub type Source = column(Size) | sum(List<Term>)
-
-// One of a sum's columns.
-pub data Term { at: Size, name: Text }
-
-// Where in a row to find each thing that was requested. `rules` ends with the marked columns, and
-// `spellings` has each column that an exclusion is on.
-pub data Layout {
-  cell_count: Size,
-  id_at: Size,
-  rules: List<(Source, Rule)>,
-  categories_at: List<Size>,
-  exclusions: Exclusions,
-  spellings: List<(Size, Spellings)> = [],
-  dictionary_room: Size,
-}
-
-pub fn Layout.new(request: Request, first: Piece) -> Layout fails Problem {
-  var rows = csv.reader_with_blank_lines(first.text(), ',')
-  if not (rows.next() catch e { fail first.bad_csv(rows.line, e.kind) }) { fail :no_header }
-  header = rows.row
-  if first.swallowing_line(header.size) == 1 { fail :in_row(1, :swallows_rows) }
-  var layout = Layout {
-    cell_count: header.size,
-    id_at: if request.id_column is some(name) { position_in(header, name) } else { 0 },
-    rules: request.rules.map(rule => (source_in(header, rule), rule))
-      + request.marked_columns()
-        .map(rule => (Source.column(position_in(header, rule.column)), rule)),
-    categories_at: request.category_columns.map(name => position_in(header, name)),
-    exclusions: exclusions_in(header, request.exclusions),
-    dictionary_room: request.dictionary_room,
-  }
-
-  for mark in request.marks {
-    if mark.kind is :date and layout.is_summed(mark.column) { fail :date_mark_on_summed(mark) }
-  }
-
-  named = layout.exclusions.options + request.marked_labels()
-  layout.spellings = layout.exclusions.columns.map(
-    column => (column.at, Spellings.new(unicode.trim(header[column.at]), named))
-  )
-  layout
-}
-
-fn Layout.is_summed(self, column: Str) -> Bool {
-  @rules.any(((source, _)) => source is :sum(terms) and terms.any(term => term.name == column))
-}
-
-// A name is only a sum if it can't be anything else.
-fn source_in(header: [Text], rule: Rule) -> Source fails Problem {
-  name = rule.column
-  if rule.order.kind is :date
-      or not name.has('+')
-      or header.any(heading => unicode.trim(heading) == name) {
-    return :column(position_in(header, name))
-  }
-
-  parts = name.split('+').map(part => unicode.trim(part))
-  if parts.any(part => part.is_empty()) { fail :empty_term(name) }
-  :sum(parts.map(part => Term { at: position_in(header, part), name: part }))
-}
-
-fn exclusions_in(header: [Text], options: [Exclusion]) -> Exclusions fails Problem {
-  headings = header.map(heading => "{unicode.trim(heading)}")
-  var exclusions = Exclusions.new()
-  for option in options {
-    reading = option.name.among(headings) else fail :no_such_column(option.name.readings[0].column)
-    exclusions.add(position_in(header, reading.column), reading)
-  }
-
-  exclusions
-}
-
-fn position_in(header: [Text], name: Str) -> Size fails Problem {
-  if header.count(heading => unicode.trim(heading) == name) > 1 { fail :ambiguous_column(name) }
-  header.find_where(heading => unicode.trim(heading) == name) else fail :no_such_column(name)
-}
 
 // Some candidates in a row. `scores` has a column for each rule, and `cell_numbers` one for each
 // category column.
@@ -395,42 +282,4 @@ inline fn read_cell(cell: Str, column: Str, rule: Rule) -> Score? fails RowProbl
 
   if score is none and rule.missing is none { fail :unplaced_missing_score(column, rule) }
   score
-}
-
-// Fails if a row that starts with these bytes is bad CSV, whatever follows them.
-pub fn check_row_start(line: Size, bytes: [u8]) fails Problem {
-  whole_chars = bytes.trim_partial_char()
-  start = whole_chars.strip_suffix("\r") else whole_chars  // Its LF may come next.
-  Piece { first_line: line, bytes: start.list() }.each_row((_, _) => {}) catch problem {
-    if problem is not :in_row(_, :bad_csv(:unclosed_quote)) { fail problem }
-  }
-}
-
-// Calls `visit` with each row that isn't a blank line, and the number of the line where it starts.
-inline fn Piece.each_row(self, visit: fn(Size, [Text]) fails Problem) fails Problem {
-  // An ordinary reader would drop a byte-order mark from the start of every piece.
-  var rows = csv.reader_with_blank_lines(@text(), ',')
-  while rows.next() catch e { fail @bad_csv(rows.line, e.kind) } {
-    if rows.row != [""] { visit(@first_line + rows.line - 1, rows.row) }
-  }
-}
-
-// Returns the line where a row first seems to have swallowed others, by a stray quote.
-fn Piece.swallowing_line(self, cell_count: Size) -> Size? {
-  start = try cuts.first_swallowing_row(@bytes, cell_count)
-  @first_line + @bytes[..start].count(byte => byte == '\n')
-}
-
-fn Piece.text(self) -> Str fails Problem {
-  text = @bytes.utf8() else {
-    valid = @bytes[..@bytes.find_invalid_utf8() else panic("the bytes aren't UTF-8")]
-    fail :in_row(@first_line + valid.count(byte => byte == '\n'), :not_utf8)
-  }
-
-  if @first_line == 1 { text.trim_prefix("\u{feff}") } else { text }
-}
-
-// It blames the line where the row starts, since a quote that's left open only shows at the next.
-fn Piece.bad_csv(self, row_line: Size, kind: csv.ErrorKind) -> Problem {
-  :in_row(@first_line + row_line - 1, :bad_csv(kind))
 }

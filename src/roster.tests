@@ -1,4 +1,5 @@
 import tasks
+import ./request { Request }
 import ./samples { exclusion_of, first_piece, stored_scores, written_scores }
 
 fn batch_of(request: Request, sheet: [u8]) -> Batch {

@@ -5,14 +5,17 @@ import ./dictionary { Dictionary }
 import ./exclusion { Exclusion }
 import ./field { Field }
 import ./keys { Keys }
+import ./layout { Layout }
 import ./lists_table
 import ./mark
 import ./model { Exam, Mark, Person, Preference, Quota }
 import ./passes { Memory }
+import ./piece { Piece }
 import ./rank_table
 import ./records { Records }
+import ./request { Request }
 import ./results { Results }
-import ./roster { Batch, Layout, Piece, Request, Roster }
+import ./roster { Batch, Roster }
 import ./rule { Order, Placement, Rule }
 import ./scores { Column, Score, Stored, Units }
 

@@ -2,9 +2,12 @@
 import cores
 import io
 import ./cuts
+import ./layout { Layout }
+import ./piece { Piece, check_row_start }
 import ./problem { Problem }
 import ./quick
-import ./roster { Batch, Layout, Piece, Request, Roster, check_row_start }
+import ./request { Request }
+import ./roster { Batch, Roster }
 
 // How far past each multiple of the piece size to look for the start of a row.
 const search_bytes = 4096

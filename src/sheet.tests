@@ -12,14 +12,14 @@ import ./texts { Texts }
 
 with Fs, Disk, FileInfo, FileControl = FakeDisk.new()
 
-const request = Request {
+const by_total = Request {
   rules: [Rule { column: "total", order: :highest, missing: :last }],
   category_columns: ["quota"],
 }
 
 fn read_in_pieces(sheet: Str, piece_bytes: Size) -> Roster {
   io.save("sheet.csv", sheet)
-  read("sheet.csv", request, piece_bytes)
+  read("sheet.csv", by_total, piece_bytes)
 }
 
 // It has a line break in a cell, a byte-order mark in an id, and scores with different places.
@@ -52,7 +52,7 @@ test "the first bad row is reported, with its line in the whole sheet" {
 test "a stray quote is reported without reading the rest of the sheet"
     with Stdin = FakeStdin.new([]) {
   Stdin.input = concat(["roll,total,quota\nA,1,O\"BC\n", "B,2,OBC\n".repeat(50_000)])
-  expect read(none, request, 64) fails Problem.in_row(2, :bad_csv(:bare_quote))
+  expect read(none, by_total, 64) fails Problem.in_row(2, :bad_csv(:bare_quote))
   expect Stdin.input.size > 300_000
 }
 
@@ -69,7 +69,7 @@ table Token | text: Str {
 
 // Returns the number of candidates, or else what's wrong.
 fn verdict(path: Path?, piece_bytes: Size) -> Text {
-  roster = read(path, request, piece_bytes) catch Problem(problem) { return problem.message() }
+  roster = read(path, by_total, piece_bytes) catch Problem(problem) { return problem.message() }
   "{roster.count}"
 }
 
@@ -142,20 +142,20 @@ test "a row or a header is refused just when two of its lines have commas enough
 
 test "an id can't be repeated, even in another piece" {
   roster = read_in_pieces(awkward + "\n A ,1,", each(8, 1000))
-  expect Results.new(request, roster, 64) fails Problem.repeated_id("A")
+  expect Results.new(by_total, roster, 64) fails Problem.repeated_id("A")
 }
 
 test "ids are kept in order across pieces, as numbers or as text" {
   ids: List<Text> = ["12", "007", each("7", "x", "1234567890123456"), "0", "999999999999999"]
   sheet = "roll,total,quota\n{ids.map(id => "{id},1,\n").join("")}"
-  results = Results.new(request, read_in_pieces(sheet, each(8, 30, 1000)), 64)
+  results = Results.new(by_total, read_in_pieces(sheet, each(8, 30, 1000)), 64)
   expect (results.ids is :numbered(_, _, _)) == (ids[2] == "7")
   expect List.filled_by(5, i => results.ids.of(results.merit.records, u32(i)).utf8_lossy()) == ids
 }
 
 test "ids that rise within each piece can still be repeated" {
   roster = read_in_pieces("roll,total,quota\n1,1,\n2,1,\n2,1,\n3,1,\n", each(1..=40))
-  expect Results.new(request, roster, 64) fails Problem.repeated_id("2")
+  expect Results.new(by_total, roster, 64) fails Problem.repeated_id("2")
 }
 
 test "scores aren't rounded to join two pieces" {
@@ -176,7 +176,7 @@ test "a summed column may be too wide by itself, wherever the sheet is cut" {
 test "a good file is read side by side, and one with misleading quotes is still read" {
   piece_bytes = each(1..=40)
   io.save("good.csv", awkward)
-  expect read_side_by_side(io.open("good.csv"), awkward.size, request, piece_bytes)?.count == 4
+  expect read_side_by_side(io.open("good.csv"), awkward.size, by_total, piece_bytes)?.count == 4
 
   // Each of these quotes looks as if it could do the opposite of what it does.
   misleading =
@@ -232,7 +232,7 @@ test "every command prints split cells as it does whole ones" (
   }
 
   io.save("sheet.csv", sheet)
-  whole = Request { ..request, exclusions: [exclusion_of("status=2")] }
+  whole = Request { ..by_total, exclusions: [exclusion_of("status=2")] }
   expect all_reports(Request { ..whole, dictionary_room: 0 }, cells.size + 1, piece_bytes)
     == all_reports(whole, cells.size + 1, 1 << 20)
 }

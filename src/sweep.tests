@@ -1,7 +1,7 @@
 // These tests stand in for a sort that has gone wrong, and hand the sweep pages of their own.
 import sim
 import tasks
-import ./roster { Request }
+import ./request { Request }
 import ./rule { Rule }
 import ./samples { results_of }
 
@@ -9,7 +9,7 @@ import ./samples { results_of }
 const sheet = "id,total,age\n0,280,17\n1,-4,16\n2,291,19\n3,280,17\n4,280,18\n"
 const right_order: List<Candidate> = [2, 0, 3, 4, 1]
 
-const request = Request {
+const by_total_and_age = Request {
   rules: [Rule { column: "total", order: :highest }, Rule { column: "age", order: :lowest }],
 }
 
@@ -30,13 +30,13 @@ fn ranks_of(merit: Merit, order: [Candidate], cut: Size) -> List<Rank>? {
 }
 
 test "the right order gets the same ranks wherever its pages meet, even inside a tie" {
-  merit = results_of(sheet, request, 64, 100).merit
+  merit = results_of(sheet, by_total_and_age, 64, 100).merit
   expect ranks_of(merit, right_order, each(1..5)) == [1, 2, 2, 4, 5]
 }
 
 test "no two candidates can change places, in a page or across two" {
   sim.allow_panics(40)
-  merit = results_of(sheet, request, 64, 100).merit
+  merit = results_of(sheet, by_total_and_age, 64, 100).merit
   for b in 0..5 {
     for a in 0..b {
       var order = copy right_order
@@ -48,7 +48,7 @@ test "no two candidates can change places, in a page or across two" {
 
 test "nobody can be left out, or be listed in another's place" {
   sim.allow_panics(85)
-  merit = results_of(sheet, request, 64, 100).merit
+  merit = results_of(sheet, by_total_and_age, 64, 100).merit
   for place in 0..5 {
     var short = copy right_order
     short.remove(place)

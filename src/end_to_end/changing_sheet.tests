@@ -3,7 +3,7 @@ import io
 import sim
 import server/scenarios { run_command, write_file }
 import ../main { refused, with_tool }
-import ../roster { Request }
+import ../request { Request }
 import ../rule { Rule }
 import ../samples { written_scores }
 import ../sheet

@@ -1,0 +1,84 @@
+// Finds the columns of a request in the sheet's header.
+import unicode
+import ./exclusion { Exclusion, Exclusions }
+import ./piece { Piece }
+import ./problem { Problem }
+import ./request { Request }
+import ./rule { Rule }
+import ./spellings { Spellings }
+
+// Where a rule's scores come from: the column at a position, or the total of several.
+pub type Source = column(Size) | sum(List<Term>)
+
+// One of a sum's columns.
+pub data Term { at: Size, name: Text }
+
+// Where in a row to find each thing that was requested. `rules` ends with the marked columns, and
+// `spellings` has each column that an exclusion is on.
+pub data Layout {
+  cell_count: Size,
+  id_at: Size,
+  rules: List<(Source, Rule)>,
+  categories_at: List<Size>,
+  exclusions: Exclusions,
+  spellings: List<(Size, Spellings)> = [],
+  dictionary_room: Size,
+}
+
+pub fn Layout.new(request: Request, first: Piece) -> Layout fails Problem {
+  header = first.header()
+  var layout = Layout {
+    cell_count: header.size,
+    id_at: if request.id_column is some(name) { position_in(header, name) } else { 0 },
+    rules: request.rules.map(rule => (source_in(header, rule), rule))
+      + request.marked_columns()
+        .map(rule => (Source.column(position_in(header, rule.column)), rule)),
+    categories_at: request.category_columns.map(name => position_in(header, name)),
+    exclusions: exclusions_in(header, request.exclusions),
+    dictionary_room: request.dictionary_room,
+  }
+
+  for mark in request.marks {
+    if mark.kind is :date and layout.is_summed(mark.column) { fail :date_mark_on_summed(mark) }
+  }
+
+  named = layout.exclusions.options + request.marked_labels()
+  layout.spellings = layout.exclusions.columns.map(
+    column => (column.at, Spellings.new(unicode.trim(header[column.at]), named))
+  )
+  layout
+}
+
+fn Layout.is_summed(self, column: Str) -> Bool {
+  @rules.any(((source, _)) => source is :sum(terms) and terms.any(term => term.name == column))
+}
+
+// A name is only a sum if it can't be anything else.
+fn source_in(header: [Text], rule: Rule) -> Source fails Problem {
+  name = rule.column
+  if rule.order.kind is :date
+      or not name.has('+')
+      or header.any(heading => unicode.trim(heading) == name) {
+    return :column(position_in(header, name))
+  }
+
+  parts = name.split('+').map(part => unicode.trim(part))
+  if parts.any(part => part.is_empty()) { fail :empty_term(name) }
+  :sum(parts.map(part => Term { at: position_in(header, part), name: part }))
+}
+
+fn exclusions_in(header: [Text], options: [Exclusion]) -> Exclusions fails Problem {
+  headings = header.map(heading => "{unicode.trim(heading)}")
+  var exclusions = Exclusions.new()
+  for option in options {
+    reading = option.name.among(headings) else fail :no_such_column(option.name.readings[0].column)
+    exclusions.add(position_in(header, reading.column), reading)
+  }
+
+  exclusions
+}
+
+fn position_in(header: [Text], name: Str) -> Size fails Problem {
+  if header.count(heading => unicode.trim(heading) == name) > 1 { fail :ambiguous_column(name) }
+  header.find_where(heading => unicode.trim(heading) == name) else fail :no_such_column(name)
+}

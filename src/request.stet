@@ -1,0 +1,33 @@
+// What the command line asks to have read from the sheet.
+import ./dictionary { default_room }
+import ./exclusion { Exclusion }
+import ./list_name { Reading }
+import ./mark { Mark }
+import ./rule { Order, Rule }
+
+// The ids are in the first column unless another is named. Only tests set `dictionary_room`, so
+// that a small sheet's cells are split.
+pub data Request {
+  id_column: Text? = none,
+  rules: List<Rule>,
+  category_columns: List<Text> = [],
+  marks: List<Mark> = [],
+  exclusions: List<Exclusion> = [],
+  dictionary_room: Size = default_room,
+}
+
+// Each column that has a mark, once. It's read and packed as if for a rule that allows blanks.
+pub fn Request.marked_columns(self) -> List<Rule> {
+  var columns = List<Rule>()
+  for mark in @marks {
+    order: Order = if mark.kind is :date { :earliest } else { :lowest }
+    columns.push_unique(Rule { column: mark.column, order, missing: :last })
+  }
+
+  columns
+}
+
+// The labels whose lists have marks of their own.
+pub fn Request.marked_labels(self) -> List<Reading> {
+  @marks.filter_map(mark => mark.list?.among(@category_columns))
+}
