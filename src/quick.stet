@@ -1,14 +1,14 @@
 // The fast way to read a piece of the sheet: a window of rows at a time, and in it a column at a
 // time.
 //
-// It finds the same candidates as `Batch.read` would, or else returns none. It never says what's
+// It finds the same candidates as `plain.read` would, or else returns none. It never says what's
 // wrong with a sheet.
 import unicode
+import ./batch { Batch, Part }
 import ./excluded { Aside }
 import ./ids { BatchIds }
 import ./labels { Labels }
 import ./layout { Layout, Term }
-import ./roster { Batch, Part }
 import ./rule { Kind }
 import ./scores { Column, TooWide, is_read_as }
 import ./texts { Texts }

@@ -1,5 +1,6 @@
 import sim
 import ./piece { Piece }
+import ./plain
 import ./request { Request }
 import ./rule { Rule }
 import ./samples { batch_rows, exclusion_of, first_piece, whole_cells }
@@ -18,14 +19,14 @@ const by_total_and_age = Request {
 fn expect_same_as_plain(rows: Str, wanted: Request = by_total_and_age) {
   layout = Layout.new(wanted, first_piece(header))
   piece = Piece { first_line: 2, bytes: rows.bytes.list() }
-  plain = Batch.read(layout, piece) catch _ { return expect_refused(layout, rows) }
+  expected = plain.read(layout, piece) catch _ { return expect_refused(layout, rows) }
   at_once = read(layout, rows) else panic("the rows are good")
-  expect at_once.parts == plain.parts and at_once.excluded == plain.excluded
-  expect whole_cells(at_once.dictionaries) == whole_cells(plain.dictionaries)
+  expect at_once.parts == expected.parts and at_once.excluded == expected.excluded
+  expect whole_cells(at_once.dictionaries) == whole_cells(expected.dictionaries)
 
   in_parts = read(layout, rows, 37) else panic("the rows are good")
-  expect batch_rows(in_parts) == batch_rows(plain)
-  expect whole_cells(in_parts.dictionaries) == whole_cells(plain.dictionaries)
+  expect batch_rows(in_parts) == batch_rows(expected)
+  expect whole_cells(in_parts.dictionaries) == whole_cells(expected.dictionaries)
 }
 
 fn expect_refused(layout: Layout, rows: Str) { expect read(layout, rows) is none }
@@ -130,8 +131,8 @@ fn contents(batch: Batch) -> (List<(List<u8>, List<Text>, Text)>, List<(List<u8>
 fn expect_same_excluded(rows: Str) {
   layout = Layout.new(excluding, first_piece(header))
   piece = Piece { first_line: 2, bytes: rows.bytes.list() }
-  plain = Batch.read(layout, piece) catch _ { return expect_refused(layout, rows) }
-  expect read(layout, rows, 37).map(contents) == contents(plain)
+  expected = plain.read(layout, piece) catch _ { return expect_refused(layout, rows) }
+  expect read(layout, rows, 37).map(contents) == contents(expected)
 }
 
 test "it excludes those whom the plain reader does" (style: u8, count: u8) {

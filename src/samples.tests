@@ -1,5 +1,6 @@
 // Generated score sheets, and the plain versions that the packed keys are compared with.
 import random
+import ./batch { Batch }
 import ./categories { CellReader, ListNumber }
 import ./dictionary { Dictionary }
 import ./exclusion { Exclusion }
@@ -11,11 +12,12 @@ import ./mark
 import ./model { Exam, Mark, Person, Preference, Quota }
 import ./passes { Memory }
 import ./piece { Piece }
+import ./plain
 import ./rank_table
 import ./records { Records }
 import ./request { Request }
 import ./results { Results }
-import ./roster { Batch, Roster }
+import ./roster { Roster }
 import ./rule { Order, Placement, Rule }
 import ./scores { Column, Score, Stored, Units }
 
@@ -147,7 +149,7 @@ pub fn results_of(sheet: Str, request: Request, memory: Memory, page_size: Size)
   piece = first_piece(sheet)
   layout = Layout.new(request, piece)
   var roster = Roster.new(layout)
-  roster.add(layout, Batch.read(layout, piece))
+  roster.add(layout, plain.read(layout, piece))
   Results.new(request, roster, memory, page_size)
 }
 

@@ -1,13 +1,15 @@
 // Reads a whole score sheet on all cores, without ever holding all of its text.
 import cores
 import io
+import ./batch { Batch }
 import ./cuts
 import ./layout { Layout }
 import ./piece { Piece, check_row_start }
+import ./plain
 import ./problem { Problem }
 import ./quick
 import ./request { Request }
-import ./roster { Batch, Roster }
+import ./roster { Roster }
 
 // How far past each multiple of the piece size to look for the start of a row.
 const search_bytes = 4096
@@ -75,7 +77,7 @@ fn read_side_by_side(file: io.File, size: Size, request: Request, piece_bytes: S
       length = Size.of(row_start(file, size, start + piece_bytes) - from) else fail GaveUp {}
       quick.read_from(layout, length, (at, edit to) => fill(file, from + at, edit to)) else {
         piece = Piece { first_line: 2, bytes: read_exactly(file, from, length) }
-        Batch.read(layout, piece) catch _ { fail GaveUp {} }
+        plain.read(layout, piece) catch _ { fail GaveUp {} }
       }
     },
     (edit whole, take batch) => whole.add(layout, batch) catch _ { fail GaveUp {} },
@@ -132,7 +134,7 @@ fn read_piece(layout: Layout, piece: Piece) -> Batch fails Problem {
     cuts.first_row_end(piece.bytes) else piece.bytes.size
   }
 
-  quick.read(layout, piece.bytes[header_end..]) else Batch.read(layout, piece)
+  quick.read(layout, piece.bytes[header_end..]) else plain.read(layout, piece)
 }
 
 type Pieces { input: io.Reader, piece_bytes: Size, next_line: Size = 1 }

@@ -1,0 +1,14 @@
+// What either reader makes of one piece of the sheet.
+import ./dictionary { Dictionary }
+import ./excluded { Group }
+import ./ids { BatchIds }
+import ./narrow { Narrow }
+import ./scores { Stored }
+
+// Some candidates in a row. `scores` has a column for each rule, and `cell_numbers` one for each
+// category column.
+pub data Part { count: Size, ids: BatchIds, scores: List<Stored>, cell_numbers: List<Narrow> }
+
+// The candidates of one piece, with a dictionary of its own for each category column. Those who
+// are excluded are in no part.
+pub data Batch { parts: List<Part>, excluded: Group?, dictionaries: List<Dictionary> }
