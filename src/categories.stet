@@ -15,18 +15,18 @@ pub const overall: ListNumber = 0
 
 // A cell that's kept whole. `labels` has its labels sorted, with `;` between them, and `lists` has
 // the list for each.
-pub data Cell { labels: Text, lists: List<ListNumber> }
+pub data WholeCell { labels: Text, lists: List<ListNumber> }
 
 // A column's cells, as its dictionary left them. For each whole cell, `list_bits` says which of the
 // column's first 64 lists it's in. Split ones have their labels' numbers, and a list for each
 // label.
 pub type Cells =
-  | whole(cells: List<Cell>, list_bits: List<u64>)
+  | whole(cells: List<WholeCell>, list_bits: List<u64>)
   | split(label_numbers: Jagged, list_by_label: List<ListNumber>)
 
 // A candidate's record has the number of their cell in `slot`. Each of `labels` has a list, from
 // `first_list` on.
-pub type Column {
+pub type CategoryColumn {
   pub readonly name: Text,
   pub readonly labels: List<Text>,
   pub readonly cells: Cells,
@@ -74,7 +74,7 @@ pub spec fn are_bits_of(bits: u64, lists: [ListNumber], first_list: Int) -> Bool
 // After "overall", the lists are named COLUMN=LABEL, in order of column and then of label.
 pub type Categories {
   pub readonly list_names: List<Text> = ["overall"],
-  pub readonly columns: List<Column> = [],
+  pub readonly columns: List<CategoryColumn> = [],
 }
   // No list belongs to two columns, and the overall one belongs to none.
   claim @list_names.size > overall and every j, column in @columns {
@@ -104,7 +104,12 @@ pub fn Categories.of(names: [Text], dictionaries: [Dictionary], low_bit: Size) -
 }
 
 // Each of the dictionary's cells is in the lists that are named after its labels, and in no others.
-spec fn Categories.is_column_of(self, column: Column, name: Str, dictionary: Dictionary) -> Bool {
+spec fn Categories.is_column_of(
+  self,
+  column: CategoryColumn,
+  name: Str,
+  dictionary: Dictionary,
+) -> Bool {
   column.cells.are_those_of(dictionary.cells(), column.labels, column.first_list)
     and every k, label in column.labels {
       @list_names.get(column.first_list + k) == "{name}={label}"
@@ -127,12 +132,17 @@ pub fn Categories.add_column(edit self, name: Str, column: Dictionary, low_bit: 
   claim (old @list_names).is_prefix_of(@list_names)
   claim @columns.last() is some(added) and @is_column_of(added, name, column)
 
-  added = Column.new(name, column, @list_names.size, low_bit)
+  added = CategoryColumn.new(name, column, @list_names.size, low_bit)
   @list_names.append(added.labels.map(label => "{name}={label}"))
   @columns.push(added)
 }
 
-fn Column.new(name: Str, dictionary: Dictionary, first_list: ListNumber, low_bit: Size) -> Column {
+fn CategoryColumn.new(
+  name: Str,
+  dictionary: Dictionary,
+  first_list: ListNumber,
+  low_bit: Size,
+) -> CategoryColumn {
   claim result.first_list == first_list and result.slot.low_bit == low_bit
   claim result.cells.are_those_of(dictionary.cells(), result.labels, first_list)
 
@@ -142,7 +152,7 @@ fn Column.new(name: Str, dictionary: Dictionary, first_list: ListNumber, low_bit
   }
 
   slot = Slot { low_bit, width: u64(max(cells.count() - 1, 0)).bit_width() }
-  Column { name, list_count: labels.size, labels, cells, slot, first_list }
+  CategoryColumn { name, list_count: labels.size, labels, cells, slot, first_list }
 }
 
 fn Cells.count(self) -> Size {
@@ -163,13 +173,13 @@ fn whole_cells(labels_by_cell: [List<Text>], first_list: ListNumber) -> (List<Te
 
   labels = sorted_set(labels_by_cell.flatten())
   lists = lists_by_label(labels, first_list)
-  var cells = List<Cell>()
+  var cells = List<WholeCell>()
   for done, own in labels_by_cell {
     invariant cells.size == done and every i, cell in cells {
       are_lists_of(cell.lists, labels_by_cell[i], labels, first_list)
     }
 
-    cells.push(Cell { labels: own.join(";"), lists: lists_for(own, lists) })
+    cells.push(WholeCell { labels: own.join(";"), lists: lists_for(own, lists) })
   }
 
   list_bits = cells.map(cell => bits_of(cell.lists, first_list))
@@ -220,7 +230,7 @@ pub type CellReader { pub readonly lists: List<ListNumber> = [], labels: List<u6
 pub fn CellReader.new() -> CellReader { CellReader {} }
 
 // Reads a row's cell. It's quickest if the rows are read in order.
-pub inline fn CellReader.read(edit self, column: Column, cell_numbers: [u32], row: Size) {
+pub inline fn CellReader.read(edit self, column: CategoryColumn, cell_numbers: [u32], row: Size) {
   claim row < cell_numbers.size and is_rising(@lists)
   claim every list: Int {
     column.cells.is_in(cell_numbers[row], list) == any own in @lists { own == list }
@@ -273,7 +283,7 @@ inline fn sort_few(edit lists: [ListNumber]) {
 }
 
 // No cell has more labels than this.
-pub fn Column.most_labels(self) -> Size {
+pub fn CategoryColumn.most_labels(self) -> Size {
   match @cells {
     :whole(cells, _) => cells.map(cell => cell.lists.size).max() else 0
     :split(label_numbers, _) => label_numbers.longest
@@ -281,7 +291,7 @@ pub fn Column.most_labels(self) -> Size {
 }
 
 // Returns which of the column's first 64 lists each of these cells is in.
-pub fn Column.list_bits(self, cell_numbers: [u32]) -> List<u64> {
+pub fn CategoryColumn.list_bits(self, cell_numbers: [u32]) -> List<u64> {
   claim result.size == cell_numbers.size and every row, bits in result {
     every k in 0..64 {
       has_bit(bits, k) == @cells.is_in(cell_numbers[row], @first_list + k)

@@ -1,5 +1,5 @@
 // Counts each list's candidates, and how many of them are excluded, unqualified and ranked.
-import ./categories { Categories, CellReader, Column, overall }
+import ./categories { Categories, CellReader, CategoryColumn, overall }
 import ./output
 import ./results { Results }
 import ./sweep { Sweep }
@@ -63,7 +63,7 @@ fn counters_of(categories: Categories, take cell_numbers: List<List<u32>>) -> Li
   cell_numbers
 }
 
-fn list_counters(column: Column, cell_numbers: [u32]) -> List<u32> {
+fn list_counters(column: CategoryColumn, cell_numbers: [u32]) -> List<u32> {
   var counters = List<u32>(), cell = CellReader.new()
   for row in 0..cell_numbers.size {
     cell.read(column, cell_numbers, row)

@@ -29,16 +29,16 @@ pub fn entries(results: Results, ids: [Text]) -> Text {
       continue
     }
 
-    ranked = watch.entries.get(candidate) else panic("every candidate is swept")
-    by_list = Map.of(ranked, entry => (entry.list, entry))
+    ranked = watch.placings.get(candidate) else panic("every candidate is swept")
+    by_list = Map.of(ranked, placing => (placing.list, placing))
     for list in lists_of(merit, candidate) {
       standing = if merit.marks.first_failure(candidate, list) is some(failure) {
         score = failure.score.map(known => known.written(failure.mark.kind)) else "missing"
         "not ranked, fails {failure.mark} ({score})"
       } else {
-        entry = by_list.get(list) else panic("they qualify")
-        why = reason(results, entry.above, candidate)
-        "rank {entry.rank} of {watch.sweep.size_of(merit, list)}, {why}"
+        placing = by_list.get(list) else panic("they qualify")
+        why = reason(results, placing.above, candidate)
+        "rank {placing.rank} of {watch.sweep.size_of(merit, list)}, {why}"
       }
 
       add_line(edit out, "  {merit.categories.list_names[list]}: {standing}")
@@ -49,10 +49,10 @@ pub fn entries(results: Results, ids: [Text]) -> Text {
 }
 
 // A candidate's place in one list. `above` is the member just above.
-data Entry { list: ListNumber, rank: Rank, above: Candidate? }
+data Placing { list: ListNumber, rank: Rank, above: Candidate? }
 
-// Follows the sweep, and keeps only the wanted candidates' entries.
-type Watch { sweep: Sweep, entries: Map<Candidate, List<Entry>> = Map() }
+// Follows the sweep, and keeps only the wanted candidates' placings.
+type Watch { sweep: Sweep, placings: Map<Candidate, List<Placing>> = Map() }
 
 fn sweep_for(merit: Merit, wanted: [Candidate]) -> Watch {
   // Nearly everyone is ruled out by their lowest bits, before the slower Set is asked.
@@ -73,7 +73,7 @@ fn sweep_for(merit: Merit, wanted: [Candidate]) -> Watch {
       page = found.0
       ranks = watch.sweep.rank(page)
       for row in found.1 {
-        watch.entries[page.candidates[row]] = entries_at(merit, page, ranks, row)
+        watch.placings[page.candidates[row]] = placings_at(merit, page, ranks, row)
       }
     },
   )
@@ -91,12 +91,12 @@ fn lists_of(merit: Merit, candidate: Candidate) -> List<ListNumber> {
   lists
 }
 
-// Returns a row's entry in each list where it's ranked.
-fn entries_at(merit: Merit, page: Page, ranks: Ranks, row: Size) -> List<Entry> {
+// Returns a row's placing in each list where it's ranked.
+fn placings_at(merit: Merit, page: Page, ranks: Ranks, row: Size) -> List<Placing> {
   members = page.members
   lists_of(merit, page.candidates[row]).filter_map(list => {
     if list == overall and merit.marks.is_empty() {
-      return Entry {
+      return Placing {
         list,
         rank: ranks.merit[row],
         above: page.candidates.get(row - 1) else ranks.above,
@@ -106,7 +106,7 @@ fn entries_at(merit: Merit, page: Page, ranks: Ranks, row: Size) -> List<Entry> 
     at = try members.position(list, u16(row))
     run = ranks.runs[ranks.runs.partition_point(each_run => each_run.to <= at)]
     above = if at == run.from { run.above } else { some(page.candidates[members.rows[at - 1]]) }
-    Entry { list, rank: ranks.members[at], above }
+    Placing { list, rank: ranks.members[at], above }
   })
 }
 

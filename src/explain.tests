@@ -20,7 +20,7 @@ fn expect_models_entries(exam: Exam, page_size: Size) {
 
   // The model's rows are LIST,RANK,ID and so on, and a candidate's number is their place in `ids`.
   overall_rows = exam.merit_list().lines()[1..].map(row => "overall,{row}")
-  var expected = Map<Candidate, List<Entry>>(), above: Candidate? = none, last_list = overall
+  var expected = Map<Candidate, List<Placing>>(), above: Candidate? = none, last_list = overall
   for id in everyone.filter(id => id % 3 != 1) { expected[id] = [] }
   for row in overall_rows + exam.category_lists().lines()[1..].map(row => "{row}") {
     cells = row.split(',').list()
@@ -31,11 +31,11 @@ fn expect_models_entries(exam: Exam, page_size: Size) {
     id = u32(ids.find(cells[2].to_int() else 0) else panic("they aren't excluded"))
     if list != last_list { above = none }
     if id % 3 != 1 {
-      expected.get_or_insert(id, []).push(Entry { list, rank, above })
+      expected.get_or_insert(id, []).push(Placing { list, rank, above })
     }
 
     (above, last_list) = (id, list)
   }
 
-  expect watch.entries == expected
+  expect watch.placings == expected
 }

@@ -4,7 +4,7 @@ fn codes(rule: Str, column: [Units?]) -> List<u64> {
 }
 
 fn width_of(column: [Units?]) -> Int {
-  Field.measure(Rule { column: "x", order: :highest, missing: :last }, column).width()
+  Field.measure(Rule { name: "x", order: :highest, missing: :last }, column).width()
 }
 
 test "the best score has the code 0" {

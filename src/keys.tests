@@ -1,6 +1,6 @@
 import ./rule { Placement, Rule }
 import ./samples { SampleRule, keys_of, plain_keys, sample_keys, sample_scores }
-import ./scores { Column, Score }
+import ./scores { ScoreColumn, Score }
 
 type Count = Int where 0 <= it <= 12
 
@@ -16,14 +16,11 @@ fn Keys.bits_from_top(self, records: Records, candidate: Int) -> List<u32> {
 }
 
 test "a key, worked by hand" {
-  var total = Column.new(), age = Column.new()
+  var total = ScoreColumn.new(), age = ScoreColumn.new()
   for units in [300, 295, 298] { total.push(Score { units }) }
   for units in [18, 17, 19] { age.push(Score { units }) }
   (keys, records) = keys_of(
-    [
-      (Rule { column: "total", order: :highest }, total),
-      (Rule { column: "age", order: :lowest }, age),
-    ],
+    [(Rule { name: "total", order: :highest }, total), (Rule { name: "age", order: :lowest }, age)],
     3,
   )
 
@@ -31,8 +28,8 @@ test "a key, worked by hand" {
 }
 
 test "a batch with fewer places gets the codes that the field gives its scores" {
-  rule = Rule { column: "x", order: each(:highest, :lowest), missing: each(Placement.all) }
-  var coarse = Column.new()
+  rule = Rule { name: "x", order: each(:highest, :lowest), missing: each(Placement.all) }
+  var coarse = ScoreColumn.new()
   for units in [7, -3, 0] { coarse.push(Score { units }) }
   coarse.push(none)
   field = Field.measure(rule, [-425, none, 900])

@@ -1,5 +1,5 @@
 // Writes the labels of a column's split cells, which are too many to get ready one by one.
-import ./categories { Column, ListNumber }
+import ./categories { CategoryColumn, ListNumber }
 import ./output { Snippets, put_byte, quoted }
 
 // `labels` has each as it's written inside a cell, with a `;` after it. `room` is enough for any
@@ -11,7 +11,7 @@ pub type LabelWriter {
   needs_quotes: List<Bool>,
 }
 
-pub fn LabelWriter.new(column: Column) -> LabelWriter {
+pub fn LabelWriter.new(column: CategoryColumn) -> LabelWriter {
   var labels = Snippets.new(), needs_quotes = List<Bool>(), sizes = List<Size>()
   for label in column.labels {
     written = label.replace("\"", "\"\"") + ";"

@@ -31,8 +31,7 @@ pub fn Layout.new(request: Request, first: Piece) -> Layout fails Problem {
     cell_count: header.size,
     id_at: if request.id_column is some(name) { position_in(header, name) } else { 0 },
     rules: request.rules.map(rule => (source_in(header, rule), rule))
-      + request.marked_columns()
-        .map(rule => (Source.column(position_in(header, rule.column)), rule)),
+      + request.marked_columns().map(rule => (Source.column(position_in(header, rule.name)), rule)),
     categories_at: request.category_columns.map(name => position_in(header, name)),
     exclusions: exclusions_in(header, request.exclusions),
     dictionary_room: request.dictionary_room,
@@ -55,7 +54,7 @@ fn Layout.is_summed(self, column: Str) -> Bool {
 
 // A name is only a sum if it can't be anything else.
 fn source_in(header: [Text], rule: Rule) -> Source fails Problem {
-  name = rule.column
+  name = rule.name
   if rule.order.kind is :date
       or not name.has('+')
       or header.any(heading => unicode.trim(heading) == name) {

@@ -53,7 +53,7 @@ test "long ties, a list of several runs, and one whose members are far apart" {
   count = max_run + 500
   rows =
     List.filled_by(count, id => "{id},{id / 140},all{if id % 1000 == 0 { ";few" } else { "" }}\n")
-  request = Request { rules: [Rule { column: "x", order: :lowest }], category_columns: ["q"] }
+  request = Request { rules: [Rule { name: "x", order: :lowest }], category_columns: ["q"] }
   results = results_of("id,x,q\n{rows.join("")}", request, 1 << 16, each(100, 10_000))
   swept = Lists.sweep(results)
   expect members_of(results, swept, 1)

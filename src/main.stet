@@ -89,7 +89,7 @@ fn run(options: Options) {
 fn Options.request(self) -> Request {
   Request {
     id_column: @id_column.map(name => "{unicode.trim(name)}"),
-    rules: @rules.map(rule => Rule { ..rule, column: unicode.trim(rule.column) }),
+    rules: @rules.map(rule => Rule { ..rule, name: unicode.trim(rule.name) }),
     category_columns: trimmed(@category_columns),
     marks: @marks,
     exclusions: @exclusions,

@@ -62,7 +62,7 @@ pub fn conflict(marks: [Mark], rules: [Rule], category_columns: [Text]) -> Text?
       return "the list in {mark} isn't in a --category column"
     }
 
-    if rules.any(rule => rule.column == mark.column and rule.order.kind != mark.kind)
+    if rules.any(rule => rule.name == mark.column and rule.order.kind != mark.kind)
         or marks.any(other => other.column == mark.column and other.kind != mark.kind) {
       return mark.mixed_kinds()
     }

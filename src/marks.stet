@@ -86,7 +86,7 @@ pub fn Marks.new(
   columns = request.marked_columns()
   bars = request.marks.map(mark => Bar {
     mark,
-    column: columns.find_where(rule => rule.column == mark.column) else panic("it was read"),
+    column: columns.find_where(rule => rule.name == mark.column) else panic("it was read"),
     list: list_of(mark, categories),
   })
 
@@ -120,7 +120,7 @@ spec fn is_list_of(list: ListNumber?, mark: Mark, categories: Categories) -> Boo
 pub spec fn Marks.are_those_of(self, request: Request, categories: Categories) -> Bool {
   @bars.size == request.marks.size and every i, bar in @bars {
     bar.mark == request.marks[i]
-      and request.marked_columns().get(bar.column)?.column == bar.mark.column
+      and request.marked_columns().get(bar.column)?.name == bar.mark.column
       and is_list_of(bar.list, bar.mark, categories)
       and every other in @bars {
         (other.column == bar.column) == (other.mark.column == bar.mark.column)

@@ -12,7 +12,7 @@ const sheet = """
 
 fn results_with(marks: [Str], rows: Str = sheet) -> Results {
   request = Request {
-    rules: [Rule { column: "total", order: :highest }],
+    rules: [Rule { name: "total", order: :highest }],
     category_columns: ["c"],
     marks: marks.map(mark_of),
   }

@@ -5,7 +5,7 @@ import masks
 import cpu/filters
 import cpu/simd512
 import sorted/numbers
-import ./categories { Categories, CellReader, Column, ListNumber, overall }
+import ./categories { Categories, CellReader, CategoryColumn, ListNumber, overall }
 
 // A candidate's position in a page.
 pub type Row = u16
@@ -30,7 +30,7 @@ pub spec fn Members.has(self, list: Int, row: Int) -> Bool {
 }
 
 // Each of the column's lists has just the rows whose cells are in it.
-pub spec fn Members.has_column(self, column: Column, cell_numbers: [u32]) -> Bool {
+pub spec fn Members.has_column(self, column: CategoryColumn, cell_numbers: [u32]) -> Bool {
   every list in column.first_list..column.first_list + column.list_count {
     every row in 0..65_536 {
       @has(list, row) == is_member(column, cell_numbers, list, row)
@@ -38,7 +38,7 @@ pub spec fn Members.has_column(self, column: Column, cell_numbers: [u32]) -> Boo
   }
 }
 
-pub spec fn is_member(column: Column, cell_numbers: [u32], list: Int, row: Int) -> Bool {
+pub spec fn is_member(column: CategoryColumn, cell_numbers: [u32], list: Int, row: Int) -> Bool {
   cell_numbers.get(row) is some(number) and column.cells.is_in(number, list)
 }
 
@@ -82,7 +82,7 @@ pub fn Members.of(categories: Categories, cell_numbers: [List<u32>]) -> Members 
   members
 }
 
-simd fn Members.scan(edit self, column: Column, cell_numbers: [u32]) {
+simd fn Members.scan(edit self, column: CategoryColumn, cell_numbers: [u32]) {
   require column.list_count <= max_scanned_lists, cell_numbers.size <= 65_536
   proved require every list in @owners { list < column.first_list }
   claim @adds_lists(old self, column.first_list, column.first_list + column.list_count)
@@ -186,7 +186,7 @@ inline fn check_rising(rows: [Row]) -> Bool {
 }
 
 // It takes no longer for a million lists than for a hundred.
-fn Members.sort(edit self, column: Column, cell_numbers: [u32]) {
+fn Members.sort(edit self, column: CategoryColumn, cell_numbers: [u32]) {
   proved require every list in @owners { list < column.first_list }
   claim @adds_lists(old self, column.first_list, column.first_list + column.list_count)
   claim @has_column(column, cell_numbers)
@@ -225,7 +225,7 @@ inline fn list_of(pair: u64) -> ListNumber { Int(pair >> 16) }
 inline fn row_of(pair: u64) -> Row { Row.wrap(pair) }
 
 // Returns a *pair* for each row in each of its lists, with the list above the row's 16 bits.
-fn sorted_pairs(column: Column, cell_numbers: [u32]) -> List<u64> {
+fn sorted_pairs(column: CategoryColumn, cell_numbers: [u32]) -> List<u64> {
   claim every j in 0..result.size {
     every i in 0..j { result[i] < result[j] }
   }

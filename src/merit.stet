@@ -1,5 +1,5 @@
 // The candidates in merit order, a checked page at a time.
-import ./categories { Categories, Column, overall }
+import ./categories { Categories, CategoryColumn, overall }
 import ./keys { Decider, Keys, is_decider }
 import ./marks { Marks }
 import ./members { Members }
@@ -56,7 +56,7 @@ pub fn Merit.page(self, number: Size, take candidates: List<Candidate>, rows: Ro
 }
 
 // The cell that a candidate's record has in a column is in this list.
-spec fn Merit.is_in(self, candidate: Candidate, column: Column, list: Int) -> Bool {
+spec fn Merit.is_in(self, candidate: Candidate, column: CategoryColumn, list: Int) -> Bool {
   column.cells.is_in(@records.number(column.slot, candidate), list)
 }
 

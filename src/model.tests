@@ -2,14 +2,14 @@
 
 // Some scores are written in two ways, and some are near zero, where a missing one might be
 // mistaken.
-pub table Mark | cell: Str          | hundredths: Int? {
-  missing      | ""                 | none
-  zero         | "0"                | 0
-  minus_zero   | "-0.0"             | 0
-  just_below   | "-.01"             | -1
-  half         | "0.5"              | 50
-  half_again   | " 0.50"            | 50
-  huge         | "9999999999999999" | 999_999_999_999_999_900
+pub table WrittenScore | cell: Str          | hundredths: Int? {
+  missing              | ""                 | none
+  zero                 | "0"                | 0
+  minus_zero           | "-0.0"             | 0
+  just_below           | "-.01"             | -1
+  half                 | "0.5"              | 50
+  half_again           | " 0.50"            | 50
+  huge                 | "9999999999999999" | 999_999_999_999_999_900
 }
 
 pub table Quota | cell: Str | is_in_a: Bool | is_in_b: Bool {
@@ -43,7 +43,14 @@ pub table Status | cell: Str        | is_absent: Bool {
 }
 
 pub data Terms { cutoffs: [Cutoff?; 4], excludes_absent: Bool }
-pub data Person { marks: [Mark; 3], quota: Quota, trial: Mark = :missing, status: Status = :blank }
+
+pub data Person {
+  scores: [WrittenScore; 3],
+  quota: Quota,
+  trial: WrittenScore = :missing,
+  status: Status = :blank,
+}
+
 pub data Preference { is_highest_first: Bool, is_missing_first: Bool }
 pub data Exam { people: List<Person>, preferences: [Preference; 3], terms: Terms? = none }
 
@@ -54,7 +61,7 @@ pub fn Exam.plain(self) -> Exam { Exam { people: @people, preferences: @preferen
 pub fn Exam.sheet(self) -> Text {
   var sheet = "id,m0,m1,m2,q,m3,status\n"
   for id, person in @people {
-    var scores = person.marks.map(mark => mark.cell)
+    var scores = person.scores.map(score => score.cell)
     if @is_excluded(id) and person.trial is not :zero { scores[Int(person.trial) % 3] = "AB" }
     sheet.add(
       "{id},{scores.join(",")},{person.quota.cell},{person.trial.cell},{person.status.cell}\n"
@@ -176,7 +183,7 @@ fn Exam.list_of(self, label: Label?) -> List<Int> {
 
 fn Exam.meets(self, id: Int, cutoff: Cutoff) -> Bool {
   person = @people[id]
-  score = (person.marks.get(cutoff.column) else person.trial).hundredths else return false
+  score = (person.scores.get(cutoff.column) else person.trial).hundredths else return false
   gap = 10 * i128(score) - cutoff.level.thousandths
   if cutoff.is_min { gap >= 0 } else { gap <= 0 }
 }
@@ -198,14 +205,14 @@ fn Exam.placed_by(self, list: [Int], at: Int) -> Text {
 fn Exam.beats(self, a: Int, b: Int) -> Bool {
   rule = @first_difference(a, b) else return false
   preference = @preferences[rule]
-  mine = @people[a].marks[rule].hundredths else return preference.is_missing_first
-  theirs = @people[b].marks[rule].hundredths else return not preference.is_missing_first
+  mine = @people[a].scores[rule].hundredths else return preference.is_missing_first
+  theirs = @people[b].scores[rule].hundredths else return not preference.is_missing_first
   if preference.is_highest_first { mine > theirs } else { mine < theirs }
 }
 
 fn Exam.first_difference(self, a: Int, b: Int) -> Int? {
   [0, 1, 2].find_where(
-    rule => @people[a].marks[rule].hundredths != @people[b].marks[rule].hundredths
+    rule => @people[a].scores[rule].hundredths != @people[b].scores[rule].hundredths
   )
 }
 
@@ -220,8 +227,8 @@ pub data SummedExam {
   has_huge_scores: Bool,  // These often make the totals too wide.
 }
 
-pub type ScoreColumn = m0 | m1 | m2 | m3
-pub type Summed = List<ScoreColumn> where 2 <= it.size <= 4
+pub type Subject = m0 | m1 | m2 | m3
+pub type Summed = List<Subject> where 2 <= it.size <= 4
 
 fn SummedExam.name(self) -> Text { @columns.map(column => column.name).join("+") }
 
@@ -231,7 +238,7 @@ pub fn SummedExam.options(self) -> Text {
 }
 
 pub fn SummedExam.sheet(self) -> Text {
-  if @has_huge_scores { @exam.sheet() } else { @exam.sheet().replace(Mark.huge.cell, "1") }
+  if @has_huge_scores { @exam.sheet() } else { @exam.sheet().replace(WrittenScore.huge.cell, "1") }
 }
 
 // Its last heading is the whole name of the sum.
@@ -246,9 +253,9 @@ fn SummedExam.total(self, id: Int) -> Text {
   person = @exam.people[id]
   var total = 0
   for column in @columns {
-    mark = person.marks.get(Int(column)) else person.trial
-    hundredths = mark.hundredths else return ""
-    total += if mark is :huge and not @has_huge_scores { 100 } else { hundredths }
+    score = person.scores.get(Int(column)) else person.trial
+    hundredths = score.hundredths else return ""
+    total += if score is :huge and not @has_huge_scores { 100 } else { hundredths }
   }
 
   "{if total < 0 { "-" } else { "" }}{total.abs() / 100}.{(total.abs() % 100).zero_pad(2)}"

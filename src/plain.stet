@@ -10,14 +10,14 @@ import ./narrow { Narrow }
 import ./piece { Piece }
 import ./problem { Problem, RowProblem }
 import ./rule { Rule }
-import ./scores { Column, Score }
+import ./scores { ScoreColumn, Score }
 import ./texts { Texts }
 import ./total
 
 pub fn read(layout: Layout, piece: Piece) -> Batch fails Problem {
   var columns = Columns {
     ids: Texts.new(),
-    scores: List.filled(layout.rules.size, Column.new()),
+    scores: List.filled(layout.rules.size, ScoreColumn.new()),
     dictionaries: List.filled(layout.categories_at.size, Dictionary.new(layout.dictionary_room)),
     cell_numbers: List.filled(layout.categories_at.size, List<u64>()),
     aside: Aside.new(layout.exclusions.options.size, layout.categories_at.size),
@@ -47,7 +47,7 @@ pub fn read(layout: Layout, piece: Piece) -> Batch fails Problem {
 
 type Columns {
   ids: Texts,
-  scores: List<Column>,
+  scores: List<ScoreColumn>,
   dictionaries: List<Dictionary>,
   cell_numbers: List<List<u64>>,
   aside: Aside,
@@ -71,7 +71,7 @@ fn Columns.add_row(edit self, layout: Layout, line: Size, row: [Text]) fails Pro
 
   for i, (source, rule) in layout.rules {
     score = score_in(row, source, rule) catch problem { fail :in_row(line, problem) }
-    @scores[i].push(score) catch _ { fail :column_too_wide(rule.column) }
+    @scores[i].push(score) catch _ { fail :column_too_wide(rule.name) }
   }
 
   for i, at in layout.categories_at { @cell_numbers[i].push(@dictionaries[i].number_of(row[at])) }
@@ -79,10 +79,10 @@ fn Columns.add_row(edit self, layout: Layout, line: Size, row: [Text]) fails Pro
 
 inline fn score_in(row: [Text], source: Source, rule: Rule) -> Score? fails RowProblem {
   match source {
-    :column(at) => read_cell(row[at], rule.column, rule)
+    :column(at) => read_cell(row[at], rule.name, rule)
     :sum(terms) => {
       parts = terms.map(term => read_cell(row[term.at], term.name, rule))
-      total.of(parts) catch _ { fail :total_too_long(rule.column) }
+      total.of(parts) catch _ { fail :total_too_long(rule.name) }
     }
   }
 }

@@ -9,8 +9,8 @@ fn batch_of(request: Request, sheet: [u8]) -> Batch {
 
 fn read_sheet(sheet: [u8], id_column: Text? = none) -> List<Part> {
   rules: List<Rule> = [
-    Rule { column: "total", order: :highest, missing: :last },
-    Rule { column: "born", order: :earliest },
+    Rule { name: "total", order: :highest, missing: :last },
+    Rule { name: "born", order: :earliest },
   ]
 
   batch_of(Request { id_column, rules, category_columns: ["quota"] }, sheet).parts
@@ -74,7 +74,7 @@ test "a missing score is refused unless its rule places it" {
 
 fn read_excluding(option: Str, sheet: Str) -> Batch {
   request = Request {
-    rules: [Rule { column: "total", order: :highest }],
+    rules: [Rule { name: "total", order: :highest }],
     exclusions: [exclusion_of(option)],
   }
 
@@ -100,7 +100,7 @@ test "scores are never rounded to fit" {
 
 // Returns the totals, or else what's wrong.
 fn totals(sum: Str, sheet: Str) -> Text {
-  request = Request { rules: [Rule { column: sum, order: :highest, missing: :last }] }
+  request = Request { rules: [Rule { name: sum, order: :highest, missing: :last }] }
   batch = batch_of(request, sheet) catch e { return e.message() }
   written_scores(batch.parts[0].scores[0]).join(" ")
 }

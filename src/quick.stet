@@ -10,7 +10,7 @@ import ./ids { BatchIds }
 import ./labels { Labels }
 import ./layout { Layout, Term }
 import ./rule { Kind }
-import ./scores { Column, TooWide, is_read_as }
+import ./scores { ScoreColumn, TooWide, is_read_as }
 import ./texts { Texts }
 import ./total
 import ./window { Cell, Window }
@@ -55,14 +55,14 @@ pub inline fn read_from<E>(
 type Columns {
   count: Size = 0,
   ids: IdColumn = IdColumn {},
-  scores: List<Column>,
+  scores: List<ScoreColumn>,
   labels: List<Labels>,
   aside: Aside,
 }
 
 fn Columns.new(layout: Layout) -> Columns {
   Columns {
-    scores: List.filled(layout.rules.size, Column.new()),
+    scores: List.filled(layout.rules.size, ScoreColumn.new()),
     labels: List.filled_by(layout.categories_at.size, _ => Labels.new(layout.dictionary_room)),
     aside: Aside.new(layout.exclusions.options.size, layout.categories_at.size),
   }
@@ -160,8 +160,8 @@ fn IdColumn.take_all(edit self) -> BatchIds {
   BatchIds.of_texts(texts)
 }
 
-fn add_totals(edit column: Column, window: Window, terms: [Term]) {
-  var summed = List.filled(terms.size, Column.new())
+fn add_totals(edit column: ScoreColumn, window: Window, terms: [Term]) {
+  var summed = List.filled(terms.size, ScoreColumn.new())
   for i, term in terms {
     add_scores(edit summed[i], window, term.at, :number) catch TooWide(_) {
       return add_totals_by_row(edit column, window, terms)
@@ -172,7 +172,7 @@ fn add_totals(edit column: Column, window: Window, terms: [Term]) {
 }
 
 // The totals may fit in one unit even if a summed column's scores don't.
-fn add_totals_by_row(edit column: Column, window: Window, terms: [Term]) {
+fn add_totals_by_row(edit column: ScoreColumn, window: Window, terms: [Term]) {
   for row in 0..window.row_count {
     parts = terms.map(term => {
       window.with_text(window.cell(row, term.at), text => scores.parse(text, :number))
@@ -183,7 +183,7 @@ fn add_totals_by_row(edit column: Column, window: Window, terms: [Term]) {
 }
 
 // Tries the quickest way that could suit the column, and ends with the plain parser.
-fn add_scores(edit column: Column, window: Window, at: Size, kind: Kind) {
+fn add_scores(edit column: ScoreColumn, window: Window, at: Size, kind: Kind) {
   claim if succeeds {
     column.continues(old column) and column.units.size == old column.units.size + window.row_count
   }

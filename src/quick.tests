@@ -9,8 +9,8 @@ const header = "roll,name,total,born,quota\n"
 
 const by_total_and_age = Request {
   rules: [
-    Rule { column: "total", order: :highest, missing: :last },
-    Rule { column: "born", order: :earliest },
+    Rule { name: "total", order: :highest, missing: :last },
+    Rule { name: "born", order: :earliest },
   ],
   category_columns: ["quota"],
 }
@@ -88,7 +88,7 @@ test "generated sheets read as the plain reader reads them" (style: u8, count: u
 }
 
 const summing = Request {
-  rules: [Rule { column: "total+name+total", order: :lowest, missing: :last }],
+  rules: [Rule { name: "total+name+total", order: :lowest, missing: :last }],
 }
 
 fn any_term(style: Int) -> Text {

@@ -22,7 +22,7 @@ test "pages are swept in order, however the cores take turns" {
 // Each row has an id, a score `x` and some labels.
 fn ranks_of(rows: [Text], marks: [Str] = []) -> Text {
   request = Request {
-    rules: [Rule { column: "x", order: :lowest }],
+    rules: [Rule { name: "x", order: :lowest }],
     category_columns: ["q"],
     marks: marks.map(mark_of),
   }

@@ -21,7 +21,7 @@ pub fn Request.marked_columns(self) -> List<Rule> {
   var columns = List<Rule>()
   for mark in @marks {
     order: Order = if mark.kind is :date { :earliest } else { :lowest }
-    columns.push_unique(Rule { column: mark.column, order, missing: :last })
+    columns.push_unique(Rule { name: mark.column, order, missing: :last })
   }
 
   columns

@@ -176,7 +176,7 @@ fn measure(rules: [Rule], roster: Roster, first: Size = 0) -> Keys {
 // What `placed_by` can say, after a comma: each rule's column, then a tie, the top, and last that
 // there's no overall rank.
 pub fn Results.reasons(self) -> Snippets {
-  Snippets.of(",", @rules.map(rule => rule.column) + ["(tie)", "(top)", "(unqualified)"], "")
+  Snippets.of(",", @rules.map(rule => rule.name) + ["(tie)", "(top)", "(unqualified)"], "")
 }
 
 // Returns the position in `reasons` of why a candidate is below the one `above`, if there is one.

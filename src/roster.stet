@@ -9,7 +9,7 @@ import ./ids { BatchIds, Numbers }
 import ./layout { Layout }
 import ./narrow { Narrow }
 import ./problem { Problem }
-import ./scores { Column, Stored }
+import ./scores { ScoreColumn, Stored }
 import ./texts { Texts }
 
 // A part that has joined the roster. It has no `ids` once the roster has them as text, and
@@ -32,7 +32,7 @@ pub data Roster {
   id_texts: Texts? = none,
   parts: List<JoinedPart> = [],
   excluded: Excluded,
-  extremes: List<Column>,
+  extremes: List<ScoreColumn>,
   dictionaries: List<Dictionary>,
 }
 
@@ -87,7 +87,7 @@ pub fn Roster.new(layout: Layout) -> Roster {
 
   Roster {
     excluded: Excluded { options: layout.exclusions.options },
-    extremes: List.filled(layout.rules.size, Column.new()),
+    extremes: List.filled(layout.rules.size, ScoreColumn.new()),
     dictionaries: List.filled(layout.categories_at.size, Dictionary.new(layout.dictionary_room)),
   }
 }
@@ -160,7 +160,7 @@ fn Roster.add_part(
   Part { count, ids, scores, cell_numbers } = take part
   @count += count
   for i, stored in scores {
-    @extremes[i].push_extremes(stored) catch _ { fail :column_too_wide(layout.rules[i].1.column) }
+    @extremes[i].push_extremes(stored) catch _ { fail :column_too_wide(layout.rules[i].1.name) }
   }
 
   numbers = @add_ids(ids)

@@ -15,12 +15,13 @@ pub table Placement | word: Str {
   last              | "missing-last"
 }
 
-// A rule with no placement for missing scores doesn't accept them.
-pub data Rule { column: Text, order: Order, missing: Placement? = none }
+// `name` is a column's, or a sum's such as maths+physics, and only the header can tell which. A
+// rule with no placement for missing scores doesn't accept them.
+pub data Rule { name: Text, order: Order, missing: Placement? = none }
 
 pub Rule is Shown {
   fn text(self) -> Text {
-    stem = "{@column}:{@order.name}"
+    stem = "{@name}:{@order.name}"
     if @missing is some(placement) { "{stem}:{placement.word}" } else { stem }
   }
 }
@@ -34,6 +35,6 @@ pub Rule is FromText {
     missing = Placement.all.first_where(placement => last_word == placement.word)
     (column, order) = (if missing is none { text } else { before_last }).cut_last(':')
     if column.is_empty() { return none }
-    Rule { column, order: try Order.from_name(try order), missing }
+    Rule { name: column, order: try Order.from_name(try order), missing }
   }
 }

@@ -1,9 +1,9 @@
 test "a rule names its column, its order and perhaps a place for missing scores" {
-  expect Rule.read("total:highest") == Rule { column: "total", order: :highest }
+  expect Rule.read("total:highest") == Rule { name: "total", order: :highest }
   expect Rule.read("born:earliest:missing-last")
-    == Rule { column: "born", order: :earliest, missing: :last }
+    == Rule { name: "born", order: :earliest, missing: :last }
   expect Rule.read("paper:1:lowest:missing-first")
-    == Rule { column: "paper:1", order: :lowest, missing: :first }
+    == Rule { name: "paper:1", order: :lowest, missing: :first }
 }
 
 test "nothing in a rule is guessed" {
@@ -23,5 +23,5 @@ test "nothing in a rule is guessed" {
 }
 
 test "a rule reads back as it's printed" (rule: Rule) {
-  if not rule.column.is_empty() { expect Rule.read("{rule}") == rule }
+  if not rule.name.is_empty() { expect Rule.read("{rule}") == rule }
 }

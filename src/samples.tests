@@ -8,8 +8,8 @@ import ./field { Field }
 import ./keys { Keys }
 import ./layout { Layout }
 import ./lists_table
-import ./mark
-import ./model { Exam, Mark, Person, Preference, Quota }
+import ./mark { Mark }
+import ./model { Exam, Person, Preference, Quota, WrittenScore }
 import ./passes { Memory }
 import ./piece { Piece }
 import ./plain
@@ -19,7 +19,7 @@ import ./request { Request }
 import ./results { Results }
 import ./roster { Roster }
 import ./rule { Order, Placement, Rule }
-import ./scores { Column, Score, Stored, Units }
+import ./scores { ScoreColumn, Score, Stored, Units }
 
 // A column has at most four scores, so that later rules often have ties to break. They can be far
 // apart, so that keys take several words.
@@ -42,18 +42,18 @@ pub fn sample_scores(rule: SampleRule, count: Size) -> List<Units?> {
 }
 
 pub fn sample_keys(rules: [SampleRule], count: Size) -> (Keys, Records) {
-  var columns = List<(Rule, Column)>()
+  var columns = List<(Rule, ScoreColumn)>()
   for sample in rules {
-    var column = Column.new()
+    var column = ScoreColumn.new()
     for score in sample_scores(sample, count) { column.push(score.map(units => Score { units })) }
     order: Order = if sample.is_larger_better { :highest } else { :lowest }
-    columns.push((Rule { column: "x", order, missing: sample.missing }, column))
+    columns.push((Rule { name: "x", order, missing: sample.missing }, column))
   }
 
   keys_of(columns, count)
 }
 
-pub fn keys_of(columns: [(Rule, Column)], count: Size) -> (Keys, Records) {
+pub fn keys_of(columns: [(Rule, ScoreColumn)], count: Size) -> (Keys, Records) {
   fields = columns.map(((rule, column)) => Field.measure(rule, column.scores()))
   keys = Keys.new(fields, columns.map(((_, column)) => column.places))
   batches: List<List<Stored>> = [columns.map(((_, column)) => column.stored())]
@@ -110,7 +110,7 @@ pub fn whole_cells(dictionaries: [Dictionary]) -> List<List<Text>> {
   })
 }
 
-pub fn lists_of_cell(column: categories.Column, number: u32) -> List<ListNumber> {
+pub fn lists_of_cell(column: categories.CategoryColumn, number: u32) -> List<ListNumber> {
   var cell = CellReader.new()
   cell.read(column, [number], 0)
   cell.lists
@@ -130,7 +130,7 @@ pub fn sample_sheet(rules: [SampleRule], labels: [Str]) -> (Text, Request) {
   for i, sample in rules {
     header.add(",m{i}")
     order: Order = if sample.is_larger_better { :highest } else { :lowest }
-    requested.push(Rule { column: "m{i}", order, missing: sample.missing })
+    requested.push(Rule { name: "m{i}", order, missing: sample.missing })
     for candidate, score in sample_scores(sample, labels.size) {
       lines[candidate].add(if score is some(units) { ",{units}" } else { "," })
     }
@@ -141,7 +141,7 @@ pub fn sample_sheet(rules: [SampleRule], labels: [Str]) -> (Text, Request) {
 
 pub fn first_piece(sheet: [u8]) -> Piece { Piece { first_line: 1, bytes: sheet.list() } }
 
-pub fn mark_of(text: Str) -> mark.Mark { mark.Mark.read(text) else panic("it's a mark") }
+pub fn mark_of(text: Str) -> Mark { Mark.read(text) else panic("it's a mark") }
 
 pub fn exclusion_of(text: Str) -> Exclusion { Exclusion.read(text) else panic("it's an exclusion") }
 
@@ -161,7 +161,7 @@ pub fn exam_results(exam: Exam, page_size: Size) -> Results {
 
 pub fn exam_request(exam: Exam) -> Request {
   rules = List.filled_by(3, i => Rule {
-    column: "m{i}",
+    name: "m{i}",
     order: if exam.preferences[i].is_highest_first { :highest } else { :lowest },
     missing: if exam.preferences[i].is_missing_first { :first } else { :last },
   })
@@ -176,9 +176,9 @@ pub fn exam_request(exam: Exam) -> Request {
 
 // It has several bands, and ties that run across small pages.
 pub fn tied_exam() -> Exam {
-  firsts: List<Mark> = [:huge, :zero, :zero, :missing, :zero]
+  firsts: List<WrittenScore> = [:huge, :zero, :zero, :missing, :zero]
   people = List.filled_by(15, i => Person {
-    marks: [firsts[i % 5], :half, Mark.all[i % 2]],
+    scores: [firsts[i % 5], :half, WrittenScore.all[i % 2]],
     quota: Quota.all[i % 4],
   })
 

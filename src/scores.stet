@@ -143,10 +143,10 @@ pub spec fn score_in(units: Int) -> Int? {
   if units == no_score { none } else { units }
 }
 
-pub type Column { pub readonly units: List<Int> = [], pub readonly places: Places = 0 }
+pub type ScoreColumn { pub readonly units: List<Int> = [], pub readonly places: Places = 0 }
 
 // It starts with the scores of `earlier`, exactly, though perhaps in a finer unit.
-pub spec fn Column.continues(self, earlier: Column) -> Bool {
+pub spec fn ScoreColumn.continues(self, earlier: ScoreColumn) -> Bool {
   @places >= earlier.places
     and @units.size >= earlier.units.size
     and every i, units in earlier.units {
@@ -161,20 +161,20 @@ pub spec fn rescaled(units: Int, more_places: Int) -> Int {
 
 pub spec fn is_score(units: Int) -> Bool { -max_units <= units <= max_units }
 
-pub fn Column.new() -> Column { Column {} }
+pub fn ScoreColumn.new() -> ScoreColumn { ScoreColumn {} }
 
-pub fn Column.clear(edit self) {
+pub fn ScoreColumn.clear(edit self) {
   @units.clear()
   @places = 0
 }
 
-pub fn Column.scores(self) -> List<Units?> { @units.map(units => Units.of(units)) }
+pub fn ScoreColumn.scores(self) -> List<Units?> { @units.map(units => Units.of(units)) }
 
-pub inline fn Column.score(self, row: Size) -> Score? {
+pub inline fn ScoreColumn.score(self, row: Size) -> Score? {
   Units.of(@units[row]).map(units => Score { units, places: @places })
 }
 
-pub fn Column.push(edit self, score: Score?) fails TooWide {
+pub fn ScoreColumn.push(edit self, score: Score?) fails TooWide {
   claim if succeeds { @continues(old self) and @units.size == old @units.size + 1 }
   claim if succeeds {
     last = @units[@units.size - 1]
@@ -193,7 +193,7 @@ pub fn Column.push(edit self, score: Score?) fails TooWide {
 }
 
 // Adds scores, or `no_score`, that have at least the column's places.
-pub fn Column.extend(edit self, units: [Int], places: Places) fails TooWide {
+pub fn ScoreColumn.extend(edit self, units: [Int], places: Places) fails TooWide {
   require places >= @places
   claim if succeeds {
     @continues(old self) and @places == places and @units[old @units.size..] == units
@@ -205,7 +205,7 @@ pub fn Column.extend(edit self, units: [Int], places: Places) fails TooWide {
 
 // Adds a batch's lowest and highest scores, and a missing one if it has any. A column of just those
 // has the same range and the same places as the whole one.
-pub fn Column.push_extremes(edit self, stored: Stored) fails TooWide {
+pub fn ScoreColumn.push_extremes(edit self, stored: Stored) fails TooWide {
   claim if succeeds { @continues(old self) }
   claim if succeeds {
     every i in old @units.size..@units.size { stored.has(@units[i], @places) }
@@ -229,7 +229,7 @@ pub fn Column.push_extremes(edit self, stored: Stored) fails TooWide {
   @push(Score { units: span.highest, places: stored.places })
 }
 
-pub fn Column.stored(self) -> Stored {
+pub fn ScoreColumn.stored(self) -> Stored {
   claim result.places == @places and result.offsets.count == @units.size
   claim every i, units in @units { result.score(i) == score_in(units) }
 
@@ -237,7 +237,7 @@ pub fn Column.stored(self) -> Stored {
 }
 
 // Gives the column at least this many decimal places.
-fn Column.refine(edit self, places: Places) fails TooWide {
+fn ScoreColumn.refine(edit self, places: Places) fails TooWide {
   claim if succeeds {
     @continues(old self) and @units.size == old @units.size and @places == max(old @places, places)
   }

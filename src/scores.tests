@@ -1,5 +1,5 @@
-fn column_of(cells: [Str]) -> Column {
-  var column = Column.new()
+fn column_of(cells: [Str]) -> ScoreColumn {
+  var column = ScoreColumn.new()
   for cell in cells { column.push(parse(cell, :number)) }
   column
 }
@@ -50,7 +50,7 @@ test "a column counts in the unit of its finest score" {
 test "a column has the same range and places wherever it was joined" {
   cells: List<Str> = ["7", "", "-0.5", "1.25", "3"]
   cut = each(0..=5)
-  var joined = Column.new()
+  var joined = ScoreColumn.new()
   for part in [cells[..cut], cells[cut..]] { joined.push_extremes(column_of(part).stored()) }
   stored = joined.stored()
   expect stored.span == Span { lowest: -50, highest: 700 }

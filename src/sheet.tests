@@ -13,7 +13,7 @@ import ./texts { Texts }
 with Fs, Disk, FileInfo, FileControl = FakeDisk.new()
 
 const by_total = Request {
-  rules: [Rule { column: "total", order: :highest, missing: :last }],
+  rules: [Rule { name: "total", order: :highest, missing: :last }],
   category_columns: ["quota"],
 }
 
@@ -167,7 +167,7 @@ test "scores aren't rounded to join two pieces" {
 
 test "a summed column may be too wide by itself, wherever the sheet is cut" {
   io.save("sum.csv", "roll,a,b\nA,999999999999999999,-1\nB,0.25,0.75\nC,1,2\n")
-  summing = Request { rules: [Rule { column: "a+b", order: :highest }] }
+  summing = Request { rules: [Rule { name: "a+b", order: :highest }] }
   roster = read("sum.csv", summing, each(1..=60))
   expect roster.parts.flat_map(part => written_scores(part.scores[0]))
     == ["999999999999999998", "1", "3"]

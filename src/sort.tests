@@ -2,7 +2,7 @@ import ./passes { plan }
 import ./records { block_candidates }
 import ./rule { Rule }
 import ./samples { SampleRule, keys_of, plain_keys, sample_keys }
-import ./scores { Column, Score }
+import ./scores { ScoreColumn, Score }
 
 type Count = Int where 0 <= it <= 60
 type SmallMemory = Int where 8 <= it <= 4096
@@ -65,21 +65,21 @@ test "no more tables are lent than fit" {
 }
 
 test "bands are as small as asked, unless the cores couldn't all count that many" {
-  var column = Column.new()
+  var column = ScoreColumn.new()
   for units in 0..60 { column.push(Score { units }) }
-  (keys, records) = keys_of([(Rule { column: "x", order: :lowest }, column)], 60)
+  (keys, records) = keys_of([(Rule { name: "x", order: :lowest }, column)], 60)
   expect deal(records, keys.bits, 10, 1 << 20, 4).sizes() == [10, 10, 10, 10, 10, 10]
   expect deal(records, keys.bits, 10, 4 * 4 * 5, 4).sizes() == [30, 30]
   expect deal(records, keys.bits, 10, 8, 64).sizes() == [60]
 }
 
 test "a page as large as two-byte counters allow, with nearly everyone in one counter" {
-  var column = Column.new()
+  var column = ScoreColumn.new()
   for row in 0..max_few {
     column.push(Score { units: if row == 7 { each(0, 9) } else { 4 } })
   }
 
-  (keys, records) = keys_of([(Rule { column: "x", order: :lowest }, column)], max_few)
+  (keys, records) = keys_of([(Rule { name: "x", order: :lowest }, column)], max_few)
   digits = plan(keys.bits, 1024)
   var table = Table.new(digits)
   everyone = List.filled_by(max_few, row => u32(row))

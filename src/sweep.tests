@@ -10,7 +10,7 @@ const sheet = "id,total,age\n0,280,17\n1,-4,16\n2,291,19\n3,280,17\n4,280,18\n"
 const right_order: List<Candidate> = [2, 0, 3, 4, 1]
 
 const by_total_and_age = Request {
-  rules: [Rule { column: "total", order: :highest }, Rule { column: "age", order: :lowest }],
+  rules: [Rule { name: "total", order: :highest }, Rule { name: "age", order: :lowest }],
 }
 
 // Returns the ranks of an order that's cut into two pages, or none if the sweep stops at it.

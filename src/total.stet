@@ -1,7 +1,7 @@
 // Adds up a candidate's scores exactly, for a rule on the sum of several columns.
 part proofs/total
 
-import ./scores { Column, Places, Score, Units, is_score, max_digits, no_score, powers_of_ten }
+import ./scores { ScoreColumn, Places, Score, Units, is_score, max_digits, no_score, powers_of_ten }
 
 // Every score is a whole number of the finest unit, and this many of those make 1.
 const one = 1_000_000_000_000_000_000
@@ -46,7 +46,7 @@ pub fn of(scores: [Score?]) -> Score? fails TooLong {
 }
 
 // Adds to `totals` the total of each of the first `count` rows of the `summed` columns.
-pub fn push_each(edit totals: Column, summed: [Column], count: Size) {
+pub fn push_each(edit totals: ScoreColumn, summed: [ScoreColumn], count: Size) {
   spec start = old totals.units.size
   claim if succeeds {
     totals.continues(old totals) and totals.units.size == start + count and every row in 0..count {
@@ -88,16 +88,16 @@ pub fn push_each(edit totals: Column, summed: [Column], count: Size) {
 }
 
 // It's `no_score` if a column has no score in that row, and otherwise exactly their sum.
-spec fn is_total(units: Int, places: Int, summed: [Column], row: Int) -> Bool {
+spec fn is_total(units: Int, places: Int, summed: [ScoreColumn], row: Int) -> Bool {
   if summed.any(column => not has_score(column, row)) { return units == no_score }
   is_score(units) and finest(units, places) == row_sum(summed, row)
 }
 
-spec fn has_score(column: Column, row: Int) -> Bool {
+spec fn has_score(column: ScoreColumn, row: Int) -> Bool {
   column.units.get(row) is some(units) and is_score(units)
 }
 
-spec fn row_sum(summed: [Column], row: Int) -> Int {
+spec fn row_sum(summed: [ScoreColumn], row: Int) -> Int {
   summed.sum(column => finest(column.units.get(row) else 0, column.places))
 }
 

@@ -29,7 +29,7 @@ fn sheet_of(total: Int, count: Size) -> Text {
 
 // Stands in for main, so that a small sheet can be cut into pieces.
 fn print_totals() -> u8 {
-  request = Request { rules: [Rule { column: "total", order: :highest }] }
+  request = Request { rules: [Rule { name: "total", order: :highest }] }
   piece_bytes = Env.args()[0].to_int() else panic("it's a number")
   roster = sheet.read("sheet.csv", request, piece_bytes) catch e {
     return if e is io.Error(error) and error.reason is :changed { 2 } else { 1 }

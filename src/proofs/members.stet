@@ -37,8 +37,8 @@ spec fn Members.adds_lists(self, before: Members, from: Int, to: Int) -> Bool {
 proof fn earlier_columns_stay(
   before: Members,
   after: Members,
-  added: Column,
-  earlier: Column,
+  added: CategoryColumn,
+  earlier: CategoryColumn,
   cell_numbers: [u32],
 ) {
   require after.adds_lists(before, added.first_list, added.first_list + added.list_count)
@@ -51,7 +51,7 @@ proof fn earlier_columns_stay(
 spec fn Members.is_scanned(
   self,
   before: Members,
-  column: Column,
+  column: CategoryColumn,
   cell_numbers: [u32],
   count: Int,
 ) -> Bool {
@@ -67,7 +67,7 @@ proof fn one_more_list(
   start: Members,
   before: Members,
   after: Members,
-  column: Column,
+  column: CategoryColumn,
   cell_numbers: [u32],
   count: Int,
   list: ListNumber,
@@ -130,7 +130,7 @@ proof fn one_more_group(
 // `list`.
 spec fn are_pairs_of(
   pairs: [u64],
-  column: Column,
+  column: CategoryColumn,
   cell_numbers: [u32],
   row: Int,
   list: Int,

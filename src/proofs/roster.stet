@@ -1,7 +1,7 @@
 // Why the extremes are still somebody's scores once another part has joined.
 part of roster
 
-spec fn has_added_extremes(before: Column, after: Column, stored: Stored) -> Bool {
+spec fn has_added_extremes(before: ScoreColumn, after: ScoreColumn, stored: Stored) -> Bool {
   after.continues(before)
     and every i in before.units.size..after.units.size { stored.has(after.units[i], after.places) }
 }

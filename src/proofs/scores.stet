@@ -1,7 +1,7 @@
 // Why counting in a finer unit changes no score.
 part of scores
 
-pub proof fn continuing_twice(first: Column, second: Column, third: Column) {
+pub proof fn continuing_twice(first: ScoreColumn, second: ScoreColumn, third: ScoreColumn) {
   require second.continues(first), third.continues(second)
   claim third.continues(first)
 
