@@ -15,12 +15,12 @@ awk -v count="$count" '
     split("GEN OBC SC EWS ST", categories, " ")
     split("pwd sports ncc defence pwd sports", quotas, " ")
     for (i = 0; i < count; i++) {
-      ability = bell(); total = 0; marks = ""
+      ability = bell(); total = 0; scores = ""
       for (subject = 0; subject < 3; subject++) {
-        mark = int(30 + 14 * ability + 12 * bell())
-        mark = mark < -25 ? -25 : mark > 100 ? 100 : mark
-        if (rand() < 0.01) mark = ""
-        total += mark; marks = marks mark ","
+        score = int(30 + 14 * ability + 12 * bell())
+        score = score < -25 ? -25 : score > 100 ? 100 : score
+        if (rand() < 0.01) score = ""
+        total += score; scores = scores score ","
       }
 
       sitting = int(rand() * 10)
@@ -32,7 +32,7 @@ awk -v count="$count" '
       }
 
       printf "27%010.0f,%s,%.7f,%s%d,%d-%02d-%02d,%s,S%02d,%s,%s\n", i * 104729 % 9999999967,
-        rand() < 0.02 ? "\"Sharma, Priya\"" : "Priya Rao", percentile, marks, rand() * 40,
+        rand() < 0.02 ? "\"Sharma, Priya\"" : "Priya Rao", percentile, scores, rand() * 40,
         2007 + rand() * 4, 1 + rand() * 12, 1 + rand() * 28, categories[1 + int(rand() ^ 2 * 5)],
         rand() ^ 2 * 36, rand() < 0.56 ? "M" : "F", quota
     }

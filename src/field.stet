@@ -1,6 +1,6 @@
 // Turns one rule's scores into codes: small numbers from 0 up, where smaller is better.
 //
-// A field is as narrow as the scores that really occur allow. Marks from -75 to 300 take 9 bits,
+// A field is as narrow as the scores that really occur allow. Scores from -75 to 300 take 9 bits,
 // and a column in which everyone has the same score takes none.
 import ./rule { Placement, Rule }
 import ./scores { Span, Units }

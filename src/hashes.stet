@@ -70,16 +70,16 @@ simd fn deal_fingerprints(hashes: [u64], bits: PileBits) -> piles.Dealt<u32> {
   )
 }
 
-// Each fingerprint marks a bit. Only the few whose bit was marked twice need to be sorted.
+// Each fingerprint flags a bit. Only the few whose bit was flagged twice need to be sorted.
 simd fn repeated_fingerprints(take fingerprints: List<u32>) -> List<u32> {
   word_bits = u64(fingerprints.size / 2).bit_width().clamp(1, 27)
   shift = 32 - word_bits
 
-  // The low half of a word has the first marks, and the high half the second.
-  var marks = List.filled(1 << word_bits, u64(0))
+  // The low half of a word has the first flags, and the high half the second.
+  var flags = List.filled(1 << word_bits, u64(0))
   for fingerprint in fingerprints {
     bit = u64(1) << ((fingerprint >> (shift - 5)) & 31)
-    edit word = marks[fingerprint >> shift]
+    edit word = flags[fingerprint >> shift]
     word |= bit | ((word & bit) <<% 32)
   }
 
@@ -87,7 +87,7 @@ simd fn repeated_fingerprints(take fingerprints: List<u32>) -> List<u32> {
   for i in 0..fingerprints.size {
     fingerprint = fingerprints[i]
     fingerprints[kept] = fingerprint
-    kept += Int((marks[fingerprint >> shift] >> (32 + ((fingerprint >> (shift - 5)) & 31))) & 1)
+    kept += Int((flags[fingerprint >> shift] >> (32 + ((fingerprint >> (shift - 5)) & 31))) & 1)
   }
 
   edit suspects = fingerprints[..kept]

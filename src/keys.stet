@@ -178,7 +178,8 @@ pub fn Keys.codes(self, rows: Rows, row: Size) -> List<u64> {
   @slots.map(slot => one.numbers(slot)[0])
 }
 
-// A rule's position, or `Keys.tie()`.
+// What placed a candidate: a rule's position, or `Keys.tie()`. The reports add two more after
+// those, `Results.top()` and `Results.unqualified()`.
 pub type Decider = u32
 
 pub fn Keys.tie(self) -> Decider { u32(@fields.size) }

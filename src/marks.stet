@@ -2,7 +2,7 @@
 import ./categories { Categories, ListNumber, overall }
 import ./keys { Keys }
 import ./mark { Mark }
-import ./members { Members, Row }
+import ./members { Members, Row, row_limit }
 import ./problem { Problem }
 import ./records { Candidate, Records }
 import ./request { Request }
@@ -162,7 +162,7 @@ pub fn Marks.qualified(self, candidates: [Candidate], members: Members) -> Membe
   proved require every list in members.lists { list > overall }
   claim @are_qualified(result, candidates, members, members.lists.size)
   claim every list: Int {
-    every row in 0..65_536 {
+    every row in 0..row_limit {
       belongs = if list == overall { row < candidates.size } else { members.has(list, row) }
       result.has(list, row) == (belongs and @row_qualifies(candidates, row, list))
     }
@@ -196,7 +196,7 @@ spec fn Marks.are_qualified(
   count: Int,
 ) -> Bool {
   every list: Int {
-    every row in 0..65_536 {
+    every row in 0..row_limit {
       belongs = if list == overall {
         row < candidates.size
       } else {
@@ -219,7 +219,7 @@ fn Marks.add_qualified(
   proved require @are_codes_of(codes, candidates), every owner in qualified.owners { owner < list }
   claim every owner in qualified.owners { owner <= list }
   claim every other: Int {
-    every row in 0..65_536 {
+    every row in 0..row_limit {
       qualified.has(other, row)
         == if other == list {
           (any own in rows { own == row }) and @row_qualifies(candidates, row, list)

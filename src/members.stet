@@ -10,6 +10,9 @@ import ./categories { Categories, CellReader, CategoryColumn, ListNumber, overal
 // A candidate's position in a page.
 pub type Row = u16
 
+// Every row is below this.
+pub const row_limit = 65_536
+
 // `lists` has the lists that have members here, in order. The members of one are the `rows` from
 // its bound up to the next, in order. `owners` has the list for each of `rows`. The overall list is
 // among them only if there are marks, since it otherwise has every row.
@@ -32,7 +35,7 @@ pub spec fn Members.has(self, list: Int, row: Int) -> Bool {
 // Each of the column's lists has just the rows whose cells are in it.
 pub spec fn Members.has_column(self, column: CategoryColumn, cell_numbers: [u32]) -> Bool {
   every list in column.first_list..column.first_list + column.list_count {
-    every row in 0..65_536 {
+    every row in 0..row_limit {
       @has(list, row) == is_member(column, cell_numbers, list, row)
     }
   }
@@ -83,29 +86,29 @@ pub fn Members.of(categories: Categories, cell_numbers: [List<u32>]) -> Members 
 }
 
 simd fn Members.scan(edit self, column: CategoryColumn, cell_numbers: [u32]) {
-  require column.list_count <= max_scanned_lists, cell_numbers.size <= 65_536
+  require column.list_count <= max_scanned_lists, cell_numbers.size <= row_limit
   proved require every list in @owners { list < column.first_list }
   claim @adds_lists(old self, column.first_list, column.first_list + column.list_count)
   claim @has_column(column, cell_numbers)
 
   simd512.enable()
   list_bits = column.list_bits(cell_numbers)
-  var marks = List.filled(cell_numbers.size.round_up(lanes), u16(0))
-  var found = List.filled(marks.size + lanes, Row(0))
+  var flags = List.filled(cell_numbers.size.round_up(lanes), u16(0))
+  var found = List.filled(flags.size + lanes, Row(0))
 
-  // A row's mark has a bit for each of 16 lists.
+  // A row's flags have a bit for each of 16 lists.
   for first in 0..column.list_count by 16 {
-    invariant every row in cell_numbers.size..marks.size { marks[row] == 0 }
+    invariant every row in cell_numbers.size..flags.size { flags[row] == 0 }
 
     for row, bits in list_bits {
-      invariant every done in 0..row { marks[done] == u16.wrap(list_bits[done] >> first) }
+      invariant every done in 0..row { flags[done] == u16.wrap(list_bits[done] >> first) }
 
-      marks[row] = u16.wrap(bits >> first)
+      flags[row] = u16.wrap(bits >> first)
     }
 
     for bit in 0..min(column.list_count - first, 16) {
       list = ListNumber(column.first_list + first + bit)
-      count = find_marked(marks, u16(1) << bit, edit found)
+      count = find_flagged(flags, u16(1) << bit, edit found)
 
       spec before = self
       @add_list(list, found[..count])
@@ -123,23 +126,23 @@ simd fn Members.scan(edit self, column: CategoryColumn, cell_numbers: [u32]) {
   }
 }
 
-// Starts `found` with the rows whose marks have the `wanted` bit, and returns how many there are.
-inline fn find_marked(marks: [u16], wanted: u16, edit found: [Row]) -> Size {
-  proved require marks.size % lanes == 0, marks.size <= 65_536
-  claim result <= found.size and are_marked(found[..result], marks, wanted, marks.size)
+// Starts `found` with the rows whose flags have the `wanted` bit, and returns how many there are.
+inline fn find_flagged(flags: [u16], wanted: u16, edit found: [Row]) -> Size {
+  proved require flags.size % lanes == 0, flags.size <= row_limit
+  claim result <= found.size and are_flagged(found[..result], flags, wanted, flags.size)
 
   var count = 0, rows = [Row(0); lanes]
   for k in 0..lanes { rows[k] = Row(k) }
-  for group in 0..marks.size / lanes {
-    invariant every k in 0..lanes { rows[k] == (lanes * group + k) % 65_536 }
-    invariant 0 <= count <= found.size and are_marked(found[..count], marks, wanted, lanes * group)
+  for group in 0..flags.size / lanes {
+    invariant every k in 0..lanes { rows[k] == (lanes * group + k) % row_limit }
+    invariant 0 <= count <= found.size and are_flagged(found[..count], flags, wanted, lanes * group)
 
-    are_members = masks.bitmask_x32(k => marks[lanes * group + k] & wanted != 0)
+    are_members = masks.bitmask_x32(k => flags[lanes * group + k] & wanted != 0)
     spec (earlier, start) = (found[..count], count)
     count = filters.append_selected_u16(rows, are_members, edit found, count)
     prove start <= count <= found.size and found[..start] == earlier
     prove every k in 0..lanes {
-      has_bit(are_members, k) == is_marked(marks, wanted, lanes * group + k)
+      has_bit(are_members, k) == is_flagged(flags, wanted, lanes * group + k)
     }
 
     prove every k in 0..lanes {
@@ -152,7 +155,7 @@ inline fn find_marked(marks: [u16], wanted: u16, edit found: [Row]) -> Size {
       any k in 0..lanes { has_bit(are_members, k) and found[at] == rows[k] }
     }
 
-    proof one_more_group(earlier, found[..count], marks, wanted, lanes * group, rows, are_members)
+    proof one_more_group(earlier, found[..count], flags, wanted, lanes * group, rows, are_members)
 
     // It wraps only after the last group of a page that's as large as can be.
     for k in 0..lanes { rows[k] = rows[k] +% lanes }
@@ -210,11 +213,11 @@ fn Members.sort(edit self, column: CategoryColumn, cell_numbers: [u32]) {
   }
 
   prove every list in column.first_list..column.first_list + column.list_count {
-    every row in 0..65_536 {
+    every row in 0..row_limit {
       @has(list, row) == is_member(column, cell_numbers, list, row)
     }
   } by {
-    if pairs.find_where(pair => pair == list * 65_536 + row) is some(i) {
+    if pairs.find_where(pair => pair == list * row_limit + row) is some(i) {
       prove @owners[old @rows.size + i] == list and @rows[old @rows.size + i] == row
     }
   }
@@ -234,7 +237,7 @@ fn sorted_pairs(column: CategoryColumn, cell_numbers: [u32]) -> List<u64> {
   claim every list in column.first_list..column.first_list + column.list_count {
     every row in 0..cell_numbers.size {
       if is_member(column, cell_numbers, list, row) {
-        row < 65_536 and any pair in result { pair == list * 65_536 + row }
+        row < row_limit and any pair in result { pair == list * row_limit + row }
       }
     }
   }
@@ -253,7 +256,7 @@ fn sorted_pairs(column: CategoryColumn, cell_numbers: [u32]) -> List<u64> {
         if done == 0 { 0 } else { lists[done - 1] + 1 },
       )
 
-      pairs.push(u64(list) * 65_536 + u64(Row(row)))
+      pairs.push(u64(list) * row_limit + u64(Row(row)))
     }
   }
 

@@ -2,7 +2,7 @@
 import ./categories { Categories, CategoryColumn, overall }
 import ./keys { Decider, Keys, is_decider }
 import ./marks { Marks }
-import ./members { Members }
+import ./members { Members, row_limit }
 import ./page { Page }
 import ./records { Candidate, Records, Rows }
 import ./sort { Sort, Sorted }
@@ -33,7 +33,7 @@ pub fn Merit.page(self, number: Size, take candidates: List<Candidate>, rows: Ro
   // A list has just those who belong to it and meet its marks.
   claim every column in @categories.columns {
     every list in column.first_list..column.first_list + column.list_count {
-      every row in 0..65_536 {
+      every row in 0..row_limit {
         result.members.has(list, row)
           == (result.candidates.get(row) is some(candidate)
             and @is_in(candidate, column, list)
@@ -43,7 +43,7 @@ pub fn Merit.page(self, number: Size, take candidates: List<Candidate>, rows: Ro
   }
 
   claim if not @marks.bars.is_empty() {
-    every row in 0..65_536 {
+    every row in 0..row_limit {
       result.members.has(overall, row)
         == (result.candidates.get(row) is some(candidate) and @marks.qualifies(candidate, overall))
     }

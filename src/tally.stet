@@ -1,7 +1,8 @@
 // Gives out the ranks of one list, to members who come in merit order.
 //
-// A member's *standing* is the number of different keys that are better than theirs, among all the
-// candidates. So it's smaller for a better candidate, and the same for tied ones.
+// A member's *standing* is any number that's smaller for a better candidate, and the same for tied
+// ones. The merit list counts the different keys that are better, and the other lists use merit
+// ranks.
 
 pub type Rank = u32
 

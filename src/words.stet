@@ -171,7 +171,7 @@ inline fn decimal_parts(front: u64, back: u64, size: u64) -> DecimalParts {
   word = front ^ zeros
   is_negative = word & 0xff == minus
   unsigned = if is_negative { word & ~0xff } else { word }
-  whole_size = u64(first_marked_byte(non_digits(unsigned)))
+  whole_size = u64(first_flagged_byte(non_digits(unsigned)))
   has_point = whole_size < size
   places = if has_point { size -% whole_size -% 1 } else { 0 }
   whole = if whole_size == 0 { 0 } else { unsigned <<% ((64 -% 8 *% whole_size) & 63) }
@@ -185,8 +185,8 @@ inline fn decimal_parts(front: u64, back: u64, size: u64) -> DecimalParts {
 }
 
 // Returns 8 if no byte has its top bit set.
-inline fn first_marked_byte(marks: u64) -> Int {
-  before = ((marks -% 1) & ~marks) >> 7
+inline fn first_flagged_byte(flags: u64) -> Int {
+  before = ((flags -% 1) & ~flags) >> 7
   Int(((before & 0x0101_0101_0101_0101) *% 0x0101_0101_0101_0101) >> 56)
 }
 

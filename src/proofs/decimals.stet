@@ -68,8 +68,8 @@ proof fn value_of_first_bytes(word: u64, count: ByteCount) {
   moved_digits_spell(word, first_bytes(word, count), 8 - count, 8)
 }
 
-proof fn digits_end_at_the_first_mark(word: u64) {
-  spec count = first_marked_byte(non_digits(word))
+proof fn digits_end_at_the_first_flag(word: u64) {
+  spec count = first_flagged_byte(non_digits(word))
   claim 0 <= count <= 8
     and has_digits(word, count)
     and (count == 8 or byte_of(word, count) > 9) by bits
@@ -104,7 +104,7 @@ proof fn parts_by_size(front: u64, back: u64, size: u64, whole_size: ByteCount) 
   spec places = max(size - whole_size - 1, 0)
   spec is_negative = byte_of(front, 0) == '-'
 
-  require 0 < size < 65_536, whole_size == first_marked_byte(non_digits(without_sign(front)))
+  require 0 < size < 65_536, whole_size == first_flagged_byte(non_digits(without_sign(front)))
 
   claim if parts.fault == 0 {
     places <= 8
@@ -141,9 +141,9 @@ proof fn parts_are_read(written: [u8], front: u64, back: u64) {
   claim if parts.fault == 0 { has_parts(written, parts.whole, parts.fraction, parts.sign) }
 
   if parts.fault == 0 and written.size > 0 {
-    whole_size = first_marked_byte(non_digits(without_sign(front)))
+    whole_size = first_flagged_byte(non_digits(without_sign(front)))
     sign = Int(written.starts_with("-"))
-    digits_end_at_the_first_mark(without_sign(front))
+    digits_end_at_the_first_flag(without_sign(front))
     parts_by_size(front, back, u64(written.size), whole_size)
     if written.size < 8 { byte_without_sign(front, written.size) }
     if whole_size < written.size {

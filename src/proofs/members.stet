@@ -57,7 +57,7 @@ spec fn Members.is_scanned(
 ) -> Bool {
   @adds_lists(before, column.first_list, column.first_list + count)
     and every list in column.first_list..column.first_list + count {
-      every row in 0..65_536 {
+      every row in 0..row_limit {
         @has(list, row) == is_member(column, cell_numbers, list, row)
       }
     }
@@ -79,21 +79,21 @@ proof fn one_more_list(
     before.is_scanned(start, column, cell_numbers, count),
     every earlier in start.owners { earlier < column.first_list }
   require after.rows == before.rows + rows, after.owners == before.owners + rows.map(_ => list)
-  require every row in 0..65_536 {
+  require every row in 0..row_limit {
     is_member(column, cell_numbers, list, row) == any found in rows { found == row }
   }
 
   claim after.is_scanned(start, column, cell_numbers, count + 1)
 }
 
-spec fn is_marked(marks: [u16], wanted: u16, row: Int) -> Bool {
-  marks.get(row) is some(mark) and mark & wanted != 0
+spec fn is_flagged(flags: [u16], wanted: u16, row: Int) -> Bool {
+  flags.get(row) is some(own) and own & wanted != 0
 }
 
-// `found` has just the rows below `end` that are marked.
-spec fn are_marked(found: [Row], marks: [u16], wanted: u16, end: Int) -> Bool {
-  (every row in found { row < end and is_marked(marks, wanted, row) }) and every row in 0..end {
-    if is_marked(marks, wanted, row) {
+// `found` has just the rows below `end` that are flagged.
+spec fn are_flagged(found: [Row], flags: [u16], wanted: u16, end: Int) -> Bool {
+  (every row in found { row < end and is_flagged(flags, wanted, row) }) and every row in 0..end {
+    if is_flagged(flags, wanted, row) {
       any other in found { other == row }
     }
   }
@@ -102,15 +102,15 @@ spec fn are_marked(found: [Row], marks: [u16], wanted: u16, end: Int) -> Bool {
 proof fn one_more_group(
   earlier: [Row],
   found: [Row],
-  marks: [u16],
+  flags: [u16],
   wanted: u16,
   first: Int,
   rows: [Row; lanes],
   mask: u32,
 ) {
-  require first >= 0, are_marked(earlier, marks, wanted, first), earlier.is_prefix_of(found)
+  require first >= 0, are_flagged(earlier, flags, wanted, first), earlier.is_prefix_of(found)
   require every k in 0..lanes {
-    rows[k] == first + k and has_bit(mask, k) == is_marked(marks, wanted, first + k)
+    rows[k] == first + k and has_bit(mask, k) == is_flagged(flags, wanted, first + k)
   }
 
   require every k in 0..lanes {
@@ -123,7 +123,7 @@ proof fn one_more_group(
     any k in 0..lanes { has_bit(mask, k) and found[at] == rows[k] }
   }
 
-  claim are_marked(found, marks, wanted, first + lanes)
+  claim are_flagged(found, flags, wanted, first + lanes)
 }
 
 // `pairs` has, once each, those of the rows before `row`, and that row's for the lists below
@@ -137,13 +137,13 @@ spec fn are_pairs_of(
 ) -> Bool {
   pairs.all_distinct(pair => pair)
     and (every pair in pairs {
-      is_member(column, cell_numbers, pair / 65_536, pair % 65_536)
-        and (pair % 65_536 < row or (pair % 65_536 == row and pair / 65_536 < list))
+      is_member(column, cell_numbers, pair / row_limit, pair % row_limit)
+        and (pair % row_limit < row or (pair % row_limit == row and pair / row_limit < list))
     })
     and every own in column.first_list..column.first_list + column.list_count {
       every done in 0..row + 1 {
         if (done < row or own < list) and is_member(column, cell_numbers, own, done) {
-          done < 65_536 and any pair in pairs { pair == own * 65_536 + done }
+          done < row_limit and any pair in pairs { pair == own * row_limit + done }
         }
       }
     }
