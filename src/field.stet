@@ -114,7 +114,9 @@ pub proof fn codes_follow_the_rule(rule: Rule, column: [Units?], a: Size, b: Siz
     == is_ahead(rule, column[a], column[b])
 }
 
-// The same for the codes that are packed into the keys, however they were worked out.
+// The same for the codes that are packed into the keys, however they were worked out. It assumes
+// that each code reads back as its score, so it doesn't cover the lemmas above and below, which are
+// about `Field.code`. If a missing score shared the worst score's code, only they would be false.
 pub proof fn packed_codes_follow_the_rule(
   rule: Rule,
   field: Field,
