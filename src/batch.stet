@@ -5,9 +5,15 @@ import ./ids { BatchIds }
 import ./narrow { Narrow }
 import ./scores { Stored }
 
-// Some candidates in a row. `scores` has a column for each rule, and `cell_numbers` one for each
-// category column.
-pub data Part { count: Size, ids: BatchIds, scores: List<Stored>, cell_numbers: List<Narrow> }
+// Some candidates in a row. `scores` has a column for each rule, `marked_scores` one for each
+// column that has marks, and `cell_numbers` one for each category column.
+pub data Part {
+  count: Size,
+  ids: BatchIds,
+  scores: List<Stored>,
+  marked_scores: List<Stored>,
+  cell_numbers: List<Narrow>,
+}
 
 // The candidates of one piece, with a dictionary of its own for each category column. Those who
 // are excluded are in no part.

@@ -25,6 +25,19 @@ pub fn Field.measure(rule: Rule, column: [Units?]) -> Field {
   // The range is the real one: both of its ends are somebody's score.
   claim if result.span is some(span) { column.has(span.lowest) and column.has(span.highest) }
 
+  Field.of(column, rule.order.is_larger_better, rule.missing)
+}
+
+// A mark is compared with the score that a code reads back as, so the codes may be in any order.
+pub fn Field.measure_for_marks(column: [Units?]) -> Field {
+  claim every score in column { result.covers(score) }
+  claim (result.missing is not none) == column.has(none)
+  claim if result.span is some(span) { column.has(span.lowest) and column.has(span.highest) }
+
+  Field.of(column, false, :last)
+}
+
+fn Field.of(column: [Units?], is_larger_better: Bool, placement: Placement?) -> Field {
   var span: Span? = none, has_missing = false
   for score in column {
     if score is some(units) {
@@ -35,8 +48,7 @@ pub fn Field.measure(rule: Rule, column: [Units?]) -> Field {
     }
   }
 
-  missing = if has_missing { rule.missing } else { none }
-  Field { span, missing, is_larger_better: rule.order.is_larger_better }
+  Field { span, missing: if has_missing { placement } else { none }, is_larger_better }
 }
 
 pub fn Field.covers(self, score: Units?) -> Bool {

@@ -3,22 +3,27 @@ import unicode
 import ./exclusion { Exclusion, Exclusions }
 import ./piece { Piece }
 import ./problem { Problem }
-import ./request { Request }
-import ./rule { Rule }
+import ./request { MarkedColumn, Request }
+import ./rule { Kind, Rule }
 import ./spellings { Spellings }
 
-// Where a rule's scores come from: the column at a position, or the total of several.
+// How to read the scores of a rule, or of a column that has marks. Only a rule that doesn't place a
+// missing score refuses a blank, and then it's in `needed_by`.
+pub data ScoreLayout { name: Text, kind: Kind, source: Source, needed_by: Rule? }
+
+// Where scores come from: the column at a position, or the total of several.
 pub type Source = column(Size) | sum(List<Term>)
 
 // One of a sum's columns.
 pub data Term { at: Size, name: Text }
 
-// Where in a row to find each thing that was requested. `rules` ends with the marked columns, and
-// `spellings` has each column that an exclusion is on.
+// Where in a row to find each thing that was requested. `spellings` has each column that an
+// exclusion is on.
 pub data Layout {
   cell_count: Size,
   id_at: Size,
-  rules: List<(Source, Rule)>,
+  rules: List<ScoreLayout>,
+  marked_columns: List<ScoreLayout>,
   categories_at: List<Size>,
   exclusions: Exclusions,
   spellings: List<(Size, Spellings)> = [],
@@ -30,8 +35,8 @@ pub fn Layout.new(request: Request, first: Piece) -> Layout fails Problem {
   var layout = Layout {
     cell_count: header.size,
     id_at: if request.id_column is some(name) { position_in(header, name) } else { 0 },
-    rules: request.rules.map(rule => (source_in(header, rule), rule))
-      + request.marked_columns().map(rule => (Source.column(position_in(header, rule.name)), rule)),
+    rules: request.rules.map(rule => rule_in(header, rule)),
+    marked_columns: request.marked_columns().map(column => marked_column_in(header, column)),
     categories_at: request.category_columns.map(name => position_in(header, name)),
     exclusions: exclusions_in(header, request.exclusions),
     dictionary_room: request.dictionary_room,
@@ -49,7 +54,21 @@ pub fn Layout.new(request: Request, first: Piece) -> Layout fails Problem {
 }
 
 fn Layout.is_summed(self, column: Str) -> Bool {
-  @rules.any(((source, _)) => source is :sum(terms) and terms.any(term => term.name == column))
+  @rules.any(rule => rule.source is :sum(terms) and terms.any(term => term.name == column))
+}
+
+fn rule_in(header: [Text], rule: Rule) -> ScoreLayout fails Problem {
+  ScoreLayout {
+    name: rule.name,
+    kind: rule.order.kind,
+    source: source_in(header, rule),
+    needed_by: if rule.missing is none { rule } else { none },
+  }
+}
+
+fn marked_column_in(header: [Text], column: MarkedColumn) -> ScoreLayout fails Problem {
+  at = position_in(header, column.name)
+  ScoreLayout { name: column.name, kind: column.kind, source: :column(at), needed_by: none }
 }
 
 // A name is only a sum if it can't be anything else.

@@ -86,7 +86,7 @@ pub fn Marks.new(
   columns = request.marked_columns()
   bars = request.marks.map(mark => Bar {
     mark,
-    column: columns.find_where(rule => rule.name == mark.column) else panic("it was read"),
+    column: columns.find_where(column => column.name == mark.column) else panic("it was read"),
     list: list_of(mark, categories),
   })
 

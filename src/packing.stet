@@ -91,17 +91,17 @@ fn pack_part(
       )
   }
 
-  keys.pack(part.scores[..keys.fields.size], from, edit rows)
+  keys.pack(part.scores, from, edit rows)
   categories.pack(part.cell_numbers, part.renumbered, from, edit rows)
   if part.ids is some(numbers) { ids.pack(numbers, from, edit rows) }
 }
 
-// Makes records of just the scores that the parts have from column `first` on.
-pub fn pack_scores(keys: Keys, parts: [JoinedPart], first: Size) -> Records {
+// Makes records of just the scores in the columns that have marks.
+pub fn pack_marked_scores(keys: Keys, parts: [JoinedPart]) -> Records {
   spec sizes = parts.map(part => part.count)
   claim every number, part in parts {
     every i in 0..part.count {
-      has_scores_of(result.record(sizes[..number].sum() + i), keys, part, first, i)
+      has_marked_scores_of(result.record(sizes[..number].sum() + i), keys, part, i)
     }
   }
 
@@ -109,8 +109,8 @@ pub fn pack_scores(keys: Keys, parts: [JoinedPart], first: Size) -> Records {
     List.filled_by(parts.size, number => Size(number)),
     parts.map(part => part.count),
     keys.bits,
-    (number, from, edit rows) => keys.pack(parts[number].scores[first..], from, edit rows),
-    (number, i, record) => has_right_scores(record, keys, parts[number], first, i),
+    (number, from, edit rows) => keys.pack(parts[number].marked_scores, from, edit rows),
+    (number, i, record) => has_right_scores(record, keys, parts[number], i),
   )
 }
 
@@ -118,25 +118,18 @@ fn has_right_scores(
   record: ProofOnly<List<u64>>,
   keys: Keys,
   part: JoinedPart,
-  first: Size,
   i: Size,
 ) -> ProofOnly<Bool> {
-  proof_only(has_scores_of(record, keys, part, first, i))
+  proof_only(has_marked_scores_of(record, keys, part, i))
 }
 
-// The record has the codes of the scores that a part has at position `i`, from column `first` on.
-pub spec fn has_scores_of(
-  record: [u64],
-  keys: Keys,
-  part: JoinedPart,
-  first: Size,
-  i: Int,
-) -> Bool {
-  part.scores.size == first + keys.fields.size
+// The record has the codes of the marked scores that a part has at position `i`.
+pub spec fn has_marked_scores_of(record: [u64], keys: Keys, part: JoinedPart, i: Int) -> Bool {
+  part.marked_scores.size == keys.fields.size
     and keys.places.size >= keys.fields.size
     and every column, field in keys.fields {
       field.has_code(
-        part.scores[first + column].score_with(keys.places[column], i),
+        part.marked_scores[column].score_with(keys.places[column], i),
         keys.slots[column].number_in(record),
       )
     }

@@ -5,11 +5,10 @@ import ./batch { Batch, Part }
 import ./dictionary { Dictionary }
 import ./excluded { Aside }
 import ./ids { BatchIds }
-import ./layout { Layout, Source }
+import ./layout { Layout, ScoreLayout }
 import ./narrow { Narrow }
 import ./piece { Piece }
 import ./problem { Problem, RowProblem }
-import ./rule { Rule }
 import ./scores { ScoreColumn, Score }
 import ./texts { Texts }
 import ./total
@@ -18,6 +17,7 @@ pub fn read(layout: Layout, piece: Piece) -> Batch fails Problem {
   var columns = Columns {
     ids: Texts.new(),
     scores: List.filled(layout.rules.size, ScoreColumn.new()),
+    marked_scores: List.filled(layout.marked_columns.size, ScoreColumn.new()),
     dictionaries: List.filled(layout.categories_at.size, Dictionary.new(layout.dictionary_room)),
     cell_numbers: List.filled(layout.categories_at.size, List<u64>()),
     aside: Aside.new(layout.exclusions.options.size, layout.categories_at.size),
@@ -39,6 +39,7 @@ pub fn read(layout: Layout, piece: Piece) -> Batch fails Problem {
     count,
     ids: BatchIds.of_texts(columns.ids),
     scores: columns.scores.map(column => column.stored()),
+    marked_scores: columns.marked_scores.map(column => column.stored()),
     cell_numbers: columns.cell_numbers.map(numbers => Narrow.of(numbers)),
   }
 
@@ -48,6 +49,7 @@ pub fn read(layout: Layout, piece: Piece) -> Batch fails Problem {
 type Columns {
   ids: Texts,
   scores: List<ScoreColumn>,
+  marked_scores: List<ScoreColumn>,
   dictionaries: List<Dictionary>,
   cell_numbers: List<List<u64>>,
   aside: Aside,
@@ -68,30 +70,34 @@ fn Columns.add_row(edit self, layout: Layout, line: Size, row: [Text]) fails Pro
 
   for (at, spellings) in layout.spellings { spellings.check(row[at]) }
   @ids.push(id)
-
-  for i, (source, rule) in layout.rules {
-    score = score_in(row, source, rule) catch problem { fail :in_row(line, problem) }
-    @scores[i].push(score) catch _ { fail :column_too_wide(rule.name) }
-  }
-
+  add_scores(edit @scores, layout.rules, line, row)
+  add_scores(edit @marked_scores, layout.marked_columns, line, row)
   for i, at in layout.categories_at { @cell_numbers[i].push(@dictionaries[i].number_of(row[at])) }
 }
 
-inline fn score_in(row: [Text], source: Source, rule: Rule) -> Score? fails RowProblem {
-  match source {
-    :column(at) => read_cell(row[at], rule.name, rule)
+inline fn add_scores(edit columns: [ScoreColumn], layouts: [ScoreLayout], line: Size, row: [Text])
+    fails Problem {
+  for i, layout in layouts {
+    score = score_in(row, layout) catch problem { fail :in_row(line, problem) }
+    columns[i].push(score) catch _ { fail :column_too_wide(layout.name) }
+  }
+}
+
+inline fn score_in(row: [Text], layout: ScoreLayout) -> Score? fails RowProblem {
+  match layout.source {
+    :column(at) => read_cell(row[at], layout.name, layout)
     :sum(terms) => {
-      parts = terms.map(term => read_cell(row[term.at], term.name, rule))
-      total.of(parts) catch _ { fail :total_too_long(rule.name) }
+      parts = terms.map(term => read_cell(row[term.at], term.name, layout))
+      total.of(parts) catch _ { fail :total_too_long(layout.name) }
     }
   }
 }
 
-inline fn read_cell(cell: Str, column: Str, rule: Rule) -> Score? fails RowProblem {
-  score = scores.parse(unicode.trim(cell), rule.order.kind) catch reason {
+inline fn read_cell(cell: Str, column: Str, layout: ScoreLayout) -> Score? fails RowProblem {
+  score = scores.parse(unicode.trim(cell), layout.kind) catch reason {
     fail :unreadable(column, cell, reason)
   }
 
-  if score is none and rule.missing is none { fail :unplaced_missing_score(column, rule) }
+  if score is none and layout.needed_by is some(rule) { fail :unplaced_missing_score(column, rule) }
   score
 }

@@ -1,6 +1,7 @@
 import tasks
 import ./request { Request }
 import ./samples { exclusion_of, first_piece, stored_scores, written_scores }
+import ./rule { Rule }
 
 fn batch_of(request: Request, sheet: [u8]) -> Batch {
   piece = first_piece(sheet)

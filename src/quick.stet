@@ -8,9 +8,9 @@ import ./batch { Batch, Part }
 import ./excluded { Aside }
 import ./ids { BatchIds }
 import ./labels { Labels }
-import ./layout { Layout, Term }
+import ./layout { Layout, ScoreLayout, Term }
 import ./rule { Kind }
-import ./scores { ScoreColumn, TooWide, is_read_as }
+import ./scores { ScoreColumn, Stored, TooWide, is_read_as }
 import ./texts { Texts }
 import ./total
 import ./window { Cell, Window }
@@ -56,6 +56,7 @@ type Columns {
   count: Size = 0,
   ids: IdColumn = IdColumn {},
   scores: List<ScoreColumn>,
+  marked_scores: List<ScoreColumn>,
   labels: List<Labels>,
   aside: Aside,
 }
@@ -63,6 +64,7 @@ type Columns {
 fn Columns.new(layout: Layout) -> Columns {
   Columns {
     scores: List.filled(layout.rules.size, ScoreColumn.new()),
+    marked_scores: List.filled(layout.marked_columns.size, ScoreColumn.new()),
     labels: List.filled_by(layout.categories_at.size, _ => Labels.new(layout.dictionary_room)),
     aside: Aside.new(layout.exclusions.options.size, layout.categories_at.size),
   }
@@ -80,14 +82,18 @@ fn Columns.add(edit self, layout: Layout, edit window: Window) {
 
   @count += window.row_count
   @ids.add(window, layout.id_at)
-  for i, (source, rule) in layout.rules {
-    match source {
-      :column(at) => add_scores(edit @scores[i], window, at, rule.order.kind)
-      :sum(terms) => add_totals(edit @scores[i], window, terms)
+  add_to_each(edit @scores, layout.rules, window)
+  add_to_each(edit @marked_scores, layout.marked_columns, window)
+  for i, at in layout.categories_at { @labels[i].add(window, at) }
+}
+
+fn add_to_each(edit columns: [ScoreColumn], layouts: [ScoreLayout], window: Window) {
+  for i, layout in layouts {
+    match layout.source {
+      :column(at) => add_scores(edit columns[i], window, at, layout.kind)
+      :sum(terms) => add_totals(edit columns[i], window, terms)
     }
   }
-
-  for i, at in layout.categories_at { @labels[i].add(window, at) }
 }
 
 // Returns false if the row isn't excluded.
@@ -120,21 +126,24 @@ inline fn id_in(cell: [u8]) -> Str {
 
 // Returns none if a score is missing that its rule doesn't place.
 fn Columns.take_part(edit self, layout: Layout) -> Part? {
-  var part = Part {
+  Part {
     count: replace(edit @count, 0),
     ids: @ids.take_all(),
-    scores: [],
-    cell_numbers: [],
+    scores: try take_scores(edit @scores, layout.rules),
+    marked_scores: try take_scores(edit @marked_scores, layout.marked_columns),
+    cell_numbers: List.filled_by(@labels.size, i => @labels[i].take_numbers()),
   }
+}
 
-  for i, edit column in @scores {
-    part.scores.push(column.stored())
-    if part.scores[i].has_missing and layout.rules[i].1.missing is none { return none }
+fn take_scores(edit columns: [ScoreColumn], layouts: [ScoreLayout]) -> List<Stored>? {
+  var stored = List<Stored>()
+  for i, edit column in columns {
+    stored.push(column.stored())
+    if stored[i].has_missing and layouts[i].needed_by is not none { return none }
     column.clear()
   }
 
-  for edit labels in @labels { part.cell_numbers.push(labels.take_numbers()) }
-  part
+  stored
 }
 
 // The ids are numbers until a window has one of another kind, and text from there on.

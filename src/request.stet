@@ -3,7 +3,7 @@ import ./dictionary { default_room }
 import ./exclusion { Exclusion }
 import ./list_name { Reading }
 import ./mark { Mark }
-import ./rule { Order, Rule }
+import ./rule { Kind, Rule }
 
 // The ids are in the first column unless another is named. Only tests set `dictionary_room`, so
 // that a small sheet's cells are split.
@@ -16,12 +16,13 @@ pub data Request {
   dictionary_room: Size = default_room,
 }
 
-// Each column that has a mark, once. It's read and packed as if for a rule that allows blanks.
-pub fn Request.marked_columns(self) -> List<Rule> {
-  var columns = List<Rule>()
+pub data MarkedColumn { name: Text, kind: Kind }
+
+// Each column that has a mark, once.
+pub fn Request.marked_columns(self) -> List<MarkedColumn> {
+  var columns = List<MarkedColumn>()
   for mark in @marks {
-    order: Order = if mark.kind is :date { :earliest } else { :lowest }
-    columns.push_unique(Rule { name: mark.column, order, missing: :last })
+    columns.push_unique(MarkedColumn { name: mark.column, kind: mark.kind })
   }
 
   columns

@@ -13,9 +13,9 @@ import ./passes { Memory }
 import ./problem { Problem }
 import ./records { Candidate }
 import ./request { Request }
-import ./roster { Roster }
+import ./roster { Roster, has_score }
 import ./rule { Rule }
-import ./scores { Score, Units, no_score }
+import ./scores { Score, Stored, Units, no_score }
 import ./sort { Sort, default_page_size }
 import ./spellings { Spellings }
 
@@ -33,7 +33,8 @@ pub fn Results.new(
   memory: Memory,
   page_size: Size = default_page_size,
 ) -> Results {
-  require roster.extremes.size == request.rules.size + request.marked_columns().size
+  require roster.extremes.size == request.rules.size
+  require roster.marked_extremes.size == request.marked_columns().size
 
   // No rule or category column is left out, and the passes are planned for all the memory.
   claim if succeeds {
@@ -128,11 +129,10 @@ spec fn are_marks_of(marks: Marks, request: Request, roster: Roster, lists: Cate
   marks.are_those_of(request, lists)
     and (request.marks.is_empty() or every number, part in roster.parts {
       every i in 0..part.count {
-        packing.has_scores_of(
+        packing.has_marked_scores_of(
           marks.records.record(sizes[..number].sum() + i),
           marks.keys,
           part,
-          request.rules.size,
           i,
         )
       }
@@ -142,35 +142,43 @@ spec fn are_marks_of(marks: Marks, request: Request, roster: Roster, lists: Cate
 fn marks_of(request: Request, roster: Roster, lists: Categories) -> Marks fails Problem {
   claim if succeeds { are_marks_of(result, request, roster, lists) }
 
-  first = request.rules.size
-  keys = measure(request.marked_columns(), roster, first)
+  keys = measure_marked_columns(roster)
 
   // With no marks, nobody needs a record.
   parts = if request.marks.is_empty() { roster.parts[..0] } else { roster.parts[..] }
-  records = packing.pack_scores(keys, parts, first)
+  records = packing.pack_marked_scores(keys, parts)
   Marks.new(request, lists, keys, records)
 }
 
-// The rules are for the roster's columns from `first` on.
-fn measure(rules: [Rule], roster: Roster, first: Size = 0) -> Keys {
+fn measure(rules: [Rule], roster: Roster) -> Keys {
+  require rules.size == roster.extremes.size
   claim result.fields.size == rules.size and result.places.size == rules.size
   claim every i, field in result.fields { i < rules.size and field.follows(rules[i]) }
+  claim if roster.has_real_extremes() { have_real_ranges(result, roster.scores_by_part()) }
 
-  // The range is the real one: its ends are somebody's scores, and it has a code for a missing
-  // score only if somebody lacks one.
-  claim if roster.has_real_extremes() {
-    every i, field in result.fields {
-      (field.missing is none or roster.has_score(first + i, no_score, result.places[i]))
-        and if field.span is some(span) {
-          roster.has_score(first + i, span.lowest, result.places[i])
-            and roster.has_score(first + i, span.highest, result.places[i])
-        }
-    }
+  fields = List.filled_by(rules.size, i => Field.measure(rules[i], roster.extremes[i].scores()))
+  Keys.new(fields, roster.extremes.map(column => column.places))
+}
+
+fn measure_marked_columns(roster: Roster) -> Keys {
+  spec count = roster.marked_extremes.size
+  claim result.fields.size == count and result.places.size == count
+  claim if roster.has_real_extremes() { have_real_ranges(result, roster.marked_scores_by_part()) }
+
+  fields = roster.marked_extremes.map(column => Field.measure_for_marks(column.scores()))
+  Keys.new(fields, roster.marked_extremes.map(column => column.places))
+}
+
+// Each range is the real one: its ends are somebody's scores, and it has a code for a missing score
+// only if somebody lacks one.
+spec fn have_real_ranges(keys: Keys, by_part: [[Stored]]) -> Bool {
+  keys.places.size == keys.fields.size and every i, field in keys.fields {
+    (field.missing is none or has_score(by_part, i, no_score, keys.places[i]))
+      and if field.span is some(span) {
+        has_score(by_part, i, span.lowest, keys.places[i])
+          and has_score(by_part, i, span.highest, keys.places[i])
+      }
   }
-
-  extremes = roster.extremes[first..first + rules.size]
-  fields = List.filled_by(extremes.size, i => Field.measure(rules[i], extremes[i].scores()))
-  Keys.new(fields, extremes.map(column => column.places))
 }
 
 // What `placed_by` can say, after a comma: each rule's column, then a tie, the top, and last that

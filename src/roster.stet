@@ -6,7 +6,7 @@ import ./batch { Batch, Part }
 import ./dictionary { Dictionary }
 import ./excluded { Excluded }
 import ./ids { BatchIds, Numbers }
-import ./layout { Layout }
+import ./layout { Layout, ScoreLayout }
 import ./narrow { Narrow }
 import ./problem { Problem }
 import ./scores { ScoreColumn, Stored }
@@ -18,6 +18,7 @@ pub data JoinedPart {
   count: Size,
   ids: Numbers?,
   scores: List<Stored>,
+  marked_scores: List<Stored>,
   cell_numbers: List<Narrow>,
   renumbered: Frozen<List<List<u32>>>,
 }
@@ -26,27 +27,39 @@ pub data JoinedPart {
 pub const max_candidates = 4_294_967_295
 
 // The whole sheet. `extremes` has a column for each rule, with the ends of each part's range, and
-// `dictionaries` has one for each category column. `count` leaves out the excluded.
+// `marked_extremes` has the same for each column that has marks. `dictionaries` has one for each
+// category column. `count` leaves out the excluded.
 pub data Roster {
   count: Size = 0,
   id_texts: Texts? = none,
   parts: List<JoinedPart> = [],
   excluded: Excluded,
   extremes: List<ScoreColumn>,
+  marked_extremes: List<ScoreColumn>,
   dictionaries: List<Dictionary>,
 }
 
-// Every one of a rule's extremes is somebody's score.
 pub spec fn Roster.has_real_extremes(self) -> Bool {
-  every rule, column in @extremes {
-    every units in column.units { @has_score(rule, units, column.places) }
+  are_real(@extremes, @scores_by_part()) and are_real(@marked_extremes, @marked_scores_by_part())
+}
+
+pub spec fn Roster.scores_by_part(self) -> [[Stored]] { @parts.map(part => part.scores) }
+
+pub spec fn Roster.marked_scores_by_part(self) -> [[Stored]] {
+  @parts.map(part => part.marked_scores)
+}
+
+// Every one of a column's extremes is somebody's score.
+pub spec fn are_real(extremes: [ScoreColumn], by_part: [[Stored]]) -> Bool {
+  every i, column in extremes {
+    every units in column.units { has_score(by_part, i, units, column.places) }
   }
 }
 
-// Somebody has this score under a rule, in units of `places`.
-pub spec fn Roster.has_score(self, rule: Int, units: Int, places: Int) -> Bool {
-  any part in @parts {
-    part.scores.get(rule) is some(stored) and stored.has(units, places)
+// Somebody has this score in a column, in units of `places`.
+pub spec fn has_score(by_part: [[Stored]], column: Int, units: Int, places: Int) -> Bool {
+  any own in by_part {
+    own.get(column) is some(stored) and stored.has(units, places)
   }
 }
 
@@ -57,6 +70,7 @@ pub spec fn Roster.continues(self, earlier: Roster) -> Bool {
     and every i, part in earlier.parts {
       @parts[i].count == part.count
         and @parts[i].scores == part.scores
+        and @parts[i].marked_scores == part.marked_scores
         and @parts[i].cell_numbers == part.cell_numbers
         and @parts[i].renumbered == part.renumbered
     }
@@ -79,7 +93,10 @@ spec fn renumbers(renumbered: [List<u32>], batch: [Dictionary], merged: [Diction
 }
 
 spec fn JoinedPart.is_of(self, part: Part) -> Bool {
-  @count == part.count and @scores == part.scores and @cell_numbers == part.cell_numbers
+  @count == part.count
+    and @scores == part.scores
+    and @marked_scores == part.marked_scores
+    and @cell_numbers == part.cell_numbers
 }
 
 pub fn Roster.new(layout: Layout) -> Roster {
@@ -88,6 +105,7 @@ pub fn Roster.new(layout: Layout) -> Roster {
   Roster {
     excluded: Excluded { options: layout.exclusions.options },
     extremes: List.filled(layout.rules.size, ScoreColumn.new()),
+    marked_extremes: List.filled(layout.marked_columns.size, ScoreColumn.new()),
     dictionaries: List.filled(layout.categories_at.size, Dictionary.new(layout.dictionary_room)),
   }
 }
@@ -157,15 +175,31 @@ fn Roster.add_part(
 
   claim if succeeds and (old self).has_real_extremes() { @has_real_extremes() }
 
-  Part { count, ids, scores, cell_numbers } = take part
+  Part { count, ids, scores, marked_scores, cell_numbers } = take part
   @count += count
-  for i, stored in scores {
-    @extremes[i].push_extremes(stored) catch _ { fail :column_too_wide(layout.rules[i].1.name) }
-  }
-
+  add_extremes(edit @extremes, layout.rules, scores)
+  add_extremes(edit @marked_extremes, layout.marked_columns, marked_scores)
   numbers = @add_ids(ids)
-  @parts.push(JoinedPart { count, ids: numbers, scores, cell_numbers, renumbered })
-  proof if (old self).has_real_extremes() { extremes_stay_real(old self, self) }
+  @parts.push(JoinedPart { count, ids: numbers, scores, marked_scores, cell_numbers, renumbered })
+  proof if (old self).has_real_extremes() {
+    extremes_stay_real(old @extremes, (old self).scores_by_part(), @extremes, @scores_by_part())
+    extremes_stay_real(
+      old @marked_extremes,
+      (old self).marked_scores_by_part(),
+      @marked_extremes,
+      @marked_scores_by_part(),
+    )
+  }
+}
+
+fn add_extremes(edit extremes: [ScoreColumn], layouts: [ScoreLayout], added: [Stored])
+    fails Problem {
+  claim never fails :too_many_candidates
+  claim if succeeds { have_added_extremes(old extremes, extremes, added) }
+
+  for i, stored in added {
+    extremes[i].push_extremes(stored) catch _ { fail :column_too_wide(layouts[i].name) }
+  }
 }
 
 // Returns a part's ids if they stay as numbers. One id that isn't a number turns them all to text.

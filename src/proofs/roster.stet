@@ -6,35 +6,37 @@ spec fn has_added_extremes(before: ScoreColumn, after: ScoreColumn, stored: Stor
     and every i in before.units.size..after.units.size { stored.has(after.units[i], after.places) }
 }
 
-proof fn extremes_stay_real(before: Roster, after: Roster) {
-  require before.has_real_extremes(), after.extremes.size == before.extremes.size
-  require after.parts.size == before.parts.size + 1,
-    every i, part in before.parts { after.parts[i].scores == part.scores }
-  require every rule, column in after.extremes {
-    if after.parts[before.parts.size].scores.get(rule) is some(stored) {
-      has_added_extremes(before.extremes[rule], column, stored)
+spec fn have_added_extremes(before: [ScoreColumn], after: [ScoreColumn], added: [Stored]) -> Bool {
+  after.size == before.size and every i, column in after {
+    if added.get(i) is some(stored) {
+      has_added_extremes(before[i], column, stored)
     } else {
-      column == before.extremes[rule]
+      column == before[i]
     }
   }
+}
 
-  claim after.has_real_extremes()
+proof fn extremes_stay_real(
+  before: [ScoreColumn],
+  parts_before: [[Stored]],
+  after: [ScoreColumn],
+  parts: [[Stored]],
+) {
+  require are_real(before, parts_before)
+  require parts.size == parts_before.size + 1, every i, own in parts_before { parts[i] == own }
+  require have_added_extremes(before, after, parts[parts_before.size])
+  claim are_real(after, parts)
 
-  prove every rule, earlier in before.extremes {
+  prove every column, earlier in before {
     every i, units in earlier.units {
-      after.has_score(rule, after.extremes[rule].units[i], after.extremes[rule].places)
+      has_score(parts, column, after[column].units[i], after[column].places)
     }
   } by {
-    more_places = after.extremes[rule].places - earlier.places
-    if before.parts.find_where(
-      part => part.scores.get(rule) is some(stored) and stored.has(units, earlier.places)
+    more_places = after[column].places - earlier.places
+    if parts_before.find_where(
+      own => own.get(column) is some(stored) and stored.has(units, earlier.places)
     ) is some(at) {
-      scores.finer_units_are_still_had(
-        after.parts[at].scores[rule],
-        units,
-        earlier.places,
-        more_places,
-      )
+      scores.finer_units_are_still_had(parts[at][column], units, earlier.places, more_places)
     }
   }
 }
