@@ -3,7 +3,8 @@
 // A category column's cell has any number of labels, with `;` between them, and each label in each
 // column is a list. A candidate stores only the number that the column's dictionary gave their
 // cell.
-import ./dictionary { Dictionary, SplitCells, has_label, is_sorted_set, labels_in, sorted_set }
+import ./cell_labels { has_label, is_sorted_set, sorted_labels, sorted_set }
+import ./dictionary { Dictionary, SplitCells }
 import ./jagged { Jagged }
 import ./narrow { Narrow }
 import ./records { Rows, Slot }
@@ -147,7 +148,7 @@ fn CategoryColumn.new(
   claim result.cells.are_those_of(dictionary.cells(), result.labels, first_list)
 
   (labels, cells) = match dictionary {
-    :whole(whole) => whole_cells(whole.cells.map(cell => labels_in(cell)), first_list)
+    :whole(whole) => whole_cells(whole.cells.map(cell => sorted_labels(cell)), first_list)
     :split(split) => split_cells(split, first_list)
   }
 

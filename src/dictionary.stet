@@ -3,7 +3,7 @@
 // Usually millions of candidates share a few different cells, and each of those is kept *whole*,
 // once. But labels that overlap freely make nearly every cell different. Then the cells
 // are *split*: each label is kept once, and a cell is only its labels' numbers.
-import unicode
+import ./cell_labels { has_label, labels_of }
 import ./jagged { Jagged }
 
 // Different texts, numbered in the order that they were first seen.
@@ -24,19 +24,17 @@ inline fn Numbering.number_labels(edit self, cell: Str, edit numbers: List<u64>)
   claim (old self).texts().is_prefix_of(@texts()) and are_labels_of(cell, numbers, @texts())
 
   numbers.clear()
-  spec parts = cell.split(';').remaining()
-  spec var done = 0
-  for part in cell.split(';') {
-    invariant 0 <= done <= parts.size and _rest.remaining() == parts[done..]
-
-    invariant every i in 0..done {
-      unicode.trim(parts[i]).is_empty()
-        or any number in numbers { @texts().get(number) == unicode.trim(parts[i]) }
+  for label in labels_of(cell) {
+    invariant every own: Text {
+      has_label(cell, own)
+        == (_rest.has_left(own) or any number in numbers { @texts().get(number) == own })
     }
 
-    label = unicode.trim(part)
-    if not label.is_empty() { numbers.push(@number_of(label)) }
-    spec done += 1
+    invariant every number in numbers {
+      number < @texts().size and has_label(cell, @texts()[number])
+    }
+
+    numbers.push(@number_of(label))
   }
 }
 
@@ -161,40 +159,4 @@ fn SplitCells.append(edit self, later: SplitCells) -> List<u32> {
   @label_numbers.append(later.label_numbers, renumbered)
   @cells = proof_only(@cells + later.cells)
   List.filled_by(later.label_numbers.count(), i => u32(first + i))
-}
-
-pub spec fn has_label(cell: Str, label: Str) -> Bool {
-  opaque
-
-  cell.size <= Size.max_items()
-    and not label.is_empty()
-    and any part in cell.split(';') { unicode.trim(part) == label }
-}
-
-pub fn labels_in(cell: Str) -> List<Text> {
-  claim is_sorted_set(result)
-  claim every label: Text { result.has(label) == has_label(cell, label) }
-
-  var labels = List<Text>()
-  for part in cell.split(';') {
-    label = unicode.trim(part)
-    if not label.is_empty() { labels.push(label) }
-  }
-
-  sorted_set(labels)
-}
-
-pub spec fn is_sorted_set(labels: [Text]) -> Bool {
-  every j in 0..labels.size {
-    every i in 0..j { labels[i] < labels[j] }
-  }
-}
-
-pub fn sorted_set(take labels: List<Text>) -> List<Text> {
-  claim is_sorted_set(result)
-  claim every label: Text { result.has(label) == (old labels).has(label) }
-
-  labels.sort()
-  labels.dedup()
-  labels
 }

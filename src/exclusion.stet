@@ -1,6 +1,5 @@
 // The labels that take a candidate out of every list, and which of them a row has.
-import unicode
-import ./dictionary { labels_in }
+import ./cell_labels { has_label, labels_of, sorted_labels }
 import ./list_name { ListName, Reading }
 import ./problem { Problem }
 
@@ -63,31 +62,28 @@ pub inline fn Exclusions.first_match(self, match_in: fn(LabelColumn) -> Size?) -
 
 // It also notes every option that matches in `are_matched`.
 pub fn LabelColumn.first_match(self, cell: Str, edit are_matched: [Bool]) -> Size? {
-  claim (result is none) == every label in labels_in(cell) { not @options.has(label) }
+  claim (result is none) == every label in sorted_labels(cell) { not @options.has(label) }
   claim if result is some(first) {
-    (any label in labels_in(cell) { @options.get(label) == first })
-      and every label in labels_in(cell) {
+    (any label in sorted_labels(cell) { @options.get(label) == first })
+      and every label in sorted_labels(cell) {
         if @options.get(label) is some(option) { first <= option }
       }
   }
 
   if cell.is_empty() { return none }
   var least: Size? = none
-  spec parts = cell.split(';').remaining()
-  spec var done = 0
-  for part in cell.split(';') {
-    invariant 0 <= done <= parts.size and _rest.remaining() == parts[done..]
+  for label in labels_of(cell) {
+    invariant every own: Text {
+      if _rest.has_left(own) { has_label(cell, own) }
+    }
 
-    invariant every i in 0..done {
-      if not unicode.trim(parts[i]).is_empty()
-          and @options.get(unicode.trim(parts[i])) is some(other) {
+    invariant every own: Text {
+      if has_label(cell, own) and not _rest.has_left(own) and @options.get(own) is some(other) {
         least is some(known) and known <= other
       }
     }
 
-    spec done += 1
-    label = unicode.trim(part)
-    if not label.is_empty() and @options.get(label) is some(option) {
+    if @options.get(label) is some(option) {
       are_matched[option] = true
       least = min(least else option, option)
     }

@@ -1,5 +1,5 @@
 // Notices a label that would escape an exclusion or a mark only because of its capitals.
-import unicode
+import ./cell_labels { labels_of }
 import ./list_name { Reading }
 import ./problem { Problem }
 
@@ -32,7 +32,7 @@ pub fn Spellings.problem_with(self, label: Str) -> Problem? {
 // Checks the cell of a candidate who isn't excluded.
 pub fn Spellings.check(self, cell: Str) fails Problem {
   if cell.is_empty() { return }
-  for part in cell.split(';') {
-    if @problem_with(unicode.trim(part)) is some(problem) { fail problem }
+  for label in labels_of(cell) {
+    if @problem_with(label) is some(problem) { fail problem }
   }
 }
