@@ -7,30 +7,16 @@ import ./narrow { Narrow }
 import ./texts { Texts }
 
 // Those of one batch, in the order of the input. `options` has the first option that each matches,
-// and `cell_numbers` has a column for each category column. `are_matched` says of each option
-// whether any of them has its label.
-pub data Group {
-  ids: BatchIds,
-  options: Narrow,
-  are_matched: List<Bool>,
-  cell_numbers: List<Narrow>,
-}
+// and `cell_numbers` has a column for each category column.
+pub data Group { ids: BatchIds, options: Narrow, cell_numbers: List<Narrow> }
 
 pub fn Group.count(self) -> Size { @options.count }
 
 // A group that's being read.
-pub type Aside {
-  ids: Texts = Texts.new(),
-  options: List<u64> = [],
-  pub are_matched: List<Bool>,
-  cell_numbers: List<List<u64>>,
-}
+pub type Aside { ids: Texts = Texts.new(), options: List<u64> = [], cell_numbers: List<List<u64>> }
 
-pub fn Aside.new(option_count: Size, category_count: Size) -> Aside {
-  Aside {
-    are_matched: List.filled(option_count, false),
-    cell_numbers: List.filled(category_count, List<u64>()),
-  }
+pub fn Aside.new(category_count: Size) -> Aside {
+  Aside { cell_numbers: List.filled(category_count, List<u64>()) }
 }
 
 // `cell_number` gives the number of the candidate's cell in a category column.
@@ -45,17 +31,12 @@ pub fn Aside.group(self) -> Group? {
   Group {
     ids: BatchIds.of_texts(@ids),
     options: Narrow.of(@options),
-    are_matched: @are_matched,
     cell_numbers: @cell_numbers.map(numbers => Narrow.of(numbers)),
   }
 }
 
 // `options` has the column and the label of each `--exclude`.
 pub data Excluded { options: List<Reading> = [], groups: List<Group> = [] }
-
-pub fn Excluded.are_matched(self) -> List<Bool> {
-  List.filled_by(@options.size, option => @groups.any(group => group.are_matched[option]))
-}
 
 // `renumbered` turns the cell numbers of the group's batch into the roster's.
 pub fn Excluded.add(edit self, take group: Group, renumbered: [List<u32>]) {

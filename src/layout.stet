@@ -5,7 +5,7 @@ import ./piece { Piece }
 import ./problem { Problem }
 import ./request { MarkedColumn, Request }
 import ./rule { Kind, Rule }
-import ./spellings { Spellings }
+import ./slips { Confirmed, Slips }
 
 // How to read the scores of a rule, or of a column that has marks. Only a rule that doesn't place a
 // missing score refuses a blank, and then it's in `needed_by`.
@@ -17,8 +17,7 @@ pub type Source = column(Size) | sum(List<Term>)
 // One of a sum's columns.
 pub data Term { at: Size, name: Text }
 
-// Where in a row to find each thing that was requested. `spellings` has each column that an
-// exclusion is on.
+// Where in a row to find each thing that was requested.
 pub data Layout {
   cell_count: Size,
   id_at: Size,
@@ -26,19 +25,25 @@ pub data Layout {
   marked_columns: List<ScoreLayout>,
   categories_at: List<Size>,
   exclusions: Exclusions,
-  spellings: List<(Size, Spellings)> = [],
+  slips: Slips,
   dictionary_room: Size,
 }
 
 pub fn Layout.new(request: Request, first: Piece) -> Layout fails Problem {
   header = first.header()
-  var layout = Layout {
+  id_at = if request.id_column is some(name) { position_in(header, name) } else { 0 }
+  rules = request.rules.map(rule => rule_in(header, rule))
+  marked_columns = request.marked_columns().map(column => marked_column_in(header, column))
+  categories_at = request.category_columns.map(name => position_in(header, name))
+  exclusions = exclusions_in(header, request.exclusions)
+  layout = Layout {
     cell_count: header.size,
-    id_at: if request.id_column is some(name) { position_in(header, name) } else { 0 },
-    rules: request.rules.map(rule => rule_in(header, rule)),
-    marked_columns: request.marked_columns().map(column => marked_column_in(header, column)),
-    categories_at: request.category_columns.map(name => position_in(header, name)),
-    exclusions: exclusions_in(header, request.exclusions),
+    id_at,
+    rules,
+    marked_columns,
+    categories_at,
+    slips: Slips.new(exclusions, request.marked_labels()),
+    exclusions,
     dictionary_room: request.dictionary_room,
   }
 
@@ -46,11 +51,19 @@ pub fn Layout.new(request: Request, first: Piece) -> Layout fails Problem {
     if mark.kind is :date and layout.is_summed(mark.column) { fail :date_mark_on_summed(mark) }
   }
 
-  named = layout.exclusions.options + request.marked_labels()
-  layout.spellings = layout.exclusions.columns.map(
-    column => (column.at, Spellings.new(unicode.trim(header[column.at]), named))
-  )
   layout
+}
+
+// Checks a row for slips, and returns the first option that excludes it. `with_cell` calls a
+// function with the row's cell at a position.
+pub inline fn Layout.screen(
+  self,
+  edit confirmed: Confirmed,
+  with_cell: fn(Size, fn(Str) fails Problem) fails Problem,
+) -> Size? fails Problem {
+  option = @exclusions.first_match(with_cell)
+  @slips.check_row(option is not none, edit confirmed, with_cell)
+  option
 }
 
 fn Layout.is_summed(self, column: Str) -> Bool {

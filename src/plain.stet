@@ -10,6 +10,7 @@ import ./narrow { Narrow }
 import ./piece { Piece }
 import ./problem { Problem, RowProblem }
 import ./scores { ScoreColumn, Score }
+import ./slips { Confirmed }
 import ./texts { Texts }
 import ./total
 
@@ -20,7 +21,7 @@ pub fn read(layout: Layout, piece: Piece) -> Batch fails Problem {
     marked_scores: List.filled(layout.marked_columns.size, ScoreColumn.new()),
     dictionaries: List.filled(layout.categories_at.size, Dictionary.new(layout.dictionary_room)),
     cell_numbers: List.filled(layout.categories_at.size, List<u64>()),
-    aside: Aside.new(layout.exclusions.options.size, layout.categories_at.size),
+    aside: Aside.new(layout.categories_at.size),
   }
 
   swallowing_line = piece.swallowing_line(layout.cell_count)
@@ -29,21 +30,12 @@ pub fn read(layout: Layout, piece: Piece) -> Batch fails Problem {
     if line > 1 { columns.add_row(layout, line, row) }
   })
 
-  count = columns.ids.count()
-  excluded = columns.aside.group()
-  if count == 0 {
-    return Batch { parts: [], excluded, dictionaries: columns.dictionaries }
+  Batch {
+    parts: if columns.ids.count() == 0 { [] } else { [columns.take_part()] },
+    excluded: columns.aside.group(),
+    confirmed: columns.confirmed,
+    dictionaries: columns.dictionaries,
   }
-
-  part = Part {
-    count,
-    ids: BatchIds.of_texts(columns.ids),
-    scores: columns.scores.map(column => column.stored()),
-    marked_scores: columns.marked_scores.map(column => column.stored()),
-    cell_numbers: columns.cell_numbers.map(numbers => Narrow.of(numbers)),
-  }
-
-  Batch { parts: [part], excluded, dictionaries: columns.dictionaries }
 }
 
 type Columns {
@@ -53,6 +45,7 @@ type Columns {
   dictionaries: List<Dictionary>,
   cell_numbers: List<List<u64>>,
   aside: Aside,
+  confirmed: Confirmed = Set(),
 }
 
 fn Columns.add_row(edit self, layout: Layout, line: Size, row: [Text]) fails Problem {
@@ -62,17 +55,24 @@ fn Columns.add_row(edit self, layout: Layout, line: Size, row: [Text]) fails Pro
 
   id = unicode.trim(row[layout.id_at])
   if id.is_empty() { fail :in_row(line, :blank_id) }
-  if layout.exclusions.first_match(
-    column => column.first_match(row[column.at], edit @aside.are_matched)
-  ) is some(option) {
+  if layout.screen(edit @confirmed, (at, visit) => visit(row[at])) is some(option) {
     return @aside.push(id, option, i => @dictionaries[i].number_of(row[layout.categories_at[i]]))
   }
 
-  for (at, spellings) in layout.spellings { spellings.check(row[at]) }
   @ids.push(id)
   add_scores(edit @scores, layout.rules, line, row)
   add_scores(edit @marked_scores, layout.marked_columns, line, row)
   for i, at in layout.categories_at { @cell_numbers[i].push(@dictionaries[i].number_of(row[at])) }
+}
+
+fn Columns.take_part(edit self) -> Part {
+  Part {
+    count: @ids.count(),
+    ids: BatchIds.of_texts(replace(edit @ids, Texts.new())),
+    scores: @scores.map(column => column.stored()),
+    marked_scores: @marked_scores.map(column => column.stored()),
+    cell_numbers: @cell_numbers.map(numbers => Narrow.of(numbers)),
+  }
 }
 
 inline fn add_scores(edit columns: [ScoreColumn], layouts: [ScoreLayout], line: Size, row: [Text])

@@ -11,6 +11,7 @@ import ./labels { Labels }
 import ./layout { Layout, ScoreLayout, Term }
 import ./rule { Kind }
 import ./scores { ScoreColumn, Stored, TooWide, is_read_as }
+import ./slips { Confirmed }
 import ./texts { Texts }
 import ./total
 import ./window { Cell, Window }
@@ -47,6 +48,7 @@ pub inline fn read_from<E>(
   Batch {
     parts,
     excluded: columns.aside.group(),
+    confirmed: columns.confirmed,
     dictionaries: columns.labels.map(labels => labels.dictionary),
   }
 }
@@ -59,6 +61,7 @@ type Columns {
   marked_scores: List<ScoreColumn>,
   labels: List<Labels>,
   aside: Aside,
+  confirmed: Confirmed = Set(),
 }
 
 fn Columns.new(layout: Layout) -> Columns {
@@ -66,7 +69,7 @@ fn Columns.new(layout: Layout) -> Columns {
     scores: List.filled(layout.rules.size, ScoreColumn.new()),
     marked_scores: List.filled(layout.marked_columns.size, ScoreColumn.new()),
     labels: List.filled_by(layout.categories_at.size, _ => Labels.new(layout.dictionary_room)),
-    aside: Aside.new(layout.exclusions.options.size, layout.categories_at.size),
+    aside: Aside.new(layout.categories_at.size),
   }
 }
 
@@ -74,10 +77,6 @@ fn Columns.add(edit self, layout: Layout, edit window: Window) {
   if not layout.exclusions.options.is_empty() {
     window.retain_rows((rows, row) => not @set_aside(layout, rows, row))
     if window.row_count == 0 { return }
-  }
-
-  for (at, spellings) in layout.spellings {
-    window.each_text(at, cell => spellings.check(text_of(cell)))
   }
 
   @count += window.row_count
@@ -98,11 +97,8 @@ fn add_to_each(edit columns: [ScoreColumn], layouts: [ScoreLayout], window: Wind
 
 // Returns false if the row isn't excluded.
 inline fn Columns.set_aside(edit self, layout: Layout, window: Window, row: Size) -> Bool {
-  option = layout.exclusions.first_match(column => {
-    window.with_text(
-      window.cell(row, column.at),
-      cell => column.first_match(text_of(cell), edit @aside.are_matched),
-    )
+  option = layout.screen(edit @confirmed, (at, visit) => {
+    window.with_text(window.cell(row, at), cell => visit(text_of(cell)))
   }) else return false
 
   window.with_text(window.cell(row, layout.id_at), cell => {

@@ -1,7 +1,6 @@
 // Takes a roster through measuring, packing and sorting, to what the reports need.
-import ./categories { Categories, CellReader }
+import ./categories { Categories }
 import ./excluded { Excluded }
-import ./exclusion
 import ./field { Field }
 import ./ids { Ids }
 import ./keys { Decider, Digit, Keys }
@@ -16,8 +15,8 @@ import ./request { Request }
 import ./roster { Roster, has_score }
 import ./rule { Rule }
 import ./scores { Score, Stored, Units, no_score }
+import ./slips
 import ./sort { Sort, default_page_size }
-import ./spellings { Spellings }
 
 pub data Results {
   rules: List<Rule>,
@@ -73,10 +72,9 @@ pub fn Results.new(
     are_marks_of(result.merit.marks, request, old roster, result.merit.categories)
   }
 
-  exclusion.check_for_slips(roster.excluded.options, roster.excluded.are_matched())
   keys = measure(request.rules, roster)
   lists = Categories.of(request.category_columns, roster.dictionaries, keys.bits)
-  check_spellings(request, roster, lists)
+  slips.check_sheet(roster, lists)
   marks = marks_of(request, roster, lists)
   ids: Ids = match take roster.id_texts {
     some(texts) => :written(texts)
@@ -97,29 +95,6 @@ pub fn Results.new(
     ids,
     excluded,
     merit: Merit { keys, records, categories: lists, marks, sort: order },
-  }
-}
-
-// The readers check the columns that exclusions are on, row by row. A category column's labels are
-// known by now, so its candidates are only looked at if one of those is in other capitals.
-fn check_spellings(request: Request, roster: Roster, lists: Categories) fails Problem {
-  named = roster.excluded.options + request.marked_labels()
-  var cell = CellReader.new()
-  for i, column in lists.columns {
-    spellings = Spellings.new(column.name, named)
-    are_wrong = column.labels.map(label => spellings.problem_with(label) is not none)
-    if not are_wrong.has(true) { continue }
-    for part in roster.parts {
-      cell_numbers = part.cell_numbers[i].list().map(number => part.renumbered[i][Int(number)])
-      for row in 0..part.count {
-        cell.read(column, cell_numbers, row)
-        for list in cell.lists {
-          if are_wrong[list - column.first_list] {
-            spellings.check(column.labels[list - column.first_list])
-          }
-        }
-      }
-    }
   }
 }
 

@@ -10,6 +10,7 @@ import ./layout { Layout, ScoreLayout }
 import ./narrow { Narrow }
 import ./problem { Problem }
 import ./scores { ScoreColumn, Stored }
+import ./slips { Confirmed, Slips }
 import ./texts { Texts }
 
 // A part that has joined the roster. It has no `ids` once the roster has them as text, and
@@ -34,6 +35,8 @@ pub data Roster {
   id_texts: Texts? = none,
   parts: List<JoinedPart> = [],
   excluded: Excluded,
+  slips: Slips,
+  confirmed: Confirmed = Set(),
   extremes: List<ScoreColumn>,
   marked_extremes: List<ScoreColumn>,
   dictionaries: List<Dictionary>,
@@ -104,6 +107,7 @@ pub fn Roster.new(layout: Layout) -> Roster {
 
   Roster {
     excluded: Excluded { options: layout.exclusions.options },
+    slips: layout.slips,
     extremes: List.filled(layout.rules.size, ScoreColumn.new()),
     marked_extremes: List.filled(layout.marked_columns.size, ScoreColumn.new()),
     dictionaries: List.filled(layout.categories_at.size, Dictionary.new(layout.dictionary_room)),
@@ -133,6 +137,7 @@ pub fn Roster.add(edit self, layout: Layout, take batch: Batch) fails Problem {
 
   renumbered = Frozen.of(merge(edit @dictionaries, batch.dictionaries))
   if batch.excluded.take() is some(group) { @excluded.add(group, renumbered) }
+  @confirmed.add_all(batch.confirmed)
   spec parts = batch.parts
   for done, part in take batch.parts {
     invariant @count == old @count + parts[..done].sum(each_part => each_part.count)

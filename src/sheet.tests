@@ -140,6 +140,12 @@ test "a row or a header is refused just when two of its lines have commas enough
   }
 }
 
+test "a label with a comma may be excluded if any piece has it" {
+  io.save("sheet.csv", "roll,total,quota\nA,1,x\nB,2,\"x;y,z\"\nC,3,x\nD,4,\n")
+  wanted = Request { ..by_total, exclusions: ["quota=x", "quota=y,z"].map(exclusion_of) }
+  expect Results.new(wanted, read("sheet.csv", wanted, each(1..=50)), 64).merit.records.count == 1
+}
+
 test "an id can't be repeated, even in another piece" {
   roster = read_in_pieces(awkward + "\n A ,1,", each(8, 1000))
   expect Results.new(by_total, roster, 64) fails Problem.repeated_id("A")
