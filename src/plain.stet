@@ -48,7 +48,7 @@ type Columns {
   confirmed: Confirmed = Set(),
 }
 
-fn Columns.add_row(edit self, layout: Layout, line: Size, row: [Text]) fails Problem {
+inline fn Columns.add_row(edit self, layout: Layout, line: Size, row: [Text]) fails Problem {
   if row.size != layout.cell_count {
     fail :in_row(line, :wrong_cell_count(row.size, layout.cell_count))
   }

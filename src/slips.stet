@@ -56,7 +56,7 @@ pub fn Slips.new(exclusions: Exclusions, marked_labels: [Reading]) -> Slips {
   Slips { doubtful, in_rows, in_categories: by_column }
 }
 
-fn is_doubtful(label: Str) -> Bool { label.has(',') or label.has('=') }
+fn is_doubtful(label: Str) -> Bool { label.bytes.any(byte => byte is ',' | '=') }
 
 fn NamedLabels.add(edit self, label: Str) {
   @labels.add(label)
@@ -80,7 +80,7 @@ pub inline fn Slips.check_row(
 }
 
 fn NamedLabels.confirm(self, cell: Str, edit confirmed: Confirmed) {
-  if not is_doubtful(cell) { return }
+  if not is_doubtful(cell) { return }  // Most cells needn't be cut.
   for label in labels_of(cell) {
     if @doubtful.get(label) is some(position) { confirmed.add(position) }
   }

@@ -227,7 +227,7 @@ pub inline fn Window.retain_rows<E>(edit self, is_kept: fn(Window, Size) -> Bool
   var kept = 0
   for row in 0..@row_count {
     if not is_kept(self, row) { continue }
-    for column in 0..@cell_count { @cells[kept * @ends_per_row + column] = @cell(row, column) }
+    @cells.copy_items(row * @ends_per_row, kept * @ends_per_row, @cell_count)
     kept += 1
   }
 
