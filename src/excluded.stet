@@ -12,6 +12,10 @@ pub data Group { ids: BatchIds, options: Narrow, cell_numbers: List<Narrow> }
 
 pub fn Group.count(self) -> Size { @options.count }
 
+pub fn Group.cell_numbers_in(self, column: Size) -> List<u32> {
+  @cell_numbers[column].list().map(number => u32(number))
+}
+
 // A group that's being read.
 pub type Aside { ids: Texts = Texts.new(), options: List<u64> = [], cell_numbers: List<List<u64>> }
 

@@ -2,10 +2,10 @@
 // page's rows while they're still in its cache.
 import cores
 import tasks
-import ./categories { Categories, CellReader, ListNumber, overall }
+import ./categories { Categories, ListNumber }
+import ./cell_writer { CellWriter, RowCells }
 import ./excluded { Group }
 import ./keys { Decider }
-import ./label_writer { LabelWriter }
 import ./members { Members }
 import ./output { RankWriter, Snippets, number_room, put_byte }
 import ./page { Page }
@@ -17,13 +17,13 @@ import ./tally { Rank }
 pub inline fn write<E: Copy>(results: Results, print: concurrent fn([u8]) fails E) fails E {
   print(header(results))
   reasons = results.reasons()
-  cells = CellTable.new(results.merit.categories)
+  writer = CellWriter.new(results.merit.categories)
   with Turns = SharedSweep { sweep: Sweep.new(results.merit) } {
     results.merit.fold(
       (),
       (take page, rows) => {
         ranks = wait_for_ranks(page)
-        page_rows(results, reasons, cells, page, rows, ranks)
+        page_rows(results, reasons, writer, page, rows, ranks)
       },
       (edit _, take bytes) => print(bytes),
     )
@@ -34,7 +34,7 @@ pub inline fn write<E: Copy>(results: Results, print: concurrent fn([u8]) fails 
     List.filled_by(groups.size, number => number),
     :in_order,
     (),
-    number => excluded_rows(results.merit.categories, cells, groups[number]),
+    number => excluded_rows(results.merit.categories, writer, groups[number]),
     (edit _, take bytes) => print(bytes),
   )
 }
@@ -71,43 +71,6 @@ fn wait_for_ranks(page: Page) -> Ranks {
     :ok(ranks) => ranks
     else => panic("only a cancel ends this wait")
   }
-}
-
-// What a row needs from the cells of all the category columns. The whole ones are numbered in one
-// series, and `room` is enough for a cell from each column.
-type CellTable { labels: Snippets, lists: List<CellLists>, columns: List<ColumnCells>, room: Size }
-
-type ColumnCells = whole(first_cell: Size) | split(LabelWriter)
-
-// Most cells have just one list, so it's kept where it's quickest to reach.
-data CellLists { count: Size, first: ListNumber, others: List<ListNumber> }
-
-fn CellTable.new(categories: Categories) -> CellTable {
-  var labels = List<Text>(), lists = List<CellLists>(), columns = List<ColumnCells>(), room = 0
-  for column in categories.columns {
-    :whole(cells, _) = column.cells else {
-      writer = LabelWriter.new(column)
-      room += writer.room + number_room * column.most_labels()
-      columns.push(:split(writer))
-      continue
-    }
-
-    columns.push(:whole(lists.size))
-    for cell in cells {
-      labels.push(cell.labels)
-      others = cell.lists[min(1, cell.lists.size)..].list()
-      lists.push(CellLists {
-        count: cell.lists.size,
-        first: cell.lists.first() else overall,
-        others,
-      })
-    }
-
-    room += number_room * column.most_labels()
-  }
-
-  snippets = Snippets.of(",", labels, ",")
-  CellTable { labels: snippets, lists, columns, room: room + snippets.room * columns.size }
 }
 
 // Where a list's next member is among the page's, where its members end, and how its last rank was
@@ -150,7 +113,7 @@ fn overall_reasons(results: Results, page: Page, rows: Rows, ranks: Ranks) -> Li
 simd fn page_rows(
   results: Results,
   reasons: Snippets,
-  cells: CellTable,
+  writer: CellWriter,
   page: Page,
   rows: Rows,
   ranks: Ranks,
@@ -161,7 +124,7 @@ simd fn page_rows(
     return ranked_rows(
       results,
       reasons,
-      cells,
+      writer,
       page,
       rows,
       ranks,
@@ -175,7 +138,7 @@ simd fn page_rows(
   ranked_rows(
     results,
     reasons,
-    cells,
+    writer,
     page,
     rows,
     ranks,
@@ -189,7 +152,7 @@ simd fn page_rows(
 inline fn ranked_rows(
   results: Results,
   reasons: Snippets,
-  cells: CellTable,
+  writer: CellWriter,
   page: Page,
   rows: Rows,
   ranks: Ranks,
@@ -200,52 +163,18 @@ inline fn ranked_rows(
   var cursors = Cursors.new(page.members)
   var overall_writer = RankWriter.new()
   categories = results.merit.categories
-  cell_numbers = categories.cell_numbers(rows)
-  var reader = CellReader.new()
+  var cells = RowCells.new(categories.cell_numbers(rows))
 
   var out = List<u8>()
-  room = number_room + ids.room() + reasons.room + cells.room
+  room = number_room + ids.room() + reasons.room + writer.room
   output.add_rows(edit out, page.candidates.size, room, (row, edit buffer, start) => {
     (rank, reason) = overall_entry(row)
     var at = overall_writer.put_or_dash(edit buffer, start, rank)
     at = ids.put(edit buffer, at, row)
     at = reasons.put(edit buffer, at, reason)
-    for i, column in cells.columns {
-      cell = match column {
-        :whole(first_cell) => first_cell + cell_numbers[i][row]
-        :split(writer) => {
-          reader.read(categories.columns[i], cell_numbers[i], row)
-          at = writer.put(edit buffer, at, reader.lists)
-          for k, list in reader.lists {
-            if k > 0 { at = put_byte(edit buffer, at, ';') }
-            at = cursors.put_next(
-              edit buffer,
-              at,
-              list,
-              ranks.members,
-              cursor => is_next(cursor, row),
-            )
-          }
-
-          continue
-        }
-      }
-
-      at = cells.labels.put(edit buffer, at, cell)
-      lists = cells.lists[cell]
-      if lists.count == 0 { continue }
-      at = cursors.put_next(
-        edit buffer,
-        at,
-        lists.first,
-        ranks.members,
-        cursor => is_next(cursor, row),
-      )
-      for list in lists.others {
-        at = put_byte(edit buffer, at, ';')
-        at = cursors.put_next(edit buffer, at, list, ranks.members, cursor => is_next(cursor, row))
-      }
-    }
+    at = writer.put(edit buffer, at, categories, edit cells, row, (edit to, rank_at, list) => {
+      cursors.put_next(edit to, rank_at, list, ranks.members, cursor => is_next(cursor, row))
+    })
 
     put_byte(edit buffer, at, '\n')
   })
@@ -274,28 +203,19 @@ inline fn Cursors.put_next(
   cursor.writer.put(edit buffer, at, rank)
 }
 
-fn excluded_rows(categories: Categories, cells: CellTable, group: Group) -> List<u8> {
+fn excluded_rows(categories: Categories, writer: CellWriter, group: Group) -> List<u8> {
   ids = group.ids.cells()
   reason = Snippets.of(",", ["(excluded)"], "")
-  cell_numbers = group.cell_numbers.map(numbers => numbers.list().map(number => u32(number)))
-  var out = List<u8>(), reader = CellReader.new()
-  room = number_room + ids.room() + reason.room + cells.room
+  var cells = RowCells.new(List.filled_by(categories.columns.size, i => group.cell_numbers_in(i)))
+  var out = List<u8>()
+  room = number_room + ids.room() + reason.room + writer.room
   output.add_rows(edit out, group.count(), room, (row, edit buffer, start) => {
     var at = put_byte(edit buffer, start, '-')
     at = ids.put(edit buffer, at, row)
     at = reason.put(edit buffer, at, 0)
-    for i, column in cells.columns {
-      reader.read(categories.columns[i], cell_numbers[i], row)
-      at = match column {
-        :whole(first_cell) => cells.labels.put(edit buffer, at, first_cell + cell_numbers[i][row])
-        :split(writer) => writer.put(edit buffer, at, reader.lists)
-      }
-
-      for k in 0..reader.lists.size {
-        if k > 0 { at = put_byte(edit buffer, at, ';') }
-        at = put_byte(edit buffer, at, '-')
-      }
-    }
+    at = writer.put(edit buffer, at, categories, edit cells, row, (edit to, rank_at, _) => {
+      put_byte(edit to, rank_at, '-')
+    })
 
     put_byte(edit buffer, at, '\n')
   })
