@@ -291,6 +291,38 @@ pub fn CategoryColumn.most_labels(self) -> Size {
   }
 }
 
+// Adds some groups of candidates to the counts of their lists in this column. `cell_numbers` gives
+// a group's cells.
+pub inline fn CategoryColumn.count_belonging<Group>(
+  self,
+  edit by_list: [Size],
+  groups: [Group],
+  cell_numbers: fn(Group) -> List<u32>,
+) {
+  match @cells {
+    :whole(cells, _) => {
+      var by_cell = List<Size>.filled(cells.size, 0)
+      for group in groups {
+        for number in cell_numbers(group) { by_cell[number] += 1 }
+      }
+
+      for number, cell in cells {
+        for list in cell.lists { by_list[list] += by_cell[number] }
+      }
+    }
+    :split(_, _) => {
+      var cell = CellReader.new()
+      for group in groups {
+        numbers = cell_numbers(group)
+        for row in 0..numbers.size {
+          cell.read(self, numbers, row)
+          for list in cell.lists { by_list[list] += 1 }
+        }
+      }
+    }
+  }
+}
+
 // Returns which of the column's first 64 lists each of these cells is in.
 pub fn CategoryColumn.list_bits(self, cell_numbers: [u32]) -> List<u64> {
   claim result.size == cell_numbers.size and every row, bits in result {

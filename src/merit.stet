@@ -50,9 +50,10 @@ pub fn Merit.page(self, number: Size, take candidates: List<Candidate>, rows: Ro
   }
 
   cell_numbers = @categories.cell_numbers(rows)
-  var members = Members.of(@categories, cell_numbers)
-  if not @marks.is_empty() { members = @marks.qualified(candidates, members) }
-  Page.new(number, @keys, candidates, rows, members)
+  belonging = Members.of(@categories, cell_numbers)
+  if @marks.is_empty() { return Page.new(number, @keys, candidates, rows, belonging) }
+  qualified = @marks.qualified(candidates, belonging)
+  Page.new(number, @keys, candidates, rows, qualified, before_marks: belonging)
 }
 
 // The cell that a candidate's record has in a column is in this list.

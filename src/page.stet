@@ -4,6 +4,7 @@
 // The sort is only trusted to propose an order. The sweep takes nothing but pages, and a page can't
 // be made from candidates who are out of order.
 import cpu/simd512
+import ./categories { overall }
 import ./keys { Decider, Keys, is_decider }
 import ./members { Members }
 import ./records { Candidate, Rows }
@@ -31,12 +32,14 @@ spec fn is_listed_before(candidates: [Candidate], codes: [[u64]], i: Int, j: Int
 }
 
 // `deciders` has the rule that put each row below the one before. The first row's says nothing,
-// since the page before may not have been sorted yet.
+// since the page before may not have been sorted yet. `members` has those who are ranked in each
+// list, and if marks were applied, `before_marks` has all who belong to it.
 pub type Page {
   pub readonly number: Size,
   pub readonly candidates: List<Candidate>,
   pub readonly deciders: List<Decider>,
   pub readonly members: Members,
+  before_marks: Members?,
   pub readonly first: Entrant,
   pub readonly last: Entrant,
   pub readonly codes: ProofOnly<List<List<u64>>>,
@@ -56,6 +59,7 @@ pub fn Page.new(
   take candidates: List<Candidate>,
   rows: Rows,
   take members: Members,
+  take before_marks: Members? = none,
 ) -> Page {
   require candidates.size == rows.count, rows.count > 0
   claim result.number == number and result.candidates == candidates and result.members == members
@@ -73,7 +77,16 @@ pub fn Page.new(
   }
 
   proof neighbours_give_the_order(candidates, codes)
-  Page { number, candidates, deciders, members, first, last, codes }
+  Page { number, candidates, deciders, members, before_marks, first, last, codes }
+}
+
+// Adds the page's candidates to the counts of their lists, whether they're ranked there or not.
+pub fn Page.count_belonging(self, edit by_list: [Size]) {
+  by_list[overall] += @candidates.size
+  belonging = @before_marks else @members
+  for i, list in belonging.lists {
+    by_list[list] += belonging.bounds[i + 1] - belonging.bounds[i]
+  }
 }
 
 simd fn is_in_order(keys: Keys, candidates: [Candidate], rows: Rows, deciders: [Decider]) -> Bool {
