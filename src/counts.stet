@@ -20,7 +20,7 @@ pub fn table_of(results: Results) -> List<u8> {
   var out = "list,candidates,excluded,unqualified,ranked\n".bytes.list()
   for list, name in categories.list_names {
     (left_out, others) = (excluded[list], swept.belonging[list])
-    ranked = swept.sweep.size_of(merit, list)
+    ranked = swept.sweep.size_of(list)
     out.extend(output.quoted(name))
     out.extend(",{left_out + others},{left_out},{others - ranked},{ranked}\n")
   }

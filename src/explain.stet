@@ -2,12 +2,10 @@
 import printf
 import ./categories { CellReader, ListNumber, overall }
 import ./merit { Merit }
-import ./page { Page }
 import ./problem { Problem }
 import ./records { Candidate }
 import ./results { Results }
-import ./sweep { Ranks, Sweep }
-import ./tally { Rank }
+import ./sweep { Placing, Sweep }
 
 // Returns each candidate's id, followed by a line for each of their lists, or one that says why
 // they're excluded.
@@ -38,7 +36,7 @@ pub fn entries(results: Results, ids: [Text]) -> Text {
       } else {
         placing = by_list.get(list) else panic("they qualify")
         why = reason(results, placing.above, candidate)
-        "rank {placing.rank} of {watch.sweep.size_of(merit, list)}, {why}"
+        "rank {placing.rank} of {watch.sweep.size_of(list)}, {why}"
       }
 
       add_line(edit out, "  {merit.categories.list_names[list]}: {standing}")
@@ -47,9 +45,6 @@ pub fn entries(results: Results, ids: [Text]) -> Text {
 
   out
 }
-
-// A candidate's place in one list. `above` is the member just above.
-data Placing { list: ListNumber, rank: Rank, above: Candidate? }
 
 // Follows the sweep, and keeps only the wanted candidates' placings.
 type Watch { sweep: Sweep, placings: Map<Candidate, List<Placing>> = Map() }
@@ -73,7 +68,9 @@ fn sweep_for(merit: Merit, wanted: [Candidate]) -> Watch {
       page = found.0
       ranks = watch.sweep.rank(page)
       for row in found.1 {
-        watch.placings[page.candidates[row]] = placings_at(merit, page, ranks, row)
+        candidate = page.candidates[row]
+        watch.placings[candidate] =
+          lists_of(merit, candidate).filter_map(list => ranks.placing(page, list, row))
       }
     },
   )
@@ -89,25 +86,6 @@ fn lists_of(merit: Merit, candidate: Candidate) -> List<ListNumber> {
   }
 
   lists
-}
-
-// Returns a row's placing in each list where it's ranked.
-fn placings_at(merit: Merit, page: Page, ranks: Ranks, row: Size) -> List<Placing> {
-  members = page.members
-  lists_of(merit, page.candidates[row]).filter_map(list => {
-    if list == overall and merit.marks.is_empty() {
-      return Placing {
-        list,
-        rank: ranks.merit[row],
-        above: page.candidates.get(row - 1) else ranks.above,
-      }
-    }
-
-    at = try members.position(list, u16(row))
-    run = ranks.runs[ranks.runs.partition_point(each_run => each_run.to <= at)]
-    above = if at == run.from { run.above } else { some(page.candidates[members.rows[at - 1]]) }
-    Placing { list, rank: ranks.members[at], above }
-  })
 }
 
 fn reason(results: Results, member_above: Candidate?, candidate: Candidate) -> Text {

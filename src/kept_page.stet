@@ -30,14 +30,20 @@ pub data Stretch {
 }
 
 // `rows` has each member's row in the page, and `ranks` has the rank that the sweep gave them.
+// `overall` has each row's overall rank, unless those are the merit ranks, which take less room.
 pub type KeptPage {
   pub readonly stretches: List<Stretch>,
   steps: Steps,
   merit: PageRanks,
+  overall: List<Rank>?,
   rows: ProofOnly<List<Row>>,
   ranks: ProofOnly<List<Rank>>,
 }
   claim every stretch in @stretches { stretch.leads_to(@steps, @rows, @merit.ranks, @ranks) }
+
+spec fn KeptPage.overall_ranks(self) -> [Rank] {
+  if @overall is some(by_row) { by_row } else { @merit.ranks }
+}
 
 // Its steps lead to its members' rows, and its tally gives them their ranks.
 spec fn Stretch.leads_to(
@@ -72,6 +78,7 @@ pub fn KeptPage.new(
   proved require every run in ranks.runs { run.gives(members, ranks.merit, ranks.members) }
   claim result.rows == members.rows and result.steps == stepped.steps
   claim result.ranks == ranks.members and result.merit.ranks == ranks.merit
+  claim result.overall_ranks() == ranks.overall
   claim result.stretches.size == ranks.runs.size and every i, run in ranks.runs {
     stretch = result.stretches[i]
     stretch.list == run.list
@@ -96,6 +103,7 @@ pub fn KeptPage.new(
     stretches,
     steps: stepped.steps,
     merit: PageRanks.of(ranks.merit, first_place),
+    overall: if ranks.overall == ranks.merit { none } else { ranks.overall },
     rows: proof_only(members.rows),
     ranks: proof_only(ranks.members),
   }
@@ -117,6 +125,24 @@ pub inline fn KeptPage.add_entries(
   claim (old entries).is_prefix_of(entries) and entries.size == old entries.size + rows.size
   claim @are_entries(@stretches[index], entries[old entries.size..], rows)
 
+  // Each case gets a loop of its own, since choosing for each row makes `lists` measurably slower.
+  match @overall {
+    some(by_row) => @add_entries_with(index, edit entries, edit rows, on_row, by_row[..])
+    none => @add_entries_with(index, edit entries, edit rows, on_row, none)
+  }
+}
+
+// With no `overall_ranks`, they're the merit ranks.
+inline fn KeptPage.add_entries_with(
+  self,
+  index: Size,
+  edit entries: List<Entry>,
+  edit rows: List<u64>,
+  on_row: fn(Row),
+  overall_ranks: [Rank]?,
+) {
+  proved require (overall_ranks else @merit.ranks) == @overall_ranks()
+
   stretch = @stretches[index]
   rows.clear()
   rows.grow_to(stretch.size, 0)
@@ -136,13 +162,13 @@ pub inline fn KeptPage.add_entries(
 
     row += u16(gap_in(step, @steps.reason_bits))
     on_row(row)
-    overall_rank = @merit.at(row)
+    merit_rank = @merit.at(row)
     reason = if k == 0 { stretch.first_reason } else { u32(reason_in(step, @steps.reason_bits)) }
     entries.push(Entry {
       list: stretch.list,
-      rank: tally.admit(overall_rank),
+      rank: tally.admit(merit_rank),
       reason,
-      overall_rank,
+      overall_rank: if overall_ranks is some(by_row) { by_row[row] } else { merit_rank },
     })
 
     step = row
@@ -157,7 +183,7 @@ spec fn KeptPage.are_entries(self, stretch: Stretch, entries: [Entry], rows: [u6
       and rows[k] == row
       and entry.list == stretch.list
       and @ranks.get(at) == entry.rank
-      and @merit.ranks.get(row) == entry.overall_rank
+      and @overall_ranks().get(row) == entry.overall_rank
       and entry.reason
         == if k == 0 { stretch.first_reason } else { reason_in(@steps.at(at), @steps.reason_bits) }
   }

@@ -7,15 +7,12 @@ import ./page { Page }
 import ./records { Candidate, Rows }
 import ./results { Results }
 import ./sweep { Ranks, Sweep }
-import ./tally { Rank }
 
 // `stretches` has the lists one after another. For each page, `tags` has each row's id tag,
-// `tag_bytes` apart, with room at the end to load the last as a word. If there are marks,
-// `overall_ranks` has each row's too.
+// `tag_bytes` apart, with room at the end to load the last as a word.
 pub type Lists {
   pages: List<KeptPage>,
   tags: List<List<u8>>,
-  overall_ranks: List<List<Rank>>,
   pub readonly stretches: List<StretchAt>,
 }
 
@@ -34,12 +31,7 @@ pub fn Lists.sweep(results: Results) -> Lists {
   )
 
   stretches = in_list_order(swept.pages, merit.categories.list_names.size)
-  Lists {
-    pages: take swept.pages,
-    tags: take swept.tags,
-    overall_ranks: take swept.overall_ranks,
-    stretches,
-  }
+  Lists { pages: take swept.pages, tags: take swept.tags, stretches }
 }
 
 // The overall list is left out.
@@ -74,12 +66,7 @@ fn packed_tags(results: Results, page: Page, rows: Rows) -> List<u8> {
   bytes
 }
 
-type Sweeping {
-  sweep: Sweep,
-  pages: List<KeptPage> = [],
-  tags: List<List<u8>> = [],
-  overall_ranks: List<List<Rank>> = [],
-}
+type Sweeping { sweep: Sweep, pages: List<KeptPage> = [], tags: List<List<u8>> = [] }
 
 fn Sweeping.add(edit self, results: Results, stepped: SteppedPage, take tags: List<u8>) {
   first_place = @sweep.everyone.tally.size
@@ -88,7 +75,6 @@ fn Sweeping.add(edit self, results: Results, stepped: SteppedPage, take tags: Li
     KeptPage.new(stepped, ranks, first_place, first_reasons(results, stepped.page, ranks))
   )
   @tags.push(tags)
-  if not results.merit.marks.is_empty() { @overall_ranks.push(ranks.overall(stepped.page.members)) }
 }
 
 // Returns why each run's first member is below the member above.
@@ -146,13 +132,6 @@ pub simd fn Lists.entries(
       row => page_tags.prefetch(Int(row) * width),
     )
     for row in rows { tags.push(page_tags.load_le64(Int(row) * width) & mask) }
-
-    // A kept page gives merit ranks, which are the overall ones only if there are no marks.
-    if @overall_ranks.get(at.page) is some(by_row) {
-      for k, edit entry in entries[entries.size - rows.size..] {
-        entry.overall_rank = by_row[Int(rows[k])]
-      }
-    }
   }
 
   (entries, tags)

@@ -80,6 +80,19 @@ pub fn Page.new(
   Page { number, candidates, deciders, members, before_marks, first, last, codes }
 }
 
+// No marks were applied, so every row is ranked in all of its lists.
+pub fn Page.is_everyone_ranked(self) -> Bool { @before_marks is none }
+
+// Returns `deciders` as the overall list has them, with `unranked` for a row that isn't in it.
+pub fn Page.overall_deciders(self, keys: Keys, rows: Rows, unranked: Decider) -> List<Decider> {
+  if @is_everyone_ranked() { return @deciders }
+  var by_row = List.filled(rows.count, unranked)
+  ranked = @members.overall_rows()
+  if ranked.is_empty() { return by_row }
+  for at, decider in keys.deciders(rows.select(ranked)) { by_row[ranked[at]] = decider }
+  by_row
+}
+
 // Adds the page's candidates to the counts of their lists, whether they're ranked there or not.
 pub fn Page.count_belonging(self, edit by_list: [Size]) {
   by_list[overall] += @candidates.size

@@ -12,7 +12,7 @@ import ./page { Page }
 import ./records { Rows }
 import ./results { Results }
 import ./sweep { Ranks, Sweep }
-import ./tally { Rank }
+import ./tally { Rank, no_rank }
 
 pub inline fn write<E: Copy>(results: Results, print: concurrent fn([u8]) fails E) fails E {
   print(header(results))
@@ -97,16 +97,13 @@ fn Cursors.new(members: Members) -> Cursors {
   cursors
 }
 
-// Returns what placed each row in the overall list, when there are marks.
+// Returns what placed each row in the overall list.
 fn overall_reasons(results: Results, page: Page, rows: Rows, ranks: Ranks) -> List<Decider> {
-  var by_row = List.filled(rows.count, results.unqualified())
-  ranked = page.members.overall_rows()
-  first = ranked.first() else return by_row
-  for at, decider in results.merit.keys.deciders(rows.select(ranked)) {
-    by_row[ranked[at]] = decider
+  var by_row = page.overall_deciders(results.merit.keys, rows, results.unqualified())
+  if ranks.overall.find_where(rank => rank != no_rank) is some(first) {
+    by_row[first] = results.reason_below(ranks.above, page.candidates[first])
   }
 
-  by_row[first] = results.reason_below(ranks.runs[0].above, page.candidates[first])
   by_row
 }
 
@@ -119,36 +116,16 @@ simd fn page_rows(
   ranks: Ranks,
 ) -> List<u8> {
   // Each case gets a loop of its own, so that a run with no marks never asks who is ranked.
-  if results.merit.marks.is_empty() {
-    first_reason = results.reason_below(ranks.above, page.candidates[0])
-    return ranked_rows(
-      results,
-      reasons,
-      writer,
-      page,
-      rows,
-      ranks,
-      row => (ranks.merit[row], if row == 0 { first_reason } else { page.deciders[row] }),
-      (_, _) => true,
-    )
+  if page.is_everyone_ranked() {
+    return ranked_rows(results, reasons, writer, page, rows, ranks, (_, _) => true)
   }
 
-  overall_ranks = ranks.overall(page.members)
-  placed_by = overall_reasons(results, page, rows, ranks)
-  ranked_rows(
-    results,
-    reasons,
-    writer,
-    page,
-    rows,
-    ranks,
-    row => (overall_ranks[row], placed_by[row]),
-    (cursor, row) => cursor.next < cursor.end and page.members.rows[cursor.next] == row,
-  )
+  ranked_rows(results, reasons, writer, page, rows, ranks, (cursor, row) => {
+    cursor.next < cursor.end and page.members.rows[cursor.next] == row
+  })
 }
 
-// `overall_entry` gives a row's overall rank and its reason, and `is_next` says whether a row is a
-// list's next member.
+// `is_next` says whether a row is a category's next member.
 inline fn ranked_rows(
   results: Results,
   reasons: Snippets,
@@ -156,10 +133,10 @@ inline fn ranked_rows(
   page: Page,
   rows: Rows,
   ranks: Ranks,
-  overall_entry: fn(Size) -> (Rank, Decider),
   is_next: fn(ListCursor, Size) -> Bool,
 ) -> List<u8> {
   ids = results.ids.cells(results.ids.tags(page.candidates, rows))
+  placed_by = overall_reasons(results, page, rows, ranks)
   var cursors = Cursors.new(page.members)
   var overall_writer = RankWriter.new()
   categories = results.merit.categories
@@ -168,10 +145,9 @@ inline fn ranked_rows(
   var out = List<u8>()
   room = number_room + ids.room() + reasons.room + writer.room
   output.add_rows(edit out, page.candidates.size, room, (row, edit buffer, start) => {
-    (rank, reason) = overall_entry(row)
-    var at = overall_writer.put_or_dash(edit buffer, start, rank)
+    var at = overall_writer.put_or_dash(edit buffer, start, ranks.overall[row])
     at = ids.put(edit buffer, at, row)
-    at = reasons.put(edit buffer, at, reason)
+    at = reasons.put(edit buffer, at, placed_by[row])
     at = writer.put(edit buffer, at, categories, edit cells, row, (edit to, rank_at, list) => {
       cursors.put_next(edit to, rank_at, list, ranks.members, cursor => is_next(cursor, row))
     })

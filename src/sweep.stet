@@ -9,18 +9,25 @@ import ./page { Page }
 import ./records { Candidate }
 import ./tally { Rank, Tally, no_rank }
 
-// How far the sweep has come. `lists` is by list number, and its first is used only if there
-// are marks.
-pub type Sweep { pub readonly everyone: MeritList, lists: List<CategoryList> }
+// How far the sweep has come. `lists` is by list number. With no marks, the overall list is
+// `everyone`, which isn't swept twice, so its place in `lists` stays empty. Callers get its ranks
+// and its size in the same way in both cases.
+pub type Sweep {
+  pub readonly everyone: MeritList,
+  lists: List<CategoryList>,
+  is_everyone_ranked: Bool,
+}
   claim every list in @lists { list.is_part_of(@everyone) }
 
 pub fn Sweep.new(merit: Merit) -> Sweep {
   claim result.everyone.order.is_empty() and result.everyone.candidate_count == merit.records.count
   claim every list in result.lists { list.places.is_empty() }
+  claim result.is_everyone_ranked == merit.marks.bars.is_empty()
 
   Sweep {
     everyone: MeritList.new(merit.sort.page_count(), merit.records.count),
     lists: List.filled(merit.categories.list_names.size, CategoryList {}),
+    is_everyone_ranked: merit.marks.is_empty(),
   }
 }
 
@@ -44,9 +51,16 @@ spec fn CategoryList.member_before(self, position: Int, everyone: MeritList) -> 
   everyone.order.get(place)
 }
 
-// What the sweep found in a page. `merit` is by row, `members` goes with the page's members, and
-// `above` is the candidate before the first row.
-pub data Ranks { above: Candidate?, merit: List<Rank>, members: List<Rank>, runs: List<Run> }
+// What the sweep found in a page. `merit` and `overall` are by row, and `overall` has `no_rank` for
+// the unqualified. `above` is the overall list's last member before the page, and `members` goes
+// with the page's members.
+pub data Ranks {
+  above: Candidate?,
+  merit: List<Rank>,
+  overall: List<Rank>,
+  members: List<Rank>,
+  runs: List<Run>,
+}
 
 // The page's members `from..to`, who are all in one list. `above` is the member before them, and
 // `tally` is the list's before they joined it.
@@ -66,7 +80,13 @@ pub simd fn Sweep.rank(edit self, page: Page) -> Ranks {
       or result.merit[row] == old @everyone.order.size + row + 1
   }
 
-  claim result.above == (old @everyone.order).last()
+  claim if @is_everyone_ranked {
+    result.above == (old @everyone.order).last() and result.overall == result.merit
+  } else {
+    result.above == (old @lists).get(overall)?.last
+      and result.overall.size == result.merit.size
+      and are_overall_ranks(result.overall, members, result.members)
+  }
 
   // Each list gains its own members and no others, and the ranks that are returned are theirs.
   claim have_gained(
@@ -83,7 +103,7 @@ pub simd fn Sweep.rank(edit self, page: Page) -> Ranks {
   claim are_end_to_end(result.runs, members.rows.size)
 
   spec first_place = @everyone.order.size
-  above = @everyone.last?.candidate
+  (_, above) = @size_and_last(overall)
   merit_ranks = @everyone.rank(page)
 
   var member_ranks = List<Rank>(), runs = List<Run>()
@@ -108,7 +128,13 @@ pub simd fn Sweep.rank(edit self, page: Page) -> Ranks {
     )
   }
 
-  Ranks { above, merit: merit_ranks, members: member_ranks, runs }
+  overall_ranks = if @is_everyone_ranked {
+    copy merit_ranks
+  } else {
+    overall_by_row(page.members, member_ranks, merit_ranks.size)
+  }
+
+  Ranks { above, merit: merit_ranks, overall: overall_ranks, members: member_ranks, runs }
 }
 
 // Adds the page's members of its `i`th list. The page has just joined `everyone`.
@@ -219,26 +245,47 @@ pub spec fn Run.gives(self, members: Members, merit_ranks: [Rank], ranks: [Rank]
     and @tally.would_give(standings_of(members.rows[@from..@to], merit_ranks), ranks[@from..@to])
 }
 
-// Returns each row's overall rank, or `no_rank`, when there are marks.
-pub fn Ranks.overall(self, members: Members) -> List<Rank> {
-  claim result.size == @merit.size
-  claim every at, owner in members.owners {
-    if owner == overall { result.get(members.rows[at]) == @members.get(at) }
-  }
+fn overall_by_row(members: Members, member_ranks: [Rank], row_count: Size) -> List<Rank> {
+  claim result.size == row_count and are_overall_ranks(result, members, member_ranks)
 
-  claim every row, rank in result { rank == no_rank or members.has(overall, row) }
-
-  var by_row = List.filled(@merit.size, no_rank)
-  for at, row in members.overall_rows() { by_row[row] = @members[at] }
+  var by_row = List.filled(row_count, no_rank)
+  for at, row in members.overall_rows() { by_row[row] = member_ranks[at] }
   by_row
 }
 
+// Each of the overall list's members has their own rank, and nobody else has one.
+spec fn are_overall_ranks(by_row: [Rank], members: Members, member_ranks: [Rank]) -> Bool {
+  (every at, owner in members.owners {
+    if owner == overall { by_row.get(members.rows[at]) == member_ranks.get(at) }
+  }) and every row, rank in by_row { rank == no_rank or members.has(overall, row) }
+}
+
+// A candidate's rank in one list. `above` is the member just above.
+pub data Placing { list: ListNumber, rank: Rank, above: Candidate? }
+
+// Returns none if the row isn't ranked in this list.
+pub fn Ranks.placing(self, page: Page, list: ListNumber, row: Size) -> Placing? {
+  if list == categories.overall {
+    if @overall[row] == no_rank { return none }
+    row_above = @overall[..row].find_last_where(rank => rank != no_rank)
+    above = row_above.map(earlier => page.candidates[earlier]) else @above
+    return Placing { list, rank: @overall[row], above }
+  }
+
+  at = try page.members.position(list, Row(row))
+  run = @runs[@runs.partition_point(each_run => each_run.to <= at)]
+  above = if at == run.from { run.above } else { some(page.candidates[page.members.rows[at - 1]]) }
+  Placing { list, rank: @members[at], above }
+}
+
 // The number who are ranked in a list so far.
-pub fn Sweep.size_of(self, merit: Merit, list: ListNumber) -> u32 {
-  if list == overall and merit.marks.is_empty() {
-    @everyone.tally.size
+pub fn Sweep.size_of(self, list: ListNumber) -> u32 { @size_and_last(list).0 }
+
+inline fn Sweep.size_and_last(self, list: ListNumber) -> (u32, Candidate?) {
+  if list == overall and @is_everyone_ranked {
+    (@everyone.tally.size, @everyone.last?.candidate)
   } else {
-    @lists[list].tally.size
+    (@lists[list].tally.size, @lists[list].last)
   }
 }
 
