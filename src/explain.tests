@@ -15,13 +15,13 @@ test "a plain exam's entries match a slow model" (exam: Exam, page_size: PageSiz
 fn expect_models_entries(exam: Exam, page_size: Size) {
   results = exam_results(exam, page_size)
   ids = List.filled_by(exam.people.size, id => id).filter(id => not exam.is_excluded(id))
-  everyone = List.filled_by(ids.size, id => Candidate(id))
-  watch = sweep_for(results.merit, everyone.filter(id => id % 3 != 1))
+  wanted = List.filled_by(ids.size, id => Candidate(id)).filter(id => id % 3 != 1)
+  watch = sweep_for(results.merit, wanted)
 
   // The model's rows are LIST,RANK,ID and so on, and a candidate's number is their place in `ids`.
   overall_rows = exam.merit_list().lines()[1..].map(row => "overall,{row}")
   var expected = Map<Candidate, List<Placing>>(), above: Candidate? = none, last_list = overall
-  for id in everyone.filter(id => id % 3 != 1) { expected[id] = [] }
+  for id in wanted { expected[id] = [] }
   for row in overall_rows + exam.category_lists().lines()[1..].map(row => "{row}") {
     cells = row.split(',').list()
     if cells[1] == "-" { continue }

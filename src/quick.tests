@@ -32,7 +32,9 @@ fn expect_same_as_plain(rows: Str, wanted: Request = by_total_and_age) {
 fn expect_refused(layout: Layout, rows: Str) { expect read(layout, rows) is none }
 
 fn any_digits(count: Int) -> Text {
-  List.filled_by(count, _ => "{sim.one_of([0, 9, Sim.below(10)])}").join("")
+  var digits = ""
+  for _ in 0..count { digits.add_int(sim.one_of([0, 9, Sim.below(10)])) }
+  digits
 }
 
 // Each column has one style for most of a sheet, as in a real one, with now and then an odd cell.

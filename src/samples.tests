@@ -139,11 +139,14 @@ pub fn sample_sheet(rules: [SampleRule], labels: [Str]) -> (Text, Request) {
   ("{header}\n{lines.join("\n")}", Request { rules: requested, category_columns: ["quota"] })
 }
 
-pub fn first_piece(sheet: [u8]) -> Piece { Piece { first_line: 1, bytes: sheet.list() } }
+// These three are inline, since their callers otherwise get fewer runs with damaged input.
+pub inline fn first_piece(sheet: [u8]) -> Piece { Piece { first_line: 1, bytes: sheet.list() } }
 
-pub fn mark_of(text: Str) -> Mark { Mark.read(text) else panic("it's a mark") }
+pub inline fn mark_of(text: Str) -> Mark { Mark.read(text) else panic("it's a mark") }
 
-pub fn exclusion_of(text: Str) -> Exclusion { Exclusion.read(text) else panic("it's an exclusion") }
+pub inline fn exclusion_of(text: Str) -> Exclusion {
+  Exclusion.read(text) else panic("it's an exclusion")
+}
 
 pub fn results_of(sheet: Str, request: Request, memory: Memory, page_size: Size) -> Results {
   piece = first_piece(sheet)
@@ -166,11 +169,12 @@ pub fn exam_request(exam: Exam) -> Request {
     missing: if exam.preferences[i].is_missing_first { :first } else { :last },
   })
 
+  absent = exclusion_of("status=absent")
   Request {
     rules,
     category_columns: ["q"],
     marks: exam.cutoffs().map(cutoff => mark_of(cutoff.written())),
-    exclusions: if exam.excludes_absent() { [exclusion_of("status=absent")] } else { [] },
+    exclusions: if exam.excludes_absent() { [absent] } else { [] },
   }
 }
 

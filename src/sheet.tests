@@ -17,8 +17,11 @@ const by_total = Request {
   category_columns: ["quota"],
 }
 
+// Syncing would only use up the generated tests' budget.
+fn save(path: Path, sheet: Str) { io.save(path, sheet, durable: false) }
+
 fn read_in_pieces(sheet: Str, piece_bytes: Size) -> Roster {
-  io.save("sheet.csv", sheet)
+  save("sheet.csv", sheet)
   read("sheet.csv", by_total, piece_bytes)
 }
 
@@ -80,7 +83,7 @@ test "pieces never change a verdict, and only an open quote needs the end of the
 ) with Stdin = FakeStdin.new([]) {
   start = each("\u{feff}\"roll\",total,quota", "roll,total,quota\nA,1,")
   sheet = start + tokens.map(token => token.text).join("") + "\nB,2,x".repeat(30 + 9 * tokens.size)
-  io.save("sheet.csv", sheet)
+  save("sheet.csv", sheet)
   whole = verdict("sheet.csv", 1 << 20)
 
   Stdin.input = sheet.bytes.list()
@@ -125,7 +128,7 @@ test "a row or a header is refused just when two of its lines have commas enough
   cell = "\"{commas.map(count => "x".repeat(padding % 70) + ",".repeat(count)).join("\n")}\""
   (heading, note) = if is_header { (cell[..], "") } else { ("note", cell[..]) }
   honest = "A,1,,\"x\ny\",\n"
-  io.save("sheet.csv", "roll,total,quota,{heading},z\n{honest}B,2,,{note},\n{honest}")
+  save("sheet.csv", "roll,total,quota,{heading},z\n{honest}B,2,,{note},\n{honest}")
 
   // Three commas come before the cell, and one after it.
   full_lines = List
@@ -141,7 +144,7 @@ test "a row or a header is refused just when two of its lines have commas enough
 }
 
 test "a label with a comma may be excluded if any piece has it" {
-  io.save("sheet.csv", "roll,total,quota\nA,1,x\nB,2,\"x;y,z\"\nC,3,x\nD,4,\n")
+  save("sheet.csv", "roll,total,quota\nA,1,x\nB,2,\"x;y,z\"\nC,3,x\nD,4,\n")
   wanted = Request { ..by_total, exclusions: ["quota=x", "quota=y,z"].map(exclusion_of) }
   expect Results.new(wanted, read("sheet.csv", wanted, each(1..=50)), 64).merit.records.count == 1
 }
@@ -172,7 +175,7 @@ test "scores aren't rounded to join two pieces" {
 }
 
 test "a summed column may be too wide by itself, wherever the sheet is cut" {
-  io.save("sum.csv", "roll,a,b\nA,999999999999999999,-1\nB,0.25,0.75\nC,1,2\n")
+  save("sum.csv", "roll,a,b\nA,999999999999999999,-1\nB,0.25,0.75\nC,1,2\n")
   summing = Request { rules: [Rule { name: "a+b", order: :highest }] }
   roster = read("sum.csv", summing, each(1..=60))
   expect roster.parts.flat_map(part => written_scores(part.scores[0]))
@@ -181,7 +184,7 @@ test "a summed column may be too wide by itself, wherever the sheet is cut" {
 
 test "a good file is read side by side, and one with misleading quotes is still read" {
   piece_bytes = each(1..=40)
-  io.save("good.csv", awkward)
+  save("good.csv", awkward)
   expect read_side_by_side(io.open("good.csv"), awkward.size, by_total, piece_bytes)?.count == 4
 
   // Each of these quotes looks as if it could do the opposite of what it does.
@@ -237,7 +240,7 @@ test "every command prints split cells as it does whole ones" (
     sheet.add("{i + 1},{i % 3},{i % 4},\"{labels.join(";")}\"\n")
   }
 
-  io.save("sheet.csv", sheet)
+  save("sheet.csv", sheet)
   whole = Request { ..by_total, exclusions: [exclusion_of("status=2")] }
   expect all_reports(Request { ..whole, dictionary_room: 0 }, cells.size + 1, piece_bytes)
     == all_reports(whole, cells.size + 1, 1 << 20)
@@ -277,9 +280,9 @@ fn expect_models_tables(
   page_size: PageSize,
   dictionary_room: Size = default_room,
 ) -> Results {
-  io.save("exam.csv", exam.sheet())
-  roster = read("exam.csv", Request { ..exam_request(exam), dictionary_room }, piece_bytes)
-  results = Results.new(exam_request(exam), roster, 1024, page_size)
+  save("exam.csv", exam.sheet())
+  wanted = Request { ..exam_request(exam), dictionary_room }
+  results = Results.new(wanted, read("exam.csv", wanted, piece_bytes), 1024, page_size)
   expect printed_ranks(results) == exam.merit_list()
   expect printed_lists(results) == exam.category_lists()
   results

@@ -264,7 +264,7 @@ spec fn are_overall_ranks(by_row: [Rank], members: Members, member_ranks: [Rank]
 pub data Placing { list: ListNumber, rank: Rank, above: Candidate? }
 
 // Returns none if the row isn't ranked in this list.
-pub fn Ranks.placing(self, page: Page, list: ListNumber, row: Size) -> Placing? {
+pub inline fn Ranks.placing(self, page: Page, list: ListNumber, row: Size) -> Placing? {
   if list == categories.overall {
     if @overall[row] == no_rank { return none }
     row_above = @overall[..row].find_last_where(rank => rank != no_rank)

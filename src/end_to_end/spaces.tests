@@ -34,12 +34,11 @@ test "spaces of any kind change no score of a plain exam" (
 }
 
 fn expect_spaces_ignored(exam: Exam, column: Size, before: [u8], after: [u8]) {
+  (left, right) = (some_spaces(before), some_spaces(after))
   var sheet = ""
   for line in exam.sheet().lines() {
     var cells = line.split(',').map(cell => "{cell}")
-    cells[column] = cells[column].split(';')
-      .map(word => "{some_spaces(before)}{word}{some_spaces(after)}")
-      .join(";")
+    cells[column] = cells[column].split(';').map(word => "{left}{word}{right}").join(";")
     sheet.add("{cells.join(",")}\n")
   }
 
