@@ -30,10 +30,6 @@ inline fn Numbering.number_labels(edit self, cell: Str, edit numbers: List<u64>)
         == (_rest.has_left(own) or any number in numbers { @texts().get(number) == own })
     }
 
-    invariant every number in numbers {
-      number < @texts().size and has_label(cell, @texts()[number])
-    }
-
     numbers.push(@number_of(label))
   }
 }

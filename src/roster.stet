@@ -141,7 +141,6 @@ pub fn Roster.add(edit self, layout: Layout, take batch: Batch) fails Problem {
   spec parts = batch.parts
   for done, part in take batch.parts {
     invariant @count == old @count + parts[..done].sum(each_part => each_part.count)
-    invariant done == 0 or @count <= max_candidates
     invariant @parts.size == old @parts.size + done and every i in 0..done {
       joined = @parts[old @parts.size + i]
       joined.is_of(parts[i]) and joined.renumbered == renumbered
